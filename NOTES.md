@@ -1,0 +1,37 @@
+# Notes
+
+## Open questions about the spec
+- **May the secretary read the bids once a sale has closed?** The spec only forbids it before. Here she never can: afterward she sees who won each lot and at what price, which she needs for delivery and payment, but no losing bid, ceiling or reserve.
+- **Does the announced closing time bind anyone?** The spec has the secretary close bidding, so here the time is only a notice. Forms are taken until she closes, and she's warned if she closes early.
+- **Are whole kilos and whole rupees fine enough?** The spec gives no units. With these, no cost is ever rounded.
+
+## Rules that must always hold
+### Who may see and do what
+| | May do | May see |
+|-|-|-|
+| A visitor | Sign in | The rules of sale |
+| Any member | Change their own password | Each sale's catalog, without growers or reserves, and its winning prices |
+| A buyer | Lodge, change and withdraw her own form while bidding is open | Her own form and slip, and who grew the lots that she won |
+| A grower | Enter, change and withdraw his own lots until bidding opens | His own reserves, and who bought his lots |
+| The secretary | Invite members, call a sale, order its catalog, strike a lot, and open and close bidding | Who grew each lot, how many forms are in, and afterward who won each lot |
+
+### The auction
+1. Nobody ever wins more weight, or owes more money, than the ceilings on her form.
+2. A lot sells whole, to one buyer, once at most, and never below its reserve.
+3. Lots settle in catalog order. Each goes at the highest price that meets its reserve and still fits both of that buyer's ceilings, and she pays the price that she wrote.
+4. Of equal prices, the form that was lodged first wins. A changed form counts as lodged when it was changed.
+5. A sale goes from entries to bidding to closed, and never back. Only the secretary moves it.
+6. Once bidding opens, no lot, reserve or place in the catalog changes.
+7. Only its buyer changes a form, and only while bidding is open. A late change is refused, and the earlier form stands.
+8. Only its grower changes a lot or its reserve. The secretary can only move it or strike it.
+9. Nobody bids on their own lot.
+10. A closed sale's results never change.
+
+### Secrets
+11. Nobody but its buyer sees a form's prices or ceilings, or learns anything from them before closing.
+12. Nobody but its grower sees a reserve.
+13. After closing, a buyer or a grower learns just the winning prices and their own dealings.
+
+## Other rules that a user would notice
+- Nobody joins by themselves. The secretary invites each member, who has one role at a time.
+- Ceilings are for one sale, and a total that exactly meets a ceiling fits it.
