@@ -1,0 +1,25 @@
+// The association's sales.
+import calls
+import server/backend { Staff, Tx, User }
+import ./access
+import ./state { State }
+
+pub type Notice = state.Notice
+pub type Stage = state.Stage
+
+pub data Sale { key id: Text, notice: Notice, stage: Stage }
+
+export query list(user: User, db: State) -> List<Sale> {
+  access.sales(db, user).map(((id, saved)) => Sale { id, notice: saved.notice, stage: saved.stage })
+}
+
+// Announces a sale, which growers can then enter lots in. Returns its id.
+export mutation call(_: Staff, edit db: State, edit tx: Tx, notice: Notice) -> Text {
+  if notice.closes_at <= tx.now {
+    fail calls.invalid("That time has already passed.", field: "closes_at")
+  }
+
+  id = tx.new_id()
+  db.sales.insert(id, state.Sale { notice })
+  id
+}
