@@ -1,0 +1,124 @@
+// Decides who wins each lot. The server settles a sale with this, and the tender form uses it to
+// show a buyer what her own bids could come to.
+import ./measures { Kilos, Price, SpendingCeiling, WeightCeiling }
+
+pub data Lot { id: Text, kilos: Kilos, reserve: Price }
+pub data Ceilings { kilos: WeightCeiling, rupees: SpendingCeiling }
+
+// `prices` is by lot id, and has only the lots that the buyer bid on.
+pub data Form { ceilings: Ceilings, prices: Map<Text, Price> }
+
+// `form` is the winner's position among the forms.
+pub data Win { form: Size, kilos: Kilos, price: Price }
+
+// What a buyer's ceilings still have room for.
+pub data Room { kilos: Int, rupees: Int }
+
+// Takes the lots in catalog order and the forms in the order that they were lodged. Returns what
+// became of each lot, which is none if it wasn't sold.
+pub fn settle(lots: [Lot], forms: [Form]) -> List<Win?> {
+  // Each lot has one result, and it's the one that the published rule gives.
+  claim result.size == lots.size
+  claim every i, lot in lots { follows_rule(lot, forms, result[..i], result[i]) }
+
+  // Nobody wins beyond either ceiling.
+  claim every f, form in forms {
+    kilos_won(result, f) <= form.ceilings.kilos and rupees_owed(result, f) <= form.ceilings.rupees
+  }
+
+  // A lot sells whole, for no less than its reserve, and at a price that its buyer wrote for it.
+  claim every i, lot in lots {
+    if result[i] is some(win) {
+      win.kilos == lot.kilos
+        and win.price >= lot.reserve
+        and win.form < forms.size
+        and forms[win.form].prices.get(lot.id) == win.price
+    }
+  }
+
+  var wins = List<Win?>()
+  for at, lot in lots {
+    invariant wins.size == at
+    invariant every i in 0..at { follows_rule(lots[i], forms, wins[..i], wins[i]) }
+    invariant every f, form in forms {
+      kilos_won(wins, f) <= form.ceilings.kilos and rupees_owed(wins, f) <= form.ceilings.rupees
+    }
+
+    wins.push(best_bid(lot, forms, wins))
+  }
+
+  wins
+}
+
+fn best_bid(lot: Lot, forms: [Form], earlier: [Win?]) -> Win? {
+  claim follows_rule(lot, forms, earlier, result)
+
+  var best: Win? = none
+  for f, form in forms {
+    invariant follows_rule(lot, forms[..f], earlier, best)
+
+    price = form.prices.get(lot.id) else continue
+
+    // An equal price doesn't displace one from an earlier form.
+    if price < lot.reserve or price <= (best?.price else 0) { continue }
+    room = room_left(form.ceilings, f, earlier)
+    if lot.kilos <= room.kilos and lot.kilos * price <= room.rupees {
+      best = Win { form: f, kilos: lot.kilos, price }
+    }
+  }
+
+  best
+}
+
+fn room_left(ceilings: Ceilings, f: Size, earlier: [Win?]) -> Room {
+  claim result.kilos == ceilings.kilos - kilos_won(earlier, f)
+  claim result.rupees == ceilings.rupees - rupees_owed(earlier, f)
+
+  var room = Room { kilos: ceilings.kilos, rupees: ceilings.rupees }
+  for outcome in earlier {
+    if outcome is some(win) and win.form == f {
+      room.kilos -= win.kilos
+      room.rupees -= win.kilos * win.price
+    }
+  }
+
+  room
+}
+
+// ## The published rule, for the claims
+// `earlier` is what became of the lots before this one.
+
+pub spec fn follows_rule(lot: Lot, forms: [Form], earlier: [Win?], outcome: Win?) -> Bool {
+  match outcome {
+    none => every f, form in forms { not is_in_the_running(lot, form, f, earlier) }
+    some(win) => win.form < forms.size
+      and win.kilos == lot.kilos
+      and forms[win.form].prices.get(lot.id) == win.price
+      and is_in_the_running(lot, forms[win.form], win.form, earlier)
+      and every f, form in forms {
+        if is_in_the_running(lot, form, f, earlier) and form.prices.get(lot.id) is some(price) {
+          price < win.price or (price == win.price and f >= win.form)
+        }
+      }
+  }
+}
+
+// Whether the form at position `f` has a bid that meets the reserve and still fits its ceilings.
+pub spec fn is_in_the_running(lot: Lot, form: Form, f: Int, earlier: [Win?]) -> Bool {
+  form.prices.get(lot.id) is some(price)
+    and price >= lot.reserve
+    and kilos_won(earlier, f) + lot.kilos <= form.ceilings.kilos
+    and rupees_owed(earlier, f) + lot.kilos * price <= form.ceilings.rupees
+}
+
+pub spec fn kilos_won(wins: [Win?], f: Int) -> Int {
+  wins.sum(outcome => if outcome is some(win) and win.form == f { win.kilos } else { 0 })
+}
+
+pub spec fn rupees_owed(wins: [Win?], f: Int) -> Int {
+  wins.sum(outcome => if outcome is some(win) and win.form == f {
+    win.kilos * win.price
+  } else {
+    0
+  })
+}
