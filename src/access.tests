@@ -1,7 +1,9 @@
+import calls { Edit, Seen }
 import server/access_test { Customer }
 import server/scenarios { anonymous }
 import server/two_worlds
 import ./account { secretary }
+import ./lots
 import ./main { play }
 import ./people { buyer, grower, invited }
 import ./sales { call_sale }
@@ -16,6 +18,8 @@ test "each route keeps members apart" {
     :shared("/_calls/account/join"),
     :shared("/_calls/reset/*"),
     :shared("/_calls/sales/list"),
+    :shared("/_calls/catalog/of_sale"),
+    :shared_input("/_calls/*", "sale_id"),
   ])
 }
 
@@ -25,7 +29,10 @@ fn set_up_members(name: Str) -> Customer {
   signed_out = buyer("old-{name}")
   expect signed_out.post("/_calls/sign_out", "").status() == 204
   (leaver, leaver_id) = invited("left-{name}", :secretary)
-  _ = call_sale(office)
+  sale = call_sale(office)
+  var entry = lots.entry(50)
+  entry.goods.remarks = "From {name}'s estate"
+  _ = planter.send(Server.lots.enter(sale, entry))
   Customer {
     people: [bidder, planter],
     staff: [copy office],
@@ -48,5 +55,27 @@ test "only the secretary can tell what a member's email address is" {
       () => office.post_call(Server.people.invite("Ann", "ann@example.com", :buyer)),
       () => office.post_call(Server.people.invite("Ann", "amy@example.com", :buyer)),
     )
+  })
+}
+
+test "nobody else, even the secretary, can tell what a reserve is" {
+  set_time_limit(5m)
+  two_worlds.run(play, worlds => {
+    (office, gopi) = (secretary(), grower("gopi"))
+    outsiders = [copy office, grower("gita"), buyer("asha")]
+    (sale, guess) = (call_sale(office), lots.entry(50, reserve: 2_000))
+    lot = gopi.send(Server.lots.enter(sale, guess))
+    _ = worlds.secretly_either(
+      owner: gopi,
+      outsiders: outsiders,
+      () => gopi.post_call(Server.lots.change(sale, lot, Edit.of(guess, guess))),
+      () => gopi.post_call(Server.lots.change(sale, lot, Edit.of(guess, lots.entry(50, 2_600)))),
+    )
+
+    // These would work only if the guess were right.
+    for outsider in outsiders {
+      _ = outsider.post_call(Server.lots.change(sale, lot, Edit.of(guess, guess)))
+      _ = outsider.post_call(Server.lots.withdraw(sale, lot, Seen.of(guess)))
+    }
   })
 }

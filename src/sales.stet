@@ -13,6 +13,14 @@ export query list(user: User, db: State) -> List<Sale> {
   access.sales(db, user).map(((id, saved)) => Sale { id, notice: saved.notice, stage: saved.stage })
 }
 
+// Refuses a change to a sale's lots, unless it's still taking entries.
+pub fn check_takes_entries(db: State, sale_id: Str) {
+  sale = db.sales.get(sale_id) else fail calls.not_found("There's no such sale.")
+  if sale.stage is not :entries {
+    fail calls.invalid("Bidding has opened, so the catalog can no longer change.")
+  }
+}
+
 // Announces a sale, which growers can then enter lots in. Returns its id.
 export mutation call(_: Staff, edit db: State, edit tx: Tx, notice: Notice) -> Text {
   if notice.closes_at <= tx.now {

@@ -1,7 +1,10 @@
 // What the server saves, and the rules that every change to it has to follow.
 import server/members
+import server/private_rows { Private }
 import server/saved_state
 import server/store
+import ../share/goods { Goods }
+import ../share/measures { Price }
 import ./roles { Role }
 
 // A form shows the message that follows each `where`.
@@ -18,13 +21,28 @@ pub type Stage = entries | bidding | closed(at: Moment)
 
 pub data Sale { notice: Notice, stage: Stage = :entries }
 
+// The catalog lists a sale's lots in the order of their places, which may have gaps.
+pub data Lot { grower_id: Text, place: Int, goods: Goods }
+
 pub type State {
   // By user id. Members are shown these, and not each other's email addresses.
   pub names: store.Table<Text, UserName> = store.Table(),
   pub sales: store.Table<Text, Sale> = store.Table(),  // by id, which puts the oldest first
+
+  // These are by sale id and lot id.
+  pub lots: store.Table<(Text, Text), Lot> = store.Table(),
+  pub reserves: store.Table<(Text, Text), Private<Price>> = store.Table(),
 }
 
 pub State is store.Tables
+
+// A sale's lots and their ids, in catalog order.
+pub fn State.catalog(self, sale_id: Str) -> List<(Text, Lot)> {
+  lots = @lots.all().under(sale_id).map(row => (row.key().1, row.value()))
+  lots.sorted_by(((_, lot)) => lot.place)
+}
+
+fn State.stage_of(self, sale_id: Str) -> Stage? { @sales.get(sale_id)?.stage }
 
 pub const database = saved_state.Database<State>.new()
 
@@ -44,7 +62,7 @@ pub State is saved_state.Stored {
 
   // This runs after every change, whatever made it. If a rule is broken, nothing is saved.
   fn rules(before: State, after: State, edit tx: saved_state.Tx) {
-    State { names, sales } = after
+    State { names, sales, lots, reserves } = after
     is_secretary = tx.role >= Role.secretary.rank()
 
     only_own_name = names.all_changes(before.names, (member_id, _, _) => member_id == tx.user_id)
@@ -53,5 +71,38 @@ pub State is saved_state.Stored {
     by_secretary = sales.all_changes(before.sales, (_, _, _) => is_secretary)
     kept_by_secretary = tx.keeps_rule("only the secretary runs a sale", by_secretary)
     proved require kept_by_secretary
+
+    during_entries = lots.all_changes(
+      before.lots,
+      (key, _, _) => before.stage_of(key.0) == :entries,
+    ) and reserves.all_changes(before.reserves, (key, _, _) => before.stage_of(key.0) == :entries)
+    kept_during_entries = tx.keeps_rule("lots are fixed once bidding opens", during_entries)
+    proved require kept_during_entries
+
+    own_lots = lots.all_changes(before.lots, (_, old_lot, new_lot) => {
+      may_change_lot(tx.user_id, is_secretary, old_lot, new_lot)
+    })
+
+    kept_own_lots = tx.keeps_rule("only its grower changes a lot", own_lots)
+    proved require kept_own_lots
+
+    own_reserves = reserves.all_changes(before.reserves, (key, _, reserve) => match reserve {
+      some(saved) => saved.owner == tx.user_id and lots.get(key)?.grower_id == tx.user_id
+      none => not lots.has(key)
+    })
+
+    kept_own_reserves = tx.keeps_rule("only its grower changes a reserve", own_reserves)
+    proved require kept_own_reserves
+  }
+}
+
+// The secretary may move a lot or strike it, and everything else is for its grower.
+fn may_change_lot(user_id: Str, is_secretary: Bool, old_lot: Lot?, new_lot: Lot?) -> Bool {
+  match (old_lot, new_lot) {
+    (none, _) => new_lot?.grower_id == user_id
+    (some(was), none) => was.grower_id == user_id or is_secretary
+    (some(was), some(now)) => now.grower_id == was.grower_id
+      and (now.goods == was.goods or was.grower_id == user_id)
+      and (now.place == was.place or is_secretary)
   }
 }

@@ -5,9 +5,27 @@ fn sale_at(stage: Stage) -> Sale {
   Sale { notice: Notice { title: "March sale", closes_at: Moment.epoch() }, stage }
 }
 
+// Gopi has one lot in the March sale.
+const key: (Text, Text) = ("march", "a")
+
+fn lot_of(grower_id: Str, kilos: Int = 50, place: Int = 0) -> Lot {
+  Lot { grower_id, place, goods: Goods { kilos, size: :mm_8, color: :green } }
+}
+
+fn enter(edit db: State, lot_id: Str, grower_id: Str) {
+  db.lots.put(("march", lot_id), lot_of(grower_id))
+  db.reserves.put(("march", lot_id), Private(grower_id, 2_000))
+}
+
+fn strike(edit db: State) {
+  db.lots.remove(key)
+  db.reserves.remove(key)
+}
+
 fn state_at(stage: Stage) -> State {
   var db = State {}
   db.sales.insert("march", sale_at(stage))
+  enter(edit db, "a", "gopi")
   db
 }
 
@@ -38,4 +56,36 @@ test "only the secretary runs a sale" {
   expect broken_rule("secretary", :entries, db => db.sales.put("may", sale_at(:entries))) is none
   expect broken_rule(each("asha", "gopi"), :entries, db => db.sales.put("may", sale_at(:entries)))
     == "only the secretary runs a sale"
+}
+
+test "lots are fixed once bidding opens" {
+  (stage, rule) =
+    (each(Stage.bidding, Stage.closed(Moment.epoch())), "lots are fixed once bidding opens")
+  expect broken_rule("gopi", stage, db => enter(edit db, "b", "gopi")) == rule
+  expect broken_rule("gopi", stage, db => db.reserves.put(key, Private("gopi", 1))) == rule
+  expect broken_rule("secretary", stage, db => db.lots.put(key, lot_of("gopi", place: 3))) == rule
+  expect broken_rule("secretary", stage, db => strike(edit db)) == rule
+}
+
+test "only its grower changes a lot, and the secretary only moves or strikes it" {
+  rule = "only its grower changes a lot"
+  expect broken_rule("gopi", :entries, db => db.lots.put(key, lot_of("gopi", kilos: 9))) is none
+  expect broken_rule("secretary", :entries, db => db.lots.put(key, lot_of("gopi", place: 3)))
+    is none
+  expect broken_rule(each("gopi", "secretary"), :entries, db => strike(edit db)) is none
+
+  other = each("gita", "secretary")
+  expect broken_rule(other, :entries, db => db.lots.put(key, lot_of("gopi", kilos: 9))) == rule
+  expect broken_rule(other, :entries, db => db.lots.put(key, lot_of(other))) == rule
+  expect broken_rule(other, :entries, db => enter(edit db, "b", "gopi")) == rule
+  expect broken_rule("gita", :entries, db => strike(edit db)) == rule
+  expect broken_rule("gopi", :entries, db => db.lots.put(key, lot_of("gopi", place: 3))) == rule
+}
+
+test "only its grower changes a reserve" {
+  (other, rule) = (each("gita", "secretary"), "only its grower changes a reserve")
+  expect broken_rule("gopi", :entries, db => db.reserves.put(key, Private("gopi", 1))) is none
+  expect broken_rule(other, :entries, db => db.reserves.put(key, Private("gopi", 1))) == rule
+  expect broken_rule(other, :entries, db => db.reserves.put(key, Private(other, 1))) == rule
+  expect broken_rule(other, :entries, db => db.reserves.remove(key)) == rule
 }

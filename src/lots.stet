@@ -1,0 +1,85 @@
+// A grower's own lots, with their reserves.
+import calls { Edit, Seen }
+import server/backend { Tx, User }
+import server/private_rows { Private }
+import ../share/goods { Goods }
+import ../share/measures { Price }
+import ./access
+import ./sales
+import ./state { Lot, State }
+
+// A tender form lists every lot, and has to stay short enough to fill in.
+pub const max_lots = 400
+
+// What a grower fills in.
+pub data Entry { goods: Goods, reserve: Price }
+
+// `number` is the lot's number in the catalog.
+pub data OwnLot { key id: Text, number: Int, entry: Entry }
+
+export query mine(user: User, db: State, sale_id: Text) -> List<OwnLot> {
+  _ = access.sale(db, user, sale_id)
+  var own_lots = List<OwnLot>()
+  for position, (id, lot) in db.catalog(sale_id) {
+    reserve = access.own_reserve(db, user, sale_id, id) else continue
+    own_lots.push(OwnLot { id, number: position + 1, entry: Entry { goods: lot.goods, reserve } })
+  }
+
+  own_lots
+}
+
+// Adds a lot at the end of the catalog, and returns its id.
+export mutation enter(
+  user: User,
+  edit db: State,
+  edit tx: Tx,
+  sale_id: Text,
+  entry: Entry,
+) -> Text {
+  access.check_is_grower(user)
+  sales.check_takes_entries(db, sale_id)
+  catalog = db.catalog(sale_id)
+  if catalog.size >= max_lots {
+    fail calls.invalid("This sale is full, with {max_lots} lots. Please enter yours in the next.")
+  }
+
+  id = tx.new_id()
+  place = catalog.last().map(((_, lot)) => lot.place + 1) else 0
+  db.lots.insert((sale_id, id), Lot { grower_id: user.id, place, goods: entry.goods })
+  db.reserves.insert((sale_id, id), Private(user.id, entry.reserve))
+  id
+}
+
+export mutation change(
+  user: User,
+  edit db: State,
+  sale_id: Text,
+  lot_id: Text,
+  change: Edit<Entry>,
+) -> Entry {
+  lot = access.own_lot(db, user, sale_id, lot_id)
+  sales.check_takes_entries(db, sale_id)
+  entry = change.over(saved_entry(db, user, sale_id, lot_id))
+  db.lots.put((sale_id, lot_id), Lot { ..lot, goods: entry.goods })
+  db.reserves.put((sale_id, lot_id), Private(user.id, entry.reserve))
+  entry
+}
+
+export mutation withdraw(
+  user: User,
+  edit db: State,
+  sale_id: Text,
+  lot_id: Text,
+  seen: Seen<Entry>,
+) {
+  seen.check_unchanged(saved_entry(db, user, sale_id, lot_id))
+  sales.check_takes_entries(db, sale_id)
+  db.lots.remove((sale_id, lot_id))
+  db.reserves.remove((sale_id, lot_id))
+}
+
+fn saved_entry(db: State, user: User, sale_id: Str, lot_id: Str) -> Entry {
+  lot = access.own_lot(db, user, sale_id, lot_id)
+  reserve = access.own_reserve(db, user, sale_id, lot_id) else panic("every lot has a reserve")
+  Entry { goods: lot.goods, reserve }
+}
