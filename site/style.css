@@ -14,6 +14,21 @@
 .whoami small { display: block; color: var(--muted-foreground) }
 .short-form { max-width: 26rem }
 
+.pair { display: grid; grid-template-columns: 1fr 1fr; gap: 1rem; align-items: start }
+@media print { .screen-only { display: none !important } }
+
+/* Pods and lots */
+.pod { width: 1.75rem; height: 1.75rem; flex: none; overflow: visible }
+.pods { display: inline-flex; align-items: center; gap: 0.5rem; vertical-align: middle }
+.pods small { display: block; color: var(--muted-foreground) }
+.lot-number { font-family: var(--font-heading); font-size: 1.1rem; font-weight: 700 }
+
+/* How far a sale has got */
+.progress { display: flex; gap: 0.25rem; margin: 0; padding: 0; list-style: none; font-size: 0.8rem }
+.progress li { min-width: 5.5rem; padding-top: 0.3rem; border-top: 4px solid var(--border); color: var(--muted-foreground) }
+.progress li:has(~ [aria-current]), .progress [aria-current] { border-color: var(--primary) }
+.progress [aria-current] { color: var(--foreground); font-weight: 600 }
+
 /* Signing in */
 .sign-in { width: 100%; max-width: 24rem; margin-inline: auto }
 .signed-out { visibility: hidden }

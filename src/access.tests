@@ -18,6 +18,7 @@ test "each route keeps members apart" {
     :shared("/_calls/account/join"),
     :shared("/_calls/reset/*"),
     :shared("/_calls/sales/list"),
+    :shared("/_calls/sales/one"),
     :shared("/_calls/catalog/of_sale"),
     :shared_input("/_calls/*", "sale_id"),
   ])
@@ -32,7 +33,9 @@ fn set_up_members(name: Str) -> Customer {
   sale = call_sale(office)
   var entry = lots.entry(50)
   entry.goods.remarks = "From {name}'s estate"
-  _ = planter.send(Server.lots.enter(sale, entry))
+  (kept, withdrawn) = (lots.enter_lot(planter, sale, 50), lots.enter_lot(planter, sale, 60))
+  _ = planter.send(Server.lots.change(sale, kept, Edit.of(lots.entry(50), entry)))
+  planter.send(Server.lots.withdraw(sale, withdrawn, Seen.of(lots.entry(60))))
   Customer {
     people: [bidder, planter],
     staff: [copy office],

@@ -1,3 +1,4 @@
+import test_tabs { BrowserTab, css }
 import server/scenarios { TestClient }
 import ../share/measures { Kilos }
 import ./account { secretary }
@@ -74,5 +75,57 @@ test "the catalog names a lot's grower only to the secretary" {
     for member in [buyer("asha"), grower("gita")] {
       expect member.send(Server.catalog.of_sale(sale)).lots[0].grower is none
     }
+  })
+}
+
+// ## Through the page
+
+// The text of each cell in one column of the screen's table, counting from 1.
+pub fn column(tab: BrowserTab, number: Int) -> List<Text> {
+  tab.texts(css("tbody tr > :nth-child({number})"))
+}
+
+test "a grower enters a lot, corrects it and withdraws it" with test_tabs {
+  play(() => {
+    sale = call_sale(secretary())
+    _ = enter_lot(grower("gita"), sale, 30)
+    tab = grower("gopi").open_tab("/sales/{sale}")
+    tab.click("Your lots")
+    expect tab.is_visible("You have no lots in this sale.")
+    tab.click("Enter a lot")
+    tab.type("Weight in kilos", "0")
+    tab.type("Reserve in ₹ a kilo", "2450")
+    tab.type("Pod size", "8 mm")
+    tab.type("Color", "Deep green")
+    tab.click("Enter it")
+    expect tab.is_visible("Enter whole kilos, from 1 to 10,000.")
+    tab.type("Weight in kilos", "60")
+    expect tab.is_visible("If it sells, you'll get at least ₹1,47,000.")
+    tab.click("Enter it")
+    expect tab.texts(css("tbody td"))[..4] == ["2", "8 mm, deep green", "60 kg", "₹2,450"]
+
+    tab.click("Change lot 2")
+    tab.type("Reserve in ₹ a kilo", "2300")
+    tab.click("Save")
+    expect column(tab, 4) == ["₹2,300"]
+    tab.click("Withdraw lot 2")
+    tab.click("Withdraw it")
+    expect tab.is_visible("You have no lots in this sale.")
+  })
+}
+
+test "the catalog lists each lot, and follows the growers' entries" with test_tabs {
+  play(() => {
+    (gopi, sale) = (grower("gopi"), call_sale(secretary()))
+    tab = buyer("asha").open_tab("/sales/{sale}")
+    expect tab.is_visible("No lots have been entered yet.") and not tab.is_visible("Your lots")
+    _ = enter_lot(gopi, sale, 1_200)
+    goods = Goods { kilos: 45, size: :mm_6, color: :pale_yellow, remarks: "For oil" }
+    _ = gopi.send(Server.lots.enter(sale, Entry { goods, reserve: 1_500 }))
+    expect test_tabs.becomes_true(2s, () => column(tab, 1) == ["1", "2"])
+    expect tab.texts(css("tbody td"))
+      == ["1", "1,200 kg", "7.5 mm", "Green", "", "2", "45 kg", "6 mm", "Pale yellow", "For oil"]
+    expect tab.attribute(css("tbody tr:last-child .pod path:first-child"), "fill") == "#d8cd8a"
+    expect tab.has_text(css("hgroup p"), "2 lots · 1,245 kg · Due to close Mar 5, 2027")
   })
 }

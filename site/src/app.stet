@@ -4,6 +4,8 @@ import calls { CallError }
 import site
 import ./layout { Layout }
 import ./account_screen
+import ./catalog_screen
+import ./lots_screen
 import ./people_screen
 import ./reset_screens
 import ./sales_screen

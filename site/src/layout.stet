@@ -5,6 +5,7 @@ import router
 import widgets/dialog
 import widgets/toasts
 import ../../src/account
+import ./pod { Pod }
 import ./sign_in { SignInAgain }
 
 // Goes around every screen.
@@ -33,7 +34,7 @@ pub view Shell(children: view()) in Layout {
 
   <div class="shell">
     <header>
-      <a class="brand" href="/">"Cardamom Hills"</a>
+      <a class="brand" href="/"><Pod/>"Cardamom Hills"</a>
       <nav>
         <a href="/" aria-current={if @section == "sales" { "page" }}>
           <Icon name={icons.gavel}/>

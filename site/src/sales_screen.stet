@@ -1,10 +1,10 @@
 // The first screen, which lists the sales.
 import icons { Icon }
-import locale
 import widgets/dialog
 import ../../src/account
 import ../../src/sales { Sale }
 import ./layout { Field, Shell }
+import ./sale_layout { Progress }
 
 view SalesScreen() at "/" in Shell {
   live profile = await Server.account.profile()
@@ -25,8 +25,11 @@ view SalesScreen() at "/" in Shell {
 
 view SaleCard(sale: Sale) {
   <article class="card sale-card">
-    <h2>{sale.notice.title}</h2>
-    <p class="muted">"Bidding is due to close {locale.date_time(sale.notice.closes_at)}"</p>
+    <hgroup>
+      <h2><a href="/sales/{sale.id}">{sale.notice.title}</a></h2>
+      <p>{sale_layout.summary(sale)}</p>
+    </hgroup>
+    <Progress sale={sale}/>
   </article>
 }
 
