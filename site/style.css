@@ -12,6 +12,7 @@
 .brand { font-family: var(--font-heading); font-size: 1.25rem }
 .whoami { display: flex; align-items: center; gap: 0.5rem; color: inherit; line-height: 1.15; text-decoration: none }
 .whoami small { display: block; color: var(--muted-foreground) }
+.refusal { margin-block: 3rem }
 .short-form { max-width: 26rem }
 
 .pair { display: grid; grid-template-columns: 1fr 1fr; gap: 1rem; align-items: start }
@@ -22,6 +23,9 @@
 .pods { display: inline-flex; align-items: center; gap: 0.5rem; vertical-align: middle }
 .pods small { display: block; color: var(--muted-foreground) }
 .lot-number { font-family: var(--font-heading); font-size: 1.1rem; font-weight: 700 }
+
+.ordered-lot { display: grid; flex: 1; grid-template-columns: 2.5rem 3fr 2fr 5rem auto; align-items: center; gap: 0.25rem 1rem }
+.ordered-lot .weight { text-align: end }
 
 /* How far a sale has got */
 .progress { display: flex; gap: 0.25rem; margin: 0; padding: 0; list-style: none; font-size: 0.8rem }

@@ -9,7 +9,9 @@ pub data ListedLot { key id: Text, number: Int, goods: Goods, grower: Text?, is_
 
 pub data Catalog { sale_id: Text, lots: List<ListedLot> }
 
-export query of_sale(user: User, db: State, sale_id: Text) -> Catalog {
+export query of_sale(user: User, db: State, sale_id: Text) -> Catalog { shown(db, user, sale_id) }
+
+pub fn shown(db: State, user: User, sale_id: Str) -> Catalog {
   _ = access.sale(db, user, sale_id)
   var lots = List<ListedLot>()
   for position, (id, lot) in db.catalog(sale_id) {

@@ -16,6 +16,7 @@ pub data Sale {
   kilos: Int,
   own_lot_count: Int,
   is_grower: Bool,  // Someone whose role has changed is still a grower where they have lots.
+  is_secretary: Bool,
 }
 
 export query list(user: User, db: State) -> List<Sale> {
@@ -37,6 +38,7 @@ fn shown(db: State, user: User, id: Str, saved: state.Sale) -> Sale {
     kilos: lots.sum(lot => Int(lot.goods.kilos)),
     own_lot_count,
     is_grower: access.role_of(user) is :grower or own_lot_count > 0,
+    is_secretary: access.role_of(user) is :secretary,
   }
 }
 

@@ -72,6 +72,10 @@ pub State is saved_state.Stored {
     kept_by_secretary = tx.keeps_rule("only the secretary runs a sale", by_secretary)
     proved require kept_by_secretary
 
+    in_order = sales.all_changes(before.sales, (_, was, now) => may_follow(was?.stage, now?.stage))
+    kept_in_order = tx.keeps_rule("a sale only moves forward", in_order)
+    proved require kept_in_order
+
     during_entries = lots.all_changes(
       before.lots,
       (key, _, _) => before.stage_of(key.0) == :entries,
@@ -94,6 +98,15 @@ pub State is saved_state.Stored {
     kept_own_reserves = tx.keeps_rule("only its grower changes a reserve", own_reserves)
     proved require kept_own_reserves
   }
+}
+
+// How a sale that has changed may have moved. It's none before it's called. A closed one never
+// changes at all.
+table may_follow(was: Stage?, now: Stage?) -> Bool {
+  none           | some(:entries)                     => true
+  some(:entries) | some(:entries) or some(:bidding)   => true
+  some(:bidding) | some(:bidding) or some(:closed(_)) => true
+  _              | _                                  => false
 }
 
 // The secretary may move a lot or strike it, and everything else is for its grower.

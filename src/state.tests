@@ -89,3 +89,18 @@ test "only its grower changes a reserve" {
   expect broken_rule(other, :entries, db => db.reserves.put(key, Private(other, 1))) == rule
   expect broken_rule(other, :entries, db => db.reserves.remove(key)) == rule
 }
+
+test "a sale only moves forward" {
+  (closed, rule) = (Stage.closed(Moment.epoch()), "a sale only moves forward")
+  expect broken_rule("secretary", :entries, db => db.sales.put("march", sale_at(:bidding))) is none
+  (was, now) = each(
+    (Stage.entries, closed),
+    (Stage.bidding, Stage.entries),
+    (closed, Stage.bidding),
+    (closed, Stage.closed(Moment.epoch() + 1s)),
+  )
+
+  expect broken_rule("secretary", was, db => db.sales.put("march", sale_at(now))) == rule
+  expect broken_rule("secretary", each(Stage.bidding, closed), db => db.sales.remove("march"))
+    == rule
+}

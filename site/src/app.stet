@@ -5,6 +5,7 @@ import site
 import ./layout { Layout }
 import ./account_screen
 import ./catalog_screen
+import ./desk_screen
 import ./lots_screen
 import ./people_screen
 import ./reset_screens
@@ -21,9 +22,9 @@ view ErrorPage(error: CallError) at else in Layout {
   if error.kind is :signed_out and not Server.session_ended {
     <main class="flow narrow"><SignInForm/></main>
   } else {
-    <main class="flow narrow">
+    <div class="empty refusal">
       <h1>{error.message}</h1>
       <a href="/">"Go to the sales"</a>
-    </main>
+    </div>
   }
 }

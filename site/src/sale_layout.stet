@@ -10,12 +10,14 @@ import ./layout { Shell }
 table Part | label: Str {
   catalog  | "Catalog"
   lots     | "Your lots"
+  desk     | "Secretary's desk"
 }
 
 fn parts_of(sale: Sale) -> List<Part> {
   Part.all.filter(part => match part {
     :catalog => true
     :lots => sale.is_grower
+    :desk => sale.is_secretary
   })
 }
 

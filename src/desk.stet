@@ -1,0 +1,59 @@
+// What the secretary does to run a sale.
+import calls { Seen }
+import server/backend { Staff, User }
+import ./access
+import ./catalog { Catalog, ListedLot }
+import ./sales
+import ./state { Lot, State }
+
+// What the secretary knows of a sale beyond what members do.
+pub data Desk { catalog: Catalog }
+
+export query of_sale(staff: Staff, db: State, sale_id: Text) -> Desk {
+  Desk { catalog: catalog.shown(db, User.of_staff(staff), sale_id) }
+}
+
+// Puts a lot just before another in the catalog, or at the end.
+export mutation move_lot(_: Staff, edit db: State, sale_id: Text, lot_id: Text, before_id: Text?) {
+  sales.check_takes_entries(db, sale_id)
+  var order = db.catalog(sale_id).map(((id, _)) => copy id)
+  from = order.find(lot_id) else fail lot_has_gone()
+  var to = order.size
+  if before_id is some(id) { to = order.find(id) else fail lot_has_gone() }
+  moved = order.remove(from)
+  order.insert(if to > from { to - 1 } else { to }, moved)
+
+  for place, id in order {
+    lot = db.lots.get((sale_id, id)) else panic("it's in the catalog")
+    if lot.place != place { db.lots.put((sale_id, id), Lot { ..lot, place }) }
+  }
+}
+
+// For a lot that was entered by mistake, or that isn't what it says.
+export mutation strike_lot(_: Staff, edit db: State, sale_id: Text, seen: Seen<ListedLot>) {
+  sales.check_takes_entries(db, sale_id)
+  key = (sale_id, seen.value.id)
+  lot = db.lots.get(key) else fail lot_has_gone()
+
+  // Its number may have moved, which doesn't make it another lot.
+  seen.check_unchanged(ListedLot { ..seen.value, goods: lot.goods })
+  db.lots.remove(key)
+  db.reserves.remove(key)
+}
+
+fn lot_has_gone() -> calls.CallError { calls.invalid("That lot is no longer in the catalog.") }
+
+// This fixes the catalog, so it has to be the one that the secretary has looked over.
+export mutation open_bidding(staff: Staff, edit db: State, seen: Seen<Catalog>) {
+  (user, sale_id) = (User.of_staff(staff), seen.value.sale_id)
+  var sale = access.sale(db, user, sale_id)
+  if sale.stage is not :entries { fail calls.invalid("Bidding has already been opened.") }
+  current = catalog.shown(db, user, sale_id)
+  seen.check_unchanged(
+    current,
+    "The catalog has just changed. Look it over, and then open bidding.",
+  )
+  if current.lots.is_empty() { fail calls.invalid("There are no lots to bid on yet.") }
+  sale.stage = :bidding
+  db.sales.put(sale_id, sale)
+}

@@ -1,0 +1,92 @@
+import calls { Edit }
+import test_tabs { css }
+import server/scenarios { TestClient, wait }
+import ./account { secretary }
+import ./lots { catalog_weights, enter_lot, entry }
+import ./main { play }
+import ./people { buyer, grower }
+import ./sales { call_sale }
+
+with scenarios
+
+pub fn open_sale(office: TestClient, sale: Str) {
+  office.send(Server.desk.open_bidding(Seen.of(office.send(Server.catalog.of_sale(sale)))))
+}
+
+test "a lot can be moved earlier, later or to the end" {
+  play(() => {
+    (office, gopi) = (secretary(), grower("gopi"))
+    sale = call_sale(office)
+    (a, b, c) = (enter_lot(gopi, sale, 1), enter_lot(gopi, sale, 2), enter_lot(gopi, sale, 3))
+    office.send(Server.desk.move_lot(sale, c, a))
+    expect catalog_weights(gopi, sale) == [3, 1, 2]
+    office.send(Server.desk.move_lot(sale, c, b))
+    expect catalog_weights(gopi, sale) == [1, 3, 2]
+    office.send(Server.desk.move_lot(sale, a, none))
+    office.send(Server.desk.move_lot(sale, b, b))
+    _ = enter_lot(gopi, sale, 4)
+    expect catalog_weights(gopi, sale) == [3, 2, 1, 4]
+    expect office.send(Server.desk.move_lot(sale, a, "gone")) fails e
+      and e.message == "That lot is no longer in the catalog."
+  })
+}
+
+test "bidding opens once, on the catalog that the secretary saw, and not on an empty one" {
+  play(() => {
+    (office, gopi) = (secretary(), grower("gopi"))
+    sale = call_sale(office)
+    expect open_sale(office, sale) fails e and e.message == "There are no lots to bid on yet."
+    _ = enter_lot(gopi, sale, 50)
+    seen = office.send(Server.catalog.of_sale(sale))
+    _ = enter_lot(gopi, sale, 60)
+    expect office.send(Server.desk.open_bidding(Seen.of(seen))) fails e
+      and e.message.starts_with("The catalog has just changed.")
+    expect open_sale(gopi, sale) fails e and e.kind is :forbidden
+    open_sale(office, sale)
+    expect open_sale(office, sale) fails e and e.message == "Bidding has already been opened."
+  })
+}
+
+test "once bidding opens, nobody changes the catalog or a reserve" {
+  play(() => {
+    (office, gopi) = (secretary(), grower("gopi"))
+    sale = call_sale(office)
+    lot = enter_lot(gopi, sale, 50)
+    listed = Seen.of(office.send(Server.catalog.of_sale(sale)).lots[0])
+    open_sale(office, sale)
+    replies = [
+      gopi.post_call(Server.lots.enter(sale, entry(60))),
+      gopi.post_call(Server.lots.change(sale, lot, Edit.of(entry(50), entry(50, 9_000)))),
+      gopi.post_call(Server.lots.withdraw(sale, lot, Seen.of(entry(50)))),
+      office.post_call(Server.desk.move_lot(sale, lot, none)),
+      office.post_call(Server.desk.strike_lot(sale, listed)),
+    ]
+
+    expect replies.all(reply => reply.contains("the catalog can no longer change"))
+  })
+}
+
+test "the secretary orders the catalog, strikes a lot and opens bidding" with test_tabs {
+  play(() => {
+    (office, gopi) = (secretary(), grower("gopi"))
+    sale = call_sale(office)
+    for kilos in [50, 60, 40] { _ = enter_lot(gopi, sale, kilos) }
+    tab = office.open_tab("/sales/{sale}")
+    tab.click("Secretary's desk")
+    tab.press_in(css(".order li:last-child > button"), "space")
+    tab.press("arrowup")
+    tab.press("space")
+    wait(1s)
+    expect tab.texts(css(".order .weight")) == ["50 kg", "40 kg", "60 kg"]
+
+    tab.click("Strike lot 1")
+    tab.click("Strike it")
+    tab.click("Open bidding")
+    tab.click("Open it")
+    expect tab.texts(css("[aria-current=step]")) == ["Bidding"]
+    expect catalog_weights(gopi, sale) == [40, 60]
+    expect buyer("asha")
+      .open_tab("/sales/{sale}/desk")
+      .is_visible("You don't have permission to do that.")
+  })
+}
