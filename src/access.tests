@@ -39,7 +39,11 @@ fn set_up_members(name: Str) -> Customer {
   Customer {
     people: [bidder, planter],
     staff: [copy office],
-    staff_only: ["/_calls/people/*", "/_calls/desk/*", "/_calls/sales/call"],
+    staff_only: [
+      "/_calls/people/*",
+      "/_calls/desk/*",
+      "/_calls/sales/* except /_calls/sales/list /_calls/sales/one",
+    ],
     refused: [(signed_out, "/_calls/account/profile")],
     leavers: [(leaver, office.new_call(Server.people.set_disabled(leaver_id, true)))],
   }

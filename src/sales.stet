@@ -1,6 +1,6 @@
 // The association's sales.
-import calls
-import server/backend { Staff, Tx, User }
+import calls { Edit }
+import server/backend { Now, Staff, Tx, User }
 import ./access
 import ./state { State }
 
@@ -52,11 +52,43 @@ pub fn check_takes_entries(db: State, sale_id: Str) {
 
 // Announces a sale, which growers can then enter lots in. Returns its id.
 export mutation call(_: Staff, edit db: State, edit tx: Tx, notice: Notice) -> Text {
-  if notice.closes_at <= tx.now {
-    fail calls.invalid("That time has already passed.", field: "closes_at")
-  }
-
+  check_is_ahead(notice, tx.now)
   id = tx.new_id()
   db.sales.insert(id, state.Sale { notice })
   id
+}
+
+export mutation amend(
+  staff: Staff,
+  edit db: State,
+  now: Now,
+  sale_id: Text,
+  change: Edit<Notice>,
+) -> Notice {
+  var sale = access.sale(db, User.of_staff(staff), sale_id)
+  if sale.stage is :closed(_) {
+    fail calls.invalid("This sale has closed, so its notice is final.")
+  }
+
+  notice = change.over(sale.notice)
+  if notice.closes_at != sale.notice.closes_at { check_is_ahead(notice, now) }
+  sale.notice = notice
+  db.sales.put(sale_id, sale)
+  notice
+}
+
+fn check_is_ahead(notice: Notice, now: Moment) {
+  if notice.closes_at <= now {
+    fail calls.invalid("That time has already passed.", field: "closes_at")
+  }
+}
+
+// For a sale that was called by mistake.
+export mutation call_off(_: Staff, edit db: State, sale_id: Text) {
+  check_takes_entries(db, sale_id)
+  if db.lots.count_under(sale_id) > 0 {
+    fail calls.invalid("Lots have been entered. To call off the sale, strike them first.")
+  }
+
+  db.sales.remove(sale_id)
 }

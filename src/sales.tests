@@ -1,7 +1,8 @@
 import test_tabs { css }
 import time
-import server/scenarios { TestClient, anonymous }
+import server/scenarios { TestClient, anonymous, wait }
 import ./account { secretary }
+import ./lots { enter_lot }
 import ./main { play }
 import ./people { buyer, grower }
 
@@ -29,6 +30,7 @@ test "the secretary calls a sale, and members see the newest first" with test_ta
     expect tab.is_visible("That time has already passed.")
     tab.type("Bidding is due to close", "2027-04-02T16:00")
     tab.click("Announce it")
+    expect tab.is_visible("Growers haven't entered any lots yet.")
 
     member = buyer("asha").open_tab("/")
     expect member.texts(css(".sale-card h2")) == ["April sale", "March sale"]
@@ -43,5 +45,38 @@ test "only the secretary calls a sale, and only members see one" {
     }
 
     expect anonymous().send(Server.sales.list()) fails e and e.kind is :signed_out
+  })
+}
+
+test "the secretary retitles an overdue sale, and postpones it" with test_tabs {
+  play(() => {
+    sale = call_sale(secretary())
+    wait(120h)
+    tab = secretary().open_tab("/sales/{sale}/desk")
+    tab.click("Amend the title or time")
+    tab.type("Title", "Late March sale")
+    tab.click("Save")
+    expect tab.texts(css("h1")) == ["Late March sale"]
+    tab.click("Amend the title or time")
+    tab.type("Bidding is due to close", "2027-03-05T16:00")
+    tab.click("Save")
+    expect tab.is_visible("That time has already passed.")
+    tab.type("Bidding is due to close", "2027-03-26T16:00")
+    tab.click("Save")
+    expect tab.has_text(css("hgroup p"), "Due to close Mar 26, 2027")
+  })
+}
+
+test "a sale can be called off only while it has no lots" with test_tabs {
+  play(() => {
+    office = secretary()
+    (kept, mistake) = (call_sale(office), call_sale(office, "Mistake"))
+    _ = enter_lot(grower("gopi"), kept, 50)
+    expect office.send(Server.sales.call_off(kept)) fails e
+      and e.message.contains("strike them first")
+    tab = office.open_tab("/sales/{mistake}/desk")
+    tab.click("Call off the sale")
+    tab.click("Call it off")
+    expect tab.texts(css(".sale-card h2")) == ["March sale"]
   })
 }

@@ -100,9 +100,10 @@ pub State is saved_state.Stored {
   }
 }
 
-// How a sale that has changed may have moved. It's none before it's called. A closed one never
-// changes at all.
+// How a sale that has changed may have moved. It's none before it's called, and after it's called
+// off. A closed one never changes at all.
 table may_follow(was: Stage?, now: Stage?) -> Bool {
+  some(:entries) | none                               => true
   none           | some(:entries)                     => true
   some(:entries) | some(:entries) or some(:bidding)   => true
   some(:bidding) | some(:bidding) or some(:closed(_)) => true

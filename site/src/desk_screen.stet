@@ -1,7 +1,10 @@
 // Where the secretary runs a sale. For anyone else the query is refused.
+import router
+import widgets/dialog
 import ../../src/desk
-import ../../src/sales
+import ../../src/sales { Sale }
 import ./catalog_order { CatalogOrder }
+import ./notice_dialogs { AmendNoticeDialog }
 import ./sale_layout { SaleLayout }
 
 view DeskScreen(id: Text) at "/sales/{id}/desk" in SaleLayout {
@@ -9,4 +12,32 @@ view DeskScreen(id: Text) at "/sales/{id}/desk" in SaleLayout {
   live papers = await Server.desk.of_sale(id)
 
   if @sale.stage is :entries { <CatalogOrder listed={@papers.catalog}/> }
+  if @sale.stage is not :closed(_) { <NoticeButtons sale={@sale}/> }
+}
+
+view NoticeButtons(sale: Sale) {
+  var is_amending = false
+
+  fn call_off() {
+    question = "Call off {sale.notice.title}?"
+    if await dialog.confirm(
+      question,
+      accept: "Call it off",
+      decline: "Keep it",
+      is_destructive: true,
+    ) {
+      await Server.sales.call_off(sale.id)
+      router.replace("/")
+    }
+  }
+
+  <div class="row">
+    <button on.click={@is_amending = true}>"Amend the title or time"</button>
+    if sale.lot_count == 0 {
+      <button on.click={await call_off()}>"Call off the sale"</button>
+    }
+  </div>
+  if @is_amending {
+    <AmendNoticeDialog sale={sale} on.close={@is_amending = false}/>
+  }
 }

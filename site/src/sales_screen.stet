@@ -1,9 +1,9 @@
 // The first screen, which lists the sales.
 import icons { Icon }
-import widgets/dialog
 import ../../src/account
 import ../../src/sales { Sale }
-import ./layout { Field, Shell }
+import ./layout { Shell }
+import ./notice_dialogs { CallSaleDialog }
 import ./sale_layout { Progress }
 
 view SalesScreen() at "/" in Shell {
@@ -31,29 +31,4 @@ view SaleCard(sale: Sale) {
     </hgroup>
     <Progress sale={sale}/>
   </article>
-}
-
-view CallSaleDialog(on.close) {
-  <dialog.Dialog aria-label="Call a sale" on.close={on.close()}>
-    <form
-      on.submit={
-        _ = await Server.sales.call(form)
-        on.close()
-      }
-    >
-      <h2>"Call a sale"</h2>
-      <Field label="Title" name="title" required autocomplete="off" autofocus/>
-      <Field
-        label="Bidding is due to close"
-        hint="Members are told this time, but bidding stays open until you close it."
-        name="closes_at"
-        type="datetime-local"
-        required
-      />
-      <footer>
-        <button type="button" on.click={on.close()}>"Cancel"</button>
-        <button class="primary">"Announce it"</button>
-      </footer>
-    </form>
-  </dialog.Dialog>
 }
