@@ -6,7 +6,7 @@ import server/private_rows { Private }
 import ../share/measures { Price }
 import ./account
 import ./roles { Role }
-import ./state { Lot, Sale, State }
+import ./state { Lot, Sale, State, Tender }
 
 pub fn role_of(user: User) -> Role { roles.with_rank(user.role) }
 
@@ -49,4 +49,25 @@ pub fn own_reserve(db: State, user: User, sale_id: Str, lot_id: Str) -> Price? {
 // member what each grower had earned.
 pub fn grower_name(db: State, user: User, lot: Lot) -> Text? {
   if role_of(user) is :secretary { account.name_of(db, lot.grower_id) } else { none }
+}
+
+// ## Tender forms
+
+pub fn check_is_buyer(user: User) {
+  if role_of(user) is not :buyer { fail calls.forbidden("Only buyers bid.") }
+}
+
+// A buyer can have lots of her own if she was a grower when the sale took entries.
+pub fn check_may_bid_on(db: State, user: User, sale_id: Str, lot_id: Str) {
+  lot = db.lots.get((sale_id, lot_id)) else fail calls.invalid("That lot isn't in this sale.")
+  if lot.grower_id == user.id { fail calls.forbidden("You can't bid on your own lot.") }
+}
+
+pub fn has_lodged(db: State, user: User, sale_id: Str) -> Bool {
+  db.tenders.has((sale_id, user.id))
+}
+
+pub fn own_tender(db: State, user: User, sale_id: Str) -> Tender? {
+  stored = try db.tenders.get((sale_id, user.id))
+  try own(user, stored)
 }

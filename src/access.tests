@@ -3,10 +3,12 @@ import server/access_test { Customer }
 import server/scenarios { anonymous }
 import server/two_worlds
 import ./account { secretary }
+import ./desk { open_sale }
 import ./lots
 import ./main { play }
 import ./people { buyer, grower, invited }
 import ./sales { call_sale }
+import ./tenders { bid, lodging, open_sale_of }
 
 with scenarios
 
@@ -36,6 +38,11 @@ fn set_up_members(name: Str) -> Customer {
   (kept, withdrawn) = (lots.enter_lot(planter, sale, 50), lots.enter_lot(planter, sale, 60))
   _ = planter.send(Server.lots.change(sale, kept, Edit.of(lots.entry(50), entry)))
   planter.send(Server.lots.withdraw(sale, withdrawn, Seen.of(lots.entry(60))))
+
+  bidding = call_sale(office)
+  _ = planter.send(Server.lots.enter(bidding, entry))
+  open_sale(office, bidding)
+  bid(bidder, bidding, 100, 250_000, [2_100])
   Customer {
     people: [bidder, planter],
     staff: [copy office],
@@ -84,5 +91,19 @@ test "nobody else, even the secretary, can tell what a reserve is" {
       _ = outsider.post_call(Server.lots.change(sale, lot, Edit.of(guess, guess)))
       _ = outsider.post_call(Server.lots.withdraw(sale, lot, Seen.of(guess)))
     }
+  })
+}
+
+test "before closing, nobody else, even the secretary, can tell what's on a form" {
+  set_time_limit(5m)
+  two_worlds.run(play, worlds => {
+    (sale, asha, bina) = (open_sale_of([50, 60]), buyer("asha"), buyer("bina"))
+    bid(bina, sale.id, 100, 250_000, [2_100, 2_100])
+    _ = worlds.secretly_either(
+      owner: asha,
+      outsiders: [sale.office, sale.gopi, bina, anonymous()],
+      () => asha.post_call(lodging(asha, sale.id, 100, 250_000, [2_500, 0])),
+      () => asha.post_call(lodging(asha, sale.id, 60, 900_000, [1_900, 2_200])),
+    )
   })
 }

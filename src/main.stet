@@ -17,8 +17,8 @@ import ./people
 import ./routes
 import ./state { database }
 
-// Only access.own can look inside a saved reserve.
-claim never uses private_rows.read_as except [access.own]
+// Only its owner can look inside a saved form or reserve, apart from the rules, which show nothing.
+claim never uses private_rows.read_as except [access.own, state.State.rules]
 
 fn main() {
   system.private_file_modes()  // so that this machine's other users can't read what it saves

@@ -5,6 +5,7 @@ import server/saved_state
 import server/store
 import ../share/goods { Goods }
 import ../share/measures { Price }
+import ../share/settlement { Form }
 import ./roles { Role }
 
 // A form shows the message that follows each `where`.
@@ -24,6 +25,10 @@ pub data Sale { notice: Notice, stage: Stage = :entries }
 // The catalog lists a sale's lots in the order of their places, which may have gaps.
 pub data Lot { grower_id: Text, place: Int, goods: Goods }
 
+// A buyer's lodged form. Tickets sort in the order that forms were lodged, even within a
+// millisecond, and that order breaks ties.
+pub data Tender { form: Form, lodged_at: Moment, ticket: Text }
+
 pub type State {
   // By user id. Members are shown these, and not each other's email addresses.
   pub names: store.Table<Text, UserName> = store.Table(),
@@ -32,6 +37,9 @@ pub type State {
   // These are by sale id and lot id.
   pub lots: store.Table<(Text, Text), Lot> = store.Table(),
   pub reserves: store.Table<(Text, Text), Private<Price>> = store.Table(),
+
+  // By sale id and buyer id.
+  pub tenders: store.Table<(Text, Text), Private<Tender>> = store.Table(),
 }
 
 pub State is store.Tables
@@ -40,6 +48,10 @@ pub State is store.Tables
 pub fn State.catalog(self, sale_id: Str) -> List<(Text, Lot)> {
   lots = @lots.all().under(sale_id).map(row => (row.key().1, row.value()))
   lots.sorted_by(((_, lot)) => lot.place)
+}
+
+pub fn State.is_anothers_lot(self, user_id: Str, sale_id: Str, lot_id: Str) -> Bool {
+  @lots.get((sale_id, lot_id)) is some(lot) and lot.grower_id != user_id
 }
 
 fn State.stage_of(self, sale_id: Str) -> Stage? { @sales.get(sale_id)?.stage }
@@ -62,7 +74,7 @@ pub State is saved_state.Stored {
 
   // This runs after every change, whatever made it. If a rule is broken, nothing is saved.
   fn rules(before: State, after: State, edit tx: saved_state.Tx) {
-    State { names, sales, lots, reserves } = after
+    State { names, sales, lots, reserves, tenders } = after
     is_secretary = tx.role >= Role.secretary.rank()
 
     only_own_name = names.all_changes(before.names, (member_id, _, _) => member_id == tx.user_id)
@@ -97,6 +109,26 @@ pub State is saved_state.Stored {
 
     kept_own_reserves = tx.keeps_rule("only its grower changes a reserve", own_reserves)
     proved require kept_own_reserves
+
+    own_forms = tenders.all_changes(before.tenders, (key, _, tender) => {
+      key.1 == tx.user_id and (tender is none or tender?.owner == tx.user_id)
+    })
+
+    kept_own_forms = tx.keeps_rule("only its buyer changes a form", own_forms)
+    proved require kept_own_forms
+
+    in_time = tenders.all_changes(before.tenders, (key, _, _) => before.stage_of(key.0) == :bidding)
+    kept_in_time = tx.keeps_rule("a form changes only while bidding is open", in_time)
+    proved require kept_in_time
+
+    on_others_lots = tenders.all_changes(before.tenders, (key, _, stored) => {
+      sealed = stored else return true
+      tender = sealed.read(private_rows.read_as(sealed.owner)) else return false
+      tender.form.prices.all((lot_id, _) => after.is_anothers_lot(sealed.owner, key.0, lot_id))
+    })
+
+    kept_on_others_lots = tx.keeps_rule("nobody bids on their own lot", on_others_lots)
+    proved require kept_on_others_lots
   }
 }
 

@@ -22,10 +22,20 @@ fn strike(edit db: State) {
   db.reserves.remove(key)
 }
 
+// A form that bids 2,500 a kilo for Gopi's lot.
+fn tender_of(buyer_id: Str, kilos: Int = 50, rupees: Int = 125_000) -> Private<Tender> {
+  form = settlement.form(kilos, rupees, [("a", 2_500)])
+  Private(buyer_id, Tender { form, lodged_at: Moment.epoch(), ticket: buyer_id })
+}
+
+fn lodge(edit db: State, buyer_id: Str) { db.tenders.put(("march", buyer_id), tender_of(buyer_id)) }
+
+// Asha has lodged a form, if bidding has opened.
 fn state_at(stage: Stage) -> State {
   var db = State {}
   db.sales.insert("march", sale_at(stage))
   enter(edit db, "a", "gopi")
+  if stage is not :entries { lodge(edit db, "asha") }
   db
 }
 
@@ -103,4 +113,25 @@ test "a sale only moves forward" {
   expect broken_rule("secretary", was, db => db.sales.put("march", sale_at(now))) == rule
   expect broken_rule("secretary", each(Stage.bidding, closed), db => db.sales.remove("march"))
     == rule
+}
+
+test "only its buyer changes a form" {
+  (other, rule) = (each("bina", "secretary"), "only its buyer changes a form")
+  ashas: (Text, Text) = ("march", "asha")
+  expect broken_rule("asha", :bidding, db => db.tenders.put(ashas, tender_of("asha", 99))) is none
+  expect broken_rule("asha", :bidding, db => db.tenders.put(ashas, tender_of(other))) == rule
+  expect broken_rule(other, :bidding, db => db.tenders.put(ashas, tender_of(other))) == rule
+  expect broken_rule(other, :bidding, db => db.tenders.remove(ashas)) == rule
+}
+
+test "a form changes only while bidding is open" {
+  (closed, rule) = (Stage.closed(Moment.epoch()), "a form changes only while bidding is open")
+  expect broken_rule("bina", each(Stage.entries, closed), db => lodge(edit db, "bina")) == rule
+  expect broken_rule("asha", closed, db => db.tenders.remove(("march", "asha"))) == rule
+}
+
+test "nobody bids on their own lot" {
+  expect broken_rule("bina", :bidding, db => lodge(edit db, "bina")) is none
+  expect broken_rule("gopi", :bidding, db => lodge(edit db, "gopi"))
+    == "nobody bids on their own lot"
 }

@@ -1,0 +1,97 @@
+// A buyer's tender form, which she may lodge, change and withdraw while bidding is open.
+import calls { Edit, Seen }
+import server/backend { Tx, User }
+import server/private_rows { Private }
+import ../share/measures { Price, SpendingCeiling, WeightCeiling }
+import ../share/settlement { Ceilings, Form }
+import ./access
+import ./state { State, Tender }
+
+// A blank price means no bid.
+pub data Line { key lot_id: Text, price: Price? }
+
+// What's written on the form. The ceilings are blank until it's first lodged.
+pub data Entries { max_kilos: WeightCeiling?, max_rupees: SpendingCeiling?, lines: List<Line> }
+
+// The form that stands, or a blank one. It has a line for each lot, in catalog order.
+pub data Sheet { entries: Entries, lodged_at: Moment? }
+
+export query mine(user: User, db: State, sale_id: Text) -> Sheet { sheet_of(db, user, sale_id) }
+
+fn sheet_of(db: State, user: User, sale_id: Str) -> Sheet {
+  sale = access.sale(db, user, sale_id)
+  tender = access.own_tender(db, user, sale_id)
+  lots = if sale.stage is :entries { [] } else { db.catalog(sale_id) }
+  entries = Entries {
+    max_kilos: tender?.form.ceilings.kilos,
+    max_rupees: tender?.form.ceilings.rupees,
+    lines: lots.map(((lot_id, _)) => Line { lot_id, price: tender?.form.prices.get(lot_id) }),
+  }
+
+  Sheet { entries, lodged_at: tender?.lodged_at }
+}
+
+// The whole form replaces the earlier one, or else none of it does.
+export mutation lodge(
+  user: User,
+  edit db: State,
+  edit tx: Tx,
+  sale_id: Text,
+  change: Edit<Entries>,
+) -> Entries {
+  check_takes_forms(db, user, sale_id)
+  access.check_is_buyer(user)
+  entries = change.over(sheet_of(db, user, sale_id).entries)
+  form = Form { ceilings: ceilings_in(entries), prices: prices_in(db, user, sale_id, entries) }
+
+  // Lodging the same form again mustn't cost her her place in a tie.
+  if access.own_tender(db, user, sale_id)?.form != form {
+    tender = Tender { form, lodged_at: tx.now, ticket: tx.new_id() }
+    db.tenders.put((sale_id, user.id), Private(user.id, tender))
+  }
+
+  sheet_of(db, user, sale_id).entries
+}
+
+export mutation withdraw(user: User, edit db: State, sale_id: Text, seen: Seen<Sheet>) {
+  check_takes_forms(db, user, sale_id)
+  seen.check_unchanged(sheet_of(db, user, sale_id))
+  db.tenders.remove((sale_id, user.id))
+}
+
+fn check_takes_forms(db: State, user: User, sale_id: Str) {
+  match access.sale(db, user, sale_id).stage {
+    :bidding => {}
+    :entries => fail calls.invalid("Bidding hasn't opened yet.")
+    :closed(_) if access.has_lodged(db, user, sale_id) => fail calls.invalid(
+      "Bidding has closed, so this change was refused. Your earlier form stands."
+    )
+    :closed(_) => fail calls.invalid("Bidding has closed, so this form was refused.")
+  }
+}
+
+fn ceilings_in(entries: Entries) -> Ceilings {
+  kilos = entries.max_kilos else fail calls.invalid("Set a weight ceiling.", field: "max_kilos")
+  rupees =
+    entries.max_rupees else fail calls.invalid("Set a spending ceiling.", field: "max_rupees")
+  Ceilings { kilos, rupees }
+}
+
+fn prices_in(db: State, user: User, sale_id: Str, entries: Entries) -> Map<Text, Price> {
+  claim if succeeds {
+    every lot_id, _ in result { db.is_anothers_lot(user.id, sale_id, lot_id) }
+  }
+
+  var prices = Map<Text, Price>()
+  for line in entries.lines {
+    invariant every lot_id, _ in prices { db.is_anothers_lot(user.id, sale_id, lot_id) }
+
+    price = line.price else continue
+    access.check_may_bid_on(db, user, sale_id, line.lot_id)
+    if prices.has(line.lot_id) { fail calls.invalid("The form has two prices for one lot.") }
+    prices[line.lot_id] = price
+  }
+
+  if prices.is_empty() { fail calls.invalid("Write a price for at least one lot.") }
+  prices
+}

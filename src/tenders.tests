@@ -1,0 +1,133 @@
+import calls { ExportCall }
+import server/scenarios { TestClient, kill, start, wait }
+import ./account { secretary }
+import ./desk { open_sale }
+import ./lots { enter_lot }
+import ./main { play }
+import ./people { buyer, grower, id_of }
+import ./sales { call_sale }
+
+with scenarios
+
+// A sale that's open for bidding, on lots that are all Gopi's.
+pub data OpenSale { id: Text, office: TestClient, gopi: TestClient }
+
+// Each lot has a reserve of 2,000.
+pub fn open_sale_of(weights: [Int]) -> OpenSale {
+  (office, gopi) = (secretary(), grower("gopi"))
+  id = call_sale(office)
+  for kilos in weights { _ = enter_lot(gopi, id, kilos) }
+  open_sale(office, id)
+  OpenSale { id, office, gopi }
+}
+
+// The call that lodges these prices, in catalog order, over whatever stands. A 0 is no bid.
+pub fn lodging(
+  member: TestClient,
+  sale: Str,
+  kilos: Int,
+  rupees: Int,
+  prices: [Int],
+) -> ExportCall<Entries> {
+  was = member.send(Server.tenders.mine(sale)).entries
+  lines = List.filled_by(prices.size, i => Line {
+    lot_id: was.lines[i].lot_id,
+    price: Price.of(prices[i]),
+  })
+
+  Server.tenders.lodge(sale, Edit.of(was, Entries { max_kilos: kilos, max_rupees: rupees, lines }))
+}
+
+pub fn bid(member: TestClient, sale: Str, kilos: Int, rupees: Int, prices: [Int]) {
+  _ = member.send(lodging(member, sale, kilos, rupees, prices))
+}
+
+pub fn standing_prices(member: TestClient, sale: Str) -> List<Int> {
+  member.send(Server.tenders.mine(sale)).entries.lines.map(line => Int(line.price else 0))
+}
+
+test "a form replaces the earlier one, lasts through a restart, and can be withdrawn" {
+  play(() => {
+    (sale, asha) = (open_sale_of([50, 60]).id, buyer("asha"))
+    bid(asha, sale, 100, 250_000, [2_100, 2_200])
+    seen = asha.send(Server.tenders.mine(sale))
+    bid(asha, sale, 100, 250_000, [0, 2_300])
+    kill()
+    start([])
+    expect standing_prices(asha, sale) == [0, 2_300]
+    expect standing_prices(buyer("bina"), sale) == [0, 0]
+
+    expect asha.send(Server.tenders.withdraw(sale, Seen.of(seen))) fails e
+      and e.code == "changed_elsewhere"
+    asha.send(Server.tenders.withdraw(sale, Seen.of(asha.send(Server.tenders.mine(sale)))))
+    expect asha.send(Server.tenders.mine(sale)).lodged_at is none
+  })
+}
+
+test "a form counts as lodged when it was last changed" {
+  play(() => {
+    (sale, asha) = (open_sale_of([50]).id, buyer("asha"))
+    bid(asha, sale, 100, 250_000, [2_100])
+    first = asha.send(Server.tenders.mine(sale)).lodged_at
+    wait(1m)
+    bid(asha, sale, 100, 250_000, [2_100])
+    expect asha.send(Server.tenders.mine(sale)).lodged_at == first
+    bid(asha, sale, 101, 250_000, [2_100])
+    expect asha.send(Server.tenders.mine(sale)).lodged_at != first
+  })
+}
+
+test "a faulty form is refused whole, and the earlier one stands" {
+  play(() => {
+    (sale, asha) = (open_sale_of([50, 60]).id, buyer("asha"))
+    bid(asha, sale, 100, 250_000, [2_100, 0])
+    was = asha.send(Server.tenders.mine(sale)).entries
+    line = Line { ..was.lines[1], price: 2_500 }
+    faults = [
+      (Entries { ..was, max_kilos: none }, "Set a weight ceiling."),
+      (Entries { ..was, max_rupees: none }, "Set a spending ceiling."),
+      (Entries { ..was, lines: [] }, "Write a price for at least one lot."),
+      (Entries { ..was, lines: [line, line] }, "The form has two prices for one lot."),
+      (
+        Entries { ..was, lines: [line, Line { ..line, lot_id: "x" }] },
+        "That lot isn't in this sale.",
+      ),
+    ]
+
+    for (entries, message) in faults {
+      expect asha.send(Server.tenders.lodge(sale, Edit.of(was, entries))) fails e
+        and e.message == message
+    }
+
+    expect asha.send(Server.tenders.mine(sale)).entries == was
+  })
+}
+
+test "only buyers bid, only once bidding opens, and never on their own lots" {
+  play(() => {
+    (OpenSale { id, office, gopi }, asha) = (open_sale_of([50]), buyer("asha"))
+    for member in [copy office, copy gopi] {
+      expect bid(member, id, 100, 250_000, [2_100]) fails e and e.message == "Only buyers bid."
+    }
+
+    expect bid(asha, call_sale(office), 100, 250_000, []) fails e
+      and e.message == "Bidding hasn't opened yet."
+    office.send(Server.people.set_role(id_of(office, "gopi"), :buyer))
+    expect bid(gopi, id, 100, 250_000, [2_100]) fails e
+      and e.message == "You can't bid on your own lot."
+  })
+}
+
+test "a form is lodged whole or not at all, even if the server crashes or its disk fails" {
+  set_time_limit(2m)
+  play(() => {
+    (sale, asha) = (open_sale_of([50, 60]).id, buyer("asha"))
+    bid(asha, sale, 100, 250_000, [2_100, 0])
+    change = lodging(asha, sale, 100, 250_000, [0, 2_200])
+    same_call = asha.with_header("idempotency-key", "second-form")
+    _ = simulate(() => same_call.post_call(change))
+    expect standing_prices(asha, sale) is [2_100, 0] | [0, 2_200]
+    _ = same_call.send(change)
+    expect standing_prices(asha, sale) == [0, 2_200]
+  })
+}
