@@ -45,10 +45,28 @@ pub fn own_reserve(db: State, user: User, sale_id: Str, lot_id: Str) -> Price? {
   try own(user, stored)
 }
 
-// The catalog names growers only to the secretary. Otherwise the winning prices would tell every
-// member what each grower had earned.
-pub fn grower_name(db: State, user: User, lot: Lot) -> Text? {
-  if role_of(user) is :secretary { account.name_of(db, lot.grower_id) } else { none }
+// What a member may know of who dealt in a lot, and at what price.
+pub data Dealing { price: Price?, grower: Text?, buyer: Text?, is_grower: Bool, is_winner: Bool }
+
+// Every member sees the winning price. The names are only for the secretary and the two who dealt,
+// or else the prices would tell everyone what each grower earned and each buyer spent.
+pub fn dealing(db: State, user: User, sale_id: Str, lot_id: Str, lot: Lot) -> Dealing {
+  claim if result.grower is not none or result.buyer is not none {
+    user.role >= Role.secretary.rank()
+      or lot.grower_id == user.id
+      or db.awards.row((sale_id, lot_id))?.buyer_id == user.id
+  }
+
+  award = db.awards.get((sale_id, lot_id))
+  (is_grower, is_winner) = (lot.grower_id == user.id, award?.buyer_id == user.id)
+  sees_names = is_grower or is_winner or user.role >= Role.secretary.rank()
+  Dealing {
+    price: award?.price,
+    grower: if sees_names { account.name_of(db, lot.grower_id) } else { none },
+    buyer: if sees_names { award.map(won => account.name_of(db, won.buyer_id)) } else { none },
+    is_grower,
+    is_winner,
+  }
 }
 
 // ## Tender forms

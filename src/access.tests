@@ -3,6 +3,7 @@ import server/access_test { Customer }
 import server/scenarios { anonymous }
 import server/two_worlds
 import ./account { secretary }
+import ./closing
 import ./desk { open_sale }
 import ./lots
 import ./main { play }
@@ -96,14 +97,50 @@ test "nobody else, even the secretary, can tell what a reserve is" {
 
 test "before closing, nobody else, even the secretary, can tell what's on a form" {
   set_time_limit(5m)
+  two_worlds.run(
+    play,
+    worlds => {
+      (sale, asha, bina) = (open_sale_of([50, 60]), buyer("asha"), buyer("bina"))
+      bid(bina, sale.id, 100, 250_000, [2_100, 2_100])
+      _ = worlds.secretly_either(
+        owner: asha,
+        outsiders: [sale.office, sale.gopi, bina, anonymous()],
+        () => asha.post_call(lodging(asha, sale.id, 100, 250_000, [2_500, 0])),
+        () => asha.post_call(lodging(asha, sale.id, 60, 900_000, [1_900, 2_200])),
+      )
+    },
+    except: ["POST /_calls/desk/close_bidding"],
+  )
+}
+
+test "after closing, nobody else can tell a losing bid, a skipped bid or a ceiling" {
+  set_time_limit(5m)
   two_worlds.run(play, worlds => {
-    (sale, asha, bina) = (open_sale_of([50, 60]), buyer("asha"), buyer("bina"))
-    bid(bina, sale.id, 100, 250_000, [2_100, 2_100])
+    (sale, asha, bina) = (open_sale_of([50, 60, 40]), buyer("asha"), buyer("bina"))
+    bid(bina, sale.id, 200, 500_000, [2_100, 2_100, 0])
     _ = worlds.secretly_either(
       owner: asha,
-      outsiders: [sale.office, sale.gopi, bina, anonymous()],
-      () => asha.post_call(lodging(asha, sale.id, 100, 250_000, [2_500, 0])),
-      () => asha.post_call(lodging(asha, sale.id, 60, 900_000, [1_900, 2_200])),
+      outsiders: [sale.office, sale.gopi, bina],
+      () => asha.post_call(lodging(asha, sale.id, 50, 250_000, [2_500, 2_900, 2_900])),
+      () => asha.post_call(lodging(asha, sale.id, 900, 900_000, [2_500, 2_050, 0])),
     )
+
+    closing.close(sale)
+  })
+}
+
+test "after closing, other members can't tell who won a lot" {
+  set_time_limit(5m)
+  two_worlds.run(play, worlds => {
+    (sale, asha, bina, chitra) = (open_sale_of([50]), buyer("asha"), buyer("bina"), buyer("chitra"))
+    bid(chitra, sale.id, 50, 250_000, [2_100])
+    _ = worlds.secretly_either(
+      owner: asha,
+      outsiders: [chitra, grower("gita")],
+      () => asha.post_call(lodging(asha, sale.id, 50, 250_000, [2_500])),
+      () => bina.post_call(lodging(bina, sale.id, 50, 250_000, [2_500])),
+    )
+
+    closing.close(sale)
   })
 }

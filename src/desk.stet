@@ -1,8 +1,9 @@
 // What the secretary does to run a sale.
 import calls { Seen }
-import server/backend { Staff, User }
+import server/backend { Now, Staff, User }
 import ./access
 import ./catalog { Catalog, ListedLot }
+import ./closing
 import ./sales
 import ./state { Lot, State }
 
@@ -55,5 +56,18 @@ export mutation open_bidding(staff: Staff, edit db: State, seen: Seen<Catalog>) 
   )
   if current.lots.is_empty() { fail calls.invalid("There are no lots to bid on yet.") }
   sale.stage = :bidding
+  db.sales.put(sale_id, sale)
+}
+
+// The sale closes and its lots are awarded in one change, so no form can come between the two.
+export mutation close_bidding(staff: Staff, edit db: State, now: Now, sale_id: Text) {
+  var sale = access.sale(db, User.of_staff(staff), sale_id)
+  match sale.stage {
+    :bidding => sale.stage = :closed(now)
+    :entries => fail calls.invalid("Bidding hasn't opened yet.")
+    :closed(_) => fail calls.invalid("Bidding has already been closed.")
+  }
+
+  closing.award_lots(edit db, sale_id)
   db.sales.put(sale_id, sale)
 }

@@ -66,7 +66,7 @@ test "a lot isn't changed or withdrawn from a screen that's out of date" {
   })
 }
 
-test "the catalog names a lot's grower only to the secretary" {
+test "the catalog names a lot's grower to the secretary, and not to other members" {
   play(() => {
     office = secretary()
     sale = call_sale(office)

@@ -13,12 +13,14 @@ import server/http
 import server/private_rows
 import server/saved_state
 import ./access
+import ./desk
 import ./people
 import ./routes
 import ./state { database }
 
-// Only its owner can look inside a saved form or reserve, apart from the rules, which show nothing.
-claim never uses private_rows.read_as except [access.own, state.State.rules]
+// Only its owner can look inside a saved form or reserve. The exceptions are the rules and the
+// closing of a sale, neither of which returns anything.
+claim never uses private_rows.read_as except [access.own, state.State.rules, desk.close_bidding]
 
 fn main() {
   system.private_file_modes()  // so that this machine's other users can't read what it saves

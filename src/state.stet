@@ -29,6 +29,9 @@ pub data Lot { grower_id: Text, place: Int, goods: Goods }
 // millisecond, and that order breaks ties.
 pub data Tender { form: Form, lodged_at: Moment, ticket: Text }
 
+// A lot that has been sold. It has no weight of its own, since a lot only sells whole.
+pub data Award { buyer_id: Text, price: Price }
+
 pub type State {
   // By user id. Members are shown these, and not each other's email addresses.
   pub names: store.Table<Text, UserName> = store.Table(),
@@ -37,6 +40,7 @@ pub type State {
   // These are by sale id and lot id.
   pub lots: store.Table<(Text, Text), Lot> = store.Table(),
   pub reserves: store.Table<(Text, Text), Private<Price>> = store.Table(),
+  pub awards: store.Table<(Text, Text), Award> = store.Table(),
 
   // By sale id and buyer id.
   pub tenders: store.Table<(Text, Text), Private<Tender>> = store.Table(),
@@ -74,7 +78,7 @@ pub State is saved_state.Stored {
 
   // This runs after every change, whatever made it. If a rule is broken, nothing is saved.
   fn rules(before: State, after: State, edit tx: saved_state.Tx) {
-    State { names, sales, lots, reserves, tenders } = after
+    State { names, sales, lots, reserves, awards, tenders } = after
     is_secretary = tx.role >= Role.secretary.rank()
 
     only_own_name = names.all_changes(before.names, (member_id, _, _) => member_id == tx.user_id)
@@ -123,12 +127,26 @@ pub State is saved_state.Stored {
 
     on_others_lots = tenders.all_changes(before.tenders, (key, _, stored) => {
       sealed = stored else return true
-      tender = sealed.read(private_rows.read_as(sealed.owner)) else return false
-      tender.form.prices.all((lot_id, _) => after.is_anothers_lot(sealed.owner, key.0, lot_id))
+      prices = unsealed(sealed).form.prices
+      prices.all((lot_id, _) => after.is_anothers_lot(sealed.owner, key.0, lot_id))
     })
 
     kept_on_others_lots = tx.keeps_rule("nobody bids on their own lot", on_others_lots)
     proved require kept_on_others_lots
+
+    at_closing = awards.all_changes(before.awards, (key, _, _) => {
+      before.stage_of(key.0) == :bidding and after.stage_of(key.0) is some(:closed(_))
+    })
+
+    kept_at_closing = tx.keeps_rule("lots are awarded once, as their sale closes", at_closing)
+    proved require kept_at_closing
+
+    // These two are proved of `settle`. Here they're checked again, on the rows that are saved.
+    as_bid = awards.all_changes(before.awards, (key, _, _) => after.is_sold_as_bid(key.0, key.1))
+    tx.guard_rule("a lot sells at its buyer's price, and meets its reserve", as_bid)
+
+    within_ceilings = sales.all_changes(before.sales, (id, _, _) => after.is_within_ceilings(id))
+    tx.guard_rule("nobody wins beyond either ceiling", within_ceilings)
   }
 }
 
@@ -151,4 +169,32 @@ fn may_change_lot(user_id: Str, is_secretary: Bool, old_lot: Lot?, new_lot: Lot?
       and (now.goods == was.goods or was.grower_id == user_id)
       and (now.place == was.place or is_secretary)
   }
+}
+
+fn State.is_sold_as_bid(self, sale_id: Str, lot_id: Str) -> Bool {
+  award = @awards.get((sale_id, lot_id)) else return true
+  reserve = @reserves.get((sale_id, lot_id)) else return false
+  tender = @tenders.get((sale_id, award.buyer_id)) else return false
+  unsealed(tender).form.prices.get(lot_id) == award.price and award.price >= unsealed(reserve)
+}
+
+fn State.is_within_ceilings(self, sale_id: Str) -> Bool {
+  var kilos = Map<Text, Int>(), rupees = Map<Text, Int>()
+  for row in @awards.all().under(sale_id) {
+    award = row.value()
+    lot = @lots.get(row.key()) else return false
+    kilos.get_or_insert(award.buyer_id, 0) += lot.goods.kilos
+    rupees.get_or_insert(award.buyer_id, 0) += Int(lot.goods.kilos) * award.price
+  }
+
+  @tenders.all().under(sale_id).values().all(tender => {
+    ceilings = unsealed(tender).form.ceilings
+    (kilos.get(tender.owner) else 0) <= ceilings.kilos
+      and (rupees.get(tender.owner) else 0) <= ceilings.rupees
+  })
+}
+
+// A claim in main.stet lets only the rules and the closing of a sale call this.
+pub fn unsealed<T: Copy + Owned>(stored: Private<T>) -> T {
+  stored.read(private_rows.read_as(stored.owner)) else panic("its owner can read it")
 }

@@ -47,7 +47,10 @@ table role_of(user_id: Str) -> Role {
 
 // Returns the name of the rule that stops this user from making this edit, or none if they may.
 fn broken_rule(user_id: Str, stage: Stage, make_edit: fn(edit State)) -> Text? {
-  before = state_at(stage)
+  broken_rule_in(state_at(stage), user_id, make_edit)
+}
+
+fn broken_rule_in(before: State, user_id: Str, make_edit: fn(edit State)) -> Text? {
   var after = copy before
   var tx = saved_state.fake_tx(user_id, Moment.epoch(), role_of(user_id).rank())
   make_edit(edit after)
@@ -134,4 +137,47 @@ test "nobody bids on their own lot" {
   expect broken_rule("bina", :bidding, db => lodge(edit db, "bina")) is none
   expect broken_rule("gopi", :bidding, db => lodge(edit db, "gopi"))
     == "nobody bids on their own lot"
+}
+
+fn close_with(edit db: State, buyer_id: Str, price: Price) {
+  db.sales.put("march", sale_at(:closed(Moment.epoch())))
+  db.awards.put(key, Award { buyer_id, price })
+}
+
+test "lots are awarded once, as their sale closes" {
+  expect broken_rule("secretary", :bidding, db => close_with(edit db, "asha", 2_500)) is none
+  award = Award { buyer_id: "asha", price: 2_500 }
+  stage = each(Stage.bidding, Stage.closed(Moment.epoch()))
+  expect broken_rule("secretary", stage, db => db.awards.put(key, award))
+    == "lots are awarded once, as their sale closes"
+}
+
+test "a lot sells at its buyer's price, and meets its reserve" {
+  rule = "a lot sells at its buyer's price, and meets its reserve"
+  expect broken_rule("secretary", :bidding, db => close_with(edit db, "asha", 2_501)) == rule
+  expect broken_rule("secretary", :bidding, db => close_with(edit db, "bina", 2_500)) == rule
+
+  var before = state_at(:bidding)
+  before.reserves.put(key, Private("gopi", 2_501))
+  expect broken_rule_in(before, "secretary", db => close_with(edit db, "asha", 2_500)) == rule
+}
+
+test "nobody wins beyond either ceiling, counting all of her lots" {
+  (kilos, rupees, is_within) =
+    each((100, 250_000, true), (99, 250_000, false), (100, 249_999, false))
+  form = settlement.form(kilos, rupees, [("a", 2_500), ("b", 2_500)])
+  var before = state_at(:bidding)
+  enter(edit before, "b", "gopi")
+  before.tenders.put(("march", "asha"), Private("asha", Tender {
+    form,
+    lodged_at: Moment.epoch(),
+    ticket: "1",
+  }))
+
+  broken = broken_rule_in(before, "secretary", db => {
+    close_with(edit db, "asha", 2_500)
+    db.awards.put(("march", "b"), Award { buyer_id: "asha", price: 2_500 })
+  })
+
+  expect broken == (if is_within { none } else { "nobody wins beyond either ceiling" })
 }

@@ -1,0 +1,22 @@
+// Opens a sale's sealed forms and reserves, and saves who won each lot. A claim in main.stet lets
+// only desk.close_bidding call this.
+import ../share/settlement { Lot }
+import ./state { Award, State, unsealed }
+
+pub fn award_lots(edit db: State, sale_id: Str) {
+  lots = db.catalog(sale_id).map(((id, lot)) => {
+    reserve = db.reserves.get((sale_id, id)) else panic("every lot has a reserve")
+    Lot { id, kilos: lot.goods.kilos, reserve: unsealed(reserve) }
+  })
+
+  tenders = db.tenders.all().under(sale_id).values().map(stored => (stored.owner, unsealed(stored)))
+  in_order = tenders.sorted_by(((_, tender)) => copy tender.ticket)
+  for position, outcome in settlement.settle(
+    lots,
+    in_order.map(((_, tender)) => copy tender.form),
+  ) {
+    win = outcome else continue
+    award = Award { buyer_id: in_order[win.form].0, price: win.price }
+    db.awards.put((sale_id, lots[position].id), award)
+  }
+}
