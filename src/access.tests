@@ -40,10 +40,14 @@ fn set_up_members(name: Str) -> Customer {
   _ = planter.send(Server.lots.change(sale, kept, Edit.of(lots.entry(50), entry)))
   planter.send(Server.lots.withdraw(sale, withdrawn, Seen.of(lots.entry(60))))
 
-  bidding = call_sale(office)
-  _ = planter.send(Server.lots.enter(bidding, entry))
-  open_sale(office, bidding)
-  bid(bidder, bidding, 100, 250_000, [2_100])
+  (closed, bidding) = (call_sale(office), call_sale(office))
+  for id in [copy closed, bidding] {
+    _ = planter.send(Server.lots.enter(id, entry))
+    open_sale(office, id)
+    bid(bidder, id, 100, 250_000, [2_100])
+  }
+
+  office.send(Server.desk.close_bidding(closed))
   Customer {
     people: [bidder, planter],
     staff: [copy office],
