@@ -5,6 +5,10 @@
 
 :root {
   --radius: 0.375rem;
+  --paper: light-dark(#fffdf4, #22211b);
+  --rule: light-dark(#c5d6e0, #39444b);
+  --margin-rule: light-dark(#dd9c93, #7c4a44);
+  --ink: light-dark(#1f3d8f, #a9c1ff);
   --font-heading: "Iowan Old Style", "Palatino Linotype", Palatino, Georgia, "Liberation Serif", serif;
 }
 
@@ -18,6 +22,12 @@
 .pair { display: grid; grid-template-columns: 1fr 1fr; gap: 1rem; align-items: start }
 @media print { .screen-only { display: none !important } }
 
+/* The parts of a sale */
+.parts { display: flex; gap: 1.5rem; border-bottom: 1px solid var(--border) }
+.parts a { margin-bottom: -1px; padding-block: 0.5rem; border-bottom: 2px solid transparent; color: var(--muted-foreground); text-decoration: none }
+.parts a:is(:hover, [aria-current]) { color: var(--foreground) }
+.parts a[aria-current] { border-color: var(--primary); font-weight: 600 }
+
 /* Pods and lots */
 .pod { width: 1.75rem; height: 1.75rem; flex: none; overflow: visible }
 .pods { display: inline-flex; align-items: center; gap: 0.5rem; vertical-align: middle }
@@ -26,6 +36,35 @@
 
 .ordered-lot { display: grid; flex: 1; grid-template-columns: 2.5rem 3fr 2fr 5rem auto; align-items: center; gap: 0.25rem 1rem }
 .ordered-lot .weight { text-align: end }
+
+/* Ruled paper, for the tender form and whatever else is printed */
+.paper { display: grid; gap: 1.25rem; grid-template-columns: minmax(0, 1fr); padding: clamp(0.75rem, 3vw, 2rem); border: 1px solid var(--border); border-radius: 2px; background: var(--paper); box-shadow: 0 1px 2px #0001, 0 8px 24px -12px #0003 }
+.letterhead { padding-bottom: 0.75rem; border-bottom: 3px double var(--foreground); text-align: center }
+.letterhead p:first-child { font-size: 0.75rem; letter-spacing: 0.14em; text-transform: uppercase }
+.letterhead h2 { font-family: var(--font-heading); font-size: 1.6rem }
+.small-print { color: var(--muted-foreground); font-size: 0.85rem }
+.ledger, .ledger tr { --row-background: var(--paper); --border: var(--rule) }
+.ledger th { background: var(--paper) }
+@media (width > 40rem) {
+  .ledger tr > :first-child { border-inline-end: 3px double var(--margin-rule) }
+}
+
+/* The tender form, on which what's typed looks like ink */
+form.tender { display: grid; grid-template-columns: minmax(0, 1fr) 19rem; align-items: start; gap: 1.5rem; max-width: none }
+.tender aside { position: sticky; top: 4.5rem }
+.tender input { border-width: 0 0 1px; border-radius: 0; background: color-mix(in srgb, var(--ink) 6%, transparent); box-shadow: none; color: var(--ink); font-family: var(--font-heading); font-size: 1.2rem; font-style: italic }
+.tender td input { width: 6.5rem; text-align: end }
+.cost { display: inline-grid; min-width: 7.25rem; line-height: 1.2 }
+.standing h2 { display: flex; align-items: center; gap: 0.4rem; margin-bottom: 0.25rem; font-size: 1.05rem }
+.standing p, .outlook dt { color: var(--muted-foreground) }
+.outlook { display: block; margin: 0; border-top: 1px solid var(--border) }
+.outlook dt { margin-top: 0.75rem }
+.outlook dd { margin: 0; font-weight: 600 }
+.gauges { display: grid; grid-template-columns: repeat(auto-fit, minmax(14rem, 1fr)); gap: 0.75rem 2rem }
+.gauge { display: grid; grid-template-columns: 1fr auto; gap: 0.25rem; font-size: 0.9rem }
+.gauge .track { grid-column: 1 / -1; height: 0.5rem; border-radius: 1rem; background: var(--border) }
+.gauge .track div { height: 100%; border-radius: inherit; background: var(--primary); print-color-adjust: exact; transition: width 0.2s }
+@media (width < 62rem) { form.tender { grid-template-columns: minmax(0, 1fr) } }
 
 /* How far a sale has got */
 .progress { display: flex; gap: 0.25rem; margin: 0; padding: 0; list-style: none; font-size: 0.8rem }

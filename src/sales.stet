@@ -15,7 +15,11 @@ pub data Sale {
   lot_count: Int,
   kilos: Int,
   own_lot_count: Int,
-  is_grower: Bool,  // Someone whose role has changed is still a grower where they have lots.
+  has_lodged: Bool,
+
+  // Someone whose role has changed keeps the old one too, where they have a form or lots.
+  is_buyer: Bool,
+  is_grower: Bool,
   is_secretary: Bool,
 }
 
@@ -30,6 +34,7 @@ export query one(user: User, db: State, sale_id: Text) -> Sale {
 fn shown(db: State, user: User, id: Str, saved: state.Sale) -> Sale {
   lots = db.lots.all().under(id).values()
   own_lot_count = lots.count(lot => lot.grower_id == user.id)
+  has_lodged = access.has_lodged(db, user, id)
   Sale {
     id,
     notice: saved.notice,
@@ -37,6 +42,8 @@ fn shown(db: State, user: User, id: Str, saved: state.Sale) -> Sale {
     lot_count: lots.size,
     kilos: lots.sum(lot => Int(lot.goods.kilos)),
     own_lot_count,
+    has_lodged,
+    is_buyer: access.role_of(user) is :buyer or has_lodged,
     is_grower: access.role_of(user) is :grower or own_lot_count > 0,
     is_secretary: access.role_of(user) is :secretary,
   }

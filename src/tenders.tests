@@ -1,4 +1,5 @@
 import calls { ExportCall }
+import test_tabs { BrowserTab, css }
 import server/scenarios { TestClient, kill, start, wait }
 import ./account { secretary }
 import ./desk { open_sale }
@@ -129,5 +130,88 @@ test "a form is lodged whole or not at all, even if the server crashes or its di
     expect standing_prices(asha, sale) is [2_100, 0] | [0, 2_200]
     _ = same_call.send(change)
     expect standing_prices(asha, sale) == [0, 2_200]
+  })
+}
+
+// ## Through the page
+
+pub fn fill_in(tab: BrowserTab, kilos: Str, rupees: Str, prices: [Str]) {
+  tab.type("Weight ceiling, in kilos", kilos)
+  tab.type("Spending ceiling, in ₹", rupees)
+  for lot, price in prices { tab.type("Price for lot {lot + 1}", price) }
+}
+
+test "the form shows what each bid costs, and what fits her ceilings" with test_tabs {
+  play(() => {
+    sale = open_sale_of([50, 60, 10, 40, 101, 90]).id
+    tab = buyer("asha").open_tab("/sales/{sale}")
+    tab.click("Your tender")
+    expect lots.column(tab, 3) == ["50 kg", "60 kg", "10 kg", "40 kg", "101 kg", "90 kg"]
+    expect tab.texts(css(".outlook dd")) == ["Nothing yet"]
+    fill_in(tab, "100", "300000", ["2500", "2400", "", "2500", "2000", "3400"])
+    expect tab.texts(css(".cost > *")) == [
+      "₹1,25,000",
+      "₹1,44,000", "If there's room",
+      "₹1,00,000",
+      "₹2,02,000", "Over your ceiling",
+      "₹3,06,000", "Over your ceiling",
+    ]
+
+    expect tab.texts(css(".outlook dd"))
+      == ["5 lots, 341 kg for ₹8,77,000", "2 lots, 90 kg for ₹2,25,000"]
+    expect tab.texts(css(".gauge strong")) == ["90 kg of 100 kg", "₹2,25,000 of ₹3,00,000"]
+    for (gauge, width) in [("first", "90%"), ("last", "75%")] {
+      expect (tab.attribute(css(".gauge:{gauge}-child .track div"), "style") else "").contains(
+        width
+      )
+    }
+  })
+}
+
+test "a buyer lodges her form, discards one change, lodges another and withdraws" with test_tabs {
+  play(() => {
+    (sale, asha) = (open_sale_of([50, 60]).id, buyer("asha"))
+    tab = asha.open_tab("/sales/{sale}/tender")
+    fill_in(tab, "", "2,50,000", ["2,100"])
+    tab.press_in("Price for lot 1", "enter")
+    expect tab.is_focused("Price for lot 2") and tab.is_visible("Not lodged yet")
+    tab.click("Lodge my form")
+    expect tab.is_visible("Set a weight ceiling.")
+    tab.type("Weight ceiling, in kilos", "100")
+    tab.click("Lodge my form")
+    expect tab.is_visible("Lodged and sealed") and standing_prices(asha, sale) == [2_100, 0]
+    expect asha.send(Server.tenders.mine(sale)).entries.max_rupees == 250_000
+
+    tab.type("Price for lot 2", "9000")
+    expect tab.is_visible("Changes not lodged")
+    tab.click("Catalog")
+    expect tab.address() == "/sales/{sale}/tender"
+    tab.click("Discard my changes")
+    expect tab.value("Price for lot 2") == "" and tab.is_visible("Lodged and sealed")
+
+    fill_in(tab, "100", "250000", ["", "2200"])
+    tab.set_network(:lost_reply(1))
+    tab.click("Lodge my changes")
+    wait(45s)
+    expect tab.is_visible("Lodged and sealed") and standing_prices(asha, sale) == [0, 2_200]
+    tab.click("Withdraw my form")
+    tab.click("Withdraw it")
+    expect tab.is_visible("Not lodged yet") and tab.value("Price for lot 2") == ""
+  })
+}
+
+test "a change from her phone doesn't overwrite one from her laptop unasked" with test_tabs {
+  play(() => {
+    (sale, asha) = (open_sale_of([50]).id, buyer("asha"))
+    bid(asha, sale, 100, 250_000, [2_100])
+    phone = asha.open_tab("/sales/{sale}/tender")
+    phone.type("Price for lot 1", "2300")
+    bid(asha, sale, 100, 250_000, [2_200])
+    wait(2s)
+    phone.click("Lodge my changes")
+    expect standing_prices(asha, sale) == [2_200]
+    phone.click("Keep mine")
+    phone.click("Lodge my changes")
+    expect standing_prices(asha, sale) == [2_300]
   })
 }

@@ -10,6 +10,7 @@ import ./lots_screen
 import ./people_screen
 import ./reset_screens
 import ./sales_screen
+import ./tender_screen
 import ./sign_in { SignInForm }
 
 // The page's settings, which an ordinary app leaves as they are.

@@ -7,10 +7,11 @@ import widgets/toasts
 import ../../src/account
 import ./pod { Pod }
 import ./sign_in { SignInAgain }
+import ./wording
 
 // Goes around every screen.
 pub view Layout(children: view()) {
-  <title>"Cardamom Hills Spice Association"</title>
+  <title>{wording.association}</title>
   if Server.session_ended { <SignInAgain/> }
 
   // An invisible screen keeps its typing and its scroll position.

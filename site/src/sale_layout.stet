@@ -1,7 +1,6 @@
 // What goes around each of a sale's screens: its title, how far it has got, and its tabs.
 import locale
 import router
-import widgets/tabs
 import ../../src/sales { Sale }
 import ./figures
 import ./layout { Shell }
@@ -9,6 +8,7 @@ import ./layout { Shell }
 // A part's name is the end of its address.
 table Part | label: Str {
   catalog  | "Catalog"
+  tender   | "Your tender"
   lots     | "Your lots"
   desk     | "Secretary's desk"
 }
@@ -16,22 +16,19 @@ table Part | label: Str {
 fn parts_of(sale: Sale) -> List<Part> {
   Part.all.filter(part => match part {
     :catalog => true
+    :tender => sale.is_buyer
     :lots => sale.is_grower
     :desk => sale.is_secretary
   })
 }
 
+fn address_of(sale_id: Str, part: Part) -> Href {
+  if part is :catalog { "/sales/{sale_id}" } else { "/sales/{sale_id}/{part.name}" }
+}
+
 pub view SaleLayout(id: Text, children: view()) at "/sales/{id}" in Shell {
   live sale = await Server.sales.one(id)
   live current = Part.from_name(router.segments().get(2) else "") else :catalog
-
-  fn open(part: Part) {
-    if part is :catalog {
-      router.push("/sales/{id}")
-    } else {
-      router.push("/sales/{id}/{part.name}")
-    }
-  }
 
   <title>{@sale.notice.title}</title>
   <header class="screen-only">
@@ -41,17 +38,16 @@ pub view SaleLayout(id: Text, children: view()) at "/sales/{id}" in Shell {
     </hgroup>
     <Progress sale={@sale}/>
   </header>
-  <tabs.Tabs
-    id="parts"
-    class="screen-only"
-    aria-label="Parts of the sale"
-    items={parts_of(@sale)}
-    selected={@current}
-    on.select={open(value)}
-  >
-    view label(part) { {part.label} }
-  </tabs.Tabs>
-  <tabs.Panel id="parts" class="stack">children()</tabs.Panel>
+
+  // These are links, since only a link asks before it leaves a form that hasn't been lodged.
+  <nav class="parts screen-only" aria-label="Parts of the sale">
+    for part in parts_of(@sale) {
+      <a href={address_of(id, part)} aria-current={if part == @current { "page" }}>
+        {part.label}
+      </a>
+    }
+  </nav>
+  <div class="stack">children()</div>
 }
 
 pub fn summary(sale: Sale) -> Text {

@@ -1,0 +1,41 @@
+// What a set of bids comes to, against its ceilings.
+import ../../share/settlement { Ceilings }
+import ./figures
+
+pub data Total { lots: Int = 0, kilos: Int = 0, rupees: Int = 0 }
+
+// Each bid is a lot's weight and a price for a kilo of it.
+pub fn total(bids: [(Int, Int)]) -> Total {
+  Total {
+    lots: bids.size,
+    kilos: bids.sum(((kilos, _)) => kilos),
+    rupees: bids.sum(((kilos, price)) => kilos * price),
+  }
+}
+
+pub fn Total.text(self) -> Text {
+  "{@lots.with_noun("lot", "lots")}, {figures.kilos(@kilos)} for {figures.rupees(@rupees)}"
+}
+
+pub view Gauges(used: Total, ceilings: Ceilings) {
+  <div class="gauges">
+    <Gauge
+      label="Weight"
+      share={F64(used.kilos) / F64(ceilings.kilos)}
+      reading="{figures.kilos(used.kilos)} of {figures.kilos(ceilings.kilos)}"
+    />
+    <Gauge
+      label="Spending"
+      share={F64(used.rupees) / F64(ceilings.rupees)}
+      reading="{figures.rupees(used.rupees)} of {figures.rupees(ceilings.rupees)}"
+    />
+  </div>
+}
+
+view Gauge(label: Str, share: F64, reading: Str) {
+  <div class="gauge">
+    <span>{label}</span>
+    <strong class="number">{reading}</strong>
+    <div class="track" aria-hidden="true"><div style.width="{(share * 100.0).round()}%"></div></div>
+  </div>
+}

@@ -1,0 +1,159 @@
+// The ruled form on which a buyer writes her prices and ceilings.
+import editing { Draft }
+import router
+import widgets/toasts
+import ../../share/measures { Price }
+import ../../share/settlement { Ceilings, Form }
+import ../../share/verdicts { Finding }
+import ../../src/catalog { ListedLot }
+import ../../src/tenders { Entries, Line, Sheet }
+import ./figures
+import ./layout { Field }
+import ./ledger { Ledger }
+import ./pod { Pods }
+import ./tender_status { Outlook, Standing, WithdrawButton }
+import ./wording
+
+pub view TenderForm(sale_id: Text, lots: List<ListedLot>, sheet: Sheet) {
+  var draft = Draft.of(sheet.entries)
+  live is_changed = @draft.value() != sheet.entries
+  live prices = prices_in(@draft)
+  live ceilings = ceilings_in(@draft)
+  live findings = @ceilings.map(limits => {
+    weights = lots.map(lot => (lot.id, lot.goods.kilos))
+    verdicts.explain_unopposed(Form { ceilings: limits, prices: @prices }, weights)
+  }) else []
+
+  live columns = [
+    ledger.lot_column(),
+    ledger.column("pods", "Pod size and color"),
+    ledger.column("weight", "Weight", numeric: true),
+    ledger.column("price", "Your ₹ a kilo", numeric: true),
+    ledger.column("cost", "Comes to", numeric: true),
+  ]
+
+  task warn_before_leaving {
+    run while @is_changed
+    await router.ask_before_leaving("Your changes haven't been lodged. Leave without them?")
+  }
+
+  <form
+    class="tender"
+    edits={edit @draft}
+    key={sale_id}
+    on.submit={
+      await Server.tenders.lodge(sale_id, form)
+      toasts.show("Your form is lodged and sealed.", kind: :success)
+    }
+  >
+    <div class="paper">
+      <hgroup class="letterhead"><p>{wording.association}</p><h2>"Sealed tender"</h2></hgroup>
+      <CeilingFields entries={edit @draft}/>
+      <Ledger label="Your prices" ids={lots.map(lot => lot.id)} columns={@columns}>
+        view cell(position, field) {
+          lot = lots.get(position) else return
+          match field {
+            "lot" => <span class="lot-number">"{lot.number}"</span>
+            "pods" => <Pods goods={lot.goods}/>
+            "weight" => "{figures.kilos(lot.goods.kilos)}"
+            "price" => if position < @draft.lines.size {
+              <PriceField
+                lot={lot}
+                is_last={lot.number == lots.size}
+                line={edit @draft.lines[position]}
+              />
+            }
+            else => if @prices.get(lot.id) is some(price) {
+              finding = @findings.first_where(it => it.position == position)
+              <Cost lot={lot} price={price} ceilings={@ceilings} finding={finding}/>
+            }
+          }
+        }
+      </Ledger>
+      <p class="small-print">"Leave a price blank to pass on a lot. {wording.tie_rule}"</p>
+    </div>
+    <aside class="card stack">
+      <Standing lodged_at={sheet.lodged_at} is_changed={@is_changed}/>
+      <Outlook lots={lots} prices={@prices} ceilings={@ceilings} findings={@findings}/>
+      if sheet.lodged_at is none {
+        <button class="primary">"Lodge my form"</button>
+      } else if @is_changed {
+        <button class="primary">"Lodge my changes"</button>
+        <button type="button" on.click={@draft.set(sheet.entries)}>"Discard my changes"</button>
+      } else {
+        <WithdrawButton sale_id={sale_id} sheet={sheet}/>
+      }
+    </aside>
+  </form>
+}
+
+fn prices_in(entries: Draft<Entries>) -> Map<Text, Price> {
+  var prices = Map<Text, Price>()
+  for line in entries.lines {
+    if line.value() is some(Line { lot_id, price: some(price) }) { prices[lot_id] = price }
+  }
+
+  prices
+}
+
+fn ceilings_in(entries: Draft<Entries>) -> Ceilings? {
+  Ceilings { kilos: try entries.max_kilos.value(), rupees: try entries.max_rupees.value() }
+}
+
+view CeilingFields(edit entries: Draft<Entries>) {
+  <div class="pair ceilings">
+    <Field
+      label="Weight ceiling, in kilos"
+      hint={
+        @entries.max_kilos.value()
+            .map(kilos => "You'll never win more than {figures.kilos(kilos)}.")
+          else "The most that you'll take, in all."
+      }
+      inputmode="numeric"
+      autocomplete="off"
+      value={edit @entries.max_kilos}
+    />
+    <Field
+      label="Spending ceiling, in ₹"
+      hint={
+        @entries.max_rupees.value()
+            .map(rupees => "You'll never owe more than {figures.rupees(rupees)}.")
+          else "The most that you'll pay, in all."
+      }
+      inputmode="numeric"
+      autocomplete="off"
+      value={edit @entries.max_rupees}
+    />
+  </div>
+}
+
+// Enter goes down the column, as in a ledger, and doesn't lodge a form that's half filled in.
+view PriceField(lot: ListedLot, is_last: Bool, edit line: Draft<Line>) {
+  <input
+    id="price-{lot.number}"
+    aria-label="Price for lot {lot.number}"
+    inputmode="numeric"
+    enterkeyhint="next"
+    autocomplete="off"
+    placeholder={if lot.is_mine { "Your lot" } else { "" }}
+    disabled={lot.is_mine}
+    value={edit @line.price}
+    on.keydown.enter={
+      event.prevent_default()
+      if not is_last { Window.focus("price-{lot.number + 1}") }
+    }
+  />
+}
+
+view Cost(lot: ListedLot, price: Price, ceilings: Ceilings?, finding: Finding?) {
+  live cost = Int(lot.goods.kilos) * price
+
+  <span class="cost">
+    <span>{figures.rupees(@cost)}</span>
+    if ceilings is some(limits) and (lot.goods.kilos > limits.kilos or @cost > limits.rupees) {
+      <small class="danger">"Over your ceiling"</small>
+    } else if finding?.verdict is some(:skipped(_)) {
+      <small class="muted">"If there's room"</small>
+    }
+  </span>
+}

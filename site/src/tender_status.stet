@@ -1,0 +1,89 @@
+// What's beside the tender form: whether it's lodged, and what it could come to.
+import calls
+import icons { Icon }
+import locale
+import widgets/dialog
+import ../../share/measures { Price }
+import ../../share/settlement { Ceilings }
+import ../../share/verdicts { Finding }
+import ../../src/catalog { ListedLot }
+import ../../src/tenders { Sheet }
+import ./outlook { Gauges }
+
+pub view Standing(lodged_at: Moment?, is_changed: Bool) {
+  <div class="standing" role="status">
+    match lodged_at {
+      none => {
+        <h2 class="warning"><Icon name={icons.pen_line}/>"Not lodged yet"</h2>
+        <p>"Your bids count only once you lodge the form."</p>
+      }
+      some(at) if is_changed => {
+        <h2 class="warning"><Icon name={icons.pen_line}/>"Changes not lodged"</h2>
+        <p>
+          "Your form of {locale.date_time(at)} still stands. Lodging again puts you last in any tie."
+        </p>
+      }
+      some(at) => {
+        <h2 class="success"><Icon name={icons.lock}/>"Lodged and sealed"</h2>
+        <p>
+          "Lodged {locale.date_time(at)}. Only you can read it, and you can change it until bidding closes."
+        </p>
+      }
+    }
+  </div>
+}
+
+// `findings` are those of a sale in which nobody outbids her.
+pub view Outlook(
+  lots: List<ListedLot>,
+  prices: Map<Text, Price>,
+  ceilings: Ceilings?,
+  findings: List<Finding>,
+) {
+  live asked = outlook.total(
+    lots.filter_map(lot => prices.get(lot.id).map(price => (Int(lot.goods.kilos), Int(price))))
+  )
+  live won = outlook.total(
+    findings
+      .filter(it => it.verdict is :won)
+      .map(it => (Int(lots[it.position].goods.kilos), Int(it.bid)))
+  )
+
+  <dl class="outlook">
+    <dt>"You're bidding on"</dt>
+    <dd>
+      if @asked.lots == 0 { "Nothing yet" } else { "{@asked.text()}" }
+    </dd>
+    if ceilings is not none and @asked.lots > 0 {
+      <dt>"If every bid is the best, you win"</dt>
+      <dd>
+        if @won.lots == 0 { "Nothing" } else { "{@won.text()}" }
+      </dd>
+    }
+  </dl>
+  if ceilings is some(limits) { <Gauges used={@won} ceilings={limits}/> }
+  if @won.lots > 0 and @won.lots < @asked.lots {
+    <p class="muted">
+      "Lots settle in catalog order. If you lose an early one, its room goes to your later bids."
+    </p>
+  }
+}
+
+pub view WithdrawButton(sale_id: Text, sheet: Sheet) {
+  live decision = calls.deciding_on(sheet)
+
+  fn withdraw() {
+    detail =
+      "All of your bids in this sale are erased. You can lodge a new form until bidding closes."
+    if await dialog.confirm(
+      "Withdraw your form?",
+      detail,
+      accept: "Withdraw it",
+      is_destructive: true,
+    ) {
+      await Server.tenders.withdraw(sale_id, @decision.seen)
+    }
+  }
+
+  <button type="button" on.click={await withdraw()}>"Withdraw my form"</button>
+}

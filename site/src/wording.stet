@@ -1,0 +1,5 @@
+// Sentences that several screens share.
+
+pub const association = "Cardamom Hills Spice Association"
+
+pub const tie_rule = "Of equal prices, the form that was lodged first wins. A changed form counts as lodged when it was changed."
