@@ -8,6 +8,7 @@
   --paper: light-dark(#fffdf4, #22211b);
   --rule: light-dark(#c5d6e0, #39444b);
   --margin-rule: light-dark(#dd9c93, #7c4a44);
+  --stamp: light-dark(#6b3fa0, #c3a3f0);
   --ink: light-dark(#1f3d8f, #a9c1ff);
   --font-heading: "Iowan Old Style", "Palatino Linotype", Palatino, Georgia, "Liberation Serif", serif;
 }
@@ -65,6 +66,21 @@ form.tender { display: grid; grid-template-columns: minmax(0, 1fr) 19rem; align-
 .gauge .track { grid-column: 1 / -1; height: 0.5rem; border-radius: 1rem; background: var(--border) }
 .gauge .track div { height: 100%; border-radius: inherit; background: var(--primary); print-color-adjust: exact; transition: width 0.2s }
 @media (width < 62rem) { form.tender { grid-template-columns: minmax(0, 1fr) } }
+
+/* The slip and its stamp */
+.particulars { display: flex; flex-wrap: wrap; align-items: center; justify-content: space-between; gap: 1rem 2rem }
+.headline { margin-block: 0.25rem; font-family: var(--font-heading); font-size: 1.6rem; line-height: 1.2 }
+.ink { color: var(--ink); font-family: var(--font-heading); font-size: 1.1rem; font-style: italic }
+.verdict { display: grid; max-width: 26rem; padding-block: 0.25rem }
+.verdict span { color: var(--muted-foreground) }
+.stamp { display: grid; margin: 0.5rem 1rem; padding: 0.4rem 1rem; border: 4px double; border-radius: 0.5rem; color: var(--stamp); font-size: 0.7rem; font-weight: 700; letter-spacing: 0.08em; text-align: center; text-transform: uppercase; rotate: -6deg; opacity: 0.85 }
+.stamp strong { margin-block: 0.2rem; border-block: 1px solid; font-family: var(--font-heading); font-size: 1.7rem; letter-spacing: 0.16em; line-height: 1.2 }
+
+/* The secretary's box of sealed forms */
+.tender-box { display: grid; justify-items: center; gap: 1rem; padding-block: 3rem; text-align: center }
+.tender-box h2 { font-family: var(--font-heading); font-size: 1.6rem }
+.tender-box p { max-width: 30rem }
+.seal { display: grid; place-items: center; width: 4.5rem; height: 4.5rem; border-radius: 48% 52% 47% 53%; outline: 1px solid #fff6; outline-offset: -0.55rem; background: #a23327; color: #fff; font-size: 1.5rem; box-shadow: 0 2px 4px #0004 }
 
 /* How far a sale has got */
 .progress { display: flex; gap: 0.25rem; margin: 0; padding: 0; list-style: none; font-size: 0.8rem }

@@ -8,10 +8,11 @@ import ./sales
 import ./state { Lot, State }
 
 // What the secretary knows of a sale beyond what members do.
-pub data Desk { catalog: Catalog }
+pub data Desk { catalog: Catalog, form_count: Int }
 
 export query of_sale(staff: Staff, db: State, sale_id: Text) -> Desk {
-  Desk { catalog: catalog.shown(db, User.of_staff(staff), sale_id) }
+  listed = catalog.shown(db, User.of_staff(staff), sale_id)
+  Desk { catalog: listed, form_count: db.tenders.count_under(sale_id) }
 }
 
 // Puts a lot just before another in the catalog, or at the end.

@@ -1,9 +1,11 @@
+import test_tabs { css }
 import server/scenarios
 import ../share/verdicts { Verdict }
 import ./closing { close }
+import ./lots { column }
 import ./main { play }
 import ./people { buyer }
-import ./tenders { bid, open_sale_of }
+import ./tenders { bid, fill_in, open_sale_of }
 
 with scenarios
 
@@ -15,6 +17,62 @@ test "a buyer gets a slip once the sale closes, if she had a form in it" {
     close(sale)
     expect asha.send(Server.slips.mine(sale.id))?.lines.size == 1
     expect buyer("bina").send(Server.slips.mine(sale.id)) is none
+  })
+}
+
+test "the slip explains each win, loss and skipped bid" with test_tabs {
+  play(() => {
+    sale = open_sale_of([50, 20, 10, 10, 5, 60, 45, 70, 40])
+    (asha, bina) = (buyer("asha"), buyer("bina"))
+    bid(bina, sale.id, 900, 9_000_000, [2_400, 2_650, 2_200, 0, 2_000, 2_050, 0, 0, 0])
+    bid(asha, sale.id, 100, 260_000, [2_500, 2_600, 2_200, 1_999, 0, 2_100, 3_100, 2_000, 2_050])
+    close(sale)
+    tab = asha.open_tab("/sales/{sale.id}")
+    tab.click("Your slip")
+    expect tab.is_visible("You won 2 lots, 90 kg for ₹2,07,000.")
+    expect tab.texts(css(".gauge strong")) == ["90 kg of 100 kg", "₹2,07,000 of ₹2,60,000"]
+    expect tab.has_text(css(".stamp"), "Mar 1, 2027")
+    expect column(tab, 1) == ["1", "2", "3", "4", "6", "7", "8", "9"]
+    expect column(tab, 3)
+      == ["50 kg", "20 kg", "10 kg", "10 kg", "60 kg", "45 kg", "70 kg", "40 kg"]
+    expect column(tab, 4)
+      == ["₹2,500", "₹2,600", "₹2,200", "₹1,999", "₹2,100", "₹3,100", "₹2,000", "₹2,050"]
+    expect column(tab, 6) == ["₹1,25,000", "–", "–", "–", "–", "–", "–", "₹82,000"]
+    expect tab.texts(css(".verdict strong"))
+      == ["Won", "Outbid", "Lost a tie", "Below reserve", "Skipped", "Skipped", "Skipped", "Won"]
+    expect tab.texts(css(".verdict span")) == [
+      "Yours, from gopi. That left you room for 50 kg and ₹1,35,000.",
+      "It sold at ₹2,650, which is ₹50 a kilo more.",
+      "Another buyer wrote the same price, on a form that was lodged before yours.",
+      "Your price didn't meet the grower's reserve, and the lot went unsold.",
+      "It weighs 60 kg, and your weight ceiling had 50 kg left. It sold at ₹2,050.",
+      "It came to ₹1,39,500, and your spending ceiling had ₹1,35,000 left. It went unsold.",
+      "It weighs 70 kg, and your weight ceiling had 50 kg left. It came to ₹1,40,000, and your spending ceiling had ₹1,35,000 left. It went unsold.",
+      "Yours, from gopi. That left you room for 10 kg and ₹53,000.",
+    ]
+  })
+}
+
+test "a change that's overtaken by the closing is refused, and she gets the earlier form's slip"
+    with test_tabs {
+  play(() => {
+    (sale, asha) = (open_sale_of([50]), buyer("asha"))
+    bid(asha, sale.id, 100, 250_000, [1_900])
+    (tab, idler) =
+      (asha.open_tab("/sales/{sale.id}/tender"), buyer("bina").open_tab("/sales/{sale.id}/tender"))
+    office = sale.office.open_tab("/sales/{sale.id}/desk")
+    expect office.is_visible("1 sealed form in the box")
+    office.click("Close bidding")
+    expect office.has_text(css("dialog"), "It's early: members were told Mar 5, 2027")
+
+    fill_in(tab, "100", "250000", ["2500"])
+    tab.set_network(:late_request(2s))
+    tab.click("Lodge my changes")
+    office.click("Close and settle")
+    test_tabs.wait(10s)
+    expect tab.has_text(css("body"), "this change was refused. Your earlier form stands.")
+    expect tab.is_visible("You won no lots, and owe nothing.") and column(tab, 4) == ["₹1,900"]
+    expect idler.is_visible("Bidding has closed, and you had no form lodged.")
   })
 }
 

@@ -6,12 +6,16 @@ import ../../src/sales { Sale }
 import ./catalog_order { CatalogOrder }
 import ./notice_dialogs { AmendNoticeDialog }
 import ./sale_layout { SaleLayout }
+import ./tender_box { TenderBox }
 
 view DeskScreen(id: Text) at "/sales/{id}/desk" in SaleLayout {
   live sale = await Server.sales.one(id)
   live papers = await Server.desk.of_sale(id)
 
   if @sale.stage is :entries { <CatalogOrder listed={@papers.catalog}/> }
+  if @sale.stage is :bidding {
+    <TenderBox sale={@sale} form_count={@papers.form_count}/>
+  }
   if @sale.stage is not :closed(_) { <NoticeButtons sale={@sale}/> }
 }
 

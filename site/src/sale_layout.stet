@@ -43,7 +43,7 @@ pub view SaleLayout(id: Text, children: view()) at "/sales/{id}" in Shell {
   <nav class="parts screen-only" aria-label="Parts of the sale">
     for part in parts_of(@sale) {
       <a href={address_of(id, part)} aria-current={if part == @current { "page" }}>
-        {part.label}
+        if part is :tender and @sale.stage is :closed(_) { "Your slip" } else { {part.label} }
       </a>
     }
   </nav>

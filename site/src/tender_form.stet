@@ -11,6 +11,7 @@ import ./figures
 import ./layout { Field }
 import ./ledger { Ledger }
 import ./pod { Pods }
+import ./stationery { Letterhead }
 import ./tender_status { Outlook, Standing, WithdrawButton }
 import ./wording
 
@@ -47,7 +48,7 @@ pub view TenderForm(sale_id: Text, lots: List<ListedLot>, sheet: Sheet) {
     }
   >
     <div class="paper">
-      <hgroup class="letterhead"><p>{wording.association}</p><h2>"Sealed tender"</h2></hgroup>
+      <Letterhead title="Sealed tender"/>
       <CeilingFields entries={edit @draft}/>
       <Ledger label="Your prices" ids={lots.map(lot => lot.id)} columns={@columns}>
         view cell(position, field) {

@@ -1,14 +1,17 @@
-// A buyer's own part in a sale.
+// A buyer's own part in a sale: her form while bidding is open, and then her slip.
 import ../../src/catalog
 import ../../src/sales
+import ../../src/slips
 import ../../src/tenders
 import ./sale_layout { SaleLayout }
+import ./slip { StampedSlip }
 import ./tender_form { TenderForm }
 
 view TenderScreen(id: Text) at "/sales/{id}/tender" in SaleLayout {
   live sale = await Server.sales.one(id)
   live listed = await Server.catalog.of_sale(id)
   live sheet = await Server.tenders.mine(id)
+  live own_slip = await Server.slips.mine(id)
 
   match @sale.stage {
     _ if not @sale.is_buyer => <p class="empty">"Only buyers bid."</p>
@@ -16,6 +19,10 @@ view TenderScreen(id: Text) at "/sales/{id}/tender" in SaleLayout {
       "Growers are still entering lots. Your form will be here when bidding opens."
     </p>
     :bidding => <TenderForm sale_id={id} lots={@listed.lots} sheet={@sheet}/>
-    :closed(_) => <p class="empty">"Bidding has closed."</p>
+    :closed(_) => if @own_slip is some(found) {
+      <StampedSlip sale_title={@sale.notice.title} slip={found}/>
+    } else {
+      <p class="empty">"Bidding has closed, and you had no form lodged."</p>
+    }
   }
 }

@@ -1,0 +1,107 @@
+// A buyer's stamped slip, which explains each win, loss and skipped bid.
+import locale
+import ../../share/verdicts { Verdict }
+import ../../src/slips { Slip, SlipLine }
+import ./figures { kilos, rupees }
+import ./ledger { Ledger }
+import ./outlook { Gauges }
+import ./pod { Pods }
+import ./stationery { Letterhead, PrintButton, Stamp }
+
+pub view StampedSlip(sale_title: Str, slip: Slip) {
+  live wins = slip.lines.filter(line => line.finding.verdict is :won)
+  live won = outlook.total(@wins.map(line => (Int(line.lot.goods.kilos), Int(line.finding.bid))))
+  live columns = [
+    ledger.lot_column(),
+    ledger.column("pods", "Pod size and color"),
+    ledger.column("weight", "Weight", numeric: true),
+    ledger.column("bid", "Your price", numeric: true),
+    ledger.column("verdict", "What happened"),
+    ledger.column("cost", "You pay", numeric: true),
+  ]
+
+  <div class="row screen-only">
+    <p class="muted">"Bidding has closed. No change was accepted after that."</p>
+    <PrintButton/>
+  </div>
+  <article class="paper">
+    <Letterhead title="Buyer's slip"/>
+    <div class="particulars">
+      <div>
+        <p class="muted">"{slip.buyer} · {sale_title}"</p>
+        <p class="headline">
+          if @won.lots == 0 {
+            "You won no lots, and owe nothing."
+          } else {
+            "You won {@won.text()}."
+          }
+        </p>
+        <p class="muted">
+          "Settled on the form that you lodged {locale.date_time(slip.lodged_at)}."
+        </p>
+      </div>
+      <Stamp closed_at={slip.closed_at}/>
+    </div>
+    <Gauges used={@won} ceilings={slip.ceilings}/>
+    <Ledger label="Your bids" ids={slip.lines.map(line => line.lot.id)} columns={@columns}>
+      view cell(position, field) {
+        line = slip.lines.get(position) else return
+        match field {
+          "lot" => <span class="lot-number">"{line.lot.number}"</span>
+          "pods" => <Pods goods={line.lot.goods}/>
+          "weight" => "{kilos(line.lot.goods.kilos)}"
+          "bid" => <span class="ink">{rupees(line.finding.bid)}</span>
+          "verdict" => <div class="verdict">
+            <strong class={tone(line.finding.verdict)}>{heading(line.finding.verdict)}</strong>
+            <span>{reason(line)}</span>
+          </div>
+          else => if line.finding.verdict is :won {
+            <strong>{rupees(cost(line))}</strong>
+          } else {
+            "–"
+          }
+        }
+      }
+    </Ledger>
+  </article>
+}
+
+table heading(verdict: Verdict) -> Str {
+  :won           => "Won"
+  :outbid(_)     => "Outbid"
+  :lost_tie      => "Lost a tie"
+  :below_reserve => "Below reserve"
+  :skipped(_)    => "Skipped"
+}
+
+table tone(verdict: Verdict) -> Literal {
+  :won        => "success"
+  :skipped(_) => "warning"
+  else        => "lost"
+}
+
+fn cost(line: SlipLine) -> Int { Int(line.lot.goods.kilos) * line.finding.bid }
+
+fn reason(line: SlipLine) -> Text {
+  (room, weight) = (line.finding.room, line.lot.goods.kilos)
+  match line.finding.verdict {
+    :won => {
+      left = "{kilos(room.kilos - weight)} and {rupees(room.rupees - cost(line))}"
+      "Yours, from {line.lot.grower else "its grower"}. That left you room for {left}."
+    }
+    :outbid(by) => "It sold at {rupees(by)}, which is {rupees(by - line.finding.bid)} a kilo more."
+    :lost_tie => "Another buyer wrote the same price, on a form that was lodged before yours."
+    :below_reserve => "Your price didn't meet the grower's reserve, and the lot went unsold."
+    :skipped(over) => {
+      too_heavy = "It weighs {kilos(weight)}, and your weight ceiling had {kilos(room.kilos)} left."
+      too_dear =
+        "It came to {rupees(cost(line))}, and your spending ceiling had {rupees(room.rupees)} left."
+      fate = line.lot.price.map(price => "It sold at {rupees(price)}.") else "It went unsold."
+      match over {
+        :weight => "{too_heavy} {fate}"
+        :spending => "{too_dear} {fate}"
+        :both => "{too_heavy} {too_dear} {fate}"
+      }
+    }
+  }
+}
