@@ -39,15 +39,16 @@
 .ordered-lot .weight { text-align: end }
 
 /* Ruled paper, for the tender form and whatever else is printed */
-.paper { display: grid; gap: 1.25rem; grid-template-columns: minmax(0, 1fr); padding: clamp(0.75rem, 3vw, 2rem); border: 1px solid var(--border); border-radius: 2px; background: var(--paper); box-shadow: 0 1px 2px #0001, 0 8px 24px -12px #0003 }
+.paper { position: relative; display: grid; gap: 1.25rem; grid-template-columns: minmax(0, 1fr); padding: clamp(0.75rem, 3vw, 2rem); border: 1px solid var(--border); border-radius: 2px; background: var(--paper); box-shadow: 0 1px 2px #0001, 0 8px 24px -12px #0003 }
 .letterhead { padding-bottom: 0.75rem; border-bottom: 3px double var(--foreground); text-align: center }
 .letterhead p:first-child { font-size: 0.75rem; letter-spacing: 0.14em; text-transform: uppercase }
 .letterhead h2 { font-family: var(--font-heading); font-size: 1.6rem }
+.paper .print { position: absolute; inset: 1.5rem 2rem auto auto }
 .small-print { color: var(--muted-foreground); font-size: 0.85rem }
 .ledger, .ledger tr { --row-background: var(--paper); --border: var(--rule) }
 .ledger th { background: var(--paper) }
 @media (width > 40rem) {
-  .ledger tr > :first-child { border-inline-end: 3px double var(--margin-rule) }
+  .ledger:has(.lot-number) tr > :first-child { border-inline-end: 3px double var(--margin-rule) }
 }
 
 /* The tender form, on which what's typed looks like ink */

@@ -1,11 +1,13 @@
 import calls { Seen }
 import tasks
+import test_tabs { css }
 import server/scenarios { kill, start, wait }
 import ./account { secretary }
 import ./catalog
 import ./desk
+import ./lots { column, enter_lot }
 import ./main { play }
-import ./people { buyer }
+import ./people { buyer, grower }
 import ./sales
 import ./tenders { OpenSale, bid, lodging, open_sale_of, standing_prices }
 
@@ -131,5 +133,66 @@ test "a sale closes whole or not at all, even if the server crashes or its disk 
     }
 
     expect results(sale) == ["asha 2100", "asha 2200"]
+  })
+}
+
+// ## What each person sees afterward
+
+// Asha wins lots 1 and 2, and Bina wins lot 4. Lot 2 is Gita's, and the rest are Gopi's.
+pub fn settled_sale() -> OpenSale {
+  (office, gopi, gita) = (secretary(), grower("gopi"), grower("gita"))
+  sale = OpenSale { id: sales.call_sale(office), office, gopi }
+  _ = (enter_lot(gopi, sale.id, 50), enter_lot(gita, sale.id, 30))
+  _ = (enter_lot(gopi, sale.id, 20, reserve: 2_800), enter_lot(gopi, sale.id, 10))
+  desk.open_sale(office, sale.id)
+  bid(buyer("bina"), sale.id, 900, 900_000, [2_100, 0, 2_700, 2_300])
+  bid(buyer("asha"), sale.id, 900, 900_000, [2_500, 2_200, 0, 0])
+  close(sale)
+  sale
+}
+
+test "every member sees the winning prices, and which lots were theirs" with test_tabs {
+  play(() => {
+    sale = settled_sale()
+    tab = account.signed_in("bina").open_tab("/sales/{sale.id}")
+    expect column(tab, 6) == ["₹2,500", "₹2,200", "Unsold", "₹2,300"]
+    expect column(tab, 5) == ["", "", "", "You won it"]
+    expect not tab.received_text().contains("asha") and not tab.received_text().contains("gita")
+  })
+}
+
+test "a grower's statement has just his own lots, with their buyers" with test_tabs {
+  play(() => {
+    sale = settled_sale()
+    tab = sale.gopi.open_tab("/sales/{sale.id}")
+    tab.click("Your statement")
+    expect tab.is_visible("You sold 2 lots, 60 kg for ₹1,48,000.")
+    expect column(tab, 1) == ["1", "3", "4"] and column(tab, 3) == ["50 kg", "20 kg", "10 kg"]
+    expect column(tab, 4) == ["₹2,000", "₹2,800", "₹2,000"]
+    expect column(tab, 5) == ["₹2,500", "Unsold", "₹2,300"]
+    expect column(tab, 6) == ["asha", "–", "bina"]
+    expect column(tab, 7) == ["₹1,25,000", "–", "₹23,000"]
+  })
+}
+
+test "the secretary's register says who pays and who is paid" with test_tabs {
+  play(() => {
+    sale = settled_sale()
+    tab = sale.office.open_tab("/sales/{sale.id}")
+    tab.click("Register")
+    expect tab.is_visible("Sold 3 lots, 90 kg for ₹2,14,000.")
+    expect tab.texts(css(".paper > .ledger td")).chunks(6).map(row => row.join(" | ")) == [
+      "1 | gopi | asha | 50 kg | ₹2,500 | ₹1,25,000",
+      "2 | gita | asha | 30 kg | ₹2,200 | ₹66,000",
+      "3 | gopi | Unsold | 20 kg | – | –",
+      "4 | gopi | bina | 10 kg | ₹2,300 | ₹23,000",
+    ]
+
+    expect tab.texts(css(".accounts td")).chunks(4).map(row => row.join(" | ")) == [
+      "asha | 2 | 80 kg | ₹1,91,000",
+      "bina | 1 | 10 kg | ₹23,000",
+      "gita | 1 | 30 kg | ₹66,000",
+      "gopi | 2 | 60 kg | ₹1,48,000",
+    ]
   })
 }

@@ -2,17 +2,40 @@
 import calls { Seen }
 import server/backend { Now, Staff, User }
 import ./access
+import ./account
 import ./catalog { Catalog, ListedLot }
 import ./closing
 import ./sales
-import ./state { Lot, State }
+import ./state { Award, Lot, State }
 
-// What the secretary knows of a sale beyond what members do.
-pub data Desk { catalog: Catalog, form_count: Int }
+// What one member bought or sold in a sale.
+pub data Account { key id: Text, name: Text, lots: Int = 0, kilos: Int = 0, rupees: Int = 0 }
+
+// What the secretary knows of a sale. There are no accounts until it has closed.
+pub data Desk { catalog: Catalog, form_count: Int, buyers: List<Account>, growers: List<Account> }
 
 export query of_sale(staff: Staff, db: State, sale_id: Text) -> Desk {
-  listed = catalog.shown(db, User.of_staff(staff), sale_id)
-  Desk { catalog: listed, form_count: db.tenders.count_under(sale_id) }
+  Desk {
+    catalog: catalog.shown(db, User.of_staff(staff), sale_id),
+    form_count: db.tenders.count_under(sale_id),
+    buyers: accounts(db, sale_id, (_, award) => copy award.buyer_id),
+    growers: accounts(db, sale_id, (lot, _) => copy lot.grower_id),
+  }
+}
+
+// Adds up the sold lots by id, since two members may have the same name.
+fn accounts(db: State, sale_id: Str, member_id: fn(Lot, Award) -> Text) -> List<Account> {
+  var by_id = Map<Text, Account>()
+  for (lot_id, lot) in db.catalog(sale_id) {
+    award = db.awards.get((sale_id, lot_id)) else continue
+    id = member_id(lot, award)
+    edit total = by_id.get_or_insert(id, Account { id, name: account.name_of(db, id) })
+    total.lots += 1
+    total.kilos += lot.goods.kilos
+    total.rupees += Int(lot.goods.kilos) * award.price
+  }
+
+  by_id.values().sorted_by(total => copy total.name)
 }
 
 // Puts a lot just before another in the catalog, or at the end.

@@ -4,7 +4,7 @@ import server/backend { Tx, User }
 import server/private_rows { Private }
 import ../share/goods { Goods }
 import ../share/measures { Price }
-import ./access
+import ./access { Dealing }
 import ./sales
 import ./state { Lot, State }
 
@@ -14,15 +14,17 @@ pub const max_lots = 400
 // What a grower fills in.
 pub data Entry { goods: Goods, reserve: Price }
 
-// `number` is the lot's number in the catalog.
-pub data OwnLot { key id: Text, number: Int, entry: Entry }
+// `number` is the lot's number in the catalog. It has a price and a buyer once it has been sold.
+pub data OwnLot { key id: Text, number: Int, entry: Entry, price: Price?, buyer: Text? }
 
 export query mine(user: User, db: State, sale_id: Text) -> List<OwnLot> {
   _ = access.sale(db, user, sale_id)
   var own_lots = List<OwnLot>()
   for position, (id, lot) in db.catalog(sale_id) {
     reserve = access.own_reserve(db, user, sale_id, id) else continue
-    own_lots.push(OwnLot { id, number: position + 1, entry: Entry { goods: lot.goods, reserve } })
+    entry = Entry { goods: lot.goods, reserve }
+    Dealing { price, buyer, .. } = access.dealing(db, user, sale_id, id, lot)
+    own_lots.push(OwnLot { id, number: position + 1, entry, price, buyer })
   }
 
   own_lots

@@ -1,8 +1,10 @@
-// A sale's catalog, to search, filter and sort.
+// A sale's catalog, to search, filter and sort. Once the sale has closed, it has the winning
+// prices.
 import fields
 import extra/data_table { Column, DataTable, FilterOption, Query, column }
 import ../../share/goods { Color, PodSize }
 import ../../src/catalog { ListedLot }
+import ../../src/sales { Sale }
 import ./figures
 import ./pod { Pod }
 import ./sale_layout { SaleLayout }
@@ -11,7 +13,7 @@ data CatalogRow { lot: ListedLot }
 
 CatalogRow is fields.Fields
 
-fn columns_for(lots: [ListedLot]) -> List<Column> {
+fn columns_for(sale: Sale) -> List<Column> {
   sizes = PodSize.all.map(size => FilterOption { value: size.name, label: size.label })
   colors = Color.all.map(color => FilterOption { value: color.name, label: color.label })
   [
@@ -20,16 +22,18 @@ fn columns_for(lots: [ListedLot]) -> List<Column> {
     column("lot.goods.size", "Pod size", options: sizes),
     column("lot.goods.color", "Color", options: colors),
     column("lot.goods.remarks", "Remarks", sortable: false, cell_class: "wrap"),
-    column("lot.grower", "Grower", hidden: lots.all(lot => lot.grower is none)),
+    column("lot.grower", "Grower", hidden: not sale.is_secretary),
+    column("lot.price", "Sold at, a kilo", hidden: sale.stage is not :closed(_)),
   ].filter(it => not it.hidden)
 }
 
 view CatalogScreen(id: Text) at "/sales/{id}" in SaleLayout {
+  live sale = await Server.sales.one(id)
   live listed = await Server.catalog.of_sale(id)
   live table = data_table.table(
     @listed.lots.map(lot => CatalogRow { lot }),
     row => row.lot.id,
-    columns_for(@listed.lots),
+    columns_for(@sale),
     default_sort: "lot.number",
   )
 
@@ -49,8 +53,14 @@ view CatalogCell(lot: ListedLot, field: Str) {
     </span>
     "lot.goods.remarks" => {
       if lot.is_mine { <span class="badge">"Yours"</span> " " }
+      if lot.is_won { <span class="badge success">"You won it"</span> " " }
       "{lot.goods.remarks}"
     }
-    else => "{lot.grower else ""}"
+    "lot.grower" => "{lot.grower else ""}"
+    else => if lot.price is some(price) {
+      <strong>{figures.rupees(price)}</strong>
+    } else {
+      <span class="muted">"Unsold"</span>
+    }
   }
 }

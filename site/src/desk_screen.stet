@@ -5,6 +5,7 @@ import ../../src/desk
 import ../../src/sales { Sale }
 import ./catalog_order { CatalogOrder }
 import ./notice_dialogs { AmendNoticeDialog }
+import ./register { Register }
 import ./sale_layout { SaleLayout }
 import ./tender_box { TenderBox }
 
@@ -12,9 +13,10 @@ view DeskScreen(id: Text) at "/sales/{id}/desk" in SaleLayout {
   live sale = await Server.sales.one(id)
   live papers = await Server.desk.of_sale(id)
 
-  if @sale.stage is :entries { <CatalogOrder listed={@papers.catalog}/> }
-  if @sale.stage is :bidding {
-    <TenderBox sale={@sale} form_count={@papers.form_count}/>
+  match @sale.stage {
+    :entries => <CatalogOrder listed={@papers.catalog}/>
+    :bidding => <TenderBox sale={@sale} form_count={@papers.form_count}/>
+    :closed(at) => <Register sale_title={@sale.notice.title} closed_at={at} papers={@papers}/>
   }
   if @sale.stage is not :closed(_) { <NoticeButtons sale={@sale}/> }
 }

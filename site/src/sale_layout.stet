@@ -6,11 +6,11 @@ import ./figures
 import ./layout { Shell }
 
 // A part's name is the end of its address.
-table Part | label: Str {
-  catalog  | "Catalog"
-  tender   | "Your tender"
-  lots     | "Your lots"
-  desk     | "Secretary's desk"
+table Part | label: Str         | label_once_closed: Str {
+  catalog  | "Catalog"          | "Winning prices"
+  tender   | "Your tender"      | "Your slip"
+  lots     | "Your lots"        | "Your statement"
+  desk     | "Secretary's desk" | "Register"
 }
 
 fn parts_of(sale: Sale) -> List<Part> {
@@ -43,7 +43,7 @@ pub view SaleLayout(id: Text, children: view()) at "/sales/{id}" in Shell {
   <nav class="parts screen-only" aria-label="Parts of the sale">
     for part in parts_of(@sale) {
       <a href={address_of(id, part)} aria-current={if part == @current { "page" }}>
-        if part is :tender and @sale.stage is :closed(_) { "Your slip" } else { {part.label} }
+        if @sale.stage is :closed(_) { {part.label_once_closed} } else { {part.label} }
       </a>
     }
   </nav>

@@ -20,11 +20,8 @@ pub view StampedSlip(sale_title: Str, slip: Slip) {
     ledger.column("cost", "You pay", numeric: true),
   ]
 
-  <div class="row screen-only">
-    <p class="muted">"Bidding has closed. No change was accepted after that."</p>
-    <PrintButton/>
-  </div>
   <article class="paper">
+    <PrintButton/>
     <Letterhead title="Buyer's slip"/>
     <div class="particulars">
       <div>

@@ -16,7 +16,7 @@ pub view Stamp(closed_at: Moment) {
 }
 
 pub view PrintButton() {
-  <button class="end screen-only" on.click={Window.print()}>
+  <button class="print screen-only" on.click={Window.print()}>
     <Icon name={icons.printer}/>"Print"
   </button>
 }

@@ -1,0 +1,88 @@
+// The secretary's desk once a sale has closed: who takes each lot, and who pays and is paid.
+import ../../src/catalog { ListedLot }
+import ../../src/desk { Account, Desk }
+import ./figures { kilos, rupees }
+import ./ledger { Ledger }
+import ./outlook { Total }
+import ./stationery { Letterhead, PrintButton, Stamp }
+
+pub view Register(sale_title: Str, closed_at: Moment, papers: Desk) {
+  live sold = Total {
+    lots: papers.buyers.sum(it => it.lots),
+    kilos: papers.buyers.sum(it => it.kilos),
+    rupees: papers.buyers.sum(it => it.rupees),
+  }
+
+  <article class="paper">
+    <PrintButton/>
+    <Letterhead title="Register of awards"/>
+    <div class="particulars">
+      <div>
+        <p class="muted">{sale_title}</p>
+        <p class="headline">
+          if @sold.lots == 0 { "No lot was sold." } else { "Sold {@sold.text()}." }
+        </p>
+        <p class="muted">
+          "Settled on {papers.form_count.with_noun("form", "forms")}. Losing bids, ceilings and reserves stay sealed."
+        </p>
+      </div>
+      <Stamp closed_at={closed_at}/>
+    </div>
+    <Awards lots={papers.catalog.lots}/>
+    if @sold.lots > 0 {
+      <div class="columns">
+        <Accounts title="To collect" who="Buyer" accounts={papers.buyers}/>
+        <Accounts title="To pay out" who="Grower" accounts={papers.growers}/>
+      </div>
+    }
+  </article>
+}
+
+view Awards(lots: List<ListedLot>) {
+  live columns = [
+    ledger.lot_column(),
+    ledger.column("grower", "Grower"),
+    ledger.column("buyer", "Buyer"),
+    ledger.column("weight", "Weight", numeric: true),
+    ledger.column("price", "A kilo", numeric: true),
+    ledger.column("amount", "Amount", numeric: true),
+  ]
+
+  <Ledger label="Awards" ids={lots.map(lot => lot.id)} columns={@columns}>
+    view cell(position, field) {
+      lot = lots.get(position) else return
+      match field {
+        "lot" => <span class="lot-number">"{lot.number}"</span>
+        "grower" => "{lot.grower else ""}"
+        "buyer" => <span class.muted={lot.buyer is none}>{lot.buyer else "Unsold"}</span>
+        "weight" => "{kilos(lot.goods.kilos)}"
+        "price" => "{lot.price.map(price => rupees(price)) else "–"}"
+        else => "{lot.price.map(price => rupees(Int(lot.goods.kilos) * price)) else "–"}"
+      }
+    }
+  </Ledger>
+}
+
+view Accounts(title: Str, who: Str, accounts: List<Account>) {
+  live columns = [
+    ledger.column("name", who),
+    ledger.column("lots", "Lots", numeric: true),
+    ledger.column("weight", "Weight", numeric: true),
+    ledger.column("amount", "Amount", numeric: true),
+  ]
+
+  <div class="accounts">
+    <h3>{title}</h3>
+    <Ledger label={title} ids={accounts.map(account => account.id)} columns={@columns}>
+      view cell(position, field) {
+        account = accounts.get(position) else return
+        match field {
+          "name" => "{account.name}"
+          "lots" => "{account.lots}"
+          "weight" => "{kilos(account.kilos)}"
+          else => <strong>{rupees(account.rupees)}</strong>
+        }
+      }
+    </Ledger>
+  </div>
+}
