@@ -23,6 +23,14 @@
 .pair { display: grid; grid-template-columns: 1fr 1fr; gap: 1rem; align-items: start }
 @media print { .screen-only { display: none !important } }
 
+/* The list of sales */
+.sale-cards { display: grid; grid-template-columns: repeat(auto-fit, minmax(min(26rem, 100%), 1fr)); gap: 1.25rem }
+.sale-cards:empty { display: none }
+.sale-card { display: grid; gap: 1.25rem; background: var(--paper) }
+.sale-card h2 { font-family: var(--font-heading); font-size: 1.4rem }
+.sale-card h2 a { color: inherit; text-decoration: none }
+.sale-card .progress li { flex: 1 }
+
 /* The parts of a sale */
 .parts { display: flex; gap: 1.5rem; border-bottom: 1px solid var(--border) }
 .parts a { margin-bottom: -1px; padding-block: 0.5rem; border-bottom: 2px solid transparent; color: var(--muted-foreground); text-decoration: none }

@@ -7,6 +7,8 @@ import ./state { State }
 pub type Notice = state.Notice
 pub type Stage = state.Stage
 
+pub data Turnover { lots: Int = 0, kilos: Int = 0, rupees: Int = 0 }
+
 // A sale, as one member sees it.
 pub data Sale {
   key id: Text,
@@ -14,6 +16,7 @@ pub data Sale {
   stage: Stage,
   lot_count: Int,
   kilos: Int,
+  sold: Turnover,
   own_lot_count: Int,
   has_lodged: Bool,
 
@@ -41,12 +44,25 @@ fn shown(db: State, user: User, id: Str, saved: state.Sale) -> Sale {
     stage: saved.stage,
     lot_count: lots.size,
     kilos: lots.sum(lot => Int(lot.goods.kilos)),
+    sold: turnover(db, id),
     own_lot_count,
     has_lodged,
     is_buyer: access.role_of(user) is :buyer or has_lodged,
     is_grower: access.role_of(user) is :grower or own_lot_count > 0,
     is_secretary: access.role_of(user) is :secretary,
   }
+}
+
+fn turnover(db: State, sale_id: Str) -> Turnover {
+  var sold = Turnover {}
+  for row in db.awards.all().under(sale_id) {
+    lot = db.lots.get(row.key()) else panic("a lot stays once it's sold")
+    sold.lots += 1
+    sold.kilos += lot.goods.kilos
+    sold.rupees += Int(lot.goods.kilos) * row.value().price
+  }
+
+  sold
 }
 
 // Refuses a change to a sale's lots, unless it's still taking entries.

@@ -1,10 +1,13 @@
 import test_tabs { css }
 import time
 import server/scenarios { TestClient, anonymous, wait }
-import ./account { secretary }
+import ./account { secretary, signed_in }
+import ./closing { settled_sale }
+import ./desk { open_sale }
 import ./lots { enter_lot }
 import ./main { play }
 import ./people { buyer, grower }
+import ./tenders { bid }
 
 with scenarios
 
@@ -78,5 +81,40 @@ test "a sale can be called off only while it has no lots" with test_tabs {
     tab.click("Call off the sale")
     tab.click("Call it off")
     expect tab.texts(css(".sale-card h2")) == ["March sale"]
+  })
+}
+
+test "the first screen tells each member where they stand, with bidding first" with test_tabs {
+  play(() => {
+    (office, gopi, asha) = (secretary(), grower("gopi"), buyer("asha"))
+    (march, april) = (call_sale(office), call_sale(office, "April sale"))
+    _ = (enter_lot(gopi, march, 50), enter_lot(gopi, march, 60), enter_lot(gopi, april, 40))
+    _ = enter_lot(grower("gita"), march, 70)
+    open_sale(office, march)
+    bid(asha, march, 100, 250_000, [2_100])
+    for (member, news) in [
+      (office, ["Buyers are lodging forms.", "Growers are entering lots."]),
+      (gopi, ["You have 2 lots on offer.", "You've entered 1 lot."]),
+      (asha, ["Your form is lodged and sealed.", "Bidding hasn't opened yet."]),
+    ] {
+      expect member.open_tab("/").texts(css(".next-step p")) == news.map(line => Text(line))
+    }
+
+    tab = buyer("bina").open_tab("/")
+    tab.click("Fill in your form")
+    expect tab.address() == "/sales/{march}/tender"
+  })
+}
+
+test "a past sale shows what sold, and its average price by weight" with test_tabs {
+  play(() => {
+    sale = settled_sale()
+    tab = signed_in("asha").open_tab("/")
+    expect tab.is_visible("No sale is under way.")
+    expect tab.texts(css("td"))
+      == ["March sale", "Mar 1, 2027", "3 of 4", "90 kg", "₹2,378", "Your slip"]
+    tab.click("Your slip")
+    expect tab.is_visible("You won 2 lots, 80 kg for ₹1,91,000.")
+    expect sale.gopi.open_tab("/").is_visible("Your statement")
   })
 }

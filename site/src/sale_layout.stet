@@ -6,11 +6,11 @@ import ./figures
 import ./layout { Shell }
 
 // A part's name is the end of its address.
-table Part | label: Str         | label_once_closed: Str {
-  catalog  | "Catalog"          | "Winning prices"
-  tender   | "Your tender"      | "Your slip"
-  lots     | "Your lots"        | "Your statement"
-  desk     | "Secretary's desk" | "Register"
+pub table Part | label: Str         | label_once_closed: Str {
+  catalog      | "Catalog"          | "Winning prices"
+  tender       | "Your tender"      | "Your slip"
+  lots         | "Your lots"        | "Your statement"
+  desk         | "Secretary's desk" | "Register"
 }
 
 fn parts_of(sale: Sale) -> List<Part> {
@@ -22,7 +22,7 @@ fn parts_of(sale: Sale) -> List<Part> {
   })
 }
 
-fn address_of(sale_id: Str, part: Part) -> Href {
+pub fn address_of(sale_id: Str, part: Part) -> Href {
   if part is :catalog { "/sales/{sale_id}" } else { "/sales/{sale_id}/{part.name}" }
 }
 
