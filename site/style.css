@@ -49,7 +49,7 @@
 /* Ruled paper, for the tender form and whatever else is printed */
 .paper { position: relative; display: grid; gap: 1.25rem; grid-template-columns: minmax(0, 1fr); padding: clamp(0.75rem, 3vw, 2rem); border: 1px solid var(--border); border-radius: 2px; background: var(--paper); box-shadow: 0 1px 2px #0001, 0 8px 24px -12px #0003 }
 .letterhead { padding-bottom: 0.75rem; border-bottom: 3px double var(--foreground); text-align: center }
-.letterhead p:first-child { font-size: 0.75rem; letter-spacing: 0.14em; text-transform: uppercase }
+.letterhead p, .eyebrow { font-size: 0.75rem; letter-spacing: 0.14em; text-transform: uppercase }
 .letterhead h2 { font-family: var(--font-heading); font-size: 1.6rem }
 .paper .print { position: absolute; inset: 1.5rem 2rem auto auto }
 .small-print { color: var(--muted-foreground); font-size: 0.85rem }
@@ -97,7 +97,16 @@ form.tender { display: grid; grid-template-columns: minmax(0, 1fr) 19rem; align-
 .progress li:has(~ [aria-current]), .progress [aria-current] { border-color: var(--primary) }
 .progress [aria-current] { color: var(--foreground); font-weight: 600 }
 
+/* The rules of sale */
+.rules { display: grid; gap: 0.75rem; padding-inline-start: 1.5rem; font-size: 1rem }
+.rules ::marker { font-family: var(--font-heading); font-weight: 700 }
+.example { padding-inline-start: 1rem; border-inline-start: 3px double var(--margin-rule) }
+
 /* Signing in */
+.welcome { display: grid; grid-template-columns: repeat(auto-fit, minmax(min(22rem, 100%), 1fr)); align-content: center; align-items: center; gap: 2rem 4rem; max-width: 62rem; min-height: 100dvh; margin-inline: auto; padding: 1.5rem }
+.welcome h1 { font-size: clamp(2rem, 5vw, 2.9rem); line-height: 1.1 }
+.welcome h1 + p { font-size: 1.1rem }
+.specimens .pod { display: inline-block; width: 4rem; height: 4rem }
 .sign-in { width: 100%; max-width: 24rem; margin-inline: auto }
 .signed-out { visibility: hidden }
 .sign-in-again { width: 26rem; border: 0; background: none; box-shadow: none }

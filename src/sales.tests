@@ -1,4 +1,4 @@
-import test_tabs { css }
+import test_tabs { css, open_tab }
 import time
 import server/scenarios { TestClient, anonymous, wait }
 import ./account { secretary, signed_in }
@@ -116,5 +116,16 @@ test "a past sale shows what sold, and its average price by weight" with test_ta
     tab.click("Your slip")
     expect tab.is_visible("You won 2 lots, 80 kg for ₹1,91,000.")
     expect sale.gopi.open_tab("/").is_visible("Your statement")
+  })
+}
+
+test "the tie rule is published, even to a visitor" with test_tabs {
+  play(() => {
+    tab = open_tab("/")
+    tab.click("Read the rules of sale")
+    expect tab.has_text(
+      css(".rules"),
+      "Ties. Of equal prices, the form that was lodged first wins.",
+    )
   })
 }

@@ -9,9 +9,10 @@ import ./desk_screen
 import ./lots_screen
 import ./people_screen
 import ./reset_screens
+import ./rules_screen
 import ./sales_screen
 import ./tender_screen
-import ./sign_in { SignInForm }
+import ./welcome { Welcome }
 
 // The page's settings, which an ordinary app leaves as they are.
 const config = site.Config {}
@@ -21,7 +22,7 @@ const config = site.Config {}
 view ErrorPage(error: CallError) at else in Layout {
   // If a session has just ended, the layout is already offering a sign-in.
   if error.kind is :signed_out and not Server.session_ended {
-    <main class="flow narrow"><SignInForm/></main>
+    <Welcome/>
   } else {
     <div class="empty refusal">
       <h1>{error.message}</h1>

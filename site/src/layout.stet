@@ -47,6 +47,7 @@ pub view Shell(children: view()) in Layout {
             "Members"
           </a>
         }
+        <a href="/rules"><Icon name={icons.scroll_text}/>"Rules"</a>
       </nav>
       <div class="row">
         <a class="whoami" href="/account" aria-label="Your account">
