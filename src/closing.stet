@@ -4,6 +4,8 @@ import ../share/settlement { Lot }
 import ./state { Award, State, unsealed }
 
 pub fn award_lots(edit db: State, sale_id: Str) {
+  claim only_awarded_in(sale_id, old db, db)
+
   lots = db.catalog(sale_id).map(((id, lot)) => {
     reserve = db.reserves.get((sale_id, id)) else panic("every lot has a reserve")
     Lot { id, kilos: lot.goods.kilos, reserve: unsealed(reserve) }
@@ -11,12 +13,18 @@ pub fn award_lots(edit db: State, sale_id: Str) {
 
   tenders = db.tenders.all().under(sale_id).values().map(stored => (stored.owner, unsealed(stored)))
   in_order = tenders.sorted_by(((_, tender)) => copy tender.ticket)
-  for position, outcome in settlement.settle(
-    lots,
-    in_order.map(((_, tender)) => copy tender.form),
-  ) {
+  forms = in_order.map(((_, tender)) => copy tender.form)
+  for position, outcome in settlement.settle(lots, forms) {
+    invariant only_awarded_in(sale_id, old db, db)
+
     win = outcome else continue
     award = Award { buyer_id: in_order[win.form].0, price: win.price }
     db.awards.put((sale_id, lots[position].id), award)
+  }
+}
+
+spec fn only_awarded_in(sale_id: Str, before: State, after: State) -> Bool {
+  identical(after, State { ..before, awards: after.awards }) and every key: (Text, Text) {
+    key.0 == sale_id or after.awards.row(key) == before.awards.row(key)
   }
 }

@@ -1,0 +1,106 @@
+// What each rule in `State.rules` tests. Each compares the rows before and after one change.
+import ./state { Stage, State, unsealed }
+
+fn stage_of(db: State, sale_id: Str) -> Stage? { db.sales.get(sale_id)?.stage }
+
+// ## Sales
+
+pub fn sales_move_forward(before: State, after: State) -> Bool {
+  after.sales.all_changes(before.sales, (_, was, now) => may_follow(was?.stage, now?.stage))
+}
+
+// How a sale that has changed may have moved. It's none before it's called, and after it's called
+// off. A closed one never changes at all.
+table may_follow(was: Stage?, now: Stage?) -> Bool {
+  some(:entries) | none                               => true
+  none           | some(:entries)                     => true
+  some(:entries) | some(:entries) or some(:bidding)   => true
+  some(:bidding) | some(:bidding) or some(:closed(_)) => true
+  _              | _                                  => false
+}
+
+// ## Lots
+
+pub fn lots_change_during_entries(before: State, after: State) -> Bool {
+  after.lots.all_changes(before.lots, (key, _, _) => stage_of(before, key.0) == :entries)
+    and after.reserves.all_changes(
+      before.reserves,
+      (key, _, _) => stage_of(before, key.0) == :entries,
+    )
+}
+
+// The secretary may move a lot or strike it, and everything else is for its grower.
+pub fn lots_are_own(before: State, after: State, user_id: Str, is_secretary: Bool) -> Bool {
+  after.lots.all_changes(before.lots, (_, old_lot, new_lot) => match (old_lot, new_lot) {
+    (none, _) => new_lot?.grower_id == user_id
+    (some(was), none) => was.grower_id == user_id or is_secretary
+    (some(was), some(now)) => now.grower_id == was.grower_id
+      and (now.goods == was.goods or was.grower_id == user_id)
+      and (now.place == was.place or is_secretary)
+  })
+}
+
+pub fn reserves_are_own(before: State, after: State, user_id: Str) -> Bool {
+  after.reserves.all_changes(before.reserves, (key, _, reserve) => match reserve {
+    some(saved) => saved.owner == user_id and after.lots.get(key)?.grower_id == user_id
+    none => not after.lots.has(key)
+  })
+}
+
+// ## Tender forms
+
+pub fn forms_are_own(before: State, after: State, user_id: Str) -> Bool {
+  after.tenders.all_changes(before.tenders, (key, _, tender) => {
+    key.1 == user_id and (tender is none or tender?.owner == user_id)
+  })
+}
+
+pub fn forms_change_during_bidding(before: State, after: State) -> Bool {
+  after.tenders.all_changes(before.tenders, (key, _, _) => stage_of(before, key.0) == :bidding)
+}
+
+pub fn bids_are_on_others_lots(before: State, after: State) -> Bool {
+  after.tenders.all_changes(before.tenders, (key, _, stored) => {
+    sealed = stored else return true
+    prices = unsealed(sealed).form.prices
+    prices.all((lot_id, _) => after.is_anothers_lot(sealed.owner, key.0, lot_id))
+  })
+}
+
+// ## Awards
+
+pub fn awards_come_at_closing(before: State, after: State) -> Bool {
+  after.awards.all_changes(before.awards, (key, _, _) => {
+    stage_of(before, key.0) == :bidding and stage_of(after, key.0) is some(:closed(_))
+  })
+}
+
+pub fn awards_are_as_bid(before: State, after: State) -> Bool {
+  after.awards.all_changes(before.awards, (key, _, new_award) => {
+    award = new_award else return true
+    reserve = after.reserves.get(key) else return false
+    tender = after.tenders.get((key.0, award.buyer_id)) else return false
+    unsealed(tender).form.prices.get(key.1) == award.price and award.price >= unsealed(reserve)
+  })
+}
+
+// Lots are only awarded in a change to their sale, so this looks at just the sales that changed.
+pub fn awards_are_within_ceilings(before: State, after: State) -> Bool {
+  after.sales.all_changes(before.sales, (id, _, _) => is_within_ceilings(after, id))
+}
+
+fn is_within_ceilings(db: State, sale_id: Str) -> Bool {
+  var kilos = Map<Text, Int>(), rupees = Map<Text, Int>()
+  for row in db.awards.all().under(sale_id) {
+    award = row.value()
+    lot = db.lots.get(row.key()) else return false
+    kilos.get_or_insert(award.buyer_id, 0) += lot.goods.kilos
+    rupees.get_or_insert(award.buyer_id, 0) += Int(lot.goods.kilos) * award.price
+  }
+
+  db.tenders.all().under(sale_id).values().all(tender => {
+    ceilings = unsealed(tender).form.ceilings
+    (kilos.get(tender.owner) else 0) <= ceilings.kilos
+      and (rupees.get(tender.owner) else 0) <= ceilings.rupees
+  })
+}
