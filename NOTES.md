@@ -34,4 +34,5 @@
 
 ## Other rules that a user would notice
 - Nobody joins by themselves. The secretary invites each member, who has one role at a time.
+- The sample can be loaded only while there are no sales. That one change writes its members' lots and forms for them, so rules 5, 7 and 8 begin after it.
 - Ceilings are for one sale, and a total that exactly meets a ceiling fits it.

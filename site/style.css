@@ -30,6 +30,7 @@
 .sale-card h2 { font-family: var(--font-heading); font-size: 1.4rem }
 .sale-card h2 a { color: inherit; text-decoration: none }
 .sale-card .progress li { flex: 1 }
+.sample-offer { width: 100%; max-width: 32rem; margin-inline: auto }
 
 /* The parts of a sale */
 .parts { display: flex; gap: 1.5rem; border-bottom: 1px solid var(--border) }

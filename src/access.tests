@@ -54,6 +54,7 @@ fn set_up_members(name: Str) -> Customer {
     staff_only: [
       "/_calls/people/*",
       "/_calls/desk/*",
+      "/_calls/sample/*",
       "/_calls/sales/* except /_calls/sales/list /_calls/sales/one",
     ],
     refused: [(signed_out, "/_calls/account/profile")],

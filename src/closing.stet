@@ -1,5 +1,5 @@
 // Opens a sale's sealed forms and reserves, and saves who won each lot. A claim in main.stet lets
-// only desk.close_bidding call this.
+// only desk.close_bidding and the sample call this.
 import ../share/settlement { Lot }
 import ./state { Award, State, unsealed }
 

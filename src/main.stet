@@ -16,11 +16,17 @@ import ./access
 import ./desk
 import ./people
 import ./routes
+import ./sample
 import ./state { database }
 
 // Only its owner can look inside a saved form or reserve. The exceptions are the rules and the
-// closing of a sale, neither of which returns anything.
-claim never uses private_rows.read_as except [access.own, state.State.rules, desk.close_bidding]
+// settling of a sale, or of the sample's, none of which returns anything.
+claim never uses private_rows.read_as except [
+  access.own,
+  state.State.rules,
+  desk.close_bidding,
+  sample.Sample.save,
+]
 
 fn main() {
   system.private_file_modes()  // so that this machine's other users can't read what it saves

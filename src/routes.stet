@@ -9,6 +9,7 @@ import ./lots
 import ./people
 import ./reset
 import ./sales
+import ./sample
 import ./slips
 import ./tenders
 import ./state { database }
@@ -29,6 +30,7 @@ pub fn add(edit router: backend.Router) {
   people.add_routes(edit router)
   reset.add_routes(edit router)
   sales.add_routes(edit router)
+  sample.add_routes(edit router)
   slips.add_routes(edit router)
   tenders.add_routes(edit router)
   backend.add_sign_out(edit router, database)

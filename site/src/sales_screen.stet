@@ -6,6 +6,7 @@ import ./layout { Shell }
 import ./notice_dialogs { CallSaleDialog }
 import ./past_sales { PastSales }
 import ./sale_layout { Part, Progress }
+import ./sample_offer { SampleOffer }
 
 view SalesScreen() at "/" in Shell {
   live profile = await Server.account.profile()
@@ -27,6 +28,7 @@ view SalesScreen() at "/" in Shell {
   <div class="sale-cards">
     for sale in @current { <SaleCard sale={sale}/> }
   </div>
+  if @all_sales.is_empty() and @profile.role is :secretary { <SampleOffer/> }
   if not @closed.is_empty() { <PastSales closed={@closed}/> }
   if @is_calling { <CallSaleDialog on.close={@is_calling = false}/> }
 }

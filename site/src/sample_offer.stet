@@ -1,0 +1,30 @@
+// Offers the secretary of a new association a sample to try things out on.
+import widgets/toasts
+import ../../src/sample
+import ./layout { Field }
+
+pub view SampleOffer() {
+  <form
+    class="card sample-offer"
+    on.submit={
+      await Server.sample.load(form)
+      toasts.show("The sample is loaded. Its members' addresses are under Members.", kind: :success)
+    }
+  >
+    <h2>"Try it with a sample"</h2>
+    <p class="muted">
+      "This adds nine invented members and three sales: one taking lots, one open for bids and one settled. Sign in as meera@sample.example to bid, or thomas@sample.example to sell."
+    </p>
+    <p class="muted">
+      "The sample can't be removed. Disable its members before you hold a real sale."
+    </p>
+    <Field
+      label="A password for the sample members"
+      name="password"
+      type="password"
+      required
+      autocomplete="new-password"
+    />
+    <button>"Load the sample"</button>
+  </form>
+}
