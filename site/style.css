@@ -5,6 +5,7 @@
 
 :root {
   --radius: 0.375rem;
+  --font-size: 0.9375rem;
   --paper: light-dark(#fffdf4, #22211b);
   --rule: light-dark(#c5d6e0, #39444b);
   --margin-rule: light-dark(#dd9c93, #7c4a44);
@@ -21,7 +22,10 @@
 .short-form { max-width: 26rem }
 
 .pair { display: grid; grid-template-columns: 1fr 1fr; gap: 1rem; align-items: start }
-@media print { .screen-only { display: none !important } }
+@media print {
+  .screen-only, .shell > header { display: none !important }
+  :root .paper { padding: 0; border: 0; box-shadow: none; font-size: 0.85rem }
+}
 
 /* The list of sales */
 .sale-cards { display: grid; grid-template-columns: repeat(auto-fit, minmax(min(26rem, 100%), 1fr)); gap: 1.25rem }
@@ -30,6 +34,7 @@
 .sale-card h2 { font-family: var(--font-heading); font-size: 1.4rem }
 .sale-card h2 a { color: inherit; text-decoration: none }
 .sale-card .progress li { flex: 1 }
+.sample-offer > * { margin: 0 }
 .sample-offer { width: 100%; max-width: 32rem; margin-inline: auto }
 
 /* The parts of a sale */
@@ -49,20 +54,31 @@
 
 /* Ruled paper, for the tender form and whatever else is printed */
 .paper { position: relative; display: grid; gap: 1.25rem; grid-template-columns: minmax(0, 1fr); padding: clamp(0.75rem, 3vw, 2rem); border: 1px solid var(--border); border-radius: 2px; background: var(--paper); box-shadow: 0 1px 2px #0001, 0 8px 24px -12px #0003 }
+.paper > * { margin-block: 0 }
 .letterhead { padding-bottom: 0.75rem; border-bottom: 3px double var(--foreground); text-align: center }
 .letterhead p, .eyebrow { font-size: 0.75rem; letter-spacing: 0.14em; text-transform: uppercase }
+.letterhead p { max-width: none }
 .letterhead h2 { font-family: var(--font-heading); font-size: 1.6rem }
 .paper .print { position: absolute; inset: 1.5rem 2rem auto auto }
 .small-print { color: var(--muted-foreground); font-size: 0.85rem }
 .ledger, .ledger tr { --row-background: var(--paper); --border: var(--rule) }
 .ledger th { background: var(--paper) }
-@media (width > 40rem) {
+.ledger table { table-layout: auto }
+.ledger td { white-space: nowrap }
+.ledger :is(.pods, .verdict, .name, .field-error) { white-space: normal; overflow-wrap: anywhere }
+.paper .columns { --gap: 1.5rem 3rem }
+@media (width >= 40rem) {
+  .ledger td:has(.pods) { width: 26% }
+  .ledger td:has(.verdict) { width: 38% }
+  .tender .ledger td { height: 3.4rem }
+  .tender .ledger td:has(.pods) { width: 40% }
   .ledger:has(.lot-number) tr > :first-child { border-inline-end: 3px double var(--margin-rule) }
 }
 
 /* The tender form, on which what's typed looks like ink */
 form.tender { display: grid; grid-template-columns: minmax(0, 1fr) 19rem; align-items: start; gap: 1.5rem; max-width: none }
 .tender aside { position: sticky; top: 4.5rem }
+.tender aside button { width: 100% }
 .tender input { border-width: 0 0 1px; border-radius: 0; background: color-mix(in srgb, var(--ink) 6%, transparent); box-shadow: none; color: var(--ink); font-family: var(--font-heading); font-size: 1.2rem; font-style: italic }
 .tender td input { width: 6.5rem; text-align: end }
 .cost { display: inline-grid; min-width: 7.25rem; line-height: 1.2 }
@@ -81,13 +97,14 @@ form.tender { display: grid; grid-template-columns: minmax(0, 1fr) 19rem; align-
 .particulars { display: flex; flex-wrap: wrap; align-items: center; justify-content: space-between; gap: 1rem 2rem }
 .headline { margin-block: 0.25rem; font-family: var(--font-heading); font-size: 1.6rem; line-height: 1.2 }
 .ink { color: var(--ink); font-family: var(--font-heading); font-size: 1.1rem; font-style: italic }
-.verdict { display: grid; max-width: 26rem; padding-block: 0.25rem }
+.verdict { display: grid; max-width: 26rem; padding: 0.25rem 0.75rem 0.25rem 0 }
 .verdict span { color: var(--muted-foreground) }
 .stamp { display: grid; margin: 0.5rem 1rem; padding: 0.4rem 1rem; border: 4px double; border-radius: 0.5rem; color: var(--stamp); font-size: 0.7rem; font-weight: 700; letter-spacing: 0.08em; text-align: center; text-transform: uppercase; rotate: -6deg; opacity: 0.85 }
 .stamp strong { margin-block: 0.2rem; border-block: 1px solid; font-family: var(--font-heading); font-size: 1.7rem; letter-spacing: 0.16em; line-height: 1.2 }
 
 /* The secretary's box of sealed forms */
 .tender-box { display: grid; justify-items: center; gap: 1rem; padding-block: 3rem; text-align: center }
+.tender-box > * { margin: 0 }
 .tender-box h2 { font-family: var(--font-heading); font-size: 1.6rem }
 .tender-box p { max-width: 30rem }
 .seal { display: grid; place-items: center; width: 4.5rem; height: 4.5rem; border-radius: 48% 52% 47% 53%; outline: 1px solid #fff6; outline-offset: -0.55rem; background: #a23327; color: #fff; font-size: 1.5rem; box-shadow: 0 2px 4px #0004 }
@@ -115,3 +132,32 @@ form.tender { display: grid; grid-template-columns: minmax(0, 1fr) 19rem; align-
 .sign-in-again > .row { order: -1 }
 .sign-in-again::backdrop { background: var(--background) }
 fieldset[name=code] { display: contents }
+
+/* On a phone each row of a ledger is a card, headed by its lot and pods. */
+@media screen and (width < 40rem) {
+  .paper .print { position: static; order: 1 }
+  .ledger tbody tr { position: relative; display: grid; grid-template-columns: repeat(3, minmax(0, 1fr)); align-items: start; gap: 0.35rem 0.5rem }
+  .ledger tbody tr:has(.lot-number) { padding-inline-start: 2.25rem }
+  .ledger tr::before, .ledger tr::after, .ledger td:empty { display: none }
+  .ledger td { display: block; grid-column: auto; padding: 0; white-space: normal }
+  .ledger td::before { position: static; display: block; float: none; width: auto; margin: 0 }
+  .ledger td:has(.lot-number) { position: absolute; inset: 0.7rem auto auto 0; width: 2rem }
+  .ledger td:has(.pods, .verdict, button), .ledger td:only-child { grid-column: 1 / -1 }
+  .ledger td:has(.lot-number, .pods, .verdict, .cost, button)::before { display: none }
+  .ledger td:has(.verdict) { order: 1 }
+  .accounts .ledger td:first-child { grid-column: 1 / -1 }
+
+  .tender .ledger tbody tr { grid-template-columns: minmax(0, 1fr) 7rem }
+  .tender .ledger td:has(.pods) { grid-area: 2 / 1 / span 2 }
+  .tender .ledger td:has(.weight) { grid-area: 1 / 1; padding-inline-start: 2.25rem; font-weight: 600 }
+  .tender .ledger td:has(.weight)::before { display: none }
+  .tender .ledger td:has(input) { grid-area: 1 / 2 / span 2 }
+  .tender .ledger td:last-child { grid-area: 3 / 2; text-align: end }
+  .tender td input { width: 100% }
+  .cost { min-width: 0 }
+  .tender.is-changed button.primary { position: fixed; inset: auto 1rem 4.25rem; width: auto; box-shadow: 0 2px 12px #0005 }
+
+  .ordered-lot { grid-template-columns: 1.75rem minmax(0, 1fr) auto; column-gap: 0.5rem }
+  .ordered-lot .grower { grid-area: 2 / 2 }
+  .ordered-lot button { grid-area: 2 / 3 }
+}

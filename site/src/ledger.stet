@@ -5,12 +5,10 @@ import extra/data_table { Column }
 
 // Each of a ledger's cells is drawn by its screen, so a column needs only a name and a heading.
 pub fn column(name: Str, heading: Str, numeric: Bool = false) -> Column {
-  data_table.column(name, heading, numeric: numeric, cell_class: "wrap", has_data: false)
+  data_table.column(name, heading, numeric: numeric, has_data: false)
 }
 
-pub fn lot_column() -> Column {
-  data_table.column("lot", "Lot", width: 64, cell_class: "card-top", has_data: false)
-}
+pub fn lot_column() -> Column { data_table.column("lot", "Lot", width: 64, has_data: false) }
 
 // The table is given only the rows' ids and positions.
 data Line { id: Text, position: Size }

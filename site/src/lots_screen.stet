@@ -2,6 +2,7 @@
 import calls
 import icons { Icon }
 import widgets/dialog
+import ../../src/account
 import ../../src/lots { OwnLot }
 import ../../src/sales
 import ./figures
@@ -12,13 +13,19 @@ import ./sale_layout { SaleLayout }
 import ./statement { Statement }
 
 view LotsScreen(id: Text) at "/sales/{id}/lots" in SaleLayout {
+  live profile = await Server.account.profile()
   live sale = await Server.sales.one(id)
   live own_lots = await Server.lots.mine(id)
 
   match @sale.stage {
     _ if not @sale.is_grower => <p class="empty">"Only growers enter lots."</p>
     :closed(_) if @own_lots.is_empty() => <p class="empty">"You had no lots in this sale."</p>
-    :closed(at) => <Statement sale_title={@sale.notice.title} closed_at={at} own_lots={@own_lots}/>
+    :closed(at) => <Statement
+      grower={@profile.name}
+      sale_title={@sale.notice.title}
+      closed_at={at}
+      own_lots={@own_lots}
+    />
     else => <EnteredLots id={id} own_lots={@own_lots} is_open={@sale.stage is :entries}/>
   }
 }

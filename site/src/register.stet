@@ -53,8 +53,10 @@ view Awards(lots: List<ListedLot>) {
       lot = lots.get(position) else return
       match field {
         "lot" => <span class="lot-number">"{lot.number}"</span>
-        "grower" => "{lot.grower else ""}"
-        "buyer" => <span class.muted={lot.buyer is none}>{lot.buyer else "Unsold"}</span>
+        "grower" => <span class="name">{lot.grower else ""}</span>
+        "buyer" => <span class="name" class.muted={lot.buyer is none}>
+          {lot.buyer else "Unsold"}
+        </span>
         "weight" => "{kilos(lot.goods.kilos)}"
         "price" => "{lot.price.map(price => rupees(price)) else "–"}"
         else => "{lot.price.map(price => rupees(Int(lot.goods.kilos) * price)) else "–"}"
@@ -77,7 +79,7 @@ view Accounts(title: Str, who: Str, accounts: List<Account>) {
       view cell(position, field) {
         account = accounts.get(position) else return
         match field {
-          "name" => "{account.name}"
+          "name" => <span class="name">{account.name}</span>
           "lots" => "{account.lots}"
           "weight" => "{kilos(account.kilos)}"
           else => <strong>{rupees(account.rupees)}</strong>

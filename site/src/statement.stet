@@ -6,7 +6,7 @@ import ./outlook
 import ./pod { Pods }
 import ./stationery { Letterhead, PrintButton, Stamp }
 
-pub view Statement(sale_title: Str, closed_at: Moment, own_lots: List<OwnLot>) {
+pub view Statement(grower: Str, sale_title: Str, closed_at: Moment, own_lots: List<OwnLot>) {
   live sold = outlook.total(
     own_lots.filter_map(lot => lot.price.map(price => (Int(lot.entry.goods.kilos), Int(price))))
   )
@@ -25,7 +25,7 @@ pub view Statement(sale_title: Str, closed_at: Moment, own_lots: List<OwnLot>) {
     <Letterhead title="Grower's statement"/>
     <div class="particulars">
       <div>
-        <p class="muted">{sale_title}</p>
+        <p class="muted">"{grower} · {sale_title}"</p>
         <p class="headline">
           if @sold.lots == 0 { "None of your lots sold." } else { "You sold {@sold.text()}." }
         </p>
@@ -46,7 +46,7 @@ pub view Statement(sale_title: Str, closed_at: Moment, own_lots: List<OwnLot>) {
           "weight" => "{kilos(lot.entry.goods.kilos)}"
           "reserve" => "{rupees(lot.entry.reserve)}"
           "price" => "{lot.price.map(price => rupees(price)) else "Unsold"}"
-          "buyer" => "{lot.buyer else "–"}"
+          "buyer" => <span class="name">{lot.buyer else "–"}</span>
           else => <strong>
             {lot.price.map(price => rupees(Int(lot.entry.goods.kilos) * price)) else "–"}
           </strong>

@@ -40,6 +40,7 @@ pub view TenderForm(sale_id: Text, lots: List<ListedLot>, sheet: Sheet) {
 
   <form
     class="tender"
+    class.is-changed={@is_changed}
     edits={edit @draft}
     key={sale_id}
     on.submit={
@@ -56,7 +57,7 @@ pub view TenderForm(sale_id: Text, lots: List<ListedLot>, sheet: Sheet) {
           match field {
             "lot" => <span class="lot-number">"{lot.number}"</span>
             "pods" => <Pods goods={lot.goods}/>
-            "weight" => "{figures.kilos(lot.goods.kilos)}"
+            "weight" => <span class="weight">{figures.kilos(lot.goods.kilos)}</span>
             "price" => if position < @draft.lines.size {
               <PriceField
                 lot={lot}
