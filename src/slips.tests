@@ -76,6 +76,22 @@ test "a change that's overtaken by the closing is refused, and she gets the earl
   })
 }
 
+test "a buyer who is still writing when bidding closes is told that it doesn't count"
+    with test_tabs {
+  play(() => {
+    (sale, asha) = (open_sale_of([50, 60]), buyer("asha"))
+    bid(asha, sale.id, 200, 500_000, [2_100])
+    tab = asha.open_tab("/sales/{sale.id}/tender")
+    tab.type("Price for lot 2", "2300")
+    close(sale)
+    test_tabs.wait(3s)
+    expect tab.has_text(css(".alert"), "Anything that you hadn't lodged by then doesn't count.")
+    expect tab.is_visible("You won 1 lot, 50 kg for ₹1,05,000.")
+    tab.reload()
+    expect tab.count(css(".alert")) == 0
+  })
+}
+
 // The numbers are close together, so that ties, reserves and both ceilings all come into play.
 type Small = Int where 0 <= it <= 4
 data Bidder { kilos: Small, rupees: Small, prices: [Small; 4] }

@@ -12,7 +12,13 @@ view TenderScreen(id: Text) at "/sales/{id}/tender" in SaleLayout {
   live listed = await Server.catalog.of_sale(id)
   live sheet = await Server.tenders.mine(id)
   live own_slip = await Server.slips.mine(id)
+  var was_closed_on_arrival = @sale.stage is :closed(_)
 
+  if @sale.stage is :closed(_) and not @was_closed_on_arrival {
+    <p class="alert warning screen-only" role="status">
+      "The secretary has just closed bidding. Anything that you hadn't lodged by then doesn't count."
+    </p>
+  }
   match @sale.stage {
     _ if not @sale.is_buyer => <p class="empty">"Only buyers bid."</p>
     :entries => <p class="empty">
