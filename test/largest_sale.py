@@ -1,0 +1,110 @@
+#!/usr/bin/env python3
+"""Runs a full sale through the built server: 400 lots, each bid on by five buyers who lodge at once.
+
+The results are compared with a settlement that's worked out here.
+"""
+import json
+import os
+import random
+import subprocess
+import time
+import urllib.error
+import urllib.request
+import uuid
+from concurrent.futures import ThreadPoolExecutor
+
+LOTS = 400
+BUYERS = ["meera", "farida", "joseph", "senthil", "devika"]
+PASSWORD = "a-long-test-password"
+URL = os.environ["URL"]
+
+
+class Member:
+    def __init__(self, email):
+        self.opener = urllib.request.build_opener(urllib.request.HTTPCookieProcessor())
+        self.call("account/sign_in", email=email, password=PASSWORD)
+
+    def call(self, export, **arguments):
+        headers = {"Content-Type": "application/json", "Idempotency-Key": str(uuid.uuid4()), "Origin": URL}
+        request = urllib.request.Request(f"{URL}/_calls/{export}", json.dumps(arguments).encode(), headers)
+        with self.opener.open(request, timeout=60) as reply:
+            return json.loads(reply.read() or "null")
+
+
+def wait_for_server():
+    for _ in range(300):
+        try:
+            return urllib.request.urlopen(f"{URL}/healthz").close()
+        except OSError:
+            time.sleep(0.1)
+    raise SystemExit("the server didn't start")
+
+
+def enter(grower, sale, kilos, reserve):
+    goods = {"kilos": kilos, "size": "mm_8", "color": "green", "remarks": "ഏ" * 120}
+    grower.call("lots/enter", sale_id=sale, entry={"goods": goods, "reserve": reserve})
+
+
+def lodge(buyer, sale, form):
+    was = buyer.call("tenders/mine", sale_id=sale)["entries"]
+    lines = [{**line, "price": price} for line, price in zip(was["lines"], form["prices"])]
+    now = {"max_kilos": form["kilos"], "max_rupees": form["rupees"], "lines": lines}
+    buyer.call("tenders/lodge", sale_id=sale, change={"was": was, "now": now})
+
+
+def winning_prices(lots, forms):
+    rooms = [dict(form) for form in forms]
+    for number, (kilos, reserve) in enumerate(lots):
+        for room in sorted(rooms, key=lambda room: -room["prices"][number]):
+            price = room["prices"][number]
+            if price >= reserve and kilos <= room["kilos"] and kilos * price <= room["rupees"]:
+                room["kilos"] -= kilos
+                room["rupees"] -= kilos * price
+                yield price
+                break
+        else:
+            yield None
+
+
+def run_sale():
+    draw = random.Random(1)
+    office = Member("secretary@example.com")
+    office.call("sample/load", password=PASSWORD)
+    sale = office.call("sales/call", notice={"title": "Largest", "closes_at": "2999-01-01T00:00:00Z"})
+
+    grower = Member("thomas@sample.example")
+    lots = [(draw.randint(1, 10_000), draw.randint(1, 90_000)) for _ in range(LOTS)]
+    for kilos, reserve in lots:
+        enter(grower, sale, kilos, reserve)
+    try:
+        enter(grower, sale, 1, 1)
+        raise SystemExit("a full sale took another lot")
+    except urllib.error.HTTPError as refusal:
+        assert "This sale is full" in refusal.read().decode()
+    office.call("desk/open_bidding", seen=office.call("catalog/of_sale", sale_id=sale))
+
+    # No two buyers have a price in common, so the order in which they lodge makes no difference.
+    buyers = [Member(f"{name}@sample.example") for name in BUYERS]
+    forms = [
+        {"kilos": 60_000 * (i + 1), "rupees": 10**10, "prices": [draw.randrange(i + 1, 100_000, 5) for _ in lots]}
+        for i in range(len(buyers))
+    ]
+    with ThreadPoolExecutor() as pool:
+        list(pool.map(lambda buyer, form: lodge(buyer, sale, form), buyers, forms))
+
+    started = time.monotonic()
+    office.call("desk/close_bidding", sale_id=sale)
+    print(f"closing took {time.monotonic() - started:.3f} s")
+    prices = [lot.get("price") for lot in office.call("catalog/of_sale", sale_id=sale)["lots"]]
+    assert prices == list(winning_prices(lots, forms))
+    assert all(len(buyer.call("slips/mine", sale_id=sale)["lines"]) == LOTS for buyer in buyers)
+
+
+settings = {"ADMIN_EMAIL": "secretary@example.com", "ADMIN_PASSWORD": PASSWORD}
+server = subprocess.Popen([os.environ["PROGRAM"]], env={**os.environ, **settings})
+try:
+    wait_for_server()
+    run_sale()
+finally:
+    server.terminate()
+    server.wait()
