@@ -1,5 +1,6 @@
 import calls { Edit, Seen }
 import server/access_test { Customer }
+import server/request_search
 import server/scenarios { anonymous }
 import server/two_worlds
 import ./account { secretary }
@@ -25,6 +26,11 @@ test "each route keeps members apart" {
     :shared("/_calls/catalog/of_sale"),
     :shared_input("/_calls/*", "sale_id"),
   ])
+}
+
+test "no buyer's or grower's request breaks a rule or gets a 500" (seed: request_search.Seed) {
+  set_time_limit(10m)
+  request_search.run(play, seed, set_up_members, requests: 300)
 }
 
 // This is called twice, on one server.

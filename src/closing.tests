@@ -7,7 +7,7 @@ import ./catalog
 import ./desk
 import ./lots { column, enter_lot }
 import ./main { play }
-import ./people { buyer, grower }
+import ./people { buyer, grower, invited }
 import ./sales
 import ./tenders { OpenSale, bid, lodging, open_sale_of, standing_prices }
 
@@ -83,6 +83,29 @@ test "a sale isn't closed before its bidding has opened" {
     office = secretary()
     expect office.send(Server.desk.close_bidding(sales.call_sale(office))) fails e
       and e.message == "Bidding hasn't opened yet."
+  })
+}
+
+test "the secretary can't void a form by disabling its buyer or changing her role" {
+  play(() => {
+    (sale, (asha, asha_id)) = (open_sale_of([50]), invited("asha"))
+    bid(asha, sale.id, 100, 250_000, [2_100])
+    sale.office.send(Server.people.set_role(asha_id, :grower))
+    sale.office.send(Server.people.set_disabled(asha_id, each(false, true)))
+    close(sale)
+    expect results(sale) == ["asha 2100"]
+  })
+}
+
+test "a closed sale can't be amended, reopened or called off" {
+  play(() => {
+    sale = open_sale_of([50])
+    close(sale)
+    notice = sale.office.send(Server.sales.one(sale.id)).notice
+    expect sale.office.send(Server.sales.amend(sale.id, calls.Edit.of(notice, notice))) fails e
+      and e.message == "This sale has closed, so its notice is final."
+    expect desk.open_sale(sale.office, sale.id) fails e and e.kind is :invalid
+    expect sale.office.send(Server.sales.call_off(sale.id)) fails e and e.kind is :invalid
   })
 }
 
