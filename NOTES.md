@@ -34,5 +34,13 @@
 
 ## Other rules that a user would notice
 - Nobody joins by themselves. The secretary invites each member, who has one role at a time.
-- The sample can be loaded only while there are no sales. That one change writes its members' lots and forms for them, so rules 5, 7 and 8 begin after it.
+- The sample can be loaded only while there are no sales. That one change writes its members' lots and forms for them, so rules 5 to 8 begin after it.
 - Ceilings are for one sale, and a total that exactly meets a ceiling fits it.
+- A form needs both ceilings and at least one price. Lodging it again unchanged keeps its place in a tie, and withdrawing it gives that up.
+- A lodged form stands even if its buyer is then disabled or given another role. So does a grower's lot.
+- A sale holds up to 400 lots. A lot weighs up to 10,000 kg, and a price or a reserve is at most ₹1,00,000 a kilo.
+- Lots are numbered by their place in the catalog, so numbers can change until bidding opens.
+- A sale can be called off only while it has no lots, and bidding can't open on an empty catalog.
+- A bid that was both outbid and over a ceiling is shown as outbid. One that was both over a ceiling and under the reserve is shown as skipped.
+- A slip that says "Below reserve" tells its buyer that the reserve was above her price, but not what it was.
+- Times are shown in the reader's own time zone.
