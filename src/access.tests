@@ -155,3 +155,21 @@ test "after closing, other members can't tell who won a lot" {
     closing.close(sale)
   })
 }
+
+test "after closing, nobody else can tell what a reserve was, even if a bid fell short of it" {
+  set_time_limit(5m)
+  two_worlds.run(play, worlds => {
+    (office, gopi, asha) = (secretary(), grower("gopi"), buyer("asha"))
+    sale = call_sale(office)
+    _ = worlds.secretly_either(
+      owner: gopi,
+      outsiders: [office, asha],
+      () => gopi.post_call(Server.lots.enter(sale, lots.entry(50, reserve: 2_200))),
+      () => gopi.post_call(Server.lots.enter(sale, lots.entry(50, reserve: 2_900))),
+    )
+
+    open_sale(office, sale)
+    bid(asha, sale, 100, 250_000, [2_100])
+    office.send(Server.desk.close_bidding(sale))
+  })
+}

@@ -215,3 +215,16 @@ test "a change from her phone doesn't overwrite one from her laptop unasked" wit
     expect standing_prices(asha, sale) == [2_300]
   })
 }
+
+test "a form for a full sale can be filled in and lodged" with test_tabs {
+  set_time_limit(3m)
+  play(() => {
+    (sale, asha) = (open_sale_of(List.filled(lots.max_lots, 50)).id, buyer("asha"))
+    tab = asha.open_tab("/sales/{sale}/tender")
+    fill_in(tab, "100", "900000", List.filled(10, "2100"))
+    tab.type("Price for lot 400", "2200")
+    tab.click("Lodge my form")
+    expect tab.is_visible("11 lots, 550 kg for ₹11,60,000")
+    expect standing_prices(asha, sale).last() == 2_200
+  })
+}
