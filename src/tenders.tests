@@ -159,6 +159,8 @@ test "the form shows what each bid costs, and what fits her ceilings" with test_
 
     expect tab.texts(css(".outlook dd"))
       == ["5 lots, 341 kg for ₹8,77,000", "2 lots, 90 kg for ₹2,25,000"]
+    expect tab.texts(css(".pair small"))
+      == ["At most 100 kg, over all lots.", "At most ₹3,00,000, over all lots."]
     expect tab.texts(css(".gauge strong")) == ["90 kg of 100 kg", "₹2,25,000 of ₹3,00,000"]
     for (gauge, width) in [("first", "90%"), ("last", "75%")] {
       expect (tab.attribute(css(".gauge:{gauge}-child .track div"), "style") else "").contains(

@@ -103,12 +103,11 @@ fn ceilings_in(entries: Draft<Entries>) -> Ceilings? {
 }
 
 view CeilingFields(edit entries: Draft<Entries>) {
-  <div class="pair ceilings">
+  <div class="pair">
     <Field
       label="Weight ceiling, in kilos"
       hint={
-        @entries.max_kilos.value()
-            .map(kilos => "You'll never win more than {figures.kilos(kilos)}.")
+        @entries.max_kilos.value().map(kilos => "At most {figures.kilos(kilos)}, over all lots.")
           else "The most that you'll take, in all."
       }
       inputmode="numeric"
@@ -119,7 +118,7 @@ view CeilingFields(edit entries: Draft<Entries>) {
       label="Spending ceiling, in ₹"
       hint={
         @entries.max_rupees.value()
-            .map(rupees => "You'll never owe more than {figures.rupees(rupees)}.")
+            .map(rupees => "At most {figures.rupees(rupees)}, over all lots.")
           else "The most that you'll pay, in all."
       }
       inputmode="numeric"

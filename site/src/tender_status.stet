@@ -20,7 +20,7 @@ pub view Standing(lodged_at: Moment?, is_changed: Bool) {
       some(at) if is_changed => {
         <h2 class="warning"><Icon name={icons.pen_line}/>"Changes not lodged"</h2>
         <p>
-          "Your form of {locale.date_time(at)} still stands. Lodging again puts you last in any tie."
+          "Your form of {locale.date_time(at)} still stands. If you lodge these, forms that are already in will win any tie with yours."
         </p>
       }
       some(at) => {
