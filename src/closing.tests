@@ -161,7 +161,7 @@ test "a sale closes whole or not at all, even if the server crashes or its disk 
 
 // ## What each person sees afterward
 
-// Asha wins lots 1 and 2, and Bina wins lot 4. Lot 2 is Gita's, and the rest are Gopi's.
+// Asha wins lots 1 and 2, Bina lot 4, and Chitra none. Lot 2 is Gita's, and the rest are Gopi's.
 pub fn settled_sale() -> OpenSale {
   (office, gopi, gita) = (secretary(), grower("gopi"), grower("gita"))
   sale = OpenSale { id: sales.call_sale(office), office, gopi }
@@ -170,6 +170,7 @@ pub fn settled_sale() -> OpenSale {
   desk.open_sale(office, sale.id)
   bid(buyer("bina"), sale.id, 900, 900_000, [2_100, 0, 2_700, 2_300])
   bid(buyer("asha"), sale.id, 900, 900_000, [2_500, 2_200, 0, 0])
+  bid(buyer("chitra"), sale.id, 900, 900_000, [2_400, 0, 0, 0])
   close(sale)
   sale
 }
@@ -204,6 +205,7 @@ test "the secretary's register says who pays and who is paid" with test_tabs {
     tab = sale.office.open_tab("/sales/{sale.id}")
     tab.click("Register")
     expect tab.is_visible("Sold 3 lots, 90 kg for ₹2,14,000.")
+    expect tab.has_text(css(".particulars"), "Settled on 3 forms.")
     expect tab.texts(css(".paper > .ledger td")).chunks(6).map(row => row.join(" | ")) == [
       "1 | gopi | asha | 50 kg | ₹2,500 | ₹1,25,000",
       "2 | gita | asha | 30 kg | ₹2,200 | ₹66,000",

@@ -47,6 +47,18 @@ test "bidding opens once, on the catalog that the secretary saw, and not on an e
   })
 }
 
+test "a lot isn't struck if its grower has corrected it since the secretary looked" {
+  play(() => {
+    (office, gopi) = (secretary(), grower("gopi"))
+    sale = call_sale(office)
+    lot = enter_lot(gopi, sale, 5_000)
+    seen = Seen.of(office.send(Server.catalog.of_sale(sale)).lots[0])
+    _ = gopi.send(Server.lots.change(sale, lot, Edit.of(entry(5_000), entry(50))))
+    expect office.send(Server.desk.strike_lot(sale, seen)) fails e and e.code == "changed_elsewhere"
+    expect catalog_weights(gopi, sale) == [50]
+  })
+}
+
 test "once bidding opens, nobody changes the catalog or a reserve" {
   play(() => {
     (office, gopi) = (secretary(), grower("gopi"))

@@ -126,6 +126,8 @@ test "the catalog lists each lot, and follows the growers' entries" with test_ta
     expect tab.texts(css("tbody td"))
       == ["1", "1,200 kg", "7.5 mm", "Green", "", "2", "45 kg", "6 mm", "Pale yellow", "For oil"]
     expect tab.attribute(css("tbody tr:last-child .pod path:first-child"), "fill") == "#d8cd8a"
+    expect tab.attribute(css("tbody tr:last-child .pod g"), "transform") == "rotate(35) scale(0.6)"
+    expect column(secretary().open_tab("/sales/{sale}"), 6) == ["gopi", "gopi"]
     expect tab.has_text(css("hgroup p"), "2 lots · 1,245 kg · Due to close Mar 5, 2027")
   })
 }
