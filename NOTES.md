@@ -34,7 +34,7 @@
 
 ## Other rules that a user would notice
 - Nobody joins by themselves. The secretary invites each member, who has one role at a time.
-- The sample can be loaded only while there are no sales. That one change writes its members' lots and forms for them, so rules 5 to 8 begin after it.
+- The sample can be loaded only while there are no sales. That one change writes its members' lots and forms for them, so rules 5 to 9 begin after it.
 - Ceilings are for one sale, and a total that exactly meets a ceiling fits it.
 - A form needs both ceilings and at least one price. Lodging it again unchanged keeps its place in a tie, and withdrawing it gives that up.
 - A lodged form stands even if its buyer is then disabled or given another role. So does a grower's lot.
