@@ -1,7 +1,7 @@
 import calls { Seen }
 import tasks
 import test_tabs { css }
-import server/scenarios { kill, start, wait }
+import server/scenarios { TestClient, kill, move_clock, start, wait }
 import ./account { secretary }
 import ./catalog
 import ./desk
@@ -10,6 +10,7 @@ import ./main { play }
 import ./people { buyer, grower, invited }
 import ./sales
 import ./tenders { OpenSale, bid, lodging, open_sale_of, standing_prices }
+import ./slips
 
 with scenarios
 
@@ -36,6 +37,26 @@ test "a buyer who bids on everything wins only what fits, and the rest goes to t
   })
 }
 
+test "lots settle in catalog order, and not in the order that they were entered" {
+  play(() => {
+    (office, gopi, asha) = (secretary(), grower("gopi"), buyer("asha"))
+    sale = OpenSale { id: sales.call_sale(office), office, gopi }
+    ids = [50, 60, 40].map(kilos => enter_lot(gopi, sale.id, kilos))
+    office.send(Server.desk.move_lot(sale.id, ids[1], ids[0]))
+    desk.open_sale(office, sale.id)
+
+    // In the order of entry, she would have room for the 50 kg and then the 40 kg.
+    bid(asha, sale.id, 90, 900_000, [2_600, 2_500, 2_400])
+    bid(buyer("bina"), sale.id, 900, 900_000, [2_100, 2_200, 2_300])
+    close(sale)
+    expect lots.catalog_weights(asha, sale.id) == [60, 50, 40]
+    expect results(sale) == ["asha 2600", "bina 2200", "bina 2300"]
+    slip = asha.send(Server.slips.mine(sale.id)) else panic("she lodged a form")
+    expect slip.lines.map(line => (line.lot.id, line.finding.room.kilos))
+      == [(ids[1], 90), (ids[0], 30), (ids[2], 30)]
+  })
+}
+
 test "a tie goes to the form that has stood longest unchanged, even across a restart" {
   play(() => {
     (sale, asha, bina) = (open_sale_of([50]), buyer("asha"), buyer("bina"))
@@ -48,6 +69,29 @@ test "a tie goes to the form that has stood longest unchanged, even across a res
     close(sale)
     expect results(sale) == [winner]
   })
+}
+
+test "a tie goes to the form that was lodged first, even if the clock is then set back" {
+  play(() => {
+    (sale, asha, bina) = (open_sale_of([50]), buyer("asha"), buyer("bina"))
+    (first, second, winner) = each((asha, bina, "asha 2100"), (bina, asha, "bina 2100"))
+    wait(2h)
+    bid(first, sale.id, 100, 250_000, [2_100])
+    restarts = each(false, true)
+    if restarts { kill() }
+    move_clock(-1h)
+    if restarts { start([]) }
+    bid(second, sale.id, 100, 250_000, [2_100])
+
+    // By the clock, the second form is the earlier.
+    expect lodged_at(second, sale) < lodged_at(first, sale)
+    close(sale)
+    expect results(sale) == [winner]
+  })
+}
+
+fn lodged_at(member: TestClient, sale: OpenSale) -> Moment {
+  member.send(Server.tenders.mine(sale.id)).lodged_at else panic("she lodged a form")
 }
 
 test "a late form, change or withdrawal is refused, and the earlier form stands" {

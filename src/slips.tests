@@ -1,11 +1,14 @@
 import test_tabs { css }
 import server/scenarios
 import ../share/verdicts { Verdict }
+import ./account { secretary }
 import ./closing { close }
-import ./lots { column }
+import ./desk { open_sale }
+import ./lots { column, enter_lot }
 import ./main { play }
-import ./people { buyer }
-import ./tenders { bid, fill_in, open_sale_of }
+import ./people { buyer, grower }
+import ./sales { call_sale }
+import ./tenders { OpenSale, bid, fill_in, open_sale_of }
 
 with scenarios
 
@@ -137,15 +140,30 @@ fn clerks_verdicts(weights: [Int], bidders: [Bidder]) -> List<List<Verdict>> {
   told
 }
 
+// The lots are entered in the order of their `turns`, and then moved into the order of `weights`.
+fn open_shuffled_sale(weights: [Int], turns: [Small]) -> OpenSale {
+  (office, gopi) = (secretary(), grower("gopi"))
+  id = call_sale(office)
+  var lot_ids = List.filled(weights.size, Text(""))
+  for lot in List.filled_by(weights.size, lot => lot).sorted_by(lot => turns[lot]) {
+    lot_ids[lot] = enter_lot(gopi, id, weights[lot])
+  }
+
+  for lot_id in lot_ids { office.send(Server.desk.move_lot(id, lot_id, none)) }
+  open_sale(office, id)
+  OpenSale { id, office, gopi }
+}
+
 test "every slip agrees with a clerk who runs the sale by hand" (
   sizes: [Small; 4],
   drawn: [Bidder; 3],
+  turns: [Small; 4],
 ) {
   set_time_limit(5m)
   weights = sizes.map(size => size + 1)
   bidders = drawn.filter(bidder => bidder.prices.any(price => price > 0))
   play(() => {
-    sale = open_sale_of(weights)
+    sale = open_shuffled_sale(weights, turns)
 
     // They bid in the opposite order to the one in which they joined.
     members = List.filled_by(bidders.size, who => buyer("buyer{who}")).reversed()
