@@ -1,7 +1,7 @@
 import calls { Edit, Seen }
 import server/access_test { Customer }
 import server/request_search
-import server/scenarios { anonymous }
+import server/scenarios { TestClient, anonymous }
 import server/two_worlds
 import ./account { secretary }
 import ./closing
@@ -11,6 +11,8 @@ import ./main { play }
 import ./people { buyer, grower, invited }
 import ./sales { call_sale }
 import ./tenders { bid, lodging, open_sale_of }
+import ./catalog
+import ./slips
 
 with scenarios
 
@@ -39,12 +41,24 @@ fn set_up_members(name: Str) -> Customer {
   signed_out = buyer("old-{name}")
   expect signed_out.post("/_calls/sign_out", "").status() == 204
   (leaver, leaver_id) = invited("left-{name}", :secretary)
+  office.send(Server.people.invite("new-{name}", "new-{name}@example.com", :buyer))
+  newcomer_id = people.id_of(office, "new-{name}")
+  office.send(Server.people.set_role(newcomer_id, :grower))
+  office.send(Server.people.withdraw(newcomer_id))
+  office.send(Server.sales.call_off(call_sale(office)))
+
   sale = call_sale(office)
   var entry = lots.entry(50)
   entry.goods.remarks = "From {name}'s estate"
   (kept, withdrawn) = (lots.enter_lot(planter, sale, 50), lots.enter_lot(planter, sale, 60))
   _ = planter.send(Server.lots.change(sale, kept, Edit.of(lots.entry(50), entry)))
   planter.send(Server.lots.withdraw(sale, withdrawn, Seen.of(lots.entry(60))))
+
+  struck = lots.enter_lot(planter, sale, 70)
+  office.send(Server.desk.move_lot(sale, struck, kept))
+  listed = office.send(Server.catalog.of_sale(sale)).lots[0]
+  office.send(Server.desk.strike_lot(sale, Seen.of(listed)))
+  _ = lots.enter_lot(planter, sale, 80)
 
   (closed, bidding) = (call_sale(office), call_sale(office))
   for id in [copy closed, bidding] {
@@ -53,7 +67,14 @@ fn set_up_members(name: Str) -> Customer {
     bid(bidder, id, 100, 250_000, [2_100])
   }
 
+  sheet = bidder.send(Server.tenders.mine(bidding))
+  bidder.send(Server.tenders.withdraw(bidding, Seen.of(sheet)))
+  bid(bidder, bidding, 100, 250_000, [2_200])
   office.send(Server.desk.close_bidding(closed))
+
+  // Each of these names the other party to the dealing, which no other member may learn.
+  expect planter.send(Server.lots.mine(closed))[0].buyer == name
+  expect bidder.send(Server.slips.mine(closed))?.lines[0].lot.grower == "farm-{name}"
   Customer {
     people: [bidder, planter],
     staff: [copy office],
@@ -70,6 +91,17 @@ fn set_up_members(name: Str) -> Customer {
 
 // The test above lets a `:shared` route send anything. Each of those below plays a scene twice,
 // changing only a secret, and fails if any route then sends an outsider something different.
+
+// Sends the writes that compare a guess with a saved row, which `two_worlds` can't make up.
+fn try_guesses(outsiders: [TestClient], sale: Str, entry: lots.Entry, sheet: tenders.Sheet) {
+  for outsider in outsiders {
+    lot = copy outsider.send(Server.catalog.of_sale(sale)).lots[0].id
+    _ = outsider.post_call(Server.lots.change(sale, lot, Edit.of(entry, entry)))
+    _ = outsider.post_call(Server.lots.withdraw(sale, lot, Seen.of(entry)))
+    _ = outsider.post_call(Server.tenders.lodge(sale, Edit.of(sheet.entries, sheet.entries)))
+    _ = outsider.post_call(Server.tenders.withdraw(sale, Seen.of(sheet)))
+  }
+}
 
 test "only the secretary can tell what a member's email address is" {
   set_time_limit(5m)
@@ -102,6 +134,8 @@ test "nobody else, even the secretary, can tell what a reserve is" {
     for outsider in outsiders {
       _ = outsider.post_call(Server.lots.change(sale, lot, Edit.of(guess, guess)))
       _ = outsider.post_call(Server.lots.withdraw(sale, lot, Seen.of(guess)))
+      _ = outsider.post_call(Server.desk.move_lot(sale, lot, none))
+      _ = outsider.post_call(Server.desk.close_bidding(sale))
     }
   })
 }
@@ -129,14 +163,16 @@ test "after closing, nobody else can tell a losing bid, a skipped bid or a ceili
   two_worlds.run(play, worlds => {
     (sale, asha, bina) = (open_sale_of([50, 60, 40]), buyer("asha"), buyer("bina"))
     bid(bina, sale.id, 200, 500_000, [2_100, 2_100, 0])
+    outsiders = [copy sale.office, copy sale.gopi, copy bina]
     _ = worlds.secretly_either(
       owner: asha,
-      outsiders: [sale.office, sale.gopi, bina],
+      outsiders: outsiders,
       () => asha.post_call(lodging(asha, sale.id, 50, 250_000, [2_500, 2_900, 2_900])),
       () => asha.post_call(lodging(asha, sale.id, 900, 900_000, [2_500, 2_050, 0])),
     )
 
     closing.close(sale)
+    try_guesses(outsiders, sale.id, lots.entry(50), bina.send(Server.tenders.mine(sale.id)))
   })
 }
 
@@ -145,14 +181,16 @@ test "after closing, other members can't tell who won a lot" {
   two_worlds.run(play, worlds => {
     (sale, asha, bina, chitra) = (open_sale_of([50]), buyer("asha"), buyer("bina"), buyer("chitra"))
     bid(chitra, sale.id, 50, 250_000, [2_100])
+    outsiders = [copy chitra, grower("gita")]
     _ = worlds.secretly_either(
       owner: asha,
-      outsiders: [chitra, grower("gita")],
+      outsiders: outsiders,
       () => asha.post_call(lodging(asha, sale.id, 50, 250_000, [2_500])),
       () => bina.post_call(lodging(bina, sale.id, 50, 250_000, [2_500])),
     )
 
     closing.close(sale)
+    try_guesses(outsiders, sale.id, lots.entry(50), chitra.send(Server.tenders.mine(sale.id)))
   })
 }
 
@@ -171,5 +209,6 @@ test "after closing, nobody else can tell what a reserve was, even if a bid fell
     open_sale(office, sale)
     bid(asha, sale, 100, 250_000, [2_100])
     office.send(Server.desk.close_bidding(sale))
+    try_guesses([office, asha], sale, lots.entry(50, 2_200), asha.send(Server.tenders.mine(sale)))
   })
 }
