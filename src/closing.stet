@@ -25,6 +25,7 @@ pub fn award_lots(edit db: State, sale_id: Str) {
 
 spec fn only_awarded_in(sale_id: Str, before: State, after: State) -> Bool {
   identical(after, State { ..before, awards: after.awards }) and every key: (Text, Text) {
-    key.0 == sale_id or after.awards.row(key) == before.awards.row(key)
+    (key.0 == sale_id and before.lots.row(key) is not none)
+      or after.awards.row(key) == before.awards.row(key)
   }
 }

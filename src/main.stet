@@ -28,6 +28,9 @@ claim never uses private_rows.read_as except [
   sample.Sample.save,
 ]
 
+// No other change is left out of the rules' proofs, or let off any rule.
+claim never uses saved_state.Tx.skip_proof except [sample.Sample.save]
+
 fn main() {
   system.private_file_modes()  // so that this machine's other users can't read what it saves
   host = settings.host("HOST") else "127.0.0.1"

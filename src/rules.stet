@@ -1,7 +1,26 @@
 // What each rule in `State.rules` tests. Each compares the rows before and after one change.
+import server/saved_state { Tx }
+import ./invariants
+import ./roles { Role }
 import ./state { Stage, State, unsealed }
 
 fn stage_of(db: State, sale_id: Str) -> Stage? { db.sales.get(sale_id)?.stage }
+
+// The sample is loaded in one change, on its members' behalf, so it's let off the rules about who
+// and when. It marks that change with `skip_proof`, which a claim in main.stet keeps for it.
+pub fn is_loading_sample(before: State, tx: Tx) -> Bool {
+  // There's nobody's lot, reserve, form or award for it to harm.
+  claim if result and invariants.is_valid(before) {
+    every key: (Text, Text) {
+      before.lots.row(key) is none
+        and before.reserves.row(key) is none
+        and before.tenders.row(key) is none
+        and before.awards.row(key) is none
+    }
+  }
+
+  tx.skips_proof and tx.role >= Role.secretary.rank() and before.sales.size() == 0
+}
 
 // ## Sales
 

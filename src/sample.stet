@@ -22,6 +22,7 @@ pub Sample is backend.Change {
       fail calls.invalid("The sample can only be loaded while there are no sales.")
     }
 
+    tx.skip_proof()  // See rules.is_loading_sample.
     ids = Member.all.map(member => add_member(staff, edit db, edit tx, member, @password))
     week_ago = tx.now - 168h
     first = add_sale(edit db, edit tx, "First picking", week_ago, :closed(week_ago))

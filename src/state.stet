@@ -6,6 +6,7 @@ import server/store
 import ../share/goods { Goods }
 import ../share/measures { Price }
 import ../share/settlement { Form }
+import ./invariants { has_closed, has_opened }
 import ./roles { Role }
 import ./rules
 
@@ -51,12 +52,29 @@ pub State is store.Tables
 
 // A sale's lots and their ids, in catalog order.
 pub fn State.catalog(self, sale_id: Str) -> List<(Text, Lot)> {
-  lots = @lots.all().under(sale_id).map(row => (row.key().1, row.value()))
+  // The code and the rules all rely on this. It has each of the sale's lots once, and no others.
+  claim every (id, lot) in result { identical(@lots.row((sale_id, id)), some(lot)) }
+  claim every id: Text {
+    @lots.row((sale_id, id)) is none or result.any(it => it.0 == id)
+  }
+
+  claim every j, later in result {
+    every i in 0..j {
+      result[i].0 != later.0 and result[i].1.place <= later.1.place
+    }
+  }
+
+  lots = @lots.all().under(sale_id).to_list().map(((key, lot)) => (copy key.1, copy lot))
   lots.sorted_by(((_, lot)) => lot.place)
 }
 
 pub fn State.is_anothers_lot(self, user_id: Str, sale_id: Str, lot_id: Str) -> Bool {
   @lots.get((sale_id, lot_id)) is some(lot) and lot.grower_id != user_id
+}
+
+// Whether there's neither a lot nor a reserve under this key, or else both, and one grower's.
+fn State.reserve_matches_lot(self, key: (Text, Text)) -> Bool {
+  @reserves.get(key)?.owner == @lots.get(key)?.grower_id
 }
 
 pub const database = saved_state.Database<State>.new()
@@ -101,9 +119,12 @@ pub State is saved_state.Stored {
       rules.awards_are_within_ceilings(before, after),
     )
 
-    // The sample is loaded in one change, on its members' behalf. With no sales yet, there are no
-    // real lots or forms for that to harm.
-    if is_secretary and before.sales.size() == 0 { return }
+    if not tx.skips_proof {
+      // No mutation even tries to break one of the invariants below.
+      proved require if invariants.is_valid(before) { invariants.is_valid(after) }
+    }
+
+    if rules.is_loading_sample(before, tx) { return }
 
     in_order = tx.keeps_rule("a sale only moves forward", rules.sales_move_forward(before, after))
     proved require in_order
@@ -145,6 +166,48 @@ pub State is saved_state.Stored {
       rules.awards_come_at_closing(before, after),
     )
     proved require once
+  }
+
+  // These are true of all the rows, including the sample's. A new release tests them as it starts.
+  fn invariants(before: State, after: State, edit checks: saved_state.Checks) {
+    State { names: _, sales, lots, reserves, awards, tenders } = after
+
+    in_sales = lots.all_changes(before.lots, (key, _, lot) => lot is none or sales.has(key.0))
+      and sales.all_changes(before.sales, (id, _, _) => sales.has(id) or lots.count_under(id) == 0)
+    checks.guard_rule("every lot is in a sale", in_sales)
+
+    have_reserves = lots.all_changes(before.lots, (key, _, _) => after.reserve_matches_lot(key))
+      and reserves.all_changes(before.reserves, (key, _, _) => after.reserve_matches_lot(key))
+    checks.guard_rule("every lot has a reserve, which is its grower's", have_reserves)
+
+    under_buyers = tenders.all_changes(before.tenders, (key, _, tender) => {
+      tender is none or tender?.owner == key.1
+    })
+
+    checks.guard_rule("every form is saved under its buyer", under_buyers)
+
+    in_opened_sales = tenders.all_changes(before.tenders, (key, _, tender) => {
+      tender is none or has_opened(sales.get(key.0)?.stage)
+    })
+      and sales.all_changes(before.sales, (id, _, sale) => {
+        has_opened(sale?.stage) or tenders.count_under(id) == 0
+      })
+
+    checks.guard_rule("every form is in a sale whose bidding has opened", in_opened_sales)
+
+    of_closed_lots = awards.all_changes(before.awards, (key, _, award) => {
+      award is none or (lots.has(key) and has_closed(sales.get(key.0)?.stage))
+    })
+      and lots.all_changes(before.lots, (key, _, _) => lots.has(key) or not awards.has(key))
+      and sales.all_changes(before.sales, (id, _, sale) => {
+        has_closed(sale?.stage) or awards.count_under(id) == 0
+      })
+
+    checks.guard_rule("every award is of a lot in a closed sale", of_closed_lots)
+
+    proved require if invariants.is_valid(before) and checks.have_passed() {
+      invariants.is_valid(after)
+    }
   }
 }
 

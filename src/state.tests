@@ -181,3 +181,64 @@ test "nobody wins beyond either ceiling, counting all of her lots" {
 
   expect broken == (if is_within { none } else { "nobody wins beyond either ceiling" })
 }
+
+test "only the sample is let off, and only for the secretary while there are no sales" {
+  (user_id, before, is_marked, is_let_off) = each(
+    ("secretary", State {}, true, true),
+    ("secretary", State {}, false, false),
+    ("secretary", state_at(:entries), true, false),
+    ("gopi", State {}, true, false),
+  )
+
+  var tx = saved_state.fake_tx(user_id, Moment.epoch(), role_of(user_id).rank())
+  if is_marked { tx.skip_proof() }
+  expect rules.is_loading_sample(before, tx) == is_let_off
+}
+
+// ## Invariants
+
+// Loads a sale as the sample would, with this edit. Only the invariants can then refuse most edits.
+fn broken_by_sample(stage: Stage, make_edit: fn(edit State)) -> Text? {
+  broken_rule_in(State {}, "secretary", db => {
+    db.sales.insert("march", sale_at(stage))
+    enter(edit db, "a", "gopi")
+    make_edit(edit db)
+  })
+}
+
+test "every lot is in a sale" {
+  rule = "every lot is in a sale"
+  expect broken_by_sample(:entries, _ => {}) is none
+  expect broken_by_sample(:entries, db => db.sales.remove("march")) == rule
+  expect broken_rule("secretary", :entries, db => db.sales.remove("march")) == rule
+}
+
+test "every lot has a reserve, which is its grower's" {
+  rule = "every lot has a reserve, which is its grower's"
+  expect broken_rule("gopi", :entries, db => db.lots.put(("march", "b"), lot_of("gopi"))) == rule
+  expect broken_rule("gopi", :entries, db => db.lots.remove(key)) == rule
+  expect broken_by_sample(:entries, db => db.reserves.remove(key)) == rule
+  expect broken_by_sample(:entries, db => db.lots.remove(key)) == rule
+  expect broken_by_sample(:entries, db => db.reserves.put(key, Private("gita", 1))) == rule
+}
+
+test "every form is saved under its buyer, in a sale whose bidding has opened" {
+  expect broken_by_sample(:bidding, db => lodge(edit db, "asha")) is none
+  expect broken_by_sample(:bidding, db => db.tenders.put(("march", "bina"), tender_of("asha")))
+    == "every form is saved under its buyer"
+
+  sale_id = each("march", "may")
+  expect broken_by_sample(:entries, db => db.tenders.put((sale_id, "asha"), tender_of("asha")))
+    == "every form is in a sale whose bidding has opened"
+}
+
+test "every award is of a lot in a closed sale" {
+  stage = each(Stage.closed(Moment.epoch()), Stage.bidding)
+  broken = broken_by_sample(stage, db => {
+    lodge(edit db, "asha")
+    db.awards.put(key, Award { buyer_id: "asha", price: 2_500 })
+  })
+
+  expect broken
+    == (if stage is :bidding { "every award is of a lot in a closed sale" } else { none })
+}
