@@ -1,6 +1,7 @@
 // What each rule in `State.rules` tests. Each compares the rows before and after one change.
 import server/saved_state { Tx }
-import ./invariants
+import ./fairness
+import ./invariants { has_closed }
 import ./roles { Role }
 import ./state { Stage, State, unsealed }
 
@@ -91,6 +92,13 @@ pub fn bids_are_on_others_lots(before: State, after: State) -> Bool {
 pub fn awards_come_at_closing(before: State, after: State) -> Bool {
   after.awards.all_changes(before.awards, (key, _, _) => {
     stage_of(before, key.0) == :bidding and stage_of(after, key.0) is some(:closed(_))
+  })
+}
+
+pub fn closings_follow_rule(before: State, after: State) -> Bool {
+  after.sales.all_changes(before.sales, (id, was, now) => {
+    is_closing = has_closed(now?.stage) and not has_closed(was?.stage)
+    not is_closing or fairness.audit(after, id)
   })
 }
 

@@ -51,11 +51,14 @@ pub type State {
 pub State is store.Tables
 
 // A sale's lots and their ids, in catalog order.
-pub fn State.catalog(self, sale_id: Str) -> List<(Text, Lot)> {
+pub fn State.catalog(self, sale_id: Str) -> List<(Text, Lot)> { catalog_in(@lots, sale_id) }
+
+// This takes just the one table, so that a proof knows that it depends on no other.
+fn catalog_in(lots: store.Table<(Text, Text), Lot>, sale_id: Str) -> List<(Text, Lot)> {
   // The code and the rules all rely on this. It has each of the sale's lots once, and no others.
-  claim every (id, lot) in result { identical(@lots.row((sale_id, id)), some(lot)) }
+  claim every (id, lot) in result { identical(lots.row((sale_id, id)), some(lot)) }
   claim every id: Text {
-    @lots.row((sale_id, id)) is none or result.any(it => it.0 == id)
+    lots.row((sale_id, id)) is none or result.any(it => it.0 == id)
   }
 
   claim every j, later in result {
@@ -64,8 +67,8 @@ pub fn State.catalog(self, sale_id: Str) -> List<(Text, Lot)> {
     }
   }
 
-  lots = @lots.all().under(sale_id).to_list().map(((key, lot)) => (copy key.1, copy lot))
-  lots.sorted_by(((_, lot)) => lot.place)
+  listed = lots.all().under(sale_id).to_list().map(((key, lot)) => (copy key.1, copy lot))
+  listed.sorted_by(((_, lot)) => lot.place)
 }
 
 pub fn State.is_anothers_lot(self, user_id: Str, sale_id: Str, lot_id: Str) -> Bool {
@@ -109,7 +112,7 @@ pub State is saved_state.Stored {
     )
     proved require by_secretary
 
-    // These two are proved of `settle`. Here they're checked again, on the rows that are saved.
+    // These two follow from the third, but say more plainly what went wrong.
     tx.guard_rule(
       "a lot sells at its buyer's price, and meets its reserve",
       rules.awards_are_as_bid(before, after),
@@ -119,9 +122,13 @@ pub State is saved_state.Stored {
       rules.awards_are_within_ceilings(before, after),
     )
 
+    by_the_rule = rules.closings_follow_rule(before, after)
+    tx.guard_rule("lots are awarded by the published rule", by_the_rule)
+
     if not tx.skips_proof {
-      // No mutation even tries to break one of the invariants below.
+      // No mutation even tries to break that rule, or one of the invariants below.
       proved require if invariants.is_valid(before) { invariants.is_valid(after) }
+      proved require if invariants.is_valid(before) { by_the_rule }
     }
 
     if rules.is_loading_sample(before, tx) { return }
@@ -212,6 +219,6 @@ pub State is saved_state.Stored {
 }
 
 // A claim in main.stet lets only the rules and the closing of a sale call this.
-pub fn unsealed<T: Copy + Owned>(stored: Private<T>) -> T {
+pub fn unsealed<T>(stored: Private<T>) -> read T {
   stored.read(private_rows.read_as(stored.owner)) else panic("its owner can read it")
 }

@@ -182,6 +182,50 @@ test "nobody wins beyond either ceiling, counting all of her lots" {
   expect broken == (if is_within { none } else { "nobody wins beyond either ceiling" })
 }
 
+// Closes a sale of lots "a" and "b", with "b" moved to the front. Each form bids its one price on
+// both, and has room for one of them. They're lodged in this order.
+fn broken_by_closing(forms: [(Str, Price)], winner_of_b: Str?, winner_of_a: Str?) -> Text? {
+  var before = state_at(:bidding)
+  enter(edit before, "b", "gopi")
+  before.lots.put(key, lot_of("gopi", place: 1))
+  before.tenders.remove(("march", "asha"))
+  for turn, (buyer_id, price) in forms {
+    form = settlement.form(50, 900_000, [("a", price), ("b", price)])
+    tender = Tender { form, lodged_at: Moment.epoch(), ticket: "{turn}" }
+    before.tenders.put(("march", buyer_id), Private(buyer_id, tender))
+  }
+
+  broken_rule_in(before, "secretary", db => {
+    db.sales.put("march", sale_at(:closed(Moment.epoch())))
+    for (buyer_id, price) in forms {
+      if winner_of_a == buyer_id { db.awards.put(key, Award { buyer_id, price }) }
+      if winner_of_b == buyer_id { db.awards.put(("march", "b"), Award { buyer_id, price }) }
+    }
+  })
+}
+
+const unfair: Text? = "lots are awarded by the published rule"
+
+test "a lot isn't awarded to a lower bid, or out of catalog order" {
+  forms: [(Str, Price)] = [("asha", 2_100), ("bina", 2_300), ("chitra", 2_200)]
+  expect broken_by_closing(forms, "bina", "chitra") is none
+  expect broken_by_closing(forms, "bina", "asha") == unfair
+  expect broken_by_closing(forms, "chitra", "bina") == unfair
+}
+
+test "a lot isn't awarded to the later of two equal bids" {
+  (first, second) = each(("asha", "bina"), ("bina", "asha"))
+  expect broken_by_closing([(first, 2_100), (second, 2_100)], first, second) is none
+  expect broken_by_closing([(first, 2_100), (second, 2_100)], second, first) == unfair
+}
+
+test "a lot goes unsold only if no bid meets its reserve and fits" {
+  expect broken_by_closing([("asha", 1_999)], none, none) is none
+  expect broken_by_closing([("asha", 2_000)], "asha", none) is none
+  expect broken_by_closing([("asha", 2_000)], none, none) == unfair
+  expect broken_by_closing([("asha", 2_000)], none, "asha") == unfair
+}
+
 test "only the sample is let off, and only for the secretary while there are no sales" {
   (user_id, before, is_marked, is_let_off) = each(
     ("secretary", State {}, true, true),
