@@ -14,9 +14,14 @@ pub data Finding { position: Size, bid: Price, room: Room, verdict: Verdict }
 
 // Takes every lot's outcome in catalog order, and returns a finding for each lot that she bid on.
 pub fn explain(form: Form, outcomes: [Outcome]) -> List<Finding> {
+  claim explains(form, outcomes, result)
+
   var findings = List<Finding>()
   var room = Room { kilos: form.ceilings.kilos, rupees: form.ceilings.rupees }
   for position, outcome in outcomes {
+    invariant explains(form, outcomes[..position], findings)
+    invariant is_room_after(form, outcomes[..position], room)
+
     bid = form.prices.get(outcome.lot_id) else continue
     findings.push(Finding { position, bid, room, verdict: verdict_on(bid, room, outcome) })
     if outcome.is_won {
@@ -26,6 +31,40 @@ pub fn explain(form: Form, outcomes: [Outcome]) -> List<Finding> {
   }
 
   findings
+}
+
+// Each of her bids has one finding, in catalog order, and it's judged by the room that she had.
+pub spec fn explains(form: Form, outcomes: [Outcome], findings: [Finding]) -> Bool {
+  (every position, outcome in outcomes {
+    if form.prices.has(outcome.lot_id) { findings.any(it => it.position == position) }
+  })
+    and (every j, later in findings {
+      every i in 0..j { findings[i].position < later.position }
+    })
+    and every finding in findings {
+      finding.position < outcomes.size
+        and form.prices.get(outcomes[finding.position].lot_id) == finding.bid
+        and is_room_after(form, outcomes[..finding.position], finding.room)
+        and finding.verdict == verdict_on(finding.bid, finding.room, outcomes[finding.position])
+    }
+}
+
+// Her room is her ceilings, less the lots that she has won so far.
+pub spec fn is_room_after(form: Form, earlier: [Outcome], room: Room) -> Bool {
+  room.kilos == form.ceilings.kilos - earlier.sum(it => kilos_used(form, it))
+    and room.rupees == form.ceilings.rupees - earlier.sum(it => rupees_used(form, it))
+}
+
+pub spec fn kilos_used(form: Form, outcome: Outcome) -> Int {
+  if outcome.is_won and form.prices.has(outcome.lot_id) { outcome.kilos } else { 0 }
+}
+
+pub spec fn rupees_used(form: Form, outcome: Outcome) -> Int {
+  if outcome.is_won and form.prices.get(outcome.lot_id) is some(bid) {
+    outcome.kilos * bid
+  } else {
+    0
+  }
 }
 
 // A bid can fail for several reasons, and this gives the one that says least about a reserve.

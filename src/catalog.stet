@@ -3,6 +3,7 @@ import server/backend { User }
 import ../share/goods { Goods }
 import ../share/measures { Price }
 import ./access
+import ./fairness { Listing }
 import ./state { State }
 
 // `price` is none unless the lot has been sold. A name is none for a member who may not see it.
@@ -22,9 +23,16 @@ pub data Catalog { sale_id: Text, lots: List<ListedLot> }
 export query of_sale(user: User, db: State, sale_id: Text) -> Catalog { shown(db, user, sale_id) }
 
 pub fn shown(db: State, user: User, sale_id: Str) -> Catalog {
+  claim if succeeds {
+    lists(db, user.id, sale_id, db.catalog(sale_id), result.lots)
+  }
+
   _ = access.sale(db, user, sale_id)
   var lots = List<ListedLot>()
-  for position, (id, lot) in db.catalog(sale_id) {
+  catalog = db.catalog(sale_id)
+  for position, (id, lot) in catalog {
+    invariant lists(db, user.id, sale_id, catalog[..position], lots)
+
     dealing = access.dealing(db, user, sale_id, id, lot)
     lots.push(ListedLot {
       id,
@@ -39,4 +47,22 @@ pub fn shown(db: State, user: User, sale_id: Str) -> Catalog {
   }
 
   Catalog { sale_id, lots }
+}
+
+// Each lot is shown in its place, with its saved goods and the price that it sold at.
+pub spec fn lists(
+  db: State,
+  user_id: Str,
+  sale_id: Str,
+  catalog: [Listing],
+  lots: [ListedLot],
+) -> Bool {
+  lots.size == catalog.size and every i, lot in lots {
+    award = db.awards.row((sale_id, catalog[i].0))
+    lot.id == catalog[i].0
+      and lot.number == i + 1
+      and lot.goods == catalog[i].1.goods
+      and lot.price == award?.price
+      and lot.is_won == (award?.buyer_id == user_id)
+  }
 }
