@@ -6,7 +6,7 @@ import ./account
 import ./catalog { Catalog, ListedLot }
 import ./closing
 import ./sales
-import ./state { Award, Lot, State }
+import ./state { Lot, State }
 
 // What one member bought or sold in a sale.
 pub data Account { key id: Text, name: Text, lots: Int = 0, kilos: Int = 0, rupees: Int = 0 }
@@ -18,17 +18,19 @@ export query of_sale(staff: Staff, db: State, sale_id: Text) -> Desk {
   Desk {
     catalog: catalog.shown(db, User.of_staff(staff), sale_id),
     form_count: db.tenders.count_under(sale_id),
-    buyers: accounts(db, sale_id, (_, award) => copy award.buyer_id),
-    growers: accounts(db, sale_id, (lot, _) => copy lot.grower_id),
+    buyers: accounts(db, sale_id, :buyer),
+    growers: accounts(db, sale_id, :grower),
   }
 }
 
+type Side = buyer | grower
+
 // Adds up the sold lots by id, since two members may have the same name.
-fn accounts(db: State, sale_id: Str, member_id: fn(Lot, Award) -> Text) -> List<Account> {
+fn accounts(db: State, sale_id: Str, side: Side) -> List<Account> {
   var by_id = Map<Text, Account>()
   for (lot_id, lot) in db.catalog(sale_id) {
     award = db.awards.get((sale_id, lot_id)) else continue
-    id = member_id(lot, award)
+    id = if side is :buyer { copy award.buyer_id } else { copy lot.grower_id }
     edit total = by_id.get_or_insert(id, Account { id, name: account.name_of(db, id) })
     total.lots += 1
     total.kilos += lot.goods.kilos

@@ -4,7 +4,8 @@ import server/backend { Tx, User }
 import server/private_rows { Private }
 import ../share/goods { Goods }
 import ../share/measures { Price }
-import ./access { Dealing }
+import ./access
+import ./catalog
 import ./sales
 import ./state { Lot, State }
 
@@ -18,16 +19,11 @@ pub data Entry { goods: Goods, reserve: Price }
 pub data OwnLot { key id: Text, number: Int, entry: Entry, price: Price?, buyer: Text? }
 
 export query mine(user: User, db: State, sale_id: Text) -> List<OwnLot> {
-  _ = access.sale(db, user, sale_id)
-  var own_lots = List<OwnLot>()
-  for position, (id, lot) in db.catalog(sale_id) {
-    reserve = access.own_reserve(db, user, sale_id, id) else continue
+  catalog.shown(db, user, sale_id).lots.filter(lot => lot.is_mine).map(lot => {
+    reserve = access.own_reserve(db, user, sale_id, lot.id) else panic("every lot has a reserve")
     entry = Entry { goods: lot.goods, reserve }
-    Dealing { price, buyer, .. } = access.dealing(db, user, sale_id, id, lot)
-    own_lots.push(OwnLot { id, number: position + 1, entry, price, buyer })
-  }
-
-  own_lots
+    OwnLot { id: lot.id, number: lot.number, entry, price: lot.price, buyer: lot.buyer }
+  })
 }
 
 // Adds a lot at the end of the catalog, and returns its id.
@@ -40,13 +36,13 @@ export mutation enter(
 ) -> Text {
   access.check_is_grower(user)
   sales.check_takes_entries(db, sale_id)
-  catalog = db.catalog(sale_id)
-  if catalog.size >= max_lots {
+  listed = db.catalog(sale_id)
+  if listed.size >= max_lots {
     fail calls.invalid("This sale is full, with {max_lots} lots. Please enter yours in the next.")
   }
 
   id = tx.new_id()
-  place = catalog.last().map(((_, lot)) => lot.place + 1) else 0
+  place = listed.last().map(((_, lot)) => lot.place + 1) else 0
   db.lots.insert((sale_id, id), Lot { grower_id: user.id, place, goods: entry.goods })
   db.reserves.insert((sale_id, id), Private(user.id, entry.reserve))
   id

@@ -17,6 +17,7 @@ import ./desk
 import ./people
 import ./routes
 import ./sample
+import ./secrecy  // so that it is proved
 import ./state { database }
 
 // Only its owner can look inside a saved form or reserve. The exceptions are the rules and the
