@@ -1,6 +1,7 @@
 // What the secretary does to run a sale.
 import calls { Seen }
 import server/backend { Now, Staff, User }
+import server/store
 import ./access
 import ./account
 import ./catalog { Catalog, ListedLot }
@@ -49,10 +50,14 @@ export mutation move_lot(_: Staff, edit db: State, sale_id: Text, lot_id: Text, 
   if before_id is some(id) { to = order.find(id) else fail lot_has_gone() }
   moved = order.remove(from)
   order.insert(if to > from { to - 1 } else { to }, moved)
+  give_places(edit db.lots, sale_id, order)
+}
 
+// This takes just the one table, so that a proof knows that it depends on no other.
+fn give_places(edit lots: store.Table<(Text, Text), Lot>, sale_id: Str, order: [Text]) {
   for place, id in order {
-    lot = db.lots.get((sale_id, id)) else panic("it's in the catalog")
-    if lot.place != place { db.lots.put((sale_id, id), Lot { ..lot, place }) }
+    lot = lots.get((sale_id, id)) else panic("it's in the catalog")
+    if lot.place != place { lots.put((sale_id, id), Lot { ..lot, place }) }
   }
 }
 

@@ -1,7 +1,9 @@
 // Proves that no reply depends on another member's form or reserve. Each function makes one call on
 // two states, which may differ in any number of those, and compares the replies and refusals.
 // Nothing calls this code. Add a function for each new export that reads the State.
-import server/backend { Staff, User }
+import calls { Edit, Seen }
+import server/backend { Now, Staff, Tx, User }
+import ../share/measures { Price }
 import ./account
 import ./catalog
 import ./desk
@@ -30,6 +32,8 @@ type Outcome<T, E> = replied(T) | refused(E)
 fn outcome<T, E>(call: fn() -> T fails E) -> Outcome<T, E> {
   :replied(call() catch refusal { return :refused(refusal) })
 }
+
+// ## Queries
 
 pub fn reading_profile(user: User, one: State, two: State) -> ProofOnly<Bool> fails nothing {
   claim result
@@ -104,4 +108,260 @@ pub fn reading_desk(staff: Staff, one: State, two: State, sale_id: Text) -> Proo
   first = outcome(() => desk.of_sale(staff, one, sale_id))
   second = outcome(() => desk.of_sale(staff, two, sale_id))
   proof_only(if look_alike(staff.id, one, two) { identical(first, second) })
+}
+
+// ## Mutations
+// Each gets the same answer in both states, and leaves them alike, so that no later call can tell
+// them apart either. Closing a sale is left out, since its results are meant to depend on the bids.
+
+pub fn lodging(
+  user: User,
+  edit one: State,
+  edit two: State,
+  edit tx: Tx,
+  edit same_tx: Tx,
+  sale_id: Text,
+  change: Edit<tenders.Entries>,
+) -> ProofOnly<Bool> fails nothing {
+  claim result
+
+  spec were_alike = look_alike(user.id, one, two) and identical(tx, same_tx)
+  first = outcome(() => tenders.lodge(user, edit one, edit tx, sale_id, change))
+  second = outcome(() => tenders.lodge(user, edit two, edit same_tx, sale_id, change))
+  proof_only(if were_alike { identical(first, second) and look_alike(user.id, one, two) })
+}
+
+pub fn withdrawing_form(
+  user: User,
+  edit one: State,
+  edit two: State,
+  sale_id: Text,
+  seen: Seen<tenders.Sheet>,
+) -> ProofOnly<Bool> fails nothing {
+  claim result
+
+  spec were_alike = look_alike(user.id, one, two)
+  first = outcome(() => tenders.withdraw(user, edit one, sale_id, seen))
+  second = outcome(() => tenders.withdraw(user, edit two, sale_id, seen))
+  proof_only(if were_alike { identical(first, second) and look_alike(user.id, one, two) })
+}
+
+pub fn entering_lot(
+  user: User,
+  edit one: State,
+  edit two: State,
+  edit tx: Tx,
+  edit same_tx: Tx,
+  sale_id: Text,
+  entry: lots.Entry,
+) -> ProofOnly<Bool> fails nothing {
+  claim result
+
+  spec were_alike = look_alike(user.id, one, two) and identical(tx, same_tx)
+  first = outcome(() => lots.enter(user, edit one, edit tx, sale_id, entry))
+  second = outcome(() => lots.enter(user, edit two, edit same_tx, sale_id, entry))
+  proof_only(if were_alike { identical(first, second) and look_alike(user.id, one, two) })
+}
+
+pub fn changing_lot(
+  user: User,
+  edit one: State,
+  edit two: State,
+  sale_id: Text,
+  lot_id: Text,
+  change: Edit<lots.Entry>,
+) -> ProofOnly<Bool> fails nothing {
+  claim result
+
+  spec were_alike = look_alike(user.id, one, two)
+  first = outcome(() => lots.change(user, edit one, sale_id, lot_id, change))
+  second = outcome(() => lots.change(user, edit two, sale_id, lot_id, change))
+  proof_only(if were_alike { identical(first, second) and look_alike(user.id, one, two) })
+}
+
+pub fn withdrawing_lot(
+  user: User,
+  edit one: State,
+  edit two: State,
+  sale_id: Text,
+  lot_id: Text,
+  seen: Seen<lots.Entry>,
+) -> ProofOnly<Bool> fails nothing {
+  claim result
+
+  spec were_alike = look_alike(user.id, one, two)
+  first = outcome(() => lots.withdraw(user, edit one, sale_id, lot_id, seen))
+  second = outcome(() => lots.withdraw(user, edit two, sale_id, lot_id, seen))
+  proof_only(if were_alike { identical(first, second) and look_alike(user.id, one, two) })
+}
+
+pub fn moving_lot(
+  staff: Staff,
+  edit one: State,
+  edit two: State,
+  sale_id: Text,
+  lot_id: Text,
+  before_id: Text?,
+) -> ProofOnly<Bool> fails nothing {
+  claim result
+
+  spec were_alike = look_alike(staff.id, one, two)
+  first = outcome(() => desk.move_lot(staff, edit one, sale_id, lot_id, before_id))
+  second = outcome(() => desk.move_lot(staff, edit two, sale_id, lot_id, before_id))
+  proof_only(if were_alike { identical(first, second) and look_alike(staff.id, one, two) })
+}
+
+pub fn striking_lot(
+  staff: Staff,
+  edit one: State,
+  edit two: State,
+  sale_id: Text,
+  seen: Seen<catalog.ListedLot>,
+) -> ProofOnly<Bool> fails nothing {
+  claim result
+
+  spec were_alike = look_alike(staff.id, one, two)
+  first = outcome(() => desk.strike_lot(staff, edit one, sale_id, seen))
+  second = outcome(() => desk.strike_lot(staff, edit two, sale_id, seen))
+  proof_only(if were_alike { identical(first, second) and look_alike(staff.id, one, two) })
+}
+
+pub fn opening_bidding(
+  staff: Staff,
+  edit one: State,
+  edit two: State,
+  seen: Seen<catalog.Catalog>,
+) -> ProofOnly<Bool> fails nothing {
+  claim result
+
+  spec were_alike = look_alike(staff.id, one, two)
+  first = outcome(() => desk.open_bidding(staff, edit one, seen))
+  second = outcome(() => desk.open_bidding(staff, edit two, seen))
+  proof_only(if were_alike { identical(first, second) and look_alike(staff.id, one, two) })
+}
+
+pub fn calling_sale(
+  staff: Staff,
+  edit one: State,
+  edit two: State,
+  edit tx: Tx,
+  edit same_tx: Tx,
+  notice: sales.Notice,
+) -> ProofOnly<Bool> fails nothing {
+  claim result
+
+  spec were_alike = look_alike(staff.id, one, two) and identical(tx, same_tx)
+  first = outcome(() => sales.call(staff, edit one, edit tx, notice))
+  second = outcome(() => sales.call(staff, edit two, edit same_tx, notice))
+  proof_only(if were_alike { identical(first, second) and look_alike(staff.id, one, two) })
+}
+
+pub fn amending_sale(
+  staff: Staff,
+  edit one: State,
+  edit two: State,
+  now: Now,
+  sale_id: Text,
+  change: Edit<sales.Notice>,
+) -> ProofOnly<Bool> fails nothing {
+  claim result
+
+  spec were_alike = look_alike(staff.id, one, two)
+  first = outcome(() => sales.amend(staff, edit one, now, sale_id, change))
+  second = outcome(() => sales.amend(staff, edit two, now, sale_id, change))
+  proof_only(if were_alike { identical(first, second) and look_alike(staff.id, one, two) })
+}
+
+pub fn calling_off_sale(
+  staff: Staff,
+  edit one: State,
+  edit two: State,
+  sale_id: Text,
+) -> ProofOnly<Bool> fails nothing {
+  claim result
+
+  spec were_alike = look_alike(staff.id, one, two)
+  first = outcome(() => sales.call_off(staff, edit one, sale_id))
+  second = outcome(() => sales.call_off(staff, edit two, sale_id))
+  proof_only(if were_alike { identical(first, second) and look_alike(staff.id, one, two) })
+}
+
+// ## Saving a secret
+// None of these copies it to where another member's call could find it.
+
+pub fn lodging_tells_nobody(
+  user: User,
+  other_id: Text,
+  edit db: State,
+  edit tx: Tx,
+  sale_id: Text,
+  change: Edit<tenders.Entries>,
+) -> ProofOnly<Bool> fails nothing {
+  claim result
+
+  spec before = db
+  _ = outcome(() => tenders.lodge(user, edit db, edit tx, sale_id, change))
+  proof_only(other_id == user.id or look_alike(other_id, before, db))
+}
+
+pub fn withdrawing_form_tells_nobody(
+  user: User,
+  other_id: Text,
+  edit db: State,
+  sale_id: Text,
+  seen: Seen<tenders.Sheet>,
+) -> ProofOnly<Bool> fails nothing {
+  claim result
+
+  spec before = db
+  _ = outcome(() => tenders.withdraw(user, edit db, sale_id, seen))
+  proof_only(other_id == user.id or look_alike(other_id, before, db))
+}
+
+pub fn entering_hides_reserve(
+  user: User,
+  other_id: Text,
+  edit one: State,
+  edit two: State,
+  edit tx: Tx,
+  edit same_tx: Tx,
+  sale_id: Text,
+  entry: lots.Entry,
+  reserve: Price,
+) -> ProofOnly<Bool> fails nothing {
+  claim result
+
+  spec were_same = identical(one, two) and identical(tx, same_tx)
+  other_entry = lots.Entry { goods: entry.goods, reserve }
+  first = outcome(() => lots.enter(user, edit one, edit tx, sale_id, entry))
+  second = outcome(() => lots.enter(user, edit two, edit same_tx, sale_id, other_entry))
+  prove if were_same { identical(first, second) }
+  prove if were_same { identical(one.lots, two.lots) }
+  proof_only(if were_same and other_id != user.id { look_alike(other_id, one, two) })
+}
+
+// He may be refused one and not the other, if it was made from an old screen.
+pub fn changing_hides_reserve(
+  user: User,
+  other_id: Text,
+  edit one: State,
+  edit two: State,
+  sale_id: Text,
+  lot_id: Text,
+  change: Edit<lots.Entry>,
+  other_change: Edit<lots.Entry>,
+) -> ProofOnly<Bool> fails nothing {
+  claim result
+
+  spec were_same = identical(one, two)
+  first = lots.change(user, edit one, sale_id, lot_id, change) catch _ { return proof_only(true) }
+  second = lots.change(user, edit two, sale_id, lot_id, other_change) catch _ {
+    return proof_only(true)
+  }
+
+  proof_only(
+    if were_same and other_id != user.id and identical(first.goods, second.goods) {
+      look_alike(other_id, one, two)
+    }
+  )
 }
