@@ -2,7 +2,7 @@
 import server/backend { User }
 import ../share/goods { Goods }
 import ../share/measures { Price }
-import ./access
+import ./access { Dealing }
 import ./fairness { Listing }
 import ./state { State }
 
@@ -28,25 +28,24 @@ pub fn shown(db: State, user: User, sale_id: Str) -> Catalog {
   }
 
   _ = access.sale(db, user, sale_id)
-  var lots = List<ListedLot>()
   catalog = db.catalog(sale_id)
-  for position, (id, lot) in catalog {
-    invariant lists(db, user.id, sale_id, catalog[..position], lots)
 
-    dealing = access.dealing(db, user, sale_id, id, lot)
-    lots.push(ListedLot {
-      id,
-      number: position + 1,
-      goods: lot.goods,
-      price: dealing.price,
-      grower: dealing.grower,
-      buyer: dealing.buyer,
-      is_mine: dealing.is_grower,
-      is_won: dealing.is_winner,
-    })
-  }
+  // winner_secrecy.stet's proofs can follow awards that are read in a `map`, but not in a loop.
+  dealings = catalog.map(((id, lot)) => access.dealing(db, user, sale_id, id, lot))
+  Catalog { sale_id, lots: numbered(catalog, dealings) }
+}
 
-  Catalog { sale_id, lots }
+fn numbered(catalog: [Listing], dealings: [Dealing]) -> List<ListedLot> {
+  List.filled_by(catalog.size, at => ListedLot {
+    id: catalog[at].0,
+    number: at + 1,
+    goods: catalog[at].1.goods,
+    price: dealings[at].price,
+    grower: dealings[at].grower,
+    buyer: dealings[at].buyer,
+    is_mine: dealings[at].is_grower,
+    is_won: dealings[at].is_winner,
+  })
 }
 
 // Each lot is shown in its place, with its saved goods and the price that it sold at.
@@ -63,6 +62,7 @@ pub spec fn lists(
       and lot.number == i + 1
       and lot.goods == catalog[i].1.goods
       and lot.price == award?.price
+      and lot.is_mine == (catalog[i].1.grower_id == user_id)
       and lot.is_won == (award?.buyer_id == user_id)
   }
 }

@@ -17,8 +17,11 @@ import ./desk
 import ./people
 import ./routes
 import ./sample
-import ./secrecy  // so that it is proved
 import ./state { database }
+
+// These have only proofs, which are checked because they're imported.
+import ./secrecy
+import ./winner_secrecy
 
 // Only its owner can look inside a saved form or reserve. The exceptions are the rules and the
 // settling of a sale, or of the sample's, none of which returns anything.

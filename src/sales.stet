@@ -1,6 +1,7 @@
 // The association's sales.
 import calls { Edit }
 import server/backend { Now, Staff, Tx, User }
+import ../share/measures { Kilos, Price }
 import ./access
 import ./state { State }
 
@@ -35,16 +36,16 @@ export query one(user: User, db: State, sale_id: Text) -> Sale {
 }
 
 fn shown(db: State, user: User, id: Str, saved: state.Sale) -> Sale {
-  lots = db.lots.all().under(id).values()
-  own_lot_count = lots.count(lot => lot.grower_id == user.id)
+  lots = db.lots.all().under(id).to_list()
+  own_lot_count = lots.count(((_, lot)) => lot.grower_id == user.id)
   has_lodged = access.has_lodged(db, user, id)
   Sale {
     id,
     notice: saved.notice,
     stage: saved.stage,
     lot_count: lots.size,
-    kilos: lots.sum(lot => Int(lot.goods.kilos)),
-    sold: turnover(db, id),
+    kilos: lots.sum(((_, lot)) => Int(lot.goods.kilos)),
+    sold: turnover(lots.map(((key, lot)) => (lot.goods.kilos, db.awards.get(key)?.price))),
     own_lot_count,
     has_lodged,
     is_buyer: access.role_of(user) is :buyer or has_lodged,
@@ -53,13 +54,14 @@ fn shown(db: State, user: User, id: Str, saved: state.Sale) -> Sale {
   }
 }
 
-fn turnover(db: State, sale_id: Str) -> Turnover {
+// Takes each lot's weight, and its price if it was sold.
+fn turnover(lots: [(Kilos, Price?)]) -> Turnover {
   var sold = Turnover {}
-  for row in db.awards.all().under(sale_id) {
-    lot = db.lots.get(row.key()) else panic("a lot stays once it's sold")
+  for (kilos, winning_price) in lots {
+    price = winning_price else continue
     sold.lots += 1
-    sold.kilos += lot.goods.kilos
-    sold.rupees += Int(lot.goods.kilos) * row.value().price
+    sold.kilos += kilos
+    sold.rupees += Int(kilos) * price
   }
 
   sold
