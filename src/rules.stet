@@ -60,6 +60,14 @@ pub fn lots_are_own(before: State, after: State, user_id: Str, is_secretary: Boo
   })
 }
 
+// Someone whose role has changed may still change or withdraw the lots that he has.
+pub fn lots_are_by_growers(before: State, after: State, rank: Int) -> Bool {
+  after.lots.all_changes(
+    before.lots,
+    (_, was, _) => was is not none or roles.with_rank(rank) is :grower,
+  )
+}
+
 pub fn reserves_are_own(before: State, after: State, user_id: Str) -> Bool {
   after.reserves.all_changes(before.reserves, (key, _, reserve) => match reserve {
     some(saved) => saved.owner == user_id and after.lots.get(key)?.grower_id == user_id
@@ -72,6 +80,24 @@ pub fn reserves_are_own(before: State, after: State, user_id: Str) -> Bool {
 pub fn forms_are_own(before: State, after: State, user_id: Str) -> Bool {
   after.tenders.all_changes(before.tenders, (key, _, tender) => {
     key.1 == user_id and (tender is none or tender?.owner == user_id)
+  })
+}
+
+// Someone whose role has changed may still withdraw her form.
+pub fn forms_are_by_buyers(before: State, after: State, rank: Int) -> Bool {
+  after.tenders.all_changes(
+    before.tenders,
+    (_, _, now) => now is none or roles.with_rank(rank) is :buyer,
+  )
+}
+
+// Ties go by tickets, so a form's has to sort after every one that stood, including her own.
+pub fn forms_join_the_back(before: State, after: State) -> Bool {
+  after.tenders.all_changes(before.tenders, (key, _, stored) => {
+    sealed = stored else return true
+    before.tenders.all().under(key.0).keys().all(other => {
+      fairness.ticket_of(before, other.0, other.1) < unsealed(sealed).ticket
+    })
   })
 }
 

@@ -168,6 +168,19 @@ pub State is saved_state.Stored {
       tx.keeps_rule("nobody bids on their own lot", rules.bids_are_on_others_lots(before, after))
     proved require others_lots
 
+    by_buyers = tx.keeps_rule("only buyers bid", rules.forms_are_by_buyers(before, after, tx.role))
+    proved require by_buyers
+
+    by_growers =
+      tx.keeps_rule("only growers enter lots", rules.lots_are_by_growers(before, after, tx.role))
+    proved require by_growers
+
+    // This rests on the order of the library's ids, which no claim gives, so it's only checked.
+    tx.guard_rule(
+      "a new or changed form goes behind the others",
+      rules.forms_join_the_back(before, after),
+    )
+
     once = tx.keeps_rule(
       "lots are awarded once, as their sale closes",
       rules.awards_come_at_closing(before, after),

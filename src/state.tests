@@ -23,19 +23,27 @@ fn strike(edit db: State) {
 }
 
 // A form that bids 2,500 a kilo for Gopi's lot.
-fn tender_of(buyer_id: Str, kilos: Int = 50, rupees: Int = 125_000) -> Private<Tender> {
+fn tender_of(
+  buyer_id: Str,
+  kilos: Int = 50,
+  rupees: Int = 125_000,
+  ticket: Str = "6",
+) -> Private<Tender> {
   form = settlement.form(kilos, rupees, [("a", 2_500)])
-  Private(buyer_id, Tender { form, lodged_at: Moment.epoch(), ticket: buyer_id })
+  Private(buyer_id, Tender { form, lodged_at: Moment.epoch(), ticket })
 }
 
 fn lodge(edit db: State, buyer_id: Str) { db.tenders.put(("march", buyer_id), tender_of(buyer_id)) }
 
-// Asha has lodged a form, if bidding has opened.
+// Asha has lodged a form with ticket 5, if bidding has opened.
 fn state_at(stage: Stage) -> State {
   var db = State {}
   db.sales.insert("march", sale_at(stage))
   enter(edit db, "a", "gopi")
-  if stage is not :entries { lodge(edit db, "asha") }
+  if stage is not :entries {
+    db.tenders.put(("march", "asha"), tender_of("asha", ticket: "5"))
+  }
+
   db
 }
 
@@ -137,6 +145,22 @@ test "nobody bids on their own lot" {
   expect broken_rule("bina", :bidding, db => lodge(edit db, "bina")) is none
   expect broken_rule("gopi", :bidding, db => lodge(edit db, "gopi"))
     == "nobody bids on their own lot"
+}
+
+test "only buyers bid, and only growers enter lots" {
+  bidder = each("gita", "secretary")
+  expect broken_rule(bidder, :bidding, db => lodge(edit db, bidder)) == "only buyers bid"
+  planter = each("asha", "secretary")
+  expect broken_rule(planter, :entries, db => enter(edit db, "b", planter))
+    == "only growers enter lots"
+  expect broken_rule("gita", :entries, db => enter(edit db, "b", "gita")) is none
+}
+
+test "a new or changed form goes behind the others" {
+  (buyer_id, ticket) = (each("asha", "bina"), each("4", "5", "6"))
+  tender = tender_of(buyer_id, 99, ticket: ticket)
+  expect broken_rule(buyer_id, :bidding, db => db.tenders.put(("march", buyer_id), tender))
+    == (if ticket == "6" { none } else { "a new or changed form goes behind the others" })
 }
 
 fn close_with(edit db: State, buyer_id: Str, price: Price) {
