@@ -92,6 +92,9 @@ export mutation open_bidding(staff: Staff, edit db: State, seen: Seen<Catalog>) 
 
 // The sale closes and its lots are awarded in one change, so no form can come between the two.
 export mutation close_bidding(staff: Staff, edit db: State, now: Now, sale_id: Text) {
+  claim succeeds == ((old db).sales.row(sale_id)?.stage == :bidding)
+  claim if succeeds { db.sales.row(sale_id)?.stage is some(:closed(_)) }
+
   var sale = access.sale(db, User.of_staff(staff), sale_id)
   match sale.stage {
     :bidding => sale.stage = :closed(now)

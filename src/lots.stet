@@ -7,7 +7,7 @@ import ../share/measures { Price }
 import ./access
 import ./catalog
 import ./sales
-import ./state { Lot, State }
+import ./state { Lot, State, unsealed }
 
 // A tender form lists every lot, and has to stay short enough to fill in.
 pub const max_lots = 400
@@ -34,6 +34,8 @@ export mutation enter(
   sale_id: Text,
   entry: Entry,
 ) -> Text {
+  claim if succeeds { is_saved(db, user.id, (sale_id, result), entry) }
+
   access.check_is_grower(user)
   sales.check_takes_entries(db, sale_id)
   listed = db.catalog(sale_id)
@@ -55,6 +57,11 @@ export mutation change(
   lot_id: Text,
   change: Edit<Entry>,
 ) -> Entry {
+  claim if succeeds {
+    result == change.over(saved_entry(old db, user, sale_id, lot_id))
+      and is_saved(db, user.id, (sale_id, lot_id), result)
+  }
+
   lot = access.own_lot(db, user, sale_id, lot_id)
   sales.check_takes_entries(db, sale_id)
   entry = change.over(saved_entry(db, user, sale_id, lot_id))
@@ -80,4 +87,13 @@ fn saved_entry(db: State, user: User, sale_id: Str, lot_id: Str) -> Entry {
   lot = access.own_lot(db, user, sale_id, lot_id)
   reserve = access.own_reserve(db, user, sale_id, lot_id) else panic("every lot has a reserve")
   Entry { goods: lot.goods, reserve }
+}
+
+// The lot is his, with the goods and the reserve that he entered.
+spec fn is_saved(db: State, grower_id: Str, key: (Text, Text), entry: Entry) -> Bool {
+  db.lots.row(key) is some(lot)
+    and lot.grower_id == grower_id
+    and lot.goods == entry.goods
+    and db.reserves.row(key) is some(reserve)
+    and unsealed(reserve) == entry.reserve
 }

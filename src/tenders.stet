@@ -5,7 +5,8 @@ import server/private_rows { Private }
 import ../share/measures { Price, SpendingCeiling, WeightCeiling }
 import ../share/settlement { Ceilings, Form }
 import ./access
-import ./state { State, Tender }
+import ./roles { Role }
+import ./state { State, Tender, unsealed }
 
 // A blank price means no bid.
 pub data Line { key lot_id: Text, price: Price? }
@@ -39,6 +40,15 @@ export mutation lodge(
   sale_id: Text,
   change: Edit<Entries>,
 ) -> Entries {
+  // Unless her screen is out of date, just a buyer's sound form is accepted, and only during
+  // bidding. It then stands as she wrote it.
+  claim if sheet_of(old db, user, sale_id) returns sheet
+      and change.over(sheet.entries) returns written {
+    is_allowed = (old db).sales.row(sale_id)?.stage == :bidding and user.role < Role.grower.rank()
+    succeeds == (is_allowed and is_sound(old db, user.id, sale_id, written))
+      and if succeeds { stands_as_written(db, user.id, sale_id, written) }
+  }
+
   check_takes_forms(db, user, sale_id)
   access.check_is_buyer(user)
   entries = change.over(sheet_of(db, user, sale_id).entries)
@@ -82,8 +92,15 @@ fn prices_in(db: State, user: User, sale_id: Str, entries: Entries) -> Map<Text,
     every lot_id, _ in result { db.is_anothers_lot(user.id, sale_id, lot_id) }
   }
 
+  claim succeeds
+    == (are_bids(db, user.id, sale_id, entries.lines)
+      and entries.lines.any(it => it.price is not none))
+  claim if succeeds { are_prices_of(entries.lines, result) }
+
   var prices = Map<Text, Price>()
-  for line in entries.lines {
+  for at, line in entries.lines {
+    invariant are_bids(db, user.id, sale_id, entries.lines[..at])
+      and are_prices_of(entries.lines[..at], prices)
     invariant every lot_id, _ in prices { db.is_anothers_lot(user.id, sale_id, lot_id) }
 
     price = line.price else continue
@@ -94,4 +111,37 @@ fn prices_in(db: State, user: User, sale_id: Str, entries: Entries) -> Map<Text,
 
   if prices.is_empty() { fail calls.invalid("Write a price for at least one lot.") }
   prices
+}
+
+// ## For the claims
+
+// It has both ceilings, and at least one price.
+spec fn is_sound(db: State, user_id: Str, sale_id: Str, entries: Entries) -> Bool {
+  entries.max_kilos is not none
+    and entries.max_rupees is not none
+    and entries.lines.any(line => line.price is not none)
+    and are_bids(db, user_id, sale_id, entries.lines)
+}
+
+// Each price is for someone else's lot in this sale, and no lot has two.
+spec fn are_bids(db: State, user_id: Str, sale_id: Str, lines: [Line]) -> Bool {
+  every j, line in lines {
+    if line.price is not none {
+      db.is_anothers_lot(user_id, sale_id, line.lot_id)
+        and every i in 0..j { lines[i].price is none or lines[i].lot_id != line.lot_id }
+    }
+  }
+}
+
+spec fn stands_as_written(db: State, user_id: Str, sale_id: Str, entries: Entries) -> Bool {
+  stored = db.tenders.row((sale_id, user_id)) else return false
+  form = unsealed(stored).form
+  entries.max_kilos == form.ceilings.kilos
+    and entries.max_rupees == form.ceilings.rupees
+    and are_prices_of(entries.lines, form.prices)
+}
+
+spec fn are_prices_of(lines: [Line], prices: Map<Text, Price>) -> Bool {
+  (every line in lines { line.price is none or prices.get(line.lot_id) == line.price })
+    and every lot_id, price in prices { lines.any(it => it.lot_id == lot_id and it.price == price) }
 }
