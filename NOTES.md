@@ -32,9 +32,13 @@
 12. Nobody but its grower sees a reserve.
 13. After closing, a buyer or a grower learns just the winning prices and their own dealings.
 
+### The saved rows
+14. Every lot is in a sale, and has a reserve that's its grower's.
+15. Every form is in a sale whose bidding has opened, and every award is of a lot in a closed sale.
+
 ## Other rules that a user would notice
 - Nobody joins by themselves. The secretary invites each member, who has one role at a time.
-- The sample can be loaded only while there are no sales. That one change writes its members' lots and forms for them, so rules 5 to 9 begin after it.
+- The sample can be loaded only while there are no sales. That one change writes its members' lots and forms for them, so rules 5 to 9 begin after it. No other change is let off them.
 - Ceilings are for one sale, and a total that exactly meets a ceiling fits it.
 - A form needs both ceilings and at least one price. Lodging it again unchanged keeps its place in a tie, and withdrawing it gives that up.
 - A lodged form stands even if its buyer is then disabled or given another role. So does a grower's lot.
