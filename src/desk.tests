@@ -6,6 +6,7 @@ import ./lots { catalog_weights, enter_lot, entry }
 import ./main { play }
 import ./people { buyer, grower }
 import ./sales { call_sale }
+import ./tenders
 
 with scenarios
 
@@ -100,5 +101,28 @@ test "the secretary orders the catalog, strikes a lot and opens bidding" with te
     expect buyer("asha")
       .open_tab("/sales/{sale}/desk")
       .is_visible("You don't have permission to do that.")
+  })
+}
+
+test "an overdue sale isn't closed unwarned just after another secretary has postponed it"
+    with test_tabs {
+  play(() => {
+    sale = tenders.open_sale_of([50])
+    wait(120h)
+    tab = people.invited("ann", :secretary).0.open_tab("/sales/{sale.id}/desk")
+    tab.click("Close bidding")
+    expect not tab.has_text(css("dialog"), "It's early")
+
+    was = sale.office.send(Server.sales.one(sale.id)).notice
+    postponed = sales.Notice { ..was, closes_at: was.closes_at + 168h }
+    _ = sale.office.send(Server.sales.amend(sale.id, Edit.of(was, postponed)))
+    wait(2s)
+    tab.click("Close and settle")
+    expect sale.office.send(Server.sales.one(sale.id)).stage is :bidding
+
+    tab.click("Close bidding")
+    expect tab.has_text(css("dialog"), "It's early: members were told Mar 12, 2027")
+    tab.click("Close and settle")
+    expect sale.office.send(Server.sales.one(sale.id)).stage is :closed(_)
   })
 }
