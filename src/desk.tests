@@ -126,3 +126,46 @@ test "an overdue sale isn't closed unwarned just after another secretary has pos
     expect sale.office.send(Server.sales.one(sale.id)).stage is :closed(_)
   })
 }
+
+// The secretary's decisions on a sale, none of which can be undone.
+table Decision | button: Str         | answer: Str {
+  call_off     | "Call off the sale" | "Call it off"
+  strike       | "Strike lot 1"      | "Strike it"
+  open         | "Open bidding"      | "Open it"
+  close        | "Close bidding"     | "Close and settle"
+}
+
+test "a decision waits for a second look if what it's about has changed" with test_tabs {
+  set_time_limit(3m)
+  (decision, page_has_heard) = (each(Decision.all), each(false, true))
+  play(() => {
+    (office, gopi) = (secretary(), grower("gopi"))
+    sale = call_sale(office)
+    if decision is not :call_off { _ = enter_lot(gopi, sale, 50) }
+    if decision is :close { open_sale(office, sale) }
+    tab = office.open_tab("/sales/{sale}/desk")
+    tab.click(decision.button)
+    if not page_has_heard {
+      tab.set_network(:late_request(2s))
+      tab.click(decision.answer)
+    }
+
+    if decision is :strike | :open {
+      lot = copy gopi.send(Server.lots.mine(sale))[0].id
+      _ = gopi.send(Server.lots.change(sale, lot, Edit.of(entry(50), entry(60))))
+    } else {
+      was = office.send(Server.sales.one(sale)).notice
+      _ = office.send(Server.sales.amend(sale, Edit.of(was, sales.Notice { ..was, title: "May" })))
+    }
+
+    changed = office.send(Server.sales.list())
+    wait(10s)
+    if page_has_heard { tab.click(decision.answer) }
+    expect office.send(Server.sales.list()) == changed
+
+    if not page_has_heard { tab.set_network(:ok) }
+    tab.click(decision.button)
+    tab.click(decision.answer)
+    expect office.send(Server.sales.list()) != changed
+  })
+}
