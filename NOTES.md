@@ -44,6 +44,7 @@
 - A lodged form stands even if its buyer is then disabled or given another role. So does a grower's lot.
 - A sale holds up to 400 lots. A lot weighs up to 10,000 kg, and a price or a reserve is at most ₹1,00,000 a kilo.
 - Lots are numbered by their place in the catalog, so numbers can change until bidding opens.
+- If another secretary has just amended a sale's title or time, closing it or calling it off is refused once, so that she looks again.
 - A sale can be called off only while it has no lots, and bidding can't open on an empty catalog.
 - A bid that was both outbid and over a ceiling is shown as outbid. One that was both over a ceiling and under the reserve is shown as skipped.
 - A slip that says "Below reserve" tells its buyer that the reserve was above her price, but not what it was.

@@ -9,7 +9,7 @@ import ./desk { open_sale }
 import ./lots
 import ./main { play }
 import ./people { buyer, grower, invited }
-import ./sales { call_sale }
+import ./sales { as_called, call_sale }
 import ./tenders { bid, lodging, open_sale_of }
 import ./catalog
 import ./slips
@@ -45,7 +45,7 @@ fn set_up_members(name: Str) -> Customer {
   newcomer_id = people.id_of(office, "new-{name}")
   office.send(Server.people.set_role(newcomer_id, :grower))
   office.send(Server.people.withdraw(newcomer_id))
-  office.send(Server.sales.call_off(call_sale(office)))
+  office.send(Server.sales.call_off(call_sale(office), as_called()))
 
   sale = call_sale(office)
   var entry = lots.entry(50)
@@ -70,7 +70,7 @@ fn set_up_members(name: Str) -> Customer {
   sheet = bidder.send(Server.tenders.mine(bidding))
   bidder.send(Server.tenders.withdraw(bidding, Seen.of(sheet)))
   bid(bidder, bidding, 100, 250_000, [2_200])
-  office.send(Server.desk.close_bidding(closed))
+  office.send(Server.desk.close_bidding(closed, as_called()))
 
   // Each of these names the other party to the dealing, which no other member may learn.
   expect planter.send(Server.lots.mine(closed))[0].buyer == name
@@ -135,7 +135,7 @@ test "nobody else, even the secretary, can tell what a reserve is" {
       _ = outsider.post_call(Server.lots.change(sale, lot, Edit.of(guess, guess)))
       _ = outsider.post_call(Server.lots.withdraw(sale, lot, Seen.of(guess)))
       _ = outsider.post_call(Server.desk.move_lot(sale, lot, none))
-      _ = outsider.post_call(Server.desk.close_bidding(sale))
+      _ = outsider.post_call(Server.desk.close_bidding(sale, as_called()))
     }
   })
 }
@@ -208,7 +208,7 @@ test "after closing, nobody else can tell what a reserve was, even if a bid fell
 
     open_sale(office, sale)
     bid(asha, sale, 100, 250_000, [2_100])
-    office.send(Server.desk.close_bidding(sale))
+    office.send(Server.desk.close_bidding(sale, as_called()))
     try_guesses([office, asha], sale, lots.entry(50, 2_200), asha.send(Server.tenders.mine(sale)))
   })
 }

@@ -8,13 +8,15 @@ import ./desk
 import ./lots { column, enter_lot }
 import ./main { play }
 import ./people { buyer, grower, invited }
-import ./sales
+import ./sales { as_called }
 import ./tenders { OpenSale, bid, lodging, open_sale_of, standing_prices }
 import ./slips
 
 with scenarios
 
-pub fn close(sale: OpenSale) { sale.office.send(Server.desk.close_bidding(sale.id)) }
+pub fn close(sale: OpenSale) {
+  sale.office.send(Server.desk.close_bidding(sale.id, as_called()))
+}
 
 // Who won each lot, and at what price, as the secretary sees it.
 fn results(sale: OpenSale) -> List<Text> {
@@ -116,7 +118,8 @@ test "forms are taken past the announced time, until the secretary closes" {
     (sale, asha) = (open_sale_of([50]), buyer("asha"))
     wait(120h)
     bid(asha, sale.id, 100, 250_000, [2_100])
-    expect asha.send(Server.desk.close_bidding(sale.id)) fails e and e.kind is :forbidden
+    expect asha.send(Server.desk.close_bidding(sale.id, as_called())) fails e
+      and e.kind is :forbidden
     close(sale)
     expect results(sale) == ["asha 2100"]
   })
@@ -125,7 +128,7 @@ test "forms are taken past the announced time, until the secretary closes" {
 test "a sale isn't closed before its bidding has opened" {
   play(() => {
     office = secretary()
-    expect office.send(Server.desk.close_bidding(sales.call_sale(office))) fails e
+    expect office.send(Server.desk.close_bidding(sales.call_sale(office), as_called())) fails e
       and e.message == "Bidding hasn't opened yet."
   })
 }
@@ -149,7 +152,8 @@ test "a closed sale can't be amended, reopened or called off" {
     expect sale.office.send(Server.sales.amend(sale.id, calls.Edit.of(notice, notice))) fails e
       and e.message == "This sale has closed, so its notice is final."
     expect desk.open_sale(sale.office, sale.id) fails e and e.kind is :invalid
-    expect sale.office.send(Server.sales.call_off(sale.id)) fails e and e.kind is :invalid
+    expect sale.office.send(Server.sales.call_off(sale.id, as_called())) fails e
+      and e.kind is :invalid
   })
 }
 
@@ -167,7 +171,7 @@ test "when changes race the closing, just those that were accepted count" {
     closer = each(0..=3)
     replies = simulate(only: [], () => tasks.map_index(4, turn => {
       if turn == closer {
-        return sale.office.post_call(Server.desk.close_bidding(sale.id))
+        return sale.office.post_call(Server.desk.close_bidding(sale.id, as_called()))
       }
 
       lot = if turn < closer { turn } else { turn - 1 }
@@ -193,7 +197,7 @@ test "a sale closes whole or not at all, even if the server crashes or its disk 
   play(() => {
     sale = open_sale_of([50, 60])
     bid(buyer("asha"), sale.id, 110, 900_000, [2_100, 2_200])
-    _ = simulate(() => sale.office.post_call(Server.desk.close_bidding(sale.id)))
+    _ = simulate(() => sale.office.post_call(Server.desk.close_bidding(sale.id, as_called())))
     if sale.office.send(Server.sales.one(sale.id)).stage is :bidding {
       expect results(sale) == ["unsold", "unsold"]
       close(sale)

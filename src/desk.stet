@@ -6,8 +6,8 @@ import ./access
 import ./account
 import ./catalog { Catalog, ListedLot }
 import ./closing
-import ./sales
-import ./state { Lot, State }
+import ./sales { Notice }
+import ./state { Lot, Sale, State }
 
 // What one member bought or sold in a sale.
 pub data Account { key id: Text, name: Text, lots: Int = 0, kilos: Int = 0, rupees: Int = 0 }
@@ -91,8 +91,15 @@ export mutation open_bidding(staff: Staff, edit db: State, seen: Seen<Catalog>) 
 }
 
 // The sale closes and its lots are awarded in one change, so no form can come between the two.
-export mutation close_bidding(staff: Staff, edit db: State, now: Now, sale_id: Text) {
-  claim succeeds == ((old db).sales.row(sale_id)?.stage == :bidding)
+// Her warning that it's early depends on the notice, so that has to be the one that she has seen.
+export mutation close_bidding(
+  staff: Staff,
+  edit db: State,
+  now: Now,
+  sale_id: Text,
+  seen: Seen<Notice>,
+) {
+  claim succeeds == ((old db).sales.row(sale_id) == Sale { notice: seen.value, stage: :bidding })
   claim if succeeds { db.sales.row(sale_id)?.stage is some(:closed(_)) }
 
   var sale = access.sale(db, User.of_staff(staff), sale_id)
@@ -102,6 +109,7 @@ export mutation close_bidding(staff: Staff, edit db: State, now: Now, sale_id: T
     :closed(_) => fail calls.invalid("Bidding has already been closed.")
   }
 
+  sales.check_notice_unchanged(seen, sale.notice)
   closing.award_lots(edit db, sale_id)
   db.sales.put(sale_id, sale)
 }

@@ -6,6 +6,7 @@ import ./lots { catalog_weights, enter_lot, entry }
 import ./main { play }
 import ./people { buyer, grower }
 import ./sales { call_sale }
+import ./sample
 import ./tenders
 
 with scenarios
@@ -167,5 +168,20 @@ test "a decision waits for a second look if what it's about has changed" with te
     tab.click(decision.button)
     tab.click(decision.answer)
     expect office.send(Server.sales.list()) != changed
+  })
+}
+
+test "her own amendment doesn't stop the secretary from closing" with test_tabs {
+  play(() => {
+    office = secretary()
+    office.send(Server.sample.load("sample-password"))
+    tab = office.open_tab("/")
+    tab.click("Go to the tender box")
+    tab.click("Amend the title or time")
+    tab.type("Title", "Last picking")
+    tab.click("Save")
+    tab.click("Close bidding")
+    tab.click("Close and settle")
+    expect tab.is_visible("Register of awards")
   })
 }

@@ -1,5 +1,5 @@
 // The association's sales.
-import calls { Edit }
+import calls { Edit, Seen }
 import server/backend { Now, Staff, Tx, User }
 import ../share/measures { Kilos, Price }
 import ./access
@@ -108,9 +108,14 @@ fn check_is_ahead(notice: Notice, now: Moment) {
   }
 }
 
+pub fn check_notice_unchanged(seen: Seen<Notice>, current: Notice) {
+  seen.check_unchanged(current, "The title or time has just been amended. Look it over first.")
+}
+
 // For a sale that was called by mistake.
-export mutation call_off(_: Staff, edit db: State, sale_id: Text) {
+export mutation call_off(staff: Staff, edit db: State, sale_id: Text, seen: Seen<Notice>) {
   check_takes_entries(db, sale_id)
+  check_notice_unchanged(seen, access.sale(db, User.of_staff(staff), sale_id).notice)
   if db.lots.count_under(sale_id) > 0 {
     fail calls.invalid("Lots have been entered. To call off the sale, strike them first.")
   }

@@ -20,6 +20,9 @@ pub fn call_sale(office: TestClient, title: state.Title = "March sale") -> Text 
   office.send(Server.sales.call(Notice { title, closes_at: friday() }))
 }
 
+// The notice that `call_sale` announces, for a decision on that sale.
+pub fn as_called() -> Seen<Notice> { Seen.of(Notice { title: "March sale", closes_at: friday() }) }
+
 test "the secretary calls a sale, and members see the newest first" with test_tabs {
   play(() => {
     office = secretary()
@@ -75,7 +78,7 @@ test "a sale can be called off only while it has no lots" with test_tabs {
     office = secretary()
     (kept, mistake) = (call_sale(office), call_sale(office, "Mistake"))
     _ = enter_lot(grower("gopi"), kept, 50)
-    expect office.send(Server.sales.call_off(kept)) fails e
+    expect office.send(Server.sales.call_off(kept, as_called())) fails e
       and e.message.contains("strike them first")
     tab = office.open_tab("/sales/{mistake}/desk")
     tab.click("Call off the sale")

@@ -277,12 +277,13 @@ pub fn calling_off_sale(
   edit one: State,
   edit two: State,
   sale_id: Text,
+  seen: Seen<sales.Notice>,
 ) -> ProofOnly<Bool> fails nothing {
   claim result
 
   spec were_alike = look_alike(staff.id, one, two)
-  first = outcome(() => sales.call_off(staff, edit one, sale_id))
-  second = outcome(() => sales.call_off(staff, edit two, sale_id))
+  first = outcome(() => sales.call_off(staff, edit one, sale_id, seen))
+  second = outcome(() => sales.call_off(staff, edit two, sale_id, seen))
   proof_only(if were_alike { identical(first, second) and look_alike(staff.id, one, two) })
 }
 

@@ -70,7 +70,8 @@ def run_sale():
     draw = random.Random(1)
     office = Member("secretary@example.com")
     office.call("sample/load", password=PASSWORD)
-    sale = office.call("sales/call", notice={"title": "Largest", "closes_at": "2999-01-01T00:00:00Z"})
+    notice = {"title": "Largest", "closes_at": "2999-01-01T00:00:00Z"}
+    sale = office.call("sales/call", notice=notice)
 
     grower = Member("thomas@sample.example")
     lots = [(draw.randint(1, 10_000), draw.randint(1, 90_000)) for _ in range(LOTS)]
@@ -93,7 +94,7 @@ def run_sale():
         list(pool.map(lambda buyer, form: lodge(buyer, sale, form), buyers, forms))
 
     started = time.monotonic()
-    office.call("desk/close_bidding", sale_id=sale)
+    office.call("desk/close_bidding", sale_id=sale, seen=notice)
     print(f"closing took {time.monotonic() - started:.3f} s")
     prices = [lot.get("price") for lot in office.call("catalog/of_sale", sale_id=sale)["lots"]]
     assert prices == list(winning_prices(lots, forms))

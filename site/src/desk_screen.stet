@@ -1,4 +1,5 @@
 // Where the secretary runs a sale. For anyone else the query is refused.
+import calls
 import router
 import widgets/dialog
 import ../../src/desk
@@ -22,6 +23,7 @@ view DeskScreen(id: Text) at "/sales/{id}/desk" in SaleLayout {
 }
 
 view NoticeButtons(sale: Sale) {
+  live decision = calls.deciding_on(sale.notice)
   var is_amending = false
 
   fn call_off() {
@@ -32,7 +34,7 @@ view NoticeButtons(sale: Sale) {
       decline: "Keep it",
       is_destructive: true,
     ) {
-      await Server.sales.call_off(sale.id)
+      await Server.sales.call_off(sale.id, @decision.seen)
       router.replace("/")
     }
   }

@@ -1,4 +1,5 @@
 // The secretary's desk while bidding is open. All that she can see is how many forms are in.
+import calls
 import icons { Icon }
 import locale
 import widgets/dialog
@@ -6,6 +7,8 @@ import ../../src/desk
 import ../../src/sales { Sale }
 
 pub view TenderBox(sale: Sale, form_count: Int) {
+  live decision = calls.deciding_on(sale.notice)
+
   fn close_bidding() {
     var detail =
       "Every lot settles at once, and no form can change afterward. This can't be undone."
@@ -19,7 +22,7 @@ pub view TenderBox(sale: Sale, form_count: Int) {
       accept: "Close and settle",
       is_destructive: true,
     ) {
-      await Server.desk.close_bidding(sale.id)
+      await Server.desk.close_bidding(sale.id, @decision.seen)
     }
   }
 
