@@ -230,3 +230,14 @@ test "a form for a full sale can be filled in and lodged" with test_tabs {
     expect standing_prices(asha, sale).last() == 2_200
   })
 }
+
+test "Enter goes from the ceilings down to the prices" with test_tabs {
+  play(() => {
+    tab = buyer("asha").open_tab("/sales/{open_sale_of([50, 60]).id}/tender")
+    fill_in(tab, "100", "250000", ["2100"])
+    tab.press_in("Weight ceiling, in kilos", "enter")
+    expect tab.is_visible("Not lodged yet") and tab.is_focused("Spending ceiling, in ₹")
+    tab.press("enter")
+    expect tab.is_visible("Not lodged yet") and tab.is_focused("Price for lot 1")
+  })
+}
