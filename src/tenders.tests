@@ -241,3 +241,25 @@ test "Enter goes from the ceilings down to the prices" with test_tabs {
     expect tab.is_visible("Not lodged yet") and tab.is_focused("Price for lot 1")
   })
 }
+
+test "Enter in any field leaves the form that stands as it was" with test_tabs {
+  play(() => {
+    (sale, asha) = (open_sale_of([50, 60]).id, buyer("asha"))
+    if each(false, true) { bid(asha, sale, 60, 200_000, [2_000]) }
+    standing = asha.send(Server.tenders.mine(sale))
+    tab = asha.open_tab("/sales/{sale}/tender")
+    fill_in(tab, "100", "250000", ["2100"])
+
+    // Tab finds every field on the way to the button, including any that's added later.
+    for stops in 0..20 {
+      tab.focus("Weight ceiling, in kilos")
+      for _ in 0..stops { tab.press("tab") }
+      if tab.is_focused(css(".tender button.primary")) { break }
+      tab.press("enter")
+      expect asha.send(Server.tenders.mine(sale)).lodged_at == standing.lodged_at
+    }
+
+    tab.press("enter")
+    expect standing_prices(asha, sale) == [2_100, 0]
+  })
+}
