@@ -102,6 +102,8 @@ fn ceilings_in(entries: Draft<Entries>) -> Ceilings? {
   Ceilings { kilos: try entries.max_kilos.value(), rupees: try entries.max_rupees.value() }
 }
 
+// In these and in the prices, Enter goes on to the next field, as in a ledger, and doesn't lodge a
+// form that's half filled in.
 view CeilingFields(edit entries: Draft<Entries>) {
   <div class="pair">
     <Field
@@ -111,10 +113,16 @@ view CeilingFields(edit entries: Draft<Entries>) {
           else "The most that you'll take, in all."
       }
       inputmode="numeric"
+      enterkeyhint="next"
       autocomplete="off"
       value={edit @entries.max_kilos}
+      on.keydown.enter={
+        event.prevent_default()
+        Window.focus("spending-ceiling")
+      }
     />
     <Field
+      id="spending-ceiling"
       label="Spending ceiling, in ₹"
       hint={
         @entries.max_rupees.value()
@@ -122,13 +130,17 @@ view CeilingFields(edit entries: Draft<Entries>) {
           else "The most that you'll pay, in all."
       }
       inputmode="numeric"
+      enterkeyhint="next"
       autocomplete="off"
       value={edit @entries.max_rupees}
+      on.keydown.enter={
+        event.prevent_default()
+        Window.focus("price-1")
+      }
     />
   </div>
 }
 
-// Enter goes down the column, as in a ledger, and doesn't lodge a form that's half filled in.
 view PriceField(lot: ListedLot, is_last: Bool, edit line: Draft<Line>) {
   <input
     id="price-{lot.number}"
