@@ -263,3 +263,19 @@ test "Enter in any field leaves the form that stands as it was" with test_tabs {
     expect standing_prices(asha, sale) == [2_100, 0]
   })
 }
+
+test "discarding her changes starts her afresh from the form that stands" with test_tabs {
+  play(() => {
+    (sale, asha) = (open_sale_of([50, 60]).id, buyer("asha"))
+    bid(asha, sale, 100, 250_000, [2_100])
+    phone = asha.open_tab("/sales/{sale}/tender")
+    phone.type("Price for lot 1", "2150")
+    bid(asha, sale, 70, 900_000, [0, 2_500])
+    wait(2s)
+    phone.click("Discard my changes")
+    expect phone.is_visible("Lodged and sealed") and phone.value("Price for lot 2") == "2500"
+    phone.type("Price for lot 1", "2300")
+    phone.click("Lodge my changes")
+    expect standing_prices(asha, sale) == [2_300, 2_500]
+  })
+}
