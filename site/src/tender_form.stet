@@ -81,7 +81,7 @@ pub view TenderForm(sale_id: Text, lots: List<ListedLot>, sheet: Sheet) {
         <button class="primary">"Lodge my form"</button>
       } else if @is_changed {
         <button class="primary">"Lodge my changes"</button>
-        <button type="button" on.click={@draft.set(sheet.entries)}>"Discard my changes"</button>
+        <button type="button" on.click={form.reset()}>"Discard my changes"</button>
       } else {
         <WithdrawButton sale_id={sale_id} sheet={sheet}/>
       }
