@@ -279,3 +279,21 @@ test "discarding her changes starts her afresh from the form that stands" with t
     expect standing_prices(asha, sale) == [2_300, 2_500]
   })
 }
+
+test "a buyer who is made a grower is told that she can only withdraw her form" with test_tabs {
+  play(() => {
+    (sale, asha) = (open_sale_of([50]), buyer("asha"))
+    bid(asha, sale.id, 100, 250_000, [2_100])
+    tab = asha.open_tab("/sales/{sale.id}/tender")
+    tab.type("Price for lot 1", "2300")
+    sale.office.send(Server.people.set_role(id_of(sale.office, "asha"), :grower))
+    wait(1m)
+    offers_lodging = tab.is_visible("Lodge my changes")
+    tab.click("Discard my changes")
+    expect tab.has_text(css(".standing"), "you can withdraw it, but not change it.")
+    expect not offers_lodging and tab.value("Price for lot 1") == "2100"
+    tab.click("Withdraw my form")
+    tab.click("Withdraw it")
+    expect standing_prices(asha, sale.id) == [0]
+  })
+}
