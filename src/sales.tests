@@ -7,6 +7,7 @@ import ./desk { open_sale }
 import ./lots { enter_lot }
 import ./main { play }
 import ./people { buyer, grower }
+import ./roles
 import ./tenders { bid }
 
 with scenarios
@@ -130,5 +131,36 @@ test "the tie rule is published, even to a visitor" with test_tabs {
       css(".rules"),
       "Ties. Of equal prices, the form that was lodged first wins.",
     )
+  })
+}
+
+test "whatever their role becomes, a member is offered just what the server accepts"
+    with test_tabs {
+  role = each(roles.Role.all)
+  play(() => {
+    (sale, (asha, asha_id)) = (tenders.open_sale_of([50]), people.invited("asha"))
+    (office, gopi, next) = (sale.office, sale.gopi, call_sale(sale.office))
+    bid(asha, sale.id, 100, 250_000, [2_100])
+    _ = enter_lot(gopi, next, 50)
+    for id in [asha_id, people.id_of(office, "gopi")] {
+      office.send(Server.people.set_role(id, role))
+    }
+
+    may_bid = asha.post_call(tenders.lodging(asha, sale.id, 100, 250_000, [2_200])).status() == 200
+    form = asha.open_tab("/sales/{sale.id}/tender")
+    expect form.has_text(css(".standing"), "you can change it") == may_bid
+    for field in ["Weight ceiling, in kilos", "Spending ceiling, in ₹", "Price for lot 1"] {
+      expect form.is_enabled(field) == may_bid
+    }
+
+    may_enter = gopi.post_call(Server.lots.enter(next, lots.entry(60))).status() == 200
+    tab = gopi.open_tab("/")
+    expect tab.is_visible("Enter lots") == may_enter
+    tab.visit("/sales/{next}/lots")
+    expect tab.is_visible("Enter a lot") == may_enter
+    tab.click("Change lot 1")
+    tab.type("Weight in kilos", "55")
+    tab.click("Save")
+    expect lots.catalog_weights(gopi, next)[0] == 55
   })
 }
