@@ -42,7 +42,7 @@
 - Ceilings are for one sale, and a total that exactly meets a ceiling fits it.
 - A form needs both ceilings and at least one price. Lodging it again unchanged keeps its place in a tie, and withdrawing it gives that up.
 - On the form, Enter moves to the next field. Only its button lodges it.
-- A lodged form stands even if its buyer is then disabled or given another role. So does a grower's lot.
+- A lodged form stands even if its buyer is then disabled or given another role. So does a grower's lot. In another role, she can withdraw her form but not change it, and he can change or withdraw his lots but not enter more.
 - A sale holds up to 400 lots. A lot weighs up to 10,000 kg, and a price or a reserve is at most ₹1,00,000 a kilo.
 - Lots are numbered by their place in the catalog, so numbers can change until bidding opens.
 - If another secretary has just amended a sale's title or time, closing it or calling it off is refused once, so that she looks again.

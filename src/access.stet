@@ -30,8 +30,10 @@ pub fn sale(db: State, _member: User, id: Str) -> Sale {
 
 // ## Lots
 
+pub fn may_enter_lots(user: User) -> Bool { role_of(user) is :grower }
+
 pub fn check_is_grower(user: User) {
-  if role_of(user) is not :grower { fail calls.forbidden("Only growers enter lots.") }
+  if not may_enter_lots(user) { fail calls.forbidden("Only growers enter lots.") }
 }
 
 // Someone else's lot gets the same answer as one that has gone, so nobody can tell whose it is.
@@ -71,8 +73,10 @@ pub fn dealing(db: State, user: User, sale_id: Str, lot_id: Str, lot: Lot) -> De
 
 // ## Tender forms
 
+pub fn may_bid(user: User) -> Bool { role_of(user) is :buyer }
+
 pub fn check_is_buyer(user: User) {
-  if role_of(user) is not :buyer { fail calls.forbidden("Only buyers bid.") }
+  if not may_bid(user) { fail calls.forbidden("Only buyers bid.") }
 }
 
 // A buyer can have lots of her own if she was a grower when the sale took entries.

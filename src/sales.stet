@@ -20,8 +20,10 @@ pub data Sale {
   sold: Turnover,
   own_lot_count: Int,
   has_lodged: Bool,
+  may_bid: Bool,
+  may_enter_lots: Bool,
 
-  // Someone whose role has changed keeps the old one too, where they have a form or lots.
+  // Someone whose role has changed keeps the old one's screen, where they have a form or lots.
   is_buyer: Bool,
   is_grower: Bool,
   is_secretary: Bool,
@@ -48,6 +50,8 @@ fn shown(db: State, user: User, id: Str, saved: state.Sale) -> Sale {
     sold: turnover(lots.map(((key, lot)) => (lot.goods.kilos, db.awards.get(key)?.price))),
     own_lot_count,
     has_lodged,
+    may_bid: access.may_bid(user),
+    may_enter_lots: access.may_enter_lots(user),
     is_buyer: access.role_of(user) is :buyer or has_lodged,
     is_grower: access.role_of(user) is :grower or own_lot_count > 0,
     is_secretary: access.role_of(user) is :secretary,

@@ -26,11 +26,16 @@ view LotsScreen(id: Text) at "/sales/{id}/lots" in SaleLayout {
       closed_at={at}
       own_lots={@own_lots}
     />
-    else => <EnteredLots id={id} own_lots={@own_lots} is_open={@sale.stage is :entries}/>
+    else => <EnteredLots
+      id={id}
+      own_lots={@own_lots}
+      is_open={@sale.stage is :entries}
+      may_enter={@sale.may_enter_lots}
+    />
   }
 }
 
-view EnteredLots(id: Text, own_lots: List<OwnLot>, is_open: Bool) {
+view EnteredLots(id: Text, own_lots: List<OwnLot>, is_open: Bool, may_enter: Bool) {
   live columns = [
     ledger.lot_column(),
     ledger.column("pods", "Pod size and color"),
@@ -49,7 +54,7 @@ view EnteredLots(id: Text, own_lots: List<OwnLot>, is_open: Bool) {
         "Bidding has opened, so these lots and their reserves are fixed."
       }
     </p>
-    if is_open {
+    if is_open and may_enter {
       <button class="primary end" on.click={@is_entering = true}>
         <Icon name={icons.plus}/>
         "Enter a lot"

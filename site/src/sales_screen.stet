@@ -45,9 +45,9 @@ fn next_step(sale: Sale) -> NextStep {
     }
     :entries if sale.is_grower => NextStep {
       news: "You've entered {own_lots}.",
-      action: "Enter lots",
+      action: if sale.may_enter_lots { "Enter lots" } else { "See your lots" },
       part: :lots,
-      is_due: true,
+      is_due: sale.may_enter_lots,
     }
     :entries => NextStep {
       news: "Bidding hasn't opened yet.",

@@ -15,7 +15,7 @@ import ./stationery { Letterhead }
 import ./tender_status { Outlook, Standing, WithdrawButton }
 import ./wording
 
-pub view TenderForm(sale_id: Text, lots: List<ListedLot>, sheet: Sheet) {
+pub view TenderForm(sale_id: Text, lots: List<ListedLot>, sheet: Sheet, may_bid: Bool) {
   var draft = Draft.of(sheet.entries)
   live is_changed = @draft.value() != sheet.entries
   live prices = prices_in(@draft)
@@ -50,7 +50,7 @@ pub view TenderForm(sale_id: Text, lots: List<ListedLot>, sheet: Sheet) {
   >
     <div class="paper">
       <Letterhead title="Sealed tender"/>
-      <CeilingFields entries={edit @draft}/>
+      <CeilingFields entries={edit @draft} may_bid={may_bid}/>
       <Ledger label="Your prices" ids={lots.map(lot => lot.id)} columns={@columns}>
         view cell(position, field) {
           lot = lots.get(position) else return
@@ -62,6 +62,7 @@ pub view TenderForm(sale_id: Text, lots: List<ListedLot>, sheet: Sheet) {
               <PriceField
                 lot={lot}
                 is_last={lot.number == lots.size}
+                may_bid={may_bid}
                 line={edit @draft.lines[position]}
               />
             }
@@ -75,12 +76,12 @@ pub view TenderForm(sale_id: Text, lots: List<ListedLot>, sheet: Sheet) {
       <p class="small-print">"Leave a price blank to pass on a lot. {wording.tie_rule}"</p>
     </div>
     <aside class="card stack">
-      <Standing lodged_at={sheet.lodged_at} is_changed={@is_changed}/>
+      <Standing lodged_at={sheet.lodged_at} is_changed={@is_changed} may_bid={may_bid}/>
       <Outlook lots={lots} prices={@prices} ceilings={@ceilings} findings={@findings}/>
       if sheet.lodged_at is none {
         <button class="primary">"Lodge my form"</button>
       } else if @is_changed {
-        <button class="primary">"Lodge my changes"</button>
+        if may_bid { <button class="primary">"Lodge my changes"</button> }
         <button type="button" on.click={form.reset()}>"Discard my changes"</button>
       } else {
         <WithdrawButton sale_id={sale_id} sheet={sheet}/>
@@ -104,7 +105,7 @@ fn ceilings_in(entries: Draft<Entries>) -> Ceilings? {
 
 // In these and in the prices, Enter goes on to the next field, as in a ledger, and doesn't lodge a
 // form that's half filled in.
-view CeilingFields(edit entries: Draft<Entries>) {
+view CeilingFields(edit entries: Draft<Entries>, may_bid: Bool) {
   <div class="pair">
     <Field
       label="Weight ceiling, in kilos"
@@ -115,6 +116,7 @@ view CeilingFields(edit entries: Draft<Entries>) {
       inputmode="numeric"
       enterkeyhint="next"
       autocomplete="off"
+      disabled={not may_bid}
       value={edit @entries.max_kilos}
       on.keydown.enter={
         event.prevent_default()
@@ -132,6 +134,7 @@ view CeilingFields(edit entries: Draft<Entries>) {
       inputmode="numeric"
       enterkeyhint="next"
       autocomplete="off"
+      disabled={not may_bid}
       value={edit @entries.max_rupees}
       on.keydown.enter={
         event.prevent_default()
@@ -141,7 +144,7 @@ view CeilingFields(edit entries: Draft<Entries>) {
   </div>
 }
 
-view PriceField(lot: ListedLot, is_last: Bool, edit line: Draft<Line>) {
+view PriceField(lot: ListedLot, is_last: Bool, may_bid: Bool, edit line: Draft<Line>) {
   <input
     id="price-{lot.number}"
     aria-label="Price for lot {lot.number}"
@@ -149,7 +152,7 @@ view PriceField(lot: ListedLot, is_last: Bool, edit line: Draft<Line>) {
     enterkeyhint="next"
     autocomplete="off"
     placeholder={if lot.is_mine { "Your lot" } else { "" }}
-    disabled={lot.is_mine}
+    disabled={lot.is_mine or not may_bid}
     value={edit @line.price}
     on.keydown.enter={
       event.prevent_default()

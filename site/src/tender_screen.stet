@@ -24,7 +24,12 @@ view TenderScreen(id: Text) at "/sales/{id}/tender" in SaleLayout {
     :entries => <p class="empty">
       "Growers are still entering lots. Your form will be here when bidding opens."
     </p>
-    :bidding => <TenderForm sale_id={id} lots={@listed.lots} sheet={@sheet}/>
+    :bidding => <TenderForm
+      sale_id={id}
+      lots={@listed.lots}
+      sheet={@sheet}
+      may_bid={@sale.may_bid}
+    />
     :closed(_) => if @own_slip is some(found) {
       <StampedSlip sale_title={@sale.notice.title} slip={found}/>
     } else {

@@ -10,12 +10,18 @@ import ../../src/catalog { ListedLot }
 import ../../src/tenders { Sheet }
 import ./outlook { Gauges }
 
-pub view Standing(lodged_at: Moment?, is_changed: Bool) {
+pub view Standing(lodged_at: Moment?, is_changed: Bool, may_bid: Bool) {
   <div class="standing" role="status">
     match lodged_at {
       none => {
         <h2 class="warning"><Icon name={icons.pen_line}/>"Not lodged yet"</h2>
         <p>"Your bids count only once you lodge the form."</p>
+      }
+      some(at) if not may_bid => {
+        <h2 class="warning"><Icon name={icons.lock}/>"You're no longer a buyer"</h2>
+        <p>
+          "Your form of {locale.date_time(at)} still stands. Until bidding closes you can withdraw it, but not change it."
+        </p>
       }
       some(at) if is_changed => {
         <h2 class="warning"><Icon name={icons.pen_line}/>"Changes not lodged"</h2>
