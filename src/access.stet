@@ -59,6 +59,12 @@ pub fn dealing(db: State, user: User, sale_id: Str, lot_id: Str, lot: Lot) -> De
       or db.awards.row((sale_id, lot_id))?.buyer_id == user.id
   }
 
+  // A name that's given is the right member's.
+  claim result.grower is none or result.grower == account.name_of(db, lot.grower_id)
+  claim if result.buyer is some(name) {
+    db.awards.row((sale_id, lot_id)) is some(won) and name == account.name_of(db, won.buyer_id)
+  }
+
   award = db.awards.get((sale_id, lot_id))
   (is_grower, is_winner) = (lot.grower_id == user.id, award?.buyer_id == user.id)
   sees_names = is_grower or is_winner or user.role >= Role.secretary.rank()

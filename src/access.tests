@@ -194,6 +194,30 @@ test "after closing, other members can't tell who won a lot" {
   })
 }
 
+test "other members can't tell who grew a lot, at any stage" {
+  set_time_limit(5m)
+  steps = each(0..=2)
+  two_worlds.run(play, worlds => {
+    (office, gopi, gita, asha) = (secretary(), grower("gopi"), grower("gita"), buyer("asha"))
+    (sale, outsiders) = (call_sale(office), [copy asha, grower("guna")])
+    _ = worlds.secretly_either(
+      owner: gopi,
+      outsiders: outsiders,
+      () => gopi.post_call(Server.lots.enter(sale, lots.entry(50))),
+      () => gita.post_call(Server.lots.enter(sale, lots.entry(50))),
+    )
+
+    if steps >= 1 {
+      open_sale(office, sale)
+      bid(asha, sale, 100, 250_000, [2_100])
+      bid(buyer("bina"), sale, 100, 250_000, [2_200])
+    }
+
+    if steps == 2 { office.send(Server.desk.close_bidding(sale, as_called())) }
+    try_guesses(outsiders, sale, lots.entry(50), asha.send(Server.tenders.mine(sale)))
+  })
+}
+
 test "after closing, nobody else can tell what a reserve was, even if a bid fell short of it" {
   set_time_limit(5m)
   two_worlds.run(play, worlds => {
