@@ -100,7 +100,13 @@ export mutation close_bidding(
   seen: Seen<Notice>,
 ) {
   claim succeeds == ((old db).sales.row(sale_id) == Sale { notice: seen.value, stage: :bidding })
-  claim if succeeds { db.sales.row(sale_id)?.stage is some(:closed(_)) }
+  claim if succeeds {
+    db.sales.row(sale_id) == Sale { notice: seen.value, stage: :closed(now) }
+  }
+
+  // It opens the forms, so it saves nothing else that could carry what's on them.
+  claim identical(db, State { ..old db, sales: db.sales, awards: db.awards })
+  claim every id: Text { id == sale_id or db.sales.row(id) == (old db).sales.row(id) }
 
   var sale = access.sale(db, User.of_staff(staff), sale_id)
   match sale.stage {

@@ -112,7 +112,7 @@ pub fn reading_desk(staff: Staff, one: State, two: State, sale_id: Text) -> Proo
 
 // ## Mutations
 // Each gets the same answer in both states, and leaves them alike, so that no later call can tell
-// them apart either. Closing a sale is left out, since its results are meant to depend on the bids.
+// them apart either.
 
 pub fn lodging(
   user: User,
@@ -285,6 +285,23 @@ pub fn calling_off_sale(
   first = outcome(() => sales.call_off(staff, edit one, sale_id, seen))
   second = outcome(() => sales.call_off(staff, edit two, sale_id, seen))
   proof_only(if were_alike { identical(first, second) and look_alike(staff.id, one, two) })
+}
+
+// The awards are meant to depend on the bids, so this compares just the answers.
+pub fn closing_bidding(
+  staff: Staff,
+  edit one: State,
+  edit two: State,
+  now: Now,
+  sale_id: Text,
+  seen: Seen<sales.Notice>,
+) -> ProofOnly<Bool> fails nothing {
+  claim result
+
+  spec were_alike = look_alike(staff.id, one, two)
+  first = outcome(() => desk.close_bidding(staff, edit one, now, sale_id, seen))
+  second = outcome(() => desk.close_bidding(staff, edit two, now, sale_id, seen))
+  proof_only(if were_alike { identical(first, second) })
 }
 
 // ## Saving a secret
