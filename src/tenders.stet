@@ -5,6 +5,8 @@ import server/private_rows { Private }
 import ../share/measures { Price, SpendingCeiling, WeightCeiling }
 import ../share/settlement { Ceilings, Form }
 import ./access
+import ./fairness { Listing }
+import ./invariants { is_valid }
 import ./roles { Role }
 import ./state { State, Tender, unsealed }
 
@@ -17,7 +19,16 @@ pub data Entries { max_kilos: WeightCeiling?, max_rupees: SpendingCeiling?, line
 // The form that stands, or a blank one. It has a line for each lot, in catalog order.
 pub data Sheet { entries: Entries, lodged_at: Moment? }
 
-export query mine(user: User, db: State, sale_id: Text) -> Sheet { sheet_of(db, user, sale_id) }
+export query mine(user: User, db: State, sale_id: Text) -> Sheet {
+  claim succeeds == (db.sales.row(sale_id) is not none)
+
+  // She's shown the ceilings and the prices that she'll be held to.
+  claim if succeeds and db.tenders.row((sale_id, user.id)) is some(stored) and is_valid(db) {
+    shows(result.entries, unsealed(stored).form, db.catalog(sale_id))
+  }
+
+  sheet_of(db, user, sale_id)
+}
 
 fn sheet_of(db: State, user: User, sale_id: Str) -> Sheet {
   sale = access.sale(db, user, sale_id)
@@ -49,6 +60,8 @@ export mutation lodge(
       and if succeeds { stands_as_written(db, user.id, sale_id, written) }
   }
 
+  claim leaves_other_forms(old db, db, user.id, sale_id)
+
   check_takes_forms(db, user, sale_id)
   access.check_is_buyer(user)
   entries = change.over(sheet_of(db, user, sale_id).entries)
@@ -64,6 +77,14 @@ export mutation lodge(
 }
 
 export mutation withdraw(user: User, edit db: State, sale_id: Text, seen: Seen<Sheet>) {
+  // Unless her screen is out of date, she can withdraw until bidding closes, and then has no bids.
+  claim if sheet_of(old db, user, sale_id) returns sheet and seen.value == sheet {
+    succeeds == ((old db).sales.row(sale_id)?.stage == :bidding)
+  }
+
+  claim if succeeds { db.tenders.row((sale_id, user.id)) is none }
+  claim leaves_other_forms(old db, db, user.id, sale_id)
+
   check_takes_forms(db, user, sale_id)
   seen.check_unchanged(sheet_of(db, user, sale_id))
   db.tenders.remove((sale_id, user.id))
@@ -114,6 +135,23 @@ fn prices_in(db: State, user: User, sale_id: Str, entries: Entries) -> Map<Text,
 }
 
 // ## For the claims
+
+spec fn shows(entries: Entries, form: Form, catalog: [Listing]) -> Bool {
+  entries.max_kilos == form.ceilings.kilos
+    and entries.max_rupees == form.ceilings.rupees
+    and entries.lines.size == catalog.size
+    and every i, line in entries.lines {
+      line.lot_id == catalog[i].0 and line.price == form.prices.get(catalog[i].0)
+    }
+}
+
+// No other form changes, even hers in another sale, which `State.rules` would allow.
+spec fn leaves_other_forms(before: State, after: State, user_id: Str, sale_id: Str) -> Bool {
+  every key: (Text, Text) {
+    (key.0 == sale_id and key.1 == user_id)
+      or identical(after.tenders.row(key), before.tenders.row(key))
+  }
+}
 
 // It has both ceilings, and at least one price.
 spec fn is_sound(db: State, user_id: Str, sale_id: Str, entries: Entries) -> Bool {
