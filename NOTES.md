@@ -1,8 +1,12 @@
 # Notes
 
 ## Open questions about the spec
+- **How far is the secretary trusted? Please decide before a real sale.** She can't read a member's bids, but nothing stops her from taking part. A buyer who is made a secretary keeps her form, and can close at once and win. A secretary can invite a second address of her own and bid from it, or disable a rival until bidding is over. The alternative is to refuse changes of role during bidding, and to have a second officer approve invitations and disablings.
+- **May the sample share a server with real sales? Please decide before a real sale.** Here it can't be removed, and until its members are disabled, anyone who was given their password can bid and enter lots in a real sale. The alternative is to keep them to the sample's sales, or to offer it only on a trial server.
 - **May the secretary read the bids once a sale has closed?** The spec only forbids it before. Here she never can: afterward she sees who won each lot and at what price, which she needs for delivery and payment, but no losing bid, ceiling or reserve.
-- **Does the announced closing time bind anyone?** The spec has the secretary close bidding, so here the time is only a notice. Forms are taken until she closes, and she's warned if she closes early.
+- **Does the announced closing time bind anyone?** The spec has the secretary close bidding, so here the time is only a notice. Forms are taken until she closes, and she's warned if she closes early, by her own device's clock. She can also bring the time forward, or open bidding after it has passed, so buyers aren't sure of any time to bid. The alternative is to refuse all three.
+- **May two members have the same name?** Here they may, and a name can't be changed once its member has joined. The register keeps their totals apart, but doesn't say which of them owes which. The alternative is to refuse a name that's taken, or to print addresses in the register.
+- **May one grower fill a sale?** Here he can enter all 400 lots, and the secretary can only strike them one by one. The alternative is a limit for each grower.
 - **Are whole kilos and whole rupees fine enough?** The spec gives no units. With these, no cost is ever rounded.
 
 ## Rules that must always hold
@@ -41,6 +45,7 @@
 - The sample can be loaded only while there are no sales. That one change writes its members' lots and forms for them, so rules 5 to 9 begin after it. No other change is let off them.
 - Ceilings are for one sale, and a total that exactly meets a ceiling fits it.
 - A form needs both ceilings and at least one price. Lodging it again unchanged keeps its place in a tie, and withdrawing it gives that up.
+- What a buyer has typed but not lodged is kept on her device, so that a reload usually brings it back. Signing out erases it. A reserve is never kept there.
 - On the form, Enter moves to the next field. Only its button lodges it.
 - A lodged form stands even if its buyer is then disabled or given another role. So does a grower's lot. In another role, she can withdraw her form but not change it, and he can change or withdraw his lots but not enter more.
 - A sale holds up to 400 lots. A lot weighs up to 10,000 kg, and a price or a reserve is at most ₹1,00,000 a kilo.

@@ -24,7 +24,7 @@ import ./secrecy
 import ./winner_secrecy
 
 // Only its owner can look inside a saved form or reserve. The exceptions are the rules and the
-// settling of a sale, or of the sample's, none of which returns anything.
+// settling of a sale, or of the sample's. Any code may call those, so see secrecy.stet too.
 claim never uses private_rows.read_as except [
   access.own,
   state.State.rules,
