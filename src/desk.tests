@@ -5,9 +5,9 @@ import ./account { secretary }
 import ./lots { catalog_weights, enter_lot, entry }
 import ./main { play }
 import ./people { buyer, grower }
-import ./sales { call_sale }
+import ./sales { as_called, call_sale }
 import ./sample
-import ./tenders
+import ./tenders { OpenSale }
 
 with scenarios
 
@@ -183,5 +183,32 @@ test "her own amendment doesn't stop the secretary from closing" with test_tabs 
     tab.click("Close bidding")
     tab.click("Close and settle")
     expect tab.is_visible("Register of awards")
+  })
+}
+
+// ## A secretary who has a form or a lot in the sale
+
+// Meera bids the reserve for a sale's one lot, and is then made a secretary.
+fn bidder_made_secretary() -> (OpenSale, TestClient) {
+  (sale, (meera, meera_id)) = (tenders.open_sale_of([50]), people.invited("meera"))
+  tenders.bid(meera, sale.id, 50, 100_000, [2_000])
+  sale.office.send(Server.people.set_role(meera_id, :secretary))
+  (sale, meera)
+}
+
+test "a bidder who is made a secretary can't close the sale or amend its time" with test_tabs {
+  play(() => {
+    (sale, meera) = bidder_made_secretary()
+    (form, was) = (meera.send(Server.tenders.mine(sale.id)), as_called().value)
+    expect meera.send(Server.desk.close_bidding(sale.id, as_called())) fails e
+      and e.kind is :forbidden
+    sooner = Edit.of(was, sales.Notice { ..was, closes_at: was.closes_at - 24h })
+    expect meera.send(Server.sales.amend(sale.id, sooner)) fails e and e.kind is :forbidden
+    expect meera.send(Server.sales.one(sale.id)).stage is :bidding
+    expect meera.send(Server.tenders.mine(sale.id)) == form
+
+    sale.office.send(Server.desk.close_bidding(sale.id, as_called()))
+    tab = meera.open_tab("/sales/{sale.id}/tender")
+    expect tab.is_visible("You won 1 lot, 50 kg for ₹1,00,000.")
   })
 }
