@@ -39,6 +39,19 @@ table may_follow(was: Stage?, now: Stage?) -> Bool {
   _              | _                                  => false
 }
 
+// Someone with a stake in a sale leaves its notice, its stage and its catalog's order as they are,
+// and everyone else's lots in it.
+pub fn sales_are_run_impartially(before: State, after: State, user_id: Str) -> Bool {
+  after.sales.all_changes(before.sales, (id, was, _) => {
+    was is none or not before.has_stake(user_id, id)
+  })
+    and after.lots.all_changes(before.lots, (key, old_lot, new_lot) => {
+      was = old_lot else return true
+      is_growers_act = was.grower_id == user_id and (new_lot is none or new_lot?.place == was.place)
+      is_growers_act or not before.has_stake(user_id, key.0)
+    })
+}
+
 // ## Lots
 
 pub fn lots_change_during_entries(before: State, after: State) -> Bool {

@@ -75,6 +75,17 @@ pub fn State.is_anothers_lot(self, user_id: Str, sale_id: Str, lot_id: Str) -> B
   @lots.get((sale_id, lot_id)) is some(lot) and lot.grower_id != user_id
 }
 
+// Whether this member has a form or a lot in the sale.
+pub fn State.has_stake(self, user_id: Str, sale_id: Str) -> Bool {
+  @tenders.has((sale_id, user_id)) or has_lot_in(@lots, user_id, sale_id)
+}
+
+fn has_lot_in(lots: store.Table<(Text, Text), Lot>, user_id: Str, sale_id: Str) -> Bool {
+  claim result == any key: (Text, Text) { key.0 == sale_id and lots.row(key)?.grower_id == user_id }
+
+  lots.all().under(sale_id).to_list().any(((_, lot)) => lot.grower_id == user_id)
+}
+
 // Whether there's neither a lot nor a reserve under this key, or else both, and one grower's.
 fn State.reserve_matches_lot(self, key: (Text, Text)) -> Bool {
   @reserves.get(key)?.owner == @lots.get(key)?.grower_id
@@ -174,6 +185,12 @@ pub State is saved_state.Stored {
     by_growers =
       tx.keeps_rule("only growers enter lots", rules.lots_are_by_growers(before, after, tx.role))
     proved require by_growers
+
+    impartial = tx.keeps_rule(
+      "nobody runs a sale that she has a form or a lot in",
+      rules.sales_are_run_impartially(before, after, user_id),
+    )
+    proved require impartial
 
     // This rests on the order of the library's ids, which no claim gives, so it's only checked.
     tx.guard_rule(

@@ -156,6 +156,35 @@ test "only buyers bid, and only growers enter lots" {
   expect broken_rule("gita", :entries, db => enter(edit db, "b", "gita")) is none
 }
 
+const partial: Text? = "nobody runs a sale that she has a form or a lot in"
+
+test "a secretary with a lot in a sale can't run it, but can change or withdraw her lot" {
+  var before = state_at(:entries)
+  enter(edit before, "b", "secretary")
+  hers: (Text, Text) = ("march", "b")
+  amended = Sale { notice: Notice { ..sale_at(:entries).notice, title: "May sale" } }
+  sale = each(amended, sale_at(:bidding))
+  expect broken_rule_in(before, "secretary", db => db.sales.put("march", sale)) == partial
+  expect broken_rule_in(before, "secretary", db => strike(edit db)) == partial
+  (moved, lot) = each((key, lot_of("gopi", place: 3)), (hers, lot_of("secretary", place: 3)))
+  expect broken_rule_in(before, "secretary", db => db.lots.put(moved, lot)) == partial
+
+  expect broken_rule_in(before, "secretary", db => db.lots.put(hers, lot_of("secretary", 9)))
+    is none
+  expect broken_rule_in(before, "secretary", db => {
+    db.lots.remove(hers)
+    db.reserves.remove(hers)
+  }) is none
+}
+
+test "a secretary with a form in a sale can't close it, but can run another" {
+  var before = state_at(:bidding)
+  lodge(edit before, "secretary")
+  before.sales.put("may", sale_at(:entries))
+  expect broken_rule_in(before, "secretary", db => close_with(edit db, "asha", 2_500)) == partial
+  expect broken_rule_in(before, "secretary", db => db.sales.put("may", sale_at(:bidding))) is none
+}
+
 test "a new or changed form goes behind the others" {
   (buyer_id, ticket) = (each("asha", "bina"), each("4", "5", "6"))
   tender = tender_of(buyer_id, 99, ticket: ticket)
