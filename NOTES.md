@@ -1,7 +1,6 @@
 # Notes
 
 ## Open questions about the spec
-- **How far is the secretary trusted? Please decide before a real sale.** She can't read a member's bids, but nothing stops her from taking part. A buyer who is made a secretary keeps her form, and can close at once and win. A secretary can invite a second address of her own and bid from it, or disable a rival until bidding is over. The alternative is to refuse changes of role during bidding, and to have a second officer approve invitations and disablings.
 - **May the sample share a server with real sales? Please decide before a real sale.** Here it can't be removed, and until its members are disabled, anyone who was given their password can bid and enter lots in a real sale. The alternative is to keep them to the sample's sales, or to offer it only on a trial server.
 - **May the secretary read the bids once a sale has closed?** The spec only forbids it before. Here she never can: afterward she sees who won each lot and at what price, which she needs for delivery and payment, but no losing bid, ceiling or reserve.
 - **Does the announced closing time bind anyone?** The spec has the secretary close bidding, so here the time is only a notice. Forms are taken until she closes, and she's warned if she closes early, by her own device's clock. She can also bring the time forward, or open bidding after it has passed, so buyers aren't sure of any time to bid. The alternative is to refuse all three.
@@ -30,15 +29,16 @@
 8. Only its grower changes a lot or its reserve. The secretary can only move it or strike it.
 9. Nobody bids on their own lot.
 10. A closed sale's results never change.
+11. Nobody runs a sale while she has a form or a lot in it: she can't amend its notice, move or strike its lots, or open or close its bidding.
 
 ### Secrets
-11. Nobody but its buyer sees a form's prices or ceilings, or learns anything from them before closing.
-12. Nobody but its grower sees a reserve.
-13. After closing, a buyer or a grower learns just the winning prices and their own dealings.
+12. Nobody but its buyer sees a form's prices or ceilings, or learns anything from them before closing.
+13. Nobody but its grower sees a reserve.
+14. After closing, a buyer or a grower learns just the winning prices and their own dealings.
 
 ### The saved rows
-14. Every lot is in a sale, and has a reserve that's its grower's.
-15. Every form is in a sale whose bidding has opened, and every award is of a lot in a closed sale.
+15. Every lot is in a sale, and has a reserve that's its grower's.
+16. Every form is in a sale whose bidding has opened, and every award is of a lot in a closed sale.
 
 ## Other rules that a user would notice
 - Nobody joins by themselves. The secretary invites each member, who has one role at a time.
@@ -48,6 +48,7 @@
 - What a buyer has typed but not lodged is kept on her device, so that a reload usually brings it back. Signing out erases it. A reserve is never kept there.
 - On the form, Enter moves to the next field. Only its button lodges it.
 - A lodged form stands even if its buyer is then disabled or given another role. So does a grower's lot. In another role, she can withdraw her form but not change it, and he can change or withdraw his lots but not enter more.
+- A secretary with a form or a lot in a sale can still read its desk, which tells her why she can't run it. She can run it once she has withdrawn them. A change of role is never refused for this, so nobody else learns whether she has lodged.
 - A sale holds up to 400 lots. A lot weighs up to 10,000 kg, and a price or a reserve is at most ₹1,00,000 a kilo.
 - Lots are numbered by their place in the catalog, so numbers can change until bidding opens.
 - If another secretary has just amended a sale's title or time, closing it or calling it off is refused once, so that she looks again.

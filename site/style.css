@@ -51,6 +51,8 @@
 
 .ordered-lot { display: grid; flex: 1; grid-template-columns: 2.5rem 3fr 2fr 5rem auto; align-items: center; gap: 0.25rem 1rem }
 .ordered-lot .weight { text-align: end }
+.order.fixed { padding: 0; list-style: none }
+.order.fixed li { margin: 0; padding-block: 0.6rem; border-top: 1px solid var(--border) }
 
 /* Ruled paper, for the tender form and whatever else is printed */
 .paper { position: relative; display: grid; gap: 1.25rem; grid-template-columns: minmax(0, 1fr); padding: clamp(0.75rem, 3vw, 2rem); border: 1px solid var(--border); border-radius: 2px; background: var(--paper); box-shadow: 0 1px 2px #0001, 0 8px 24px -12px #0003 }

@@ -1,7 +1,7 @@
 // Who may see and do what. Queries and mutations get their rows from these functions, and don't
 // test the user themselves. An export that takes `Staff` is only for the secretary.
 import calls
-import server/backend { User }
+import server/backend { Staff, Tx, User }
 import server/private_rows { Private }
 import ../share/measures { Price }
 import ./account
@@ -26,6 +26,20 @@ pub fn sales(db: State, _member: User) -> List<(Text, Sale)> { db.sales.all().re
 
 pub fn sale(db: State, _member: User, id: Str) -> Sale {
   db.sales.get(id) else fail calls.not_found("There's no such sale.")
+}
+
+// Roles change without a look at the forms, so a secretary may have one, or lots, from before.
+pub fn may_run(db: State, secretary_id: Str, sale_id: Str) -> Bool {
+  not db.has_stake(secretary_id, sale_id)
+}
+
+// This goes by `tx.user_id`, since a proof doesn't know that a `Staff` caller's id is the same.
+pub fn sale_to_run(db: State, staff: Staff, tx: Tx, id: Str) -> Sale {
+  if not may_run(db, tx.user_id, id) {
+    fail calls.forbidden("You have a form or a lot in this sale, so another secretary must run it.")
+  }
+
+  sale(db, User.of_staff(staff), id)
 }
 
 // ## Lots

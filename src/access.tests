@@ -158,6 +158,27 @@ test "before closing, nobody else, even the secretary, can tell what's on a form
   )
 }
 
+test "nobody can tell whether a buyer who is made a secretary had lodged a form" {
+  set_time_limit(5m)
+  two_worlds.run(
+    play,
+    worlds => {
+      (sale, (asha, asha_id), bina) = (open_sale_of([50]), invited("asha"), buyer("bina"))
+
+      // Either way there's one form, since the secretary is told how many are in.
+      _ = worlds.secretly_either(
+        owner: asha,
+        outsiders: [sale.office, sale.gopi],
+        () => asha.post_call(lodging(asha, sale.id, 100, 250_000, [2_500])),
+        () => bina.post_call(lodging(bina, sale.id, 100, 250_000, [2_500])),
+      )
+
+      sale.office.send(Server.people.set_role(asha_id, :secretary))
+    },
+    except: ["POST /_calls/desk/close_bidding"],
+  )
+}
+
 test "after closing, nobody else can tell a losing bid, a skipped bid or a ceiling" {
   set_time_limit(5m)
   two_worlds.run(play, worlds => {

@@ -1,6 +1,6 @@
 // What the secretary does to run a sale.
 import calls { Seen }
-import server/backend { Now, Staff, User }
+import server/backend { Staff, Tx, User }
 import server/store
 import ./access
 import ./account
@@ -13,10 +13,17 @@ import ./state { Lot, Sale, State }
 pub data Account { key id: Text, name: Text, lots: Int = 0, kilos: Int = 0, rupees: Int = 0 }
 
 // What the secretary knows of a sale. There are no accounts until it has closed.
-pub data Desk { catalog: Catalog, form_count: Int, buyers: List<Account>, growers: List<Account> }
+pub data Desk {
+  may_run: Bool,
+  catalog: Catalog,
+  form_count: Int,
+  buyers: List<Account>,
+  growers: List<Account>,
+}
 
 export query of_sale(staff: Staff, db: State, sale_id: Text) -> Desk {
   Desk {
+    may_run: access.may_run(db, staff.id, sale_id),
     catalog: catalog.shown(db, User.of_staff(staff), sale_id),
     form_count: db.tenders.count_under(sale_id),
     buyers: accounts(db, sale_id, :buyer),
@@ -42,7 +49,15 @@ fn accounts(db: State, sale_id: Str, side: Side) -> List<Account> {
 }
 
 // Puts a lot just before another in the catalog, or at the end.
-export mutation move_lot(_: Staff, edit db: State, sale_id: Text, lot_id: Text, before_id: Text?) {
+export mutation move_lot(
+  staff: Staff,
+  edit db: State,
+  edit tx: Tx,
+  sale_id: Text,
+  lot_id: Text,
+  before_id: Text?,
+) {
+  _ = access.sale_to_run(db, staff, tx, sale_id)
   sales.check_takes_entries(db, sale_id)
   var order = db.catalog(sale_id).map(((id, _)) => copy id)
   from = order.find(lot_id) else fail lot_has_gone()
@@ -56,13 +71,25 @@ export mutation move_lot(_: Staff, edit db: State, sale_id: Text, lot_id: Text, 
 // This takes just the one table, so that a proof knows that it depends on no other.
 fn give_places(edit lots: store.Table<(Text, Text), Lot>, sale_id: Str, order: [Text]) {
   for place, id in order {
+    invariant every key: (Text, Text) { key.0 == sale_id or lots.row(key) == (old lots).row(key) }
+
     lot = lots.get((sale_id, id)) else panic("it's in the catalog")
     if lot.place != place { lots.put((sale_id, id), Lot { ..lot, place }) }
   }
 }
 
 // For a lot that was entered by mistake, or that isn't what it says.
-export mutation strike_lot(_: Staff, edit db: State, sale_id: Text, seen: Seen<ListedLot>) {
+export mutation strike_lot(
+  staff: Staff,
+  edit db: State,
+  edit tx: Tx,
+  sale_id: Text,
+  seen: Seen<ListedLot>,
+) {
+  // This covers her own lot too, which `State.rules` would take for a withdrawal.
+  claim if (old db).has_stake(tx.user_id, sale_id) { fails }
+
+  _ = access.sale_to_run(db, staff, tx, sale_id)
   sales.check_takes_entries(db, sale_id)
   key = (sale_id, seen.value.id)
   lot = db.lots.get(key) else fail lot_has_gone()
@@ -76,9 +103,9 @@ export mutation strike_lot(_: Staff, edit db: State, sale_id: Text, seen: Seen<L
 fn lot_has_gone() -> calls.CallError { calls.invalid("That lot is no longer in the catalog.") }
 
 // This fixes the catalog, so it has to be the one that the secretary has looked over.
-export mutation open_bidding(staff: Staff, edit db: State, seen: Seen<Catalog>) {
+export mutation open_bidding(staff: Staff, edit db: State, edit tx: Tx, seen: Seen<Catalog>) {
   (user, sale_id) = (User.of_staff(staff), seen.value.sale_id)
-  var sale = access.sale(db, user, sale_id)
+  var sale = access.sale_to_run(db, staff, tx, sale_id)
   if sale.stage is not :entries { fail calls.invalid("Bidding has already been opened.") }
   current = catalog.shown(db, user, sale_id)
   seen.check_unchanged(
@@ -95,22 +122,24 @@ export mutation open_bidding(staff: Staff, edit db: State, seen: Seen<Catalog>) 
 export mutation close_bidding(
   staff: Staff,
   edit db: State,
-  now: Now,
+  edit tx: Tx,
   sale_id: Text,
   seen: Seen<Notice>,
 ) {
-  claim succeeds == ((old db).sales.row(sale_id) == Sale { notice: seen.value, stage: :bidding })
+  claim succeeds
+    == ((old db).sales.row(sale_id) == Sale { notice: seen.value, stage: :bidding }
+      and not (old db).has_stake(tx.user_id, sale_id))
   claim if succeeds {
-    db.sales.row(sale_id) == Sale { notice: seen.value, stage: :closed(now) }
+    db.sales.row(sale_id) == Sale { notice: seen.value, stage: :closed(tx.now) }
   }
 
   // It opens the forms, so it saves nothing else that could carry what's on them.
   claim identical(db, State { ..old db, sales: db.sales, awards: db.awards })
   claim every id: Text { id == sale_id or db.sales.row(id) == (old db).sales.row(id) }
 
-  var sale = access.sale(db, User.of_staff(staff), sale_id)
+  var sale = access.sale_to_run(db, staff, tx, sale_id)
   match sale.stage {
-    :bidding => sale.stage = :closed(now)
+    :bidding => sale.stage = :closed(tx.now)
     :entries => fail calls.invalid("Bidding hasn't opened yet.")
     :closed(_) => fail calls.invalid("Bidding has already been closed.")
   }

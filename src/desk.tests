@@ -1,4 +1,5 @@
 import calls { Edit }
+import tasks
 import test_tabs { css }
 import server/scenarios { TestClient, wait }
 import ./account { secretary }
@@ -210,5 +211,84 @@ test "a bidder who is made a secretary can't close the sale or amend its time" w
     sale.office.send(Server.desk.close_bidding(sale.id, as_called()))
     tab = meera.open_tab("/sales/{sale.id}/tender")
     expect tab.is_visible("You won 1 lot, 50 kg for ₹1,00,000.")
+  })
+}
+
+test "once she has withdrawn her form, she can close the sale" with test_tabs {
+  play(() => {
+    (sale, meera) = bidder_made_secretary()
+    tab = meera.open_tab("/sales/{sale.id}/desk")
+    expect tab.has_text(css(".alert"), "You have a form in this sale, so you can't run it.")
+    expect tab.has_text(css(".alert"), "Another secretary must")
+    expect tab.is_visible("1 sealed form in the box") and tab.count(css("main button")) == 0
+
+    tab.click("Your tender")
+    tab.click("Withdraw my form")
+    tab.click("Withdraw it")
+    tab.click("Secretary's desk")
+    expect tab.count(css(".alert")) == 0
+    tab.click("Close bidding")
+    tab.click("Close and settle")
+    expect tab.is_visible("No lot was sold.")
+  })
+}
+
+test "a grower who is made a secretary runs just the sales that he has no lot in" with test_tabs {
+  play(() => {
+    office = secretary()
+    office.send(Server.sample.load("sample-password"))
+    thomas = sample.sample_member("thomas")
+    office.send(
+      Server.people.set_role(people.id_of(office, "thomas", "sample.example"), :secretary)
+    )
+    [third, second, _] = office.send(Server.sales.list()) else panic("the sample has three sales")
+    listed = thomas.send(Server.catalog.of_sale(third.id))
+    replies = [
+      thomas.post_call(Server.desk.move_lot(third.id, listed.lots[1].id, listed.lots[0].id)),
+      thomas.post_call(Server.desk.strike_lot(third.id, Seen.of(listed.lots[0]))),
+      thomas.post_call(Server.desk.strike_lot(third.id, Seen.of(listed.lots[1]))),
+      thomas.post_call(Server.desk.open_bidding(Seen.of(listed))),
+      thomas.post_call(Server.desk.close_bidding(second.id, Seen.of(second.notice))),
+    ]
+
+    expect replies.all(reply => reply.status() == 403 and reply.contains("another secretary must"))
+    expect thomas.send(Server.catalog.of_sale(third.id)) == listed
+
+    tab = thomas.open_tab("/")
+    expect not tab.is_visible("Arrange the catalog")
+    tab.visit("/sales/{third.id}/desk")
+    expect tab.has_text(css(".alert"), "You have 2 lots in this sale, so you can't run it.")
+    expect tab.texts(css(".order .weight")) == ["68 kg", "44 kg", "125 kg", "80 kg"]
+    expect tab.count(css("main button")) == 0
+
+    (fourth, was) = (call_sale(thomas), as_called().value)
+    retitling = Edit.of(was, sales.Notice { ..was, title: "Fourth picking" })
+    expect thomas.send(Server.sales.amend(fourth, retitling)).title == "Fourth picking"
+
+    for lot in thomas.send(Server.lots.mine(third.id)) {
+      expect open_sale(thomas, third.id) fails e and e.kind is :forbidden
+      thomas.send(Server.lots.withdraw(third.id, lot.id, Seen.of(lot.entry)))
+    }
+
+    open_sale(thomas, third.id)
+    expect thomas.send(Server.sales.one(third.id)).stage is :bidding
+  })
+}
+
+test "when her withdrawal races her closing, she never wins in a sale that she closed" {
+  play(() => {
+    (sale, meera) = bidder_made_secretary()
+    (form, closer) = (Seen.of(meera.send(Server.tenders.mine(sale.id))), each(0, 1))
+    replies = simulate(only: [], () => tasks.map_index(2, turn => {
+      if turn == closer {
+        return meera.post_call(Server.desk.close_bidding(sale.id, as_called()))
+      }
+
+      meera.post_call(Server.tenders.withdraw(sale.id, form))
+    }))
+
+    after = meera.send(Server.sales.one(sale.id))
+    expect replies[closer].status() == (if after.stage is :bidding { 403 } else { 200 })
+    expect not after.has_lodged and after.sold.lots == 0
   })
 }

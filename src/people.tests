@@ -17,9 +17,9 @@ pub fn invited(name: Str, role: Role = :buyer) -> (TestClient, Text) {
 pub fn buyer(name: Str) -> TestClient { invited(name, :buyer).0 }
 pub fn grower(name: Str) -> TestClient { invited(name, :grower).0 }
 
-pub fn id_of(office: TestClient, name: Str) -> Text {
+pub fn id_of(office: TestClient, name: Str, domain: Str = "example.com") -> Text {
   everyone = office.send(Server.people.list())
-  copy (everyone.first_where(it => it.email == "{name}@example.com") else panic("not listed")).id
+  copy (everyone.first_where(it => it.email == "{name}@{domain}") else panic("not listed")).id
 }
 
 test "the secretary invites another, makes them a grower, and disables them" with test_tabs {

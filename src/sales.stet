@@ -1,6 +1,6 @@
 // The association's sales.
 import calls { Edit, Seen }
-import server/backend { Now, Staff, Tx, User }
+import server/backend { Staff, Tx, User }
 import ../share/measures { Kilos, Price }
 import ./access
 import ./state { State }
@@ -90,17 +90,17 @@ export mutation call(_: Staff, edit db: State, edit tx: Tx, notice: Notice) -> T
 export mutation amend(
   staff: Staff,
   edit db: State,
-  now: Now,
+  edit tx: Tx,
   sale_id: Text,
   change: Edit<Notice>,
 ) -> Notice {
-  var sale = access.sale(db, User.of_staff(staff), sale_id)
+  var sale = access.sale_to_run(db, staff, tx, sale_id)
   if sale.stage is :closed(_) {
     fail calls.invalid("This sale has closed, so its notice is final.")
   }
 
   notice = change.over(sale.notice)
-  if notice.closes_at != sale.notice.closes_at { check_is_ahead(notice, now) }
+  if notice.closes_at != sale.notice.closes_at { check_is_ahead(notice, tx.now) }
   sale.notice = notice
   db.sales.put(sale_id, sale)
   notice
@@ -117,9 +117,15 @@ pub fn check_notice_unchanged(seen: Seen<Notice>, current: Notice) {
 }
 
 // For a sale that was called by mistake.
-export mutation call_off(staff: Staff, edit db: State, sale_id: Text, seen: Seen<Notice>) {
+export mutation call_off(
+  staff: Staff,
+  edit db: State,
+  edit tx: Tx,
+  sale_id: Text,
+  seen: Seen<Notice>,
+) {
   check_takes_entries(db, sale_id)
-  check_notice_unchanged(seen, access.sale(db, User.of_staff(staff), sale_id).notice)
+  check_notice_unchanged(seen, access.sale_to_run(db, staff, tx, sale_id).notice)
   if db.lots.count_under(sale_id) > 0 {
     fail calls.invalid("Lots have been entered. To call off the sale, strike them first.")
   }

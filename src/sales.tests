@@ -123,7 +123,7 @@ test "a past sale shows what sold, and its average price by weight" with test_ta
   })
 }
 
-test "the tie rule is published, even to a visitor" with test_tabs {
+test "the rules on ties and on who runs a sale are published, even to a visitor" with test_tabs {
   play(() => {
     tab = open_tab("/")
     tab.click("Read the rules of sale")
@@ -131,6 +131,7 @@ test "the tie rule is published, even to a visitor" with test_tabs {
       css(".rules"),
       "Ties. Of equal prices, the form that was lodged first wins.",
     )
+    expect tab.has_text(css(".rules"), "A secretary who has a form or a lot in a sale can't amend")
   })
 }
 

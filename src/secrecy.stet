@@ -2,7 +2,7 @@
 // two states, which may differ in any number of those, and compares the replies and refusals.
 // Nothing calls this code. Add a function for each new export that reads the State.
 import calls { Edit, Seen }
-import server/backend { Now, Staff, Tx, User }
+import server/backend { Staff, Tx, User }
 import ../share/measures { Price }
 import ./account
 import ./catalog
@@ -199,45 +199,63 @@ pub fn moving_lot(
   staff: Staff,
   edit one: State,
   edit two: State,
+  edit tx: Tx,
+  edit same_tx: Tx,
   sale_id: Text,
   lot_id: Text,
   before_id: Text?,
 ) -> ProofOnly<Bool> fails nothing {
   claim result
 
-  spec were_alike = look_alike(staff.id, one, two)
-  first = outcome(() => desk.move_lot(staff, edit one, sale_id, lot_id, before_id))
-  second = outcome(() => desk.move_lot(staff, edit two, sale_id, lot_id, before_id))
-  proof_only(if were_alike { identical(first, second) and look_alike(staff.id, one, two) })
+  spec were_alike = look_alike(tx.user_id, one, two) and identical(tx, same_tx)
+  first = outcome(() => desk.move_lot(staff, edit one, edit tx, sale_id, lot_id, before_id))
+  second = outcome(() => desk.move_lot(staff, edit two, edit same_tx, sale_id, lot_id, before_id))
+  proof_only(
+    if were_alike {
+      identical(first, second) and look_alike(tx.user_id, one, two)
+    }
+  )
 }
 
 pub fn striking_lot(
   staff: Staff,
   edit one: State,
   edit two: State,
+  edit tx: Tx,
+  edit same_tx: Tx,
   sale_id: Text,
   seen: Seen<catalog.ListedLot>,
 ) -> ProofOnly<Bool> fails nothing {
   claim result
 
-  spec were_alike = look_alike(staff.id, one, two)
-  first = outcome(() => desk.strike_lot(staff, edit one, sale_id, seen))
-  second = outcome(() => desk.strike_lot(staff, edit two, sale_id, seen))
-  proof_only(if were_alike { identical(first, second) and look_alike(staff.id, one, two) })
+  spec were_alike = look_alike(tx.user_id, one, two) and identical(tx, same_tx)
+  first = outcome(() => desk.strike_lot(staff, edit one, edit tx, sale_id, seen))
+  second = outcome(() => desk.strike_lot(staff, edit two, edit same_tx, sale_id, seen))
+  proof_only(
+    if were_alike {
+      identical(first, second) and look_alike(tx.user_id, one, two)
+    }
+  )
 }
 
 pub fn opening_bidding(
   staff: Staff,
   edit one: State,
   edit two: State,
+  edit tx: Tx,
+  edit same_tx: Tx,
   seen: Seen<catalog.Catalog>,
 ) -> ProofOnly<Bool> fails nothing {
   claim result
 
-  spec were_alike = look_alike(staff.id, one, two)
-  first = outcome(() => desk.open_bidding(staff, edit one, seen))
-  second = outcome(() => desk.open_bidding(staff, edit two, seen))
-  proof_only(if were_alike { identical(first, second) and look_alike(staff.id, one, two) })
+  spec were_alike = look_alike(tx.user_id, one, two) and identical(tx, same_tx)
+  first = outcome(() => desk.open_bidding(staff, edit one, edit tx, seen))
+  second = outcome(() => desk.open_bidding(staff, edit two, edit same_tx, seen))
+  proof_only(
+    if were_alike {
+      identical(first, second) and look_alike(tx.user_id, one, two)
+    }
+  )
 }
 
 pub fn calling_sale(
@@ -260,31 +278,42 @@ pub fn amending_sale(
   staff: Staff,
   edit one: State,
   edit two: State,
-  now: Now,
+  edit tx: Tx,
+  edit same_tx: Tx,
   sale_id: Text,
   change: Edit<sales.Notice>,
 ) -> ProofOnly<Bool> fails nothing {
   claim result
 
-  spec were_alike = look_alike(staff.id, one, two)
-  first = outcome(() => sales.amend(staff, edit one, now, sale_id, change))
-  second = outcome(() => sales.amend(staff, edit two, now, sale_id, change))
-  proof_only(if were_alike { identical(first, second) and look_alike(staff.id, one, two) })
+  spec were_alike = look_alike(tx.user_id, one, two) and identical(tx, same_tx)
+  first = outcome(() => sales.amend(staff, edit one, edit tx, sale_id, change))
+  second = outcome(() => sales.amend(staff, edit two, edit same_tx, sale_id, change))
+  proof_only(
+    if were_alike {
+      identical(first, second) and look_alike(tx.user_id, one, two)
+    }
+  )
 }
 
 pub fn calling_off_sale(
   staff: Staff,
   edit one: State,
   edit two: State,
+  edit tx: Tx,
+  edit same_tx: Tx,
   sale_id: Text,
   seen: Seen<sales.Notice>,
 ) -> ProofOnly<Bool> fails nothing {
   claim result
 
-  spec were_alike = look_alike(staff.id, one, two)
-  first = outcome(() => sales.call_off(staff, edit one, sale_id, seen))
-  second = outcome(() => sales.call_off(staff, edit two, sale_id, seen))
-  proof_only(if were_alike { identical(first, second) and look_alike(staff.id, one, two) })
+  spec were_alike = look_alike(tx.user_id, one, two) and identical(tx, same_tx)
+  first = outcome(() => sales.call_off(staff, edit one, edit tx, sale_id, seen))
+  second = outcome(() => sales.call_off(staff, edit two, edit same_tx, sale_id, seen))
+  proof_only(
+    if were_alike {
+      identical(first, second) and look_alike(tx.user_id, one, two)
+    }
+  )
 }
 
 // The awards are meant to depend on the bids, so this compares just the answers.
@@ -292,15 +321,16 @@ pub fn closing_bidding(
   staff: Staff,
   edit one: State,
   edit two: State,
-  now: Now,
+  edit tx: Tx,
+  edit same_tx: Tx,
   sale_id: Text,
   seen: Seen<sales.Notice>,
 ) -> ProofOnly<Bool> fails nothing {
   claim result
 
-  spec were_alike = look_alike(staff.id, one, two)
-  first = outcome(() => desk.close_bidding(staff, edit one, now, sale_id, seen))
-  second = outcome(() => desk.close_bidding(staff, edit two, now, sale_id, seen))
+  spec were_alike = look_alike(tx.user_id, one, two) and identical(tx, same_tx)
+  first = outcome(() => desk.close_bidding(staff, edit one, edit tx, sale_id, seen))
+  second = outcome(() => desk.close_bidding(staff, edit two, edit same_tx, sale_id, seen))
   proof_only(if were_alike { identical(first, second) })
 }
 

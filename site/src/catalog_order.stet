@@ -36,8 +36,18 @@ pub view CatalogOrder(listed: Catalog) {
     name={lot => "lot {lot.number}"}
     on.move={Server.desk.move_lot(listed.sale_id, value.id, value.before)}
   >
-    view row(lot) { <OrderedLot sale_id={listed.sale_id} lot={lot}/> }
+    view row(lot) {
+      <OrderedLot lot={lot}><StrikeButton sale_id={listed.sale_id} lot={lot}/></OrderedLot>
+    }
   </Sortable>
+}
+
+// For a secretary who may only read it.
+pub view FixedOrder(listed: Catalog) {
+  <p class="muted">"Lots settle in this order."</p>
+  <ol class="order fixed" aria-label="Catalog order">
+    for lot in listed.lots { <li><OrderedLot lot={lot}/></li> }
+  </ol>
 }
 
 fn with_moves(take lots: List<ListedLot>, moves: [(Text, Text?)]) -> List<ListedLot> {
@@ -50,7 +60,17 @@ fn with_moves(take lots: List<ListedLot>, moves: [(Text, Text?)]) -> List<Listed
   lots
 }
 
-view OrderedLot(sale_id: Text, lot: ListedLot) {
+view OrderedLot(lot: ListedLot, children: view()) {
+  <div class="ordered-lot">
+    <span class="lot-number">"{lot.number}"</span>
+    <Pods goods={lot.goods}/>
+    <span class="grower muted">{lot.grower else ""}</span>
+    <span class="weight number">{figures.kilos(lot.goods.kilos)}</span>
+    children()
+  </div>
+}
+
+view StrikeButton(sale_id: Text, lot: ListedLot) {
   live decision = calls.deciding_on(lot)
 
   fn strike() {
@@ -65,13 +85,7 @@ view OrderedLot(sale_id: Text, lot: ListedLot) {
     }
   }
 
-  <div class="ordered-lot">
-    <span class="lot-number">"{lot.number}"</span>
-    <Pods goods={lot.goods}/>
-    <span class="grower muted">{lot.grower else ""}</span>
-    <span class="weight number">{figures.kilos(lot.goods.kilos)}</span>
-    <button class="ghost small" aria-label="Strike lot {lot.number}" on.click={await strike()}>
-      "Strike"
-    </button>
-  </div>
+  <button class="ghost small" aria-label="Strike lot {lot.number}" on.click={await strike()}>
+    "Strike"
+  </button>
 }

@@ -25,6 +25,9 @@ view RulesScreen() at "/rules" in Lobby {
         "A bid that no longer fits is skipped, and her later bids still count. Only a win uses up room, and a total that exactly meets a ceiling fits it."
       </Rule>
       <Rule name="Ties.">{wording.tie_rule}</Rule>
+      <Rule name="Impartiality.">
+        "A secretary who has a form or a lot in a sale can't amend its notice, move or strike its lots, or open or close its bidding. Another secretary must. If she withdraws her form or her lots, while that's allowed, she can run the sale."
+      </Rule>
       <Rule name="Secrecy.">
         "Only its buyer can read a form, and only its grower a reserve. After closing, members see the winning prices and their own dealings. The secretary also sees who won each lot."
       </Rule>

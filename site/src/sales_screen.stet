@@ -38,7 +38,7 @@ data NextStep { news: Text, action: Text, part: Part, is_due: Bool = false }
 fn next_step(sale: Sale) -> NextStep {
   own_lots = sale.own_lot_count.with_noun("lot", "lots")
   match sale.stage {
-    :entries if sale.is_secretary => NextStep {
+    :entries if sale.is_secretary and sale.own_lot_count == 0 => NextStep {
       news: "Growers are entering lots.",
       action: "Arrange the catalog",
       part: :desk,

@@ -6,7 +6,7 @@ import widgets/dialog
 import ../../src/desk
 import ../../src/sales { Sale }
 
-pub view TenderBox(sale: Sale, form_count: Int) {
+pub view TenderBox(sale: Sale, form_count: Int, may_close: Bool) {
   live decision = calls.deciding_on(sale.notice)
 
   fn close_bidding() {
@@ -30,8 +30,10 @@ pub view TenderBox(sale: Sale, form_count: Int) {
     <div class="seal"><Icon name={icons.lock}/></div>
     <h2>"{form_count.with_noun("sealed form", "sealed forms")} in the box"</h2>
     <p class="muted">
-      "Only its buyer can read a form. When you close bidding, the lots settle in catalog order, and each buyer gets a stamped slip."
+      "Only its buyer can read a form. When bidding is closed, the lots settle in catalog order, and each buyer gets a stamped slip."
     </p>
-    <button class="primary" on.click={await close_bidding()}>"Close bidding"</button>
+    if may_close {
+      <button class="primary" on.click={await close_bidding()}>"Close bidding"</button>
+    }
   </div>
 }
