@@ -50,6 +50,8 @@
 - A lodged form stands even if its buyer is then disabled or given another role. So does a grower's lot. In another role, she can withdraw her form but not change it, and he can change or withdraw his lots but not enter more.
 - A secretary with a form or a lot in a sale can still read its desk, which tells her why she can't run it. She can run it once she has withdrawn them. A change of role is never refused for this, so nobody else learns whether she has lodged.
 - A sale holds up to 400 lots. A lot weighs up to 10,000 kg, and a price or a reserve is at most ₹1,00,000 a kilo.
+- The catalog's search finds a lot when every word typed is in its row as this member is shown it, in any order and whatever the case or accents. A word may be part of a longer one, a comma after it is ignored, and a column that she has hidden isn't searched.
+- There a number matches only a whole figure, with or without its commas. One that's followed by "kg" or "mm" matches only that weight or pod size, and never the remarks.
 - Lots are numbered by their place in the catalog, so numbers can change until bidding opens.
 - If another secretary has just amended a sale's title or time, closing it or calling it off is refused once, so that she looks again.
 - A sale can be called off only while it has no lots, and bidding can't open on an empty catalog.

@@ -1,5 +1,5 @@
 import random
-import test_tabs { BrowserTab, css }
+import test_tabs { BrowserTab, css, role }
 import server/scenarios
 import ../share/goods { Color, PodSize }
 import ./account { secretary }
@@ -33,6 +33,28 @@ test "the search finds the lots that have what was typed, and no others" with te
 
     desk = office.open_tab(tab.address())
     expect found(desk, "Thomas") == [1, 4, 10]
+  })
+}
+
+test "the search works with the filters, the order and the choice of columns" with test_tabs {
+  play(() => {
+    office = secretary()
+    office.send(Server.sample.load("sample-password"))
+    tab = office.open_tab("/")
+    tab.click("First picking")
+    tab.click(role(:button, "Weight"))
+    expect found(tab, "Thomas") == [10, 1, 4]
+    tab.click("Filter by Color")
+    tab.click(role(:checkbox, "Deep green"))
+    expect found(tab, "Thomas") == [1, 4] and found(tab, "7 mm") == []
+    expect tab.is_visible("Try other words, or fewer filters.")
+    expect found(tab, "8 kg") == [] and tab.is_visible("Try other words, or fewer filters.")
+    tab.click("Clear filters")
+    expect tab.value("Search") == "" and tab.count(css("tbody .lot-number")) == 10
+
+    tab.click("Columns")
+    tab.click(role(:checkbox, "Grower"))
+    expect found(tab, "Thomas") == [] and found(tab, "8 mm") == [6, 1]
   })
 }
 

@@ -43,6 +43,8 @@ test "the secretary invites another, makes them a grower, and disables them" wit
     office.click("Change ann@example.com")
     office.click("Disable")
     expect office.texts(css("tbody .badge")) == ["Disabled", "Active"]
+    office.type("Search", "disabled")
+    expect office.texts(css("tbody .badge")) == ["Disabled"]
     expect ann.send(Server.people.list()) fails e and e.kind is :signed_out
   })
 }

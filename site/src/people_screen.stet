@@ -9,7 +9,8 @@ import ../../src/people { Person }
 import ../../src/roles { Role }
 import ./layout { Field, Shell }
 
-data RollRow { person: Person }
+// The table's search reads only fields, so a member's standing has one.
+data RollRow { person: Person, standing: Text }
 
 RollRow is fields.Fields
 
@@ -19,11 +20,11 @@ view PeopleScreen() at "/people" in Shell {
     column("person.name", "Name"),
     column("person.email", "Email"),
     column("person.role", "Role", filter: true),
-    column("standing", "Standing", has_data: false),
+    column("standing", "Standing", sortable: false),
     data_table.actions_column("Change"),
   ]
   live table = data_table.table(
-    @everyone.map(person => RollRow { person }),
+    @everyone.map(person => RollRow { person, standing: standing_of(person).label }),
     row => row.person.id,
     @columns,
     default_sort: "person.name",
@@ -40,7 +41,7 @@ view PeopleScreen() at "/people" in Shell {
       match field {
         "person.name" | "person.email" => "{@table.cell_text(row, field)}"
         "person.role" => "{row.person.role.title}"
-        "standing" => <Standing person={row.person}/>
+        "standing" => <span class="badge {standing_of(row.person).tone}">{row.standing}</span>
         else => if row.person.may_change { <PersonMenu person={row.person}/> }
       }
     }
@@ -48,14 +49,14 @@ view PeopleScreen() at "/people" in Shell {
   if @is_inviting { <InviteDialog on.close={@is_inviting = false}/> }
 }
 
-view Standing(person: Person) {
-  if person.is_disabled {
-    <span class="badge danger">"Disabled"</span>
-  } else if person.is_invited {
-    <span class="badge warning">"Invited"</span>
-  } else {
-    <span class="badge success">"Active"</span>
-  }
+table Standing | label: Str | tone: Literal {
+  active | "Active" | "success"
+  invited | "Invited" | "warning"
+  disabled | "Disabled" | "danger"
+}
+
+fn standing_of(person: Person) -> Standing {
+  if person.is_disabled { :disabled } else if person.is_invited { :invited } else { :active }
 }
 
 view PersonMenu(person: Person) {
