@@ -1,12 +1,7 @@
 # Notes
 
 ## Open questions about the spec
-- **May the sample share a server with real sales? Please decide before a real sale.** Here it can't be removed, and until its members are disabled, anyone who was given their password can bid and enter lots in a real sale. The alternative is to keep them to the sample's sales, or to offer it only on a trial server.
-- **May the secretary read the bids once a sale has closed?** The spec only forbids it before. Here she never can: afterward she sees who won each lot and at what price, which she needs for delivery and payment, but no losing bid, ceiling or reserve.
-- **Does the announced closing time bind anyone?** The spec has the secretary close bidding, so here the time is only a notice. Forms are taken until she closes, and she's warned if she closes early, by her own device's clock. She can also bring the time forward, or open bidding after it has passed, so buyers aren't sure of any time to bid. The alternative is to refuse all three.
-- **May two members have the same name?** Here they may, and a name can't be changed once its member has joined. The register keeps their totals apart, but doesn't say which of them owes which. The alternative is to refuse a name that's taken, or to print addresses in the register.
-- **May one grower fill a sale?** Here he can enter all 400 lots, and the secretary can only strike them one by one. The alternative is a limit for each grower.
-- **Are whole kilos and whole rupees fine enough?** The spec gives no units. With these, no cost is ever rounded.
+None.
 
 ## Rules that must always hold
 ### Who may see and do what
@@ -40,16 +35,23 @@
 15. Every lot is in a sale, and has a reserve that's its grower's.
 16. Every form is in a sale whose bidding has opened, and every award is of a lot in a closed sale.
 
+### A trial
+17. A server that has loaded the sample is a trial for good, and nothing printed from it can pass for a real sale's paper.
+
 ## Other rules that a user would notice
 - Nobody joins by themselves. The secretary invites each member, who has one role at a time.
-- The sample can be loaded only while there are no sales. That one change writes its members' lots and forms for them, so rules 5 to 9 begin after it. No other change is let off them.
+- The sample is offered and loaded only while there's no sale, and no buyer or grower, whether joined, invited or disabled. That one change writes its members' lots and forms for them, so rules 5 to 9 begin after it. No other change is let off them.
+- On a trial server, every signed-in screen and every sheet printed from one says "Trial: nothing here binds anyone", also for sales that are called later. The offer says so beforehand. Data that was saved with the sample already in it opens as a trial.
+- Once a sale's announced closing time has come, by the server's clock, its bidding can't open until the time is amended. Otherwise the time is only a notice: the secretary may move it to any time that's still ahead, she may close early after a warning, and forms are taken until she closes.
+- After closing, the secretary sees who won each lot and at what price, but never a losing bid, a ceiling or a reserve.
+- Two members may share a name. Where two who appear in one register do, as growers or as winners, it gives each one's email address wherever it names them. Names that differ only in case or spacing count as the same. Buyers and growers never see another member's address.
 - Ceilings are for one sale, and a total that exactly meets a ceiling fits it.
 - A form needs both ceilings and at least one price. Lodging it again unchanged keeps its place in a tie, and withdrawing it gives that up.
 - What a buyer has typed but not lodged is kept on her device, so that a reload usually brings it back. Signing out erases it. A reserve is never kept there.
 - On the form, Enter moves to the next field. Only its button lodges it.
 - A lodged form stands even if its buyer is then disabled or given another role. So does a grower's lot. In another role, she can withdraw her form but not change it, and he can change or withdraw his lots but not enter more.
 - A secretary with a form or a lot in a sale can still read its desk, which tells her why she can't run it. She can run it once she has withdrawn them. A change of role is never refused for this, so nobody else learns whether she has lodged.
-- A sale holds up to 400 lots. A lot weighs up to 10,000 kg, and a price or a reserve is at most ₹1,00,000 a kilo.
+- A sale holds up to 400 lots. A lot weighs up to 10,000 kg, and a price or a reserve is at most ₹1,00,000 a kilo. Kilos and rupees are whole, and a grower has no limit of his own on lots.
 - The catalog's search finds a lot when every word typed is in its row as this member is shown it, in any order and whatever the case or accents. A word may be part of a longer one, a comma after it is ignored, and a column that she has hidden isn't searched.
 - There a number matches only a whole figure, with or without its commas. One that's followed by "kg" or "mm" matches only that weight or pod size, and never the remarks.
 - Lots are numbered by their place in the catalog, so numbers can change until bidding opens.
