@@ -107,6 +107,12 @@ export mutation open_bidding(staff: Staff, edit db: State, edit tx: Tx, seen: Se
   (user, sale_id) = (User.of_staff(staff), seen.value.sale_id)
   var sale = access.sale_to_run(db, staff, tx, sale_id)
   if sale.stage is not :entries { fail calls.invalid("Bidding has already been opened.") }
+  if sale.notice.closes_at <= tx.now {
+    fail calls.invalid(
+      "The announced closing time has come. Amend the time, and then open bidding."
+    )
+  }
+
   current = catalog.shown(db, user, sale_id)
   seen.check_unchanged(
     current,

@@ -1,6 +1,7 @@
 import calls { Edit }
 import tasks
 import test_tabs { css }
+import time
 import server/scenarios { TestClient, wait }
 import ./account { secretary }
 import ./lots { catalog_weights, enter_lot, entry }
@@ -48,6 +49,42 @@ test "bidding opens once, on the catalog that the secretary saw, and not on an e
     open_sale(office, sale)
     expect open_sale(office, sale) fails e and e.message == "Bidding has already been opened."
   })
+}
+
+test "bidding can't open once its closing time has come, until that's amended" with test_tabs {
+  play(() => {
+    (office, gopi, asha) = (secretary(), grower("gopi"), buyer("asha"))
+    at_four = sales.Notice { title: "March sale", closes_at: today_at("16:00") }
+    (sale, other) =
+      (office.send(Server.sales.call(at_four)), office.send(Server.sales.call(at_four)))
+    _ = (enter_lot(gopi, sale, 50), enter_lot(gopi, other, 50))
+    wait(today_at("15:59") - Clock.now())
+    open_sale(office, other)
+
+    wait(today_at("16:00") - Clock.now())
+    refusal = "The announced closing time has come. Amend the time, and then open bidding."
+    expect open_sale(office, sale) fails e and e.message == refusal
+    _ = enter_lot(gopi, sale, 60)
+
+    tab = office.open_tab("/sales/{sale}/desk")
+    tab.click("Open bidding")
+    tab.click("Open it")
+    expect tab.is_visible(refusal)
+    tab.click("Amend the title or time")
+    tab.type("Bidding is due to close", "2027-03-01T18:00")
+    tab.click("Save")
+    tab.click("Open bidding")
+    tab.click("Open it")
+    tab.close()
+
+    wait(today_at("18:05") - Clock.now())
+    tenders.bid(asha, sale, 50, 100_000, [2_000, 0])
+    expect tenders.standing_prices(asha, sale) == [2_000, 0]
+  })
+}
+
+fn today_at(clock: Str) -> Moment {
+  time.parse("2027-03-01T{clock}:00Z") else panic("that's a time")
 }
 
 test "a lot isn't struck if its grower has corrected it since the secretary looked" {

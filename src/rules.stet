@@ -39,6 +39,14 @@ table may_follow(was: Stage?, now: Stage?) -> Bool {
   _              | _                                  => false
 }
 
+pub fn bidding_opens_in_time(before: State, after: State, now: Moment) -> Bool {
+  after.sales.all_changes(before.sales, (_, was, new_sale) => {
+    sale = new_sale else return true
+    is_opening = sale.stage is :bidding and was?.stage != :bidding
+    not is_opening or now < sale.notice.closes_at
+  })
+}
+
 // Someone with a stake in a sale leaves its notice, its stage and its catalog's order as they are,
 // and everyone else's lots in it.
 pub fn sales_are_run_impartially(before: State, after: State, user_id: Str) -> Bool {

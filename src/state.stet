@@ -147,6 +147,12 @@ pub State is saved_state.Stored {
     in_order = tx.keeps_rule("a sale only moves forward", rules.sales_move_forward(before, after))
     proved require in_order
 
+    opens_in_time = tx.keeps_rule(
+      "bidding opens before its announced closing time",
+      rules.bidding_opens_in_time(before, after, tx.now),
+    )
+    proved require opens_in_time
+
     fixed_lots = tx.keeps_rule(
       "lots are fixed once bidding opens",
       rules.lots_change_during_entries(before, after),

@@ -1,8 +1,9 @@
 // These tests break each rule in `State.rules` on purpose. The mutations never do, so nothing else
 // would notice if a rule were weakened or removed.
 
-fn sale_at(stage: Stage) -> Sale {
-  Sale { notice: Notice { title: "March sale", closes_at: Moment.epoch() }, stage }
+// Each change here is made at the epoch.
+fn sale_at(stage: Stage, closes_in: Duration = 1h) -> Sale {
+  Sale { notice: Notice { title: "March sale", closes_at: Moment.epoch() + closes_in }, stage }
 }
 
 // Gopi has one lot in the March sale.
@@ -124,6 +125,14 @@ test "a sale only moves forward" {
   expect broken_rule("secretary", was, db => db.sales.put("march", sale_at(now))) == rule
   expect broken_rule("secretary", each(Stage.bidding, closed), db => db.sales.remove("march"))
     == rule
+}
+
+test "bidding opens before its announced closing time" {
+  (closes_in, is_ahead) = each((1ms, true), (0ms, false), (-1h, false))
+  sale = sale_at(:bidding, closes_in: closes_in)
+  expect broken_rule("secretary", :entries, db => db.sales.put("march", sale))
+    == (if is_ahead { none } else { "bidding opens before its announced closing time" })
+  expect broken_rule("secretary", :bidding, db => db.sales.put("march", sale)) is none
 }
 
 test "only its buyer changes a form" {
