@@ -68,6 +68,7 @@
 .ledger table { table-layout: auto }
 .ledger td { white-space: nowrap }
 .ledger :is(.pods, .verdict, .name, .field-error) { white-space: normal; overflow-wrap: anywhere }
+.name small { display: block }
 .paper .columns { --gap: 1.5rem 3rem }
 @media (width >= 40rem) {
   .ledger td:has(.pods) { width: 26% }
@@ -144,7 +145,7 @@ fieldset[name=code] { display: contents }
   .ledger td { display: block; grid-column: auto; padding: 0; white-space: normal }
   .ledger td::before { position: static; display: block; float: none; width: auto; margin: 0 }
   .ledger td:has(.lot-number) { position: absolute; inset: 0.7rem auto auto 0; width: 2rem }
-  .ledger td:has(.pods, .verdict, button), .ledger td:only-child { grid-column: 1 / -1 }
+  .ledger td:has(.pods, .verdict, button, .name small), .ledger td:only-child { grid-column: 1 / -1 }
   .ledger td:has(.lot-number, .pods, .verdict, .cost, button)::before { display: none }
   .ledger td:has(.verdict) { order: 1 }
   .accounts .ledger td:first-child { grid-column: 1 / -1 }

@@ -1,45 +1,75 @@
 // What the secretary does to run a sale.
 import calls { Seen }
 import server/backend { Staff, Tx, User }
+import server/members { Members }
 import server/store
 import ./access
 import ./account
 import ./catalog { Catalog, ListedLot }
 import ./closing
+import ./invariants { has_closed }
+import ./namesakes
 import ./sales { Notice }
-import ./state { Lot, Sale, State }
+import ./state { database, Lot, Sale, State }
 
-// What one member bought or sold in a sale.
-pub data Account { key id: Text, name: Text, lots: Int = 0, kilos: Int = 0, rupees: Int = 0 }
+// What one member bought or sold in a sale. Only a namesake has an `email`, here and in `Emails`.
+pub data Account {
+  key id: Text,
+  name: Text,
+  email: Text?,
+  lots: Int = 0,
+  kilos: Int = 0,
+  rupees: Int = 0,
+}
 
-// What the secretary knows of a sale. There are no accounts until it has closed.
+pub data Emails { grower: Text?, buyer: Text? }
+
+// What the secretary knows of a sale. There are no accounts or addresses until it has closed.
 pub data Desk {
   may_run: Bool,
   catalog: Catalog,
   form_count: Int,
+  emails: List<Emails>,  // for each lot, in catalog order
   buyers: List<Account>,
   growers: List<Account>,
 }
 
-export query of_sale(staff: Staff, db: State, sale_id: Text) -> Desk {
+// A query that takes the State can't read the members' addresses. Keep all of the work in `papers`,
+// which secrecy.stet covers.
+export query of_sale(staff: Staff, sale_id: Text) -> Desk {
+  papers(staff, database.state(), database.members(), sale_id)
+}
+
+pub fn papers(staff: Staff, db: State, roll: Members, sale_id: Str) -> Desk {
+  is_closed = has_closed(db.sales.get(sale_id)?.stage)
+  addresses = if is_closed { namesakes.addresses(db, roll, sale_id) } else { Map() }
   Desk {
     may_run: access.may_run(db, staff.id, sale_id),
     catalog: catalog.shown(db, User.of_staff(staff), sale_id),
     form_count: db.tenders.count_under(sale_id),
-    buyers: accounts(db, sale_id, :buyer),
-    growers: accounts(db, sale_id, :grower),
+    emails: db.catalog(sale_id).map(((lot_id, lot)) => Emails {
+      grower: addresses.get(lot.grower_id),
+      buyer: if db.awards.get((sale_id, lot_id)) is some(won) {
+        addresses.get(won.buyer_id)
+      } else {
+        none
+      },
+    }),
+    buyers: accounts(db, sale_id, :buyer, addresses),
+    growers: accounts(db, sale_id, :grower, addresses),
   }
 }
 
 type Side = buyer | grower
 
 // Adds up the sold lots by id, since two members may have the same name.
-fn accounts(db: State, sale_id: Str, side: Side) -> List<Account> {
+fn accounts(db: State, sale_id: Str, side: Side, addresses: Map<Text, Text>) -> List<Account> {
   var by_id = Map<Text, Account>()
   for (lot_id, lot) in db.catalog(sale_id) {
     award = db.awards.get((sale_id, lot_id)) else continue
     id = if side is :buyer { copy award.buyer_id } else { copy lot.grower_id }
-    edit total = by_id.get_or_insert(id, Account { id, name: account.name_of(db, id) })
+    blank = Account { id, name: account.name_of(db, id), email: addresses.get(id) }
+    edit total = by_id.get_or_insert(id, blank)
     total.lots += 1
     total.kilos += lot.goods.kilos
     total.rupees += Int(lot.goods.kilos) * award.price

@@ -209,6 +209,18 @@ test "a decision waits for a second look if what it's about has changed" with te
   })
 }
 
+test "the tender box follows the forms as they're lodged" with test_tabs {
+  play(() => {
+    sale = tenders.open_sale_of([50])
+    tab = sale.office.open_tab("/sales/{sale.id}/desk")
+    asha = buyer("asha")
+    wait(5s)
+    expect tab.is_visible("0 sealed forms in the box")
+    tenders.bid(asha, sale.id, 50, 100_000, [2_000])
+    expect test_tabs.becomes_true(2s, () => tab.is_visible("1 sealed form in the box"))
+  })
+}
+
 test "her own amendment doesn't stop the secretary from closing" with test_tabs {
   play(() => {
     office = secretary()

@@ -3,6 +3,7 @@
 // Nothing calls this code. Add a function for each new export that reads the State.
 import calls { Edit, Seen }
 import server/backend { Staff, Tx, User }
+import server/members { Members }
 import ../share/measures { Price }
 import ./account
 import ./catalog
@@ -97,7 +98,7 @@ pub fn reading_slip(user: User, one: State, two: State, sale_id: Text) -> ProofO
 }
 
 // The secretary is told how many forms are in.
-pub fn reading_desk(staff: Staff, one: State, two: State, sale_id: Text) -> ProofOnly<Bool>
+pub fn reading_desk(staff: Staff, one: State, two: State, roll: Members, sale_id: Text) -> ProofOnly<Bool>
     fails nothing {
   claim result
 
@@ -105,8 +106,8 @@ pub fn reading_desk(staff: Staff, one: State, two: State, sale_id: Text) -> Proo
     return proof_only(true)
   }
 
-  first = outcome(() => desk.of_sale(staff, one, sale_id))
-  second = outcome(() => desk.of_sale(staff, two, sale_id))
+  first = outcome(() => desk.papers(staff, one, roll, sale_id))
+  second = outcome(() => desk.papers(staff, two, roll, sale_id))
   proof_only(if look_alike(staff.id, one, two) { identical(first, second) })
 }
 

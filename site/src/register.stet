@@ -1,6 +1,6 @@
 // The secretary's desk once a sale has closed: who takes each lot, and who pays and is paid.
 import ../../src/catalog { ListedLot }
-import ../../src/desk { Account, Desk }
+import ../../src/desk { Account, Desk, Emails }
 import ./figures { kilos, rupees }
 import ./ledger { Ledger }
 import ./outlook { Total }
@@ -28,7 +28,7 @@ pub view Register(sale_title: Str, closed_at: Moment, papers: Desk) {
       </div>
       <Stamp closed_at={closed_at}/>
     </div>
-    <Awards lots={papers.catalog.lots}/>
+    <Awards lots={papers.catalog.lots} emails={papers.emails}/>
     if @sold.lots > 0 {
       <div class="columns">
         <Accounts title="To collect" who="Buyer" accounts={papers.buyers}/>
@@ -38,7 +38,7 @@ pub view Register(sale_title: Str, closed_at: Moment, papers: Desk) {
   </article>
 }
 
-view Awards(lots: List<ListedLot>) {
+view Awards(lots: List<ListedLot>, emails: List<Emails>) {
   live columns = [
     ledger.lot_column(),
     ledger.column("grower", "Grower"),
@@ -53,10 +53,12 @@ view Awards(lots: List<ListedLot>) {
       lot = lots.get(position) else return
       match field {
         "lot" => <span class="lot-number">"{lot.number}"</span>
-        "grower" => <span class="name">{lot.grower else ""}</span>
-        "buyer" => <span class="name" class.muted={lot.buyer is none}>
-          {lot.buyer else "Unsold"}
-        </span>
+        "grower" => <Name name={lot.grower else ""} email={emails[position].grower}/>
+        "buyer" => if lot.buyer is some(name) {
+          <Name name={name} email={emails[position].buyer}/>
+        } else {
+          <span class="name muted">"Unsold"</span>
+        }
         "weight" => "{kilos(lot.goods.kilos)}"
         "price" => "{lot.price.map(price => rupees(price)) else "–"}"
         else => "{lot.price.map(price => rupees(Int(lot.goods.kilos) * price)) else "–"}"
@@ -79,7 +81,7 @@ view Accounts(title: Str, who: Str, accounts: List<Account>) {
       view cell(position, field) {
         account = accounts.get(position) else return
         match field {
-          "name" => <span class="name">{account.name}</span>
+          "name" => <Name name={account.name} email={account.email}/>
           "lots" => "{account.lots}"
           "weight" => "{kilos(account.kilos)}"
           else => <strong>{rupees(account.rupees)}</strong>
@@ -87,4 +89,11 @@ view Accounts(title: Str, who: Str, accounts: List<Account>) {
       }
     </Ledger>
   </div>
+}
+
+view Name(name: Str, email: Text?) {
+  <span class="name">
+    {name}
+    if email is some(address) { " " <small>{address}</small> }
+  </span>
 }

@@ -1,0 +1,115 @@
+import test_tabs { BrowserTab, css }
+import server/scenarios { Checkpoint, TestClient, anonymous, as_user, checkpoint }
+import server/two_worlds
+import ./account { secretary }
+import ./desk { open_sale }
+import ./lots { enter_lot }
+import ./main { play }
+import ./people
+import ./roles { Role }
+import ./sales { as_called, call_sale }
+import ./tenders { bid }
+import ./reset
+
+with scenarios
+
+fn member(name: account.UserName, email: Str, role: Role) -> TestClient {
+  since = checkpoint()
+  secretary().send(Server.people.invite(name, email, role))
+  accept(email, since)
+}
+
+fn accept(email: Str, since: Checkpoint) -> TestClient {
+  anonymous().send(Server.reset.set_password(account.code_mailed_to(email, since), "a-password"))
+  as_user(email).with_login(anonymous().post_call(Server.account.sign_in(email, "a-password")))
+}
+
+// The register's awards, and then its accounts.
+fn rows(tab: BrowserTab) -> List<Text> {
+  awards = tab.texts(css(".paper > .ledger td")).chunks(6).map(row => row[..3].join(" | "))
+  awards + tab.texts(css(".accounts td")).chunks(4).map(row => "{row[0]} | {row[3]}")
+}
+
+test "the register tells two buyers of one name apart, and only to the secretary" with test_tabs {
+  play(() => {
+    (office, thomas) = (secretary(), member("Thomas Varkey", "tv@farm.example", :grower))
+    first = member("Joseph Kurian", "jk@one.example", :buyer)
+    second = member("Joseph Kurian", "jk@two.example", :buyer)
+    sale = call_sale(office)
+    _ = (enter_lot(thomas, sale, 50), enter_lot(thomas, sale, 60))
+    open_sale(office, sale)
+    bid(first, sale, 50, 100_000, [2_000, 0])
+    bid(second, sale, 60, 126_000, [0, 2_100])
+    office.send(Server.desk.close_bidding(sale, as_called()))
+
+    tab = office.open_tab("/sales/{sale}/desk")
+    tab.set_printing(each(false, true))
+    expect rows(tab) == [
+      "1 | Thomas Varkey | Joseph Kurian jk@one.example",
+      "2 | Thomas Varkey | Joseph Kurian jk@two.example",
+      "Joseph Kurian jk@one.example | ₹1,00,000",
+      "Joseph Kurian jk@two.example | ₹1,26,000",
+      "Thomas Varkey | ₹2,26,000",
+    ]
+
+    for (other, part) in [(thomas, "lots"), (first, "tender")] {
+      own = other.open_tab("/sales/{sale}")
+      for address in ["/sales/{sale}/{part}", "/sales/{sale}/desk", "/people", "/"] {
+        own.visit(address)
+        expect not own.received_text().contains("jk@")
+      }
+    }
+  })
+}
+
+test "namesakes count whatever their roles, but only if the register names both" with test_tabs {
+  play(() => {
+    (office, (gopi, gopi_id)) = (secretary(), people.invited("gopi", :grower))
+    (sale, gita) = (call_sale(office), people.grower("gita"))
+    _ = enter_lot(member("mary  JOHN", "mj@farm.example", :grower), sale, 10)
+    _ = (enter_lot(gopi, sale, 20), enter_lot(gita, sale, 30))
+    open_sale(office, sale)
+
+    // Gopi both sells and buys. His namesake only loses, and Gita's takes no part.
+    office.send(Server.people.set_role(gopi_id, :buyer))
+    bid(gopi, sale, 100, 900_000, [0, 0, 2_200])
+    bid(member("gopi", "gopi@shop.example", :buyer), sale, 100, 900_000, [0, 0, 2_100])
+    _ = member("gita", "gita@shop.example", :buyer)
+    bid(member("Mary John", "mj@shop.example", :buyer), sale, 100, 900_000, [0, 2_000, 0])
+    office.send(Server.desk.close_bidding(sale, as_called()))
+    expect rows(office.open_tab("/sales/{sale}/desk")) == [
+      "1 | mary JOHN mj@farm.example | Unsold",
+      "2 | gopi | Mary John mj@shop.example",
+      "3 | gita | gopi",
+      "Mary John mj@shop.example | ₹40,000",
+      "gopi | ₹66,000",
+      "gita | ₹66,000",
+      "gopi | ₹40,000",
+    ]
+  })
+}
+
+// This leaves out signing in, which is meant to work for whoever has his address and his password.
+test "after closing, no buyer or grower can tell a namesake's address" {
+  set_time_limit(5m)
+  two_worlds.run(
+    play,
+    worlds => {
+      (sale, first) = (tenders.open_sale_of([50, 60]), member("Joseph", "jk@one.example", :buyer))
+      (office, since) = (sale.office, checkpoint())
+      _ = worlds.secretly_either(
+        owner: office,
+        outsiders: [sale.gopi, first],
+        () => office.post_call(Server.people.invite("Joseph", "jk@two.example", :buyer)),
+        () => office.post_call(Server.people.invite("Joseph", "jk@six.example", :buyer)),
+      )
+
+      invitee = office.send(Server.people.list()).first_where(it => it.is_invited)
+      second = accept(invitee?.email else panic("he was invited"), since)
+      bid(first, sale.id, 50, 100_000, [2_000, 0])
+      bid(second, sale.id, 60, 126_000, [0, 2_100])
+      office.send(Server.desk.close_bidding(sale.id, as_called()))
+    },
+    except: ["POST /_calls/account/sign_in"],
+  )
+}
