@@ -1,13 +1,21 @@
-// Loads the sample into an association that has no sales yet.
+// Loads the sample into an association that has no sales, buyers or growers yet.
 import calls
 import server/backend { After, Password, Staff, Tx }
-import server/members { PasswordHash }
+import server/members { Members, PasswordHash }
 import server/private_rows { Private }
 import ../share/measures { Price }
 import ../share/settlement { Form }
 import ./closing
+import ./roles
 import ./sample_data { Member, SampleForm, SampleLot }
 import ./state { database, Lot, Notice, Sale, State, Stage, Tender, Title }
+
+export query may_load(_: Staff) -> Bool { is_unused(database.state(), database.members()) }
+
+// Someone who is only invited counts, and so does someone who is disabled.
+pub fn is_unused(db: State, roll: Members) -> Bool {
+  db.sales.size() == 0 and roll.list().items.all(it => roles.with_rank(it.role) is :secretary)
+}
 
 // The secretary chooses the sample members' password, so no server has one that's published.
 export mutation load(_: Staff, password: Password) -> After<Sample, ()> {
@@ -18,8 +26,10 @@ pub data Sample { password: PasswordHash }
 
 pub Sample is backend.Change {
   fn save(self, staff: Staff, edit db: State, edit tx: Tx) {
-    if db.sales.size() > 0 {
-      fail calls.invalid("The sample can only be loaded while there are no sales.")
+    if not is_unused(db, tx.members) {
+      fail calls.invalid(
+        "The sample can only be loaded while there are no sales, buyers or growers."
+      )
     }
 
     tx.skip_proof()  // See rules.is_loading_sample.

@@ -1,8 +1,10 @@
+import tasks
 import test_tabs { css, open_tab }
 import server/scenarios { TestClient, anonymous, as_user }
 import ./account { secretary }
 import ./main { play }
 import ./people { buyer }
+import ./roles { Role }
 import ./sales { call_sale }
 
 with scenarios
@@ -35,8 +37,49 @@ test "the secretary loads the sample, and its members can sign in" with test_tab
 test "only the secretary loads the sample, and not once there's a sale" {
   play(() => {
     loading = Server.sample.load("sample-password")
-    expect buyer("asha").send(loading) fails e and e.kind is :forbidden
     _ = call_sale(secretary())
     expect secretary().send(loading) fails e and e.message.contains("while there are no sales")
+    expect buyer("asha").send(loading) fails e and e.kind is :forbidden
+  })
+}
+
+test "an invitation stops the sample until it's withdrawn, unless it's a secretary's"
+    with test_tabs {
+  play(() => {
+    (office, loading) = (secretary(), Server.sample.load("sample-password"))
+    office.send(Server.people.invite("Ann", "ann@example.com", :secretary))
+    tab = office.open_tab("/")
+    expect tab.is_visible("Load the sample")
+
+    office.send(Server.people.invite("Bo", "bo@example.com", each(Role.buyer, Role.grower)))
+    expect test_tabs.becomes_true(2s, () => not tab.is_visible("Load the sample"))
+    expect office.send(loading) fails e and e.message.contains("no sales, buyers or growers")
+    expect office.send(Server.people.list()).size == 3 and office.send(Server.sales.list()) == []
+
+    office.send(Server.people.withdraw(people.id_of(office, "bo")))
+    expect test_tabs.becomes_true(2s, () => tab.is_visible("Load the sample"))
+    office.send(loading)
+    expect office.send(Server.sales.list()).size == 3
+  })
+}
+
+test "a member who has joined stops the sample, even once she's disabled" {
+  play(() => {
+    (office, (_, id)) = (secretary(), people.invited("asha", each(Role.buyer, Role.grower)))
+    office.send(Server.people.set_disabled(id, each(false, true)))
+    expect not office.send(Server.sample.may_load())
+    expect office.send(Server.sample.load("sample-password")) fails e and e.kind is :invalid
+  })
+}
+
+test "when two secretaries load the sample at once, it's loaded once" {
+  play(() => {
+    offices = [secretary(), people.invited("ann", :secretary).0]
+    replies = simulate(only: [], () => tasks.map_index(2, turn => {
+      offices[turn].post_call(Server.sample.load("sample-password"))
+    }))
+
+    expect replies.count(reply => reply.status() == 200) == 1
+    expect offices[0].send(Server.sales.list()).size == 3
   })
 }

@@ -10,6 +10,7 @@ import ./catalog
 import ./desk
 import ./lots
 import ./sales
+import ./sample
 import ./slips
 import ./tenders
 import ./state { State }
@@ -109,6 +110,13 @@ pub fn reading_desk(staff: Staff, one: State, two: State, roll: Members, sale_id
   first = outcome(() => desk.papers(staff, one, roll, sale_id))
   second = outcome(() => desk.papers(staff, two, roll, sale_id))
   proof_only(if look_alike(staff.id, one, two) { identical(first, second) })
+}
+
+pub fn reading_offer(user_id: Text, one: State, two: State, roll: Members) -> ProofOnly<Bool> fails nothing {
+  claim result
+
+  (first, second) = (sample.is_unused(one, roll), sample.is_unused(two, roll))
+  proof_only(if look_alike(user_id, one, two) { first == second })
 }
 
 // ## Mutations

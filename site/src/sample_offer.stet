@@ -4,6 +4,12 @@ import ../../src/sample
 import ./layout { Field }
 
 pub view SampleOffer() {
+  live may_load = Server.sample.may_load()
+
+  if @may_load == true { <SampleForm/> }
+}
+
+view SampleForm() {
   <form
     class="card sample-offer"
     on.submit={
