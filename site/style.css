@@ -20,11 +20,16 @@
 .whoami small { display: block; color: var(--muted-foreground) }
 .refusal { margin-block: 3rem }
 .short-form { max-width: 26rem }
+.trial { max-width: none; margin: 0; padding: 0.35rem 1rem; background: #a23327; color: #fff; font-weight: 600; text-align: center }
 
 .pair { display: grid; grid-template-columns: 1fr 1fr; gap: 1rem; align-items: start }
 @media print {
   .screen-only, .shell > header { display: none !important }
   :root .paper { padding: 0; border: 0; box-shadow: none; font-size: 0.85rem }
+
+  /* What's fixed is repeated on every sheet, and so is padding that's cloned. */
+  .trial { position: fixed; inset: 0 0 auto; z-index: 100; border: 2px solid; background: none; color: #000 }
+  .trial ~ div:has(main, .refusal) { padding-top: 3rem; box-decoration-break: clone }
 }
 
 /* The list of sales */

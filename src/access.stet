@@ -19,6 +19,9 @@ pub fn own<T>(user: User, stored: Private<T>) -> read T? {
   stored.read(private_rows.read_as(user.id))
 }
 
+// A visitor isn't told that there are sample members to sign in as.
+pub fn is_told_of_trial(user: User?) -> Bool { user is not none }
+
 // ## Sales
 
 // Every member may see every sale. The newest is first.

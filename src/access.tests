@@ -26,6 +26,7 @@ test "each route keeps members apart" {
     :shared("/_calls/sales/list"),
     :shared("/_calls/sales/one"),
     :shared("/_calls/catalog/of_sale"),
+    :shared("/_calls/trial/is_shown"),
     :shared_input("/_calls/*", "sale_id"),
   ])
 }

@@ -12,6 +12,7 @@ import ./sales
 import ./sample
 import ./slips
 import ./tenders
+import ./trial
 import ./state { database }
 
 // To keep one user from filling the server, add `calls_per_tenant` (`stet doc OVERLOAD`).
@@ -33,6 +34,7 @@ pub fn add(edit router: backend.Router) {
   sample.add_routes(edit router)
   slips.add_routes(edit router)
   tenders.add_routes(edit router)
+  trial.add_routes(edit router)
   backend.add_sign_out(edit router, database)
   router.background(() => account_mail.send_codes(database))
   router.background(() => account_mail.send_links(database))

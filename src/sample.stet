@@ -26,6 +26,8 @@ pub data Sample { password: PasswordHash }
 
 pub Sample is backend.Change {
   fn save(self, staff: Staff, edit db: State, edit tx: Tx) {
+    claim if succeeds { db.is_trial }
+
     if not is_unused(db, tx.members) {
       fail calls.invalid(
         "The sample can only be loaded while there are no sales, buyers or growers."
@@ -33,6 +35,7 @@ pub Sample is backend.Change {
     }
 
     tx.skip_proof()  // See rules.is_loading_sample.
+    db.is_trial = true
     ids = Member.all.map(member => add_member(staff, edit db, edit tx, member, @password))
     week_ago = tx.now - 168h
     first = add_sale(edit db, edit tx, "First picking", week_ago, :closed(week_ago))

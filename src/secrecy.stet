@@ -13,6 +13,7 @@ import ./sales
 import ./sample
 import ./slips
 import ./tenders
+import ./trial
 import ./state { State }
 
 // Whether two states differ only in forms and reserves that aren't this member's, including in who
@@ -99,8 +100,13 @@ pub fn reading_slip(user: User, one: State, two: State, sale_id: Text) -> ProofO
 }
 
 // The secretary is told how many forms are in.
-pub fn reading_desk(staff: Staff, one: State, two: State, roll: Members, sale_id: Text) -> ProofOnly<Bool>
-    fails nothing {
+pub fn reading_desk(
+  staff: Staff,
+  one: State,
+  two: State,
+  roll: Members,
+  sale_id: Text,
+) -> ProofOnly<Bool> fails nothing {
   claim result
 
   if one.tenders.count_under(sale_id) != two.tenders.count_under(sale_id) {
@@ -112,11 +118,20 @@ pub fn reading_desk(staff: Staff, one: State, two: State, roll: Members, sale_id
   proof_only(if look_alike(staff.id, one, two) { identical(first, second) })
 }
 
-pub fn reading_offer(user_id: Text, one: State, two: State, roll: Members) -> ProofOnly<Bool> fails nothing {
+pub fn reading_offer(user_id: Text, one: State, two: State, roll: Members) -> ProofOnly<Bool>
+    fails nothing {
   claim result
 
   (first, second) = (sample.is_unused(one, roll), sample.is_unused(two, roll))
   proof_only(if look_alike(user_id, one, two) { first == second })
+}
+
+pub fn reading_trial(user: User?, one: State, two: State) -> ProofOnly<Bool> fails nothing {
+  claim result
+
+  first = outcome(() => trial.is_shown(user, one))
+  second = outcome(() => trial.is_shown(user, two))
+  proof_only(if look_alike(user?.id else "", one, two) { identical(first, second) })
 }
 
 // ## Mutations

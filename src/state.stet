@@ -46,6 +46,8 @@ pub type State {
 
   // By sale id and buyer id.
   pub tenders: store.Table<(Text, Text), Private<Tender>> = store.Table(),
+
+  pub is_trial: Bool = false,  // once the sample has been loaded
 }
 
 pub State is store.Tables
@@ -111,7 +113,7 @@ pub State is saved_state.Stored {
   // one ends with `proved require`, no mutation can even try to break it.
   fn rules(before: State, after: State, edit tx: saved_state.Tx) {
     // A new table won't compile until it's listed here, as a reminder to give it rules.
-    State { names, sales, lots: _, reserves: _, awards: _, tenders: _ } = after
+    State { names, sales, lots: _, reserves: _, awards: _, tenders: _, is_trial } = after
     (user_id, is_secretary) = (copy tx.user_id, tx.role >= Role.secretary.rank())
 
     only_own_name = names.all_changes(before.names, (member_id, _, _) => member_id == user_id)
@@ -142,7 +144,16 @@ pub State is saved_state.Stored {
       proved require if invariants.is_valid(before) { by_the_rule }
     }
 
-    if rules.is_loading_sample(before, tx) { return }
+    if rules.is_loading_sample(before, tx) {
+      tx.guard_rule("the sample makes the server a trial", is_trial)
+      return
+    }
+
+    for_good = tx.keeps_rule(
+      "only the sample begins a trial, and nothing ends one",
+      is_trial == before.is_trial,
+    )
+    proved require for_good
 
     in_order = tx.keeps_rule("a sale only moves forward", rules.sales_move_forward(before, after))
     proved require in_order
@@ -213,7 +224,7 @@ pub State is saved_state.Stored {
 
   // These are true of all the rows, including the sample's. A new release tests them as it starts.
   fn invariants(before: State, after: State, edit checks: saved_state.Checks) {
-    State { names: _, sales, lots, reserves, awards, tenders } = after
+    State { names: _, sales, lots, reserves, awards, tenders, is_trial: _ } = after
 
     in_sales = lots.all_changes(before.lots, (key, _, lot) => lot is none or sales.has(key.0))
       and sales.all_changes(before.sales, (id, _, _) => sales.has(id) or lots.count_under(id) == 0)

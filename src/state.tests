@@ -301,11 +301,21 @@ test "only the sample is let off, and only for the secretary while there are no 
   expect rules.is_loading_sample(before, tx) == is_let_off
 }
 
+test "only the sample begins a trial, and nothing ends one" {
+  expect broken_by_sample(:entries, db => { db.is_trial = false })
+    == "the sample makes the server a trial"
+  var before = state_at(:entries)
+  before.is_trial = each(false, true)
+  expect broken_rule_in(before, "secretary", db => { db.is_trial = not db.is_trial })
+    == "only the sample begins a trial, and nothing ends one"
+}
+
 // ## Invariants
 
 // Loads a sale as the sample would, with this edit. Only the invariants can then refuse most edits.
 fn broken_by_sample(stage: Stage, make_edit: fn(edit State)) -> Text? {
   broken_rule_in(State {}, "secretary", db => {
+    db.is_trial = true
     db.sales.insert("march", sale_at(stage))
     enter(edit db, "a", "gopi")
     make_edit(edit db)

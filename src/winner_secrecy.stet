@@ -8,6 +8,7 @@ import ./sales
 import ./secrecy { outcome }
 import ./slips
 import ./tenders
+import ./trial
 import ./state { State }
 
 // Whether two states differ only in who won lots that this member neither grew nor won. The
@@ -76,5 +77,13 @@ pub fn reading_slip(user: User, one: State, two: State, sale_id: Text) -> ProofO
 
   first = outcome(() => slips.mine(user, one, sale_id))
   second = outcome(() => slips.mine(user, two, sale_id))
+  proof_only(if look_alike(user, one, two) { identical(first, second) })
+}
+
+pub fn reading_trial(user: User, one: State, two: State) -> ProofOnly<Bool> fails nothing {
+  claim result
+
+  first = outcome(() => trial.is_shown(user, one))
+  second = outcome(() => trial.is_shown(user, two))
   proof_only(if look_alike(user, one, two) { identical(first, second) })
 }

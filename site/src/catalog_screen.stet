@@ -89,7 +89,9 @@ view CatalogCell(lot: ListedLot, field: Str) {
       {@text}
     </span>
     "lot.goods.remarks" => {
-      if badge(lot) is some(label) { <span class="badge" class.success={lot.is_won}>{label}</span> " " }
+      if badge(lot) is some(label) {
+        <span class="badge" class.success={lot.is_won}>{label}</span> " "
+      }
       "{lot.goods.remarks}"
     }
     "lot.price" if lot.price is none => <span class="muted">{@text}</span>

@@ -5,13 +5,17 @@ import router
 import widgets/dialog
 import widgets/toasts
 import ../../src/account
+import ../../src/trial
 import ./pod { Pod }
 import ./sign_in { SignInAgain }
 import ./wording
 
 // Goes around every screen.
 pub view Layout(children: view()) {
+  live is_trial = await Server.trial.is_shown()
+
   <title>{wording.association}</title>
+  if @is_trial { <p class="trial">{wording.trial}</p> }
   if Server.session_ended { <SignInAgain/> }
 
   // An invisible screen keeps its typing and its scroll position.

@@ -50,9 +50,9 @@ view PeopleScreen() at "/people" in Shell {
 }
 
 table Standing | label: Str | tone: Literal {
-  active | "Active" | "success"
-  invited | "Invited" | "warning"
-  disabled | "Disabled" | "danger"
+  active       | "Active"   | "success"
+  invited      | "Invited"  | "warning"
+  disabled     | "Disabled" | "danger"
 }
 
 fn standing_of(person: Person) -> Standing {

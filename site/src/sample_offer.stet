@@ -22,7 +22,7 @@ view SampleForm() {
       "This adds nine invented members and three sales: one taking lots, one open for bids and one settled. Sign in as meera@sample.example to bid, or thomas@sample.example to sell."
     </p>
     <p class="muted">
-      "The sample can't be removed. Disable its members before you hold a real sale."
+      "Loading it makes this server a trial for good, and can't be undone. Every screen and printed paper will say that nothing on it binds anyone, even in sales that you call later. For real sales you'd have to start afresh."
     </p>
     <Field
       label="A password for the sample members"

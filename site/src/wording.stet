@@ -3,3 +3,5 @@
 pub const association = "Cardamom Hills Spice Association"
 
 pub const tie_rule = "Of equal prices, the form that was lodged first wins. A changed form counts as lodged when it was changed."
+
+pub const trial = "Trial: nothing here binds anyone"

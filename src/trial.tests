@@ -1,0 +1,103 @@
+import test_tabs { BrowserTab, css, open_tab }
+import server/scenarios { TestClient, kill, start }
+import ./account { secretary }
+import ./closing { settled_sale }
+import ./desk { open_sale }
+import ./lots { enter_lot }
+import ./main { play }
+import ./people { buyer }
+import ./sales { as_called, call_sale }
+import ./sample { sample_member }
+import ./tenders { bid }
+
+with scenarios
+
+fn says_trial(tab: BrowserTab) -> Bool { tab.is_visible("Trial: nothing here binds anyone") }
+
+// Each kind of screen, including those that need no account, and a refusal.
+fn screens_of(sale: Str) -> List<Text> {
+  of_sale = ["", "/tender", "/lots", "/desk"].map(part => "/sales/{sale}{part}")
+  of_sale + ["/", "/account", "/people", "/rules", "/forgot-password", "/reset", "/nowhere"]
+}
+
+test "the offer warns of a trial, which every signed-in screen then announces" with test_tabs {
+  play(() => {
+    office = secretary()
+    tab = office.open_tab("/")
+    expect tab.has_text(css(".sample-offer"), "makes this server a trial for good")
+    expect not says_trial(tab)
+    tab.type("A password for the sample members", "sample-password")
+    tab.click("Load the sample")
+    expect says_trial(tab)
+
+    sale = copy office.send(Server.sales.list())[each(0..3)].id
+    for own in [tab, buyer("asha").open_tab("/")] {
+      for address in screens_of(sale) {
+        own.visit(address)
+        expect (address, says_trial(own)) == (address, true)
+      }
+    }
+
+    expect not says_trial(open_tab("/", browser: "visitor"))
+  })
+}
+
+test "a server that never loads the sample says so nowhere" with test_tabs {
+  play(() => {
+    sale = settled_sale()
+    kill()
+    start([])
+    for member in [sale.office, sale.gopi, account.signed_in("asha")] {
+      tab = member.open_tab("/")
+      for address in screens_of(sale.id) {
+        tab.visit(address)
+        expect not tab.screen().contains("Trial")
+      }
+    }
+  })
+}
+
+test "a later sale's papers are printed as a trial's, after a restart" with test_tabs {
+  play(() => {
+    office = secretary()
+    office.send(Server.sample.load("sample-password"))
+    (thomas, meera, sale) = (sample_member("thomas"), sample_member("meera"), call_sale(office))
+    _ = enter_lot(thomas, sale, 50)
+    open_sale(office, sale)
+    bid(meera, sale, 50, 100_000, [2_000])
+    office.send(Server.desk.close_bidding(sale, as_called()))
+    kill()
+    start([])
+
+    for (member, part, title) in [
+      (copy meera, "tender", "Buyer's slip"),
+      (thomas, "lots", "Grower's statement"),
+      (office, "desk", "Register of awards"),
+    ] {
+      paper = member.open_tab("/sales/{sale}/{part}")
+      paper.set_printing(true)
+      expect paper.is_visible(title) and says_trial(paper) and not paper.is_visible("Print")
+      expect not paper.bounding_box(css(".trial")).overlaps(paper.bounding_box(css(".paper")))
+    }
+
+    phone = meera.open_tab("/")
+    phone.resize(390, 800)
+    expect says_trial(phone) and not phone.overflows_horizontally(css(".trial"))
+  })
+}
+
+test "a trial's slip still says so when she signs in again over it" with test_tabs {
+  play(() => {
+    office = secretary()
+    office.send(Server.sample.load("sample-password"))
+    (tab, id) =
+      (sample_member("meera").open_tab("/"), people.id_of(office, "meera", "sample.example"))
+    tab.click("Your slip")
+    for is_disabled in [true, false] { office.send(Server.people.set_disabled(id, is_disabled)) }
+    expect test_tabs.becomes_true(2m, () => tab.is_visible("Your session has ended."))
+    tab.type("Email", "meera@sample.example")
+    tab.type("Password", "sample-password")
+    tab.click("Sign in")
+    expect tab.is_visible("Buyer's slip") and says_trial(tab)
+  })
+}
