@@ -17,6 +17,7 @@ import ./desk
 import ./people
 import ./routes
 import ./sample
+import ./trial
 import ./state { database }
 
 // These have only proofs, which are checked because they're imported.
@@ -45,6 +46,7 @@ fn main() {
     // After a deploy, a returning visitor then downloads only what has changed in the scripts.
     earlier_pages.remember(edit page, database.upload_folder().path)
     people.add_first_secretary()
+    trial.mark_earlier_sample()
 
     // Up to four cores serve requests. They share what's provided above, and each has its own
     // copy of anything that's created inside this call (stet doc SERVICE.cores).

@@ -9,6 +9,7 @@ import ../share/settlement { Form }
 import ./invariants { has_closed, has_opened }
 import ./roles { Role }
 import ./rules
+import ./trial
 
 // A form shows the message that follows each `where`.
 pub type UserName = Text
@@ -151,7 +152,7 @@ pub State is saved_state.Stored {
 
     for_good = tx.keeps_rule(
       "only the sample begins a trial, and nothing ends one",
-      is_trial == before.is_trial,
+      is_trial == before.is_trial or (is_trial and trial.has_sample(after, tx.members)),
     )
     proved require for_good
 

@@ -57,6 +57,19 @@ test "a server that never loads the sample says so nowhere" with test_tabs {
   })
 }
 
+test "inviting the sample's addresses doesn't make a real server a trial" {
+  play(() => {
+    office = settled_sale().office
+    for member in Member.all {
+      office.send(Server.people.invite(member.full_name, member.email(), member.role))
+    }
+
+    kill()
+    start([])
+    expect not office.send(Server.trial.is_shown())
+  })
+}
+
 test "a later sale's papers are printed as a trial's, after a restart" with test_tabs {
   play(() => {
     office = secretary()

@@ -3,41 +3,15 @@
 
 The results are compared with a settlement that's worked out here.
 """
-import json
-import os
 import random
-import subprocess
 import time
 import urllib.error
-import urllib.request
-import uuid
 from concurrent.futures import ThreadPoolExecutor
+
+from support.server import PASSWORD, Member, serving
 
 LOTS = 400
 BUYERS = ["meera", "farida", "joseph", "senthil", "devika"]
-PASSWORD = "a-long-test-password"
-URL = os.environ["URL"]
-
-
-class Member:
-    def __init__(self, email):
-        self.opener = urllib.request.build_opener(urllib.request.HTTPCookieProcessor())
-        self.call("account/sign_in", email=email, password=PASSWORD)
-
-    def call(self, export, **arguments):
-        headers = {"Content-Type": "application/json", "Idempotency-Key": str(uuid.uuid4()), "Origin": URL}
-        request = urllib.request.Request(f"{URL}/_calls/{export}", json.dumps(arguments).encode(), headers)
-        with self.opener.open(request, timeout=60) as reply:
-            return json.loads(reply.read() or "null")
-
-
-def wait_for_server():
-    for _ in range(300):
-        try:
-            return urllib.request.urlopen(f"{URL}/healthz").close()
-        except OSError:
-            time.sleep(0.1)
-    raise SystemExit("the server didn't start")
 
 
 def enter(grower, sale, kilos, reserve):
@@ -82,6 +56,13 @@ def run_sale():
         raise SystemExit("a full sale took another lot")
     except urllib.error.HTTPError as refusal:
         assert "This sale is full" in refusal.read().decode()
+
+    # There and back, which each time gives every lot a new place.
+    ids = [lot["id"] for lot in office.call("catalog/of_sale", sale_id=sale)["lots"]]
+    started = time.monotonic()
+    office.call("desk/move_lot", sale_id=sale, lot_id=ids[-1], before_id=ids[0])
+    office.call("desk/move_lot", sale_id=sale, lot_id=ids[-1], before_id=None)
+    print(f"two moves took {time.monotonic() - started:.3f} s")
     office.call("desk/open_bidding", seen=office.call("catalog/of_sale", sale_id=sale))
 
     # No two buyers have a price in common, so the order in which they lodge makes no difference.
@@ -101,11 +82,5 @@ def run_sale():
     assert all(len(buyer.call("slips/mine", sale_id=sale)["lines"]) == LOTS for buyer in buyers)
 
 
-settings = {"ADMIN_EMAIL": "secretary@example.com", "ADMIN_PASSWORD": PASSWORD}
-server = subprocess.Popen([os.environ["PROGRAM"]], env={**os.environ, **settings})
-try:
-    wait_for_server()
+with serving():
     run_sale()
-finally:
-    server.terminate()
-    server.wait()

@@ -1,0 +1,22 @@
+#!/usr/bin/env python3
+"""Starts the built server on data that the first release saved, just after it had loaded the sample.
+
+That release knew nothing of trials. The data has to open as one, with its sales as they were.
+"""
+import os
+import tarfile
+from pathlib import Path
+
+from support.server import Member, serving
+
+os.mkdir("data", 0o700)
+with tarfile.open(Path(__file__).parent / "support/first_release_with_sample.tar.gz") as saved:
+    saved.extractall("data")
+
+for start in range(2):
+    with serving():
+        meera = Member("meera@sample.example")
+        assert meera.call("trial/is_shown") is True
+        sales = meera.call("sales/list")
+        assert [sale["notice"]["title"] for sale in sales] == ["Third picking", "Second picking", "First picking"]
+        assert len(meera.call("slips/mine", sale_id=sales[2]["id"])["lines"]) == 9
