@@ -86,7 +86,12 @@ pub fn State.has_stake(self, user_id: Str, sale_id: Str) -> Bool {
 fn has_lot_in(lots: store.Table<(Text, Text), Lot>, user_id: Str, sale_id: Str) -> Bool {
   claim result == any key: (Text, Text) { key.0 == sale_id and lots.row(key)?.grower_id == user_id }
 
-  lots.all().under(sale_id).to_list().any(((_, lot)) => lot.grower_id == user_id)
+  // The rules call this for each lot that moves, so it makes no list.
+  for row in lots.all().under(sale_id) {
+    if row.value().grower_id == user_id { return true }
+  }
+
+  false
 }
 
 // Whether there's neither a lot nor a reserve under this key, or else both, and one grower's.
