@@ -14,9 +14,9 @@ None.
 | The secretary | Invite members, call a sale, order its catalog, strike a lot, and open and close bidding | Who grew each lot, how many forms are in, and afterward who won each lot |
 
 ### The auction
-1. Nobody ever wins more weight, or owes more money, than the ceilings on her form.
+1. Nobody ever wins more weight, or owes more money, than the two total ceilings on her form, or more of a pod size than her ceiling for it.
 2. A lot sells whole, to one buyer, once at most, and never below its reserve.
-3. Lots settle in catalog order. Each goes at the highest price that meets its reserve and still fits both of that buyer's ceilings, and she pays the price that she wrote.
+3. Lots settle in catalog order. Each goes at the highest price that meets its reserve and still fits all of that buyer's ceilings, and she pays the price that she wrote. The reasons on her slip are true.
 4. Of equal prices, the form that was lodged first wins. A changed form counts as lodged when it was changed.
 5. A sale goes from entries to bidding to closed, and never back. Only the secretary moves it.
 6. Once bidding opens, no lot, reserve or place in the catalog changes.
@@ -27,7 +27,7 @@ None.
 11. Nobody runs a sale while she has a form or a lot in it: she can't amend its notice, move or strike its lots, or open or close its bidding.
 
 ### Secrets
-12. Nobody but its buyer sees a form's prices or ceilings, or learns anything from them before closing.
+12. Nobody but its buyer sees a form's prices or ceilings, or whether it has any size ceilings, or learns anything from them before closing.
 13. Nobody but its grower sees a reserve.
 14. After closing, a buyer or a grower learns just the winning prices and their own dealings.
 
@@ -46,9 +46,15 @@ None.
 - After closing, the secretary sees who won each lot and at what price, but never a losing bid, a ceiling or a reserve.
 - Two members may share a name. Where two who appear in one register do, as growers or as winners, it gives each one's email address wherever it names them. Names that differ only in case or spacing count as the same. Buyers and growers never see another member's address.
 - Ceilings are for one sale, and a total that exactly meets a ceiling fits it.
-- A form needs both ceilings and at least one price. Lodging it again unchanged keeps its place in a tie, and withdrawing it gives that up.
+- A form needs both total ceilings and at least one price. Lodging it again unchanged keeps its place in a tie, and withdrawing it gives that up.
+- A form may have a weight ceiling for each pod size in the catalog, and for no other, in the weight ceiling's range. A blank is no limit. They needn't add up to her weight ceiling, and she needn't have priced that size. A win uses room in its size, whatever its color.
+- Size ceilings are part of the form, so adding, changing or removing one costs her place in a tie. Forms that were saved before there were any have none.
+- She can narrow the form to a pod size, a color or both. That only hides lots: they keep their numbers, their prices count and are lodged, and the form says how many priced lots are hidden. If a hidden lot's price stops the lodging, the form shows every lot again.
+- She can write one price on the lots shown that have none, apart from her own, and is told how many it priced. An invalid price writes nothing, and says why. She can also clear the prices of the lots shown. Neither lodges anything. A lot counts as priced if anything is typed for it, even if that isn't a valid price.
+- The preview marks a lot "Over your ceiling" if it alone is beyond one of her ceilings, and "If there's room" if her earlier bids squeeze it out. It doesn't say what she'd win while a total ceiling is blank or any ceiling is invalid.
+- On a phone, whether her form is lodged and what she'd win stay in sight, and don't cover the field that she's in.
 - What a buyer has typed but not lodged is kept on her device, so that a reload usually brings it back. Signing out erases it. A reserve is never kept there.
-- On the form, Enter moves to the next field. Only its button lodges it.
+- On the form, Enter moves through the ceilings and then the lots shown, passing over her own. In the price for many lots, it writes that price. Only the form's button lodges it.
 - A lodged form stands even if its buyer is then disabled or given another role. So does a grower's lot. In another role, she can withdraw her form but not change it, and he can change or withdraw his lots but not enter more.
 - A secretary with a form or a lot in a sale can still read its desk, which tells her why she can't run it. She can run it once she has withdrawn them. A change of role is never refused for this, so nobody else learns whether she has lodged.
 - A sale holds up to 400 lots. A lot weighs up to 10,000 kg, and a price or a reserve is at most ₹1,00,000 a kilo. Kilos and rupees are whole, and a grower has no limit of his own on lots.
@@ -57,6 +63,7 @@ None.
 - Lots are numbered by their place in the catalog, so numbers can change until bidding opens.
 - If another secretary has just amended a sale's title or time, closing it or calling it off is refused once, so that she looks again.
 - A sale can be called off only while it has no lots, and bidding can't open on an empty catalog.
+- A slip shows how much of each size ceiling she used, and the room that a win left in its size. A skipped bid names every ceiling that it didn't fit, with the room that each had left, and no other.
 - A bid that was both outbid and over a ceiling is shown as outbid. One that was both over a ceiling and under the reserve is shown as skipped.
 - A slip that says "Below reserve" tells its buyer that the reserve was above her price, but not what it was.
 - Times are shown in the reader's own time zone.
