@@ -37,7 +37,7 @@ fn with_reserves(db: State, sale_id: Str, catalog: [Listing]) -> List<Lot> {
 
   catalog.map(((id, lot)) => {
     reserve = db.reserves.get((sale_id, id)) else panic("every lot has a reserve")
-    Lot { id, kilos: lot.goods.kilos, reserve: unsealed(reserve) }
+    Lot { id, kilos: lot.goods.kilos, size: lot.goods.size, reserve: unsealed(reserve) }
   })
 }
 

@@ -1,5 +1,6 @@
 // What each rule in `State.rules` tests. Each compares the rows before and after one change.
 import server/saved_state { Tx }
+import ../share/goods { PodSize }
 import ./fairness
 import ./invariants { has_closed }
 import ./roles { Role }
@@ -164,17 +165,19 @@ pub fn awards_are_within_ceilings(before: State, after: State) -> Bool {
 }
 
 fn is_within_ceilings(db: State, sale_id: Str) -> Bool {
-  var kilos = Map<Text, Int>(), rupees = Map<Text, Int>()
+  var kilos = Map<Text, Int>(), rupees = Map<Text, Int>(), sizes = Map<(Text, PodSize), Int>()
   for row in db.awards.all().under(sale_id) {
     award = row.value()
     lot = db.lots.get(row.key()) else return false
     kilos.get_or_insert(award.buyer_id, 0) += lot.goods.kilos
     rupees.get_or_insert(award.buyer_id, 0) += Int(lot.goods.kilos) * award.price
+    sizes.get_or_insert((award.buyer_id, lot.goods.size), 0) += lot.goods.kilos
   }
 
   db.tenders.all().under(sale_id).values().all(tender => {
     ceilings = unsealed(tender).form.ceilings
     (kilos.get(tender.owner) else 0) <= ceilings.kilos
       and (rupees.get(tender.owner) else 0) <= ceilings.rupees
+      and ceilings.sizes.all((size, most) => (sizes.get((tender.owner, size)) else 0) <= most)
   })
 }

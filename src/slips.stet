@@ -7,7 +7,7 @@ import ../share/verdicts { Finding, Outcome }
 import ./access
 import ./account
 import ./catalog { ListedLot }
-import ./fairness { Listing, kilos_bought, rupees_spent, ticket_of }
+import ./fairness { Listing, kilos_bought, rupees_spent, size_bought, ticket_of }
 import ./invariants { has_closed, is_valid }
 import ./state { State, unsealed }
 
@@ -38,7 +38,13 @@ export query mine(user: User, db: State, sale_id: Text) -> Slip? {
   tender = try access.own_tender(db, user, sale_id)
   lots = catalog.shown(db, user, sale_id).lots
   outcomes = lots.map(lot => {
-    Outcome { lot_id: lot.id, kilos: lot.goods.kilos, price: lot.price, is_won: lot.is_won }
+    Outcome {
+      lot_id: lot.id,
+      kilos: lot.goods.kilos,
+      size: lot.goods.size,
+      price: lot.price,
+      is_won: lot.is_won,
+    }
   })
 
   findings = verdicts.explain(tender.form, outcomes)
@@ -46,7 +52,7 @@ export query mine(user: User, db: State, sale_id: Text) -> Slip? {
     buyer: account.name_of(db, user.id),
     lodged_at: tender.lodged_at,
     closed_at,
-    ceilings: tender.form.ceilings,
+    ceilings: copy tender.form.ceilings,
     lines: findings.map(finding => SlipLine { lot: lots[finding.position], finding }),
   }
 
@@ -102,6 +108,9 @@ spec fn is_true_line(
     and form.prices.get(listed[at].0) == line.finding.bid
     and room.kilos == form.ceilings.kilos - kilos_bought(db, sale_id, buyer_id, listed[..at])
     and room.rupees == form.ceilings.rupees - rupees_spent(db, sale_id, buyer_id, listed[..at])
+    and room.size_kilos == form.ceilings.sizes.get(line.lot.goods.size).map(most => {
+      most - size_bought(db, sale_id, buyer_id, listed[..at], line.lot.goods.size)
+    })
     and is_true_verdict(db, sale_id, buyer_id, listed[at], line.finding)
 }
 
@@ -124,7 +133,9 @@ spec fn is_true_verdict(
       and db.reserves.row((sale_id, lot.0)) is some(reserve)
       and bid < unsealed(reserve)
     :skipped(over) => award?.buyer_id != buyer_id
-      and (kilos > finding.room.kilos) == (over is :weight | :both)
-      and (kilos * bid > finding.room.rupees) == (over is :spending | :both)
+      and (over.weight or over.spending or over.size)
+      and over.weight == (kilos > finding.room.kilos)
+      and over.spending == (kilos * bid > finding.room.rupees)
+      and over.size == (finding.room.size_kilos is some(left) and kilos > left)
   }
 }

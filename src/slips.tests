@@ -1,6 +1,6 @@
 import test_tabs { css }
 import server/scenarios
-import ../share/verdicts { Verdict }
+import ../share/verdicts { Overrun, Verdict }
 import ./account { secretary }
 import ./closing { close }
 import ./desk { open_sale }
@@ -120,9 +120,7 @@ fn clerks_verdicts(weights: [Int], bidders: [Bidder]) -> List<List<Verdict>> {
         if sold_at is some(higher) and higher > price {
           told[who].push(:outbid(higher))
         } else if is_heavy or is_dear {
-          told[who].push(
-            :skipped(if not is_dear { :weight } else if is_heavy { :both } else { :spending })
-          )
+          told[who].push(:skipped(Overrun { weight: is_heavy, spending: is_dear }))
         } else if sold_at is not none {
           told[who].push(:lost_tie)
         } else if price < 2_000 {

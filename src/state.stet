@@ -136,10 +136,7 @@ pub State is saved_state.Stored {
       "a lot sells at its buyer's price, and meets its reserve",
       rules.awards_are_as_bid(before, after),
     )
-    tx.guard_rule(
-      "nobody wins beyond either ceiling",
-      rules.awards_are_within_ceilings(before, after),
-    )
+    tx.guard_rule("nobody wins beyond any ceiling", rules.awards_are_within_ceilings(before, after))
 
     by_the_rule = rules.closings_follow_rule(before, after)
     tx.guard_rule("lots are awarded by the published rule", by_the_rule)

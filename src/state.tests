@@ -1,5 +1,7 @@
 // These tests break each rule in `State.rules` on purpose. The mutations never do, so nothing else
 // would notice if a rule were weakened or removed.
+import ../share/goods { PodSize }
+import ../share/measures { WeightCeiling }
 
 // Each change here is made at the epoch.
 fn sale_at(stage: Stage, closes_in: Duration = 1h) -> Sale {
@@ -224,10 +226,16 @@ test "a lot sells at its buyer's price, and meets its reserve" {
   expect broken_rule_in(before, "secretary", db => close_with(edit db, "asha", 2_500)) == rule
 }
 
-test "nobody wins beyond either ceiling, counting all of her lots" {
-  (kilos, rupees, is_within) =
-    each((100, 250_000, true), (99, 250_000, false), (100, 249_999, false))
-  form = settlement.form(kilos, rupees, [("a", 2_500), ("b", 2_500)])
+test "nobody wins beyond any ceiling, counting all of her lots" {
+  (kilos, rupees, sizes, is_within) = each<(Int, Int, List<(PodSize, WeightCeiling)>, Bool)>(
+    (100, 250_000, [], true),
+    (99, 250_000, [], false),
+    (100, 249_999, [], false),
+    (100, 250_000, [(PodSize.mm_8, 100), (:mm_7, 1)], true),
+    (100, 250_000, [(PodSize.mm_8, 99)], false),
+  )
+
+  form = settlement.form(kilos, rupees, [("a", 2_500), ("b", 2_500)], sizes: sizes)
   var before = state_at(:bidding)
   enter(edit before, "b", "gopi")
   before.tenders.put(("march", "asha"), Private("asha", Tender {
@@ -241,7 +249,7 @@ test "nobody wins beyond either ceiling, counting all of her lots" {
     db.awards.put(("march", "b"), Award { buyer_id: "asha", price: 2_500 })
   })
 
-  expect broken == (if is_within { none } else { "nobody wins beyond either ceiling" })
+  expect broken == (if is_within { none } else { "nobody wins beyond any ceiling" })
 }
 
 // Closes a sale of lots "a" and "b", with "b" moved to the front. Each form bids its one price on
@@ -286,6 +294,22 @@ test "a lot goes unsold only if no bid meets its reserve and fits" {
   expect broken_by_closing([("asha", 2_000)], "asha", none) is none
   expect broken_by_closing([("asha", 2_000)], none, none) == unfair
   expect broken_by_closing([("asha", 2_000)], none, "asha") == unfair
+}
+
+test "a lot goes unsold for a size's ceiling only if it doesn't fit that" {
+  (size, most, fits) =
+    each((PodSize.mm_8, 49, false), (PodSize.mm_8, 50, true), (PodSize.mm_7, 49, true))
+  form = settlement.form(50, 900_000, [("a", 2_500)], sizes: [(size, most)])
+  var before = state_at(:bidding)
+  before.tenders.put(("march", "asha"), Private("asha", Tender {
+    form,
+    lodged_at: Moment.epoch(),
+    ticket: "1",
+  }))
+
+  closed = sale_at(:closed(Moment.epoch()))
+  expect broken_rule_in(before, "secretary", db => db.sales.put("march", closed))
+    == (if fits { unfair } else { none })
 }
 
 test "only the sample is let off, and only for the secretary while there are no sales" {

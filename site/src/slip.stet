@@ -1,6 +1,6 @@
 // A buyer's stamped slip, which explains each win, loss and skipped bid.
 import locale
-import ../../share/verdicts { Verdict }
+import ../../share/verdicts { Overrun, Verdict }
 import ../../src/slips { Slip, SlipLine }
 import ./figures { kilos, rupees }
 import ./ledger { Ledger }
@@ -90,15 +90,27 @@ fn reason(line: SlipLine) -> Text {
     :lost_tie => "Another buyer wrote the same price, on a form that was lodged before yours."
     :below_reserve => "Your price didn't meet the grower's reserve, and the lot went unsold."
     :skipped(over) => {
-      too_heavy = "It weighs {kilos(weight)}, and your weight ceiling had {kilos(room.kilos)} left."
-      too_dear =
-        "It came to {rupees(cost(line))}, and your spending ceiling had {rupees(room.rupees)} left."
       fate = line.lot.price.map(price => "It sold at {rupees(price)}.") else "It went unsold."
-      match over {
-        :weight => "{too_heavy} {fate}"
-        :spending => "{too_dear} {fate}"
-        :both => "{too_heavy} {too_dear} {fate}"
-      }
+      "{overruns(line, over).join(" ")} {fate}"
     }
   }
+}
+
+// A sentence for each ceiling that the bid didn't fit.
+fn overruns(line: SlipLine, over: Overrun) -> List<Text> {
+  (room, weighs) = (line.finding.room, "It weighs {kilos(line.lot.goods.kilos)}")
+  var sentences = List<Text>()
+  if over.weight { sentences.push("{weighs}, and your weight ceiling had {kilos(room.kilos)} left.") }
+  if over.size and room.size_kilos is some(left) {
+    opening = if over.weight { "Your" } else { "{weighs}, and your" }
+    sentences.push("{opening} {line.lot.goods.size.label} ceiling had {kilos(left)} left.")
+  }
+
+  if over.spending {
+    sentences.push(
+      "It came to {rupees(cost(line))}, and your spending ceiling had {rupees(room.rupees)} left."
+    )
+  }
+
+  sentences
 }

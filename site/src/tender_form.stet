@@ -21,7 +21,7 @@ pub view TenderForm(sale_id: Text, lots: List<ListedLot>, sheet: Sheet, may_bid:
   live prices = prices_in(@draft)
   live ceilings = ceilings_in(@draft)
   live findings = @ceilings.map(limits => {
-    weights = lots.map(lot => (lot.id, lot.goods.kilos))
+    weights = lots.map(lot => (lot.id, lot.goods.kilos, lot.goods.size))
     verdicts.explain_unopposed(Form { ceilings: limits, prices: @prices }, weights)
   }) else []
 
