@@ -3,6 +3,7 @@ import server/access_test { Customer }
 import server/request_search
 import server/scenarios { TestClient, anonymous }
 import server/two_worlds
+import ../share/goods { PodSize }
 import ./account { secretary }
 import ./closing
 import ./desk { open_sale }
@@ -12,6 +13,7 @@ import ./people { buyer, grower, invited }
 import ./sales { as_called, call_sale }
 import ./tenders { bid, lodging, open_sale_of }
 import ./catalog
+import ./size_ceilings { open_graded_sale }
 import ./slips
 
 with scenarios
@@ -65,7 +67,7 @@ fn set_up_members(name: Str) -> Customer {
   for id in [copy closed, bidding] {
     _ = planter.send(Server.lots.enter(id, entry))
     open_sale(office, id)
-    bid(bidder, id, 100, 250_000, [2_100])
+    bid(bidder, id, 100, 250_000, [2_100], sizes: [(:mm_7_5, 77)])
   }
 
   sheet = bidder.send(Server.tenders.mine(bidding))
@@ -196,6 +198,34 @@ test "after closing, nobody else can tell a losing bid, a skipped bid or a ceili
     closing.close(sale)
     try_guesses(outsiders, sale.id, lots.entry(50), bina.send(Server.tenders.mine(sale.id)))
   })
+}
+
+test "nobody else can tell a size ceiling, or whether she set any, before or after closing" {
+  set_time_limit(5m)
+  (is_closed, other) = (each(false, true), each<List<(PodSize, Int)>>([(:mm_8, 49)], []))
+
+  // Without her ceiling she wins lot 1 if Farida first withdraws, and a closing shows what was
+  // sold.
+  tells: List<Text> = if other.is_empty() and not is_closed {
+    ["POST /_calls/desk/close_bidding"]
+  } else {
+    []
+  }
+
+  two_worlds.run(play, worlds => {
+    (sale, meera, farida) = (open_graded_sale(), buyer("meera"), buyer("farida"))
+    bid(farida, sale.id, 60, 200_000, [2_900])
+    (outsiders, prices) = ([copy sale.office, copy sale.gopi, copy farida], [2_800, 2_600])
+    _ = worlds.secretly_either(
+      owner: meera,
+      outsiders: outsiders,
+      () => meera.post_call(lodging(meera, sale.id, 200, 600_000, prices, sizes: [(:mm_8, 30)])),
+      () => meera.post_call(lodging(meera, sale.id, 200, 600_000, prices, sizes: other)),
+    )
+
+    if is_closed { closing.close(sale) }
+    try_guesses(outsiders, sale.id, lots.entry(60), farida.send(Server.tenders.mine(sale.id)))
+  }, except: tells)
 }
 
 test "after closing, other members can't tell who won a lot" {

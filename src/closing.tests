@@ -19,7 +19,7 @@ pub fn close(sale: OpenSale) {
 }
 
 // Who won each lot, and at what price, as the secretary sees it.
-fn results(sale: OpenSale) -> List<Text> {
+pub fn results(sale: OpenSale) -> List<Text> {
   sale.office.send(Server.catalog.of_sale(sale.id)).lots.map(lot => {
     if (lot.buyer, lot.price) is (some(name), some(price)) { "{name} {price}" } else { "unsold" }
   })

@@ -48,6 +48,7 @@ pub spec fn live_bid(
     and if form.ceilings.sizes.get(lot.1.goods.size) is some(most) {
       size_bought(db, sale_id, buyer_id, earlier, lot.1.goods.size) + kilos <= most
     }
+
   if is_live { price } else { none }
 }
 
@@ -59,7 +60,13 @@ pub spec fn kilos_bought(db: State, sale_id: Str, buyer_id: Str, lots: [Listing]
   })
 }
 
-pub spec fn size_bought(db: State, sale_id: Str, buyer_id: Str, lots: [Listing], size: PodSize) -> Int {
+pub spec fn size_bought(
+  db: State,
+  sale_id: Str,
+  buyer_id: Str,
+  lots: [Listing],
+  size: PodSize,
+) -> Int {
   lots.sum(lot => {
     is_hers = db.awards.row((sale_id, lot.0))?.buyer_id == buyer_id
     if is_hers and lot.1.goods.size == size { lot.1.goods.kilos } else { 0 }

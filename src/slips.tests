@@ -1,10 +1,11 @@
 import test_tabs { css }
 import server/scenarios
+import ../share/goods { Goods, PodSize }
 import ../share/verdicts { Overrun, Verdict }
 import ./account { secretary }
 import ./closing { close }
 import ./desk { open_sale }
-import ./lots { column, enter_lot }
+import ./lots { Entry, column }
 import ./main { play }
 import ./people { buyer, grower }
 import ./sales { call_sale }
@@ -95,9 +96,25 @@ test "a buyer who is still writing when bidding closes is told that it doesn't c
   })
 }
 
-// The numbers are close together, so that ties, reserves and both ceilings all come into play.
+// The numbers are close together, so that ties, reserves and each ceiling all come into play.
 type Small = Int where 0 <= it <= 4
-data Bidder { kilos: Small, rupees: Small, prices: [Small; 4] }
+data Bidder { kilos: Small, rupees: Small, prices: [Small; 4], bold: Small, small: Small }
+data DrawnLot { weight: Small, is_bold: Bool, is_deep: Bool }
+
+fn DrawnLot.goods(self) -> Goods {
+  Goods {
+    kilos: @weight + 1,
+    size: if @is_bold { :mm_8 } else { :mm_6 },
+    color: if @is_deep { :deep_green } else { :green },
+  }
+}
+
+// A 0 leaves a size without a ceiling.
+fn Bidder.sizes(self, catalog: [Goods]) -> List<(PodSize, Int)> {
+  [(PodSize.mm_8, @bold * 2), (PodSize.mm_6, Int(@small))].filter(
+    ((size, most)) => most > 0 and catalog.any(lot => lot.size == size)
+  )
+}
 
 fn Bidder.max_kilos(self) -> Int { 1 + @kilos * 2 }
 fn Bidder.max_rupees(self) -> Int { 2_000 + @rupees * 4_001 }
@@ -108,19 +125,26 @@ fn Bidder.price(self, lot: Int) -> Int {
 
 // Runs the sale as a clerk would, by calling down the prices on each lot until someone can take it.
 // Returns what each bidder should be told.
-fn clerks_verdicts(weights: [Int], bidders: [Bidder]) -> List<List<Verdict>> {
+fn clerks_verdicts(catalog: [Goods], bidders: [Bidder]) -> List<List<Verdict>> {
   var told = List.filled(bidders.size, List<Verdict>())
   var kilos = bidders.map(it => it.max_kilos()), rupees = bidders.map(it => it.max_rupees())
-  for lot, weight in weights {
+  var sizes = bidders.map(it => Map.of_pairs(it.sizes(catalog)))
+  for lot, goods in catalog {
+    weight = Int(goods.kilos)
     var sold_at: Int? = none
     for price in reverse 1_999..=2_002 {
       for who, bidder in bidders {
         if bidder.price(lot) != price { continue }
         (is_heavy, is_dear) = (weight > kilos[who], weight * price > rupees[who])
+        is_surplus = sizes[who].get(goods.size) is some(left) and weight > left
         if sold_at is some(higher) and higher > price {
           told[who].push(:outbid(higher))
-        } else if is_heavy or is_dear {
-          told[who].push(:skipped(Overrun { weight: is_heavy, spending: is_dear }))
+        } else if is_heavy or is_dear or is_surplus {
+          told[who].push(:skipped(Overrun {
+            weight: is_heavy,
+            spending: is_dear,
+            size: is_surplus,
+          }))
         } else if sold_at is not none {
           told[who].push(:lost_tie)
         } else if price < 2_000 {
@@ -130,6 +154,7 @@ fn clerks_verdicts(weights: [Int], bidders: [Bidder]) -> List<List<Verdict>> {
           sold_at = price
           kilos[who] -= weight
           rupees[who] -= weight * price
+          if sizes[who].has(goods.size) { sizes[who][goods.size] -= weight }
         }
       }
     }
@@ -138,13 +163,13 @@ fn clerks_verdicts(weights: [Int], bidders: [Bidder]) -> List<List<Verdict>> {
   told
 }
 
-// The lots are entered in the order of their `turns`, and then moved into the order of `weights`.
-fn open_shuffled_sale(weights: [Int], turns: [Small]) -> OpenSale {
+// The lots are entered in the order of their `turns`, and then moved into the order of `catalog`.
+fn open_shuffled_sale(catalog: [Goods], turns: [Small]) -> OpenSale {
   (office, gopi) = (secretary(), grower("gopi"))
   id = call_sale(office)
-  var lot_ids = List.filled(weights.size, Text(""))
-  for lot in List.filled_by(weights.size, lot => lot).sorted_by(lot => turns[lot]) {
-    lot_ids[lot] = enter_lot(gopi, id, weights[lot])
+  var lot_ids = List.filled(catalog.size, Text(""))
+  for lot in List.filled_by(catalog.size, lot => lot).sorted_by(lot => turns[lot]) {
+    lot_ids[lot] = gopi.send(Server.lots.enter(id, Entry { goods: catalog[lot], reserve: 2_000 }))
   }
 
   for lot_id in lot_ids { office.send(Server.desk.move_lot(id, lot_id, none)) }
@@ -153,25 +178,32 @@ fn open_shuffled_sale(weights: [Int], turns: [Small]) -> OpenSale {
 }
 
 test "every slip agrees with a clerk who runs the sale by hand" (
-  sizes: [Small; 4],
+  drawn_lots: [DrawnLot; 4],
   drawn: [Bidder; 3],
   turns: [Small; 4],
 ) {
   set_time_limit(5m)
-  weights = sizes.map(size => size + 1)
+  catalog = drawn_lots.map(lot => lot.goods())
   bidders = drawn.filter(bidder => bidder.prices.any(price => price > 0))
   play(() => {
-    sale = open_shuffled_sale(weights, turns)
+    sale = open_shuffled_sale(catalog, turns)
 
     // They bid in the opposite order to the one in which they joined.
     members = List.filled_by(bidders.size, who => buyer("buyer{who}")).reversed()
     for who, bidder in bidders {
       prices = List.filled_by(4, lot => bidder.price(lot))
-      bid(members[who], sale.id, bidder.max_kilos(), bidder.max_rupees(), prices)
+      bid(
+        members[who],
+        sale.id,
+        bidder.max_kilos(),
+        bidder.max_rupees(),
+        prices,
+        sizes: bidder.sizes(catalog),
+      )
     }
 
     close(sale)
-    for who, expected in clerks_verdicts(weights, bidders) {
+    for who, expected in clerks_verdicts(catalog, bidders) {
       slip = members[who].send(Server.slips.mine(sale.id)) else panic("she lodged a form")
       expect slip.lines.map(line => line.finding.verdict) == expected
     }

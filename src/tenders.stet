@@ -2,6 +2,7 @@
 import calls { Edit, Seen }
 import server/backend { Tx, User }
 import server/private_rows { Private }
+import ../share/goods { PodSize }
 import ../share/measures { Price, SpendingCeiling, WeightCeiling }
 import ../share/settlement { Ceilings, Form }
 import ./access
@@ -13,10 +14,21 @@ import ./state { State, Tender, unsealed }
 // A blank price means no bid.
 pub data Line { key lot_id: Text, price: Price? }
 
-// What's written on the form. The ceilings are blank until it's first lodged.
-pub data Entries { max_kilos: WeightCeiling?, max_rupees: SpendingCeiling?, lines: List<Line> }
+// A blank means that the size has no limit of its own.
+pub data SizeLine { key size: PodSize, max_kilos: WeightCeiling? }
 
-// The form that stands, or a blank one. It has a line for each lot, in catalog order.
+// What's written on the form. The ceilings are blank until it's first lodged.
+pub data Entries {
+  max_kilos: WeightCeiling?,
+  max_rupees: SpendingCeiling?,
+  lines: List<Line>,
+
+  // The default is what a page from before there were size ceilings is taken to have sent.
+  size_lines: List<SizeLine> = PodSize.all.map(size => SizeLine { size, max_kilos: none }),
+}
+
+// The form that stands, or a blank one. It has a line for each lot, in catalog order, and one for
+// every pod size, even those that aren't in the catalog.
 pub data Sheet { entries: Entries, lodged_at: Moment? }
 
 export query mine(user: User, db: State, sale_id: Text) -> Sheet {
@@ -38,6 +50,10 @@ fn sheet_of(db: State, user: User, sale_id: Str) -> Sheet {
     max_kilos: tender?.form.ceilings.kilos,
     max_rupees: tender?.form.ceilings.rupees,
     lines: lots.map(((lot_id, _)) => Line { lot_id, price: tender?.form.prices.get(lot_id) }),
+    size_lines: PodSize.all.map(size => SizeLine {
+      size,
+      max_kilos: tender?.form.ceilings.sizes.get(size),
+    }),
   }
 
   Sheet { entries, lodged_at: tender?.lodged_at }
@@ -65,7 +81,10 @@ export mutation lodge(
   check_takes_forms(db, user, sale_id)
   access.check_is_buyer(user)
   entries = change.over(sheet_of(db, user, sale_id).entries)
-  form = Form { ceilings: ceilings_in(entries), prices: prices_in(db, user, sale_id, entries) }
+  form = Form {
+    ceilings: ceilings_in(db.catalog(sale_id), entries),
+    prices: prices_in(db, user, sale_id, entries),
+  }
 
   // Lodging the same form again mustn't cost her her place in a tie.
   if access.own_tender(db, user, sale_id)?.form != form {
@@ -101,11 +120,36 @@ fn check_takes_forms(db: State, user: User, sale_id: Str) {
   }
 }
 
-fn ceilings_in(entries: Entries) -> Ceilings {
+fn ceilings_in(catalog: [Listing], entries: Entries) -> Ceilings {
   kilos = entries.max_kilos else fail calls.invalid("Set a weight ceiling.", field: "max_kilos")
   rupees =
     entries.max_rupees else fail calls.invalid("Set a spending ceiling.", field: "max_rupees")
-  Ceilings { kilos, rupees }
+  Ceilings { kilos, rupees, sizes: sizes_in(catalog, entries.size_lines) }
+}
+
+fn sizes_in(catalog: [Listing], lines: [SizeLine]) -> Map<PodSize, WeightCeiling> {
+  claim succeeds == are_size_ceilings(catalog, lines)
+  claim if succeeds { are_sizes_of(lines, result) }
+
+  var sizes = Map<PodSize, WeightCeiling>()
+  for at, line in lines {
+    invariant are_size_ceilings(catalog, lines[..at]) and are_sizes_of(lines[..at], sizes)
+
+    kilos = line.max_kilos else continue
+    if not catalog.any(((_, lot)) => lot.goods.size == line.size) {
+      fail calls.invalid(
+        "This sale has no {line.size.label} lots, so that size can't have a ceiling."
+      )
+    }
+
+    if sizes.has(line.size) {
+      fail calls.invalid("The form has two ceilings for one pod size.")
+    }
+
+    sizes[line.size] = kilos
+  }
+
+  sizes
 }
 
 fn prices_in(db: State, user: User, sale_id: Str, entries: Entries) -> Map<Text, Price> {
@@ -139,6 +183,7 @@ fn prices_in(db: State, user: User, sale_id: Str, entries: Entries) -> Map<Text,
 spec fn shows(entries: Entries, form: Form, catalog: [Listing]) -> Bool {
   entries.max_kilos == form.ceilings.kilos
     and entries.max_rupees == form.ceilings.rupees
+    and are_sizes_of(entries.size_lines, form.ceilings.sizes)
     and entries.lines.size == catalog.size
     and every i, line in entries.lines {
       line.lot_id == catalog[i].0 and line.price == form.prices.get(catalog[i].0)
@@ -153,12 +198,23 @@ spec fn leaves_other_forms(before: State, after: State, user_id: Str, sale_id: S
   }
 }
 
-// It has both ceilings, and at least one price.
+// It has both total ceilings, and at least one price.
 spec fn is_sound(db: State, user_id: Str, sale_id: Str, entries: Entries) -> Bool {
   entries.max_kilos is not none
     and entries.max_rupees is not none
+    and are_size_ceilings(db.catalog(sale_id), entries.size_lines)
     and entries.lines.any(line => line.price is not none)
     and are_bids(db, user_id, sale_id, entries.lines)
+}
+
+// Each is for a pod size in the catalog, and no size has two.
+spec fn are_size_ceilings(catalog: [Listing], lines: [SizeLine]) -> Bool {
+  every j, line in lines {
+    if line.max_kilos is not none {
+      catalog.any(lot => lot.1.goods.size == line.size)
+        and every i in 0..j { lines[i].max_kilos is none or lines[i].size != line.size }
+    }
+  }
 }
 
 // Each price is for someone else's lot in this sale, and no lot has two.
@@ -176,7 +232,14 @@ spec fn stands_as_written(db: State, user_id: Str, sale_id: Str, entries: Entrie
   form = unsealed(stored).form
   entries.max_kilos == form.ceilings.kilos
     and entries.max_rupees == form.ceilings.rupees
+    and are_sizes_of(entries.size_lines, form.ceilings.sizes)
     and are_prices_of(entries.lines, form.prices)
+}
+
+spec fn are_sizes_of(lines: [SizeLine], sizes: Map<PodSize, WeightCeiling>) -> Bool {
+  (every line in lines {
+    line.max_kilos is none or sizes.get(line.size) == line.max_kilos
+  }) and every size, kilos in sizes { lines.any(it => it.size == size and it.max_kilos == kilos) }
 }
 
 spec fn are_prices_of(lines: [Line], prices: Map<Text, Price>) -> Bool {

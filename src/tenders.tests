@@ -29,6 +29,7 @@ pub fn lodging(
   kilos: Int,
   rupees: Int,
   prices: [Int],
+  sizes: [(PodSize, Int)] = [],
 ) -> ExportCall<Entries> {
   was = member.send(Server.tenders.mine(sale)).entries
   lines = List.filled_by(prices.size, i => Line {
@@ -36,11 +37,23 @@ pub fn lodging(
     price: Price.of(prices[i]),
   })
 
-  Server.tenders.lodge(sale, Edit.of(was, Entries { max_kilos: kilos, max_rupees: rupees, lines }))
+  size_lines = PodSize.all.map(size => {
+    SizeLine { size, max_kilos: WeightCeiling.of(sizes.first_where(it => it.0 == size)?.1 else 0) }
+  })
+
+  now = Entries { max_kilos: kilos, max_rupees: rupees, lines, size_lines }
+  Server.tenders.lodge(sale, Edit.of(was, now))
 }
 
-pub fn bid(member: TestClient, sale: Str, kilos: Int, rupees: Int, prices: [Int]) {
-  _ = member.send(lodging(member, sale, kilos, rupees, prices))
+pub fn bid(
+  member: TestClient,
+  sale: Str,
+  kilos: Int,
+  rupees: Int,
+  prices: [Int],
+  sizes: [(PodSize, Int)] = [],
+) {
+  _ = member.send(lodging(member, sale, kilos, rupees, prices, sizes: sizes))
 }
 
 pub fn standing_prices(member: TestClient, sale: Str) -> List<Int> {
@@ -84,7 +97,9 @@ test "a faulty form is refused whole, and the earlier one stands" {
     bid(asha, sale, 100, 250_000, [2_100, 0])
     was = asha.send(Server.tenders.mine(sale)).entries
     line = Line { ..was.lines[1], price: 2_500 }
+    size = SizeLine { size: :mm_7_5, max_kilos: 50 }
     faults = [
+      (Entries { ..was, size_lines: [size, size] }, "The form has two ceilings for one pod size."),
       (Entries { ..was, max_kilos: none }, "Set a weight ceiling."),
       (Entries { ..was, max_rupees: none }, "Set a spending ceiling."),
       (Entries { ..was, lines: [] }, "Write a price for at least one lot."),

@@ -100,7 +100,10 @@ fn reason(line: SlipLine) -> Text {
 fn overruns(line: SlipLine, over: Overrun) -> List<Text> {
   (room, weighs) = (line.finding.room, "It weighs {kilos(line.lot.goods.kilos)}")
   var sentences = List<Text>()
-  if over.weight { sentences.push("{weighs}, and your weight ceiling had {kilos(room.kilos)} left.") }
+  if over.weight {
+    sentences.push("{weighs}, and your weight ceiling had {kilos(room.kilos)} left.")
+  }
+
   if over.size and room.size_kilos is some(left) {
     opening = if over.weight { "Your" } else { "{weighs}, and your" }
     sentences.push("{opening} {line.lot.goods.size.label} ceiling had {kilos(left)} left.")

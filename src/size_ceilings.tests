@@ -1,0 +1,121 @@
+// A buyer's ceiling for each pod size, from the form to the slip.
+import calls { Seen }
+import server/scenarios { TestClient, kill, start, wait }
+import ../share/goods { Color, Goods, PodSize }
+import ../share/measures { Kilos, Price }
+import ./account { secretary }
+import ./closing { close, results }
+import ./desk { open_sale }
+import ./lots { Entry }
+import ./main { play }
+import ./people { buyer, grower }
+import ./sales { call_sale }
+import ./slips
+import ./tenders { OpenSale, bid }
+
+with scenarios
+
+const graded_lots: List<(Kilos, PodSize, Color, Price)> = [
+  (60, :mm_8, :deep_green, 2_700),
+  (50, :mm_8, :green, 2_700),
+  (80, :mm_7, :green, 2_100),
+  (40, :mm_8, :green, 2_700),
+  (70, :mm_7, :light_green, 2_100),
+  (30, :mm_6, :pale_yellow, 1_400),
+]
+
+pub fn open_graded_sale() -> OpenSale {
+  (office, gopi) = (secretary(), grower("gopi"))
+  id = call_sale(office)
+  for (kilos, size, color, reserve) in graded_lots {
+    _ = gopi.send(Server.lots.enter(id, Entry { goods: Goods { kilos, size, color }, reserve }))
+  }
+
+  open_sale(office, id)
+  OpenSale { id, office, gopi }
+}
+
+pub fn standing_sizes(member: TestClient, sale: Str) -> List<Text> {
+  member.send(Server.tenders.mine(sale)).entries.size_lines.filter_map(line => {
+    line.max_kilos.map(kilos => "{kilos} kg of {line.size.label}")
+  })
+}
+
+test "size ceilings keep room for the sizes that she wants" {
+  play(() => {
+    (sale, meera) = (open_graded_sale(), buyer("meera"))
+    prices = [2_900, 2_900, 2_200, 2_900, 2_200]
+    has_sizes = each(true, false)
+    sizes: List<(PodSize, Int)> = if has_sizes { [(:mm_8, 100), (:mm_7, 150)] } else { [] }
+    bid(meera, sale.id, 250, 700_000, prices, sizes: sizes)
+    bid(buyer("farida"), sale.id, 50, 200_000, [0, 2_800])
+    kill()
+    start([])
+    close(sale)
+    expect results(sale).join(", ")
+      == if has_sizes {
+        "meera 2900, farida 2800, meera 2200, meera 2900, meera 2200, unsold"
+      } else {
+        "meera 2900, meera 2900, meera 2200, meera 2900, unsold, unsold"
+      }
+  })
+}
+
+test "adding, changing or removing a size ceiling costs her place in a tie" {
+  play(() => {
+    (sale, meera, farida) = (open_graded_sale(), buyer("meera"), buyer("farida"))
+    bid(meera, sale.id, 60, 200_000, [2_800], sizes: [(:mm_8, 60)])
+    bid(farida, sale.id, 60, 200_000, [2_800])
+    (sizes, keeps_place) = each<(List<(PodSize, Int)>, Bool)>(
+      ([(:mm_8, 60)], true),
+      ([(:mm_8, 60), (:mm_6, 30)], false),
+      ([(:mm_8, 61)], false),
+      ([], false),
+    )
+
+    bid(meera, sale.id, 60, 200_000, [2_800], sizes: sizes)
+    close(sale)
+    expect results(sale)[0] == (if keeps_place { "meera 2800" } else { "farida 2800" })
+    slip = meera.send(Server.slips.mine(sale.id)) else panic("she lodged a form")
+    expect slip.lines[0].finding.verdict == (if keeps_place { :won } else { :lost_tie })
+  })
+}
+
+test "the same size ceilings in another order are the same form" {
+  play(() => {
+    (sale, meera) = (open_graded_sale().id, buyer("meera"))
+    bid(meera, sale, 60, 200_000, [2_800], sizes: [(:mm_8, 60), (:mm_6, 30)])
+    sheet = meera.send(Server.tenders.mine(sale))
+    wait(1m)
+    reversed = tenders.Entries { ..sheet.entries, size_lines: sheet.entries.size_lines.reversed() }
+    _ = meera.send(Server.tenders.lodge(sale, calls.Edit.of(sheet.entries, reversed)))
+    expect meera.send(Server.tenders.mine(sale)) == sheet
+  })
+}
+
+test "a late size ceiling is refused, and her slip has just the earlier one" {
+  play(() => {
+    (sale, meera) = (open_graded_sale(), buyer("meera"))
+    bid(meera, sale.id, 60, 200_000, [2_800], sizes: [(:mm_8, 60)])
+    close(sale)
+    expect bid(meera, sale.id, 60, 200_000, [2_800], sizes: [(:mm_8, 60), (:mm_6, 30)]) fails e
+      and e.message.contains("Your earlier form stands.")
+    slip = meera.send(Server.slips.mine(sale.id)) else panic("she lodged a form")
+    expect slip.ceilings.sizes.map((size, most) => "{most} kg of {size.label}") == ["60 kg of 8 mm"]
+  })
+}
+
+test "a ceiling for a size that isn't in the catalog is refused, and her form stands" {
+  play(() => {
+    (sale, meera) = (open_graded_sale().id, buyer("meera"))
+    bid(meera, sale, 60, 200_000, [2_800], sizes: [(:mm_8, 10_000_000), (:mm_6, 1)])
+    sheet = meera.send(Server.tenders.mine(sale))
+    expect bid(meera, sale, 70, 200_000, [2_900], sizes: [(:mm_7_5, 60)]) fails e
+      and e.message == "This sale has no 7.5 mm lots, so that size can't have a ceiling."
+    expect meera.send(Server.tenders.mine(sale)) == sheet
+    expect standing_sizes(meera, sale) == ["10000000 kg of 8 mm", "1 kg of 6 mm"]
+
+    meera.send(Server.tenders.withdraw(sale, Seen.of(sheet)))
+    expect standing_sizes(meera, sale).is_empty()
+  })
+}
