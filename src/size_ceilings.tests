@@ -1,6 +1,7 @@
 // A buyer's ceiling for each pod size, from the form to the slip.
 import calls { Seen }
-import server/scenarios { TestClient, kill, start, wait }
+import test_tabs { BrowserTab, css }
+import server/scenarios { TestClient, anonymous, kill, start, wait }
 import ../share/goods { Color, Goods, PodSize }
 import ../share/measures { Kilos, Price }
 import ./account { secretary }
@@ -117,5 +118,80 @@ test "a ceiling for a size that isn't in the catalog is refused, and her form st
 
     meera.send(Server.tenders.withdraw(sale, Seen.of(sheet)))
     expect standing_sizes(meera, sale).is_empty()
+  })
+}
+
+// ## The slip
+
+pub fn gauges(tab: BrowserTab) -> List<Text> {
+  tab.texts(css(".gauge > :is(span, strong)")).chunks(2).map(pair => pair.join(": "))
+}
+
+test "the slip shows how much of each size she used, also in print" with test_tabs {
+  play(() => {
+    (sale, meera) = (open_graded_sale(), buyer("meera"))
+    prices = [2_900, 2_900, 2_200, 2_900, 2_200]
+    bid(meera, sale.id, 250, 700_000, prices, sizes: [(:mm_8, 100), (:mm_7, 150), (:mm_6, 30)])
+    bid(buyer("farida"), sale.id, 50, 200_000, [0, 2_800])
+    close(sale)
+    tab = meera.open_tab("/sales/{sale.id}/tender")
+    tab.set_printing(each(false, true))
+    expect tab.is_visible("You won 4 lots, 250 kg for ₹6,20,000.")
+    expect gauges(tab) == [
+      "Weight: 250 kg of 250 kg",
+      "Spending: ₹6,20,000 of ₹7,00,000",
+      "8 mm: 100 kg of 100 kg",
+      "7 mm: 150 kg of 150 kg",
+      "6 mm: 0 kg of 30 kg",
+    ]
+
+    expect tab.texts(css(".verdict span")) == [
+      "Yours, from gopi. That left you room for 190 kg, ₹5,26,000 and 40 kg of 8 mm.",
+      "It weighs 50 kg, and your 8 mm ceiling had 40 kg left. It sold at ₹2,800.",
+      "Yours, from gopi. That left you room for 110 kg, ₹3,50,000 and 70 kg of 7 mm.",
+      "Yours, from gopi. That left you room for 70 kg, ₹2,34,000 and 0 kg of 8 mm.",
+      "Yours, from gopi. That left you room for 0 kg, ₹80,000 and 0 kg of 7 mm.",
+    ]
+  })
+}
+
+test "a skipped bid names every ceiling that it didn't fit, and no other" with test_tabs {
+  play(() => {
+    (sale, meera) = (open_graded_sale(), buyer("meera"))
+    bid(meera, sale.id, 100, 300_000, [2_900, 2_900, 2_200, 2_900, 0, 1_500], sizes: [(:mm_8, 70)])
+    close(sale)
+    tab = meera.open_tab("/sales/{sale.id}/tender")
+    expect tab.is_visible("You won 2 lots, 90 kg for ₹2,19,000.")
+    expect tab.texts(css(".verdict span")) == [
+      "Yours, from gopi. That left you room for 40 kg, ₹1,26,000 and 10 kg of 8 mm.",
+      "It weighs 50 kg, and your weight ceiling had 40 kg left. Your 8 mm ceiling had 10 kg left. It came to ₹1,45,000, and your spending ceiling had ₹1,26,000 left. It went unsold.",
+      "It weighs 80 kg, and your weight ceiling had 40 kg left. It came to ₹1,76,000, and your spending ceiling had ₹1,26,000 left. It went unsold.",
+      "It weighs 40 kg, and your 8 mm ceiling had 10 kg left. It went unsold.",
+      "Yours, from gopi. That left you room for 10 kg and ₹81,000.",
+    ]
+  })
+}
+
+test "a bid over its size's ceiling is shown as outbid if it was, and never as under the reserve"
+    with test_tabs {
+  play(() => {
+    (sale, meera) = (open_graded_sale(), buyer("meera"))
+    bid(meera, sale.id, 200, 600_000, [2_800, 2_600], sizes: [(:mm_8, 30)])
+    bid(buyer("farida"), sale.id, 60, 200_000, [2_900])
+    close(sale)
+    tab = meera.open_tab("/sales/{sale.id}/tender")
+    expect tab.texts(css(".verdict > *")) == [
+      "Outbid",
+      "It sold at ₹2,900, which is ₹100 a kilo more.",
+      "Skipped",
+      "It weighs 50 kg, and your 8 mm ceiling had 30 kg left. It went unsold.",
+    ]
+  })
+}
+
+test "the published rules explain size ceilings, with an example" with test_tabs {
+  play(() => {
+    tab = anonymous().open_tab("/rules")
+    expect tab.is_visible("Size ceilings.") and tab.is_visible("An example with size ceilings")
   })
 }

@@ -1,4 +1,5 @@
 // What a set of bids comes to, against its ceilings.
+import ../../share/goods { Goods, PodSize }
 import ../../share/settlement { Ceilings }
 import ./figures
 
@@ -17,7 +18,8 @@ pub fn Total.text(self) -> Text {
   "{@lots.with_noun("lot", "lots")}, {figures.kilos(@kilos)} for {figures.rupees(@rupees)}"
 }
 
-pub view Gauges(used: Total, ceilings: Ceilings) {
+// `won` has the goods of the lots that `used` adds up.
+pub view Gauges(used: Total, won: List<Goods>, ceilings: Ceilings) {
   <div class="gauges">
     <Gauge
       label="Weight"
@@ -29,6 +31,15 @@ pub view Gauges(used: Total, ceilings: Ceilings) {
       share={F64(used.rupees) / F64(ceilings.rupees)}
       reading="{figures.rupees(used.rupees)} of {figures.rupees(ceilings.rupees)}"
     />
+    for size in PodSize.all {
+      most = ceilings.sizes.get(size) else continue
+      kilos = won.filter(it => it.size == size).sum(it => Int(it.kilos))
+      <Gauge
+        label={size.label}
+        share={F64(kilos) / F64(most)}
+        reading="{figures.kilos(kilos)} of {figures.kilos(most)}"
+      />
+    }
   </div>
 }
 

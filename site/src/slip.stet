@@ -39,7 +39,7 @@ pub view StampedSlip(sale_title: Str, slip: Slip) {
       </div>
       <Stamp closed_at={slip.closed_at}/>
     </div>
-    <Gauges used={@won} ceilings={slip.ceilings}/>
+    <Gauges used={@won} won={@wins.map(line => copy line.lot.goods)} ceilings={slip.ceilings}/>
     <Ledger label="Your bids" ids={slip.lines.map(line => line.lot.id)} columns={@columns}>
       view cell(position, field) {
         line = slip.lines.get(position) else return
@@ -83,7 +83,12 @@ fn reason(line: SlipLine) -> Text {
   (room, weight) = (line.finding.room, line.lot.goods.kilos)
   match line.finding.verdict {
     :won => {
-      left = "{kilos(room.kilos - weight)} and {rupees(room.rupees - cost(line))}"
+      (in_weight, in_money) = (kilos(room.kilos - weight), rupees(room.rupees - cost(line)))
+      left = match room.size_kilos {
+        none => "{in_weight} and {in_money}"
+        some(of_size) => "{in_weight}, {in_money} and {kilos(of_size - weight)} of {line.lot.goods.size.label}"
+      }
+
       "Yours, from {line.lot.grower else "its grower"}. That left you room for {left}."
     }
     :outbid(by) => "It sold at {rupees(by)}, which is {rupees(by - line.finding.bid)} a kilo more."

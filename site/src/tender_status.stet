@@ -49,11 +49,8 @@ pub view Outlook(
   live asked = outlook.total(
     lots.filter_map(lot => prices.get(lot.id).map(price => (Int(lot.goods.kilos), Int(price))))
   )
-  live won = outlook.total(
-    findings
-      .filter(it => it.verdict is :won)
-      .map(it => (Int(lots[it.position].goods.kilos), Int(it.bid)))
-  )
+  live wins = findings.filter(it => it.verdict is :won)
+  live won = outlook.total(@wins.map(it => (Int(lots[it.position].goods.kilos), Int(it.bid))))
 
   <dl class="outlook">
     <dt>"You're bidding on"</dt>
@@ -67,7 +64,7 @@ pub view Outlook(
       </dd>
     }
   </dl>
-  if ceilings is some(limits) { <Gauges used={@won} ceilings={limits}/> }
+  if ceilings is some(limits) { <Gauges used={@won} won={@wins.map(it => copy lots[it.position].goods)} ceilings={limits}/> }
   if @won.lots > 0 and @won.lots < @asked.lots {
     <p class="muted">
       "Lots settle in catalog order. If you lose an early one, its room goes to your later bids."
