@@ -150,7 +150,12 @@ test "whatever their role becomes, a member is offered just what the server acce
     may_bid = asha.post_call(tenders.lodging(asha, sale.id, 100, 250_000, [2_200])).status() == 200
     form = asha.open_tab("/sales/{sale.id}/tender")
     expect form.has_text(css(".standing"), "you can change it") == may_bid
-    for field in ["Weight ceiling, in kilos", "Spending ceiling, in ₹", "Price for lot 1"] {
+    for field in [
+      "Weight ceiling, in kilos",
+      "Spending ceiling, in ₹",
+      "Kilos of 7.5 mm",
+      "Price for lot 1",
+    ] {
       expect form.is_enabled(field) == may_bid
     }
 

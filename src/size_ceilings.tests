@@ -12,7 +12,7 @@ import ./main { play }
 import ./people { buyer, grower }
 import ./sales { call_sale }
 import ./slips
-import ./tenders { OpenSale, bid }
+import ./tenders { OpenSale, bid, fill_in, standing_prices }
 
 with scenarios
 
@@ -121,11 +121,73 @@ test "a ceiling for a size that isn't in the catalog is refused, and her form st
   })
 }
 
-// ## The slip
+// ## The form
 
 pub fn gauges(tab: BrowserTab) -> List<Text> {
   tab.texts(css(".gauge > :is(span, strong)")).chunks(2).map(pair => pair.join(": "))
 }
+
+test "the preview obeys her size ceilings, and shows how much of each she'd use" with test_tabs {
+  play(() => {
+    (sale, meera) = (open_graded_sale().id, buyer("meera"))
+    tab = meera.open_tab("/sales/{sale}/tender")
+    expect tab.texts(css(".size-ceilings label"))
+      == ["Kilos of 8 mm", "Kilos of 7 mm", "Kilos of 6 mm"]
+    fill_in(tab, "250", "7,00,000", ["2900", "2900", "2200", "2900", "2200"])
+    expect tab.texts(css(".outlook dd"))[1] == "4 lots, 230 kg for ₹6,11,000"
+
+    tab.type("Kilos of 8 mm", "100")
+    tab.press("enter")
+    expect tab.is_focused("Kilos of 7 mm")
+    tab.type("Kilos of 7 mm", "150")
+    expect tab.texts(css(".outlook dd"))[1] == "4 lots, 250 kg for ₹6,20,000"
+    expect tab.texts(css(".cost > *"))
+      == ["₹1,74,000", "₹1,45,000", "If there's room", "₹1,76,000", "₹1,16,000", "₹1,54,000"]
+    expect gauges(tab)[2..] == ["8 mm: 100 kg of 100 kg", "7 mm: 150 kg of 150 kg"]
+
+    tab.click("Lodge my form")
+    expect standing_sizes(meera, sale) == ["100 kg of 8 mm", "150 kg of 7 mm"]
+    tab.reload()
+    tab.type("Kilos of 8 mm", "")
+    tab.click("Lodge my changes")
+    expect tab.is_visible("Lodged and sealed") and standing_sizes(meera, sale) == ["150 kg of 7 mm"]
+  })
+}
+
+test "a lot that's heavier than its size's ceiling is marked, and the form is accepted"
+    with test_tabs {
+  play(() => {
+    (sale, meera) = (open_graded_sale().id, buyer("meera"))
+    tab = meera.open_tab("/sales/{sale}/tender")
+    fill_in(tab, "200", "600000", ["2800", "2600"])
+    tab.type("Kilos of 8 mm", "50")
+    expect tab.texts(css(".cost > *")) == ["₹1,68,000", "Over your ceiling", "₹1,30,000"]
+    tab.type("Kilos of 8 mm", "30")
+    expect tab.texts(css(".cost small")) == ["Over your ceiling", "Over your ceiling"]
+    tab.click("Lodge my form")
+    expect standing_sizes(meera, sale) == ["30 kg of 8 mm"]
+  })
+}
+
+test "an invalid size ceiling is refused, and her form stands" with test_tabs {
+  play(() => {
+    (sale, meera) = (open_graded_sale().id, buyer("meera"))
+    bid(meera, sale, 60, 200_000, [2_800], sizes: [(:mm_8, 60)])
+    tab = meera.open_tab("/sales/{sale}/tender")
+    expect tab.count(css(".gauge")) == 3
+    tab.type("Price for lot 1", "2900")
+    range = "Enter whole kilos, from 1 to 1,00,00,000."
+    (typed, reason) = each(("0", range), ("2.5", "Enter a whole number."), ("1,00,00,001", range))
+    tab.type("Kilos of 8 mm", typed)
+    expect tab.count(css(".gauge")) == 0
+    tab.click("Lodge my changes")
+    expect tab.texts(css(".size-ceilings .field-error")) == [reason]
+    expect standing_sizes(meera, sale) == ["60 kg of 8 mm"]
+      and standing_prices(meera, sale)[0] == 2_800
+  })
+}
+
+// ## The slip
 
 test "the slip shows how much of each size she used, also in print" with test_tabs {
   play(() => {

@@ -253,6 +253,8 @@ test "Enter goes from the ceilings down to the prices" with test_tabs {
     tab.press_in("Weight ceiling, in kilos", "enter")
     expect tab.is_visible("Not lodged yet") and tab.is_focused("Spending ceiling, in ₹")
     tab.press("enter")
+    expect tab.is_visible("Not lodged yet") and tab.is_focused("Kilos of 7.5 mm")
+    tab.press("enter")
     expect tab.is_visible("Not lodged yet") and tab.is_focused("Price for lot 1")
   })
 }

@@ -2,11 +2,12 @@
 import editing { Draft }
 import router
 import widgets/toasts
-import ../../share/measures { Price }
+import ../../share/goods { PodSize }
+import ../../share/measures { Price, WeightCeiling }
 import ../../share/settlement { Ceilings, Form }
 import ../../share/verdicts { Finding }
 import ../../src/catalog { ListedLot }
-import ../../src/tenders { Entries, Line, Sheet }
+import ../../src/tenders { Entries, Line, Sheet, SizeLine }
 import ./figures
 import ./layout { Field }
 import ./ledger { Ledger }
@@ -18,6 +19,7 @@ import ./wording
 pub view TenderForm(sale_id: Text, lots: List<ListedLot>, sheet: Sheet, may_bid: Bool) {
   var draft = Draft.of(sheet.entries)
   live is_changed = @draft.value() != sheet.entries
+  live sizes = PodSize.all.filter(size => lots.any(lot => lot.goods.size == size))
   live prices = prices_in(@draft)
   live ceilings = ceilings_in(@draft)
   live findings = @ceilings.map(limits => {
@@ -32,6 +34,11 @@ pub view TenderForm(sale_id: Text, lots: List<ListedLot>, sheet: Sheet, may_bid:
     ledger.column("price", "Your ₹ a kilo", numeric: true),
     ledger.column("cost", "Comes to", numeric: true),
   ]
+
+  // After the last size come the prices.
+  fn focus_size(turn: Int) {
+    if @sizes.get(turn) is some(size) { Window.focus("ceiling-{size.name}") } else { Window.focus("price-1") }
+  }
 
   task warn_before_leaving {
     run while @is_changed
@@ -50,7 +57,18 @@ pub view TenderForm(sale_id: Text, lots: List<ListedLot>, sheet: Sheet, may_bid:
   >
     <div class="paper">
       <Letterhead title="Sealed tender"/>
-      <CeilingFields entries={edit @draft} may_bid={may_bid}/>
+      <CeilingFields entries={edit @draft} may_bid={may_bid} on.next={focus_size(0)}/>
+      <fieldset class="size-ceilings">
+        <legend>"A ceiling for each pod size, if you want one"</legend>
+        for turn, size in @sizes key turn {
+          <SizeField
+            size={size}
+            may_bid={may_bid}
+            line={edit @draft.size_lines[Int(size)]}
+            on.next={focus_size(turn + 1)}
+          />
+        }
+      </fieldset>
       <Ledger label="Your prices" ids={lots.map(lot => lot.id)} columns={@columns}>
         view cell(position, field) {
           lot = lots.get(position) else return
@@ -99,13 +117,19 @@ fn prices_in(entries: Draft<Entries>) -> Map<Text, Price> {
   prices
 }
 
+// It's none while a size's ceiling is invalid too, since a preview that ignored one would mislead.
 fn ceilings_in(entries: Draft<Entries>) -> Ceilings? {
-  Ceilings { kilos: try entries.max_kilos.value(), rupees: try entries.max_rupees.value() }
+  var sizes = Map<PodSize, WeightCeiling>()
+  for line in try entries.size_lines.value() {
+    if line.max_kilos is some(kilos) { sizes[line.size] = kilos }
+  }
+
+  Ceilings { kilos: try entries.max_kilos.value(), rupees: try entries.max_rupees.value(), sizes }
 }
 
 // In these and in the prices, Enter goes on to the next field, as in a ledger, and doesn't lodge a
 // form that's half filled in.
-view CeilingFields(edit entries: Draft<Entries>, may_bid: Bool) {
+view CeilingFields(edit entries: Draft<Entries>, may_bid: Bool, on.next) {
   <div class="pair">
     <Field
       label="Weight ceiling, in kilos"
@@ -138,10 +162,27 @@ view CeilingFields(edit entries: Draft<Entries>, may_bid: Bool) {
       value={edit @entries.max_rupees}
       on.keydown.enter={
         event.prevent_default()
-        Window.focus("price-1")
+        on.next()
       }
     />
   </div>
+}
+
+view SizeField(size: PodSize, may_bid: Bool, edit line: Draft<SizeLine>, on.next) {
+  <Field
+    id="ceiling-{size.name}"
+    label="Kilos of {size.label}"
+    placeholder="No limit"
+    inputmode="numeric"
+    enterkeyhint="next"
+    autocomplete="off"
+    disabled={not may_bid}
+    value={edit @line.max_kilos}
+    on.keydown.enter={
+      event.prevent_default()
+      on.next()
+    }
+  />
 }
 
 view PriceField(lot: ListedLot, is_last: Bool, may_bid: Bool, edit line: Draft<Line>) {
@@ -163,10 +204,14 @@ view PriceField(lot: ListedLot, is_last: Bool, may_bid: Bool, edit line: Draft<L
 
 view Cost(lot: ListedLot, price: Price, ceilings: Ceilings?, finding: Finding?) {
   live cost = Int(lot.goods.kilos) * price
+  live is_over = ceilings is some(limits)
+    and (lot.goods.kilos > limits.kilos
+      or @cost > limits.rupees
+      or (limits.sizes.get(lot.goods.size) is some(most) and lot.goods.kilos > most))
 
   <span class="cost">
     <span>{figures.rupees(@cost)}</span>
-    if ceilings is some(limits) and (lot.goods.kilos > limits.kilos or @cost > limits.rupees) {
+    if @is_over {
       <small class="danger">"Over your ceiling"</small>
     } else if finding?.verdict is some(:skipped(_)) {
       <small class="muted">"If there's room"</small>
