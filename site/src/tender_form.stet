@@ -2,7 +2,7 @@
 import editing { Draft }
 import router
 import widgets/toasts
-import ../../share/goods { PodSize }
+import ../../share/goods { Color, PodSize }
 import ../../share/measures { Price, WeightCeiling }
 import ../../share/settlement { Ceilings, Form }
 import ../../share/verdicts { Finding }
@@ -11,6 +11,7 @@ import ../../src/tenders { Entries, Line, Sheet, SizeLine }
 import ./figures
 import ./layout { Field }
 import ./ledger { Ledger }
+import ./narrowing { Narrowing, NarrowingFields }
 import ./pod { Pods }
 import ./stationery { Letterhead }
 import ./tender_status { Outlook, Standing, WithdrawButton }
@@ -18,8 +19,18 @@ import ./wording
 
 pub view TenderForm(sale_id: Text, lots: List<ListedLot>, sheet: Sheet, may_bid: Bool) {
   var draft = Draft.of(sheet.entries)
+  var choice = Narrowing {}
+  var begun_from = sheet.entries.lines  // what stood when she last had no changes
   live is_changed = @draft.value() != sheet.entries
   live sizes = PodSize.all.filter(size => lots.any(lot => lot.goods.size == size))
+  live colors = Color.all.filter(color => lots.any(lot => lot.goods.color == color))
+  live shown = lots.filter(lot => @choice.shows(lot.goods))
+  live hidden = lots.filter(lot => not @choice.shows(lot.goods)).map(lot => lot.number - 1)
+  live hidden_prices = @hidden.count(at => is_written(@draft.lines[at]))
+  live hides_obstacle = @hidden.any(at => {
+    stops_lodging(@draft.lines[at], @begun_from[at], sheet.entries.lines[at])
+  })
+
   live prices = prices_in(@draft)
   live ceilings = ceilings_in(@draft)
   live findings = @ceilings.map(limits => {
@@ -37,7 +48,25 @@ pub view TenderForm(sale_id: Text, lots: List<ListedLot>, sheet: Sheet, may_bid:
 
   // After the last size come the prices.
   fn focus_size(turn: Int) {
-    if @sizes.get(turn) is some(size) { Window.focus("ceiling-{size.name}") } else { Window.focus("price-1") }
+    if @sizes.get(turn) is some(size) { Window.focus("ceiling-{size.name}") } else { focus_price_after(0) }
+  }
+
+  fn focus_price_after(number: Int) {
+    next = @shown.first_where(lot => lot.number > number and not lot.is_mine) else return
+    Window.focus("price-{next.number}")
+  }
+
+  // What's wrong with a price is said beside its field only if that has been drawn.
+  fn show_every_lot() {
+    @choice = Narrowing {}
+    _ = await Window.next_frame()
+  }
+
+  task note_beginning {
+    run while not @is_changed
+    restart on sheet.entries
+
+    @begun_from = sheet.entries.lines
   }
 
   task warn_before_leaving {
@@ -51,7 +80,12 @@ pub view TenderForm(sale_id: Text, lots: List<ListedLot>, sheet: Sheet, may_bid:
     edits={edit @draft}
     key={sale_id}
     on.submit={
-      await Server.tenders.lodge(sale_id, form)
+      if @hides_obstacle { await show_every_lot() }
+      await Server.tenders.lodge(sale_id, form) catch refusal {
+        if refusal.code == "changed_elsewhere" { await show_every_lot() }
+        fail refusal
+      }
+
       toasts.show("Your form is lodged and sealed.", kind: :success)
     }
   >
@@ -69,9 +103,18 @@ pub view TenderForm(sale_id: Text, lots: List<ListedLot>, sheet: Sheet, may_bid:
           />
         }
       </fieldset>
-      <Ledger label="Your prices" ids={lots.map(lot => lot.id)} columns={@columns}>
-        view cell(position, field) {
-          lot = lots.get(position) else return
+      <div class="tools screen-only">
+        <NarrowingFields sizes={@sizes} colors={@colors} choice={edit @choice}/>
+      </div>
+      <p class="narrowed" role="status">
+        if not @hidden.is_empty() {
+          "Showing {@shown.size} of {lots.size.with_noun("lot", "lots")}. {hidden_note(@hidden_prices)}"
+        }
+      </p>
+      <Ledger label="Your prices" ids={@shown.map(lot => lot.id)} columns={@columns} empty="No lot has that size and color.">
+        view cell(row, field) {
+          lot = @shown.get(row) else return
+          position = lot.number - 1
           match field {
             "lot" => <span class="lot-number">"{lot.number}"</span>
             "pods" => <Pods goods={lot.goods}/>
@@ -79,9 +122,9 @@ pub view TenderForm(sale_id: Text, lots: List<ListedLot>, sheet: Sheet, may_bid:
             "price" => if position < @draft.lines.size {
               <PriceField
                 lot={lot}
-                is_last={lot.number == lots.size}
                 may_bid={may_bid}
                 line={edit @draft.lines[position]}
+                on.next={focus_price_after(lot.number)}
               />
             }
             else => if @prices.get(lot.id) is some(price) {
@@ -106,6 +149,23 @@ pub view TenderForm(sale_id: Text, lots: List<ListedLot>, sheet: Sheet, may_bid:
       }
     </aside>
   </form>
+}
+
+// Whether she has typed anything for the lot, even if that isn't a valid price.
+fn is_written(line: Draft<Line>) -> Bool { not line.price.text().is_blank() }
+
+// The price is invalid, or she has changed it both here and on another device.
+fn stops_lodging(line: Draft<Line>, begun_from: Line, standing: Line) -> Bool {
+  typed = line.value() else return true
+  typed != standing and standing != begun_from
+}
+
+fn hidden_note(priced: Int) -> Text {
+  match priced {
+    0 => "No priced lots are hidden."
+    1 => "1 priced lot is hidden, and still counts."
+    else => "{priced} priced lots are hidden, and still count."
+  }
 }
 
 fn prices_in(entries: Draft<Entries>) -> Map<Text, Price> {
@@ -185,7 +245,7 @@ view SizeField(size: PodSize, may_bid: Bool, edit line: Draft<SizeLine>, on.next
   />
 }
 
-view PriceField(lot: ListedLot, is_last: Bool, may_bid: Bool, edit line: Draft<Line>) {
+view PriceField(lot: ListedLot, may_bid: Bool, edit line: Draft<Line>, on.next) {
   <input
     id="price-{lot.number}"
     aria-label="Price for lot {lot.number}"
@@ -197,7 +257,7 @@ view PriceField(lot: ListedLot, is_last: Bool, may_bid: Bool, edit line: Draft<L
     value={edit @line.price}
     on.keydown.enter={
       event.prevent_default()
-      if not is_last { Window.focus("price-{lot.number + 1}") }
+      on.next()
     }
   />
 }

@@ -1,0 +1,102 @@
+// Narrowing the tender form, and pricing many lots at once.
+import test_tabs { BrowserTab, css }
+import server/scenarios { wait }
+import ./lots { column }
+import ./main { play }
+import ./people { buyer, id_of }
+import ./size_ceilings { open_graded_sale }
+import ./tenders { bid, fill_in, standing_prices }
+
+with scenarios
+with test_tabs
+
+pub fn narrow(tab: BrowserTab, size: Str, color: Str = "Any color") {
+  tab.type("Show pod size", size)
+  tab.type("Show color", color)
+}
+
+test "narrowing only hides lots, whose prices still count and are lodged" {
+  play(() => {
+    (sale, meera) = (open_graded_sale().id, buyer("meera"))
+    tab = meera.open_tab("/sales/{sale}/tender")
+    narrow(tab, "Any size", color: "Green")
+    expect column(tab, 1) == ["2", "3", "4"]
+    expect tab.is_visible("Showing 3 of 6 lots. No priced lots are hidden.")
+    narrow(tab, "Any size")
+    fill_in(tab, "100", "700000", ["2900", "2950"])
+
+    narrow(tab, "7 mm", color: "Green")
+    expect column(tab, 1) == ["3"] and tab.value("Price for lot 3") == ""
+    tab.type("Price for lot 3", "2200")
+    expect tab.is_visible("Showing 1 of 6 lots. 2 priced lots are hidden, and still count.")
+    expect tab.texts(css(".cost > *")) == ["₹1,76,000", "If there's room"]
+    expect tab.texts(css(".outlook dd"))
+      == ["3 lots, 190 kg for ₹4,97,500", "1 lot, 60 kg for ₹1,74,000"]
+
+    narrow(tab, "6 mm", color: "Green")
+    expect tab.is_visible("No lot has that size and color.")
+    tab.click("Lodge my form")
+    expect standing_prices(meera, sale) == [2_900, 2_950, 2_200, 0, 0, 0]
+    narrow(tab, "8 mm")
+    expect tab.is_visible("Lodged and sealed") and tab.value("Price for lot 2") == "2950"
+    expect tab.is_visible("Showing 3 of 6 lots. 1 priced lot is hidden, and still counts.")
+  })
+}
+
+test "Enter moves to the next lot shown" {
+  play(() => {
+    tab = buyer("meera").open_tab("/sales/{open_graded_sale().id}/tender")
+    narrow(tab, "7 mm")
+    tab.press_in("Kilos of 6 mm", "enter")
+    expect tab.is_focused("Price for lot 3")
+    narrow(tab, "8 mm")
+    tab.press_in("Price for lot 2", "enter")
+    expect tab.is_focused("Price for lot 4")
+    tab.press("enter")
+    expect tab.is_focused("Price for lot 4") and tab.is_visible("Not lodged yet")
+  })
+}
+
+test "a hidden lot whose price stops the lodging is brought into view, with the reason" {
+  play(() => {
+    (sale, meera) = (open_graded_sale().id, buyer("meera"))
+    bid(meera, sale, 60, 200_000, [2_800])
+    tab = meera.open_tab("/sales/{sale}/tender")
+    tab.type("Price for lot 6", "0")
+    narrow(tab, "8 mm")
+    tab.click("Lodge my changes")
+    wait(1s)
+    expect tab.is_focused("Price for lot 6")
+    expect tab.texts(css("tr:has(#price-6) .field-error"))
+      == ["Enter whole rupees a kilo, from 1 to 1,00,000."]
+    expect standing_prices(meera, sale) == [2_800, 0, 0, 0, 0, 0]
+  })
+}
+
+test "so is one whose price she has also changed on another device" {
+  play(() => {
+    (sale, meera) = (open_graded_sale().id, buyer("meera"))
+    bid(meera, sale, 60, 200_000, [2_800, 0, 0, 0, 0, 1_500])
+    tab = meera.open_tab("/sales/{sale}/tender")
+    tab.type("Price for lot 6", "1600")
+    narrow(tab, "8 mm")
+
+    // The page hears of the other change before she presses, or else from the refusal.
+    is_overtaken = each(false, true)
+    if is_overtaken {
+      tab.set_network(:late_request(1s))
+      tab.click("Lodge my changes")
+    }
+
+    bid(meera, sale, 60, 200_000, [2_800, 0, 0, 0, 0, 1_700])
+    wait(5s)
+    tab.set_network(:ok)
+    if not is_overtaken { tab.click("Lodge my changes") }
+    wait(1s)
+    expect standing_prices(meera, sale)[5] == 1_700 and tab.value("Price for lot 6") == "1600"
+    expect tab.has_text(css("tr:has(#price-6)"), "This changed to “1700” while you were editing.")
+    tab.click("Keep mine")
+    tab.click("Lodge my changes")
+    expect standing_prices(meera, sale)[5] == 1_600
+  })
+}
