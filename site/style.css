@@ -90,6 +90,12 @@ form.tender { display: grid; grid-template-columns: minmax(0, 1fr) 19rem; align-
 .tender input { border-width: 0 0 1px; border-radius: 0; background: color-mix(in srgb, var(--ink) 6%, transparent); box-shadow: none; color: var(--ink); font-family: var(--font-heading); font-size: 1.2rem; font-style: italic }
 .size-ceilings { display: grid; grid-template-columns: repeat(auto-fill, minmax(6.25rem, 1fr)); align-items: start; gap: 0.75rem 1rem }
 .size-ceilings input { min-width: 0 }
+.tools { display: grid; grid-template-columns: repeat(auto-fit, minmax(8rem, 1fr)); align-items: start; gap: 0.75rem 1rem; padding-top: 1rem; border-top: 1px solid var(--rule) }
+.tools .row { grid-column: 1 / -1 }
+.tools input { min-width: 0 }
+.shown-note { color: var(--muted-foreground) }
+.shown-note p { margin: 0 }
+.shown-note:not(:has(p)) { margin-top: -1.25rem }
 .tender td input { width: 6.5rem; text-align: end }
 .cost { display: inline-grid; min-width: 7.25rem; line-height: 1.2 }
 .standing h2 { display: flex; align-items: center; gap: 0.4rem; margin-bottom: 0.25rem; font-size: 1.05rem }

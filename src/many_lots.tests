@@ -1,9 +1,12 @@
 // Narrowing the tender form, and pricing many lots at once.
 import test_tabs { BrowserTab, css }
 import server/scenarios { wait }
-import ./lots { column }
+import ./account { secretary }
+import ./desk { open_sale }
+import ./lots { column, enter_lot }
 import ./main { play }
-import ./people { buyer, id_of }
+import ./people { buyer, grower, id_of }
+import ./sales { call_sale }
 import ./size_ceilings { open_graded_sale }
 import ./tenders { bid, fill_in, standing_prices }
 
@@ -13,6 +16,15 @@ with test_tabs
 pub fn narrow(tab: BrowserTab, size: Str, color: Str = "Any color") {
   tab.type("Show pod size", size)
   tab.type("Show color", color)
+}
+
+pub fn write(tab: BrowserTab, price: Str) {
+  tab.type("One price, in ₹ a kilo", price)
+  tab.click("Write on blank lots shown")
+}
+
+pub fn typed_prices(tab: BrowserTab) -> List<Text> {
+  column(tab, 1).map(number => tab.value("Price for lot {number}"))
 }
 
 test "narrowing only hides lots, whose prices still count and are lodged" {
@@ -98,5 +110,81 @@ test "so is one whose price she has also changed on another device" {
     tab.click("Keep mine")
     tab.click("Lodge my changes")
     expect standing_prices(meera, sale)[5] == 1_600
+  })
+}
+
+test "she prices a size at a time, lodges, and clears one size without lodging" {
+  play(() => {
+    (sale, meera) = (open_graded_sale().id, buyer("meera"))
+    tab = meera.open_tab("/sales/{sale}/tender")
+    fill_in(tab, "250", "7,00,000", ["", "2950"])
+    narrow(tab, "8 mm")
+    write(tab, "2,900")
+    expect tab.is_visible("Priced 2 lots at ₹2,900.") and column(tab, 1) == ["1", "2", "4"]
+    expect typed_prices(tab) == ["2900", "2950", "2900"]
+
+    narrow(tab, "7 mm", color: "Green")
+    expect not tab.is_visible("Priced 2 lots at ₹2,900.") and column(tab, 1) == ["3"]
+    tab.type("One price, in ₹ a kilo", "2200")
+    tab.press("enter")
+    expect tab.texts(css(".shown-note p")) == [
+      "Priced 1 lot at ₹2,200.",
+      "Showing 1 of 6 lots. 3 priced lots are hidden, and still count.",
+    ]
+
+    expect tab.texts(css(".outlook dd"))[0] == "4 lots, 230 kg for ₹6,13,500"
+    expect meera.send(Server.tenders.mine(sale)).lodged_at is none
+    tab.click("Lodge my form")
+    expect standing_prices(meera, sale) == [2_900, 2_950, 2_200, 2_900, 0, 0]
+
+    narrow(tab, "8 mm")
+    tab.click("Clear prices shown")
+    expect tab.is_visible("Cleared 3 prices.") and tab.is_visible("Changes not lodged")
+    narrow(tab, "Any size")
+    expect typed_prices(tab) == ["", "", "2200", "", "", ""]
+    expect standing_prices(meera, sale) == [2_900, 2_950, 2_200, 2_900, 0, 0]
+
+    write(tab, "2000")
+    tab.click("Lodge my changes")
+    expect standing_prices(meera, sale) == [2_000, 2_000, 2_200, 2_000, 2_000, 2_000]
+  })
+}
+
+test "an invalid price writes nothing, says why, and doesn't stop her from lodging" {
+  play(() => {
+    (sale, meera) = (open_graded_sale().id, buyer("meera"))
+    tab = meera.open_tab("/sales/{sale}/tender")
+    fill_in(tab, "250", "700000", ["2900"])
+    range = "Enter whole rupees a kilo, from 1 to 1,00,000."
+    (price, reason) = each(
+      ("0", range),
+      ("1,00,001", range),
+      ("2.5", "Enter a whole number."),
+      ("", "This is required."),
+    )
+    write(tab, price)
+    expect tab.texts(css(".tools .field-error")) == [reason]
+    expect typed_prices(tab) == ["2900", "", "", "", "", ""]
+    tab.click("Lodge my form")
+    expect standing_prices(meera, sale) == [2_900, 0, 0, 0, 0, 0]
+  })
+}
+
+test "writing passes over her own lots and a mistyped price, which clearing removes" {
+  play(() => {
+    (office, gopi, gita) = (secretary(), grower("gopi"), grower("gita"))
+    sale = call_sale(office)
+    for member in [copy gopi, copy gita, copy gopi, gopi] { _ = enter_lot(member, sale, 50) }
+    open_sale(office, sale)
+    office.send(Server.people.set_role(id_of(office, "gita"), :buyer))
+    tab = gita.open_tab("/sales/{sale}/tender")
+    tab.press_in("Price for lot 1", "enter")
+    expect tab.is_focused("Price for lot 3")
+    tab.type("Price for lot 3", "21oo")
+    write(tab, "2200")
+    expect tab.is_visible("Priced 2 lots at ₹2,200.")
+    expect typed_prices(tab) == ["2200", "", "21oo", "2200"]
+    tab.click("Clear prices shown")
+    expect tab.is_visible("Cleared 3 prices.") and typed_prices(tab) == ["", "", "", ""]
   })
 }

@@ -159,6 +159,8 @@ test "whatever their role becomes, a member is offered just what the server acce
       expect form.is_enabled(field) == may_bid
     }
 
+    expect form.is_visible("Write on blank lots shown") == may_bid
+
     may_enter = gopi.post_call(Server.lots.enter(next, lots.entry(60))).status() == 200
     tab = gopi.open_tab("/")
     expect tab.is_visible("Enter lots") == may_enter

@@ -265,10 +265,10 @@ test "Enter in any field leaves the form that stands as it was" with test_tabs {
     if each(false, true) { bid(asha, sale, 60, 200_000, [2_000]) }
     standing = asha.send(Server.tenders.mine(sale))
     tab = asha.open_tab("/sales/{sale}/tender")
-    fill_in(tab, "100", "250000", ["2100"])
 
     // Tab finds every field on the way to the button, including any that's added later.
     for stops in 0..20 {
+      fill_in(tab, "100", "250000", ["2100"])  // One of the stops clears the prices.
       tab.focus("Weight ceiling, in kilos")
       for _ in 0..stops { tab.press("tab") }
       if tab.is_focused(css(".tender button.primary")) { break }

@@ -86,7 +86,8 @@ fn reason(line: SlipLine) -> Text {
       (in_weight, in_money) = (kilos(room.kilos - weight), rupees(room.rupees - cost(line)))
       left = match room.size_kilos {
         none => "{in_weight} and {in_money}"
-        some(of_size) => "{in_weight}, {in_money} and {kilos(of_size - weight)} of {line.lot.goods.size.label}"
+        some(of_size) =>
+          "{in_weight}, {in_money} and {kilos(of_size - weight)} of {line.lot.goods.size.label}"
       }
 
       "Yours, from {line.lot.grower else "its grower"}. That left you room for {left}."

@@ -11,6 +11,7 @@ import ../../src/tenders { Entries, Line, Sheet, SizeLine }
 import ./figures
 import ./layout { Field }
 import ./ledger { Ledger }
+import ./many_prices { is_written }
 import ./narrowing { Narrowing, NarrowingFields }
 import ./pod { Pods }
 import ./stationery { Letterhead }
@@ -20,6 +21,7 @@ import ./wording
 pub view TenderForm(sale_id: Text, lots: List<ListedLot>, sheet: Sheet, may_bid: Bool) {
   var draft = Draft.of(sheet.entries)
   var choice = Narrowing {}
+  var report = ""                       // on the last writing or clearing of the lots shown
   var begun_from = sheet.entries.lines  // what stood when she last had no changes
   live is_changed = @draft.value() != sheet.entries
   live sizes = PodSize.all.filter(size => lots.any(lot => lot.goods.size == size))
@@ -48,7 +50,11 @@ pub view TenderForm(sale_id: Text, lots: List<ListedLot>, sheet: Sheet, may_bid:
 
   // After the last size come the prices.
   fn focus_size(turn: Int) {
-    if @sizes.get(turn) is some(size) { Window.focus("ceiling-{size.name}") } else { focus_price_after(0) }
+    if @sizes.get(turn) is some(size) {
+      Window.focus("ceiling-{size.name}")
+    } else {
+      focus_price_after(0)
+    }
   }
 
   fn focus_price_after(number: Int) {
@@ -60,6 +66,14 @@ pub view TenderForm(sale_id: Text, lots: List<ListedLot>, sheet: Sheet, may_bid:
   fn show_every_lot() {
     @choice = Narrowing {}
     _ = await Window.next_frame()
+  }
+
+  fn write_prices(price: Price) { @report = many_prices.write(edit @draft, @shown, price) }
+
+  task forget_report {
+    restart on @choice
+
+    @report = ""
   }
 
   task note_beginning {
@@ -105,13 +119,37 @@ pub view TenderForm(sale_id: Text, lots: List<ListedLot>, sheet: Sheet, may_bid:
       </fieldset>
       <div class="tools screen-only">
         <NarrowingFields sizes={@sizes} colors={@colors} choice={edit @choice}/>
-      </div>
-      <p class="narrowed" role="status">
-        if not @hidden.is_empty() {
-          "Showing {@shown.size} of {lots.size.with_noun("lot", "lots")}. {hidden_note(@hidden_prices)}"
+        if may_bid {
+          <Field
+            label="One price, in ₹ a kilo"
+            form="many-prices"
+            name="price"
+            inputmode="numeric"
+            autocomplete="off"
+            on.input={@report = ""}
+          />
+          <div class="row">
+            <button form="many-prices">"Write on blank lots shown"</button>
+            <button type="button" on.click={@report = many_prices.clear(edit @draft, @shown)}>
+              "Clear prices shown"
+            </button>
+          </div>
         }
-      </p>
-      <Ledger label="Your prices" ids={@shown.map(lot => lot.id)} columns={@columns} empty="No lot has that size and color.">
+      </div>
+      <div class="shown-note" role="status">
+        if not @report.is_empty() { <p class="screen-only">{@report}</p> }
+        if not @hidden.is_empty() {
+          <p>
+            "Showing {@shown.size} of {lots.size.with_noun("lot", "lots")}. {hidden_note(@hidden_prices)}"
+          </p>
+        }
+      </div>
+      <Ledger
+        label="Your prices"
+        ids={@shown.map(lot => lot.id)}
+        columns={@columns}
+        empty="No lot has that size and color."
+      >
         view cell(row, field) {
           lot = @shown.get(row) else return
           position = lot.number - 1
@@ -143,16 +181,24 @@ pub view TenderForm(sale_id: Text, lots: List<ListedLot>, sheet: Sheet, may_bid:
         <button class="primary">"Lodge my form"</button>
       } else if @is_changed {
         if may_bid { <button class="primary">"Lodge my changes"</button> }
-        <button type="button" on.click={form.reset()}>"Discard my changes"</button>
+        <button
+          type="button"
+          on.click={
+            form.reset()
+            @report = ""
+          }
+        >
+          "Discard my changes"
+        </button>
       } else {
         <WithdrawButton sale_id={sale_id} sheet={sheet}/>
       }
     </aside>
   </form>
-}
 
-// Whether she has typed anything for the lot, even if that isn't a valid price.
-fn is_written(line: Draft<Line>) -> Bool { not line.price.text().is_blank() }
+  // Forms can't nest, so this one's fields name it. They then never lodge the tender, or stop it.
+  <form id="many-prices" hidden on.submit={write_prices(form)}></form>
+}
 
 // The price is invalid, or she has changed it both here and on another device.
 fn stops_lodging(line: Draft<Line>, begun_from: Line, standing: Line) -> Bool {

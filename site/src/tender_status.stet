@@ -64,7 +64,9 @@ pub view Outlook(
       </dd>
     }
   </dl>
-  if ceilings is some(limits) { <Gauges used={@won} won={@wins.map(it => copy lots[it.position].goods)} ceilings={limits}/> }
+  if ceilings is some(limits) {
+    <Gauges used={@won} won={@wins.map(it => copy lots[it.position].goods)} ceilings={limits}/>
+  }
   if @won.lots > 0 and @won.lots < @asked.lots {
     <p class="muted">
       "Lots settle in catalog order. If you lose an early one, its room goes to your later bids."
