@@ -53,7 +53,7 @@ None.
 - She can write one price on the lots shown that have none, apart from her own, and is told how many it priced. An invalid price writes nothing, and says why. She can also clear the prices of the lots shown. Neither lodges anything. A lot counts as priced if anything is typed for it, even if that isn't a valid price.
 - The preview marks a lot "Over your ceiling" if it alone is beyond one of her ceilings, and "If there's room" if her earlier bids squeeze it out. It doesn't say what she'd win while a total ceiling is blank or any ceiling is invalid.
 - On a phone, whether her form is lodged and what she'd win stay in sight, and don't cover the field that she's in.
-- What a buyer has typed but not lodged is kept on her device, so that a reload usually brings it back. Signing out erases it. A reserve is never kept there.
+- What a buyer has typed but not lodged is kept on her device, so that a reload usually brings it back, with the prices of lots that were hidden. The narrowing isn't kept. Signing out erases it, and so does choosing to leave without it, or seeing her part of the sale once it has closed. A reserve is never kept there.
 - On the form, Enter moves through the ceilings and then the lots shown, passing over her own. In the price for many lots, it writes that price. Only the form's button lodges it.
 - A lodged form stands even if its buyer is then disabled or given another role. So does a grower's lot. In another role, she can withdraw her form but not change it, and he can change or withdraw his lots but not enter more.
 - A secretary with a form or a lot in a sale can still read its desk, which tells her why she can't run it. She can run it once she has withdrawn them. A change of role is never refused for this, so nobody else learns whether she has lodged.

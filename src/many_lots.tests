@@ -2,12 +2,13 @@
 import test_tabs { BrowserTab, css }
 import server/scenarios { wait }
 import ./account { secretary }
+import ./closing { close }
 import ./desk { open_sale }
 import ./lots { column, enter_lot }
 import ./main { play }
 import ./people { buyer, grower, id_of }
 import ./sales { call_sale }
-import ./size_ceilings { open_graded_sale }
+import ./size_ceilings { open_graded_sale, standing_sizes }
 import ./tenders { bid, fill_in, standing_prices }
 
 with scenarios
@@ -186,5 +187,69 @@ test "writing passes over her own lots and a mistyped price, which clearing remo
     expect typed_prices(tab) == ["2200", "", "21oo", "2200"]
     tab.click("Clear prices shown")
     expect tab.is_visible("Cleared 3 prices.") and typed_prices(tab) == ["", "", "", ""]
+  })
+}
+
+// ## What's kept on her device
+
+fn begin_form(tab: BrowserTab) {
+  fill_in(tab, "250", "700000", ["", "2950"])
+  tab.type("Kilos of 8 mm", "100")
+  narrow(tab, "7 mm")
+  write(tab, "2200")
+  wait(2s)
+}
+
+fn kept_drafts(tab: BrowserTab) -> Int { (tab.stored_keys(:unsent) + tab.stored_keys(:local)).size }
+
+test "a reload brings back her size ceilings, and prices that were hidden or written at once" {
+  play(() => {
+    (sale, meera) = (open_graded_sale().id, buyer("meera"))
+    tab = meera.open_tab("/sales/{sale}/tender")
+    begin_form(tab)
+    tab.reload()
+    expect typed_prices(tab) == ["", "2950", "2200", "", "2200", ""]
+    tab.click("Lodge my form")
+    expect standing_sizes(meera, sale) == ["100 kg of 8 mm"] and kept_drafts(tab) == 0
+
+    narrow(tab, "7 mm")
+    tab.click("Clear prices shown")
+    wait(2s)
+    tab.reload()
+    expect typed_prices(tab) == ["", "2950", "", "", "", ""]
+      and tab.is_visible("Changes not lodged")
+    expect standing_prices(meera, sale) == [0, 2_950, 2_200, 0, 2_200, 0]
+  })
+}
+
+test "leaving without her changes, signing out or the closing erases them" {
+  play(() => {
+    sale = open_graded_sale()
+    tab = buyer("meera").open_tab("/sales/{sale.id}/tender")
+    begin_form(tab)
+    expect kept_drafts(tab) == 1
+    match each("leave", "sign out", "close", "close unseen") {
+      "leave" => {
+        tab.click("Catalog")
+        tab.click("Leave")
+        expect tab.address() == "/sales/{sale.id}"
+        tab.click("Your tender")
+        expect typed_prices(tab) == ["", "", "", "", "", ""] and tab.value("Kilos of 8 mm") == ""
+      }
+      "sign out" => {
+        tab.set_allowed(:dialogs, true)
+        tab.click("Sign out")
+      }
+      "close" => close(sale)
+      else => {
+        tab.set_network(:offline)
+        close(sale)
+        tab.set_network(:ok)
+        tab.reload()
+      }
+    }
+
+    wait(3s)
+    expect kept_drafts(tab) == 0
   })
 }

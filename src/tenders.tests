@@ -203,6 +203,7 @@ test "a buyer lodges her form, discards one change, lodges another and withdraws
     expect tab.is_visible("Changes not lodged")
     tab.click("Catalog")
     expect tab.address() == "/sales/{sale}/tender"
+    tab.click("Stay")
     tab.click("Discard my changes")
     expect tab.value("Price for lot 2") == "" and tab.is_visible("Lodged and sealed")
 

@@ -14,8 +14,8 @@ import ./sales_screen
 import ./tender_screen
 import ./welcome { Welcome }
 
-// The page's settings, which an ordinary app leaves as they are.
-const config = site.Config {}
+// A form that isn't lodged is as secret as one that is, and a device may be shared.
+const config = site.Config { erase_unsent_at_sign_out: true }
 
 // This takes a screen's place if there's no such address, or if a query that the screen awaits is
 // refused.

@@ -1,6 +1,8 @@
 // The ruled form on which a buyer writes her prices and ceilings.
+import drafts
 import editing { Draft }
 import router
+import widgets/dialog
 import widgets/toasts
 import ../../share/goods { Color, PodSize }
 import ../../share/measures { Price, WeightCeiling }
@@ -18,12 +20,15 @@ import ./stationery { Letterhead }
 import ./tender_status { Outlook, Standing, WithdrawButton }
 import ./wording
 
+const leaving_question = "Your changes haven't been lodged. Leave without them?"
+
 pub view TenderForm(sale_id: Text, lots: List<ListedLot>, sheet: Sheet, may_bid: Bool) {
   var draft = Draft.of(sheet.entries)
   var choice = Narrowing {}
   var report = ""                       // on the last writing or clearing of the lots shown
   var begun_from = sheet.entries.lines  // what stood when she last had no changes
   live is_changed = @draft.value() != sheet.entries
+  live leaving = router.hold_before_leaving(@is_changed, leaving_question)
   live sizes = PodSize.all.filter(size => lots.any(lot => lot.goods.size == size))
   live colors = Color.all.filter(color => lots.any(lot => lot.goods.color == color))
   live shown = lots.filter(lot => @choice.shows(lot.goods))
@@ -83,11 +88,6 @@ pub view TenderForm(sale_id: Text, lots: List<ListedLot>, sheet: Sheet, may_bid:
     @begun_from = sheet.entries.lines
   }
 
-  task warn_before_leaving {
-    run while @is_changed
-    await router.ask_before_leaving("Your changes haven't been lodged. Leave without them?")
-  }
-
   <form
     class="tender"
     class.is-changed={@is_changed}
@@ -105,6 +105,7 @@ pub view TenderForm(sale_id: Text, lots: List<ListedLot>, sheet: Sheet, may_bid:
   >
     <div class="paper">
       <Letterhead title="Sealed tender"/>
+      <drafts.Autosave name="tender"/>
       <CeilingFields entries={edit @draft} may_bid={may_bid} on.next={focus_size(0)}/>
       <fieldset class="size-ceilings">
         <legend>"A ceiling for each pod size, if you want one"</legend>
@@ -194,6 +195,26 @@ pub view TenderForm(sale_id: Text, lots: List<ListedLot>, sheet: Sheet, may_bid:
         <WithdrawButton sale_id={sale_id} sheet={sheet}/>
       }
     </aside>
+
+    // The page asks this itself, since a yes has to erase the draft that's kept on her device.
+    if @leaving.is_held {
+      <dialog.AlertDialog aria-label="Changes not lodged" on.close={@leaving.cancel()}>
+        <p>{leaving_question}</p>
+        <footer>
+          <button type="button" autofocus on.click={@leaving.cancel()}>"Stay"</button>
+          <button
+            type="button"
+            class="danger"
+            on.click={
+              form.reset()
+              @leaving.go_on()
+            }
+          >
+            "Leave"
+          </button>
+        </footer>
+      </dialog.AlertDialog>
+    }
   </form>
 
   // Forms can't nest, so this one's fields name it. They then never lodge the tender, or stop it.

@@ -1,4 +1,5 @@
 // A buyer's own part in a sale: her form while bidding is open, and then her slip.
+import drafts
 import ../../src/catalog
 import ../../src/sales
 import ../../src/slips
@@ -13,6 +14,14 @@ view TenderScreen(id: Text) at "/sales/{id}/tender" in SaleLayout {
   live sheet = await Server.tenders.mine(id)
   live own_slip = await Server.slips.mine(id)
   var was_closed_on_arrival = @sale.stage is :closed(_)
+
+  // What she hadn't lodged by the closing never can be, so it needn't stay on her device.
+  task erase_late_drafts {
+    run while @sale.stage is :closed(_)
+    restart on drafts.all.size
+
+    for draft in drafts.all.filter(it => it.path == "/sales/{id}/tender") { drafts.discard(draft) }
+  }
 
   if @sale.stage is :closed(_) and not @was_closed_on_arrival {
     <p class="alert warning screen-only" role="status">
