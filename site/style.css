@@ -86,11 +86,12 @@
 /* The tender form, on which what's typed looks like ink */
 form.tender { display: grid; grid-template-columns: minmax(0, 1fr) 19rem; align-items: start; gap: 1.5rem; max-width: none }
 .tender aside { position: sticky; top: 4.5rem }
+@media screen and (width >= 62rem) { .tender aside { max-height: calc(100dvh - 5.5rem); overflow-y: auto } }
 .tender aside button { width: 100% }
 .tender input { border-width: 0 0 1px; border-radius: 0; background: color-mix(in srgb, var(--ink) 6%, transparent); box-shadow: none; color: var(--ink); font-family: var(--font-heading); font-size: 1.2rem; font-style: italic }
-.size-ceilings { display: grid; grid-template-columns: repeat(auto-fill, minmax(6.25rem, 1fr)); align-items: start; gap: 0.75rem 1rem }
+.size-ceilings { display: grid; grid-template-columns: repeat(auto-fill, minmax(7.25rem, 1fr)); align-items: start; gap: 0.75rem 1rem }
 .size-ceilings input { min-width: 0 }
-.tools { display: grid; grid-template-columns: repeat(auto-fit, minmax(8rem, 1fr)); align-items: start; gap: 0.75rem 1rem; padding-top: 1rem; border-top: 1px solid var(--rule) }
+.tools { display: grid; grid-template-columns: repeat(auto-fit, minmax(9.5rem, 1fr)); align-items: start; gap: 0.75rem 1rem; padding-top: 1rem; border-top: 1px solid var(--rule) }
 .tools .row { grid-column: 1 / -1 }
 .tools input { min-width: 0 }
 .shown-note { color: var(--muted-foreground) }
@@ -107,7 +108,15 @@ form.tender { display: grid; grid-template-columns: minmax(0, 1fr) 19rem; align-
 .gauge { display: grid; grid-template-columns: 1fr auto; gap: 0.25rem; font-size: 0.9rem }
 .gauge .track { grid-column: 1 / -1; height: 0.5rem; border-radius: 1rem; background: var(--border) }
 .gauge .track div { height: 100%; border-radius: inherit; background: var(--primary); print-color-adjust: exact; transition: width 0.2s }
-@media (width < 62rem) { form.tender { grid-template-columns: minmax(0, 1fr) } }
+.glance { display: none }
+@media (width < 62rem) {
+  form.tender { display: flex; flex-direction: column; align-items: stretch }
+  .shell:has(.glance) > header { position: relative }
+  .glance { position: sticky; top: var(--pan); z-index: 5; display: grid; margin-bottom: -1.5rem; padding: 0.4rem 0.75rem; border: 1px solid var(--border); background: var(--paper); box-shadow: 0 2px 6px #0002; line-height: 1.3 }
+
+  /* A field is scrolled clear of that, and of the button and the tabs at the foot. */
+  :root:has(.glance) { scroll-padding-block: 5rem 8rem }
+}
 
 /* The slip and its stamp */
 .particulars { display: flex; flex-wrap: wrap; align-items: center; justify-content: space-between; gap: 1rem 2rem }

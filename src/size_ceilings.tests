@@ -187,6 +187,48 @@ test "an invalid size ceiling is refused, and her form stands" with test_tabs {
   })
 }
 
+// Neither the field nor the line that stays in sight is off the screen or under anything.
+fn both_are_clear(tab: BrowserTab, height: F64) -> Bool {
+  (field, glance) = (tab.bounding_box(css("input:focus")), tab.bounding_box(css(".glance")))
+  bars = tab.bounding_boxes(css(".shell > header, .shell > header nav, .tender button.primary"))
+  not field.overlaps(glance) and [field, glance].all(box => {
+    box.y >= 0.0 and box.y + box.height <= height and not bars.any(bar => bar.overlaps(box))
+  })
+}
+
+test "on a phone, her standing and what she'd win stay in sight, clear of her field"
+    with test_tabs {
+  (width, height) = each((390, 800), (320, 420), (800, 360))
+  play(() => {
+    (sale, meera) = (open_graded_sale().id, buyer("meera"))
+    meera.open_tab("/", browser: "phone").close()  // This signs the phone in.
+    tab = test_tabs.open_blank_tab(browser: "phone")
+    tab.add_touch_screen()
+    tab.resize(width, height)
+    tab.visit("/sales/{sale}/tender")
+    expect tab.texts(css(".glance > *"))
+      == ["Not lodged", "Set valid ceilings to see what you'd win"]
+    bid(meera, sale, 100, 300_000, [2_900, 2_900], sizes: [(:mm_8, 70)])
+    test_tabs.wait(3s)
+    expect tab.texts(css(".glance > *"))
+      == ["Lodged", "Unopposed, you'd win 1 lot, 60 kg for ₹1,74,000"]
+
+    tab.type("Price for lot 1", "2950")
+    for key in List.filled(5, "enter") + List.filled(5, "shift+tab") {
+      tab.press(key)
+      expect both_are_clear(tab, F64(height))
+    }
+
+    // She scrolls the field under the line, and goes on typing.
+    tab.type("Price for lot 6", "150")
+    tab.scroll_by(css("html"), 0.0, tab.bounding_box("Price for lot 6").y - 10.0)
+    tab.press("0")
+    expect both_are_clear(tab, F64(height)) and not tab.overflows_horizontally(css("html"))
+    expect tab.texts(css(".glance > *"))
+      == ["Changes not lodged", "Unopposed, you'd win 2 lots, 90 kg for ₹2,22,000"]
+  })
+}
+
 // ## The slip
 
 test "the slip shows how much of each size she used, also in print" with test_tabs {

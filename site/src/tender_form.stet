@@ -17,7 +17,7 @@ import ./many_prices { is_written }
 import ./narrowing { Narrowing, NarrowingFields }
 import ./pod { Pods }
 import ./stationery { Letterhead }
-import ./tender_status { Outlook, Standing, WithdrawButton }
+import ./tender_status { Glance, Outlook, Standing, WithdrawButton }
 import ./wording
 
 const leaving_question = "Your changes haven't been lodged. Leave without them?"
@@ -103,6 +103,13 @@ pub view TenderForm(sale_id: Text, lots: List<ListedLot>, sheet: Sheet, may_bid:
       toasts.show("Your form is lodged and sealed.", kind: :success)
     }
   >
+    <Glance
+      is_lodged={sheet.lodged_at is not none}
+      is_changed={@is_changed}
+      lots={lots}
+      has_ceilings={@ceilings is not none}
+      findings={@findings}
+    />
     <div class="paper">
       <Letterhead title="Sealed tender"/>
       <drafts.Autosave name="tender"/>
@@ -312,6 +319,7 @@ view SizeField(size: PodSize, may_bid: Bool, edit line: Draft<SizeLine>, on.next
   />
 }
 
+// A browser takes a field that's under a bar to be in view, so this scrolls itself clear.
 view PriceField(lot: ListedLot, may_bid: Bool, edit line: Draft<Line>, on.next) {
   <input
     id="price-{lot.number}"
@@ -322,6 +330,8 @@ view PriceField(lot: ListedLot, may_bid: Bool, edit line: Draft<Line>, on.next) 
     placeholder={if lot.is_mine { "Your lot" } else { "" }}
     disabled={lot.is_mine or not may_bid}
     value={edit @line.price}
+    on.focus={Window.scroll_into_view("price-{lot.number}")}
+    on.input={Window.scroll_into_view("price-{lot.number}")}
     on.keydown.enter={
       event.prevent_default()
       on.next()

@@ -1,4 +1,5 @@
 // What's beside the tender form: whether it's lodged, and what it could come to.
+import browser
 import calls
 import icons { Icon }
 import locale
@@ -8,7 +9,7 @@ import ../../share/settlement { Ceilings }
 import ../../share/verdicts { Finding }
 import ../../src/catalog { ListedLot }
 import ../../src/tenders { Sheet }
-import ./outlook { Gauges }
+import ./outlook { Gauges, Total }
 
 pub view Standing(lodged_at: Moment?, is_changed: Bool, may_bid: Bool) {
   <div class="standing" role="status">
@@ -50,7 +51,7 @@ pub view Outlook(
     lots.filter_map(lot => prices.get(lot.id).map(price => (Int(lot.goods.kilos), Int(price))))
   )
   live wins = findings.filter(it => it.verdict is :won)
-  live won = outlook.total(@wins.map(it => (Int(lots[it.position].goods.kilos), Int(it.bid))))
+  live won = winnings(lots, findings)
 
   <dl class="outlook">
     <dt>"You're bidding on"</dt>
@@ -72,6 +73,50 @@ pub view Outlook(
       "Lots settle in catalog order. If you lose an early one, its room goes to your later bids."
     </p>
   }
+}
+
+fn winnings(lots: [ListedLot], findings: [Finding]) -> Total {
+  wins = findings.filter(it => it.verdict is :won)
+  outlook.total(wins.map(it => (Int(lots[it.position].goods.kilos), Int(it.bid))))
+}
+
+// On a narrow screen the views above are below the form, so this stays in sight in their place.
+pub view Glance(
+  is_lodged: Bool,
+  is_changed: Bool,
+  lots: List<ListedLot>,
+  has_ceilings: Bool,
+  findings: List<Finding>,
+) {
+  var pan = 0.0
+  live won = winnings(lots, findings)
+
+  // A phone makes room for its keyboard by panning the page, even what's stuck to the top.
+  task follow_pan {
+    if not Window.matches_media("(any-pointer: coarse)") { return }
+    viewport = window.visual_viewport else return
+    loop {
+      @pan = viewport.offset_top
+      _ = await viewport.next_scroll()
+    }
+  }
+
+  <div class="glance screen-only" style.--pan="{@pan}px">
+    match (is_lodged, is_changed) {
+      (false, _) => <strong class="warning">"Not lodged"</strong>
+      (true, true) => <strong class="warning">"Changes not lodged"</strong>
+      (true, false) => <strong class="success">"Lodged"</strong>
+    }
+    <span>
+      if not has_ceilings {
+        "Set valid ceilings to see what you'd win"
+      } else if @won.lots == 0 {
+        "You'd win nothing"
+      } else {
+        "Unopposed, you'd win {@won.text()}"
+      }
+    </span>
+  </div>
 }
 
 pub view WithdrawButton(sale_id: Text, sheet: Sheet) {
