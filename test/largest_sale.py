@@ -1,8 +1,9 @@
 #!/usr/bin/env python3
 """Runs a full sale through the built server: 400 lots, each bid on by five buyers who lodge at once.
 
-The results are compared with a settlement that's worked out here.
+Four of them have a ceiling for every pod size. The results are compared with a settlement that's worked out here.
 """
+import copy
 import random
 import time
 import urllib.error
@@ -12,28 +13,34 @@ from support.server import PASSWORD, Member, serving
 
 LOTS = 400
 BUYERS = ["meera", "farida", "joseph", "senthil", "devika"]
+SIZES = ["mm_8", "mm_7_5", "mm_7", "mm_6_5", "mm_6"]
 
 
-def enter(grower, sale, kilos, reserve):
-    goods = {"kilos": kilos, "size": "mm_8", "color": "green", "remarks": "ഏ" * 120}
+def enter(grower, sale, kilos, size, reserve):
+    goods = {"kilos": kilos, "size": size, "color": "green", "remarks": "ഏ" * 120}
     grower.call("lots/enter", sale_id=sale, entry={"goods": goods, "reserve": reserve})
 
 
 def lodge(buyer, sale, form):
     was = buyer.call("tenders/mine", sale_id=sale)["entries"]
     lines = [{**line, "price": price} for line, price in zip(was["lines"], form["prices"])]
-    now = {"max_kilos": form["kilos"], "max_rupees": form["rupees"], "lines": lines}
+    size_lines = [{"size": size, "max_kilos": most} for size, most in form["sizes"].items()]
+    now = {"max_kilos": form["kilos"], "max_rupees": form["rupees"], "lines": lines, "size_lines": size_lines}
     buyer.call("tenders/lodge", sale_id=sale, change={"was": was, "now": now})
 
 
 def winning_prices(lots, forms):
-    rooms = [dict(form) for form in forms]
-    for number, (kilos, reserve) in enumerate(lots):
+    rooms = copy.deepcopy(forms)
+    for number, (kilos, size, reserve) in enumerate(lots):
         for room in sorted(rooms, key=lambda room: -room["prices"][number]):
             price = room["prices"][number]
+            if size in room["sizes"] and kilos > room["sizes"][size]:
+                continue
             if price >= reserve and kilos <= room["kilos"] and kilos * price <= room["rupees"]:
                 room["kilos"] -= kilos
                 room["rupees"] -= kilos * price
+                if size in room["sizes"]:
+                    room["sizes"][size] -= kilos
                 yield price
                 break
         else:
@@ -48,11 +55,11 @@ def run_sale():
     sale = office.call("sales/call", notice=notice)
 
     grower = Member("thomas@sample.example")
-    lots = [(draw.randint(1, 10_000), draw.randint(1, 90_000)) for _ in range(LOTS)]
-    for kilos, reserve in lots:
-        enter(grower, sale, kilos, reserve)
+    lots = [(draw.randint(1, 10_000), draw.choice(SIZES), draw.randint(1, 90_000)) for _ in range(LOTS)]
+    for lot in lots:
+        enter(grower, sale, *lot)
     try:
-        enter(grower, sale, 1, 1)
+        enter(grower, sale, 1, "mm_8", 1)
         raise SystemExit("a full sale took another lot")
     except urllib.error.HTTPError as refusal:
         assert "This sale is full" in refusal.read().decode()
@@ -68,7 +75,12 @@ def run_sale():
     # No two buyers have a price in common, so the order in which they lodge makes no difference.
     buyers = [Member(f"{name}@sample.example") for name in BUYERS]
     forms = [
-        {"kilos": 60_000 * (i + 1), "rupees": 10**10, "prices": [draw.randrange(i + 1, 100_000, 5) for _ in lots]}
+        {
+            "kilos": 60_000 * (i + 1),
+            "rupees": 10**10,
+            "sizes": {size: draw.randint(1, 25_000 * i) for size in SIZES} if i > 0 else {},
+            "prices": [draw.randrange(i + 1, 100_000, 5) for _ in lots],
+        }
         for i in range(len(buyers))
     ]
     with ThreadPoolExecutor() as pool:
@@ -79,6 +91,7 @@ def run_sale():
     print(f"closing took {time.monotonic() - started:.3f} s")
     prices = [lot.get("price") for lot in office.call("catalog/of_sale", sale_id=sale)["lots"]]
     assert prices == list(winning_prices(lots, forms))
+    assert prices != list(winning_prices(lots, [{**form, "sizes": {}} for form in forms]))
     assert all(len(buyer.call("slips/mine", sale_id=sale)["lines"]) == LOTS for buyer in buyers)
 
 
