@@ -2,6 +2,7 @@
 // only desk.close_bidding and the sample call this.
 part proofs/closing
 
+import ../share/goods { PodSize }
 import ../share/settlement { Form, Lot, Win }
 import ./fairness { Listing }
 import ./state { Award, State, Tender, unsealed }

@@ -2,6 +2,7 @@
 part proofs/slips
 
 import server/backend { User }
+import ../share/goods { PodSize }
 import ../share/settlement { Ceilings, Form }
 import ../share/verdicts { Finding, Outcome }
 import ./access
@@ -99,7 +100,7 @@ spec fn is_true_line(
   form: Form,
   line: SlipLine,
 ) -> Bool {
-  (at, room) = (line.finding.position, line.finding.room)
+  (at, room, size) = (line.finding.position, line.finding.room, line.lot.goods.size)
   at < listed.size
     and line.lot.number == at + 1
     and line.lot.id == listed[at].0
@@ -108,9 +109,11 @@ spec fn is_true_line(
     and form.prices.get(listed[at].0) == line.finding.bid
     and room.kilos == form.ceilings.kilos - kilos_bought(db, sale_id, buyer_id, listed[..at])
     and room.rupees == form.ceilings.rupees - rupees_spent(db, sale_id, buyer_id, listed[..at])
-    and room.size_kilos == form.ceilings.sizes.get(line.lot.goods.size).map(most => {
-      most - size_bought(db, sale_id, buyer_id, listed[..at], line.lot.goods.size)
-    })
+    and match form.ceilings.sizes.get(size) {
+      none => room.size_kilos is none
+      some(most) => room.size_kilos is some(left)
+        and left == most - size_bought(db, sale_id, buyer_id, listed[..at], size)
+    }
     and is_true_verdict(db, sale_id, buyer_id, listed[at], line.finding)
 }
 

@@ -5,6 +5,7 @@ spec fn are_lots_of(db: State, sale_id: Str, catalog: [Listing], lots: [Lot]) ->
   lots.size == catalog.size and every i, lot in lots {
     lot.id == catalog[i].0
       and lot.kilos == catalog[i].1.goods.kilos
+      and lot.size == catalog[i].1.goods.size
       and db.reserves.row((sale_id, catalog[i].0)) is some(reserve)
       and lot.reserve == unsealed(reserve)
   }
@@ -37,6 +38,7 @@ spec fn are_saved(
       none => db.awards.row((sale_id, lot.0)) is none
       some(win) => win.form < queue.size
         and win.kilos == lot.1.goods.kilos
+        and win.size == lot.1.goods.size
         and db.awards.row((sale_id, lot.0)) is some(award)
         and award.buyer_id == queue[win.form].0
         and award.price == win.price
@@ -51,6 +53,7 @@ proof fn totals_agree(
   queue: [(Text, Tender)],
   wins: [Win?],
   f: Int,
+  size: PodSize,
   count: Int,
 ) {
   require are_saved(db, sale_id, catalog, queue, wins), is_queue_of(db, sale_id, queue)
@@ -60,9 +63,11 @@ proof fn totals_agree(
     == fairness.kilos_bought(db, sale_id, queue[f].0, catalog[..count])
   claim settlement.rupees_owed(wins[..count], f)
     == fairness.rupees_spent(db, sale_id, queue[f].0, catalog[..count])
+  claim settlement.size_won(wins[..count], f, size)
+    == fairness.size_bought(db, sale_id, queue[f].0, catalog[..count], size)
 
   if count > 0 {
-    totals_agree(db, sale_id, catalog, queue, wins, f, count - 1)
+    totals_agree(db, sale_id, catalog, queue, wins, f, size, count - 1)
   }
 }
 
@@ -92,7 +97,7 @@ proof fn saved_wins_are_settled(
         fairness.live_bid(db, sale_id, queue[f].0, catalog[..i], lot),
       )
     } by {
-      totals_agree(db, sale_id, catalog, queue, wins, f, i)
+      totals_agree(db, sale_id, catalog, queue, wins, f, lot.1.goods.size, i)
       prove settlement.follows_rule(lots[i], forms, wins[..i], wins[i])
       prove fairness.live_bid(db, sale_id, queue[f].0, catalog[..i], lot)
         == (if settlement.is_in_the_running(lots[i], forms[f], f, wins[..i]) {

@@ -19,6 +19,7 @@ spec fn are_her_outcomes(
       award = db.awards.row((sale_id, lot.0))
       outcomes[i].lot_id == lot.0
         and outcomes[i].kilos == lot.1.goods.kilos
+        and outcomes[i].size == lot.1.goods.size
         and outcomes[i].price == award?.price
         and outcomes[i].is_won == (award?.buyer_id == buyer_id)
     }
@@ -31,6 +32,7 @@ proof fn rooms_agree(
   listed: [Listing],
   form: Form,
   outcomes: [Outcome],
+  size: PodSize,
   count: Int,
 ) {
   require are_her_outcomes(db, sale_id, buyer_id, listed, form, outcomes), 0 <= count <= listed.size
@@ -39,9 +41,11 @@ proof fn rooms_agree(
     == kilos_bought(db, sale_id, buyer_id, listed[..count])
   claim outcomes[..count].sum(it => verdicts.rupees_used(form, it))
     == rupees_spent(db, sale_id, buyer_id, listed[..count])
+  claim outcomes[..count].sum(it => verdicts.size_used(form, it, size))
+    == size_bought(db, sale_id, buyer_id, listed[..count], size)
 
   if count > 0 {
-    rooms_agree(db, sale_id, buyer_id, listed, form, outcomes, count - 1)
+    rooms_agree(db, sale_id, buyer_id, listed, form, outcomes, size, count - 1)
   }
 }
 
@@ -70,7 +74,7 @@ proof fn slip_is_true(
 
   prove every line in slip.lines { is_true_line(db, sale_id, buyer_id, listed, form, line) } by {
     spec at = line.finding.position
-    rooms_agree(db, sale_id, buyer_id, listed, form, outcomes, at)
+    rooms_agree(db, sale_id, buyer_id, listed, form, outcomes, listed[at].1.goods.size, at)
     spec bid = fairness.live_bid(db, sale_id, buyer_id, listed[..at], listed[at])
     prove fairness.has_her_due(db, sale_id, buyer_id, listed[at].0, bid)
     prove if db.awards.row((sale_id, listed[at].0)) is some(award) {
