@@ -9,7 +9,7 @@ import ./main { play }
 import ./people { buyer, grower, id_of }
 import ./sales { call_sale }
 import ./size_ceilings { open_graded_sale, standing_sizes }
-import ./tenders { bid, fill_in, standing_prices }
+import ./tenders { bid, fill_in, open_sale_of, standing_prices }
 
 with scenarios
 with test_tabs
@@ -187,6 +187,24 @@ test "writing passes over her own lots and a mistyped price, which clearing remo
     expect typed_prices(tab) == ["2200", "", "21oo", "2200"]
     tab.click("Clear prices shown")
     expect tab.is_visible("Cleared 3 prices.") and typed_prices(tab) == ["", "", "", ""]
+  })
+}
+
+test "a full sale can be priced at once, reloaded and lodged" {
+  set_time_limit(3m)
+  play(() => {
+    (sale, asha) = (open_sale_of(List.filled(lots.max_lots, 50)).id, buyer("asha"))
+    tab = asha.open_tab("/sales/{sale}/tender")
+    fill_in(tab, "900", "9000000", ["2200"])
+    tab.type("Kilos of 7.5 mm", "149")
+    write(tab, "2100")
+    expect tab.is_visible("Priced 399 lots at ₹2,100.")
+    wait(2s)
+    tab.reload()
+    expect tab.texts(css(".outlook dd"))
+      == ["400 lots, 20,000 kg for ₹4,20,05,000", "2 lots, 100 kg for ₹2,15,000"]
+    tab.click("Lodge my form")
+    expect standing_prices(asha, sale) == [2_200] + List.filled(399, 2_100)
   })
 }
 

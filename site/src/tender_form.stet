@@ -7,7 +7,7 @@ import widgets/toasts
 import ../../share/goods { Color, PodSize }
 import ../../share/measures { Price, WeightCeiling }
 import ../../share/settlement { Ceilings, Form }
-import ../../share/verdicts { Finding }
+import ../../share/verdicts
 import ../../src/catalog { ListedLot }
 import ../../src/tenders { Entries, Line, Sheet, SizeLine }
 import ./figures
@@ -45,6 +45,8 @@ pub view TenderForm(sale_id: Text, lots: List<ListedLot>, sheet: Sheet, may_bid:
     verdicts.explain_unopposed(Form { ceilings: limits, prices: @prices }, weights)
   }) else []
 
+  live skipped =
+    Set.of(@findings.filter(it => it.verdict is :skipped(_)).map(it => Int(it.position)))
   live columns = [
     ledger.lot_column(),
     ledger.column("pods", "Pod size and color"),
@@ -174,8 +176,12 @@ pub view TenderForm(sale_id: Text, lots: List<ListedLot>, sheet: Sheet, may_bid:
               />
             }
             else => if @prices.get(lot.id) is some(price) {
-              finding = @findings.first_where(it => it.position == position)
-              <Cost lot={lot} price={price} ceilings={@ceilings} finding={finding}/>
+              <Cost
+                lot={lot}
+                price={price}
+                ceilings={@ceilings}
+                is_skipped={@skipped.has(position)}
+              />
             }
           }
         }
@@ -339,7 +345,7 @@ view PriceField(lot: ListedLot, may_bid: Bool, edit line: Draft<Line>, on.next) 
   />
 }
 
-view Cost(lot: ListedLot, price: Price, ceilings: Ceilings?, finding: Finding?) {
+view Cost(lot: ListedLot, price: Price, ceilings: Ceilings?, is_skipped: Bool) {
   live cost = Int(lot.goods.kilos) * price
   live is_over = ceilings is some(limits)
     and (lot.goods.kilos > limits.kilos
@@ -350,7 +356,7 @@ view Cost(lot: ListedLot, price: Price, ceilings: Ceilings?, finding: Finding?) 
     <span>{figures.rupees(@cost)}</span>
     if @is_over {
       <small class="danger">"Over your ceiling"</small>
-    } else if finding?.verdict is some(:skipped(_)) {
+    } else if is_skipped {
       <small class="muted">"If there's room"</small>
     }
   </span>
