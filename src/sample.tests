@@ -52,12 +52,14 @@ test "an invitation stops the sample until it's withdrawn, unless it's a secreta
     expect tab.is_visible("Load the sample")
 
     office.send(Server.people.invite("Bo", "bo@example.com", each(Role.buyer, Role.grower)))
-    expect test_tabs.becomes_true(2s, () => not tab.is_visible("Load the sample"))
+
+    // The page asks about the offer every 2 seconds, and the reply then has to come.
+    expect test_tabs.becomes_true(2.5s, () => not tab.is_visible("Load the sample"))
     expect office.send(loading) fails e and e.message.contains("no sales, buyers or growers")
     expect office.send(Server.people.list()).size == 3 and office.send(Server.sales.list()) == []
 
     office.send(Server.people.withdraw(people.id_of(office, "bo")))
-    expect test_tabs.becomes_true(2s, () => tab.is_visible("Load the sample"))
+    expect test_tabs.becomes_true(2.5s, () => tab.is_visible("Load the sample"))
     office.send(loading)
     expect office.send(Server.sales.list()).size == 3
   })
