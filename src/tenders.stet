@@ -92,6 +92,7 @@ export mutation lodge(
     db.tenders.put((sale_id, user.id), Private(user.id, tender))
   }
 
+  prove stands_as_written(db, user.id, sale_id, entries)
   sheet_of(db, user, sale_id).entries
 }
 
