@@ -1,7 +1,7 @@
 # Notes
 
 ## Open questions about the spec
-None.
+- **May an unsold lot be offered again twice over?** The ticket doesn't say, but the same sacks could then go to two buyers, which rule 2 forbids. So it's refused while the lot is in a sale that hasn't closed, and for good once it has sold there. Nothing stops a grower from typing the same sacks in twice by hand.
 
 ## Rules that must always hold
 ### Who may see and do what
@@ -10,25 +10,25 @@ None.
 | A visitor | Sign in | The rules of sale |
 | Any member | Change their own password | Each sale's catalog, without growers or reserves, and its winning prices |
 | A buyer | Lodge, change and withdraw her own form while bidding is open | Her own form and slip, and who grew the lots that she won |
-| A grower | Enter, change and withdraw his own lots until bidding opens | His own reserves, and who bought his lots |
+| A grower | Enter, change and withdraw his own lots until bidding opens, and offer his unsold ones again | His own reserves, where he has offered a lot again, and who bought his lots |
 | The secretary | Invite members, call a sale, order its catalog, strike a lot, and open and close bidding | Who grew each lot, how many forms are in, and afterward who won each lot |
 
 ### The auction
 1. Nobody ever wins more weight, or owes more money, than the two total ceilings on her form, or more of a pod size than her ceiling for it.
-2. A lot sells whole, to one buyer, once at most, and never below its reserve.
+2. A lot sells whole, to one buyer, once at most however often it's offered again, and never below its reserve.
 3. Lots settle in catalog order. Each goes at the highest price that meets its reserve and still fits all of that buyer's ceilings, and she pays the price that she wrote. The reasons on her slip are true.
 4. Of equal prices, the form that was lodged first wins. A changed form counts as lodged when it was changed.
 5. A sale goes from entries to bidding to closed, and never back. Only the secretary moves it.
 6. Once bidding opens, no lot, reserve or place in the catalog changes.
 7. Only its buyer changes a form, and only while bidding is open. A late change is refused, and the earlier form stands.
-8. Only its grower changes a lot or its reserve. The secretary can only move it or strike it.
+8. Only its grower changes a lot or its reserve, or offers it again. The secretary can only move it or strike it.
 9. Nobody bids on their own lot.
-10. A closed sale's results never change.
+10. A closed sale's results, slips, register and printed statements never change.
 11. Nobody runs a sale while she has a form or a lot in it: she can't amend its notice, move or strike its lots, or open or close its bidding.
 
 ### Secrets
 12. Nobody but its buyer sees a form's prices or ceilings, or whether it has any size ceilings, or learns anything from them before closing.
-13. Nobody but its grower sees a reserve.
+13. Nobody but its grower sees a reserve, or is told that a lot was offered before.
 14. After closing, a buyer or a grower learns just the winning prices and their own dealings.
 
 ### The saved rows
@@ -55,7 +55,10 @@ None.
 - On a phone, whether her form is lodged and what she'd win stay in sight, and don't cover the field that she's in.
 - What a buyer has typed but not lodged is kept on her device, so that a reload usually brings it back, with the prices of lots that were hidden. The narrowing isn't kept. Signing out erases it, and so does choosing to leave without it, or seeing her part of the sale once it has closed. A reserve is never kept there.
 - On the form, Enter moves through the ceilings and then the lots shown, passing over her own. In the price for many lots, it writes that price. Only the form's button lodges it.
-- A lodged form stands even if its buyer is then disabled or given another role. So does a grower's lot. In another role, she can withdraw her form but not change it, and he can change or withdraw his lots but not enter more.
+- From his statement, a grower can offer an unsold lot again in a sale that's taking lots. It goes to the end of that catalog with the weight, pod size, color and remarks that the statement has, the reserve that he confirms, and no bids. He's told its number. It's refused wherever entering a lot would be, and from then on is like his other lots there.
+- He chooses from the sales that were taking lots when he pressed "Offer again". One is chosen for him only if it's the only one. Someone who is no longer a grower has no such button.
+- While a lot that he offered again is in a sale that hasn't closed, or once it has sold, his earlier statements name that sale in place of the button. Neither is printed. If it's withdrawn, struck or unsold again, he can offer it from any statement that has it.
+- A lodged form stands even if its buyer is then disabled or given another role. So does a grower's lot. In another role, she can withdraw her form but not change it, and he can change or withdraw his lots but not enter more or offer one again.
 - A secretary with a form or a lot in a sale can still read its desk, which tells her why she can't run it. She can run it once she has withdrawn them. A change of role is never refused for this, so nobody else learns whether she has lodged.
 - A sale holds up to 400 lots. A lot weighs up to 10,000 kg, and a price or a reserve is at most ₹1,00,000 a kilo. Kilos and rupees are whole, and a grower has no limit of his own on lots.
 - The catalog's search finds a lot when every word typed is in its row as this member is shown it, in any order and whatever the case or accents. A word may be part of a longer one, a comma after it is ignored, and a column that she has hidden isn't searched.
