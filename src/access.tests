@@ -9,7 +9,9 @@ import ./closing
 import ./desk { open_sale }
 import ./lots
 import ./main { play }
+import ./offering_again { fresh_sample }
 import ./people { buyer, grower, invited }
+import ./sample { sample_member }
 import ./sales { as_called, call_sale }
 import ./tenders { bid, lodging, open_sale_of }
 import ./catalog
@@ -30,6 +32,7 @@ test "each route keeps members apart" {
     :shared("/_calls/catalog/of_sale"),
     :shared("/_calls/trial/is_shown"),
     :shared_input("/_calls/*", "sale_id"),
+    :shared_input("/_calls/lots/offer_again", "new_sale_id"),
   ])
 }
 
@@ -66,6 +69,7 @@ fn set_up_members(name: Str) -> Customer {
   (closed, bidding) = (call_sale(office), call_sale(office))
   for id in [copy closed, bidding] {
     _ = planter.send(Server.lots.enter(id, entry))
+    _ = (lots.enter_lot(planter, id, 30), lots.enter_lot(planter, id, 20))  // Nobody bids on these.
     open_sale(office, id)
     bid(bidder, id, 100, 250_000, [2_100], sizes: [(:mm_7_5, 77)])
   }
@@ -74,6 +78,8 @@ fn set_up_members(name: Str) -> Customer {
   bidder.send(Server.tenders.withdraw(bidding, Seen.of(sheet)))
   bid(bidder, bidding, 100, 250_000, [2_200])
   office.send(Server.desk.close_bidding(closed, as_called()))
+  unsold = copy planter.send(Server.lots.mine(closed))[1].id
+  _ = planter.send(Server.lots.offer_again(closed, unsold, sale, 1_900))
 
   // Each of these names the other party to the dealing, which no other member may learn.
   expect planter.send(Server.lots.mine(closed))[0].buyer == name
@@ -101,6 +107,7 @@ fn try_guesses(outsiders: [TestClient], sale: Str, entry: lots.Entry, sheet: ten
     lot = copy outsider.send(Server.catalog.of_sale(sale)).lots[0].id
     _ = outsider.post_call(Server.lots.change(sale, lot, Edit.of(entry, entry)))
     _ = outsider.post_call(Server.lots.withdraw(sale, lot, Seen.of(entry)))
+    _ = outsider.post_call(Server.lots.offer_again(sale, lot, sale, entry.reserve))
     _ = outsider.post_call(Server.tenders.lodge(sale, Edit.of(sheet.entries, sheet.entries)))
     _ = outsider.post_call(Server.tenders.withdraw(sale, Seen.of(sheet)))
   }
@@ -286,5 +293,21 @@ test "after closing, nobody else can tell what a reserve was, even if a bid fell
     bid(asha, sale, 100, 250_000, [2_100])
     office.send(Server.desk.close_bidding(sale, as_called()))
     try_guesses([office, asha], sale, lots.entry(50, 2_200), asha.send(Server.tenders.mine(sale)))
+  })
+}
+
+test "nobody else can tell the reserve of a lot that's offered again" {
+  set_time_limit(5m)
+  two_worlds.run(play, worlds => {
+    sample = fresh_sample()
+    outsiders = [sample_member("meera"), sample_member("thomas"), copy sample.office]
+    _ = worlds.secretly_either(
+      owner: sample.lakshmi,
+      outsiders: outsiders,
+      () => sample.lakshmi.post_call(sample.offering(sample.third, 2_900)),
+      () => sample.lakshmi.post_call(sample.offering(sample.third, 2_750)),
+    )
+
+    for outsider in outsiders { _ = outsider.post_call(sample.offering(sample.third)) }
   })
 }

@@ -6,6 +6,7 @@ import ../share/goods { Goods }
 import ../share/measures { Price }
 import ./access
 import ./catalog
+import ./invariants { has_closed }
 import ./sales
 import ./state { Lot, State, unsealed }
 
@@ -48,6 +49,34 @@ export mutation enter(
   db.lots.insert((sale_id, id), Lot { grower_id: user.id, place, goods: entry.goods })
   db.reserves.insert((sale_id, id), Private(user.id, entry.reserve))
   id
+}
+
+// Where a lot that's offered again has gone in its new sale's catalog.
+pub data Placing { lot_id: Text, number: Int }
+
+// Enters a lot that went unsold in another sale. It gets a new id, as one that's typed in does,
+// since every member can read those.
+export mutation offer_again(
+  user: User,
+  edit db: State,
+  edit tx: Tx,
+  sale_id: Text,
+  lot_id: Text,
+  new_sale_id: Text,
+  reserve: Price,
+) -> Placing {
+  access.check_is_grower(user)
+  lot = access.own_lot(db, user, sale_id, lot_id)
+  if not has_closed(db.sales.get(sale_id)?.stage) {
+    fail calls.invalid("This lot's sale hasn't closed, so it can't be offered again yet.")
+  }
+
+  if db.awards.has((sale_id, lot_id)) {
+    fail calls.invalid("This lot was sold, so it can't be offered again.")
+  }
+
+  id = enter(user, edit db, edit tx, new_sale_id, Entry { goods: lot.goods, reserve })
+  Placing { lot_id: id, number: db.catalog(new_sale_id).size }
 }
 
 export mutation change(

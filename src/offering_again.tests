@@ -1,0 +1,168 @@
+// A grower offers an unsold lot again.
+import calls { Edit, ExportCall, Seen }
+import test_tabs { css }
+import server/scenarios { TestClient }
+import ../share/goods { Goods }
+import ../share/measures { Price }
+import ./account { secretary }
+import ./catalog
+import ./desk { open_sale }
+
+import ./lots { Entry, OwnLot, Placing, catalog_weights, enter_lot }
+import ./main { play }
+import ./people
+import ./sales { call_sale }
+import ./sample { sample_member }
+import ./slips
+import ./tenders { bid }
+
+with scenarios
+
+// Lakshmi's, which is the one unsold lot of First picking.
+pub const lot_6: Goods = Goods {
+  kilos: 36,
+  size: :mm_8,
+  color: :deep_green,
+  remarks: "Certified organic",
+}
+
+pub data Sample {
+  office: TestClient,
+  lakshmi: TestClient,
+  first: Text,
+  second: Text,
+  third: Text,
+  lot_6_id: Text,
+}
+
+pub fn fresh_sample() -> Sample {
+  office = secretary()
+  office.send(Server.sample.load("sample-password"))
+  [third, second, first] = office.send(Server.sales.list()).map(sale => copy sale.id) else {
+    panic("the sample has three sales")
+  }
+
+  lakshmi = sample_member("lakshmi")
+  Sample { office, lakshmi, first, second, third, lot_6_id: own_lot(lakshmi, first, 6).id }
+}
+
+// The call that offers lot 6 of First picking again.
+pub fn Sample.offering(self, sale: Str, reserve: Price = 2_900) -> ExportCall<Placing> {
+  Server.lots.offer_again(@first, @lot_6_id, sale, reserve)
+}
+
+fn Sample.close(self, sale: Str) {
+  @office.send(
+    Server.desk.close_bidding(sale, Seen.of(@office.send(Server.sales.one(sale)).notice))
+  )
+}
+
+fn own_lot(grower: TestClient, sale: Str, number: Int) -> OwnLot {
+  listed = grower.send(Server.lots.mine(sale))
+  copy (listed.first_where(lot => lot.number == number) else panic("it isn't one of his"))
+}
+
+const third_weights: List<Int> = [68, 44, 125, 80]
+
+test "a lot that's offered again brings no bid, sells like any other, and leaves its old sale be"
+    with test_tabs {
+  play(() => {
+    (sample, meera) = (fresh_sample(), sample_member("meera"))
+    (office, lakshmi, first, third) = (sample.office, sample.lakshmi, sample.first, sample.third)
+    (slip, register) =
+      (meera.send(Server.slips.mine(first)), office.send(Server.desk.of_sale(first)))
+    expect lakshmi.send(sample.offering(third, 2_750)).number == 5
+    expect own_lot(lakshmi, third, 5).entry == Entry { goods: lot_6, reserve: 2_750 }
+
+    open_sale(office, third)
+    expect meera.send(Server.tenders.mine(third)).entries.lines.map(line => line.price is none)
+      == [true; 5]
+    bid(meera, third, 36, 100_800, [0, 0, 0, 0, 2_800])
+    sample.close(third)
+    expect meera.open_tab("/sales/{third}/tender").is_visible("You won 1 lot, 36 kg for ₹1,00,800.")
+    sold = own_lot(lakshmi, third, 5)
+    expect sold.buyer == "Meera Nair" and sold.price == 2_800
+
+    unsold = own_lot(lakshmi, first, 6)
+    expect unsold.price is none and unsold.entry == Entry { goods: lot_6, reserve: 2_900 }
+    expect meera.send(Server.slips.mine(first)) == slip
+    expect office.send(Server.desk.of_sale(first)) == register
+    expect meera.open_tab("/sales/{first}/tender").texts(css(".verdict strong"))[5]
+      == "Below reserve"
+  })
+}
+
+test "it goes to the sale that she chose, and a change to it there stays there" {
+  play(() => {
+    sample = fresh_sample()
+    (lakshmi, fourth) = (sample.lakshmi, call_sale(sample.office, "Fourth picking"))
+    placing = lakshmi.send(sample.offering(fourth))
+    expect placing.number == 1 and catalog_weights(lakshmi, sample.third) == third_weights
+
+    was = Entry { goods: lot_6, reserve: 2_900 }
+    lighter = Entry { ..was, goods: Goods { ..lot_6, kilos: 35 } }
+    _ = lakshmi.send(Server.lots.change(fourth, placing.lot_id, Edit.of(was, lighter)))
+    expect catalog_weights(lakshmi, fourth) == [35]
+    expect catalog_weights(lakshmi, sample.first)[5] == 36
+  })
+}
+
+test "its number is its place at the end, after other lots have been moved and struck" {
+  play(() => {
+    sample = fresh_sample()
+    (office, third) = (sample.office, sample.third)
+    listed = office.send(Server.catalog.of_sale(third)).lots
+    office.send(Server.desk.move_lot(third, listed[0].id, none))
+    office.send(Server.desk.strike_lot(third, Seen.of(listed[2])))
+    expect sample.lakshmi.send(sample.offering(third)).number == 4
+    expect catalog_weights(office, third) == [44, 80, 68, 36]
+  })
+}
+
+test "a lot can be offered again only once its sale has closed" {
+  play(() => {
+    (sample, murugan) = (fresh_sample(), sample_member("murugan"))
+    (second, third) = (sample.second, sample.third)
+    offering = Server.lots.offer_again(second, own_lot(murugan, second, 10).id, third, 2_400)
+    too_early = "This lot's sale hasn't closed, so it can't be offered again yet."
+    expect murugan.send(offering) fails e and e.message == too_early
+    expect murugan.send(
+      Server.lots.offer_again(third, own_lot(murugan, third, 3).id, third, 1_760)
+    ) fails e and e.message == too_early
+
+    sample.close(second)
+    expect murugan.send(offering).number == 5
+    goods = Goods { kilos: 82, size: :mm_7_5, color: :green, remarks: "Shade-grown" }
+    expect own_lot(murugan, third, 5).entry == Entry { goods, reserve: 2_400 }
+  })
+}
+
+test "it's refused for a sold lot, for anyone else, and wherever entering a lot would be" {
+  play(() => {
+    sample = fresh_sample()
+    (office, lakshmi, first, third) = (sample.office, sample.lakshmi, sample.first, sample.third)
+    for reserve in [0, 100_001] {
+      lot = "\"sale_id\": \"{first}\", \"lot_id\": \"{sample.lot_6_id}\""
+      body = "\{{lot}, \"new_sale_id\": \"{third}\", \"reserve\": {reserve}}"
+      reply = lakshmi.post("/_calls/lots/offer_again", body)
+      expect reply.status() == 400 and reply.body.contains("Enter whole rupees a kilo")
+    }
+
+    expect lakshmi.send(
+      Server.lots.offer_again(first, own_lot(lakshmi, first, 2).id, third, 2_350)
+    ) fails e and e.message == "This lot was sold, so it can't be offered again."
+    expect sample_member("thomas").send(sample.offering(third)) fails e and e.kind is :not_found
+    for sale in [copy first, copy sample.second] {
+      expect lakshmi.send(sample.offering(sale)) fails e
+        and e.message.contains("Bidding has opened")
+    }
+
+    expect lakshmi.send(sample.offering("gone")) fails e and e.message == "There's no such sale."
+    office.send(Server.people.set_role(people.id_of(office, "lakshmi", "sample.example"), :buyer))
+    for member in [sample_member("meera"), copy office, lakshmi] {
+      expect member.send(sample.offering(third)) fails e and e.message == "Only growers enter lots."
+    }
+
+    expect catalog_weights(office, third) == third_weights
+  })
+}
