@@ -296,18 +296,25 @@ test "after closing, nobody else can tell what a reserve was, even if a bid fell
   })
 }
 
-test "nobody else can tell the reserve of a lot that's offered again" {
+test "nobody else can tell that a lot was offered before, or what its reserve now is" {
   set_time_limit(5m)
+  is_by_hand = each(false, true)
   two_worlds.run(play, worlds => {
     sample = fresh_sample()
     outsiders = [sample_member("meera"), sample_member("thomas"), copy sample.office]
+    typed = lots.Entry { goods: offering_again.lot_6, reserve: 2_900 }
     _ = worlds.secretly_either(
       owner: sample.lakshmi,
       outsiders: outsiders,
       () => sample.lakshmi.post_call(sample.offering(sample.third, 2_900)),
-      () => sample.lakshmi.post_call(sample.offering(sample.third, 2_750)),
+      () => if is_by_hand {
+        sample.lakshmi.post_call(Server.lots.enter(sample.third, typed))
+      } else {
+        sample.lakshmi.post_call(sample.offering(sample.third, 2_750))
+      },
     )
 
+    _ = sample.lakshmi.send(Server.lots.mine(sample.first))  // Only this says where lot 6 has gone.
     for outsider in outsiders { _ = outsider.post_call(sample.offering(sample.third)) }
   })
 }

@@ -126,8 +126,7 @@ export mutation strike_lot(
 
   // Its number may have moved, which doesn't make it another lot.
   seen.check_unchanged(ListedLot { ..seen.value, goods: lot.goods })
-  db.lots.remove(key)
-  db.reserves.remove(key)
+  db.remove_lot(sale_id, seen.value.id, lot.grower_id)
 }
 
 fn lot_has_gone() -> calls.CallError { calls.invalid("That lot is no longer in the catalog.") }

@@ -7,6 +7,7 @@ import ../share/measures { Price }
 import ./access
 import ./catalog
 import ./invariants { has_closed }
+import ./offers
 import ./sales
 import ./state { Lot, State, unsealed }
 
@@ -17,13 +18,27 @@ pub const max_lots = 400
 pub data Entry { goods: Goods, reserve: Price }
 
 // `number` is the lot's number in the catalog. It has a price and a buyer once it has been sold.
-pub data OwnLot { key id: Text, number: Int, entry: Entry, price: Price?, buyer: Text? }
+pub data OwnLot {
+  key id: Text,
+  number: Int,
+  entry: Entry,
+  price: Price?,
+  buyer: Text?,
+  offered_again_in: Text?,
+}
 
 export query mine(user: User, db: State, sale_id: Text) -> List<OwnLot> {
   catalog.shown(db, user, sale_id).lots.filter(lot => lot.is_mine).map(lot => {
     reserve = access.own_reserve(db, user, sale_id, lot.id) else panic("every lot has a reserve")
     entry = Entry { goods: lot.goods, reserve }
-    OwnLot { id: lot.id, number: lot.number, entry, price: lot.price, buyer: lot.buyer }
+    OwnLot {
+      id: lot.id,
+      number: lot.number,
+      entry,
+      price: lot.price,
+      buyer: lot.buyer,
+      offered_again_in: offered_again_in(db, user, sale_id, lot.id),
+    }
   })
 }
 
@@ -75,7 +90,16 @@ export mutation offer_again(
     fail calls.invalid("This lot was sold, so it can't be offered again.")
   }
 
+  if offered_again_in(db, user, sale_id, lot_id) is some(title) {
+    fail calls.invalid(
+      "You've already offered this lot again in {title}, and it can only sell once."
+    )
+  }
+
+  first = offers.first_of(db, user.id, (sale_id, lot_id))
   id = enter(user, edit db, edit tx, new_sale_id, Entry { goods: lot.goods, reserve })
+  db.first_offers.insert((user.id, new_sale_id, id), first)
+  db.last_offers.put((user.id, first.0, first.1), (new_sale_id, id))
   Placing { lot_id: id, number: db.catalog(new_sale_id).size }
 }
 
@@ -108,8 +132,15 @@ export mutation withdraw(
 ) {
   seen.check_unchanged(saved_entry(db, user, sale_id, lot_id))
   sales.check_takes_entries(db, sale_id)
-  db.lots.remove((sale_id, lot_id))
-  db.reserves.remove((sale_id, lot_id))
+  db.remove_lot(sale_id, lot_id, user.id)
+}
+
+// The title of the sale in which a lot that went unsold has since sold, or still could.
+fn offered_again_in(db: State, user: User, sale_id: Str, lot_id: Str) -> Text? {
+  if not offers.went_unsold(db, (sale_id, lot_id)) { return none }
+  holder = try offers.sale_holding(db, user.id, offers.first_of(db, user.id, (sale_id, lot_id)))
+  sale = db.sales.get(holder) else panic("every lot is in a sale")
+  sale.notice.title
 }
 
 fn saved_entry(db: State, user: User, sale_id: Str, lot_id: Str) -> Entry {

@@ -1,7 +1,8 @@
 // A grower offers an unsold lot again.
 import calls { Edit, ExportCall, Seen }
+import tasks
 import test_tabs { css }
-import server/scenarios { TestClient }
+import server/scenarios { TestClient, kill, start }
 import ../share/goods { Goods }
 import ../share/measures { Price }
 import ./account { secretary }
@@ -164,5 +165,91 @@ test "it's refused for a sold lot, for anyone else, and wherever entering a lot 
     }
 
     expect catalog_weights(office, third) == third_weights
+  })
+}
+
+// ## Selling once at most
+
+fn already_in(title: Str) -> Text {
+  "You've already offered this lot again in {title}, and it can only sell once."
+}
+
+test "it isn't offered twice over while it could sell, or once it has sold" {
+  play(() => {
+    sample = fresh_sample()
+    (office, lakshmi, third) = (sample.office, sample.lakshmi, sample.third)
+    (fourth, refusal) = (call_sale(office, "Fourth picking"), already_in("Third picking"))
+    placing = lakshmi.send(sample.offering(third))
+    kill()
+    start([])
+    for sale in [copy third, copy fourth] {
+      expect lakshmi.send(sample.offering(sale)) fails e and e.message == refusal
+    }
+
+    was = Entry { goods: lot_6, reserve: 2_900 }
+    lighter = Entry { ..was, goods: Goods { ..lot_6, kilos: 35 } }
+    _ = lakshmi.send(Server.lots.change(third, placing.lot_id, Edit.of(was, lighter)))
+    open_sale(office, third)
+    expect lakshmi.send(sample.offering(fourth)) fails e and e.message == refusal
+
+    bid(sample_member("meera"), third, 36, 200_000, [0, 0, 0, 0, 2_900])
+    sample.close(third)
+    expect lakshmi.send(sample.offering(fourth)) fails e and e.message == refusal
+    expect own_lot(lakshmi, third, 5).offered_again_in is none
+    expect catalog_weights(office, fourth) == []
+  })
+}
+
+test "once it's withdrawn or struck, it can be offered again" {
+  is_struck = each(false, true)
+  play(() => {
+    sample = fresh_sample()
+    (office, lakshmi, fourth) = (sample.office, sample.lakshmi, call_sale(sample.office))
+    id = lakshmi.send(sample.offering(fourth)).lot_id
+    if is_struck {
+      listed = office.send(Server.catalog.of_sale(fourth)).lots[0]
+      office.send(Server.desk.strike_lot(fourth, Seen.of(listed)))
+      office.send(Server.sales.call_off(fourth, sales.as_called()))
+    } else {
+      lakshmi.send(Server.lots.withdraw(fourth, id, Seen.of(own_lot(lakshmi, fourth, 1).entry)))
+    }
+
+    expect own_lot(lakshmi, sample.first, 6).offered_again_in is none
+    expect lakshmi.send(sample.offering(sample.third)).number == 5
+  })
+}
+
+test "a lot that's unsold again can be offered from either statement, but not from both" {
+  chosen = each(0, 1)
+  play(() => {
+    sample = fresh_sample()
+    (lakshmi, third) = (sample.lakshmi, sample.third)
+    id = lakshmi.send(sample.offering(third)).lot_id
+    open_sale(sample.office, third)
+    sample.close(third)
+
+    fourth = call_sale(sample.office, "Fourth picking")
+    offerings = [sample.offering(fourth), Server.lots.offer_again(third, id, fourth, 2_700)]
+    expect lakshmi.send(offerings[chosen]).number == 1
+    for offering in offerings {
+      expect lakshmi.send(offering) fails e and e.message == already_in("Fourth picking")
+    }
+
+    expect own_lot(lakshmi, sample.first, 6).offered_again_in == "Fourth picking"
+    expect own_lot(lakshmi, third, 5).offered_again_in == "Fourth picking"
+  })
+}
+
+test "when she offers it from two devices at once, it goes in one sale" {
+  play(() => {
+    sample = fresh_sample()
+    devices = [copy sample.lakshmi, sample_member("lakshmi")]
+    targets = [copy sample.third, call_sale(sample.office)]
+    replies = simulate(only: [], () => tasks.map_index(2, turn => {
+      devices[turn].post_call(sample.offering(targets[turn]))
+    }))
+
+    expect replies.map(reply => reply.status()).sorted() == [200, 400]
+    expect targets.sum(sale => sample.lakshmi.send(Server.lots.mine(sale)).size) == 1
   })
 }

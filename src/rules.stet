@@ -3,6 +3,7 @@ import server/saved_state { Tx }
 import ../share/goods { PodSize }
 import ./fairness
 import ./invariants { has_closed }
+import ./offers
 import ./roles { Role }
 import ./state { Stage, State, unsealed }
 
@@ -95,6 +96,21 @@ pub fn reserves_are_own(before: State, after: State, user_id: Str) -> Bool {
     some(saved) => saved.owner == user_id and after.lots.get(key)?.grower_id == user_id
     none => not after.lots.has(key)
   })
+}
+
+// A new offer is tied to the lot's first both ways, and stays so for as long as it's in its sale.
+pub fn offers_come_in_turn(before: State, after: State, user_id: Str) -> Bool {
+  after.first_offers.all_changes(before.first_offers, (key, was, now) => {
+    offer = (key.1, key.2)
+    first = now else return not after.lots.has(offer)
+    was is none and key.0 == user_id and after.last_offers.get((key.0, first.0, first.1)) == offer
+  })
+    and after.last_offers.all_changes(before.last_offers, (key, _, _) => {
+      first = (key.1, key.2)
+      key.0 == user_id
+        and offers.went_unsold(before, first)
+        and offers.sale_holding(before, user_id, first) is none
+    })
 }
 
 // ## Tender forms

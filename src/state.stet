@@ -7,6 +7,7 @@ import ../share/goods { Goods }
 import ../share/measures { Price }
 import ../share/settlement { Form }
 import ./invariants { has_closed, has_opened }
+import ./offers { Offer }
 import ./roles { Role }
 import ./rules
 import ./trial
@@ -49,9 +50,20 @@ pub type State {
   pub tenders: store.Table<(Text, Text), Private<Tender>> = store.Table(),
 
   pub is_trial: Bool = false,  // once the sample has been loaded
+
+  // For the lots that have been offered again, by grower id, sale id and lot id. Each later offer
+  // leads to the lot's first, and that to its last, which may have been withdrawn or struck.
+  pub first_offers: store.Table<(Text, Text, Text), Offer> = store.Table(),
+  pub last_offers: store.Table<(Text, Text, Text), Offer> = store.Table(),
 }
 
 pub State is store.Tables
+
+pub fn State.remove_lot(edit self, sale_id: Str, lot_id: Str, grower_id: Str) {
+  @lots.remove((sale_id, lot_id))
+  @reserves.remove((sale_id, lot_id))
+  @first_offers.remove((grower_id, sale_id, lot_id))
+}
 
 // A sale's lots and their ids, in catalog order.
 pub fn State.catalog(self, sale_id: Str) -> List<(Text, Lot)> { catalog_in(@lots, sale_id) }
@@ -119,7 +131,18 @@ pub State is saved_state.Stored {
   // one ends with `proved require`, no mutation can even try to break it.
   fn rules(before: State, after: State, edit tx: saved_state.Tx) {
     // A new table won't compile until it's listed here, as a reminder to give it rules.
-    State { names, sales, lots: _, reserves: _, awards: _, tenders: _, is_trial } = after
+    State {
+      names,
+      sales,
+      lots: _,
+      reserves: _,
+      awards: _,
+      tenders: _,
+      is_trial,
+      first_offers: _,
+      last_offers: _,
+    } = after
+
     (user_id, is_secretary) = (copy tx.user_id, tx.role >= Role.secretary.rank())
 
     only_own_name = names.all_changes(before.names, (member_id, _, _) => member_id == user_id)
@@ -185,6 +208,12 @@ pub State is saved_state.Stored {
     )
     proved require own_reserves
 
+    one_at_a_time = tx.keeps_rule(
+      "only its grower offers a lot again, and only while it can't sell elsewhere",
+      rules.offers_come_in_turn(before, after, user_id),
+    )
+    proved require one_at_a_time
+
     own_forms =
       tx.keeps_rule("only its buyer changes a form", rules.forms_are_own(before, after, user_id))
     proved require own_forms
@@ -227,7 +256,17 @@ pub State is saved_state.Stored {
 
   // These are true of all the rows, including the sample's. A new release tests them as it starts.
   fn invariants(before: State, after: State, edit checks: saved_state.Checks) {
-    State { names: _, sales, lots, reserves, awards, tenders, is_trial: _ } = after
+    State {
+      names: _,
+      sales,
+      lots,
+      reserves,
+      awards,
+      tenders,
+      is_trial: _,
+      first_offers: _,
+      last_offers: _,
+    } = after
 
     in_sales = lots.all_changes(before.lots, (key, _, lot) => lot is none or sales.has(key.0))
       and sales.all_changes(before.sales, (id, _, _) => sales.has(id) or lots.count_under(id) == 0)

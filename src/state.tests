@@ -106,6 +106,39 @@ test "only its grower changes a lot, and the secretary only moves or strikes it"
   expect broken_rule("gopi", :entries, db => db.lots.put(key, lot_of("gopi", place: 3))) == rule
 }
 
+// Puts Gopi's lot of the March sale in the May sale, under this id.
+fn offer_again(edit db: State, lot_id: Str, grower_id: Str = "gopi") {
+  db.lots.put(("may", lot_id), lot_of(grower_id))
+  db.reserves.put(("may", lot_id), Private(grower_id, 2_000))
+  db.first_offers.put(("gopi", "may", lot_id), key)
+  db.last_offers.put(("gopi", "march", "a"), ("may", lot_id))
+}
+
+test "only its grower offers a lot again, and only while it can't sell elsewhere" {
+  rule = "only its grower offers a lot again, and only while it can't sell elsewhere"
+  var before = state_at(:closed(Moment.epoch()))
+  before.sales.insert("may", sale_at(:entries))
+  expect broken_rule_in(before, "gopi", db => offer_again(edit db, "b")) is none
+  expect broken_rule_in(before, "gita", db => offer_again(edit db, "b", "gita")) == rule
+  expect broken_rule_in(before, "gopi", db => {
+    offer_again(edit db, "b")
+    offer_again(edit db, "c")
+  }) == rule
+
+  var sold = copy before, still_open = copy before, offered = copy before
+  sold.awards.put(key, Award { buyer_id: "asha", price: 2_500 })
+  still_open.sales.put("march", sale_at(:bidding))
+  offer_again(edit offered, "b")
+  for state in [sold, still_open, copy offered] {
+    expect broken_rule_in(state, "gopi", db => offer_again(edit db, "c")) == rule
+  }
+
+  expect broken_rule_in(offered, "secretary", db => db.remove_lot("may", "b", "gopi")) is none
+  expect broken_rule_in(offered, "gopi", db => db.first_offers.remove(("gopi", "may", "b"))) == rule
+  expect broken_rule_in(offered, "gopi", db => db.last_offers.remove(("gopi", "march", "a")))
+    == rule
+}
+
 test "only its grower changes a reserve" {
   (other, rule) = (each("gita", "secretary"), "only its grower changes a reserve")
   expect broken_rule("gopi", :entries, db => db.reserves.put(key, Private("gopi", 1))) is none
