@@ -127,6 +127,13 @@ form.tender { display: grid; grid-template-columns: minmax(0, 1fr) 19rem; align-
 .stamp { display: grid; margin: 0.5rem 1rem; padding: 0.4rem 1rem; border: 4px double; border-radius: 0.5rem; color: var(--stamp); font-size: 0.7rem; font-weight: 700; letter-spacing: 0.08em; text-align: center; text-transform: uppercase; rotate: -6deg; opacity: 0.85 }
 .stamp strong { margin-block: 0.2rem; border-block: 1px solid; font-family: var(--font-heading); font-size: 1.7rem; letter-spacing: 0.16em; line-height: 1.2 }
 
+/* Offering an unsold lot again */
+.again { margin: 0.35rem 0 0.25rem 2.25rem; white-space: normal; overflow-wrap: anywhere }
+.offered-goods { display: flex; align-items: center; gap: 1rem }
+.offered-goods strong { flex: none }
+.offered-goods .pods, .sale-choices span { overflow-wrap: anywhere }
+.sale-choices label small { display: block; color: var(--muted-foreground) }
+
 /* The secretary's box of sealed forms */
 .tender-box { display: grid; justify-items: center; gap: 1rem; padding-block: 3rem; text-align: center }
 .tender-box > * { margin: 0 }

@@ -1,7 +1,7 @@
 // A grower offers an unsold lot again.
 import calls { Edit, ExportCall, Seen }
 import tasks
-import test_tabs { css }
+import test_tabs { BrowserTab, becomes_true, css, wait }
 import server/scenarios { TestClient, kill, start }
 import ../share/goods { Goods }
 import ../share/measures { Price }
@@ -9,7 +9,7 @@ import ./account { secretary }
 import ./catalog
 import ./desk { open_sale }
 
-import ./lots { Entry, OwnLot, Placing, catalog_weights, enter_lot }
+import ./lots { Entry, OwnLot, Placing, catalog_weights, column }
 import ./main { play }
 import ./people
 import ./sales { call_sale }
@@ -251,5 +251,125 @@ test "when she offers it from two devices at once, it goes in one sale" {
 
     expect replies.map(reply => reply.status()).sorted() == [200, 400]
     expect targets.sum(sale => sample.lakshmi.send(Server.lots.mine(sale)).size) == 1
+  })
+}
+
+// ## Through the page
+
+const button = "Offer again: lot 6"
+const reserve_field = "Reserve in ₹ a kilo"
+
+fn Sample.statement(self) -> BrowserTab { @lakshmi.open_tab("/sales/{@first}/lots") }
+
+fn printed(tab: BrowserTab) -> Text {
+  tab.set_printing(true)
+  text = tab.screen()
+  tab.set_printing(false)
+  text
+}
+
+fn choice(sale: Str) -> Text { css("input[value='{sale}']") }
+
+test "her statement offers just the unsold lot, filled in, and canceling changes nothing"
+    with test_tabs {
+  play(() => {
+    sample = fresh_sample()
+    tab = sample.statement()
+    expect column(tab, 1) == ["2", "6", "9"] and tab.texts(css(".again")) == ["Offer again"]
+    tab.click(button)
+    expect tab.count(css("[type=radio]")) == 1 and tab.is_checked(choice(sample.third))
+    expect tab.has_text(css(".sale-choices"), "Third picking")
+    expect tab.texts(css(".offered-goods strong")) == ["36 kg"]
+    expect tab.has_text(css(".offered-goods"), "8 mm, deep green")
+    expect tab.texts(css(".offered-goods small")) == ["Certified organic"]
+    expect tab.value(reserve_field) == "2900"
+
+    for reserve in ["0", "1,00,001"] {
+      tab.type(reserve_field, reserve)
+      tab.click("Offer it")
+      expect tab.is_visible("Enter whole rupees a kilo, from 1 to 1,00,000.")
+    }
+
+    tab.type(reserve_field, "2750")
+    wait(5s)
+    expect tab.stored_keys(:unsent) == []
+    tab.click("Cancel")
+    expect catalog_weights(sample.lakshmi, sample.third) == third_weights
+    tab.click(button)
+    expect tab.value(reserve_field) == "2900"
+  })
+}
+
+test "she offers it on a phone, is told its number, and prints the same statement" with test_tabs {
+  play(() => {
+    sample = fresh_sample()
+    tab = sample.statement()
+    before = printed(tab)
+    expect before.contains("Unsold") and not before.contains("Offer")
+
+    tab.resize(390, 800)
+    tab.click(button)
+    expect not tab.overflows_horizontally(css("dialog"))
+    tab.click("Offer it")
+    expect tab.is_visible("It's now lot 5 of Third picking.")
+    expect tab.texts(css(".again")) == ["Offered again in Third picking"]
+    expect not tab.overflows_horizontally(css(".paper"))
+
+    expect printed(tab) == before
+
+    tab.visit("/sales/{sample.third}/lots")
+    expect tab.has_text(css("hgroup p"), "5 lots · 353 kg")
+    expect own_lot(sample.lakshmi, sample.third, 5).entry == Entry { goods: lot_6, reserve: 2_900 }
+  })
+}
+
+test "of two sales she has to choose one, and a lost reply doesn't refuse her" with test_tabs {
+  play(() => {
+    sample = fresh_sample()
+    (fourth, tab) = (call_sale(sample.office, "Fourth picking"), sample.statement())
+    tab.click(button)
+    tab.click("Offer it")
+    expect tab.count(css(".field-error")) == 1
+
+    tab.click(choice(fourth))
+    tab.type(reserve_field, "2,750")
+    tab.set_network(:lost_reply(1), only: "offer_again")
+    tab.click("Offer it")
+    expect becomes_true(30s, () => tab.is_visible("It's now lot 1 of Fourth picking."))
+    expect own_lot(sample.lakshmi, fourth, 1).entry == Entry { goods: lot_6, reserve: 2_750 }
+    expect catalog_weights(sample.lakshmi, sample.third) == third_weights
+  })
+}
+
+test "if bidding opens before she confirms she's refused, and then told that no sale takes lots"
+    with test_tabs {
+  play(() => {
+    sample = fresh_sample()
+    tab = sample.statement()
+    tab.click(button)
+    open_sale(sample.office, sample.third)
+    wait(each(0s, 1m))
+    tab.click("Offer it")
+    expect tab.is_visible("Bidding has opened, so the catalog can no longer change.")
+    expect catalog_weights(sample.lakshmi, sample.third) == third_weights
+
+    tab.click("Cancel")
+    tab.click(button)
+    expect tab.has_text(css("dialog"), "No sale is taking lots.") and not tab.is_visible("Offer it")
+    tab.click("Close")
+    expect tab.count(css("dialog")) == 0
+  })
+}
+
+test "once she's made a buyer she's told why not, and has no button" with test_tabs {
+  play(() => {
+    sample = fresh_sample()
+    (office, tab) = (sample.office, sample.statement())
+    tab.click(button)
+    office.send(Server.people.set_role(people.id_of(office, "lakshmi", "sample.example"), :buyer))
+    tab.click("Offer it")
+    expect tab.is_visible("Only growers enter lots.")
+    tab.reload()
+    expect column(tab, 5)[1] == "Unsold" and not tab.is_visible(button)
   })
 }

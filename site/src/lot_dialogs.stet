@@ -1,10 +1,15 @@
-// The forms in which a grower enters a lot and changes one.
+// The forms in which a grower enters a lot, changes one and offers one again.
 import editing { Draft }
 import widgets/dialog
+import widgets/toasts
 import ../../share/goods { Color, PodSize }
+import ../../share/measures { Price }
 import ../../src/lots { Entry, OwnLot }
+import ../../src/sales { Sale }
 import ./figures
 import ./layout { Field }
+import ./pod { Pods }
+import ./sale_layout
 
 pub view EnterLotDialog(sale_id: Text, on.close) {
   var draft = Draft<Entry>.blank().preset((edit new) => {
@@ -51,6 +56,68 @@ pub view ChangeLotDialog(sale_id: Text, lot: OwnLot, on.close) {
         <button type="button" on.click={on.close()}>"Cancel"</button>
         <button class="primary">"Save"</button>
       </footer>
+    </form>
+  </dialog.Dialog>
+}
+
+// `choices` are the sales that take lots.
+pub view OfferAgainDialog(sale_id: Text, lot: OwnLot, choices: List<Sale>, on.close) {
+  fn offer(new_sale_id: Text, reserve: Price) {
+    sale = choices.first_where(it => it.id == new_sale_id) else panic("it was one of the choices")
+    placing = await Server.lots.offer_again(sale_id, lot.id, new_sale_id, reserve)
+    toasts.show(
+      "It's now lot {placing.number} of {sale.notice.title}.",
+      kind: :success,
+      duration: 15s,
+    )
+  }
+
+  <dialog.Dialog aria-label="Offer a lot again" on.close={on.close()}>
+    // allow(unchecked-edit): it adds a lot, and the one that suggests its reserve can't change.
+    <form
+      data-never-store=""
+      on.submit={
+        await offer(form)
+        on.close()
+      }
+    >
+      <h2>"Offer lot {lot.number} again"</h2>
+      if choices.is_empty() {
+        <p>"No sale is taking lots. You can offer it again once the secretary calls one."</p>
+        <footer><button type="button" on.click={on.close()}>"Close"</button></footer>
+      } else {
+        <p class="offered-goods">
+          <strong>{figures.kilos(lot.entry.goods.kilos)}</strong>
+          <Pods goods={lot.entry.goods}/>
+        </p>
+        <fieldset name="new_sale_id" class="sale-choices">
+          <legend>"In which sale?"</legend>
+          for sale in choices {
+            <label>
+              <input
+                type="radio"
+                name="new_sale_id"
+                value={sale.id}
+                checked={choices.size == 1}
+                required
+              />
+              <span>{sale.notice.title} <small>{sale_layout.summary(sale)}</small></span>
+            </label>
+          }
+        </fieldset>
+        <Field
+          label="Reserve in ₹ a kilo"
+          hint="Only you can see it."
+          name="reserve"
+          inputmode="numeric"
+          value="{lot.entry.reserve}"
+          required
+        />
+        <footer>
+          <button type="button" on.click={on.close()}>"Cancel"</button>
+          <button class="primary">"Offer it"</button>
+        </footer>
+      }
     </form>
   </dialog.Dialog>
 }

@@ -22,7 +22,7 @@ view LotsScreen(id: Text) at "/sales/{id}/lots" in SaleLayout {
     :closed(_) if @own_lots.is_empty() => <p class="empty">"You had no lots in this sale."</p>
     :closed(at) => <Statement
       grower={@profile.name}
-      sale_title={@sale.notice.title}
+      sale={@sale}
       closed_at={at}
       own_lots={@own_lots}
     />

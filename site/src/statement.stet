@@ -1,12 +1,18 @@
 // A grower's stamped statement of what his lots fetched.
 import ../../src/lots { OwnLot }
+import ../../src/sales { Sale }
 import ./figures { kilos, rupees }
 import ./ledger { Ledger }
+import ./lot_dialogs { OfferAgainDialog }
 import ./outlook
 import ./pod { Pods }
 import ./stationery { Letterhead, PrintButton, Stamp }
 
-pub view Statement(grower: Str, sale_title: Str, closed_at: Moment, own_lots: List<OwnLot>) {
+// The sales are those that took lots when he pressed the button. If they followed the server, one
+// could take the place of the one that he had chosen.
+data Offering { lot: OwnLot, choices: List<Sale> }
+
+pub view Statement(grower: Str, sale: Sale, closed_at: Moment, own_lots: List<OwnLot>) {
   live sold = outlook.total(
     own_lots.filter_map(lot => lot.price.map(price => (Int(lot.entry.goods.kilos), Int(price))))
   )
@@ -19,13 +25,19 @@ pub view Statement(grower: Str, sale_title: Str, closed_at: Moment, own_lots: Li
     ledger.column("buyer", "Buyer"),
     ledger.column("amount", "You get", numeric: true),
   ]
+  var offering: Offering? = none
+
+  fn begin_offering(lot: OwnLot) {
+    listed = await Server.sales.list()
+    @offering = Offering { lot, choices: listed.filter(it => it.stage is :entries) }
+  }
 
   <article class="paper">
     <PrintButton/>
     <Letterhead title="Grower's statement"/>
     <div class="particulars">
       <div>
-        <p class="muted">"{grower} · {sale_title}"</p>
+        <p class="muted">"{grower} · {sale.notice.title}"</p>
         <p class="headline">
           if @sold.lots == 0 { "None of your lots sold." } else { "You sold {@sold.text()}." }
         </p>
@@ -42,7 +54,18 @@ pub view Statement(grower: Str, sale_title: Str, closed_at: Moment, own_lots: Li
         lot = own_lots.get(position) else return
         match field {
           "lot" => <span class="lot-number">"{lot.number}"</span>
-          "pods" => <Pods goods={lot.entry.goods}/>
+          "pods" => {
+            <Pods goods={lot.entry.goods}/>
+            if lot.offered_again_in is some(title) {
+              <p class="again muted screen-only">"Offered again in {title}"</p>
+            } else if lot.price is none and sale.may_enter_lots {
+              <p class="again screen-only">
+                <button class="small" aria-label="Offer again: lot {lot.number}" on.click={await begin_offering(lot)}>
+                  "Offer again"
+                </button>
+              </p>
+            }
+          }
           "weight" => "{kilos(lot.entry.goods.kilos)}"
           "reserve" => "{rupees(lot.entry.reserve)}"
           "price" => "{lot.price.map(price => rupees(price)) else "Unsold"}"
@@ -54,4 +77,8 @@ pub view Statement(grower: Str, sale_title: Str, closed_at: Moment, own_lots: Li
       }
     </Ledger>
   </article>
+
+  if @offering is some(begun) {
+    <OfferAgainDialog sale_id={sale.id} lot={begun.lot} choices={begun.choices} on.close={@offering = none}/>
+  }
 }
