@@ -8,6 +8,7 @@ import ./access
 import ./catalog
 import ./invariants { has_closed }
 import ./offers
+import ./roles
 import ./sales
 import ./state { Lot, State, unsealed }
 
@@ -80,6 +81,46 @@ export mutation offer_again(
   new_sale_id: Text,
   reserve: Price,
 ) -> Placing {
+  spec offer = (sale_id, lot_id)
+  claim succeeds
+    == (roles.with_rank(user.role) is :grower
+      and (old db).lots.row(offer)?.grower_id == user.id
+      and offers.went_unsold(old db, offer)
+      and offers.sale_holding(old db, user.id, offers.first_of(old db, user.id, offer)) is none
+      and (old db).sales.row(new_sale_id)?.stage == :entries
+      and (old db).catalog(new_sale_id).size < 400)
+  claim if succeeds {
+    (old db).lots.row(offer) is some(unsold)
+      and is_saved(db, user.id, (new_sale_id, result.lot_id), Entry {
+        goods: unsold.goods,
+        reserve,
+      })
+  }
+
+  claim if succeeds {
+    listed = db.catalog(new_sale_id)
+    result.number == listed.size and listed.last()?.0 == result.lot_id
+  }
+
+  // It's known for the same lot from now on, which is what `offers.sells_once` goes by.
+  claim if succeeds {
+    offers.first_of(db, user.id, (new_sale_id, result.lot_id))
+      == offers.first_of(db, user.id, offer)
+  }
+
+  // Every sale, lot, reserve, form and award that there was stays as it was.
+  claim identical((db.sales, db.tenders, db.awards), old (db.sales, db.tenders, db.awards))
+  claim if succeeds {
+    every key: (Text, Text) {
+      if key == (new_sale_id, result.lot_id) {
+        (old db).lots.row(key) is none
+      } else {
+        identical(db.lots.row(key), (old db).lots.row(key))
+          and identical(db.reserves.row(key), (old db).reserves.row(key))
+      }
+    }
+  }
+
   access.check_is_grower(user)
   lot = access.own_lot(db, user, sale_id, lot_id)
   if not has_closed(db.sales.get(sale_id)?.stage) {

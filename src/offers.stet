@@ -1,5 +1,6 @@
 // Follows a lot that's offered again from sale to sale, so that it sells once at most. An offer is
 // the lot's row in one of those sales.
+import server/store
 import ./invariants { has_closed }
 import ./state { State }
 
@@ -19,4 +20,31 @@ pub fn first_of(db: State, grower_id: Str, offer: Offer) -> Offer {
 pub fn sale_holding(db: State, grower_id: Str, first: Offer) -> Text? {
   last = try db.last_offers.get((grower_id, first.0, first.1))
   if db.lots.has(last) and not went_unsold(db, last) { last.0 } else { none }
+}
+
+// Each later offer is of its grower's lot, whose first went unsold. So did it, unless it's the
+// last.
+pub spec fn are_in_turn(db: State) -> Bool {
+  every key: (Text, Text, Text) {
+    offer = (key.1, key.2)
+    if db.first_offers.row(key) is some(first) {
+      db.lots.row(offer)?.grower_id == key.0
+        and went_unsold(db, first)
+        and (went_unsold(db, offer) or db.last_offers.row((key.0, first.0, first.1)) == offer)
+    }
+  }
+}
+
+// Data from before lots could be offered again opens with no such rows, as a new State has.
+pub proof fn begin_in_turn(db: State) {
+  claim are_in_turn(State { ..db, first_offers: store.Table() })
+}
+
+// Of any two offers of one lot, one is in a sale that closed without selling it.
+pub proof fn sells_once(db: State, grower_id: Text, one: Offer, other: Offer) {
+  require are_in_turn(db)
+  require one != other and first_of(db, grower_id, one) == first_of(db, grower_id, other)
+  claim [one, other].any(offer => {
+    db.sales.row(offer.0)?.stage is some(:closed(_)) and db.awards.row(offer) is none
+  })
 }

@@ -164,10 +164,19 @@ pub State is saved_state.Stored {
     by_the_rule = rules.closings_follow_rule(before, after)
     tx.guard_rule("lots are awarded by the published rule", by_the_rule)
 
+    in_turn = rules.offers_come_in_turn(before, after, user_id)
+    tx.guard_rule(
+      "only its grower offers a lot again, and only while it can't sell elsewhere",
+      in_turn,
+    )
+
     if not tx.skips_proof {
-      // No mutation even tries to break that rule, or one of the invariants below.
+      // No mutation even tries to break those two rules, or one of the invariants below.
       proved require if invariants.is_valid(before) { invariants.is_valid(after) }
       proved require if invariants.is_valid(before) { by_the_rule }
+      proved require if invariants.is_valid(before) and offers.are_in_turn(before) {
+        in_turn and offers.are_in_turn(after)
+      }
     }
 
     if rules.is_loading_sample(before, tx) {
@@ -207,12 +216,6 @@ pub State is saved_state.Stored {
       rules.reserves_are_own(before, after, user_id),
     )
     proved require own_reserves
-
-    one_at_a_time = tx.keeps_rule(
-      "only its grower offers a lot again, and only while it can't sell elsewhere",
-      rules.offers_come_in_turn(before, after, user_id),
-    )
-    proved require one_at_a_time
 
     own_forms =
       tx.keeps_rule("only its buyer changes a form", rules.forms_are_own(before, after, user_id))

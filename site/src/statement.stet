@@ -60,7 +60,11 @@ pub view Statement(grower: Str, sale: Sale, closed_at: Moment, own_lots: List<Ow
               <p class="again muted screen-only">"Offered again in {title}"</p>
             } else if lot.price is none and sale.may_enter_lots {
               <p class="again screen-only">
-                <button class="small" aria-label="Offer again: lot {lot.number}" on.click={await begin_offering(lot)}>
+                <button
+                  class="small"
+                  aria-label="Offer again: lot {lot.number}"
+                  on.click={await begin_offering(lot)}
+                >
                   "Offer again"
                 </button>
               </p>
@@ -79,6 +83,11 @@ pub view Statement(grower: Str, sale: Sale, closed_at: Moment, own_lots: List<Ow
   </article>
 
   if @offering is some(begun) {
-    <OfferAgainDialog sale_id={sale.id} lot={begun.lot} choices={begun.choices} on.close={@offering = none}/>
+    <OfferAgainDialog
+      sale_id={sale.id}
+      lot={begun.lot}
+      choices={begun.choices}
+      on.close={@offering = none}
+    />
   }
 }
