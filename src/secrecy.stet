@@ -1,6 +1,7 @@
-// Proves that no reply depends on another member's form or reserve. Each function makes one call on
-// two states, which may differ in any number of those, and compares the replies and refusals.
-// Nothing calls this code. Add a function for each new export that reads the State.
+// Proves that no reply depends on another member's form or reserve, or on which of his lots were
+// offered before. Each function makes one call on two states, which may differ in any number of
+// those, and compares the replies and refusals. Nothing calls this code. Add a function for each
+// new export that reads the State.
 import calls { Edit, Seen }
 import server/backend { Staff, Tx, User }
 import server/members { Members }
@@ -16,10 +17,21 @@ import ./tenders
 import ./trial
 import ./state { State }
 
-// Whether two states differ only in forms and reserves that aren't this member's, including in who
-// has lodged a form at all.
+// Whether two states differ only in forms, reserves and ties between offers that aren't this
+// member's, including in who has lodged a form at all.
 spec fn look_alike(user_id: Str, one: State, two: State) -> Bool {
-  identical(two, State { ..one, tenders: two.tenders, reserves: two.reserves })
+  identical(two, State {
+    ..one,
+    tenders: two.tenders,
+    reserves: two.reserves,
+    first_offers: two.first_offers,
+    last_offers: two.last_offers,
+  })
+    and (every sale_id: Text, lot_id: Text {
+      key = (user_id, sale_id, lot_id)
+      identical(one.first_offers.row(key), two.first_offers.row(key))
+        and identical(one.last_offers.row(key), two.last_offers.row(key))
+    })
     and (every sale_id: Text {
       identical(one.tenders.row((sale_id, user_id)), two.tenders.row((sale_id, user_id)))
     })
@@ -184,6 +196,28 @@ pub fn entering_lot(
   spec were_alike = look_alike(user.id, one, two) and identical(tx, same_tx)
   first = outcome(() => lots.enter(user, edit one, edit tx, sale_id, entry))
   second = outcome(() => lots.enter(user, edit two, edit same_tx, sale_id, entry))
+  proof_only(if were_alike { identical(first, second) and look_alike(user.id, one, two) })
+}
+
+pub fn offering_again(
+  user: User,
+  edit one: State,
+  edit two: State,
+  edit tx: Tx,
+  edit same_tx: Tx,
+  sale_id: Text,
+  lot_id: Text,
+  new_sale_id: Text,
+  reserve: Price,
+) -> ProofOnly<Bool> fails nothing {
+  claim result
+
+  spec were_alike = look_alike(user.id, one, two) and identical(tx, same_tx)
+  first =
+    outcome(() => lots.offer_again(user, edit one, edit tx, sale_id, lot_id, new_sale_id, reserve))
+  second = outcome(
+    () => lots.offer_again(user, edit two, edit same_tx, sale_id, lot_id, new_sale_id, reserve)
+  )
   proof_only(if were_alike { identical(first, second) and look_alike(user.id, one, two) })
 }
 
@@ -409,6 +443,33 @@ pub fn entering_hides_reserve(
   second = outcome(() => lots.enter(user, edit two, edit same_tx, sale_id, other_entry))
   prove if were_same { identical(first, second) }
   prove if were_same { identical(one.lots, two.lots) }
+  proof_only(if were_same and other_id != user.id { look_alike(other_id, one, two) })
+}
+
+// To anyone else, it's as if he had typed the same goods in, with any reserve.
+pub fn offering_again_looks_like_entering(
+  user: User,
+  other_id: Text,
+  edit one: State,
+  edit two: State,
+  edit tx: Tx,
+  edit same_tx: Tx,
+  sale_id: Text,
+  lot_id: Text,
+  new_sale_id: Text,
+  reserve: Price,
+  entry: lots.Entry,
+) -> ProofOnly<Bool> fails nothing {
+  claim result
+
+  spec were_same = identical(one, two)
+    and identical(tx, same_tx)
+    and identical(one.lots.row((sale_id, lot_id))?.goods, some(entry.goods))
+  _ = lots.offer_again(user, edit one, edit tx, sale_id, lot_id, new_sale_id, reserve) catch _ {
+    return proof_only(true)
+  }
+
+  _ = outcome(() => lots.enter(user, edit two, edit same_tx, new_sale_id, entry))
   proof_only(if were_same and other_id != user.id { look_alike(other_id, one, two) })
 }
 
