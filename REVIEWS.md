@@ -30,3 +30,50 @@ All of it was on the built server, with the pages in Chromium.
 - Calls from a visitor and from the wrong role, inviting an address that has joined, closing times far ahead, and the catalog's search and sorting.
 
 Not tried: other browsers, a real phone, and a damaged data folder.
+
+## 2027-01-09, of d2a9b82
+A second look at the same code, in places that the review above left. Four bugs, worst first, and the last three are small. None is in the settlement or the secrecy.
+
+### Bug 1: changes that she chose to leave without are lodged anyway
+- **Input.** Load the sample, and have Meera lodge ₹2,840 for lot 1 of Second picking, with ceilings of 58 kg and ₹2,00,000. Farida opens her form, and mistypes 26300 for lot 3 and 4500000 as her spending ceiling. Her connection drops, and she presses "Lodge my changes". While that waits she sees her mistakes, and "Discard my changes" does nothing. So she presses "Catalog", is asked "Your changes haven't been lodged. Leave without them?", and presses "Leave". The connection comes back a few seconds later, and the secretary closes bidding.
+- **The right answer.** Either her earlier form stands, or she's told that the changes are on their way and may still be lodged. The page said that they hadn't been, and NOTES.md says that choosing to leave without them erases them. On her earlier form she wins lots 1 and 4, for ₹3,50,920.
+- **What it did.** "Leave" put ₹2,630 and ₹4,50,000 back on the screen, beside "Lodged and sealed" and her earlier form's time. A notice said "Waiting for the server. Please keep this page open." Once the connection was back, the changes were lodged, and all that she was told was "Your form is lodged and sealed." She lost lot 1 on the tie, bought lot 3 at ₹26,300 a kilo, and owed ₹13,69,700.
+- It does the same by the "Sales" link at a phone's width, when the server is restarting, and when the request is only slow. If she waits until it says "The server can't be reached", and then discards the changes, nothing is lodged.
+
+### Bug 2: there's no warning of an early closing if the secretary's clock is fast
+- **Input.** Second picking is due to close in 3 hours. The secretary's device is 5½ hours fast, as one is that shows Indian time with its zone set to UTC. She presses "Close bidding".
+- **The right answer.** "It's early: members were told…", as she gets with a right clock. NOTES.md says that she may close early after a warning, and a closing can't be undone.
+- **What it did.** It asked just what it asks once the time has passed, with no word that it was early.
+
+### Bug 3: the register doesn't tell apart names that differ only in spacing
+- **Input.** Invite growers named "K. M. Joseph" and "K.M. Joseph". Each enters a lot in one sale, and both lots sell.
+- **The right answer.** The register gives each one's email address, since NOTES.md says "Names that differ only in case or spacing count as the same."
+- **What it did.** It gave neither address, among the awards or under "To pay out", so the secretary could pay the wrong man. It's the same for "Senthil Kumar" and "Senthilkumar".
+- Nor did it for two rows that both read "Anu Roy", one of which had a zero-width space (U+200B), as pasted text can. Nor for the two ways of typing the last letter of രാമൻ (U+0D7B, and U+0D28 U+0D4D U+200D). A doubled space or a change of case does bring the addresses.
+
+### Bug 4: a sheet that's printed with "Offer again" open has no trial line
+- **Input.** In the sample, Lakshmi presses "Offer again" on her statement for First picking, and prints from the browser while the dialog is open.
+- **The right answer.** The sheet says "Trial: nothing here binds anyone", which NOTES.md promises of every sheet.
+- **What it did.** It printed the dialog alone, with the lot, the sale and her reserve, and no trial line. It has no letterhead or stamp, so it would hardly pass for a sale's paper.
+
+### For the owner to decide
+1. **On a phone, "Lodge my changes" can appear under her finger.** At 390 by 800, with "Write on blank lots shown" near the foot of the screen, a tap on it puts the lodging button in its place, and the new prices are out of sight below. A second tap 0.7 s later lodged Devika's form with ₹2,900 on five more lots. One after 0.35 s was ignored. Should lodging ask first?
+2. **A disabled secretary's invitations still work.** One invited a spare address as a secretary, and was then disabled. Its link still made a working secretary's account. The roll lists the invitation, but not who sent it.
+3. **The secretary isn't told when an invitation can't be delivered.** The mail relay refused an address, and only the server's log said so. The roll says "Invited", as for any other.
+
+### Noticed, and not counted as bugs
+- With 400 prices written and not yet lodged, each key in a price takes about 0.25 s, against 0.1 s once they're lodged. With Chromium's processor slowed four times, to stand for a phone, it took 1 to 4 s. With 100 lots it stayed under 0.5 s.
+- A printed catalog or tender form doesn't name its sale.
+- If the journal is cut short after a crash, the server starts without the lost changes, and a closed sale was open for bids again. Its log says that the file was cut. After a clean stop it refuses to start. Both are the library's way.
+
+### What was tried
+All of it was on the built server, with the pages in Chromium.
+- Accounts: odd addresses, inviting again, withdrawn and used links, a reset link after a change of password, two secretaries demoting each other at once, a member's address as ADMIN_EMAIL, and a repeat of another member's request key.
+- Mail: 153 invitations with bad addresses among them, a relay that was down, and a kill before they were sent. Every good address got one mail.
+- Each file of the data folder cut short, emptied, changed by a bit and removed, and two servers on one folder.
+- The tender form before its script has come, with Back and Forward between two open sales, in German, Malayalam and Arabic browsers, and with her session ended or her role changed under it.
+- Dragging lots on a slow or lost connection and while one is entered, entering a lot whose reply is lost, markup in remarks, and amending a notice in other time zones.
+- Printing in dark mode, and with long names and amounts in crores.
+- 150 sales of 400 lots. The list of sales took 30 ms, and a restart about a second.
+
+Not tried: other browsers, a real phone, a full disk, and `out/backup`.
