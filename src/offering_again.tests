@@ -52,7 +52,7 @@ pub fn Sample.offering(self, sale: Str, reserve: Price = 2_900) -> ExportCall<Pl
   Server.lots.offer_again(@first, @lot_6_id, sale, reserve)
 }
 
-fn Sample.close(self, sale: Str) {
+pub fn Sample.close(self, sale: Str) {
   @office.send(
     Server.desk.close_bidding(sale, Seen.of(@office.send(Server.sales.one(sale)).notice))
   )

@@ -1,0 +1,153 @@
+// What a buyer is told between pressing the button and the page's hearing what came of it.
+import test_tabs { BrowserTab, becomes_true, css }
+import server/scenarios { TestClient, kill, start, wait }
+import ./catalog
+import ./main { play }
+import ./many_lots { kept_drafts }
+import ./offering_again { Sample, fresh_sample }
+import ./sample { sample_member }
+import ./tenders { bid, fill_in, standing_prices }
+
+with scenarios
+with test_tabs
+
+// Farida has her form for Second picking open. Meera has since lodged the same price for lot 1.
+pub data Tie { sample: Sample, farida: TestClient, tab: BrowserTab }
+
+pub fn tie_for_lot_1() -> Tie {
+  (sample, farida) = (fresh_sample(), sample_member("farida"))
+  bid(sample_member("meera"), sample.second, 58, 200_000, [2_840])
+  Tie { sample, farida, tab: farida.open_tab("/sales/{sample.second}/tender") }
+}
+
+// Closes bidding, and gives the lots that Farida won and her slip's headline.
+pub fn Tie.settle(self) -> (List<Int>, Text) {
+  sale = @sample.second
+  @sample.close(sale)
+  won = @farida.send(Server.catalog.of_sale(sale)).lots.filter(lot => lot.is_won)
+  slip = @farida.open_tab("/sales/{sale}/tender")
+  (won.map(lot => Int(lot.number)), slip.texts(css(".headline")).join(""))
+}
+
+pub const as_first_lodged: (List<Int>, Text) = ([1, 4], "You won 2 lots, 134 kg for ₹3,50,920.")
+
+const spending = "Spending ceiling, in ₹"
+const was_sent = "was sent and may still be lodged"
+
+fn mistype(tab: BrowserTab) {
+  tab.type("Price for lot 3", "26300")
+  tab.type(spending, "4500000")
+}
+
+// It says that her form was sent, and nothing that goes against that.
+fn says_sent(tab: BrowserTab) -> Bool {
+  screen = tab.screen().lower_ascii()
+  denials = ["not lodged", "haven't been lodged", "haven't lodged", "lodged and sealed", "discard"]
+  screen.contains(was_sent) and not denials.any(words => screen.contains(words))
+}
+
+test "with no connection she's told that her changes were sent, and then that they're lodged" {
+  play(() => {
+    tie = tie_for_lot_1()
+    tab = tie.tab
+    mistype(tab)
+    tab.set_network(:offline)
+    tab.click("Lodge my changes")
+    expect says_sent(tab)
+    tab.click("Catalog")
+    expect tab.has_text(css("dialog"), was_sent) and says_sent(tab)
+    tab.click("Stay")
+
+    tab.set_network(:ok)
+    expect becomes_true(20s, () => tab.is_visible("Lodged and sealed"))
+    expect tab.value("Price for lot 3") == "26300" and tab.value(spending) == "4500000"
+    tab.type("Price for lot 3", "2630")
+    tab.type(spending, "450000")
+    tab.click("Lodge my changes")
+    expect tie.settle() == ([4, 9], "You won 2 lots, 126 kg for ₹3,05,200.")
+  })
+}
+
+test "leaving after she has sent her changes doesn't bring back her earlier figures" {
+  trouble = each("offline", "slow", "lost reply", "restart", "phone")
+  play(() => {
+    Tie { sample, farida, tab } = tie_for_lot_1()
+    if trouble == "phone" { tab.resize(390, 800) }
+    mistype(tab)
+    match trouble {
+      "slow" => tab.set_network(:late_request(10s))
+      "lost reply" => tab.set_network(:lost_reply(1))
+      "restart" => kill()
+      else => tab.set_network(:offline)
+    }
+
+    tab.click("Lodge my changes")
+    tab.click(if trouble == "phone" { "Sales" } else { "Catalog" })
+    expect tab.has_text(css("dialog"), was_sent) and says_sent(tab)
+    tab.click("Leave")
+    expect says_sent(tab) and tab.value("Price for lot 3") == "26300"
+
+    if trouble == "restart" { start([]) }
+    tab.set_network(:ok)
+    expect becomes_true(20s, () => tab.is_visible("Your form is lodged and sealed."))
+    expect standing_prices(farida, sample.second)[2] == 26_300
+    expect not tab.address().ends_with("/tender")
+  })
+}
+
+test "a first form gets the same warning, which goes once it's lodged" {
+  play(() => {
+    tab = sample_tender()
+    fill_in(tab, "58", "200000", ["2840"])
+    tab.set_network(:offline)
+    tab.click("Lodge my form")
+    tab.click("Catalog")
+    expect tab.has_text(css("dialog"), was_sent) and says_sent(tab)
+    tab.set_network(:ok)
+    expect becomes_true(20s, () => tab.is_visible("Lodged and sealed"))
+    expect tab.count(css("dialog")) == 0 and tab.value("Price for lot 1") == "2840"
+  })
+}
+
+// Meera's, which is blank.
+fn sample_tender() -> BrowserTab {
+  sale = fresh_sample().second
+  sample_member("meera").open_tab("/sales/{sale}/tender")
+}
+
+test "changes that arrive after the closing are refused, and her earlier form wins" {
+  play(() => {
+    Tie { sample, tab, .. } = tie_for_lot_1()
+    mistype(tab)
+    tab.set_network(:offline)
+    tab.click("Lodge my changes")
+    expect says_sent(tab)
+    sample.close(sample.second)
+    tab.set_network(:ok)
+    expect becomes_true(20s, () => tab.is_visible(as_first_lodged.1))
+    expect tab.screen().contains("this change was refused. Your earlier form stands.")
+    wait(3s)
+    expect kept_drafts(tab) == 0
+  })
+}
+
+test "changes that she never sent, or that can no longer arrive, are left behind" {
+  was_tried = each(false, true)
+  play(() => {
+    tie = tie_for_lot_1()
+    tab = tie.tab
+    mistype(tab)
+    if was_tried {
+      tab.set_network(:offline)
+      tab.click("Lodge my changes")
+      wait(40s)
+      tab.set_network(:ok)
+    }
+
+    tab.click("Catalog")
+    expect tab.is_visible("Your changes haven't been lodged. Leave without them?")
+    tab.click("Leave")
+    wait(1m)
+    expect tie.settle() == as_first_lodged
+  })
+}
