@@ -1,12 +1,14 @@
 // What a buyer is told between pressing the button and the page's hearing what came of it.
+import test_server { every_time }
 import test_tabs { BrowserTab, becomes_true, css }
 import server/scenarios { TestClient, kill, start, wait }
 import ./catalog
 import ./main { play }
 import ./many_lots { kept_drafts }
 import ./offering_again { Sample, fresh_sample }
+import ./people { buyer }
 import ./sample { sample_member }
-import ./tenders { bid, fill_in, standing_prices }
+import ./tenders { bid, fill_in, open_sale_of, standing_prices }
 
 with scenarios
 with test_tabs
@@ -150,4 +152,93 @@ test "changes that she never sent, or that can no longer arrive, are left behind
     wait(1m)
     expect tie.settle() == as_first_lodged
   })
+}
+
+// ## Whatever the network does, and whatever she does meanwhile
+
+// A straggler arrives after a minute and a half, when the page has given up on its other tries.
+type Trouble = offline | restart | slow_request | slow_reply | lost_replies | straggler
+type Move = pause | long_pause | retype | discard | leave | come_back | reload | open_another_tab
+type Moves = List<Move> where it.size <= 5
+
+fn press_in_trouble(tab: BrowserTab, trouble: Trouble) {
+  match trouble {
+    :offline => tab.set_network(:offline)
+    :restart => kill()
+    :slow_request => tab.set_network(:late_request(10s))
+    :slow_reply => tab.set_network(:late_reply(10s))
+    :lost_replies => tab.set_network(:lost_reply(every_time))
+    :straggler => tab.set_network(:late_request(90s))
+  }
+
+  tab.click(css(".tender button.primary"))
+  if trouble is :straggler { tab.set_network(:lost_request(every_time), optional: true) }
+}
+
+// The price for lot 1 that the tab tells her stands, or doesn't. A 0 is for no form.
+type Assurance = stands(Int) | does_not_stand(Int)
+
+fn assurances(tab: BrowserTab) -> List<Assurance> {
+  screen = tab.screen().lower_ascii()
+  if tab.count(css("#price-1")) == 0 {
+    if screen.contains("haven't lodged") { return [:stands(0)] }
+    return if screen.contains("lodged and sealed") { [:does_not_stand(0)] } else { [] }
+  }
+
+  shown = tab.value("Price for lot 1").to_int() else 0
+  if tab.is_visible("Lodged and sealed") { return [:stands(shown)] }
+  if tab.is_visible("Not lodged yet") { return [:stands(0)] }
+  is_denied = ["not lodged", "haven't been lodged", "discard"].any(it => screen.contains(it))
+  if is_denied { [:does_not_stand(shown)] } else { [] }
+}
+
+fn check_assurances(has_form: Bool, trouble: Trouble, moves: [Move]) {
+  play(() => {
+    (sale, asha) = (open_sale_of([50]).id, buyer("asha"))
+    if has_form { bid(asha, sale, 100, 900_000, [2_100]) }
+    address = "/sales/{sale}/tender"
+    var tab = asha.open_tab(address), told = List<Assurance>()
+    fill_in(tab, "100", "900000", ["9000"])
+    press_in_trouble(tab, trouble)
+    for move in moves {
+      told.append(assurances(tab))
+      can_load = trouble is not (:offline | :restart)
+      can_press = tab.count(css("form[aria-busy]")) == 0 and tab.count(css("#price-1")) == 1
+      match move {
+        :pause => wait(3s)
+        :long_pause => wait(40s)
+        :retype => if can_press { tab.type("Price for lot 1", "2100") }
+        :discard => if tab.is_visible("Discard my changes") { tab.click("Discard my changes") }
+        :leave => {
+          tab.click("Sales")
+          told.append(assurances(tab))
+          if tab.is_visible("Leave") { tab.click("Leave") }
+        }
+        :come_back => if tab.count(css(".sale-card")) == 1 { tab.back() }
+        :reload => if can_load { tab.reload() }
+        :open_another_tab => if can_load { tab = asha.open_tab(address) }
+      }
+    }
+
+    told.append(assurances(tab))
+    if trouble is :restart { start([]) }
+    tab.set_network(:ok)
+    wait(3m)
+    standing = standing_prices(asha, sale)[0]
+    for assurance in told {
+      match assurance {
+        :stands(price) => expect standing == price
+        :does_not_stand(price) => expect standing != price
+      }
+    }
+  })
+}
+
+test "what she's told about her form after one press is still true once the network is back" (
+  has_form: Bool,
+  trouble: Trouble,
+  moves: Moves,
+) {
+  set_time_limit(2m)
+  check_assurances(has_form, trouble, moves)
 }
