@@ -61,7 +61,8 @@
 
 /* Ruled paper, for the tender form and whatever else is printed */
 .paper { position: relative; display: grid; gap: 1.25rem; grid-template-columns: minmax(0, 1fr); padding: clamp(0.75rem, 3vw, 2rem); border: 1px solid var(--border); border-radius: 2px; background: var(--paper); box-shadow: 0 1px 2px #0001, 0 8px 24px -12px #0003 }
-.paper > * { margin-block: 0 }
+.paper > *, .kept-draft > * { margin-block: 0 }
+.kept-draft:not([hidden]) { display: contents }
 .letterhead { padding-bottom: 0.75rem; border-bottom: 3px double var(--foreground); text-align: center }
 .letterhead p, .eyebrow { font-size: 0.75rem; letter-spacing: 0.14em; text-transform: uppercase }
 .letterhead p { max-width: none }

@@ -218,7 +218,9 @@ fn begin_form(tab: BrowserTab) {
   wait(2s)
 }
 
-pub fn kept_drafts(tab: BrowserTab) -> Int { (tab.stored_keys(:unsent) + tab.stored_keys(:local)).size }
+pub fn kept_drafts(tab: BrowserTab) -> Int {
+  (tab.stored_keys(:unsent) + tab.stored_keys(:local)).size
+}
 
 test "a reload brings back her size ceilings, and prices that were hidden or written at once" {
   play(() => {

@@ -92,6 +92,7 @@ test "leaving after she has sent her changes doesn't bring back her earlier figu
     if trouble == "restart" { start([]) }
     tab.set_network(:ok)
     expect becomes_true(20s, () => tab.is_visible("Your form is lodged and sealed."))
+    wait(15s)
     expect standing_prices(farida, sample.second)[2] == 26_300
     expect not tab.address().ends_with("/tender")
   })
@@ -154,6 +155,46 @@ test "changes that she never sent, or that can no longer arrive, are left behind
   })
 }
 
+test "a draft that a reload brought back can't be discarded once it's sent, nor by signing out" {
+  play(() => {
+    tab = tie_for_lot_1().tab
+    mistype(tab)
+    wait(2s)
+    tab.reload()
+    tab.set_network(:offline)
+    tab.click("Lodge my changes")
+    expect says_sent(tab)
+    tab.click("Sign out")
+    expect (tab.browser_messages().last() else "").contains(was_sent)
+  })
+}
+
+test "if the page gives up on an answer it still says so, until it finds out what stands" {
+  (way, standing) = each(("wait", 26_300), ("lodge again", 2_630), ("reload", 2_630))
+  play(() => {
+    Tie { sample, farida, tab } = tie_for_lot_1()
+    tab.type("Price for lot 3", "26300")
+    press_in_trouble(tab, :straggler)
+    wait(1m)
+    expect says_sent(tab) and tab.count(css("form[aria-busy]")) == 0
+
+    tab.set_network(:ok)
+    if way == "reload" {
+      tab.reload()
+      expect becomes_true(10s, () => tab.is_visible("Changes not lodged"))
+      tab.click("Discard my changes")
+    } else if way == "lodge again" {
+      tab.type("Price for lot 3", "2630")
+      expect says_sent(tab)
+      tab.click("Lodge my changes")
+    }
+
+    wait(1m)
+    expect tab.is_visible("Lodged and sealed") and tab.value("Price for lot 3") == "{standing}"
+    expect standing_prices(farida, sample.second)[2] == standing
+  })
+}
+
 // ## Whatever the network does, and whatever she does meanwhile
 
 // A straggler arrives after a minute and a half, when the page has given up on its other tries.
@@ -188,7 +229,7 @@ fn assurances(tab: BrowserTab) -> List<Assurance> {
   shown = tab.value("Price for lot 1").to_int() else 0
   if tab.is_visible("Lodged and sealed") { return [:stands(shown)] }
   if tab.is_visible("Not lodged yet") { return [:stands(0)] }
-  is_denied = ["not lodged", "haven't been lodged", "discard"].any(it => screen.contains(it))
+  is_denied = ["not lodged", "haven't been lodged", "discard my"].any(it => screen.contains(it))
   if is_denied { [:does_not_stand(shown)] } else { [] }
 }
 
@@ -212,7 +253,7 @@ fn check_assurances(has_form: Bool, trouble: Trouble, moves: [Move]) {
         :leave => {
           tab.click("Sales")
           told.append(assurances(tab))
-          if tab.is_visible("Leave") { tab.click("Leave") }
+          if tab.count(css("dialog")) == 1 { tab.click("Leave") }
         }
         :come_back => if tab.count(css(".sale-card")) == 1 { tab.back() }
         :reload => if can_load { tab.reload() }
@@ -232,6 +273,32 @@ fn check_assurances(has_form: Bool, trouble: Trouble, moves: [Move]) {
       }
     }
   })
+}
+
+test "a form that once failed to arrive is in doubt like any other when it's sent again" {
+  play(() => {
+    tab = tie_for_lot_1().tab
+    mistype(tab)
+    press_in_trouble(tab, :straggler)
+    tab.set_network(:ok)
+    tab.reload()
+    expect becomes_true(10s, () => tab.is_visible("Changes not lodged"))
+    press_in_trouble(tab, :straggler)
+    wait(1m)
+    expect says_sent(tab)
+    wait(1m)
+  })
+}
+
+test "she isn't misled by her earlier figures, on any screen or in any tab" {
+  set_time_limit(2m)
+  moves: List<Move> = each(
+    [:reload, :long_pause],
+    [:open_another_tab],
+    [:long_pause, :retype, :reload],
+    [:long_pause, :leave, :come_back],
+  )
+  check_assurances(each(false, true), :straggler, moves)
 }
 
 test "what she's told about her form after one press is still true once the network is back" (

@@ -7,6 +7,8 @@ import ./notice_dialogs { CallSaleDialog }
 import ./past_sales { PastSales }
 import ./sale_layout { Part, Progress }
 import ./sample_offer { SampleOffer }
+import ./sending
+import ./wording
 
 view SalesScreen() at "/" in Shell {
   live profile = await Server.account.profile()
@@ -58,6 +60,12 @@ fn next_step(sale: Sale) -> NextStep {
       news: "Buyers are lodging forms.",
       action: "Go to the tender box",
       part: :desk,
+    }
+    _ if sending.is_in_doubt(sale.id) => NextStep {
+      news: wording.form_was_sent,
+      action: "Check your form",
+      part: :tender,
+      is_due: true,
     }
     _ if sale.has_lodged => NextStep {
       news: "Your form is lodged and sealed.",

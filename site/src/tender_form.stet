@@ -16,6 +16,7 @@ import ./ledger { Ledger }
 import ./many_prices { is_written }
 import ./narrowing { Narrowing, NarrowingFields }
 import ./pod { Pods }
+import ./sending
 import ./stationery { Letterhead }
 import ./tender_status { Glance, Outlook, Standing, WithdrawButton }
 import ./wording
@@ -28,7 +29,9 @@ pub view TenderForm(sale_id: Text, lots: List<ListedLot>, sheet: Sheet, may_bid:
   var report = ""                       // on the last writing or clearing of the lots shown
   var begun_from = sheet.entries.lines  // what stood when she last had no changes
   live is_changed = @draft.value() != sheet.entries
-  live leaving = router.hold_before_leaving(@is_changed, leaving_question)
+  live is_sent = sending.is_in_doubt(sale_id)
+  live is_sent_here = @is_sent and not sending.was_sent_from_another_page(sale_id)
+  live leaving = router.hold_before_leaving(@is_changed and not @is_sent, leaving_question)
   live sizes = PodSize.all.filter(size => lots.any(lot => lot.goods.size == size))
   live colors = Color.all.filter(color => lots.any(lot => lot.goods.color == color))
   live shown = lots.filter(lot => @choice.shows(lot.goods))
@@ -92,29 +95,37 @@ pub view TenderForm(sale_id: Text, lots: List<ListedLot>, sheet: Sheet, may_bid:
 
   <form
     class="tender"
-    class.is-changed={@is_changed}
+    class.is-changed={@is_changed or @is_sent_here}
     edits={edit @draft}
     key={sale_id}
     on.submit={
       if @hides_obstacle { await show_every_lot() }
+      replaces = sheet.lodged_at
       await Server.tenders.lodge(sale_id, form) catch refusal {
+        if refusal.kind is :uncertain { sending.note_unanswered(sale_id, replaces) }
         if refusal.code == "changed_elsewhere" { await show_every_lot() }
         fail refusal
       }
 
+      sending.note_answered(sale_id)
       toasts.show("Your form is lodged and sealed.", kind: :success)
     }
   >
     <Glance
       is_lodged={sheet.lodged_at is not none}
       is_changed={@is_changed}
+      is_sent={@is_sent}
       lots={lots}
       has_ceilings={@ceilings is not none}
       findings={@findings}
     />
     <div class="paper">
       <Letterhead title="Sealed tender"/>
-      <drafts.Autosave name="tender"/>
+
+      // Of a draft that was brought back, this goes on saying that it's unsaved after it's sent.
+      <div class="kept-draft" hidden={@is_sent_here}>
+        <drafts.Autosave name="tender"/>
+      </div>
       <CeilingFields entries={edit @draft} may_bid={may_bid} on.next={focus_size(0)}/>
       <fieldset class="size-ceilings">
         <legend>"A ceiling for each pod size, if you want one"</legend>
@@ -189,28 +200,35 @@ pub view TenderForm(sale_id: Text, lots: List<ListedLot>, sheet: Sheet, may_bid:
       <p class="small-print">"Leave a price blank to pass on a lot. {wording.tie_rule}"</p>
     </div>
     <aside class="card stack">
-      <Standing lodged_at={sheet.lodged_at} is_changed={@is_changed} may_bid={may_bid}/>
+      <Standing
+        lodged_at={sheet.lodged_at}
+        is_changed={@is_changed}
+        is_sent={@is_sent}
+        may_bid={may_bid}
+      />
       <Outlook lots={lots} prices={@prices} ceilings={@ceilings} findings={@findings}/>
       if sheet.lodged_at is none {
         <button class="primary">"Lodge my form"</button>
-      } else if @is_changed {
+      } else if @is_changed or @is_sent_here {
         if may_bid { <button class="primary">"Lodge my changes"</button> }
-        <button
-          type="button"
-          on.click={
-            form.reset()
-            @report = ""
-          }
-        >
-          "Discard my changes"
-        </button>
-      } else {
+        if not @is_sent {
+          <button
+            type="button"
+            on.click={
+              form.reset()
+              @report = ""
+            }
+          >
+            "Discard my changes"
+          </button>
+        }
+      } else if not @is_sent {
         <WithdrawButton sale_id={sale_id} sheet={sheet}/>
       }
     </aside>
 
     // The page asks this itself, since a yes has to erase the draft that's kept on her device.
-    if @leaving.is_held {
+    if @leaving.is_held and not @is_sent {
       <dialog.AlertDialog aria-label="Changes not lodged" on.close={@leaving.cancel()}>
         <p>{leaving_question}</p>
         <footer>
@@ -229,6 +247,9 @@ pub view TenderForm(sale_id: Text, lots: List<ListedLot>, sheet: Sheet, may_bid:
       </dialog.AlertDialog>
     }
   </form>
+  if @is_sent {
+    <sending.AwaitingOutcome sale_id={sale_id} lodged_at={sheet.lodged_at}/>
+  }
 
   // Forms can't nest, so this one's fields name it. They then never lodge the tender, or stop it.
   <form id="many-prices" hidden on.submit={write_prices(form)}></form>

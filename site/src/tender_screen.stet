@@ -18,7 +18,7 @@ view TenderScreen(id: Text) at "/sales/{id}/tender" in SaleLayout {
   // What she hadn't lodged by the closing never can be, so it needn't stay on her device.
   task erase_late_drafts {
     run while @sale.stage is :closed(_)
-    restart on drafts.all.size
+    restart on drafts.all.map(it => it.status)  // One that's being sent can't be erased yet.
 
     for draft in drafts.all.filter(it => it.path == "/sales/{id}/tender") { drafts.discard(draft) }
   }

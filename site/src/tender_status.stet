@@ -10,10 +10,15 @@ import ../../share/verdicts { Finding }
 import ../../src/catalog { ListedLot }
 import ../../src/tenders { Sheet }
 import ./outlook { Gauges, Total }
+import ./wording
 
-pub view Standing(lodged_at: Moment?, is_changed: Bool, may_bid: Bool) {
+pub view Standing(lodged_at: Moment?, is_changed: Bool, is_sent: Bool, may_bid: Bool) {
   <div class="standing" role="status">
     match lodged_at {
+      _ if is_sent => {
+        <h2 class="warning"><Icon name={icons.send}/>"Sent, not yet answered"</h2>
+        <p>"{wording.form_was_sent} If no answer comes, lodge it again to be sure."</p>
+      }
       none => {
         <h2 class="warning"><Icon name={icons.pen_line}/>"Not lodged yet"</h2>
         <p>"Your bids count only once you lodge the form."</p>
@@ -84,6 +89,7 @@ fn winnings(lots: [ListedLot], findings: [Finding]) -> Total {
 pub view Glance(
   is_lodged: Bool,
   is_changed: Bool,
+  is_sent: Bool,
   lots: List<ListedLot>,
   has_ceilings: Bool,
   findings: List<Finding>,
@@ -103,6 +109,7 @@ pub view Glance(
 
   <div class="glance screen-only" style.--pan="{@pan}px">
     match (is_lodged, is_changed) {
+      _ if is_sent => <strong class="warning">"Sent, and may still be lodged"</strong>
       (false, _) => <strong class="warning">"Not lodged"</strong>
       (true, true) => <strong class="warning">"Changes not lodged"</strong>
       (true, false) => <strong class="success">"Lodged"</strong>

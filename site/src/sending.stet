@@ -1,0 +1,76 @@
+// Whether a buyer has sent a form that could still be lodged. No screen may then say that her form
+// is lodged, or that it isn't.
+import drafts
+import json { Json }
+import router
+import storage
+import widgets/dialog
+import ../../src/tenders
+import ./wording
+
+// The sales in which the page gave up on a form without hearing what became of it, each with the
+// time of the form that stood.
+data Unanswered { by_sale: Map<Text, Moment> = Map() }
+
+Unanswered is Json
+
+// It's kept on the device, since the page may load again at any link.
+live unanswered = storage.slot("unanswered forms", Unanswered {})
+
+pub fn is_in_doubt(sale_id: Str) -> Bool {
+  Server.tenders.lodge.pending.any(call => call.args.sale_id == sale_id)
+    or @unanswered.value.by_sale.has(sale_id)
+    or was_sent_from_another_page(sale_id)
+}
+
+// That's another tab, or this one before it was reloaded.
+pub fn was_sent_from_another_page(sale_id: Str) -> Bool {
+  draft_statuses(sale_id).any(status => match status {
+    :sending | :checking | :may_be_saved | :sending_elsewhere => true
+    :editing | :restored | :not_saved | :elsewhere => false
+  })
+}
+
+fn draft_statuses(sale_id: Str) -> List<drafts.Status> {
+  drafts.all.filter(it => it.path == "/sales/{sale_id}/tender").map(it => it.status)
+}
+
+pub fn note_unanswered(sale_id: Text, lodged_at: Moment?) {
+  @unanswered.change(it => it.by_sale[sale_id] = lodged_at else Moment.epoch())
+}
+
+pub fn note_answered(sale_id: Text) {
+  if not @unanswered.value.by_sale.has(sale_id) { return }
+  @unanswered.change(it => _ = it.by_sale.swap_remove(sale_id))
+}
+
+// Goes beside a form that's in doubt. It warns her before she leaves, and keeps her draft.
+pub view AwaitingOutcome(sale_id: Text, lodged_at: Moment?) {
+  live question = "{wording.form_was_sent} Leaving won't take it back. Leave anyway?"
+  live leaving = router.hold_before_leaving(true, @question)
+
+  // Once a later form stands, an unanswered one has either been lodged or would be refused.
+  task see_later_form {
+    run while (lodged_at, @unanswered.value.by_sale.get(sale_id)) is (some(at), some(earlier))
+      and at > earlier
+
+    note_answered(sale_id)
+  }
+
+  // A draft keeps this status while it's sent again, so only its coming is news.
+  task hear_of_cancellation {
+    run while draft_statuses(sale_id).has(:not_saved)
+
+    note_answered(sale_id)
+  }
+
+  if @leaving.is_held {
+    <dialog.AlertDialog aria-label="Form sent" on.close={@leaving.cancel()}>
+      <p>{@question}</p>
+      <footer>
+        <button type="button" autofocus on.click={@leaving.cancel()}>"Stay"</button>
+        <button type="button" on.click={@leaving.go_on()}>"Leave"</button>
+      </footer>
+    </dialog.AlertDialog>
+  }
+}
