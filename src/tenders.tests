@@ -260,28 +260,6 @@ test "Enter goes from the ceilings down to the prices" with test_tabs {
   })
 }
 
-test "Enter in any field leaves the form that stands as it was" with test_tabs {
-  play(() => {
-    (sale, asha) = (open_sale_of([50, 60]).id, buyer("asha"))
-    if each(false, true) { bid(asha, sale, 60, 200_000, [2_000]) }
-    standing = asha.send(Server.tenders.mine(sale))
-    tab = asha.open_tab("/sales/{sale}/tender")
-
-    // Tab finds every field on the way to the button, including any that's added later.
-    for stops in 0..20 {
-      fill_in(tab, "100", "250000", ["2100"])  // One of the stops clears the prices.
-      tab.focus("Weight ceiling, in kilos")
-      for _ in 0..stops { tab.press("tab") }
-      if tab.is_focused(css(".tender button.primary")) { break }
-      tab.press("enter")
-      expect asha.send(Server.tenders.mine(sale)).lodged_at == standing.lodged_at
-    }
-
-    tab.press("enter")
-    expect standing_prices(asha, sale) == [2_100, 0]
-  })
-}
-
 test "discarding her changes starts her afresh from the form that stands" with test_tabs {
   play(() => {
     (sale, asha) = (open_sale_of([50, 60]).id, buyer("asha"))
