@@ -39,7 +39,8 @@
 17. A server that has loaded the sample is a trial for good, and nothing printed from it can pass for a real sale's paper.
 
 ### The tender form
-18. The page never tells a buyer that changes aren't lodged, or are gone, while they still could be lodged.
+18. A form is lodged only by its button, and never by a key in one of its fields.
+19. The page never tells a buyer that changes aren't lodged, or are gone, while they still could be lodged.
 
 ## Other rules that a user would notice
 - Nobody joins by themselves. The secretary invites each member, who has one role at a time.
@@ -58,7 +59,7 @@
 - On a phone, whether her form is lodged and what she'd win stay in sight, and don't cover the field that she's in.
 - From her pressing the button until the page knows the outcome, the form and the list of sales say that it was sent and may still be lodged. She's told so if she tries to leave or sign out, and can't discard the changes or withdraw. Leaving doesn't take them back. The same goes for her other tabs in that browser, and after a reload. If the page gives up on an answer, it says so until a later form stands, she lodges again, or a reload finds that it can't arrive.
 - What a buyer has typed but not lodged is kept on her device, so that a reload usually brings it back, with the prices of lots that were hidden. The narrowing isn't kept. Signing out erases it, and so does choosing to leave without it before it's sent, or seeing her part of the sale once it has closed. A reserve is never kept there.
-- On the form, Enter moves through the ceilings and then the lots shown, passing over her own. In the price for many lots, it writes that price. Only the form's button lodges it.
+- On the form, Enter moves through the ceilings and then the lots shown, passing over her own. In the price for many lots, it writes that price.
 - From his statement, a grower can offer an unsold lot again in a sale that's taking lots. It goes to the end of that catalog with the weight, pod size, color and remarks that the statement has, the reserve that he confirms, and no bids. He's told its number. It's refused wherever entering a lot would be, and from then on is like his other lots there.
 - He chooses from the sales that were taking lots when he pressed "Offer again". One is chosen for him only if it's the only one. Someone who is no longer a grower has no such button.
 - While a lot that he offered again is in a sale that hasn't closed, or once it has sold, his earlier statements name that sale in place of the button. Neither is printed. If it's withdrawn, struck or unsold again, he can offer it from any statement that has it.

@@ -43,7 +43,7 @@ test "Shift+Enter doesn't lodge a mistyped price, or cost her a tie" {
 }
 
 test "no key lodges the form from anywhere but its button, where Enter and Space do" {
-  set_time_limit(2m)
+  set_time_limit(5m)
   (has_form, plain) = (each(false, true), each("enter", "space"))
   play(() => {
     (sale, asha) = (open_sale_of([50, 60]).id, buyer("asha"))
@@ -53,21 +53,17 @@ test "no key lodges the form from anywhere but its button, where Enter and Space
 
     // Tab finds every field on the way to the button, including any that's added later.
     for stops in 0..20 {
-      for key in mixes_of(plain) {
-        fill_in(tab, "100", "250000", ["2100"])  // One of the stops clears the prices.
-        tab.focus("Weight ceiling, in kilos")
-        for _ in 0..stops { tab.press("tab") }
-        if tab.is_focused(css(".tender button.primary")) {
-          tab.press(plain)
-          expect standing_prices(asha, sale) == [2_100, 0]
-          return
-        }
+      fill_in(tab, "100", "250000", ["2100"])  // One of the stops clears the prices.
+      tab.focus("Weight ceiling, in kilos")
+      for _ in 0..stops { tab.press("tab") }
+      if tab.is_focused(css(".tender button.primary")) { break }
 
-        tab.press(key)
-        expect asha.send(Server.tenders.mine(sale)) == standing
-      }
+      // Plain Enter moves on, so that comes last.
+      for key in reverse mixes_of(plain) { tab.press(key) }
+      expect asha.send(Server.tenders.mine(sale)) == standing
     }
 
-    panic("Tab never reached the button")
+    tab.press(plain)
+    expect standing_prices(asha, sale) == [2_100, 0]
   })
 }

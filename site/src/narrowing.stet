@@ -8,18 +8,17 @@ pub fn Narrowing.shows(self, goods: Goods) -> Bool {
   (@size is none or @size == goods.size) and (@color is none or @color == goods.color)
 }
 
-// Some browsers would send the form at Enter in a select.
 pub view NarrowingFields(sizes: List<PodSize>, colors: List<Color>, edit choice: Narrowing) {
   <label>
     "Show pod size"
-    <select value={edit @choice.size} on.keydown.enter={event.prevent_default()}>
+    <select value={edit @choice.size}>
       <option value="">"Any size"</option>
       for size in sizes { <option value={size.name}>{size.label}</option> }
     </select>
   </label>
   <label>
     "Show color"
-    <select value={edit @choice.color} on.keydown.enter={event.prevent_default()}>
+    <select value={edit @choice.color}>
       <option value="">"Any color"</option>
       for color in colors { <option value={color.name}>{color.label}</option> }
     </select>

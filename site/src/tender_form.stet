@@ -111,6 +111,8 @@ pub view TenderForm(sale_id: Text, lots: List<ListedLot>, sheet: Sheet, may_bid:
       toasts.show("Your form is lodged and sealed.", kind: :success)
     }
   >
+    // A key that would send a form presses its first button, so that's one which does nothing.
+    <button hidden on.click={event.prevent_default()}>"Do nothing"</button>
     <Glance
       is_lodged={sheet.lodged_at is not none}
       is_changed={@is_changed}
@@ -288,8 +290,7 @@ fn ceilings_in(entries: Draft<Entries>) -> Ceilings? {
   Ceilings { kilos: try entries.max_kilos.value(), rupees: try entries.max_rupees.value(), sizes }
 }
 
-// In these and in the prices, Enter goes on to the next field, as in a ledger, and doesn't lodge a
-// form that's half filled in.
+// In these and in the prices, Enter goes on to the next field, as in a ledger.
 view CeilingFields(edit entries: Draft<Entries>, may_bid: Bool, on.next) {
   <div class="pair">
     <Field
