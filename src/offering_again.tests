@@ -254,6 +254,85 @@ test "when she offers it from two devices at once, it goes in one sale" {
   })
 }
 
+// ## Only from the last sale in which it went unsold
+
+const lighter_lot_6: Goods = Goods { ..lot_6, kilos: 30 }
+
+// Offers lot 6 in Third picking with a reserve of 3,200, and corrects it there to 30 kg.
+fn Sample.offer_and_correct(self) -> Text {
+  id = @lakshmi.send(@offering(@third, 3_200)).lot_id
+  was = Entry { goods: lot_6, reserve: 3_200 }
+  change = Edit.of(was, Entry { ..was, goods: lighter_lot_6 })
+  _ = @lakshmi.send(Server.lots.change(@third, id, change))
+  id
+}
+
+fn Sample.withdraw(self, sale: Str, number: Int) {
+  lot = own_lot(@lakshmi, sale, number)
+  @lakshmi.send(Server.lots.withdraw(sale, lot.id, Seen.of(lot.entry)))
+}
+
+fn last_unsold_in(title: Str) -> Text {
+  "This lot last went unsold in {title}, so offer it from your statement for that sale."
+}
+
+test "a lot that was corrected to 30 kg and went unsold again sells as 30 kg" with test_tabs {
+  play(() => {
+    sample = fresh_sample()
+    (office, lakshmi, third) = (sample.office, sample.lakshmi, sample.third)
+    earlier = sample.statement()
+    before = printed(earlier)
+    _ = sample.offer_and_correct()
+    open_sale(office, third)
+    sample.close(third)
+    fourth = call_sale(office, "Fourth picking")
+
+    expect lakshmi.send(sample.offering(fourth)) fails e
+      and e.message == last_unsold_in("Third picking")
+    expect catalog_weights(office, fourth) == []
+    earlier.reload()
+    expect earlier.texts(css(".again")) == ["Last unsold in Third picking"]
+    expect printed(earlier) == before
+
+    tab = lakshmi.open_tab("/sales/{third}/lots")
+    tab.click("Offer again: lot 5")
+    expect tab.texts(css(".offered-goods strong")) == ["30 kg"]
+    expect tab.value(reserve_field) == "3200"
+    tab.type(reserve_field, "2900")
+    tab.click("Offer it")
+    open_sale(office, fourth)
+    meera = sample_member("meera")
+    bid(meera, fourth, 100, 200_000, [2_900])
+    sample.close(fourth)
+    expect meera.open_tab("/sales/{fourth}/tender").is_visible("You won 1 lot, 30 kg for ₹87,000.")
+  })
+}
+
+test "withdrawing it gives the button back to the last sale in which it went unsold"
+    with test_tabs {
+  play(() => {
+    sample = fresh_sample()
+    (lakshmi, third) = (sample.lakshmi, sample.third)
+    _ = sample.offer_and_correct()
+    sample.withdraw(third, 5)
+    tab = sample.statement()
+    tab.click(button)
+    expect tab.texts(css(".offered-goods strong")) == ["36 kg"]
+    tab.click("Cancel")
+
+    id = sample.offer_and_correct()
+    open_sale(sample.office, third)
+    sample.close(third)
+    fourth = call_sale(sample.office, "Fourth picking")
+    _ = lakshmi.send(Server.lots.offer_again(third, id, fourth, 2_900))
+    sample.withdraw(fourth, 1)
+    tab.reload()
+    expect tab.texts(css(".again")) == ["Last unsold in Third picking"]
+    tab.visit("/sales/{third}/lots")
+    expect tab.texts(css(".again")) == ["Offer again"]
+  })
+}
+
 // ## Through the page
 
 const button = "Offer again: lot 6"
