@@ -2,8 +2,8 @@
 import calls { Edit, ExportCall, Seen }
 import tasks
 import test_tabs { BrowserTab, becomes_true, css, wait }
-import server/scenarios { TestClient, kill, start }
-import ../share/goods { Goods }
+import server/scenarios { TestClient, kill, move_clock, start }
+import ../share/goods { Color, Goods, PodSize }
 import ../share/measures { Price }
 import ./account { secretary }
 import ./catalog
@@ -330,6 +330,70 @@ test "withdrawing it gives the button back to the last sale in which it went uns
     expect tab.texts(css(".again")) == ["Last unsold in Third picking"]
     tab.visit("/sales/{third}/lots")
     expect tab.texts(css(".again")) == ["Offer again"]
+  })
+}
+
+// What becomes of the lot in each sale that it's offered in, after she has corrected it there.
+type Fate = unsold | unsold_with_clock_set_back | withdrawn | struck | sold
+type Fates = List<Fate> where it.size <= 5
+
+test "whatever becomes of it, one statement at most offers it, as it last went unsold" (
+  fates: Fates,
+  are_called_in_order: Bool,
+) {
+  play(() => {
+    sample = fresh_sample()
+    (office, lakshmi, meera) = (sample.office, sample.lakshmi, sample_member("meera"))
+    var sales = List.filled_by(fates.size + 1, turn => call_sale(office, "Sale {turn}"))
+    if not are_called_in_order { sales.reverse() }
+
+    // The model is the sales and lot ids in which it went unsold, and what it last was there.
+    var unsold: List<(Text, Text)> = [(sample.first, sample.lot_6_id)], goods = copy lot_6
+    for turn, sale in sales {
+      (last_sale, last_id) = copy unsold[unsold.size - 1]
+      title = office.send(Server.sales.one(last_sale)).notice.title
+      for (earlier, id) in unsold[..unsold.size - 1] {
+        expect lakshmi.send(Server.lots.offer_again(earlier, id, sale, 2_900)) fails e
+          and e.message == last_unsold_in(title)
+      }
+
+      id = lakshmi.send(Server.lots.offer_again(last_sale, last_id, sale, 2_900)).lot_id
+      was = own_lot(lakshmi, sale, 1).entry
+      expect was.goods == goods
+      fate = fates.get(turn) else return
+
+      (size, color) = (PodSize.all[turn], Color.all[turn % 4])
+      corrected = Goods { kilos: 30 - turn, size, color, remarks: "Graded {turn}" }
+      change = Edit.of(was, Entry { ..was, goods: corrected })
+      _ = lakshmi.send(Server.lots.change(sale, id, change))
+      match fate {
+        :withdrawn => sample.withdraw(sale, 1)
+        :struck => {
+          listed = office.send(Server.catalog.of_sale(sale)).lots[0]
+          office.send(Server.desk.strike_lot(sale, Seen.of(listed)))
+        }
+        :unsold | :unsold_with_clock_set_back => {
+          open_sale(office, sale)
+          if fate is :unsold_with_clock_set_back { move_clock(-1m) }
+          sample.close(sale)
+          unsold.push((sale, id))
+          goods = corrected
+        }
+        :sold => {
+          open_sale(office, sale)
+          bid(meera, sale, 100, 200_000, [2_900])
+          sample.close(sale)
+          refusal = already_in(office.send(Server.sales.one(sale)).notice.title)
+          for (earlier, lot_id) in unsold {
+            expect lakshmi.send(
+              Server.lots.offer_again(earlier, lot_id, sample.third, 2_900)
+            ) fails e and e.message == refusal
+          }
+
+          return
+        }
+      }
+    }
   })
 }
 

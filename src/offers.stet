@@ -16,6 +16,26 @@ pub fn first_of(db: State, grower_id: Str, offer: Offer) -> Offer {
   db.first_offers.get((grower_id, offer.0, offer.1)) else offer
 }
 
+// The lot's latest offer that wasn't withdrawn or struck. That goes by the lots' ids, which sort in
+// the order that they were made. Sales needn't close in the order that they were called, and the
+// clock may have been set back between two closings.
+pub fn latest_of(db: State, grower_id: Str, first: Offer) -> Offer {
+  claim is_latest(db, grower_id, first, result)
+
+  later = db.first_offers.all_with_key(it => it.first, (grower_id, first.0, first.1)).keys()
+  key = later.max_by(it => (it.2, it.1)) else return first
+  (key.1, key.2)
+}
+
+spec fn is_latest(db: State, grower_id: Str, first: Offer, offer: Offer) -> Bool {
+  is_later = db.first_offers.row((grower_id, offer.0, offer.1)) == first
+  (is_later or offer == first) and every sale_id: Text, lot_id: Text {
+    if db.first_offers.row((grower_id, sale_id, lot_id)) == first {
+      is_later and (lot_id, sale_id) <= (offer.1, offer.0)
+    }
+  }
+}
+
 // The sale in which the lot that has this first offer has since sold, or still could.
 pub fn sale_holding(db: State, grower_id: Str, first: Offer) -> Text? {
   last = try db.last_offers.get((grower_id, first.0, first.1))

@@ -113,6 +113,22 @@ pub fn offers_come_in_turn(before: State, after: State, user_id: Str) -> Bool {
     })
 }
 
+pub fn offers_arrive_as_last_unsold(before: State, after: State) -> Bool {
+  after.first_offers.all_changes(before.first_offers, (key, _, now) => {
+    first = now else return true
+    latest = offers.latest_of(before, key.0, first)
+    offers.went_unsold(before, latest)
+      and after.lots.get((key.1, key.2))?.goods == before.lots.get(latest)?.goods
+  })
+}
+
+pub fn offers_join_the_back(before: State, after: State) -> Bool {
+  after.first_offers.all_changes(before.first_offers, (key, _, now) => {
+    first = now else return true
+    offers.latest_of(after, key.0, first) == (key.1, key.2)
+  })
+}
+
 // ## Tender forms
 
 pub fn forms_are_own(before: State, after: State, user_id: Str) -> Bool {

@@ -53,11 +53,21 @@ pub type State {
 
   // For the lots that have been offered again, by grower id, sale id and lot id. Each later offer
   // leads to the lot's first, and that to its last, which may have been withdrawn or struck.
-  pub first_offers: store.Table<(Text, Text, Text), Offer> = store.Table(),
+  pub first_offers: store.Table<(Text, Text, Text), Offer, store.InMemory, OfferIndexes> =
+    store.Table(),
   pub last_offers: store.Table<(Text, Text, Text), Offer> = store.Table(),
 }
 
 pub State is store.Tables
+
+// Finds a lot's later offers, by its grower's id and its first offer.
+pub data OfferIndexes { first: store.Index<(Text, Text, Text)> }
+
+pub OfferIndexes is store.Indexes<(Text, Text, Text), Offer> {
+  fn add_keys(edit self, key: (Text, Text, Text), first: Offer) {
+    @first.add((key.0, first.0, first.1))
+  }
+}
 
 pub fn State.remove_lot(edit self, sale_id: Str, lot_id: Str, grower_id: Str) {
   @lots.remove((sale_id, lot_id))
@@ -170,12 +180,18 @@ pub State is saved_state.Stored {
       in_turn,
     )
 
+    as_it_was = rules.offers_arrive_as_last_unsold(before, after)
+    tx.guard_rule("a lot that's offered again arrives as it last went unsold", as_it_was)
+
+    // This rests on the order of the library's ids, which no claim gives, so it's only checked.
+    tx.guard_rule("a new offer is the lot's latest", rules.offers_join_the_back(before, after))
+
     if not tx.skips_proof {
       // No mutation even tries to break those two rules, or one of the invariants below.
       proved require if invariants.is_valid(before) { invariants.is_valid(after) }
       proved require if invariants.is_valid(before) { by_the_rule }
       proved require if invariants.is_valid(before) and offers.are_in_turn(before) {
-        in_turn and offers.are_in_turn(after)
+        in_turn and as_it_was and offers.are_in_turn(after)
       }
     }
 

@@ -139,6 +139,29 @@ test "only its grower offers a lot again, and only while it can't sell elsewhere
     == rule
 }
 
+// Gopi's lot of 50 kg went unsold in March, and then as "m", at 30 kg, in April.
+fn twice_unsold() -> State {
+  var db = state_at(:closed(Moment.epoch()))
+  db.sales.insert("april", sale_at(:closed(Moment.epoch())))
+  db.sales.insert("may", sale_at(:entries))
+  db.lots.insert(("april", "m"), lot_of("gopi", kilos: 30))
+  db.first_offers.insert(("gopi", "april", "m"), key)
+  db.last_offers.insert(("gopi", "march", "a"), ("april", "m"))
+  db
+}
+
+test "a lot that's offered again arrives as it last went unsold, and is then its latest offer" {
+  (lot_id, kilos, rule) = each(
+    ("n", 30, none),
+    ("n", 50, some("a lot that's offered again arrives as it last went unsold")),
+    ("b", 30, some("a new offer is the lot's latest")),
+  )
+  expect broken_rule_in(twice_unsold(), "gopi", db => {
+    offer_again(edit db, lot_id)
+    db.lots.put(("may", lot_id), lot_of("gopi", kilos: kilos))
+  }) == rule
+}
+
 test "only its grower changes a reserve" {
   (other, rule) = (each("gita", "secretary"), "only its grower changes a reserve")
   expect broken_rule("gopi", :entries, db => db.reserves.put(key, Private("gopi", 1))) is none
