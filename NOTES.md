@@ -1,7 +1,7 @@
 # Notes
 
 ## Open questions about the spec
-- **May an unsold lot be offered again twice over?** The ticket doesn't say, but the same sacks could then go to two buyers, which rule 2 forbids. So it's refused while the lot is in a sale that hasn't closed, and for good once it has sold there. Nothing stops a grower from typing the same sacks in twice by hand.
+None.
 
 ## Rules that must always hold
 ### Who may see and do what
@@ -15,7 +15,7 @@
 
 ### The auction
 1. Nobody ever wins more weight, or owes more money, than the two total ceilings on her form, or more of a pod size than her ceiling for it.
-2. A lot sells whole, to one buyer, once at most however often it's offered again, and never below its reserve.
+2. A lot sells whole, to one buyer, once at most however often it's offered again, and never below its reserve. One that's offered again arrives with the weight, pod size, color and remarks that it had when it last went unsold.
 3. Lots settle in catalog order. Each goes at the highest price that meets its reserve and still fits all of that buyer's ceilings, and she pays the price that she wrote. The reasons on her slip are true.
 4. Of equal prices, the form that was lodged first wins. A changed form counts as lodged when it was changed.
 5. A sale goes from entries to bidding to closed, and never back. Only the secretary moves it.
@@ -60,9 +60,10 @@
 - From her pressing the button until the page knows the outcome, the form and the list of sales say that it was sent and may still be lodged. She's told so if she tries to leave or sign out, and can't discard the changes or withdraw. Leaving doesn't take them back. The same goes for her other tabs in that browser, and after a reload. If the page gives up on an answer, it says so until a later form stands, she lodges again, or a reload finds that it can't arrive.
 - What a buyer has typed but not lodged is kept on her device, so that a reload usually brings it back, with the prices of lots that were hidden. The narrowing isn't kept. Signing out erases it, and so does choosing to leave without it before it's sent, or seeing her part of the sale once it has closed. A reserve is never kept there.
 - On the form, Enter moves through the ceilings and then the lots shown, passing over her own. In the price for many lots, it writes that price.
-- From his statement, a grower can offer an unsold lot again in a sale that's taking lots. It goes to the end of that catalog with the weight, pod size, color and remarks that the statement has, the reserve that he confirms, and no bids. He's told its number. It's refused wherever entering a lot would be, and from then on is like his other lots there.
+- From his statement for the last sale in which a lot went unsold, a grower can offer it again in a sale that's taking lots. It goes to the end of that catalog with the reserve that he confirms, which starts as that statement's, and no bids. He's told its number. It's refused wherever entering a lot would be, and from then on is like his other lots there.
 - He chooses from the sales that were taking lots when he pressed "Offer again". One is chosen for him only if it's the only one. Someone who is no longer a grower has no such button.
-- While a lot that he offered again is in a sale that hasn't closed, or once it has sold, his earlier statements name that sale in place of the button. Neither is printed. If it's withdrawn, struck or unsold again, he can offer it from any statement that has it.
+- While a lot that he offered again is in a sale that hasn't closed, or once it has sold, his earlier statements name that sale in place of the button. Otherwise they name the last sale in which it went unsold. An offer from one of them is refused, and names that sale too. Neither the name nor the button is printed.
+- A sale from which a lot was withdrawn or struck doesn't count as one in which it went unsold, so a correction that he made there is lost. Sacks that are typed in twice are two lots.
 - A lodged form stands even if its buyer is then disabled or given another role. So does a grower's lot. In another role, she can withdraw her form but not change it, and he can change or withdraw his lots but not enter more or offer one again.
 - A secretary with a form or a lot in a sale can still read its desk, which tells her why she can't run it. She can run it once she has withdrawn them. A change of role is never refused for this, so nobody else learns whether she has lodged.
 - A sale holds up to 400 lots. A lot weighs up to 10,000 kg, and a price or a reserve is at most ₹1,00,000 a kilo. Kilos and rupees are whole, and a grower has no limit of his own on lots.

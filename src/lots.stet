@@ -19,6 +19,7 @@ pub const max_lots = 400
 pub data Entry { goods: Goods, reserve: Price }
 
 // `number` is the lot's number in the catalog. It has a price and a buyer once it has been sold.
+// One that went unsold can be offered again unless one of the last two names a later sale.
 pub data OwnLot {
   key id: Text,
   number: Int,
@@ -26,6 +27,7 @@ pub data OwnLot {
   price: Price?,
   buyer: Text?,
   offered_again_in: Text?,
+  last_unsold_in: Text?,
 }
 
 export query mine(user: User, db: State, sale_id: Text) -> List<OwnLot> {
@@ -39,6 +41,7 @@ export query mine(user: User, db: State, sale_id: Text) -> List<OwnLot> {
       price: lot.price,
       buyer: lot.buyer,
       offered_again_in: offered_again_in(db, user, sale_id, lot.id),
+      last_unsold_in: last_unsold_in(db, user, sale_id, lot.id),
     }
   })
 }
@@ -82,11 +85,13 @@ export mutation offer_again(
   reserve: Price,
 ) -> Placing {
   spec offer = (sale_id, lot_id)
+  spec first_offer = offers.first_of(old db, user.id, offer)
   claim succeeds
     == (roles.with_rank(user.role) is :grower
       and (old db).lots.row(offer)?.grower_id == user.id
       and offers.went_unsold(old db, offer)
-      and offers.sale_holding(old db, user.id, offers.first_of(old db, user.id, offer)) is none
+      and offers.sale_holding(old db, user.id, first_offer) is none
+      and offers.latest_of(old db, user.id, first_offer) == offer
       and (old db).sales.row(new_sale_id)?.stage == :entries
       and (old db).catalog(new_sale_id).size < 400)
   claim if succeeds {
@@ -137,6 +142,12 @@ export mutation offer_again(
     )
   }
 
+  if last_unsold_in(db, user, sale_id, lot_id) is some(title) {
+    fail calls.invalid(
+      "This lot last went unsold in {title}, so offer it from your statement for that sale."
+    )
+  }
+
   first = offers.first_of(db, user.id, (sale_id, lot_id))
   id = enter(user, edit db, edit tx, new_sale_id, Entry { goods: lot.goods, reserve })
   db.first_offers.insert((user.id, new_sale_id, id), first)
@@ -180,7 +191,20 @@ export mutation withdraw(
 fn offered_again_in(db: State, user: User, sale_id: Str, lot_id: Str) -> Text? {
   if not offers.went_unsold(db, (sale_id, lot_id)) { return none }
   holder = try offers.sale_holding(db, user.id, offers.first_of(db, user.id, (sale_id, lot_id)))
-  sale = db.sales.get(holder) else panic("every lot is in a sale")
+  title_of(db, holder)
+}
+
+// The title of the last sale in which the lot has since gone unsold, unless it's still on offer or
+// has sold. He may have corrected it there, so only that sale's statement offers it.
+fn last_unsold_in(db: State, user: User, sale_id: Str, lot_id: Str) -> Text? {
+  first = offers.first_of(db, user.id, (sale_id, lot_id))
+  if offers.sale_holding(db, user.id, first) is not none { return none }
+  latest = offers.latest_of(db, user.id, first)
+  if latest == (sale_id, lot_id) { none } else { title_of(db, latest.0) }
+}
+
+fn title_of(db: State, sale_id: Str) -> Text {
+  sale = db.sales.get(sale_id) else panic("every lot is in a sale")
   sale.notice.title
 }
 

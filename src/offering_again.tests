@@ -219,8 +219,7 @@ test "once it's withdrawn or struck, it can be offered again" {
   })
 }
 
-test "a lot that's unsold again can be offered from either statement, but not from both" {
-  chosen = each(0, 1)
+test "once a lot that was unsold twice is offered again, both statements say where it has gone" {
   play(() => {
     sample = fresh_sample()
     (lakshmi, third) = (sample.lakshmi, sample.third)
@@ -230,7 +229,7 @@ test "a lot that's unsold again can be offered from either statement, but not fr
 
     fourth = call_sale(sample.office, "Fourth picking")
     offerings = [sample.offering(fourth), Server.lots.offer_again(third, id, fourth, 2_700)]
-    expect lakshmi.send(offerings[chosen]).number == 1
+    expect lakshmi.send(offerings[1]).number == 1
     for offering in offerings {
       expect lakshmi.send(offering) fails e and e.message == already_in("Fourth picking")
     }

@@ -1,7 +1,8 @@
 #!/usr/bin/env python3
 """Offers lots again on the built server, from the sample as the last release without that saved it.
 
-Then a sale of 400 lots goes unsold, and they're all offered again, which fills the next sale.
+Then a sale of 400 lots goes unsold, and they're all offered again, which fills the next sale. They
+go unsold there too.
 """
 import os
 import tarfile
@@ -47,7 +48,16 @@ def fill_a_sale(office, thomas):
     started = time.monotonic()
     assert [lot["offered_again_in"] for lot in thomas.call("lots/mine", sale_id=unsold)] == ["Largest"] * LOTS
     print(f"his statement took {time.monotonic() - started:.3f} s")
-    return full
+    return unsold, full
+
+
+def leave_unsold_again(office, thomas, unsold, full):
+    office.call("desk/open_bidding", seen=office.call("catalog/of_sale", sale_id=full))
+    office.call("desk/close_bidding", sale_id=full, seen=NOTICE)
+    started = time.monotonic()
+    assert [lot["last_unsold_in"] for lot in thomas.call("lots/mine", sale_id=unsold)] == ["Largest"] * LOTS
+    print(f"his earlier statement took {time.monotonic() - started:.3f} s")
+    assert [lot.get("last_unsold_in") for lot in thomas.call("lots/mine", sale_id=full)] == [None] * LOTS
 
 
 os.mkdir("data", 0o700)
@@ -60,10 +70,12 @@ with serving():
     [lot_6] = (lot for lot in lakshmi.call("lots/mine", sale_id=first) if lot.get("price") is None)
     assert lot_6["number"] == 6 and lot_6.get("offered_again_in") is None
 
-    full = fill_a_sale(Member("secretary@example.com"), Member("thomas@sample.example"))
+    office, thomas = Member("secretary@example.com"), Member("thomas@sample.example")
+    unsold, full = fill_a_sale(office, thomas)
     assert "This sale is full" in refusal_of(lakshmi, first, lot_6, full)
     assert lakshmi.call("sales/one", sale_id=full)["lot_count"] == LOTS
     assert offer(lakshmi, first, lot_6, third) == 5
+    leave_unsold_again(office, thomas, unsold, full)
 
 with serving():
     lakshmi = Member("lakshmi@sample.example")

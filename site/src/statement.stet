@@ -58,6 +58,8 @@ pub view Statement(grower: Str, sale: Sale, closed_at: Moment, own_lots: List<Ow
             <Pods goods={lot.entry.goods}/>
             if lot.offered_again_in is some(title) {
               <p class="again muted screen-only">"Offered again in {title}"</p>
+            } else if lot.last_unsold_in is some(title) {
+              <p class="again muted screen-only">"Last unsold in {title}"</p>
             } else if lot.price is none and sale.may_enter_lots {
               <p class="again screen-only">
                 <button
