@@ -13,7 +13,7 @@ import ./reset
 
 with scenarios
 
-fn member(name: account.UserName, email: Str, role: Role) -> TestClient {
+pub fn member(name: account.UserName, email: Str, role: Role) -> TestClient {
   since = checkpoint()
   secretary().send(Server.people.invite(name, email, role))
   accept(email, since)

@@ -1,8 +1,17 @@
 // No figure on a statement, a slip or a register is cut off, or has to be scrolled to.
+import calls { Seen }
 import test_tabs { BrowserTab, css }
 import server/scenarios
+import ../share/goods { Goods }
+import ./account { secretary }
+import ./desk { open_sale }
+import ./lots { Entry }
 import ./main { play }
+import ./namesakes { member }
 import ./offering_again { fresh_sample }
+import ./sales { call_sale }
+import ./sample { sample_member }
+import ./tenders { bid }
 
 with scenarios
 with test_tabs
@@ -38,4 +47,78 @@ test "a tablet shows what a grower gets, and what the secretary collects and pay
         == ["₹4,18,080", "₹4,01,900", "₹2,86,130", "₹4,94,120"]
     }
   })
+}
+
+// ## At every width, and on paper
+
+// These are about the width of the print on A4 and on Letter.
+const paper_widths: List<Int> = [680, 718, 740]
+
+// Nothing is wider than what holds it, and no amount has been broken over two lines to fit.
+fn check_is_whole(tab: BrowserTab) {
+  for part in ["html", ".paper", ".paper :is(.ledger, td, .verdict, .particulars, .gauge)"] {
+    expect not tab.overflows_horizontally(css(part))
+  }
+
+  expect tab.bounding_boxes(css(".ledger td > strong")).all(box => box.height < 24.0)
+
+  // A verdict's words may break anywhere, so it needs room for the longest amount.
+  if tab.count(css(".verdict")) > 0 {
+    longest = tab.bounding_boxes(css(".ledger td > strong")).map(box => box.width).max() else 0.0
+    expect tab.bounding_boxes(css(".verdict span")).all(box => box.width > longest * 1.1)
+  }
+}
+
+fn check_every_width(tab: BrowserTab) {
+  // The layout changes just above 639 px and 991 px.
+  for width in widths + [639, 991, 1_920] + List.filled_by(27, step => 368 + step * 32) + [640] {
+    tab.resize(width, 900)
+    check_is_whole(tab)
+  }
+
+  tab.set_printing(true)
+  for width in paper_widths {
+    tab.resize(width, 900)
+    check_is_whole(tab)
+  }
+}
+
+test "the sample's statement, slip and register are whole at every width" {
+  set_time_limit(3m)
+  play(() => {
+    sample = fresh_sample()
+    (reader, part) =
+      each((sample.lakshmi, "lots"), (sample_member("meera"), "tender"), (sample.office, "desk"))
+    check_every_width(reader.open_tab("/sales/{sample.first}/{part}"))
+  })
+}
+
+// Two growers and two buyers all have the longest name, so the register gives their addresses. Each
+// buyer wins all that the highest spending ceiling allows, and the last lot is skipped.
+fn largest_papers() -> List<BrowserTab> {
+  (office, name) = (secretary(), "W".repeat(100))
+  members = List.filled_by(4, turn => {
+    member(name, "{"w".repeat(60)}{turn}@farm.example", if turn < 2 { :grower } else { :buyer })
+  })
+
+  sale = call_sale(office, "W".repeat(80))
+  goods = Goods { kilos: 10_000, size: :mm_7_5, color: :pale_yellow, remarks: "W".repeat(120) }
+  for lot in 0..21 {
+    _ = members[lot / 20].send(Server.lots.enter(sale, Entry { goods, reserve: 100_000 }))
+  }
+
+  open_sale(office, sale)
+  for buyer in members[2..] {
+    prices = List.filled(21, 100_000)
+    bid(buyer, sale, 10_000_000, 10_000_000_000, prices, sizes: [(:mm_7_5, 10_000_000)])
+  }
+
+  office.send(Server.desk.close_bidding(sale, Seen.of(office.send(Server.sales.one(sale)).notice)))
+  readers = [(members[0], "lots"), (members[2], "tender"), (office, "desk")]
+  readers.map(((reader, part)) => reader.open_tab("/sales/{sale}/{part}"))
+}
+
+test "so are the largest amounts, beside the longest names, addresses and remarks" {
+  set_time_limit(3m)
+  play(() => check_every_width(largest_papers()[each(0..3)]))
 }
