@@ -75,4 +75,5 @@ None.
 - A slip shows how much of each size ceiling she used, and the room that a win left in its size. A skipped bid names every ceiling that it didn't fit, with the room that each had left, and no other.
 - A bid that was both outbid and over a ceiling is shown as outbid. One that was both over a ceiling and under the reserve is shown as skipped.
 - A slip that says "Below reserve" tells its buyer that the reserve was above her price, but not what it was.
+- At any width from 360 px up, and in print, every figure on a statement, slip or register is whole, without scrolling sideways.
 - Times are shown in the reader's own time zone.

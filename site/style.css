@@ -18,6 +18,8 @@
 .brand { font-family: var(--font-heading); font-size: 1.25rem }
 .whoami { display: flex; align-items: center; gap: 0.5rem; color: inherit; line-height: 1.15; text-decoration: none }
 .whoami small { display: block; color: var(--muted-foreground) }
+.whoami .wide-only { max-width: 20vw; overflow: hidden; text-overflow: ellipsis; white-space: nowrap }
+hgroup { overflow-wrap: anywhere }
 .refusal { margin-block: 3rem }
 .short-form { max-width: 26rem }
 .trial { max-width: none; margin: 0; padding: 0.35rem 1rem; background: #a23327; color: #fff; font-weight: 600; text-align: center }
@@ -71,17 +73,29 @@
 .small-print { color: var(--muted-foreground); font-size: 0.85rem }
 .ledger, .ledger tr { --row-background: var(--paper); --border: var(--rule) }
 .ledger th { background: var(--paper) }
-.ledger table { table-layout: auto }
+
+/* A ledger is never wider than its paper. Its words wrap to make room, and its figures don't. */
+.ledger table { width: 100%; min-width: 0; table-layout: auto }
 .ledger td { white-space: nowrap }
+.ledger th { white-space: normal }
 .ledger :is(.pods, .verdict, .name, .field-error) { white-space: normal; overflow-wrap: anywhere }
 .name small { display: block }
-.paper .columns { --gap: 1.5rem 3rem }
+.paper .columns { --gap: 1.5rem 3rem; --column-width: 27rem }
 @media (width >= 40rem) {
   .ledger td:has(.pods) { width: 26% }
   .ledger td:has(.verdict) { width: 38% }
   .tender .ledger td { height: 3.4rem }
   .tender .ledger td:has(.pods) { width: 40% }
   .ledger:has(.lot-number) tr > :first-child { border-inline-end: 3px double var(--margin-rule) }
+  .verdict { min-width: 10em }
+  .name { display: block; min-width: 6em }
+}
+
+/* On a tablet a ledger is ruled more closely. Up to 48rem its rows are cards. */
+@media screen and (48rem < width < 62rem) {
+  .ledger :is(th, td) { padding-inline: 0.4rem }
+  .ledger tr > :first-child { padding-inline-start: 0 }
+  .ledger tr > :last-child { padding-inline-end: 0 }
 }
 
 /* The tender form, on which what's typed looks like ink */
@@ -120,7 +134,7 @@ form.tender { display: grid; grid-template-columns: minmax(0, 1fr) 19rem; align-
 }
 
 /* The slip and its stamp */
-.particulars { display: flex; flex-wrap: wrap; align-items: center; justify-content: space-between; gap: 1rem 2rem }
+.particulars { display: flex; overflow-wrap: anywhere; flex-wrap: wrap; align-items: center; justify-content: space-between; gap: 1rem 2rem }
 .headline { margin-block: 0.25rem; font-family: var(--font-heading); font-size: 1.6rem; line-height: 1.2 }
 .ink { color: var(--ink); font-family: var(--font-heading); font-size: 1.1rem; font-style: italic }
 .verdict { display: grid; max-width: 26rem; padding: 0.25rem 0.75rem 0.25rem 0 }
@@ -169,10 +183,10 @@ fieldset[name=code] { display: contents }
 /* On a phone each row of a ledger is a card, headed by its lot and pods. */
 @media screen and (width < 40rem) {
   .paper .print { position: static; order: 1 }
-  .ledger tbody tr { position: relative; display: grid; grid-template-columns: repeat(3, minmax(0, 1fr)); align-items: start; gap: 0.35rem 0.5rem }
+  .ledger tbody tr { position: relative; display: grid; grid-template-columns: repeat(3, minmax(min-content, 1fr)); align-items: start; gap: 0.35rem 0.5rem }
   .ledger tbody tr:has(.lot-number) { padding-inline-start: 2.25rem }
   .ledger tr::before, .ledger tr::after, .ledger td:empty { display: none }
-  .ledger td { display: block; grid-column: auto; padding: 0; white-space: normal }
+  .ledger td { display: block; grid-column: auto; padding: 0; white-space: normal; overflow-wrap: normal }
   .ledger td::before { position: static; display: block; float: none; width: auto; margin: 0 }
   .ledger td:has(.lot-number) { position: absolute; inset: 0.7rem auto auto 0; width: 2rem }
   .ledger td:has(.pods, .verdict, button, .name small), .ledger td:only-child { grid-column: 1 / -1 }

@@ -56,10 +56,12 @@ const paper_widths: List<Int> = [680, 718, 740]
 
 // Nothing is wider than what holds it, and no amount has been broken over two lines to fit.
 fn check_is_whole(tab: BrowserTab) {
-  for part in ["html", ".paper", ".paper :is(.ledger, td, .verdict, .particulars, .gauge)"] {
+  for part in ["html", ".paper :is(.ledger, td, .verdict, .particulars, .gauge)"] {
     expect not tab.overflows_horizontally(css(part))
   }
 
+  paper = tab.bounding_box(css(".paper"))
+  expect tab.bounding_boxes(css("table")).all(box => box.x + box.width <= paper.x + paper.width)
   expect tab.bounding_boxes(css(".ledger td > strong")).all(box => box.height < 24.0)
 
   // A verdict's words may break anywhere, so it needs room for the longest amount.
@@ -70,8 +72,10 @@ fn check_is_whole(tab: BrowserTab) {
 }
 
 fn check_every_width(tab: BrowserTab) {
-  // The layout changes just above 639 px and 991 px.
-  for width in widths + [639, 991, 1_920] + List.filled_by(27, step => 368 + step * 32) + [640] {
+  // The layout changes at 640, 768 and 992 px.
+  for width in widths
+      + [639, 640, 767, 769, 991, 992, 1_920]
+      + List.filled_by(27, step => 368 + step * 32) {
     tab.resize(width, 900)
     check_is_whole(tab)
   }
@@ -94,7 +98,7 @@ test "the sample's statement, slip and register are whole at every width" {
 }
 
 // Two growers and two buyers all have the longest name, so the register gives their addresses. Each
-// buyer wins all that the highest spending ceiling allows, and the last lot is skipped.
+// buyer wins all that the highest spending ceiling allows, so the last two lots go unsold.
 fn largest_papers() -> List<BrowserTab> {
   (office, name) = (secretary(), "W".repeat(100))
   members = List.filled_by(4, turn => {
@@ -103,13 +107,13 @@ fn largest_papers() -> List<BrowserTab> {
 
   sale = call_sale(office, "W".repeat(80))
   goods = Goods { kilos: 10_000, size: :mm_7_5, color: :pale_yellow, remarks: "W".repeat(120) }
-  for lot in 0..21 {
-    _ = members[lot / 20].send(Server.lots.enter(sale, Entry { goods, reserve: 100_000 }))
+  for lot in 0..22 {
+    _ = members[lot / 21].send(Server.lots.enter(sale, Entry { goods, reserve: 100_000 }))
   }
 
   open_sale(office, sale)
   for buyer in members[2..] {
-    prices = List.filled(21, 100_000)
+    prices = List.filled(22, 100_000)
     bid(buyer, sale, 10_000_000, 10_000_000_000, prices, sizes: [(:mm_7_5, 10_000_000)])
   }
 
