@@ -89,6 +89,34 @@ test "namesakes count whatever their roles, but only if the register names both"
   })
 }
 
+test "growers whose names differ only in spaces or invisible characters get addresses"
+    with test_tabs {
+  (one, other, are_alike) = each(
+    ("K. M. Joseph", "K.M. Joseph", true),
+    ("Senthil Kumar", "Senthilkumar", true),
+    ("Anu Roy", "Anu\u{200b} Roy", true),
+    ("Joseph Kurian", "Joseph Kurien", false),
+  )
+  play(() => {
+    (office, asha) = (secretary(), people.buyer("asha"))
+    growers = [member(one, "one@farm.example", :grower), member(other, "two@farm.example", :grower)]
+    sale = call_sale(office)
+    _ = (enter_lot(growers[0], sale, 50), enter_lot(growers[1], sale, 60))
+    open_sale(office, sale)
+    bid(asha, sale, 110, 220_000, [2_000, 2_000])
+    office.send(Server.desk.close_bidding(sale, as_called()))
+
+    (first, second) = if are_alike { (" one@farm.example", " two@farm.example") } else { ("", "") }
+    listed = rows(office.open_tab("/sales/{sale}/desk"))
+    expect listed[..2] == ["1 | {one}{first} | asha", "2 | {other}{second} | asha"]
+    expect listed.has("{one}{first} | ₹1,00,000") and listed.has("{other}{second} | ₹1,20,000")
+
+    for (reader, part) in [(asha, "tender"), (growers[0], "lots"), (growers[1], "lots")] {
+      expect not reader.open_tab("/sales/{sale}/{part}").received_text().contains("@farm.example")
+    }
+  })
+}
+
 // This leaves out signing in, which is meant to work for whoever has his address and his password.
 test "after closing, no buyer or grower can tell a namesake's address" {
   set_time_limit(5m)
