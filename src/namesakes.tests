@@ -117,6 +117,31 @@ test "growers whose names differ only in spaces or invisible characters get addr
   })
 }
 
+// Unicode's spaces and invisible characters, and two symbols that are drawn as nothing.
+fn blanks() -> List<Char> {
+  var found: List<Char> = ['\u{2800}', '\u{fffc}']
+  for property in ["White_Space", "Default_Ignorable_Code_Point", "Cc", "Cf"] {
+    ranges = unicode.property_ranges(property) else panic("it's one of Unicode's")
+    for range in ranges.chunks(2) {
+      for code in range[0]..=range[1] { found.push(Char.of(code) else continue) }
+    }
+  }
+
+  found
+}
+
+test "no blank, wherever it is, makes a name another or hides a difference" {
+  for blank in blanks() {
+    expect as_read("{blank}Re{blank}\u{301}my{blank}{blank}K{blank}") == as_read("RÉMY k")
+    expect as_read("Kuri{blank}an") != as_read("Kuri{blank}en")
+  }
+}
+
+test "any name reads the same with a blank put in it" (before: Text, after: Text, pick: u16) {
+  all = blanks()
+  expect as_read("{before}{all[Int(pick) % all.size]}{after}") == as_read("{before}{after}")
+}
+
 // This leaves out signing in, which is meant to work for whoever has his address and his password.
 test "after closing, no buyer or grower can tell a namesake's address" {
   set_time_limit(5m)
