@@ -23,7 +23,7 @@ None.
 7. Only its buyer changes a form, and only while bidding is open. A late change is refused, and the earlier form stands.
 8. Only its grower changes a lot or its reserve, or offers it again. The secretary can only move it or strike it.
 9. Nobody bids on their own lot.
-10. A closed sale's results, slips, register and printed statements never change.
+10. A closed sale's results, slips, register and printed statements never change, except that a register may gain addresses when the way that names are compared does.
 11. Nobody runs a sale while she has a form or a lot in it: she can't amend its notice, move or strike its lots, or open or close its bidding.
 
 ### Secrets
@@ -48,7 +48,7 @@ None.
 - On a trial server, every signed-in screen and every sheet printed from one says "Trial: nothing here binds anyone", also for sales that are called later. The offer says so beforehand. Data that was saved with the sample already in it opens as a trial.
 - Once a sale's announced closing time has come, by the server's clock, its bidding can't open until the time is amended. Otherwise the time is only a notice: the secretary may move it to any time that's still ahead, she may close early after a warning, and forms are taken until she closes.
 - After closing, the secretary sees who won each lot and at what price, but never a losing bid, a ceiling or a reserve.
-- Two members may share a name. Where two who appear in one register do, as growers or as winners, it gives each one's email address wherever it names them. Names that differ only in case or spacing count as the same. Buyers and growers never see another member's address.
+- Two members may share a name. Where two who appear in one register do, as growers or as winners, it gives each one's email address wherever it names them. Case, spaces and invisible characters don't count when names are compared. Buyers and growers never see another member's address.
 - Ceilings are for one sale, and a total that exactly meets a ceiling fits it.
 - A form needs both total ceilings and at least one price. Lodging it again unchanged keeps its place in a tie, and withdrawing it gives that up.
 - A form may have a weight ceiling for each pod size in the catalog, and for no other, in the weight ceiling's range. A blank is no limit. They needn't add up to her weight ceiling, and she needn't have priced that size. A win uses room in its size, whatever its color.

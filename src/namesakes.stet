@@ -25,9 +25,23 @@ pub fn addresses(db: State, roll: Members, sale_id: Str) -> Map<Text, Text> {
   found
 }
 
-// A page draws several spaces as one, and case doesn't tell two people apart.
+// Case, spaces and what can't be seen don't tell two people apart.
 fn as_read(name: Str) -> Text {
-  unicode.name_key(unicode.nfkc(name).words().list().join(" "))
+  var seen = ""
+  for c in unicode.nfkd(name).chars {
+    if not is_blank(c) { seen.push_char(c) }
+  }
+
+  unicode.name_key(seen)
+}
+
+// The last two are symbols that are drawn as nothing: an empty Braille cell, and the mark that's
+// left where a picture was pasted.
+fn is_blank(c: Char) -> Bool {
+  c.is_space()
+    or unicode.is_default_ignorable(c)
+    or unicode.category(c) is :control | :format
+    or c is '\u{2800}' | '\u{fffc}'
 }
 
 expect as_read(" JOSEPH  kurian") == as_read("Joseph\u{a0}Kurian")
