@@ -4,6 +4,8 @@
 None.
 
 ## Rules that must always hold
+These go by accounts, and by what the server has saved. README.md says what someone with a second account, the server's mail or its data can do, and what a damaged journal loses.
+
 ### Who may see and do what
 | | May do | May see |
 |-|-|-|
@@ -40,13 +42,13 @@ None.
 
 ### The tender form
 18. A form is lodged only by its button, and never by a key in one of its fields.
-19. The page never tells a buyer that changes aren't lodged, or are gone, while they still could be lodged.
+19. The page never tells a buyer that changes aren't lodged, or are gone, while they still could be lodged. That covers what was sent from the same browser since she signed in.
 
 ## Other rules that a user would notice
-- Nobody joins by themselves. The secretary invites each member, who has one role at a time.
+- Nobody joins by themselves. The secretary invites each member, who has one role at a time. An invitation still works if the secretary who sent it is disabled.
 - The sample is offered and loaded only while there's no sale, and no buyer or grower, whether joined, invited or disabled. That one change writes its members' lots and forms for them, so rules 5 to 9 begin after it. No other change is let off them.
-- On a trial server, every signed-in screen and every sheet printed from one says "Trial: nothing here binds anyone", also for sales that are called later. The offer says so beforehand. Data that was saved with the sample already in it opens as a trial.
-- Once a sale's announced closing time has come, by the server's clock, its bidding can't open until the time is amended. Otherwise the time is only a notice: the secretary may move it to any time that's still ahead, she may close early after a warning, and forms are taken until she closes.
+- On a trial server, every signed-in screen and every sheet printed from one says "Trial: nothing here binds anyone", also for sales that are called later. The exception is an open dialog, which is printed alone. The offer says so beforehand. Data that was saved with the sample already in it opens as a trial.
+- Once a sale's announced closing time has come, by the server's clock, its bidding can't open until the time is amended. Otherwise the time is only a notice: the secretary may move it to any time that's still ahead, she may close early, with a warning if it's early by her device's clock, and forms are taken until she closes.
 - After closing, the secretary sees who won each lot and at what price, but never a losing bid, a ceiling or a reserve.
 - Two members may share a name. Where two who appear in one register do, as growers or as winners, it gives each one's email address wherever it names them. Case, spaces and invisible characters don't count when names are compared. Buyers and growers never see another member's address.
 - Ceilings are for one sale, and a total that exactly meets a ceiling fits it.
