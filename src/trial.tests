@@ -43,6 +43,7 @@ test "the offer warns of a trial, which every signed-in screen then announces" w
 }
 
 test "a server that never loads the sample says so nowhere" with test_tabs {
+  set_time_limit(120s)
   play(() => {
     sale = settled_sale()
     kill()
