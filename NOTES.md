@@ -7,6 +7,8 @@ None.
 These go by accounts, and by what the server has saved. README.md says what someone with a second account, the server's mail or its data can do, and what a damaged journal loses.
 
 ### Who may see and do what
+Nobody joins by themselves. The secretary invites each member, who has one role at a time.
+
 | | May do | May see |
 |-|-|-|
 | A visitor | Sign in | The rules of sale |
@@ -19,7 +21,7 @@ These go by accounts, and by what the server has saved. README.md says what some
 1. Nobody ever wins more weight, or owes more money, than the two total ceilings on her form, or more of a pod size than her ceiling for it.
 2. A lot sells whole, to one buyer, once at most however often it's offered again, and never below its reserve. One that's offered again arrives with the weight, pod size, color and remarks that it had when it last went unsold.
 3. Lots settle in catalog order. Each goes at the highest price that meets its reserve and still fits all of that buyer's ceilings, and she pays the price that she wrote. The reasons on her slip are true.
-4. Of equal prices, the form that was lodged first wins. A changed form counts as lodged when it was changed.
+4. Of equal prices, the form that was lodged first wins. A form counts as lodged when it was last changed, even in a size ceiling. Lodging it again unchanged keeps its place, and withdrawing it gives that up.
 5. A sale goes from entries to bidding to closed, and never back. Only the secretary moves it.
 6. Once bidding opens, no lot, reserve or place in the catalog changes.
 7. Only its buyer changes a form, and only while bidding is open. A late change is refused, and the earlier form stands.
@@ -29,53 +31,58 @@ These go by accounts, and by what the server has saved. README.md says what some
 11. Nobody runs a sale while she has a form or a lot in it: she can't amend its notice, move or strike its lots, or open or close its bidding.
 
 ### Secrets
-12. Nobody but its buyer sees a form's prices or ceilings, or whether it has any size ceilings, or learns anything from them before closing.
+12. Nobody but its buyer sees a form's prices or ceilings, or whether it has any size ceilings, or learns anything from them before closing. Closing shows the winning prices, and never a losing bid or a ceiling, even to the secretary.
 13. Nobody but its grower sees a reserve, or is told that a lot was offered before.
-14. After closing, a buyer or a grower learns just the winning prices and their own dealings.
+14. After closing, a buyer or a grower learns just the winning prices and their own dealings. Neither ever sees another member's address.
 
 ### The saved rows
 15. Every lot is in a sale, and has a reserve that's its grower's.
 16. Every form is in a sale whose bidding has opened, and every award is of a lot in a closed sale.
 
-### A trial
-17. A server that has loaded the sample is a trial for good, and nothing printed from it can pass for a real sale's paper.
+### The sample
+17. The sample is offered and loaded only while there's no sale, and no buyer or grower, whether joined, invited or disabled. That one change writes its members' lots and forms for them, so rules 5 to 9 begin after it. No other change is let off them.
+18. A server that has loaded the sample is a trial for good, as the offer says beforehand, and nothing printed from it can pass for a real sale's paper. Every signed-in screen, and every sheet printed from one but an open dialog, says "Trial: nothing here binds anyone", also for sales that are called later.
 
 ### The tender form
-18. A form is lodged only by its button, and never by a key in one of its fields.
-19. The page never tells a buyer that changes aren't lodged, or are gone, while they still could be lodged. That covers what was sent from the same browser since she signed in.
+19. A form is lodged only by its button, and never by a key in one of its fields.
+20. The page never tells a buyer that changes aren't lodged, or are gone, while they still could be lodged. From her pressing the button until the page knows the outcome, the form and the list of sales say that it was sent and may still be lodged. She's told so if she tries to leave or sign out, and can't discard the changes or withdraw. That covers what was sent from any tab of the same browser since she signed in, also after a reload. If the page gives up on an answer, it says so until a later form stands, she lodges again, or a reload finds that it can't arrive.
 
 ## Other rules that a user would notice
-- Nobody joins by themselves. The secretary invites each member, who has one role at a time. An invitation still works if the secretary who sent it is disabled.
-- The sample is offered and loaded only while there's no sale, and no buyer or grower, whether joined, invited or disabled. That one change writes its members' lots and forms for them, so rules 5 to 9 begin after it. No other change is let off them.
-- On a trial server, every signed-in screen and every sheet printed from one says "Trial: nothing here binds anyone", also for sales that are called later. The exception is an open dialog, which is printed alone. The offer says so beforehand. Data that was saved with the sample already in it opens as a trial.
-- Once a sale's announced closing time has come, by the server's clock, its bidding can't open until the time is amended. Otherwise the time is only a notice: the secretary may move it to any time that's still ahead, she may close early, with a warning if it's early by her device's clock, and forms are taken until she closes.
-- After closing, the secretary sees who won each lot and at what price, but never a losing bid, a ceiling or a reserve.
-- Two members may share a name. Where two who appear in one register do, as growers or as winners, it gives each one's email address wherever it names them. Case, spaces and invisible characters don't count when names are compared. Buyers and growers never see another member's address.
+
+### Running a sale
+- Once a sale's announced closing time has come, by the server's clock, its bidding can't open until the time is amended. Otherwise the time is only a notice: the secretary may move it to any time that's still ahead, and forms are taken until she closes.
+- A sale can be called off only while it has no lots, and bidding can't open on an empty catalog.
+- If another secretary has just amended a sale's title or time, closing it or calling it off is refused once, so that she looks again.
+- A sale holds up to 400 lots. A lot weighs up to 10,000 kg, and a price or a reserve is at most ₹1,00,000 a kilo. Kilos and rupees are whole.
+- Lots are numbered by their place in the catalog, so numbers can change until bidding opens.
+- Times are shown in the reader's own time zone.
+
+### When a member's role changes
+- A lodged form stands even if its buyer is then disabled or given another role. So does a grower's lot. In another role, she can withdraw her form but not change it, and he can change or withdraw his lots but not enter more, and has no "Offer again".
+- A secretary with a form or a lot in a sale can still read its desk, which tells her why she can't run it. She can run it once she has withdrawn them. A change of role is never refused for this, so nobody else learns whether she has lodged.
+
+### Searching the catalog
+- The search finds a lot when every word typed is in its row as this member is shown it, in any order and whatever the case or accents. A word may be part of a longer one, a comma after it is ignored, and a column that she has hidden isn't searched.
+- A number matches only a whole figure, with or without its commas. One that's followed by "kg" or "mm" matches only that weight or pod size, and never the remarks.
+
+### Filling in a form
 - Ceilings are for one sale, and a total that exactly meets a ceiling fits it.
-- A form needs both total ceilings and at least one price. Lodging it again unchanged keeps its place in a tie, and withdrawing it gives that up.
-- A form may have a weight ceiling for each pod size in the catalog, and for no other, in the weight ceiling's range. A blank is no limit. They needn't add up to her weight ceiling, and she needn't have priced that size. A win uses room in its size, whatever its color.
-- Size ceilings are part of the form, so adding, changing or removing one costs her place in a tie. Forms that were saved before there were any have none.
-- She can narrow the form to a pod size, a color or both. That only hides lots: they keep their numbers, their prices count and are lodged, and the form says how many priced lots are hidden. If a hidden lot's price stops the lodging, the form shows every lot again.
+- A size ceiling has the weight ceiling's range, and a blank is no limit. Size ceilings needn't add up to her weight ceiling, and she needn't have priced that size. A win uses room in its size, whatever its color.
+- Narrowing the form only hides lots: they keep their numbers, their prices count and are lodged, and the form says how many priced lots are hidden. If a hidden lot's price stops the lodging, the form shows every lot again.
 - She can write one price on the lots shown that have none, apart from her own, and is told how many it priced. An invalid price writes nothing, and says why. She can also clear the prices of the lots shown. Neither lodges anything. A lot counts as priced if anything is typed for it, even if that isn't a valid price.
+- Enter moves through the ceilings and then the lots shown, passing over her own. In the price for many lots, it writes that price.
 - The preview marks a lot "Over your ceiling" if it alone is beyond one of her ceilings, and "If there's room" if her earlier bids squeeze it out. It doesn't say what she'd win while a total ceiling is blank or any ceiling is invalid.
 - On a phone, whether her form is lodged and what she'd win stay in sight, and don't cover the field that she's in.
-- From her pressing the button until the page knows the outcome, the form and the list of sales say that it was sent and may still be lodged. She's told so if she tries to leave or sign out, and can't discard the changes or withdraw. Leaving doesn't take them back. The same goes for her other tabs in that browser, and after a reload. If the page gives up on an answer, it says so until a later form stands, she lodges again, or a reload finds that it can't arrive.
-- What a buyer has typed but not lodged is kept on her device, so that a reload usually brings it back, with the prices of lots that were hidden. The narrowing isn't kept. Signing out erases it, and so does choosing to leave without it before it's sent, or seeing her part of the sale once it has closed. A reserve is never kept there.
-- On the form, Enter moves through the ceilings and then the lots shown, passing over her own. In the price for many lots, it writes that price.
-- From his statement for the last sale in which a lot went unsold, a grower can offer it again in a sale that's taking lots. It goes to the end of that catalog with the reserve that he confirms, which starts as that statement's, and no bids. He's told its number. It's refused wherever entering a lot would be, and from then on is like his other lots there.
-- He chooses from the sales that were taking lots when he pressed "Offer again". One is chosen for him only if it's the only one. Someone who is no longer a grower has no such button.
-- While a lot that he offered again is in a sale that hasn't closed, or once it has sold, his earlier statements name that sale in place of the button. Otherwise they name the last sale in which it went unsold. An offer from one of them is refused, and names that sale too. Neither the name nor the button is printed.
-- A sale from which a lot was withdrawn or struck doesn't count as one in which it went unsold, so a correction that he made there is lost. Sacks that are typed in twice are two lots.
-- A lodged form stands even if its buyer is then disabled or given another role. So does a grower's lot. In another role, she can withdraw her form but not change it, and he can change or withdraw his lots but not enter more or offer one again.
-- A secretary with a form or a lot in a sale can still read its desk, which tells her why she can't run it. She can run it once she has withdrawn them. A change of role is never refused for this, so nobody else learns whether she has lodged.
-- A sale holds up to 400 lots. A lot weighs up to 10,000 kg, and a price or a reserve is at most ₹1,00,000 a kilo. Kilos and rupees are whole, and a grower has no limit of his own on lots.
-- The catalog's search finds a lot when every word typed is in its row as this member is shown it, in any order and whatever the case or accents. A word may be part of a longer one, a comma after it is ignored, and a column that she has hidden isn't searched.
-- There a number matches only a whole figure, with or without its commas. One that's followed by "kg" or "mm" matches only that weight or pod size, and never the remarks.
-- Lots are numbered by their place in the catalog, so numbers can change until bidding opens.
-- If another secretary has just amended a sale's title or time, closing it or calling it off is refused once, so that she looks again.
-- A sale can be called off only while it has no lots, and bidding can't open on an empty catalog.
-- A slip shows how much of each size ceiling she used, and the room that a win left in its size. A skipped bid names every ceiling that it didn't fit, with the room that each had left, and no other.
+- What she has typed but not lodged is kept on her device, so that a reload usually brings it back, with the prices of lots that were hidden. The narrowing isn't kept. Signing out erases it, and so does choosing to leave without it before it's sent, or seeing her part of the sale once it has closed. A reserve is never kept there.
+
+### Offering a lot again
+- The reserve that a grower confirms starts as the one on his statement, and the lot arrives with no bids. It's refused wherever entering a lot would be, and from then on is like his other lots there.
+- He chooses from the sales that were taking lots when he pressed "Offer again". One is chosen for him only if it's the only one.
+- While the lot is in a sale that hasn't closed, or once it has sold, his earlier statements name that sale in place of the button. Otherwise they name the last sale in which it went unsold. An offer from one of them is refused, and names that sale too. Neither the name nor the button is printed.
+- A sale from which a lot was withdrawn or struck doesn't count as one in which it went unsold, so a correction that he made there is lost.
+
+### Slips, statements and registers
+- A slip shows how much of each size ceiling she used, and the room that a win left in its size. A skipped bid gives the room that was left in each ceiling that it didn't fit.
 - A bid that was both outbid and over a ceiling is shown as outbid. One that was both over a ceiling and under the reserve is shown as skipped.
-- A slip that says "Below reserve" tells its buyer that the reserve was above her price, but not what it was.
-- At any width from 360 px up, and in print, every figure on a statement, slip or register is whole, without scrolling sideways.
-- Times are shown in the reader's own time zone.
+- Two members may share a name. Where two who appear in one register do, as growers or as winners, it gives each one's email address wherever it names them.
+- At any width from 360 px up, and in print, every figure on one of these papers is whole, without scrolling sideways.
