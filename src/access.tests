@@ -4,19 +4,18 @@ import server/request_search
 import server/scenarios { TestClient, anonymous }
 import server/two_worlds
 import ../share/goods { PodSize }
-import ./account { secretary }
 import ./closing
 import ./desk { open_sale }
 import ./lots
 import ./main { play }
 import ./offering_again { fresh_sample }
-import ./people { buyer, grower, invited }
-import ./sample { sample_member }
+import ./people
 import ./sales { as_called, call_sale }
 import ./tenders { bid, lodging, open_sale_of }
 import ./catalog
 import ./size_ceilings { open_graded_sale }
 import ./slips
+import ./helpers/users { buyer, give_role, grower, id_of, invited, secretary, signed_in }
 
 with scenarios
 
@@ -46,9 +45,9 @@ fn set_up_members(name: Str) -> Customer {
   (bidder, planter, office) = (buyer(name), grower("farm-{name}"), secretary())
   signed_out = buyer("old-{name}")
   expect signed_out.post("/_calls/sign_out", "").status() == 204
-  (leaver, leaver_id) = invited("left-{name}", :secretary)
+  (leaver, leaver_id) = (invited("left-{name}", :secretary), id_of(office, "left-{name}"))
   office.send(Server.people.invite("new-{name}", "new-{name}@example.com", :buyer))
-  newcomer_id = people.id_of(office, "new-{name}")
+  newcomer_id = id_of(office, "new-{name}")
   office.send(Server.people.set_role(newcomer_id, :grower))
   office.send(Server.people.withdraw(newcomer_id))
   office.send(Server.sales.call_off(call_sale(office), as_called()))
@@ -173,7 +172,7 @@ test "nobody can tell whether a buyer who is made a secretary had lodged a form"
   two_worlds.run(
     play,
     worlds => {
-      (sale, (asha, asha_id), bina) = (open_sale_of([50]), invited("asha"), buyer("bina"))
+      (sale, asha, bina) = (open_sale_of([50]), buyer("asha"), buyer("bina"))
 
       // Either way there's one form, since the secretary is told how many are in.
       _ = worlds.secretly_either(
@@ -183,7 +182,7 @@ test "nobody can tell whether a buyer who is made a secretary had lodged a form"
         () => bina.post_call(lodging(bina, sale.id, 100, 250_000, [2_500])),
       )
 
-      sale.office.send(Server.people.set_role(asha_id, :secretary))
+      give_role(sale.office, "asha", :secretary)
     },
     except: ["POST /_calls/desk/close_bidding"],
   )
@@ -301,7 +300,11 @@ test "nobody else can tell that a lot was offered before, or what its reserve no
   is_by_hand = each(false, true)
   two_worlds.run(play, worlds => {
     sample = fresh_sample()
-    outsiders = [sample_member("meera"), sample_member("thomas"), copy sample.office]
+    outsiders = [
+      signed_in("meera@sample.example"),
+      signed_in("thomas@sample.example"),
+      copy sample.office,
+    ]
     typed = lots.Entry { goods: offering_again.lot_6, reserve: 2_900 }
     _ = worlds.secretly_either(
       owner: sample.lakshmi,

@@ -2,14 +2,13 @@ import random
 import test_tabs { BrowserTab, css, role }
 import server/scenarios
 import ../share/goods { Color, PodSize }
-import ./account { secretary }
 import ./desk
 import ./lots
 import ./main { play }
-import ./people { buyer, grower }
 import ./sales
-import ./sample { sample_member }
+import ./sample
 import ./tenders
+import ./helpers/users { buyer, grower, secretary, signed_in, usual_password }
 
 with scenarios
 
@@ -22,8 +21,8 @@ fn found(tab: BrowserTab, typed: Str) -> List<Int> {
 test "the search finds the lots that have what was typed, and no others" with test_tabs {
   play(() => {
     office = secretary()
-    office.send(Server.sample.load("sample-password"))
-    tab = sample_member("senthil").open_tab("/")
+    office.send(Server.sample.load(usual_password))
+    tab = signed_in("senthil@sample.example").open_tab("/")
     tab.click("First picking")
     for typed in ["8 mm", "8mm"] { expect found(tab, typed) == [1, 6] }
     expect found(tab, "7 mm") == [3, 5, 10]
@@ -39,7 +38,7 @@ test "the search finds the lots that have what was typed, and no others" with te
 test "the search works with the filters, the order and the choice of columns" with test_tabs {
   play(() => {
     office = secretary()
-    office.send(Server.sample.load("sample-password"))
+    office.send(Server.sample.load(usual_password))
     tab = office.open_tab("/")
     tab.click("First picking")
     tab.click(role(:button, "Weight"))

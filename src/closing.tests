@@ -2,15 +2,15 @@ import calls { Seen }
 import tasks
 import test_tabs { css }
 import server/scenarios { TestClient, kill, move_clock, start, wait }
-import ./account { secretary }
 import ./catalog
 import ./desk
 import ./lots { column, enter_lot }
 import ./main { play }
-import ./people { buyer, grower, invited }
+import ./people
 import ./sales { as_called }
 import ./tenders { OpenSale, bid, lodging, open_sale_of, standing_prices }
 import ./slips
+import ./helpers/users { buyer, give_role, grower, id_of, secretary, signed_in }
 
 with scenarios
 
@@ -135,10 +135,10 @@ test "a sale isn't closed before its bidding has opened" {
 
 test "the secretary can't void a form by disabling its buyer or changing her role" {
   play(() => {
-    (sale, (asha, asha_id)) = (open_sale_of([50]), invited("asha"))
+    (sale, asha) = (open_sale_of([50]), buyer("asha"))
     bid(asha, sale.id, 100, 250_000, [2_100])
-    sale.office.send(Server.people.set_role(asha_id, :grower))
-    sale.office.send(Server.people.set_disabled(asha_id, each(false, true)))
+    give_role(sale.office, "asha", :grower)
+    sale.office.send(Server.people.set_disabled(id_of(sale.office, "asha"), each(false, true)))
     close(sale)
     expect results(sale) == ["asha 2100"]
   })
@@ -226,7 +226,7 @@ pub fn settled_sale() -> OpenSale {
 test "every member sees the winning prices, and which lots were theirs" with test_tabs {
   play(() => {
     sale = settled_sale()
-    tab = account.signed_in("bina").open_tab("/sales/{sale.id}")
+    tab = signed_in("bina").open_tab("/sales/{sale.id}")
     expect column(tab, 6) == ["₹2,500", "₹2,200", "Unsold", "₹2,300"]
     expect column(tab, 5) == ["", "", "", "You won it"]
     expect not tab.received_text().contains("asha") and not tab.received_text().contains("gita")

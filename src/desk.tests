@@ -3,13 +3,12 @@ import tasks
 import test_tabs { css }
 import time
 import server/scenarios { TestClient, wait }
-import ./account { secretary }
 import ./lots { catalog_weights, enter_lot, entry }
 import ./main { play }
-import ./people { buyer, grower }
 import ./sales { as_called, call_sale }
 import ./sample
 import ./tenders { OpenSale }
+import ./helpers/users { buyer, give_role, grower, invited, secretary, signed_in, usual_password }
 
 with scenarios
 
@@ -148,7 +147,7 @@ test "an overdue sale isn't closed unwarned just after another secretary has pos
   play(() => {
     sale = tenders.open_sale_of([50])
     wait(120h)
-    tab = people.invited("ann", :secretary).0.open_tab("/sales/{sale.id}/desk")
+    tab = invited("ann", :secretary).open_tab("/sales/{sale.id}/desk")
     tab.click("Close bidding")
     expect not tab.has_text(css("dialog"), "It's early")
 
@@ -224,7 +223,7 @@ test "the tender box follows the forms as they're lodged" with test_tabs {
 test "her own amendment doesn't stop the secretary from closing" with test_tabs {
   play(() => {
     office = secretary()
-    office.send(Server.sample.load("sample-password"))
+    office.send(Server.sample.load(usual_password))
     tab = office.open_tab("/")
     tab.click("Go to the tender box")
     tab.click("Amend the title or time")
@@ -240,9 +239,9 @@ test "her own amendment doesn't stop the secretary from closing" with test_tabs 
 
 // Meera bids the reserve for a sale's one lot, and is then made a secretary.
 fn bidder_made_secretary() -> (OpenSale, TestClient) {
-  (sale, (meera, meera_id)) = (tenders.open_sale_of([50]), people.invited("meera"))
+  (sale, meera) = (tenders.open_sale_of([50]), buyer("meera"))
   tenders.bid(meera, sale.id, 50, 100_000, [2_000])
-  sale.office.send(Server.people.set_role(meera_id, :secretary))
+  give_role(sale.office, "meera", :secretary)
   (sale, meera)
 }
 
@@ -285,11 +284,9 @@ test "once she has withdrawn her form, she can close the sale" with test_tabs {
 test "a grower who is made a secretary runs just the sales that he has no lot in" with test_tabs {
   play(() => {
     office = secretary()
-    office.send(Server.sample.load("sample-password"))
-    thomas = sample.sample_member("thomas")
-    office.send(
-      Server.people.set_role(people.id_of(office, "thomas", "sample.example"), :secretary)
-    )
+    office.send(Server.sample.load(usual_password))
+    thomas = signed_in("thomas@sample.example")
+    give_role(office, "thomas@sample.example", :secretary)
     [third, second, _] = office.send(Server.sales.list()) else panic("the sample has three sales")
     listed = thomas.send(Server.catalog.of_sale(third.id))
     replies = [

@@ -2,9 +2,9 @@
 import test_tabs { css }
 import server/scenarios
 import ./main { play }
-import ./people { buyer }
 import ./sent_forms { as_first_lodged, tie_for_lot_1 }
 import ./tenders { bid, fill_in, open_sale_of, standing_prices }
+import ./helpers/users { buyer }
 
 with scenarios
 with test_tabs

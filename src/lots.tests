@@ -1,11 +1,10 @@
 import test_tabs { BrowserTab, css }
 import server/scenarios { TestClient }
 import ../share/measures { Kilos }
-import ./account { secretary }
 import ./catalog
 import ./main { play }
-import ./people { buyer, grower }
 import ./sales { call_sale }
+import ./helpers/users { buyer, grower, secretary }
 
 with scenarios
 

@@ -1,15 +1,14 @@
 // Narrowing the tender form, and pricing many lots at once.
 import test_tabs { BrowserTab, css }
 import server/scenarios { wait }
-import ./account { secretary }
 import ./closing { close }
 import ./desk { open_sale }
 import ./lots { column, enter_lot }
 import ./main { play }
-import ./people { buyer, grower, id_of }
 import ./sales { call_sale }
 import ./size_ceilings { open_graded_sale, standing_sizes }
 import ./tenders { bid, fill_in, open_sale_of, standing_prices }
+import ./helpers/users { buyer, give_role, grower, secretary }
 
 with scenarios
 with test_tabs
@@ -177,7 +176,7 @@ test "writing passes over her own lots and a mistyped price, which clearing remo
     sale = call_sale(office)
     for member in [copy gopi, copy gita, copy gopi, gopi] { _ = enter_lot(member, sale, 50) }
     open_sale(office, sale)
-    office.send(Server.people.set_role(id_of(office, "gita"), :buyer))
+    give_role(office, "gita", :buyer)
     tab = gita.open_tab("/sales/{sale}/tender")
     tab.press_in("Price for lot 1", "enter")
     expect tab.is_focused("Price for lot 3")

@@ -1,28 +1,17 @@
 import test_tabs { BrowserTab, css }
-import server/scenarios { Checkpoint, TestClient, anonymous, as_user, checkpoint }
+import server/scenarios { checkpoint }
 import server/two_worlds
-import ./account { secretary }
 import ./desk { open_sale }
 import ./lots { enter_lot }
 import ./main { play }
 import ./people
-import ./roles { Role }
 import ./sales { as_called, call_sale }
 import ./tenders { bid }
-import ./reset
+import ./helpers/users {
+  buyer, follow_invitation, give_role, grower, invited, secretary, signed_in,
+}
 
 with scenarios
-
-pub fn member(name: account.UserName, email: Str, role: Role) -> TestClient {
-  since = checkpoint()
-  secretary().send(Server.people.invite(name, email, role))
-  accept(email, since)
-}
-
-fn accept(email: Str, since: Checkpoint) -> TestClient {
-  anonymous().send(Server.reset.set_password(account.code_mailed_to(email, since), "a-password"))
-  as_user(email).with_login(anonymous().post_call(Server.account.sign_in(email, "a-password")))
-}
 
 // The register's awards, and then its accounts.
 fn rows(tab: BrowserTab) -> List<Text> {
@@ -32,9 +21,9 @@ fn rows(tab: BrowserTab) -> List<Text> {
 
 test "the register tells two buyers of one name apart, and only to the secretary" with test_tabs {
   play(() => {
-    (office, thomas) = (secretary(), member("Thomas Varkey", "tv@farm.example", :grower))
-    first = member("Joseph Kurian", "jk@one.example", :buyer)
-    second = member("Joseph Kurian", "jk@two.example", :buyer)
+    (office, thomas) = (secretary(), invited("Thomas Varkey", :grower, email: "tv@farm.example"))
+    first = invited("Joseph Kurian", :buyer, email: "jk@one.example")
+    second = invited("Joseph Kurian", :buyer, email: "jk@two.example")
     sale = call_sale(office)
     _ = (enter_lot(thomas, sale, 50), enter_lot(thomas, sale, 60))
     open_sale(office, sale)
@@ -64,18 +53,18 @@ test "the register tells two buyers of one name apart, and only to the secretary
 
 test "namesakes count whatever their roles, but only if the register names both" with test_tabs {
   play(() => {
-    (office, (gopi, gopi_id)) = (secretary(), people.invited("gopi", :grower))
-    (sale, gita) = (call_sale(office), people.grower("gita"))
-    _ = enter_lot(member("mary  JOHN", "mj@farm.example", :grower), sale, 10)
+    (office, gopi) = (secretary(), grower("gopi"))
+    (sale, gita) = (call_sale(office), grower("gita"))
+    _ = enter_lot(invited("mary  JOHN", :grower, email: "mj@farm.example"), sale, 10)
     _ = (enter_lot(gopi, sale, 20), enter_lot(gita, sale, 30))
     open_sale(office, sale)
 
     // Gopi both sells and buys. His namesake only loses, and Gita's takes no part.
-    office.send(Server.people.set_role(gopi_id, :buyer))
+    give_role(office, "gopi", :buyer)
     bid(gopi, sale, 100, 900_000, [0, 0, 2_200])
-    bid(member("gopi", "gopi@shop.example", :buyer), sale, 100, 900_000, [0, 0, 2_100])
-    _ = member("gita", "gita@shop.example", :buyer)
-    bid(member("Mary John", "mj@shop.example", :buyer), sale, 100, 900_000, [0, 2_000, 0])
+    bid(invited("gopi", :buyer, email: "gopi@shop.example"), sale, 100, 900_000, [0, 0, 2_100])
+    _ = invited("gita", :buyer, email: "gita@shop.example")
+    bid(invited("Mary John", :buyer, email: "mj@shop.example"), sale, 100, 900_000, [0, 2_000, 0])
     office.send(Server.desk.close_bidding(sale, as_called()))
     expect rows(office.open_tab("/sales/{sale}/desk")) == [
       "1 | mary JOHN mj@farm.example | Unsold",
@@ -98,8 +87,11 @@ test "growers whose names differ only in spaces or invisible characters get addr
     ("Joseph Kurian", "Joseph Kurien", false),
   )
   play(() => {
-    (office, asha) = (secretary(), people.buyer("asha"))
-    growers = [member(one, "one@farm.example", :grower), member(other, "two@farm.example", :grower)]
+    (office, asha) = (secretary(), buyer("asha"))
+    growers = [
+      invited(one, :grower, email: "one@farm.example"),
+      invited(other, :grower, email: "two@farm.example"),
+    ]
     sale = call_sale(office)
     _ = (enter_lot(growers[0], sale, 50), enter_lot(growers[1], sale, 60))
     open_sale(office, sale)
@@ -148,7 +140,8 @@ test "after closing, no buyer or grower can tell a namesake's address" {
   two_worlds.run(
     play,
     worlds => {
-      (sale, first) = (tenders.open_sale_of([50, 60]), member("Joseph", "jk@one.example", :buyer))
+      (sale, first) =
+        (tenders.open_sale_of([50, 60]), invited("Joseph", :buyer, email: "jk@one.example"))
       (office, since) = (sale.office, checkpoint())
       _ = worlds.secretly_either(
         owner: office,
@@ -158,7 +151,9 @@ test "after closing, no buyer or grower can tell a namesake's address" {
       )
 
       invitee = office.send(Server.people.list()).first_where(it => it.is_invited)
-      second = accept(invitee?.email else panic("he was invited"), since)
+      email = invitee?.email else panic("he was invited")
+      follow_invitation(email, since)
+      second = signed_in(email)
       bid(first, sale.id, 50, 100_000, [2_000, 0])
       bid(second, sale.id, 60, 126_000, [0, 2_100])
       office.send(Server.desk.close_bidding(sale.id, as_called()))

@@ -5,17 +5,16 @@ import test_tabs { BrowserTab, becomes_true, css, wait }
 import server/scenarios { TestClient, kill, move_clock, start }
 import ../share/goods { Color, Goods, PodSize }
 import ../share/measures { Price }
-import ./account { secretary }
 import ./catalog
 import ./desk { open_sale }
 
 import ./lots { Entry, OwnLot, Placing, catalog_weights, column }
 import ./main { play }
-import ./people
 import ./sales { call_sale }
-import ./sample { sample_member }
+import ./sample
 import ./slips
 import ./tenders { bid }
+import ./helpers/users { give_role, secretary, signed_in, usual_password }
 
 with scenarios
 
@@ -38,12 +37,12 @@ pub data Sample {
 
 pub fn fresh_sample() -> Sample {
   office = secretary()
-  office.send(Server.sample.load("sample-password"))
+  office.send(Server.sample.load(usual_password))
   [third, second, first] = office.send(Server.sales.list()).map(sale => copy sale.id) else {
     panic("the sample has three sales")
   }
 
-  lakshmi = sample_member("lakshmi")
+  lakshmi = signed_in("lakshmi@sample.example")
   Sample { office, lakshmi, first, second, third, lot_6_id: own_lot(lakshmi, first, 6).id }
 }
 
@@ -68,7 +67,7 @@ const third_weights: List<Int> = [68, 44, 125, 80]
 test "a lot that's offered again brings no bid, sells like any other, and leaves its old sale be"
     with test_tabs {
   play(() => {
-    (sample, meera) = (fresh_sample(), sample_member("meera"))
+    (sample, meera) = (fresh_sample(), signed_in("meera@sample.example"))
     (office, lakshmi, first, third) = (sample.office, sample.lakshmi, sample.first, sample.third)
     (slip, register) =
       (meera.send(Server.slips.mine(first)), office.send(Server.desk.of_sale(first)))
@@ -122,7 +121,7 @@ test "its number is its place at the end, after other lots have been moved and s
 
 test "a lot can be offered again only once its sale has closed" {
   play(() => {
-    (sample, murugan) = (fresh_sample(), sample_member("murugan"))
+    (sample, murugan) = (fresh_sample(), signed_in("murugan@sample.example"))
     (second, third) = (sample.second, sample.third)
     offering = Server.lots.offer_again(second, own_lot(murugan, second, 10).id, third, 2_400)
     too_early = "This lot's sale hasn't closed, so it can't be offered again yet."
@@ -152,15 +151,16 @@ test "it's refused for a sold lot, for anyone else, and wherever entering a lot 
     expect lakshmi.send(
       Server.lots.offer_again(first, own_lot(lakshmi, first, 2).id, third, 2_350)
     ) fails e and e.message == "This lot was sold, so it can't be offered again."
-    expect sample_member("thomas").send(sample.offering(third)) fails e and e.kind is :not_found
+    expect signed_in("thomas@sample.example").send(sample.offering(third)) fails e
+      and e.kind is :not_found
     for sale in [copy first, copy sample.second] {
       expect lakshmi.send(sample.offering(sale)) fails e
         and e.message.contains("Bidding has opened")
     }
 
     expect lakshmi.send(sample.offering("gone")) fails e and e.message == "There's no such sale."
-    office.send(Server.people.set_role(people.id_of(office, "lakshmi", "sample.example"), :buyer))
-    for member in [sample_member("meera"), copy office, lakshmi] {
+    give_role(office, "lakshmi@sample.example", :buyer)
+    for member in [signed_in("meera@sample.example"), copy office, lakshmi] {
       expect member.send(sample.offering(third)) fails e and e.message == "Only growers enter lots."
     }
 
@@ -192,7 +192,7 @@ test "it isn't offered twice over while it could sell, or once it has sold" {
     open_sale(office, third)
     expect lakshmi.send(sample.offering(fourth)) fails e and e.message == refusal
 
-    bid(sample_member("meera"), third, 36, 200_000, [0, 0, 0, 0, 2_900])
+    bid(signed_in("meera@sample.example"), third, 36, 200_000, [0, 0, 0, 0, 2_900])
     sample.close(third)
     expect lakshmi.send(sample.offering(fourth)) fails e and e.message == refusal
     expect own_lot(lakshmi, third, 5).offered_again_in is none
@@ -242,7 +242,7 @@ test "once a lot that was unsold twice is offered again, both statements say whe
 test "when she offers it from two devices at once, it goes in one sale" {
   play(() => {
     sample = fresh_sample()
-    devices = [copy sample.lakshmi, sample_member("lakshmi")]
+    devices = [copy sample.lakshmi, signed_in("lakshmi@sample.example")]
     targets = [copy sample.third, call_sale(sample.office)]
     replies = simulate(only: [], () => tasks.map_index(2, turn => {
       devices[turn].post_call(sample.offering(targets[turn]))
@@ -300,7 +300,7 @@ test "a lot that was corrected to 30 kg and went unsold again sells as 30 kg" wi
     tab.type(reserve_field, "2900")
     tab.click("Offer it")
     open_sale(office, fourth)
-    meera = sample_member("meera")
+    meera = signed_in("meera@sample.example")
     bid(meera, fourth, 100, 200_000, [2_900])
     sample.close(fourth)
     expect meera.open_tab("/sales/{fourth}/tender").is_visible("You won 1 lot, 30 kg for ₹87,000.")
@@ -342,7 +342,7 @@ test "whatever becomes of it, one statement at most offers it, as it last went u
 ) {
   play(() => {
     sample = fresh_sample()
-    (office, lakshmi, meera) = (sample.office, sample.lakshmi, sample_member("meera"))
+    (office, lakshmi, meera) = (sample.office, sample.lakshmi, signed_in("meera@sample.example"))
     var sales = List.filled_by(fates.size + 1, turn => call_sale(office, "Sale {turn}"))
     if not are_called_in_order { sales.reverse() }
 
@@ -508,7 +508,7 @@ test "once she's made a buyer she's told why not, and has no button" with test_t
     sample = fresh_sample()
     (office, tab) = (sample.office, sample.statement())
     tab.click(button)
-    office.send(Server.people.set_role(people.id_of(office, "lakshmi", "sample.example"), :buyer))
+    give_role(office, "lakshmi@sample.example", :buyer)
     tab.click("Offer it")
     expect tab.is_visible("Only growers enter lots.")
     tab.reload()

@@ -1,14 +1,13 @@
 import test_tabs { css, open_tab }
 import time
 import server/scenarios { TestClient, anonymous, wait }
-import ./account { secretary, signed_in }
 import ./closing { settled_sale }
 import ./desk { open_sale }
 import ./lots { enter_lot }
 import ./main { play }
-import ./people { buyer, grower }
 import ./roles
 import ./tenders { bid }
+import ./helpers/users { buyer, give_role, grower, secretary, signed_in }
 
 with scenarios
 
@@ -139,13 +138,11 @@ test "whatever their role becomes, a member is offered just what the server acce
     with test_tabs {
   role = each(roles.Role.all)
   play(() => {
-    (sale, (asha, asha_id)) = (tenders.open_sale_of([50]), people.invited("asha"))
+    (sale, asha) = (tenders.open_sale_of([50]), buyer("asha"))
     (office, gopi, next) = (sale.office, sale.gopi, call_sale(sale.office))
     bid(asha, sale.id, 100, 250_000, [2_100])
     _ = enter_lot(gopi, next, 50)
-    for id in [asha_id, people.id_of(office, "gopi")] {
-      office.send(Server.people.set_role(id, role))
-    }
+    for who in ["asha", "gopi"] { give_role(office, who, role) }
 
     may_bid = asha.post_call(tenders.lodging(asha, sale.id, 100, 250_000, [2_200])).status() == 200
     form = asha.open_tab("/sales/{sale.id}/tender")

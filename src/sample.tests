@@ -1,18 +1,16 @@
 import tasks
 import test_tabs { css, open_tab }
-import server/scenarios { TestClient, anonymous, as_user }
-import ./account { secretary }
+import server/scenarios
+import ./account
 import ./main { play }
-import ./people { buyer }
+import ./people
 import ./roles { Role }
 import ./sales { call_sale }
+import ./helpers/users {
+  buyer, id_of, invited, secretary, sign_in_by_form, signed_in, usual_password,
+}
 
 with scenarios
-
-pub fn sample_member(name: Str) -> TestClient {
-  signing_in = Server.account.sign_in("{name}@sample.example", "sample-password")
-  as_user(name).with_login(anonymous().post_call(signing_in))
-}
 
 test "the secretary loads the sample, and its members can sign in" with test_tabs {
   play(() => {
@@ -23,20 +21,19 @@ test "the secretary loads the sample, and its members can sign in" with test_tab
     expect not office.is_visible("Load the sample")
 
     tab = open_tab("/", browser: "phone")
-    tab.type("Email", "meera@sample.example")
-    tab.type("Password", "sample-password")
-    tab.click("Sign in")
+    sign_in_by_form(tab, "meera@sample.example", "sample-password")
     tab.click("Your slip")
     expect tab.is_visible("You won 3 lots, 187 kg for ₹4,94,120.")
     expect tab.texts(css(".verdict strong")).join(", ")
       == "Won, Outbid, Lost a tie, Won, Skipped, Below reserve, Skipped, Skipped, Won"
-    expect sample_member("thomas").send(Server.account.profile()).role is :grower
+    thomas = signed_in("thomas@sample.example", "sample-password")
+    expect thomas.send(Server.account.profile()).role is :grower
   })
 }
 
 test "only the secretary loads the sample, and not once there's a sale" {
   play(() => {
-    loading = Server.sample.load("sample-password")
+    loading = Server.sample.load(usual_password)
     _ = call_sale(secretary())
     expect secretary().send(loading) fails e and e.message.contains("while there are no sales")
     expect buyer("asha").send(loading) fails e and e.kind is :forbidden
@@ -46,7 +43,7 @@ test "only the secretary loads the sample, and not once there's a sale" {
 test "an invitation stops the sample until it's withdrawn, unless it's a secretary's"
     with test_tabs {
   play(() => {
-    (office, loading) = (secretary(), Server.sample.load("sample-password"))
+    (office, loading) = (secretary(), Server.sample.load(usual_password))
     office.send(Server.people.invite("Ann", "ann@example.com", :secretary))
     tab = office.open_tab("/")
     expect tab.is_visible("Load the sample")
@@ -58,7 +55,7 @@ test "an invitation stops the sample until it's withdrawn, unless it's a secreta
     expect office.send(loading) fails e and e.message.contains("no sales, buyers or growers")
     expect office.send(Server.people.list()).size == 3 and office.send(Server.sales.list()) == []
 
-    office.send(Server.people.withdraw(people.id_of(office, "bo")))
+    office.send(Server.people.withdraw(id_of(office, "bo")))
     expect test_tabs.becomes_true(2.5s, () => tab.is_visible("Load the sample"))
     office.send(loading)
     expect office.send(Server.sales.list()).size == 3
@@ -67,18 +64,18 @@ test "an invitation stops the sample until it's withdrawn, unless it's a secreta
 
 test "a member who has joined stops the sample, even once she's disabled" {
   play(() => {
-    (office, (_, id)) = (secretary(), people.invited("asha", each(Role.buyer, Role.grower)))
-    office.send(Server.people.set_disabled(id, each(false, true)))
+    (office, _) = (secretary(), invited("asha", each(Role.buyer, Role.grower)))
+    office.send(Server.people.set_disabled(id_of(office, "asha"), each(false, true)))
     expect not office.send(Server.sample.may_load())
-    expect office.send(Server.sample.load("sample-password")) fails e and e.kind is :invalid
+    expect office.send(Server.sample.load(usual_password)) fails e and e.kind is :invalid
   })
 }
 
 test "when two secretaries load the sample at once, it's loaded once" {
   play(() => {
-    offices = [secretary(), people.invited("ann", :secretary).0]
+    offices = [secretary(), invited("ann", :secretary)]
     replies = simulate(only: [], () => tasks.map_index(2, turn => {
-      offices[turn].post_call(Server.sample.load("sample-password"))
+      offices[turn].post_call(Server.sample.load(usual_password))
     }))
 
     expect replies.count(reply => reply.status() == 200) == 1

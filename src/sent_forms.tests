@@ -6,9 +6,8 @@ import ./catalog
 import ./main { play }
 import ./many_lots { kept_drafts }
 import ./offering_again { Sample, fresh_sample }
-import ./people { buyer }
-import ./sample { sample_member }
 import ./tenders { bid, fill_in, open_sale_of, standing_prices }
+import ./helpers/users { buyer, signed_in }
 
 with scenarios
 with test_tabs
@@ -17,8 +16,8 @@ with test_tabs
 pub data Tie { sample: Sample, farida: TestClient, tab: BrowserTab }
 
 pub fn tie_for_lot_1() -> Tie {
-  (sample, farida) = (fresh_sample(), sample_member("farida"))
-  bid(sample_member("meera"), sample.second, 58, 200_000, [2_840])
+  (sample, farida) = (fresh_sample(), signed_in("farida@sample.example"))
+  bid(signed_in("meera@sample.example"), sample.second, 58, 200_000, [2_840])
   Tie { sample, farida, tab: farida.open_tab("/sales/{sample.second}/tender") }
 }
 
@@ -115,7 +114,7 @@ test "a first form gets the same warning, which goes once it's lodged" {
 // Meera's, which is blank.
 fn sample_tender() -> BrowserTab {
   sale = fresh_sample().second
-  sample_member("meera").open_tab("/sales/{sale}/tender")
+  signed_in("meera@sample.example").open_tab("/sales/{sale}/tender")
 }
 
 test "changes that arrive after the closing are refused, and her earlier form wins" {

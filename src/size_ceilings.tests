@@ -4,15 +4,14 @@ import test_tabs { BrowserTab, css }
 import server/scenarios { TestClient, anonymous, kill, start, wait }
 import ../share/goods { Color, Goods, PodSize }
 import ../share/measures { Kilos, Price }
-import ./account { secretary }
 import ./closing { close, results }
 import ./desk { open_sale }
 import ./lots { Entry }
 import ./main { play }
-import ./people { buyer, grower }
 import ./sales { call_sale }
 import ./slips
 import ./tenders { OpenSale, bid, fill_in, standing_prices }
+import ./helpers/users { buyer, grower, secretary }
 
 with scenarios
 

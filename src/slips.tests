@@ -2,14 +2,13 @@ import test_tabs { css }
 import server/scenarios
 import ../share/goods { Goods, PodSize }
 import ../share/verdicts { Overrun, Verdict }
-import ./account { secretary }
 import ./closing { close }
 import ./desk { open_sale }
 import ./lots { Entry, column }
 import ./main { play }
-import ./people { buyer, grower }
 import ./sales { call_sale }
 import ./tenders { OpenSale, bid, fill_in, open_sale_of }
+import ./helpers/users { buyer, grower, secretary }
 
 with scenarios
 

@@ -1,12 +1,11 @@
 import calls { ExportCall }
 import test_tabs { BrowserTab, css }
 import server/scenarios { TestClient, kill, start, wait }
-import ./account { secretary }
 import ./desk { open_sale }
 import ./lots { enter_lot }
 import ./main { play }
-import ./people { buyer, grower, id_of }
 import ./sales { call_sale }
+import ./helpers/users { buyer, give_role, grower, secretary }
 
 with scenarios
 
@@ -128,7 +127,7 @@ test "only buyers bid, only once bidding opens, and never on their own lots" {
 
     expect bid(asha, call_sale(office), 100, 250_000, []) fails e
       and e.message == "Bidding hasn't opened yet."
-    office.send(Server.people.set_role(id_of(office, "gopi"), :buyer))
+    give_role(office, "gopi", :buyer)
     expect bid(gopi, id, 100, 250_000, [2_100]) fails e
       and e.message == "You can't bid on your own lot."
   })
@@ -282,7 +281,7 @@ test "a buyer who is made a grower is told that she can only withdraw her form" 
     bid(asha, sale.id, 100, 250_000, [2_100])
     tab = asha.open_tab("/sales/{sale.id}/tender")
     tab.type("Price for lot 1", "2300")
-    sale.office.send(Server.people.set_role(id_of(sale.office, "asha"), :grower))
+    give_role(sale.office, "asha", :grower)
     wait(1m)
     offers_lodging = tab.is_visible("Lodge my changes")
     tab.click("Discard my changes")

@@ -1,14 +1,14 @@
 import test_tabs { BrowserTab, css, open_tab }
 import server/scenarios { TestClient, kill, start }
-import ./account { secretary }
 import ./closing { settled_sale }
 import ./desk { open_sale }
 import ./lots { enter_lot }
 import ./main { play }
-import ./people { buyer }
+import ./people
 import ./sales { as_called, call_sale }
-import ./sample { sample_member }
+import ./sample
 import ./tenders { bid }
+import ./helpers/users { buyer, id_of, secretary, sign_in_by_form, signed_in, usual_password }
 
 with scenarios
 
@@ -48,7 +48,7 @@ test "a server that never loads the sample says so nowhere" with test_tabs {
     sale = settled_sale()
     kill()
     start([])
-    for member in [sale.office, sale.gopi, account.signed_in("asha")] {
+    for member in [sale.office, sale.gopi, signed_in("asha")] {
       tab = member.open_tab("/")
       for address in screens_of(sale.id) {
         tab.visit(address)
@@ -74,8 +74,9 @@ test "inviting the sample's addresses doesn't make a real server a trial" {
 test "a later sale's papers are printed as a trial's, after a restart" with test_tabs {
   play(() => {
     office = secretary()
-    office.send(Server.sample.load("sample-password"))
-    (thomas, meera, sale) = (sample_member("thomas"), sample_member("meera"), call_sale(office))
+    office.send(Server.sample.load(usual_password))
+    (thomas, meera, sale) =
+      (signed_in("thomas@sample.example"), signed_in("meera@sample.example"), call_sale(office))
     _ = enter_lot(thomas, sale, 50)
     open_sale(office, sale)
     bid(meera, sale, 50, 100_000, [2_000])
@@ -103,15 +104,13 @@ test "a later sale's papers are printed as a trial's, after a restart" with test
 test "a trial's slip still says so when she signs in again over it" with test_tabs {
   play(() => {
     office = secretary()
-    office.send(Server.sample.load("sample-password"))
+    office.send(Server.sample.load(usual_password))
     (tab, id) =
-      (sample_member("meera").open_tab("/"), people.id_of(office, "meera", "sample.example"))
+      (signed_in("meera@sample.example").open_tab("/"), id_of(office, "meera@sample.example"))
     tab.click("Your slip")
     for is_disabled in [true, false] { office.send(Server.people.set_disabled(id, is_disabled)) }
     expect test_tabs.becomes_true(2m, () => tab.is_visible("Your session has ended."))
-    tab.type("Email", "meera@sample.example")
-    tab.type("Password", "sample-password")
-    tab.click("Sign in")
+    sign_in_by_form(tab, "meera@sample.example")
     expect tab.is_visible("Buyer's slip") and says_trial(tab)
   })
 }

@@ -3,15 +3,13 @@ import calls { Seen }
 import test_tabs { BrowserTab, css }
 import server/scenarios
 import ../share/goods { Goods }
-import ./account { secretary }
 import ./desk { open_sale }
 import ./lots { Entry }
 import ./main { play }
-import ./namesakes { member }
 import ./offering_again { fresh_sample }
 import ./sales { call_sale }
-import ./sample { sample_member }
 import ./tenders { bid }
+import ./helpers/users { invited, secretary, signed_in }
 
 with scenarios
 with test_tabs
@@ -91,8 +89,11 @@ test "the sample's statement, slip and register are whole at every width" {
   set_time_limit(3m)
   play(() => {
     sample = fresh_sample()
-    (reader, part) =
-      each((sample.lakshmi, "lots"), (sample_member("meera"), "tender"), (sample.office, "desk"))
+    (reader, part) = each(
+      (sample.lakshmi, "lots"),
+      (signed_in("meera@sample.example"), "tender"),
+      (sample.office, "desk"),
+    )
     check_every_width(reader.open_tab("/sales/{sample.first}/{part}"))
   })
 }
@@ -102,7 +103,8 @@ test "the sample's statement, slip and register are whole at every width" {
 fn largest_papers() -> List<BrowserTab> {
   (office, name) = (secretary(), "W".repeat(100))
   members = List.filled_by(4, turn => {
-    member(name, "{"w".repeat(60)}{turn}@farm.example", if turn < 2 { :grower } else { :buyer })
+    email = "{"w".repeat(60)}{turn}@farm.example"
+    invited(name, if turn < 2 { :grower } else { :buyer }, email: email)
   })
 
   sale = call_sale(office, "W".repeat(80))
