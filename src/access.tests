@@ -4,17 +4,19 @@ import server/request_search
 import server/scenarios { TestClient, anonymous }
 import server/two_worlds
 import ../share/goods { PodSize }
-import ./closing
-import ./desk { open_sale }
+import ./desk
 import ./lots
 import ./main { play }
 import ./offering_again { fresh_sample }
 import ./people
-import ./sales { as_called, call_sale }
-import ./tenders { bid, lodging, open_sale_of }
+import ./sales
+import ./tenders
 import ./catalog
-import ./size_ceilings { open_graded_sale }
 import ./slips
+import ./helpers/auction {
+  as_called, bid, call_sale, close_sale, closing_call, enter_lot, entry, lodging, open_graded_sale,
+  open_sale, open_sale_of,
+}
 import ./helpers/users { buyer, give_role, grower, id_of, invited, secretary, signed_in }
 
 with scenarios
@@ -53,22 +55,22 @@ fn set_up_members(name: Str) -> Customer {
   office.send(Server.sales.call_off(call_sale(office), as_called()))
 
   sale = call_sale(office)
-  var entry = lots.entry(50)
-  entry.goods.remarks = "From {name}'s estate"
-  (kept, withdrawn) = (lots.enter_lot(planter, sale, 50), lots.enter_lot(planter, sale, 60))
-  _ = planter.send(Server.lots.change(sale, kept, Edit.of(lots.entry(50), entry)))
-  planter.send(Server.lots.withdraw(sale, withdrawn, Seen.of(lots.entry(60))))
+  var marked = entry(50)
+  marked.goods.remarks = "From {name}'s estate"
+  (kept, withdrawn) = (enter_lot(planter, sale, 50), enter_lot(planter, sale, 60))
+  _ = planter.send(Server.lots.change(sale, kept, Edit.of(entry(50), marked)))
+  planter.send(Server.lots.withdraw(sale, withdrawn, Seen.of(entry(60))))
 
-  struck = lots.enter_lot(planter, sale, 70)
+  struck = enter_lot(planter, sale, 70)
   office.send(Server.desk.move_lot(sale, struck, kept))
   listed = office.send(Server.catalog.of_sale(sale)).lots[0]
   office.send(Server.desk.strike_lot(sale, Seen.of(listed)))
-  _ = lots.enter_lot(planter, sale, 80)
+  _ = enter_lot(planter, sale, 80)
 
   (closed, bidding) = (call_sale(office), call_sale(office))
   for id in [copy closed, bidding] {
-    _ = planter.send(Server.lots.enter(id, entry))
-    _ = (lots.enter_lot(planter, id, 30), lots.enter_lot(planter, id, 20))  // Nobody bids on these.
+    _ = planter.send(Server.lots.enter(id, marked))
+    _ = (enter_lot(planter, id, 30), enter_lot(planter, id, 20))  // Nobody bids on these.
     open_sale(office, id)
     bid(bidder, id, 100, 250_000, [2_100], sizes: [(:mm_7_5, 77)])
   }
@@ -76,7 +78,7 @@ fn set_up_members(name: Str) -> Customer {
   sheet = bidder.send(Server.tenders.mine(bidding))
   bidder.send(Server.tenders.withdraw(bidding, Seen.of(sheet)))
   bid(bidder, bidding, 100, 250_000, [2_200])
-  office.send(Server.desk.close_bidding(closed, as_called()))
+  close_sale(office, closed)
   unsold = copy planter.send(Server.lots.mine(closed))[1].id
   _ = planter.send(Server.lots.offer_again(closed, unsold, sale, 1_900))
 
@@ -101,12 +103,12 @@ fn set_up_members(name: Str) -> Customer {
 // changing only a secret, and fails if any route then sends an outsider something different.
 
 // Sends the writes that compare a guess with a saved row, which `two_worlds` can't make up.
-fn try_guesses(outsiders: [TestClient], sale: Str, entry: lots.Entry, sheet: tenders.Sheet) {
+fn try_guesses(outsiders: [TestClient], sale: Str, guess: lots.Entry, sheet: tenders.Sheet) {
   for outsider in outsiders {
     lot = copy outsider.send(Server.catalog.of_sale(sale)).lots[0].id
-    _ = outsider.post_call(Server.lots.change(sale, lot, Edit.of(entry, entry)))
-    _ = outsider.post_call(Server.lots.withdraw(sale, lot, Seen.of(entry)))
-    _ = outsider.post_call(Server.lots.offer_again(sale, lot, sale, entry.reserve))
+    _ = outsider.post_call(Server.lots.change(sale, lot, Edit.of(guess, guess)))
+    _ = outsider.post_call(Server.lots.withdraw(sale, lot, Seen.of(guess)))
+    _ = outsider.post_call(Server.lots.offer_again(sale, lot, sale, guess.reserve))
     _ = outsider.post_call(Server.tenders.lodge(sale, Edit.of(sheet.entries, sheet.entries)))
     _ = outsider.post_call(Server.tenders.withdraw(sale, Seen.of(sheet)))
   }
@@ -130,13 +132,13 @@ test "nobody else, even the secretary, can tell what a reserve is" {
   two_worlds.run(play, worlds => {
     (office, gopi) = (secretary(), grower("gopi"))
     outsiders = [copy office, grower("gita"), buyer("asha")]
-    (sale, guess) = (call_sale(office), lots.entry(50, reserve: 2_000))
+    (sale, guess) = (call_sale(office), entry(50, reserve: 2_000))
     lot = gopi.send(Server.lots.enter(sale, guess))
     _ = worlds.secretly_either(
       owner: gopi,
       outsiders: outsiders,
       () => gopi.post_call(Server.lots.change(sale, lot, Edit.of(guess, guess))),
-      () => gopi.post_call(Server.lots.change(sale, lot, Edit.of(guess, lots.entry(50, 2_600)))),
+      () => gopi.post_call(Server.lots.change(sale, lot, Edit.of(guess, entry(50, 2_600)))),
     )
 
     // These would work only if the guess were right.
@@ -144,7 +146,7 @@ test "nobody else, even the secretary, can tell what a reserve is" {
       _ = outsider.post_call(Server.lots.change(sale, lot, Edit.of(guess, guess)))
       _ = outsider.post_call(Server.lots.withdraw(sale, lot, Seen.of(guess)))
       _ = outsider.post_call(Server.desk.move_lot(sale, lot, none))
-      _ = outsider.post_call(Server.desk.close_bidding(sale, as_called()))
+      _ = outsider.post_call(closing_call(office, sale))
     }
   })
 }
@@ -201,8 +203,8 @@ test "after closing, nobody else can tell a losing bid, a skipped bid or a ceili
       () => asha.post_call(lodging(asha, sale.id, 900, 900_000, [2_500, 2_050, 0])),
     )
 
-    closing.close(sale)
-    try_guesses(outsiders, sale.id, lots.entry(50), bina.send(Server.tenders.mine(sale.id)))
+    close_sale(sale.office, sale.id)
+    try_guesses(outsiders, sale.id, entry(50), bina.send(Server.tenders.mine(sale.id)))
   })
 }
 
@@ -229,8 +231,8 @@ test "nobody else can tell a size ceiling, or whether she set any, before or aft
       () => meera.post_call(lodging(meera, sale.id, 200, 600_000, prices, sizes: other)),
     )
 
-    if is_closed { closing.close(sale) }
-    try_guesses(outsiders, sale.id, lots.entry(60), farida.send(Server.tenders.mine(sale.id)))
+    if is_closed { close_sale(sale.office, sale.id) }
+    try_guesses(outsiders, sale.id, entry(60), farida.send(Server.tenders.mine(sale.id)))
   }, except: tells)
 }
 
@@ -247,8 +249,8 @@ test "after closing, other members can't tell who won a lot" {
       () => bina.post_call(lodging(bina, sale.id, 50, 250_000, [2_500])),
     )
 
-    closing.close(sale)
-    try_guesses(outsiders, sale.id, lots.entry(50), chitra.send(Server.tenders.mine(sale.id)))
+    close_sale(sale.office, sale.id)
+    try_guesses(outsiders, sale.id, entry(50), chitra.send(Server.tenders.mine(sale.id)))
   })
 }
 
@@ -261,8 +263,8 @@ test "other members can't tell who grew a lot, at any stage" {
     _ = worlds.secretly_either(
       owner: gopi,
       outsiders: outsiders,
-      () => gopi.post_call(Server.lots.enter(sale, lots.entry(50))),
-      () => gita.post_call(Server.lots.enter(sale, lots.entry(50))),
+      () => gopi.post_call(Server.lots.enter(sale, entry(50))),
+      () => gita.post_call(Server.lots.enter(sale, entry(50))),
     )
 
     if steps >= 1 {
@@ -271,8 +273,8 @@ test "other members can't tell who grew a lot, at any stage" {
       bid(buyer("bina"), sale, 100, 250_000, [2_200])
     }
 
-    if steps == 2 { office.send(Server.desk.close_bidding(sale, as_called())) }
-    try_guesses(outsiders, sale, lots.entry(50), asha.send(Server.tenders.mine(sale)))
+    if steps == 2 { close_sale(office, sale) }
+    try_guesses(outsiders, sale, entry(50), asha.send(Server.tenders.mine(sale)))
   })
 }
 
@@ -284,14 +286,14 @@ test "after closing, nobody else can tell what a reserve was, even if a bid fell
     _ = worlds.secretly_either(
       owner: gopi,
       outsiders: [office, asha],
-      () => gopi.post_call(Server.lots.enter(sale, lots.entry(50, reserve: 2_200))),
-      () => gopi.post_call(Server.lots.enter(sale, lots.entry(50, reserve: 2_900))),
+      () => gopi.post_call(Server.lots.enter(sale, entry(50, reserve: 2_200))),
+      () => gopi.post_call(Server.lots.enter(sale, entry(50, reserve: 2_900))),
     )
 
     open_sale(office, sale)
     bid(asha, sale, 100, 250_000, [2_100])
-    office.send(Server.desk.close_bidding(sale, as_called()))
-    try_guesses([office, asha], sale, lots.entry(50, 2_200), asha.send(Server.tenders.mine(sale)))
+    close_sale(office, sale)
+    try_guesses([office, asha], sale, entry(50, 2_200), asha.send(Server.tenders.mine(sale)))
   })
 }
 

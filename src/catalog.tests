@@ -2,12 +2,10 @@ import random
 import test_tabs { BrowserTab, css, role }
 import server/scenarios
 import ../share/goods { Color, PodSize }
-import ./desk
 import ./lots
 import ./main { play }
-import ./sales
 import ./sample
-import ./tenders
+import ./helpers/auction { bid, call_sale, close_sale, open_sale }
 import ./helpers/users { buyer, grower, secretary, signed_in, usual_password }
 
 with scenarios
@@ -109,7 +107,7 @@ test "any search finds just the rows that show it, for each member and stage" wi
   play(() => {
     var rng = random.new(reader * 2 + Int(is_closed))
     (office, growers, asha) = (secretary(), [grower("gopi"), grower("gita")], buyer("asha"))
-    sale = sales.call_sale(office)
+    sale = call_sale(office)
     remarks: [Str] = ["", "Organic", "2 sacks of 48 kg", "Some are 8 mm", "Grown at 1,200 m"]
     for kilos in [1, 2, 6, 7, 8, 12, 48, 48, 200, 1_200, 2_000, 2_048] {
       goods = Goods {
@@ -122,12 +120,10 @@ test "any search finds just the rows that show it, for each member and stage" wi
       _ = growers[rng.below(2)].send(Server.lots.enter(sale, lots.Entry { goods, reserve: 100 }))
     }
 
-    desk.open_sale(office, sale)
+    open_sale(office, sale)
     prices = List.filled_by(12, i => [0, 200, 1_200, 2_048][i % 4])
-    tenders.bid(asha, sale, 10_000, 100_000_000, prices)
-    if is_closed {
-      office.send(Server.desk.close_bidding(sale, sales.as_called()))
-    }
+    bid(asha, sale, 10_000, 100_000_000, prices)
+    if is_closed { close_sale(office, sale) }
 
     tab = [office, copy growers[0], asha][reader].open_tab("/sales/{sale}")
     rows = List.filled_by(12, i => tab.texts(css("tbody tr:nth-child({i + 1}) > *")))

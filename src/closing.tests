@@ -2,28 +2,20 @@ import calls { Seen }
 import tasks
 import test_tabs { css }
 import server/scenarios { TestClient, kill, move_clock, start, wait }
-import ./catalog
 import ./desk
-import ./lots { column, enter_lot }
+import ./lots { column }
 import ./main { play }
 import ./people
-import ./sales { as_called }
-import ./tenders { OpenSale, bid, lodging, open_sale_of, standing_prices }
+import ./sales
+import ./tenders
 import ./slips
+import ./helpers/auction {
+  OpenSale, as_called, bid, call_sale, catalog_weights, close_sale, closing_call, enter_lot,
+  lodging, open_sale, open_sale_of, results, settled_sale, standing_prices,
+}
 import ./helpers/users { buyer, give_role, grower, id_of, secretary, signed_in }
 
 with scenarios
-
-pub fn close(sale: OpenSale) {
-  sale.office.send(Server.desk.close_bidding(sale.id, as_called()))
-}
-
-// Who won each lot, and at what price, as the secretary sees it.
-pub fn results(sale: OpenSale) -> List<Text> {
-  sale.office.send(Server.catalog.of_sale(sale.id)).lots.map(lot => {
-    if (lot.buyer, lot.price) is (some(name), some(price)) { "{name} {price}" } else { "unsold" }
-  })
-}
 
 test "a buyer who bids on everything wins only what fits, and the rest goes to the next" {
   play(() => {
@@ -31,27 +23,28 @@ test "a buyer who bids on everything wins only what fits, and the rest goes to t
     bid(asha, sale.id, 90, 900_000, [2_500, 2_500, 2_500, 2_500])
     bid(bina, sale.id, 500, 132_000, [2_400, 2_200, 0, 2_100])
     expect results(sale) == ["unsold", "unsold", "unsold", "unsold"]
-    close(sale)
+    close_sale(sale.office, sale.id)
     kill()
     start([])
     expect results(sale) == ["asha 2500", "bina 2200", "asha 2500", "unsold"]
-    expect close(sale) fails e and e.message == "Bidding has already been closed."
+    expect close_sale(sale.office, sale.id) fails e
+      and e.message == "Bidding has already been closed."
   })
 }
 
 test "lots settle in catalog order, and not in the order that they were entered" {
   play(() => {
     (office, gopi, asha) = (secretary(), grower("gopi"), buyer("asha"))
-    sale = OpenSale { id: sales.call_sale(office), office, gopi }
+    sale = OpenSale { id: call_sale(office), office, gopi }
     ids = [50, 60, 40].map(kilos => enter_lot(gopi, sale.id, kilos))
     office.send(Server.desk.move_lot(sale.id, ids[1], ids[0]))
-    desk.open_sale(office, sale.id)
+    open_sale(office, sale.id)
 
     // In the order of entry, she would have room for the 50 kg and then the 40 kg.
     bid(asha, sale.id, 90, 900_000, [2_600, 2_500, 2_400])
     bid(buyer("bina"), sale.id, 900, 900_000, [2_100, 2_200, 2_300])
-    close(sale)
-    expect lots.catalog_weights(asha, sale.id) == [60, 50, 40]
+    close_sale(sale.office, sale.id)
+    expect catalog_weights(asha, sale.id) == [60, 50, 40]
     expect results(sale) == ["asha 2600", "bina 2200", "bina 2300"]
     slip = asha.send(Server.slips.mine(sale.id)) else panic("she lodged a form")
     expect slip.lines.map(line => (line.lot.id, line.finding.room.kilos))
@@ -68,7 +61,7 @@ test "a tie goes to the form that has stood longest unchanged, even across a res
     bid(bina, sale.id, 100, 250_000, [2_100])
     (ceiling, winner) = each((100, "asha 2100"), (101, "bina 2100"))
     bid(asha, sale.id, ceiling, 250_000, [2_100])
-    close(sale)
+    close_sale(sale.office, sale.id)
     expect results(sale) == [winner]
   })
 }
@@ -87,7 +80,7 @@ test "a tie goes to the form that was lodged first, even if the clock is then se
 
     // By the clock, the second form is the earlier.
     expect lodged_at(second, sale) < lodged_at(first, sale)
-    close(sale)
+    close_sale(sale.office, sale.id)
     expect results(sale) == [winner]
   })
 }
@@ -101,7 +94,7 @@ test "a late form, change or withdrawal is refused, and the earlier form stands"
     (sale, asha, bina) = (open_sale_of([50]), buyer("asha"), buyer("bina"))
     bid(asha, sale.id, 100, 250_000, [2_100])
     standing = asha.send(Server.tenders.mine(sale.id))
-    close(sale)
+    close_sale(sale.office, sale.id)
     refusal = "Bidding has closed, so this change was refused. Your earlier form stands."
     expect bid(asha, sale.id, 100, 250_000, [2_000]) fails e and e.message == refusal
     expect asha.send(Server.tenders.withdraw(sale.id, Seen.of(standing))) fails e
@@ -118,9 +111,8 @@ test "forms are taken past the announced time, until the secretary closes" {
     (sale, asha) = (open_sale_of([50]), buyer("asha"))
     wait(120h)
     bid(asha, sale.id, 100, 250_000, [2_100])
-    expect asha.send(Server.desk.close_bidding(sale.id, as_called())) fails e
-      and e.kind is :forbidden
-    close(sale)
+    expect close_sale(asha, sale.id) fails e and e.kind is :forbidden
+    close_sale(sale.office, sale.id)
     expect results(sale) == ["asha 2100"]
   })
 }
@@ -128,7 +120,7 @@ test "forms are taken past the announced time, until the secretary closes" {
 test "a sale isn't closed before its bidding has opened" {
   play(() => {
     office = secretary()
-    expect office.send(Server.desk.close_bidding(sales.call_sale(office), as_called())) fails e
+    expect close_sale(office, call_sale(office)) fails e
       and e.message == "Bidding hasn't opened yet."
   })
 }
@@ -139,7 +131,7 @@ test "the secretary can't void a form by disabling its buyer or changing her rol
     bid(asha, sale.id, 100, 250_000, [2_100])
     give_role(sale.office, "asha", :grower)
     sale.office.send(Server.people.set_disabled(id_of(sale.office, "asha"), each(false, true)))
-    close(sale)
+    close_sale(sale.office, sale.id)
     expect results(sale) == ["asha 2100"]
   })
 }
@@ -147,11 +139,11 @@ test "the secretary can't void a form by disabling its buyer or changing her rol
 test "a closed sale can't be amended, reopened or called off" {
   play(() => {
     sale = open_sale_of([50])
-    close(sale)
+    close_sale(sale.office, sale.id)
     notice = sale.office.send(Server.sales.one(sale.id)).notice
     expect sale.office.send(Server.sales.amend(sale.id, calls.Edit.of(notice, notice))) fails e
       and e.message == "This sale has closed, so its notice is final."
-    expect desk.open_sale(sale.office, sale.id) fails e and e.kind is :invalid
+    expect open_sale(sale.office, sale.id) fails e and e.kind is :invalid
     expect sale.office.send(Server.sales.call_off(sale.id, as_called())) fails e
       and e.kind is :invalid
   })
@@ -168,12 +160,9 @@ test "when changes race the closing, just those that were accepted count" {
       changes.push(lodging(member, sale.id, 10, 50_000, only_on(lot, 2_200)))
     }
 
-    closer = each(0..=3)
+    (closer, ending) = (each(0..=3), closing_call(sale.office, sale.id))
     replies = simulate(only: [], () => tasks.map_index(4, turn => {
-      if turn == closer {
-        return sale.office.post_call(Server.desk.close_bidding(sale.id, as_called()))
-      }
-
+      if turn == closer { return sale.office.post_call(ending) }
       lot = if turn < closer { turn } else { turn - 1 }
       buyers[lot].post_call(changes[lot])
     }))
@@ -197,10 +186,11 @@ test "a sale closes whole or not at all, even if the server crashes or its disk 
   play(() => {
     sale = open_sale_of([50, 60])
     bid(buyer("asha"), sale.id, 110, 900_000, [2_100, 2_200])
-    _ = simulate(() => sale.office.post_call(Server.desk.close_bidding(sale.id, as_called())))
+    ending = closing_call(sale.office, sale.id)
+    _ = simulate(() => sale.office.post_call(ending))
     if sale.office.send(Server.sales.one(sale.id)).stage is :bidding {
       expect results(sale) == ["unsold", "unsold"]
-      close(sale)
+      close_sale(sale.office, sale.id)
     }
 
     expect results(sale) == ["asha 2100", "asha 2200"]
@@ -208,20 +198,6 @@ test "a sale closes whole or not at all, even if the server crashes or its disk 
 }
 
 // ## What each person sees afterward
-
-// Asha wins lots 1 and 2, Bina lot 4, and Chitra none. Lot 2 is Gita's, and the rest are Gopi's.
-pub fn settled_sale() -> OpenSale {
-  (office, gopi, gita) = (secretary(), grower("gopi"), grower("gita"))
-  sale = OpenSale { id: sales.call_sale(office), office, gopi }
-  _ = (enter_lot(gopi, sale.id, 50), enter_lot(gita, sale.id, 30))
-  _ = (enter_lot(gopi, sale.id, 20, reserve: 2_800), enter_lot(gopi, sale.id, 10))
-  desk.open_sale(office, sale.id)
-  bid(buyer("bina"), sale.id, 900, 900_000, [2_100, 0, 2_700, 2_300])
-  bid(buyer("asha"), sale.id, 900, 900_000, [2_500, 2_200, 0, 0])
-  bid(buyer("chitra"), sale.id, 900, 900_000, [2_400, 0, 0, 0])
-  close(sale)
-  sale
-}
 
 test "every member sees the winning prices, and which lots were theirs" with test_tabs {
   play(() => {

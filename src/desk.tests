@@ -3,18 +3,18 @@ import tasks
 import test_tabs { css }
 import time
 import server/scenarios { TestClient, wait }
-import ./lots { catalog_weights, enter_lot, entry }
+import ./lots
 import ./main { play }
-import ./sales { as_called, call_sale }
+import ./sales
 import ./sample
-import ./tenders { OpenSale }
+import ./tenders
+import ./helpers/auction {
+  OpenSale, as_called, bid, call_sale, catalog_weights, close_sale, closing_call, enter_lot, entry,
+  open_sale, open_sale_of, standing_prices,
+}
 import ./helpers/users { buyer, give_role, grower, invited, secretary, signed_in, usual_password }
 
 with scenarios
-
-pub fn open_sale(office: TestClient, sale: Str) {
-  office.send(Server.desk.open_bidding(Seen.of(office.send(Server.catalog.of_sale(sale)))))
-}
 
 test "a lot can be moved earlier, later or to the end" {
   play(() => {
@@ -77,8 +77,8 @@ test "bidding can't open once its closing time has come, until that's amended" w
     tab.close()
 
     wait(today_at("18:05") - Clock.now())
-    tenders.bid(asha, sale, 50, 100_000, [2_000, 0])
-    expect tenders.standing_prices(asha, sale) == [2_000, 0]
+    bid(asha, sale, 50, 100_000, [2_000, 0])
+    expect standing_prices(asha, sale) == [2_000, 0]
   })
 }
 
@@ -145,7 +145,7 @@ test "the secretary orders the catalog, strikes a lot and opens bidding" with te
 test "an overdue sale isn't closed unwarned just after another secretary has postponed it"
     with test_tabs {
   play(() => {
-    sale = tenders.open_sale_of([50])
+    sale = open_sale_of([50])
     wait(120h)
     tab = invited("ann", :secretary).open_tab("/sales/{sale.id}/desk")
     tab.click("Close bidding")
@@ -210,12 +210,12 @@ test "a decision waits for a second look if what it's about has changed" with te
 
 test "the tender box follows the forms as they're lodged" with test_tabs {
   play(() => {
-    sale = tenders.open_sale_of([50])
+    sale = open_sale_of([50])
     tab = sale.office.open_tab("/sales/{sale.id}/desk")
     asha = buyer("asha")
     wait(5s)
     expect tab.is_visible("0 sealed forms in the box")
-    tenders.bid(asha, sale.id, 50, 100_000, [2_000])
+    bid(asha, sale.id, 50, 100_000, [2_000])
     expect test_tabs.becomes_true(2s, () => tab.is_visible("1 sealed form in the box"))
   })
 }
@@ -239,8 +239,8 @@ test "her own amendment doesn't stop the secretary from closing" with test_tabs 
 
 // Meera bids the reserve for a sale's one lot, and is then made a secretary.
 fn bidder_made_secretary() -> (OpenSale, TestClient) {
-  (sale, meera) = (tenders.open_sale_of([50]), buyer("meera"))
-  tenders.bid(meera, sale.id, 50, 100_000, [2_000])
+  (sale, meera) = (open_sale_of([50]), buyer("meera"))
+  bid(meera, sale.id, 50, 100_000, [2_000])
   give_role(sale.office, "meera", :secretary)
   (sale, meera)
 }
@@ -249,14 +249,13 @@ test "a bidder who is made a secretary can't close the sale or amend its time" w
   play(() => {
     (sale, meera) = bidder_made_secretary()
     (form, was) = (meera.send(Server.tenders.mine(sale.id)), as_called().value)
-    expect meera.send(Server.desk.close_bidding(sale.id, as_called())) fails e
-      and e.kind is :forbidden
+    expect close_sale(meera, sale.id) fails e and e.kind is :forbidden
     sooner = Edit.of(was, sales.Notice { ..was, closes_at: was.closes_at - 24h })
     expect meera.send(Server.sales.amend(sale.id, sooner)) fails e and e.kind is :forbidden
     expect meera.send(Server.sales.one(sale.id)).stage is :bidding
     expect meera.send(Server.tenders.mine(sale.id)) == form
 
-    sale.office.send(Server.desk.close_bidding(sale.id, as_called()))
+    close_sale(sale.office, sale.id)
     tab = meera.open_tab("/sales/{sale.id}/tender")
     expect tab.is_visible("You won 1 lot, 50 kg for ₹1,00,000.")
   })
@@ -294,7 +293,7 @@ test "a grower who is made a secretary runs just the sales that he has no lot in
       thomas.post_call(Server.desk.strike_lot(third.id, Seen.of(listed.lots[0]))),
       thomas.post_call(Server.desk.strike_lot(third.id, Seen.of(listed.lots[1]))),
       thomas.post_call(Server.desk.open_bidding(Seen.of(listed))),
-      thomas.post_call(Server.desk.close_bidding(second.id, Seen.of(second.notice))),
+      thomas.post_call(closing_call(thomas, second.id)),
     ]
 
     expect replies.all(reply => reply.status() == 403 and reply.contains("another secretary must"))
@@ -325,11 +324,9 @@ test "when her withdrawal races her closing, she never wins in a sale that she c
   play(() => {
     (sale, meera) = bidder_made_secretary()
     (form, closer) = (Seen.of(meera.send(Server.tenders.mine(sale.id))), each(0, 1))
+    ending = closing_call(meera, sale.id)
     replies = simulate(only: [], () => tasks.map_index(2, turn => {
-      if turn == closer {
-        return meera.post_call(Server.desk.close_bidding(sale.id, as_called()))
-      }
-
+      if turn == closer { return meera.post_call(ending) }
       meera.post_call(Server.tenders.withdraw(sale.id, form))
     }))
 

@@ -3,7 +3,8 @@ import test_tabs { css }
 import server/scenarios
 import ./main { play }
 import ./sent_forms { as_first_lodged, tie_for_lot_1 }
-import ./tenders { bid, fill_in, open_sale_of, standing_prices }
+import ./tenders { fill_in }
+import ./helpers/auction { bid, open_sale_of, standing_prices }
 import ./helpers/users { buyer }
 
 with scenarios

@@ -1,24 +1,11 @@
 import test_tabs { BrowserTab, css }
-import server/scenarios { TestClient }
-import ../share/measures { Kilos }
+import server/scenarios
 import ./catalog
 import ./main { play }
-import ./sales { call_sale }
+import ./helpers/auction { call_sale, catalog_weights, enter_lot, entry }
 import ./helpers/users { buyer, grower, secretary }
 
 with scenarios
-
-pub fn entry(kilos: Kilos, reserve: Price = 2_000) -> Entry {
-  Entry { goods: Goods { kilos, size: :mm_7_5, color: :green }, reserve }
-}
-
-pub fn enter_lot(member: TestClient, sale: Str, kilos: Kilos, reserve: Price = 2_000) -> Text {
-  member.send(Server.lots.enter(sale, entry(kilos, reserve)))
-}
-
-pub fn catalog_weights(member: TestClient, sale: Str) -> List<Int> {
-  member.send(Server.catalog.of_sale(sale)).lots.map(lot => Int(lot.goods.kilos))
-}
 
 test "lots are numbered as they're entered, and close up when one is withdrawn" {
   play(() => {

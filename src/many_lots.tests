@@ -1,13 +1,13 @@
 // Narrowing the tender form, and pricing many lots at once.
 import test_tabs { BrowserTab, css }
 import server/scenarios { wait }
-import ./closing { close }
-import ./desk { open_sale }
-import ./lots { column, enter_lot }
+import ./lots { column }
 import ./main { play }
-import ./sales { call_sale }
-import ./size_ceilings { open_graded_sale, standing_sizes }
-import ./tenders { bid, fill_in, open_sale_of, standing_prices }
+import ./tenders { fill_in }
+import ./helpers/auction {
+  bid, call_sale, close_sale, enter_lot, open_graded_sale, open_sale, open_sale_of, standing_prices,
+  standing_sizes,
+}
 import ./helpers/users { buyer, give_role, grower, secretary }
 
 with scenarios
@@ -259,10 +259,10 @@ test "leaving without her changes, signing out or the closing erases them" {
         tab.set_allowed(:dialogs, true)
         tab.click("Sign out")
       }
-      "close" => close(sale)
+      "close" => close_sale(sale.office, sale.id)
       else => {
         tab.set_network(:offline)
-        close(sale)
+        close_sale(sale.office, sale.id)
         tab.set_network(:ok)
         tab.reload()
       }

@@ -1,12 +1,9 @@
 import test_tabs { BrowserTab, css }
 import server/scenarios { checkpoint }
 import server/two_worlds
-import ./desk { open_sale }
-import ./lots { enter_lot }
 import ./main { play }
 import ./people
-import ./sales { as_called, call_sale }
-import ./tenders { bid }
+import ./helpers/auction { bid, call_sale, close_sale, enter_lot, open_sale, open_sale_of }
 import ./helpers/users {
   buyer, follow_invitation, give_role, grower, invited, secretary, signed_in,
 }
@@ -29,7 +26,7 @@ test "the register tells two buyers of one name apart, and only to the secretary
     open_sale(office, sale)
     bid(first, sale, 50, 100_000, [2_000, 0])
     bid(second, sale, 60, 126_000, [0, 2_100])
-    office.send(Server.desk.close_bidding(sale, as_called()))
+    close_sale(office, sale)
 
     tab = office.open_tab("/sales/{sale}/desk")
     tab.set_printing(each(false, true))
@@ -65,7 +62,7 @@ test "namesakes count whatever their roles, but only if the register names both"
     bid(invited("gopi", :buyer, email: "gopi@shop.example"), sale, 100, 900_000, [0, 0, 2_100])
     _ = invited("gita", :buyer, email: "gita@shop.example")
     bid(invited("Mary John", :buyer, email: "mj@shop.example"), sale, 100, 900_000, [0, 2_000, 0])
-    office.send(Server.desk.close_bidding(sale, as_called()))
+    close_sale(office, sale)
     expect rows(office.open_tab("/sales/{sale}/desk")) == [
       "1 | mary JOHN mj@farm.example | Unsold",
       "2 | gopi | Mary John mj@shop.example",
@@ -96,7 +93,7 @@ test "growers whose names differ only in spaces or invisible characters get addr
     _ = (enter_lot(growers[0], sale, 50), enter_lot(growers[1], sale, 60))
     open_sale(office, sale)
     bid(asha, sale, 110, 220_000, [2_000, 2_000])
-    office.send(Server.desk.close_bidding(sale, as_called()))
+    close_sale(office, sale)
 
     (first, second) = if are_alike { (" one@farm.example", " two@farm.example") } else { ("", "") }
     listed = rows(office.open_tab("/sales/{sale}/desk"))
@@ -140,8 +137,7 @@ test "after closing, no buyer or grower can tell a namesake's address" {
   two_worlds.run(
     play,
     worlds => {
-      (sale, first) =
-        (tenders.open_sale_of([50, 60]), invited("Joseph", :buyer, email: "jk@one.example"))
+      (sale, first) = (open_sale_of([50, 60]), invited("Joseph", :buyer, email: "jk@one.example"))
       (office, since) = (sale.office, checkpoint())
       _ = worlds.secretly_either(
         owner: office,
@@ -156,7 +152,7 @@ test "after closing, no buyer or grower can tell a namesake's address" {
       second = signed_in(email)
       bid(first, sale.id, 50, 100_000, [2_000, 0])
       bid(second, sale.id, 60, 126_000, [0, 2_100])
-      office.send(Server.desk.close_bidding(sale.id, as_called()))
+      close_sale(office, sale.id)
     },
     except: ["POST /_calls/account/sign_in"],
   )

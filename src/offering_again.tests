@@ -6,14 +6,17 @@ import server/scenarios { TestClient, kill, move_clock, start }
 import ../share/goods { Color, Goods, PodSize }
 import ../share/measures { Price }
 import ./catalog
-import ./desk { open_sale }
+import ./desk
 
-import ./lots { Entry, OwnLot, Placing, catalog_weights, column }
+import ./lots { Entry, Placing, column }
 import ./main { play }
-import ./sales { call_sale }
+import ./sales
 import ./sample
 import ./slips
-import ./tenders { bid }
+import ./tenders
+import ./helpers/auction {
+  as_called, bid, call_sale, catalog_weights, close_sale, open_sale, own_lot,
+}
 import ./helpers/users { give_role, secretary, signed_in, usual_password }
 
 with scenarios
@@ -51,17 +54,6 @@ pub fn Sample.offering(self, sale: Str, reserve: Price = 2_900) -> ExportCall<Pl
   Server.lots.offer_again(@first, @lot_6_id, sale, reserve)
 }
 
-pub fn Sample.close(self, sale: Str) {
-  @office.send(
-    Server.desk.close_bidding(sale, Seen.of(@office.send(Server.sales.one(sale)).notice))
-  )
-}
-
-fn own_lot(grower: TestClient, sale: Str, number: Int) -> OwnLot {
-  listed = grower.send(Server.lots.mine(sale))
-  copy (listed.first_where(lot => lot.number == number) else panic("it isn't one of his"))
-}
-
 const third_weights: List<Int> = [68, 44, 125, 80]
 
 test "a lot that's offered again brings no bid, sells like any other, and leaves its old sale be"
@@ -78,7 +70,7 @@ test "a lot that's offered again brings no bid, sells like any other, and leaves
     expect meera.send(Server.tenders.mine(third)).entries.lines.map(line => line.price is none)
       == [true; 5]
     bid(meera, third, 36, 100_800, [0, 0, 0, 0, 2_800])
-    sample.close(third)
+    close_sale(sample.office, third)
     expect meera.open_tab("/sales/{third}/tender").is_visible("You won 1 lot, 36 kg for ₹1,00,800.")
     sold = own_lot(lakshmi, third, 5)
     expect sold.buyer == "Meera Nair" and sold.price == 2_800
@@ -130,7 +122,7 @@ test "a lot can be offered again only once its sale has closed" {
       Server.lots.offer_again(third, own_lot(murugan, third, 3).id, third, 1_760)
     ) fails e and e.message == too_early
 
-    sample.close(second)
+    close_sale(sample.office, second)
     expect murugan.send(offering).number == 5
     goods = Goods { kilos: 82, size: :mm_7_5, color: :green, remarks: "Shade-grown" }
     expect own_lot(murugan, third, 5).entry == Entry { goods, reserve: 2_400 }
@@ -193,7 +185,7 @@ test "it isn't offered twice over while it could sell, or once it has sold" {
     expect lakshmi.send(sample.offering(fourth)) fails e and e.message == refusal
 
     bid(signed_in("meera@sample.example"), third, 36, 200_000, [0, 0, 0, 0, 2_900])
-    sample.close(third)
+    close_sale(sample.office, third)
     expect lakshmi.send(sample.offering(fourth)) fails e and e.message == refusal
     expect own_lot(lakshmi, third, 5).offered_again_in is none
     expect catalog_weights(office, fourth) == []
@@ -209,7 +201,7 @@ test "once it's withdrawn or struck, it can be offered again" {
     if is_struck {
       listed = office.send(Server.catalog.of_sale(fourth)).lots[0]
       office.send(Server.desk.strike_lot(fourth, Seen.of(listed)))
-      office.send(Server.sales.call_off(fourth, sales.as_called()))
+      office.send(Server.sales.call_off(fourth, as_called()))
     } else {
       lakshmi.send(Server.lots.withdraw(fourth, id, Seen.of(own_lot(lakshmi, fourth, 1).entry)))
     }
@@ -225,7 +217,7 @@ test "once a lot that was unsold twice is offered again, both statements say whe
     (lakshmi, third) = (sample.lakshmi, sample.third)
     id = lakshmi.send(sample.offering(third)).lot_id
     open_sale(sample.office, third)
-    sample.close(third)
+    close_sale(sample.office, third)
 
     fourth = call_sale(sample.office, "Fourth picking")
     offerings = [sample.offering(fourth), Server.lots.offer_again(third, id, fourth, 2_700)]
@@ -283,7 +275,7 @@ test "a lot that was corrected to 30 kg and went unsold again sells as 30 kg" wi
     before = printed(earlier)
     _ = sample.offer_and_correct()
     open_sale(office, third)
-    sample.close(third)
+    close_sale(sample.office, third)
     fourth = call_sale(office, "Fourth picking")
 
     expect lakshmi.send(sample.offering(fourth)) fails e
@@ -302,7 +294,7 @@ test "a lot that was corrected to 30 kg and went unsold again sells as 30 kg" wi
     open_sale(office, fourth)
     meera = signed_in("meera@sample.example")
     bid(meera, fourth, 100, 200_000, [2_900])
-    sample.close(fourth)
+    close_sale(sample.office, fourth)
     expect meera.open_tab("/sales/{fourth}/tender").is_visible("You won 1 lot, 30 kg for ₹87,000.")
   })
 }
@@ -321,7 +313,7 @@ test "withdrawing it gives the button back to the last sale in which it went uns
 
     id = sample.offer_and_correct()
     open_sale(sample.office, third)
-    sample.close(third)
+    close_sale(sample.office, third)
     fourth = call_sale(sample.office, "Fourth picking")
     _ = lakshmi.send(Server.lots.offer_again(third, id, fourth, 2_900))
     sample.withdraw(fourth, 1)
@@ -374,14 +366,14 @@ test "whatever becomes of it, one statement at most offers it, as it last went u
         :unsold | :unsold_with_clock_set_back => {
           open_sale(office, sale)
           if fate is :unsold_with_clock_set_back { move_clock(-1m) }
-          sample.close(sale)
+          close_sale(sample.office, sale)
           unsold.push((sale, id))
           goods = corrected
         }
         :sold => {
           open_sale(office, sale)
           bid(meera, sale, 100, 200_000, [2_900])
-          sample.close(sale)
+          close_sale(sample.office, sale)
           refusal = already_in(office.send(Server.sales.one(sale)).notice.title)
           for (earlier, lot_id) in unsold {
             expect lakshmi.send(

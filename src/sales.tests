@@ -1,27 +1,15 @@
 import test_tabs { css, open_tab }
-import time
-import server/scenarios { TestClient, anonymous, wait }
-import ./closing { settled_sale }
-import ./desk { open_sale }
-import ./lots { enter_lot }
+import server/scenarios { anonymous, wait }
+import ./lots
 import ./main { play }
 import ./roles
-import ./tenders { bid }
+import ./helpers/auction {
+  as_called, bid, call_sale, catalog_weights, enter_lot, entry, lodging, open_sale, open_sale_of,
+  settled_sale,
+}
 import ./helpers/users { buyer, give_role, grower, secretary, signed_in }
 
 with scenarios
-
-// A scene starts on the Monday before this.
-pub fn friday() -> Moment {
-  time.parse("2027-03-05T10:30:00Z") else panic("that's a time")
-}
-
-pub fn call_sale(office: TestClient, title: state.Title = "March sale") -> Text {
-  office.send(Server.sales.call(Notice { title, closes_at: friday() }))
-}
-
-// The notice that `call_sale` announces, for a decision on that sale.
-pub fn as_called() -> Seen<Notice> { Seen.of(Notice { title: "March sale", closes_at: friday() }) }
 
 test "the secretary calls a sale, and members see the newest first" with test_tabs {
   play(() => {
@@ -138,13 +126,13 @@ test "whatever their role becomes, a member is offered just what the server acce
     with test_tabs {
   role = each(roles.Role.all)
   play(() => {
-    (sale, asha) = (tenders.open_sale_of([50]), buyer("asha"))
+    (sale, asha) = (open_sale_of([50]), buyer("asha"))
     (office, gopi, next) = (sale.office, sale.gopi, call_sale(sale.office))
     bid(asha, sale.id, 100, 250_000, [2_100])
     _ = enter_lot(gopi, next, 50)
     for who in ["asha", "gopi"] { give_role(office, who, role) }
 
-    may_bid = asha.post_call(tenders.lodging(asha, sale.id, 100, 250_000, [2_200])).status() == 200
+    may_bid = asha.post_call(lodging(asha, sale.id, 100, 250_000, [2_200])).status() == 200
     form = asha.open_tab("/sales/{sale.id}/tender")
     expect form.has_text(css(".standing"), "you can change it") == may_bid
     for field in [
@@ -158,7 +146,7 @@ test "whatever their role becomes, a member is offered just what the server acce
 
     expect form.is_visible("Write on blank lots shown") == may_bid
 
-    may_enter = gopi.post_call(Server.lots.enter(next, lots.entry(60))).status() == 200
+    may_enter = gopi.post_call(Server.lots.enter(next, entry(60))).status() == 200
     tab = gopi.open_tab("/")
     expect tab.is_visible("Enter lots") == may_enter
     tab.visit("/sales/{next}/lots")
@@ -166,6 +154,6 @@ test "whatever their role becomes, a member is offered just what the server acce
     tab.click("Change lot 1")
     tab.type("Weight in kilos", "55")
     tab.click("Save")
-    expect lots.catalog_weights(gopi, next)[0] == 55
+    expect catalog_weights(gopi, next)[0] == 55
   })
 }

@@ -5,7 +5,8 @@ import ./account
 import ./main { play }
 import ./people
 import ./roles { Role }
-import ./sales { call_sale }
+import ./sales
+import ./helpers/auction { call_sale }
 import ./helpers/users {
   buyer, id_of, invited, secretary, sign_in_by_form, signed_in, usual_password,
 }

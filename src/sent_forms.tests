@@ -6,7 +6,8 @@ import ./catalog
 import ./main { play }
 import ./many_lots { kept_drafts }
 import ./offering_again { Sample, fresh_sample }
-import ./tenders { bid, fill_in, open_sale_of, standing_prices }
+import ./tenders { fill_in }
+import ./helpers/auction { bid, close_sale, open_sale_of, standing_prices }
 import ./helpers/users { buyer, signed_in }
 
 with scenarios
@@ -24,7 +25,7 @@ pub fn tie_for_lot_1() -> Tie {
 // Closes bidding, and gives the lots that Farida won and her slip's headline.
 pub fn Tie.settle(self) -> (List<Int>, Text) {
   sale = @sample.second
-  @sample.close(sale)
+  close_sale(@sample.office, sale)
   won = @farida.send(Server.catalog.of_sale(sale)).lots.filter(lot => lot.is_won)
   slip = @farida.open_tab("/sales/{sale}/tender")
   (won.map(lot => Int(lot.number)), slip.texts(css(".headline")).join(""))
@@ -124,7 +125,7 @@ test "changes that arrive after the closing are refused, and her earlier form wi
     tab.set_network(:offline)
     tab.click("Lodge my changes")
     expect says_sent(tab)
-    sample.close(sample.second)
+    close_sale(sample.office, sample.second)
     tab.set_network(:ok)
     expect becomes_true(20s, () => tab.is_visible(as_first_lodged.1))
     expect tab.screen().contains("this change was refused. Your earlier form stands.")

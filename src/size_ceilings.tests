@@ -1,45 +1,17 @@
 // A buyer's ceiling for each pod size, from the form to the slip.
 import calls { Seen }
 import test_tabs { BrowserTab, css }
-import server/scenarios { TestClient, anonymous, kill, start, wait }
-import ../share/goods { Color, Goods, PodSize }
-import ../share/measures { Kilos, Price }
-import ./closing { close, results }
-import ./desk { open_sale }
-import ./lots { Entry }
+import server/scenarios { anonymous, kill, start, wait }
+import ../share/goods { PodSize }
 import ./main { play }
-import ./sales { call_sale }
 import ./slips
-import ./tenders { OpenSale, bid, fill_in, standing_prices }
-import ./helpers/users { buyer, grower, secretary }
+import ./tenders { fill_in }
+import ./helpers/auction {
+  bid, close_sale, open_graded_sale, results, standing_prices, standing_sizes,
+}
+import ./helpers/users { buyer }
 
 with scenarios
-
-const graded_lots: List<(Kilos, PodSize, Color, Price)> = [
-  (60, :mm_8, :deep_green, 2_700),
-  (50, :mm_8, :green, 2_700),
-  (80, :mm_7, :green, 2_100),
-  (40, :mm_8, :green, 2_700),
-  (70, :mm_7, :light_green, 2_100),
-  (30, :mm_6, :pale_yellow, 1_400),
-]
-
-pub fn open_graded_sale() -> OpenSale {
-  (office, gopi) = (secretary(), grower("gopi"))
-  id = call_sale(office)
-  for (kilos, size, color, reserve) in graded_lots {
-    _ = gopi.send(Server.lots.enter(id, Entry { goods: Goods { kilos, size, color }, reserve }))
-  }
-
-  open_sale(office, id)
-  OpenSale { id, office, gopi }
-}
-
-pub fn standing_sizes(member: TestClient, sale: Str) -> List<Text> {
-  member.send(Server.tenders.mine(sale)).entries.size_lines.filter_map(line => {
-    line.max_kilos.map(kilos => "{kilos} kg of {line.size.label}")
-  })
-}
 
 test "size ceilings keep room for the sizes that she wants" {
   play(() => {
@@ -51,7 +23,7 @@ test "size ceilings keep room for the sizes that she wants" {
     bid(buyer("farida"), sale.id, 50, 200_000, [0, 2_800])
     kill()
     start([])
-    close(sale)
+    close_sale(sale.office, sale.id)
     expect results(sale).join(", ")
       == if has_sizes {
         "meera 2900, farida 2800, meera 2200, meera 2900, meera 2200, unsold"
@@ -74,7 +46,7 @@ test "adding, changing or removing a size ceiling costs her place in a tie" {
     )
 
     bid(meera, sale.id, 60, 200_000, [2_800], sizes: sizes)
-    close(sale)
+    close_sale(sale.office, sale.id)
     expect results(sale)[0] == (if keeps_place { "meera 2800" } else { "farida 2800" })
     slip = meera.send(Server.slips.mine(sale.id)) else panic("she lodged a form")
     expect slip.lines[0].finding.verdict == (if keeps_place { :won } else { :lost_tie })
@@ -97,7 +69,7 @@ test "a late size ceiling is refused, and her slip has just the earlier one" {
   play(() => {
     (sale, meera) = (open_graded_sale(), buyer("meera"))
     bid(meera, sale.id, 60, 200_000, [2_800], sizes: [(:mm_8, 60)])
-    close(sale)
+    close_sale(sale.office, sale.id)
     expect bid(meera, sale.id, 60, 200_000, [2_800], sizes: [(:mm_8, 60), (:mm_6, 30)]) fails e
       and e.message.contains("Your earlier form stands.")
     slip = meera.send(Server.slips.mine(sale.id)) else panic("she lodged a form")
@@ -236,7 +208,7 @@ test "the slip shows how much of each size she used, also in print" with test_ta
     prices = [2_900, 2_900, 2_200, 2_900, 2_200]
     bid(meera, sale.id, 250, 700_000, prices, sizes: [(:mm_8, 100), (:mm_7, 150), (:mm_6, 30)])
     bid(buyer("farida"), sale.id, 50, 200_000, [0, 2_800])
-    close(sale)
+    close_sale(sale.office, sale.id)
     tab = meera.open_tab("/sales/{sale.id}/tender")
     tab.set_printing(each(false, true))
     expect tab.is_visible("You won 4 lots, 250 kg for ₹6,20,000.")
@@ -262,7 +234,7 @@ test "a skipped bid names every ceiling that it didn't fit, and no other" with t
   play(() => {
     (sale, meera) = (open_graded_sale(), buyer("meera"))
     bid(meera, sale.id, 100, 300_000, [2_900, 2_900, 2_200, 2_900, 0, 1_500], sizes: [(:mm_8, 70)])
-    close(sale)
+    close_sale(sale.office, sale.id)
     tab = meera.open_tab("/sales/{sale.id}/tender")
     expect tab.is_visible("You won 2 lots, 90 kg for ₹2,19,000.")
     expect tab.texts(css(".verdict span")) == [
@@ -281,7 +253,7 @@ test "a bid over its size's ceiling is shown as outbid if it was, and never as u
     (sale, meera) = (open_graded_sale(), buyer("meera"))
     bid(meera, sale.id, 200, 600_000, [2_800, 2_600], sizes: [(:mm_8, 30)])
     bid(buyer("farida"), sale.id, 60, 200_000, [2_900])
-    close(sale)
+    close_sale(sale.office, sale.id)
     tab = meera.open_tab("/sales/{sale.id}/tender")
     expect tab.texts(css(".verdict > *")) == [
       "Outbid",

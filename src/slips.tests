@@ -2,12 +2,11 @@ import test_tabs { css }
 import server/scenarios
 import ../share/goods { Goods, PodSize }
 import ../share/verdicts { Overrun, Verdict }
-import ./closing { close }
-import ./desk { open_sale }
+import ./desk
 import ./lots { Entry, column }
 import ./main { play }
-import ./sales { call_sale }
-import ./tenders { OpenSale, bid, fill_in, open_sale_of }
+import ./tenders { fill_in }
+import ./helpers/auction { OpenSale, bid, call_sale, close_sale, open_sale, open_sale_of }
 import ./helpers/users { buyer, grower, secretary }
 
 with scenarios
@@ -17,7 +16,7 @@ test "a buyer gets a slip once the sale closes, if she had a form in it" {
     (sale, asha) = (open_sale_of([50]), buyer("asha"))
     bid(asha, sale.id, 100, 250_000, [2_100])
     expect asha.send(Server.slips.mine(sale.id)) is none
-    close(sale)
+    close_sale(sale.office, sale.id)
     expect asha.send(Server.slips.mine(sale.id))?.lines.size == 1
     expect buyer("bina").send(Server.slips.mine(sale.id)) is none
   })
@@ -29,7 +28,7 @@ test "the slip explains each win, loss and skipped bid" with test_tabs {
     (asha, bina) = (buyer("asha"), buyer("bina"))
     bid(bina, sale.id, 900, 9_000_000, [2_400, 2_650, 2_200, 0, 2_000, 2_050, 0, 0, 0])
     bid(asha, sale.id, 100, 260_000, [2_500, 2_600, 2_200, 1_999, 0, 2_100, 3_100, 2_000, 2_050])
-    close(sale)
+    close_sale(sale.office, sale.id)
     tab = asha.open_tab("/sales/{sale.id}")
     tab.click("Your slip")
     expect tab.is_visible("You won 2 lots, 90 kg for ₹2,07,000.")
@@ -86,7 +85,7 @@ test "a buyer who is still writing when bidding closes is told that it doesn't c
     bid(asha, sale.id, 200, 500_000, [2_100])
     tab = asha.open_tab("/sales/{sale.id}/tender")
     tab.type("Price for lot 2", "2300")
-    close(sale)
+    close_sale(sale.office, sale.id)
     test_tabs.wait(3s)
     expect tab.has_text(css(".alert"), "Anything that you hadn't lodged by then doesn't count.")
     expect tab.is_visible("You won 1 lot, 50 kg for ₹1,05,000.")
@@ -201,7 +200,7 @@ test "every slip agrees with a clerk who runs the sale by hand" (
       )
     }
 
-    close(sale)
+    close_sale(sale.office, sale.id)
     for who, expected in clerks_verdicts(catalog, bidders) {
       slip = members[who].send(Server.slips.mine(sale.id)) else panic("she lodged a form")
       expect slip.lines.map(line => line.finding.verdict) == expected

@@ -1,63 +1,11 @@
-import calls { ExportCall }
 import test_tabs { BrowserTab, css }
-import server/scenarios { TestClient, kill, start, wait }
-import ./desk { open_sale }
-import ./lots { enter_lot }
+import server/scenarios { kill, start, wait }
+import ./lots
 import ./main { play }
-import ./sales { call_sale }
-import ./helpers/users { buyer, give_role, grower, secretary }
+import ./helpers/auction { OpenSale, bid, call_sale, lodging, open_sale_of, standing_prices }
+import ./helpers/users { buyer, give_role }
 
 with scenarios
-
-// A sale that's open for bidding, on lots that are all Gopi's.
-pub data OpenSale { id: Text, office: TestClient, gopi: TestClient }
-
-// Each lot has a reserve of 2,000.
-pub fn open_sale_of(weights: [Int]) -> OpenSale {
-  (office, gopi) = (secretary(), grower("gopi"))
-  id = call_sale(office)
-  for kilos in weights { _ = enter_lot(gopi, id, kilos) }
-  open_sale(office, id)
-  OpenSale { id, office, gopi }
-}
-
-// The call that lodges these prices, in catalog order, over whatever stands. A 0 is no bid.
-pub fn lodging(
-  member: TestClient,
-  sale: Str,
-  kilos: Int,
-  rupees: Int,
-  prices: [Int],
-  sizes: [(PodSize, Int)] = [],
-) -> ExportCall<Entries> {
-  was = member.send(Server.tenders.mine(sale)).entries
-  lines = List.filled_by(prices.size, i => Line {
-    lot_id: was.lines[i].lot_id,
-    price: Price.of(prices[i]),
-  })
-
-  size_lines = PodSize.all.map(size => {
-    SizeLine { size, max_kilos: WeightCeiling.of(sizes.first_where(it => it.0 == size)?.1 else 0) }
-  })
-
-  now = Entries { max_kilos: kilos, max_rupees: rupees, lines, size_lines }
-  Server.tenders.lodge(sale, Edit.of(was, now))
-}
-
-pub fn bid(
-  member: TestClient,
-  sale: Str,
-  kilos: Int,
-  rupees: Int,
-  prices: [Int],
-  sizes: [(PodSize, Int)] = [],
-) {
-  _ = member.send(lodging(member, sale, kilos, rupees, prices, sizes: sizes))
-}
-
-pub fn standing_prices(member: TestClient, sale: Str) -> List<Int> {
-  member.send(Server.tenders.mine(sale)).entries.lines.map(line => Int(line.price else 0))
-}
 
 test "a form replaces the earlier one, lasts through a restart, and can be withdrawn" {
   play(() => {

@@ -1,13 +1,10 @@
 import test_tabs { BrowserTab, css, open_tab }
-import server/scenarios { TestClient, kill, start }
-import ./closing { settled_sale }
-import ./desk { open_sale }
-import ./lots { enter_lot }
+import server/scenarios { kill, start }
 import ./main { play }
 import ./people
-import ./sales { as_called, call_sale }
+import ./sales
 import ./sample
-import ./tenders { bid }
+import ./helpers/auction { bid, call_sale, close_sale, enter_lot, open_sale, settled_sale }
 import ./helpers/users { buyer, id_of, secretary, sign_in_by_form, signed_in, usual_password }
 
 with scenarios
@@ -80,7 +77,7 @@ test "a later sale's papers are printed as a trial's, after a restart" with test
     _ = enter_lot(thomas, sale, 50)
     open_sale(office, sale)
     bid(meera, sale, 50, 100_000, [2_000])
-    office.send(Server.desk.close_bidding(sale, as_called()))
+    close_sale(office, sale)
     kill()
     start([])
 

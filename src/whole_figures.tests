@@ -1,14 +1,11 @@
 // No figure on a statement, a slip or a register is cut off, or has to be scrolled to.
-import calls { Seen }
 import test_tabs { BrowserTab, css }
 import server/scenarios
 import ../share/goods { Goods }
-import ./desk { open_sale }
 import ./lots { Entry }
 import ./main { play }
 import ./offering_again { fresh_sample }
-import ./sales { call_sale }
-import ./tenders { bid }
+import ./helpers/auction { bid, call_sale, close_sale, open_sale }
 import ./helpers/users { invited, secretary, signed_in }
 
 with scenarios
@@ -119,7 +116,7 @@ fn largest_papers() -> List<BrowserTab> {
     bid(buyer, sale, 10_000_000, 10_000_000_000, prices, sizes: [(:mm_7_5, 10_000_000)])
   }
 
-  office.send(Server.desk.close_bidding(sale, Seen.of(office.send(Server.sales.one(sale)).notice)))
+  close_sale(office, sale)
   readers = [(members[0], "lots"), (members[2], "tender"), (office, "desk")]
   readers.map(((reader, part)) => reader.open_tab("/sales/{sale}/{part}"))
 }
