@@ -7,7 +7,6 @@ import ../share/goods { PodSize }
 import ./desk
 import ./lots
 import ./main { play }
-import ./offering_again { fresh_sample }
 import ./people
 import ./sales
 import ./tenders
@@ -17,6 +16,7 @@ import ./helpers/auction {
   as_called, bid, call_sale, close_sale, closing_call, enter_lot, entry, lodging, open_graded_sale,
   open_sale, open_sale_of,
 }
+import ./helpers/sample_sales { fresh_sample, lot_6 }
 import ./helpers/users { buyer, give_role, grower, id_of, invited, secretary, signed_in }
 
 with scenarios
@@ -307,7 +307,7 @@ test "nobody else can tell that a lot was offered before, or what its reserve no
       signed_in("thomas@sample.example"),
       copy sample.office,
     ]
-    typed = lots.Entry { goods: offering_again.lot_6, reserve: 2_900 }
+    typed = lots.Entry { goods: lot_6, reserve: 2_900 }
     _ = worlds.secretly_either(
       owner: sample.lakshmi,
       outsiders: outsiders,

@@ -4,9 +4,9 @@ import server/scenarios
 import ../share/goods { Color, PodSize }
 import ./lots
 import ./main { play }
-import ./sample
 import ./helpers/auction { bid, call_sale, close_sale, open_sale }
-import ./helpers/users { buyer, grower, secretary, signed_in, usual_password }
+import ./helpers/sample_sales { fresh_sample }
+import ./helpers/users { buyer, grower, secretary, signed_in }
 
 with scenarios
 
@@ -18,8 +18,7 @@ fn found(tab: BrowserTab, typed: Str) -> List<Int> {
 
 test "the search finds the lots that have what was typed, and no others" with test_tabs {
   play(() => {
-    office = secretary()
-    office.send(Server.sample.load(usual_password))
+    office = fresh_sample().office
     tab = signed_in("senthil@sample.example").open_tab("/")
     tab.click("First picking")
     for typed in ["8 mm", "8mm"] { expect found(tab, typed) == [1, 6] }
@@ -35,9 +34,7 @@ test "the search finds the lots that have what was typed, and no others" with te
 
 test "the search works with the filters, the order and the choice of columns" with test_tabs {
   play(() => {
-    office = secretary()
-    office.send(Server.sample.load(usual_password))
-    tab = office.open_tab("/")
+    tab = fresh_sample().office.open_tab("/")
     tab.click("First picking")
     tab.click(role(:button, "Weight"))
     expect found(tab, "Thomas") == [10, 1, 4]

@@ -3,7 +3,6 @@ import tasks
 import test_tabs { css }
 import server/scenarios { TestClient, kill, move_clock, start, wait }
 import ./desk
-import ./lots { column }
 import ./main { play }
 import ./people
 import ./sales
@@ -13,6 +12,7 @@ import ./helpers/auction {
   OpenSale, as_called, bid, call_sale, catalog_weights, close_sale, closing_call, enter_lot,
   lodging, open_sale, open_sale_of, results, settled_sale, standing_prices,
 }
+import ./helpers/screens { column }
 import ./helpers/users { buyer, give_role, grower, id_of, secretary, signed_in }
 
 with scenarios

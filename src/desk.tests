@@ -6,13 +6,13 @@ import server/scenarios { TestClient, wait }
 import ./lots
 import ./main { play }
 import ./sales
-import ./sample
 import ./tenders
 import ./helpers/auction {
   OpenSale, as_called, bid, call_sale, catalog_weights, close_sale, closing_call, enter_lot, entry,
   open_sale, open_sale_of, standing_prices,
 }
-import ./helpers/users { buyer, give_role, grower, invited, secretary, signed_in, usual_password }
+import ./helpers/sample_sales { Sample, fresh_sample }
+import ./helpers/users { buyer, give_role, grower, invited, secretary, signed_in }
 
 with scenarios
 
@@ -222,9 +222,7 @@ test "the tender box follows the forms as they're lodged" with test_tabs {
 
 test "her own amendment doesn't stop the secretary from closing" with test_tabs {
   play(() => {
-    office = secretary()
-    office.send(Server.sample.load(usual_password))
-    tab = office.open_tab("/")
+    tab = fresh_sample().office.open_tab("/")
     tab.click("Go to the tender box")
     tab.click("Amend the title or time")
     tab.type("Title", "Last picking")
@@ -282,26 +280,24 @@ test "once she has withdrawn her form, she can close the sale" with test_tabs {
 
 test "a grower who is made a secretary runs just the sales that he has no lot in" with test_tabs {
   play(() => {
-    office = secretary()
-    office.send(Server.sample.load(usual_password))
+    Sample { office, second, third, .. } = fresh_sample()
     thomas = signed_in("thomas@sample.example")
     give_role(office, "thomas@sample.example", :secretary)
-    [third, second, _] = office.send(Server.sales.list()) else panic("the sample has three sales")
-    listed = thomas.send(Server.catalog.of_sale(third.id))
+    listed = thomas.send(Server.catalog.of_sale(third))
     replies = [
-      thomas.post_call(Server.desk.move_lot(third.id, listed.lots[1].id, listed.lots[0].id)),
-      thomas.post_call(Server.desk.strike_lot(third.id, Seen.of(listed.lots[0]))),
-      thomas.post_call(Server.desk.strike_lot(third.id, Seen.of(listed.lots[1]))),
+      thomas.post_call(Server.desk.move_lot(third, listed.lots[1].id, listed.lots[0].id)),
+      thomas.post_call(Server.desk.strike_lot(third, Seen.of(listed.lots[0]))),
+      thomas.post_call(Server.desk.strike_lot(third, Seen.of(listed.lots[1]))),
       thomas.post_call(Server.desk.open_bidding(Seen.of(listed))),
-      thomas.post_call(closing_call(thomas, second.id)),
+      thomas.post_call(closing_call(thomas, second)),
     ]
 
     expect replies.all(reply => reply.status() == 403 and reply.contains("another secretary must"))
-    expect thomas.send(Server.catalog.of_sale(third.id)) == listed
+    expect thomas.send(Server.catalog.of_sale(third)) == listed
 
     tab = thomas.open_tab("/")
     expect not tab.is_visible("Arrange the catalog")
-    tab.visit("/sales/{third.id}/desk")
+    tab.visit("/sales/{third}/desk")
     expect tab.has_text(css(".alert"), "You have 2 lots in this sale, so you can't run it.")
     expect tab.texts(css(".order .weight")) == ["68 kg", "44 kg", "125 kg", "80 kg"]
     expect tab.count(css("main button")) == 0
@@ -310,13 +306,13 @@ test "a grower who is made a secretary runs just the sales that he has no lot in
     retitling = Edit.of(was, sales.Notice { ..was, title: "Fourth picking" })
     expect thomas.send(Server.sales.amend(fourth, retitling)).title == "Fourth picking"
 
-    for lot in thomas.send(Server.lots.mine(third.id)) {
-      expect open_sale(thomas, third.id) fails e and e.kind is :forbidden
-      thomas.send(Server.lots.withdraw(third.id, lot.id, Seen.of(lot.entry)))
+    for lot in thomas.send(Server.lots.mine(third)) {
+      expect open_sale(thomas, third) fails e and e.kind is :forbidden
+      thomas.send(Server.lots.withdraw(third, lot.id, Seen.of(lot.entry)))
     }
 
-    open_sale(thomas, third.id)
-    expect thomas.send(Server.sales.one(third.id)).stage is :bidding
+    open_sale(thomas, third)
+    expect thomas.send(Server.sales.one(third)).stage is :bidding
   })
 }
 

@@ -2,9 +2,10 @@
 import test_tabs { css }
 import server/scenarios
 import ./main { play }
-import ./sent_forms { as_first_lodged, tie_for_lot_1 }
-import ./tenders { fill_in }
+import ./tenders
 import ./helpers/auction { bid, open_sale_of, standing_prices }
+import ./helpers/sample_sales { as_first_lodged, tie_for_lot_1 }
+import ./helpers/screens { fill_in }
 import ./helpers/users { buyer }
 
 with scenarios

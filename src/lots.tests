@@ -1,8 +1,9 @@
-import test_tabs { BrowserTab, css }
+import test_tabs { css }
 import server/scenarios
 import ./catalog
 import ./main { play }
 import ./helpers/auction { call_sale, catalog_weights, enter_lot, entry }
+import ./helpers/screens { column }
 import ./helpers/users { buyer, grower, secretary }
 
 with scenarios
@@ -65,11 +66,6 @@ test "the catalog names a lot's grower to the secretary, and not to other member
 }
 
 // ## Through the page
-
-// The text of each cell in one column of the screen's table, counting from 1.
-pub fn column(tab: BrowserTab, number: Int) -> List<Text> {
-  tab.texts(css("tbody tr > :nth-child({number})"))
-}
 
 test "a grower enters a lot, corrects it and withdraws it" with test_tabs {
   play(() => {

@@ -1,29 +1,30 @@
 // Narrowing the tender form, and pricing many lots at once.
 import test_tabs { BrowserTab, css }
 import server/scenarios { wait }
-import ./lots { column }
+import ./lots
 import ./main { play }
-import ./tenders { fill_in }
+import ./tenders
 import ./helpers/auction {
   bid, call_sale, close_sale, enter_lot, open_graded_sale, open_sale, open_sale_of, standing_prices,
   standing_sizes,
 }
+import ./helpers/screens { column, fill_in, kept_drafts }
 import ./helpers/users { buyer, give_role, grower, secretary }
 
 with scenarios
 with test_tabs
 
-pub fn narrow(tab: BrowserTab, size: Str, color: Str = "Any color") {
+fn narrow(tab: BrowserTab, size: Str, color: Str = "Any color") {
   tab.type("Show pod size", size)
   tab.type("Show color", color)
 }
 
-pub fn write(tab: BrowserTab, price: Str) {
+fn write(tab: BrowserTab, price: Str) {
   tab.type("One price, in ₹ a kilo", price)
   tab.click("Write on blank lots shown")
 }
 
-pub fn typed_prices(tab: BrowserTab) -> List<Text> {
+fn typed_prices(tab: BrowserTab) -> List<Text> {
   column(tab, 1).map(number => tab.value("Price for lot {number}"))
 }
 
@@ -215,10 +216,6 @@ fn begin_form(tab: BrowserTab) {
   narrow(tab, "7 mm")
   write(tab, "2200")
   wait(2s)
-}
-
-pub fn kept_drafts(tab: BrowserTab) -> Int {
-  (tab.stored_keys(:unsent) + tab.stored_keys(:local)).size
 }
 
 test "a reload brings back her size ceilings, and prices that were hidden or written at once" {

@@ -1,58 +1,25 @@
 // A grower offers an unsold lot again.
-import calls { Edit, ExportCall, Seen }
+import calls { Edit, Seen }
 import tasks
 import test_tabs { BrowserTab, becomes_true, css, wait }
-import server/scenarios { TestClient, kill, move_clock, start }
+import server/scenarios { kill, move_clock, start }
 import ../share/goods { Color, Goods, PodSize }
-import ../share/measures { Price }
 import ./catalog
 import ./desk
 
-import ./lots { Entry, Placing, column }
+import ./lots { Entry }
 import ./main { play }
 import ./sales
-import ./sample
 import ./slips
 import ./tenders
 import ./helpers/auction {
   as_called, bid, call_sale, catalog_weights, close_sale, open_sale, own_lot,
 }
-import ./helpers/users { give_role, secretary, signed_in, usual_password }
+import ./helpers/sample_sales { Sample, fresh_sample, lot_6 }
+import ./helpers/screens { column }
+import ./helpers/users { give_role, signed_in }
 
 with scenarios
-
-// Lakshmi's, which is the one unsold lot of First picking.
-pub const lot_6: Goods = Goods {
-  kilos: 36,
-  size: :mm_8,
-  color: :deep_green,
-  remarks: "Certified organic",
-}
-
-pub data Sample {
-  office: TestClient,
-  lakshmi: TestClient,
-  first: Text,
-  second: Text,
-  third: Text,
-  lot_6_id: Text,
-}
-
-pub fn fresh_sample() -> Sample {
-  office = secretary()
-  office.send(Server.sample.load(usual_password))
-  [third, second, first] = office.send(Server.sales.list()).map(sale => copy sale.id) else {
-    panic("the sample has three sales")
-  }
-
-  lakshmi = signed_in("lakshmi@sample.example")
-  Sample { office, lakshmi, first, second, third, lot_6_id: own_lot(lakshmi, first, 6).id }
-}
-
-// The call that offers lot 6 of First picking again.
-pub fn Sample.offering(self, sale: Str, reserve: Price = 2_900) -> ExportCall<Placing> {
-  Server.lots.offer_again(@first, @lot_6_id, sale, reserve)
-}
 
 const third_weights: List<Int> = [68, 44, 125, 80]
 

@@ -1,37 +1,15 @@
 // What a buyer is told between pressing the button and the page's hearing what came of it.
 import test_server { every_time }
 import test_tabs { BrowserTab, becomes_true, css }
-import server/scenarios { TestClient, kill, start, wait }
-import ./catalog
+import server/scenarios { kill, start, wait }
 import ./main { play }
-import ./many_lots { kept_drafts }
-import ./offering_again { Sample, fresh_sample }
-import ./tenders { fill_in }
 import ./helpers/auction { bid, close_sale, open_sale_of, standing_prices }
+import ./helpers/sample_sales { Tie, as_first_lodged, fresh_sample, tie_for_lot_1 }
+import ./helpers/screens { fill_in, kept_drafts }
 import ./helpers/users { buyer, signed_in }
 
 with scenarios
 with test_tabs
-
-// Farida has her form for Second picking open. Meera has since lodged the same price for lot 1.
-pub data Tie { sample: Sample, farida: TestClient, tab: BrowserTab }
-
-pub fn tie_for_lot_1() -> Tie {
-  (sample, farida) = (fresh_sample(), signed_in("farida@sample.example"))
-  bid(signed_in("meera@sample.example"), sample.second, 58, 200_000, [2_840])
-  Tie { sample, farida, tab: farida.open_tab("/sales/{sample.second}/tender") }
-}
-
-// Closes bidding, and gives the lots that Farida won and her slip's headline.
-pub fn Tie.settle(self) -> (List<Int>, Text) {
-  sale = @sample.second
-  close_sale(@sample.office, sale)
-  won = @farida.send(Server.catalog.of_sale(sale)).lots.filter(lot => lot.is_won)
-  slip = @farida.open_tab("/sales/{sale}/tender")
-  (won.map(lot => Int(lot.number)), slip.texts(css(".headline")).join(""))
-}
-
-pub const as_first_lodged: (List<Int>, Text) = ([1, 4], "You won 2 lots, 134 kg for ₹3,50,920.")
 
 const spending = "Spending ceiling, in ₹"
 const was_sent = "was sent and may still be lodged"

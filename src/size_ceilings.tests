@@ -5,10 +5,11 @@ import server/scenarios { anonymous, kill, start, wait }
 import ../share/goods { PodSize }
 import ./main { play }
 import ./slips
-import ./tenders { fill_in }
+import ./tenders
 import ./helpers/auction {
   bid, close_sale, open_graded_sale, results, standing_prices, standing_sizes,
 }
+import ./helpers/screens { fill_in }
 import ./helpers/users { buyer }
 
 with scenarios
@@ -94,7 +95,7 @@ test "a ceiling for a size that isn't in the catalog is refused, and her form st
 
 // ## The form
 
-pub fn gauges(tab: BrowserTab) -> List<Text> {
+fn gauges(tab: BrowserTab) -> List<Text> {
   tab.texts(css(".gauge > :is(span, strong)")).chunks(2).map(pair => pair.join(": "))
 }
 

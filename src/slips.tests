@@ -3,10 +3,10 @@ import server/scenarios
 import ../share/goods { Goods, PodSize }
 import ../share/verdicts { Overrun, Verdict }
 import ./desk
-import ./lots { Entry, column }
+import ./lots { Entry }
 import ./main { play }
-import ./tenders { fill_in }
 import ./helpers/auction { OpenSale, bid, call_sale, close_sale, open_sale, open_sale_of }
+import ./helpers/screens { column, fill_in }
 import ./helpers/users { buyer, grower, secretary }
 
 with scenarios

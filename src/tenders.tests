@@ -1,8 +1,9 @@
-import test_tabs { BrowserTab, css }
+import test_tabs { css }
 import server/scenarios { kill, start, wait }
 import ./lots
 import ./main { play }
 import ./helpers/auction { OpenSale, bid, call_sale, lodging, open_sale_of, standing_prices }
+import ./helpers/screens { column, fill_in }
 import ./helpers/users { buyer, give_role }
 
 with scenarios
@@ -97,18 +98,12 @@ test "a form is lodged whole or not at all, even if the server crashes or its di
 
 // ## Through the page
 
-pub fn fill_in(tab: BrowserTab, kilos: Str, rupees: Str, prices: [Str]) {
-  tab.type("Weight ceiling, in kilos", kilos)
-  tab.type("Spending ceiling, in ₹", rupees)
-  for lot, price in prices { tab.type("Price for lot {lot + 1}", price) }
-}
-
 test "the form shows what each bid costs, and what fits her ceilings" with test_tabs {
   play(() => {
     sale = open_sale_of([50, 60, 10, 40, 101, 90]).id
     tab = buyer("asha").open_tab("/sales/{sale}")
     tab.click("Your tender")
-    expect lots.column(tab, 3) == ["50 kg", "60 kg", "10 kg", "40 kg", "101 kg", "90 kg"]
+    expect column(tab, 3) == ["50 kg", "60 kg", "10 kg", "40 kg", "101 kg", "90 kg"]
     expect tab.texts(css(".outlook dd")) == ["Nothing yet"]
     fill_in(tab, "100", "300000", ["2500", "2400", "", "2500", "2000", "3400"])
     expect tab.texts(css(".cost > *")) == [

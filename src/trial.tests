@@ -3,9 +3,9 @@ import server/scenarios { kill, start }
 import ./main { play }
 import ./people
 import ./sales
-import ./sample
 import ./helpers/auction { bid, call_sale, close_sale, enter_lot, open_sale, settled_sale }
-import ./helpers/users { buyer, id_of, secretary, sign_in_by_form, signed_in, usual_password }
+import ./helpers/sample_sales { fresh_sample }
+import ./helpers/users { buyer, id_of, secretary, sign_in_by_form, signed_in }
 
 with scenarios
 
@@ -70,8 +70,7 @@ test "inviting the sample's addresses doesn't make a real server a trial" {
 
 test "a later sale's papers are printed as a trial's, after a restart" with test_tabs {
   play(() => {
-    office = secretary()
-    office.send(Server.sample.load(usual_password))
+    office = fresh_sample().office
     (thomas, meera, sale) =
       (signed_in("thomas@sample.example"), signed_in("meera@sample.example"), call_sale(office))
     _ = enter_lot(thomas, sale, 50)
@@ -100,8 +99,7 @@ test "a later sale's papers are printed as a trial's, after a restart" with test
 
 test "a trial's slip still says so when she signs in again over it" with test_tabs {
   play(() => {
-    office = secretary()
-    office.send(Server.sample.load(usual_password))
+    office = fresh_sample().office
     (tab, id) =
       (signed_in("meera@sample.example").open_tab("/"), id_of(office, "meera@sample.example"))
     tab.click("Your slip")

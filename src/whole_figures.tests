@@ -4,8 +4,8 @@ import server/scenarios
 import ../share/goods { Goods }
 import ./lots { Entry }
 import ./main { play }
-import ./offering_again { fresh_sample }
 import ./helpers/auction { bid, call_sale, close_sale, open_sale }
+import ./helpers/sample_sales { fresh_sample }
 import ./helpers/users { invited, secretary, signed_in }
 
 with scenarios
