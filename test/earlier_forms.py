@@ -4,33 +4,9 @@
 Its forms have none, keep their places, and can be given some.
 """
 import copy
-import os
-import shutil
-import tarfile
-import urllib.error
-from contextlib import contextmanager
-from pathlib import Path
 
-from support.server import Member, serving
-
-
-@contextmanager
-def earlier_sales():
-    os.mkdir("data", 0o700)
-    with tarfile.open(Path(__file__).parent / "support/before_size_ceilings.tar.gz") as saved:
-        saved.extractall("data")
-    with serving():
-        _, second, first = member("meera").call("sales/list")
-        yield first, second
-    shutil.rmtree("data")
-
-
-def member(name):
-    return Member(f"{name}@sample.example")
-
-
-def close(sale):
-    Member("secretary@example.com").call("desk/close_bidding", sale_id=sale["id"], seen=sale["notice"])
+from support.auction import close_sale, lodge
+from support.server import SECRETARY, Member, refused, serving, unpack_earlier_data
 
 
 def winnings(slip):
@@ -44,50 +20,46 @@ def as_an_earlier_page_sends(entries):
     return {name: value for name, value in entries.items() if name != "size_lines"}
 
 
-def is_refused(buyer, sale, was, now):
-    try:
-        buyer.call("tenders/lodge", sale_id=sale["id"], change={"was": was, "now": now})
-    except urllib.error.HTTPError as refusal:
-        assert refusal.code == 400, refusal.code
-        return True
-    return False
-
-
 def with_8_mm(entries, kilos):
     changed = copy.deepcopy(entries)
     changed["size_lines"][0] = {"size": "mm_8", "max_kilos": kilos}
     return changed
 
 
-with earlier_sales() as (first, second):
-    slip = member("meera").call("slips/mine", sale_id=first["id"])
+unpack_earlier_data("before_size_ceilings")
+with serving():
+    meera, farida = Member("meera@sample.example"), Member("farida@sample.example")
+    _, second, first = (sale["id"] for sale in meera.call("sales/list"))
+    slip = meera.call("slips/mine", sale_id=first)
     assert winnings(slip) == ([1, 4, 10], 187, 494_120) and not slip["ceilings"].get("sizes")
 
-    farida = member("farida")
-    sheet = farida.call("tenders/mine", sale_id=second["id"])
+    sheet = farida.call("tenders/mine", sale_id=second)
     for entries in [sheet["entries"], as_an_earlier_page_sends(sheet["entries"])]:
-        assert not is_refused(farida, second, entries, entries)
+        lodge(farida, second, entries, entries)
     for kilos in [0, 2.5, 10_000_001]:
-        assert is_refused(farida, second, sheet["entries"], with_8_mm(sheet["entries"], kilos))
-    assert farida.call("tenders/mine", sale_id=second["id"]) == sheet
+        with refused("max_kilos"):
+            lodge(farida, second, sheet["entries"], with_8_mm(sheet["entries"], kilos))
+    assert farida.call("tenders/mine", sale_id=second) == sheet
 
-    close(second)
-    assert winnings(farida.call("slips/mine", sale_id=second["id"])) == ([1, 4], 134, 350_920)
+    close_sale(Member(SECRETARY), second)
+    assert winnings(farida.call("slips/mine", sale_id=second)) == ([1, 4], 134, 350_920)
 
-with earlier_sales() as (_, second):
-    farida = member("farida")
-    was = farida.call("tenders/mine", sale_id=second["id"])["entries"]
-    assert not is_refused(farida, second, was, with_8_mm(was, 40))
+unpack_earlier_data("before_size_ceilings")
+with serving():
+    devika, farida = Member("devika@sample.example"), Member("farida@sample.example")
+    was = farida.call("tenders/mine", sale_id=second)["entries"]
+    lodge(farida, second, was, with_8_mm(was, 40))
 
     # A tab that's still on the earlier page mustn't erase a ceiling that it can't show.
-    assert is_refused(farida, second, as_an_earlier_page_sends(was), as_an_earlier_page_sends(was))
+    with refused("changed_elsewhere"):
+        lodge(farida, second, as_an_earlier_page_sends(was), as_an_earlier_page_sends(was))
 
-    close(second)
-    slip = farida.call("slips/mine", sale_id=second["id"])
+    close_sale(Member(SECRETARY), second)
+    slip = farida.call("slips/mine", sale_id=second)
     finding = slip["lines"][0]["finding"]
     assert finding["bid"] == 2_840
     assert finding["verdict"] == {"skipped": {"weight": False, "spending": False, "size": True}}
     assert winnings(slip) == ([3, 4], 121, 304_550)
-    assert winnings(member("devika").call("slips/mine", sale_id=second["id"])) == ([1, 6], 90, 249_820)
-    lots = farida.call("catalog/of_sale", sale_id=second["id"])["lots"]
+    assert winnings(devika.call("slips/mine", sale_id=second)) == ([1, 6], 90, 249_820)
+    lots = farida.call("catalog/of_sale", sale_id=second)["lots"]
     assert (lots[0]["price"], lots[9].get("price")) == (2_790, None)

@@ -3,16 +3,9 @@
 
 That release knew nothing of trials. The data has to open as one, with its sales as they were.
 """
-import os
-import tarfile
-from pathlib import Path
+from support.server import Member, serving, unpack_earlier_data
 
-from support.server import Member, serving
-
-os.mkdir("data", 0o700)
-with tarfile.open(Path(__file__).parent / "support/first_release_with_sample.tar.gz") as saved:
-    saved.extractall("data")
-
+unpack_earlier_data("first_release_with_sample")
 for start in range(2):
     with serving():
         meera = Member("meera@sample.example")

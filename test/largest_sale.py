@@ -6,27 +6,22 @@ Four of them have a ceiling for every pod size. The results are compared with a 
 import copy
 import random
 import time
-import urllib.error
 from concurrent.futures import ThreadPoolExecutor
 
-from support.server import PASSWORD, Member, serving
+from support.auction import call_sale, close_sale, enter_lot, lodge, open_sale
+from support.server import PASSWORD, SECRETARY, Member, refused, serving
 
 LOTS = 400
 BUYERS = ["meera", "farida", "joseph", "senthil", "devika"]
 SIZES = ["mm_8", "mm_7_5", "mm_7", "mm_6_5", "mm_6"]
 
 
-def enter(grower, sale, kilos, size, reserve):
-    goods = {"kilos": kilos, "size": size, "color": "green", "remarks": "ഏ" * 120}
-    grower.call("lots/enter", sale_id=sale, entry={"goods": goods, "reserve": reserve})
-
-
-def lodge(buyer, sale, form):
+def fill_in(buyer, sale, form):
     was = buyer.call("tenders/mine", sale_id=sale)["entries"]
     lines = [{**line, "price": price} for line, price in zip(was["lines"], form["prices"])]
     size_lines = [{"size": size, "max_kilos": most} for size, most in form["sizes"].items()]
     now = {"max_kilos": form["kilos"], "max_rupees": form["rupees"], "lines": lines, "size_lines": size_lines}
-    buyer.call("tenders/lodge", sale_id=sale, change={"was": was, "now": now})
+    lodge(buyer, sale, was, now)
 
 
 def winning_prices(lots, forms):
@@ -49,20 +44,16 @@ def winning_prices(lots, forms):
 
 def run_sale():
     draw = random.Random(1)
-    office = Member("secretary@example.com")
+    office = Member(SECRETARY)
     office.call("sample/load", password=PASSWORD)
-    notice = {"title": "Largest", "closes_at": "2999-01-01T00:00:00Z"}
-    sale = office.call("sales/call", notice=notice)
+    sale = call_sale(office, "Largest")
 
     grower = Member("thomas@sample.example")
     lots = [(draw.randint(1, 10_000), draw.choice(SIZES), draw.randint(1, 90_000)) for _ in range(LOTS)]
     for lot in lots:
-        enter(grower, sale, *lot)
-    try:
-        enter(grower, sale, 1, "mm_8", 1)
-        raise SystemExit("a full sale took another lot")
-    except urllib.error.HTTPError as refusal:
-        assert "This sale is full" in refusal.read().decode()
+        enter_lot(grower, sale, *lot)
+    with refused("This sale is full"):
+        enter_lot(grower, sale, 1, "mm_8", 1)
 
     # There and back, which each time gives every lot a new place.
     ids = [lot["id"] for lot in office.call("catalog/of_sale", sale_id=sale)["lots"]]
@@ -70,7 +61,7 @@ def run_sale():
     office.call("desk/move_lot", sale_id=sale, lot_id=ids[-1], before_id=ids[0])
     office.call("desk/move_lot", sale_id=sale, lot_id=ids[-1], before_id=None)
     print(f"two moves took {time.monotonic() - started:.3f} s")
-    office.call("desk/open_bidding", seen=office.call("catalog/of_sale", sale_id=sale))
+    open_sale(office, sale)
 
     # No two buyers have a price in common, so the order in which they lodge makes no difference.
     buyers = [Member(f"{name}@sample.example") for name in BUYERS]
@@ -84,10 +75,10 @@ def run_sale():
         for i in range(len(buyers))
     ]
     with ThreadPoolExecutor() as pool:
-        list(pool.map(lambda buyer, form: lodge(buyer, sale, form), buyers, forms))
+        list(pool.map(lambda buyer, form: fill_in(buyer, sale, form), buyers, forms))
 
     started = time.monotonic()
-    office.call("desk/close_bidding", sale_id=sale, seen=notice)
+    close_sale(office, sale)
     print(f"closing took {time.monotonic() - started:.3f} s")
     prices = [lot.get("price") for lot in office.call("catalog/of_sale", sale_id=sale)["lots"]]
     assert prices == list(winning_prices(lots, forms))

@@ -1,13 +1,18 @@
-"""What the scripts share: the built server, and a member who is signed in to it."""
+"""The built server, the data that it starts on, and a member who is signed in to it."""
 import json
 import os
+import shutil
 import subprocess
+import tarfile
 import time
+import urllib.error
 import urllib.request
 import uuid
 from contextlib import contextmanager
+from pathlib import Path
 
 PASSWORD = "a-long-test-password"
+SECRETARY = "secretary@example.com"
 URL = os.environ["URL"]
 
 
@@ -23,6 +28,26 @@ class Member:
             return json.loads(reply.read() or "null")
 
 
+@contextmanager
+def refused(reason):
+    """Expects the call inside to get a 400 that gives this reason."""
+    try:
+        yield
+    except urllib.error.HTTPError as refusal:
+        body = refusal.read().decode()
+        assert refusal.code == 400 and reason in body, (refusal.code, body)
+    else:
+        raise SystemExit(f"it wasn't refused with: {reason}")
+
+
+def unpack_earlier_data(name):
+    """Replaces the server's data with what an earlier release saved, which is in this folder."""
+    shutil.rmtree("data", ignore_errors=True)
+    os.mkdir("data", 0o700)
+    with tarfile.open(Path(__file__).parent / f"{name}.tar.gz") as saved:
+        saved.extractall("data")
+
+
 def wait_for_server():
     for _ in range(300):
         try:
@@ -34,7 +59,7 @@ def wait_for_server():
 
 @contextmanager
 def serving():
-    settings = {"ADMIN_EMAIL": "secretary@example.com", "ADMIN_PASSWORD": PASSWORD}
+    settings = {"ADMIN_EMAIL": SECRETARY, "ADMIN_PASSWORD": PASSWORD}
     server = subprocess.Popen([os.environ["PROGRAM"]], env={**os.environ, **settings})
     try:
         wait_for_server()
