@@ -474,3 +474,25 @@ test "once she's made a buyer she's told why not, and has no button" with test_t
     expect column(tab, 5)[1] == "Unsold" and not tab.is_visible(button)
   })
 }
+
+test "her statement names a sale by its new title, even once she's a buyer" with test_tabs {
+  play(() => {
+    sample = fresh_sample()
+    (office, third) = (sample.office, sample.third)
+    _ = sample.lakshmi.send(sample.offering(third))
+    was = office.send(Server.sales.one(third)).notice
+    retitling = Edit.of(was, sales.Notice { ..was, title: "Late picking" })
+    _ = office.send(Server.sales.amend(third, retitling))
+    tab = sample.statement()
+    expect tab.texts(css(".again")) == ["Offered again in Late picking"]
+
+    open_sale(office, third)
+    close_sale(office, third)
+    give_role(office, "lakshmi@sample.example", :buyer)
+    tab.reload()
+    expect tab.texts(css(".again")) == ["Last unsold in Late picking"]
+    tab.visit("/sales/{third}/lots")
+    expect tab.is_visible("None of your lots sold.") and column(tab, 1) == ["5"]
+    expect tab.count(css(".again")) == 0
+  })
+}

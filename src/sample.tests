@@ -7,6 +7,8 @@ import ./people
 import ./roles { Role }
 import ./sales
 import ./helpers/auction { call_sale }
+import ./helpers/sample_sales { fresh_sample }
+import ./helpers/screens { column, fill_in }
 import ./helpers/users {
   buyer, id_of, invited, secretary, sign_in_by_form, signed_in, usual_password,
 }
@@ -29,6 +31,30 @@ test "the secretary loads the sample, and its members can sign in" with test_tab
       == "Won, Outbid, Lost a tie, Won, Skipped, Below reserve, Skipped, Skipped, Won"
     thomas = signed_in("thomas@sample.example", "sample-password")
     expect thomas.send(Server.account.profile()).role is :grower
+  })
+}
+
+// README.md walks through this, so keep the two in step.
+test "Meera bids in Second picking, the secretary closes it, and her slip explains" with test_tabs {
+  play(() => {
+    (office, tab) = (fresh_sample().office.open_tab("/"), open_tab("/", browser: "private"))
+    sign_in_by_form(tab, "meera@sample.example")
+    tab.click("Fill in your form")
+    fill_in(tab, "100", "300000", ["2900", "", "2900", "", "", "2900"])
+    tab.click("Lodge my form")
+    expect tab.is_visible("Lodged and sealed")
+
+    office.click("Go to the tender box")
+    office.click("Close bidding")
+    expect office.has_text(css("dialog"), "It's early")
+    office.click("Close and settle")
+    expect office.is_visible("Register of awards")
+
+    expect test_tabs.becomes_true(3s, () => tab.is_visible("You won 2 lots, 90 kg for ₹2,61,000."))
+    expect column(tab, 1) == ["1", "3", "6"]
+    expect tab.texts(css(".verdict strong")) == ["Won", "Skipped", "Won"]
+    expect tab.texts(css(".verdict span"))[1]
+      == "It weighs 45 kg, and your weight ceiling had 42 kg left. It sold at ₹2,660."
   })
 }
 

@@ -3,6 +3,7 @@ import server/scenarios { kill, start, wait }
 import ./lots
 import ./main { play }
 import ./helpers/auction { OpenSale, bid, call_sale, lodging, open_sale_of, standing_prices }
+import ./helpers/sample_sales { tie_for_lot_1 }
 import ./helpers/screens { column, fill_in }
 import ./helpers/users { buyer, give_role }
 
@@ -157,6 +158,21 @@ test "a buyer lodges her form, discards one change, lodges another and withdraws
     tab.click("Withdraw my form")
     tab.click("Withdraw it")
     expect tab.is_visible("Not lodged yet") and tab.value("Price for lot 2") == ""
+  })
+}
+
+test "withdrawing a form loses her a tie, even if she lodges the same one again" with test_tabs {
+  play(() => {
+    tie = tie_for_lot_1()
+    (tab, was) = (tie.tab, tie.farida.send(Server.tenders.mine(tie.sample.second)).entries)
+    tab.click("Withdraw my form")
+    tab.click("Withdraw it")
+    fill_in(tab, "160", "450000", ["2840", "", "2630", "2450", "", "2720", "", "", "2380", "2470"])
+    tab.click("Lodge my form")
+    expect tie.farida.send(Server.tenders.mine(tie.sample.second)).entries == was
+    expect tie.settle() == ([4, 9], "You won 2 lots, 126 kg for ₹3,05,200.")
+    tab.reload()
+    expect tab.texts(css(".verdict strong"))[0] == "Lost a tie"
   })
 }
 
