@@ -178,7 +178,6 @@ form.tender { display: grid; grid-template-columns: minmax(0, 1fr) 19rem; align-
 .sign-in-again[open] { display: grid; gap: 1rem }
 .sign-in-again > .row { order: -1 }
 .sign-in-again::backdrop { background: var(--background) }
-fieldset[name=code] { display: contents }
 
 /* On a phone each row of a ledger is a card, headed by its lot and pods. */
 @media screen and (width < 40rem) {

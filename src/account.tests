@@ -1,7 +1,8 @@
-import test_tabs { open_tab }
-import server/scenarios { Reply, anonymous, checkpoint }
+import test_tabs { css, open_tab }
+import server/scenarios { anonymous, checkpoint, wait }
 import ./main { play }
-import ./helpers/users { buyer, mailed_code, sign_in_by_form }
+import ./helpers/users { buyer, secretary, sign_in_by_form, usual_password }
+import ./people
 
 test "signing in takes the right password, which its owner can change" with scenarios, test_tabs {
   play(() => {
@@ -17,17 +18,20 @@ test "signing in takes the right password, which its owner can change" with scen
   })
 }
 
-fn post_join(name: Str, code: Text?) -> Reply {
-  anonymous().post_call(Server.account.join(name, "{name}@example.com", "a-password", code))
-}
-
-test "nobody joins without the code that was mailed to their address" with scenarios {
+test "nobody joins without an invitation, whether or not they bring a code"
+    with scenarios, test_tabs {
+  code: Text? = each(none, some(""), some("k7qm-2x9d-ht4b"))
   play(() => {
-    since = checkpoint()
-    _ = post_join("ann", none)
-    code = if anyone_may_join { mailed_code("ann", since) } else { "" }
-    refusal = if anyone_may_join { "That code is wrong" } else { "You need an invitation" }
-    expect post_join("bo", code).contains(refusal)
-    expect anonymous().send(Server.account.sign_in("bo@example.com", "a-password")) fails _
+    tab = open_tab("/")
+    expect tab.is_visible("Not a member yet? Ask the secretary for an invitation.")
+    expect tab.texts(css("button")) == ["Sign in"]
+
+    (office, since) = (secretary(), checkpoint())
+    roll = office.send(Server.people.list())
+    reply = anonymous().post_call(Server.account.join("Bo", "bo@example.com", usual_password, code))
+    expect reply.status() == 403 and reply.contains("You need an invitation to join.")
+    wait(1m)
+    expect since.outgoing_calls("MAIL").is_empty() and office.send(Server.people.list()) == roll
+    expect anonymous().send(Server.account.sign_in("bo@example.com", usual_password)) fails _
   })
 }

@@ -13,8 +13,8 @@ import ./roles
 import ./roles { Role }
 import ./state { database, State }
 
-// If the role went to whoever joined first, a stranger could take over a new server. If no
-// secretary can sign in, a new ADMIN_EMAIL adds another, who can then disable the old ones.
+// Nobody is there to invite her, so she comes from the settings. If no secretary can sign in, a new
+// ADMIN_EMAIL adds another, who can then disable the old ones.
 pub fn add_first_secretary() {
   members.add_admin_from_env_with(
     "ADMIN_EMAIL",
