@@ -3,6 +3,7 @@ import calls { Seen }
 import server/backend { Staff, Tx, User }
 import server/members { Members }
 import server/store
+import ../share/totals { Total }
 import ./access
 import ./account
 import ./catalog { Catalog, ListedLot }
@@ -17,6 +18,8 @@ pub data Account {
   key id: Text,
   name: Text,
   email: Text?,
+
+  // A Total, spelled out, since a tab that was opened before a release reads it so.
   lots: Int = 0,
   kilos: Int = 0,
   rupees: Int = 0,
@@ -64,18 +67,23 @@ type Side = buyer | grower
 
 // Adds up the sold lots by id, since two members may have the same name.
 fn accounts(db: State, sale_id: Str, side: Side, addresses: Map<Text, Text>) -> List<Account> {
-  var by_id = Map<Text, Account>()
+  var by_id = Map<Text, Total>()
   for (lot_id, lot) in db.catalog(sale_id) {
     award = db.awards.get((sale_id, lot_id)) else continue
     id = if side is :buyer { copy award.buyer_id } else { copy lot.grower_id }
-    blank = Account { id, name: account.name_of(db, id), email: addresses.get(id) }
-    edit total = by_id.get_or_insert(id, blank)
-    total.lots += 1
-    total.kilos += lot.goods.kilos
-    total.rupees += Int(lot.goods.kilos) * award.price
+    by_id.get_or_insert(id, Total {}).add(lot.goods.kilos, award.price)
   }
 
-  by_id.values().sorted_by(total => copy total.name)
+  listed = by_id.map((id, total) => Account {
+    id,
+    name: account.name_of(db, id),
+    email: addresses.get(id),
+    lots: total.lots,
+    kilos: total.kilos,
+    rupees: total.rupees,
+  })
+
+  listed.sorted_by(it => copy it.name)
 }
 
 // Puts a lot just before another in the catalog, or at the end.

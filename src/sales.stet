@@ -1,14 +1,12 @@
 // The association's sales.
 import calls { Edit, Seen }
 import server/backend { Staff, Tx, User }
-import ../share/measures { Kilos, Price }
+import ../share/totals { Total }
 import ./access
 import ./state { State }
 
 pub type Notice = state.Notice
 pub type Stage = state.Stage
-
-pub data Turnover { lots: Int = 0, kilos: Int = 0, rupees: Int = 0 }
 
 // A sale, as one member sees it.
 pub data Sale {
@@ -17,7 +15,7 @@ pub data Sale {
   stage: Stage,
   lot_count: Int,
   kilos: Int,
-  sold: Turnover,
+  sold: Total,
   own_lot_count: Int,
   has_lodged: Bool,
   may_bid: Bool,
@@ -47,7 +45,7 @@ fn shown(db: State, user: User, id: Str, saved: state.Sale) -> Sale {
     stage: saved.stage,
     lot_count: lots.size,
     kilos: lots.sum(((_, lot)) => Int(lot.goods.kilos)),
-    sold: turnover(lots.map(((key, lot)) => (lot.goods.kilos, db.awards.get(key)?.price))),
+    sold: Total.of(lots.map(((key, lot)) => (lot.goods.kilos, db.awards.get(key)?.price))),
     own_lot_count,
     has_lodged,
     may_bid: access.may_bid(user),
@@ -56,19 +54,6 @@ fn shown(db: State, user: User, id: Str, saved: state.Sale) -> Sale {
     is_grower: access.role_of(user) is :grower or own_lot_count > 0,
     is_secretary: access.role_of(user) is :secretary,
   }
-}
-
-// Takes each lot's weight, and its price if it was sold.
-fn turnover(lots: [(Kilos, Price?)]) -> Turnover {
-  var sold = Turnover {}
-  for (kilos, winning_price) in lots {
-    price = winning_price else continue
-    sold.lots += 1
-    sold.kilos += kilos
-    sold.rupees += Int(kilos) * price
-  }
-
-  sold
 }
 
 // Refuses a change to a sale's lots, unless it's still taking entries.

@@ -1,7 +1,12 @@
 // Amounts as the association writes them, with commas at lakhs and crores.
+import ../../share/totals { Total }
 
 pub fn rupees(amount: Int) -> Text { "₹{grouped(amount)}" }
 pub fn kilos(weight: Int) -> Text { "{grouped(weight)} kg" }
+
+pub fn total(sum: Total) -> Text {
+  "{sum.lots.with_noun("lot", "lots")}, {kilos(sum.kilos)} for {rupees(sum.rupees)}"
+}
 
 // The last three digits are one group, and those before them go in twos.
 fn grouped(number: Int) -> Text {

@@ -1,17 +1,13 @@
 // The secretary's desk once a sale has closed: who takes each lot, and who pays and is paid.
+import ../../share/totals { Total }
 import ../../src/catalog { ListedLot }
 import ../../src/desk { Account, Desk, Emails }
 import ./figures { kilos, rupees }
 import ./ledger { Ledger }
-import ./outlook { Total }
 import ./stationery { Letterhead, PrintButton, Stamp }
 
 pub view Register(sale_title: Str, closed_at: Moment, papers: Desk) {
-  live sold = Total {
-    lots: papers.buyers.sum(it => it.lots),
-    kilos: papers.buyers.sum(it => it.kilos),
-    rupees: papers.buyers.sum(it => it.rupees),
-  }
+  live sold = Total.of(papers.catalog.lots.map(lot => (lot.goods.kilos, lot.price)))
 
   <article class="paper">
     <PrintButton/>
@@ -20,7 +16,7 @@ pub view Register(sale_title: Str, closed_at: Moment, papers: Desk) {
       <div>
         <p class="muted">{sale_title}</p>
         <p class="headline">
-          if @sold.lots == 0 { "No lot was sold." } else { "Sold {@sold.text()}." }
+          if @sold.lots == 0 { "No lot was sold." } else { "Sold {figures.total(@sold)}." }
         </p>
         <p class="muted">
           "Settled on {papers.form_count.with_noun("form", "forms")}. Losing bids, ceilings and reserves stay sealed."

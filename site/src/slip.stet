@@ -1,16 +1,17 @@
 // A buyer's stamped slip, which explains each win, loss and skipped bid.
 import locale
+import ../../share/totals { Total }
 import ../../share/verdicts { Overrun, Verdict }
 import ../../src/slips { Slip, SlipLine }
 import ./figures { kilos, rupees }
+import ./gauges { Gauges }
 import ./ledger { Ledger }
-import ./outlook { Gauges }
 import ./pod { Pods }
 import ./stationery { Letterhead, PrintButton, Stamp }
 
 pub view StampedSlip(sale_title: Str, slip: Slip) {
   live wins = slip.lines.filter(line => line.finding.verdict is :won)
-  live won = outlook.total(@wins.map(line => (Int(line.lot.goods.kilos), Int(line.finding.bid))))
+  live won = Total.of(@wins.map(line => (line.lot.goods.kilos, some(line.finding.bid))))
   live columns = [
     ledger.lot_column(),
     ledger.column("pods", "Pod size and color"),
@@ -30,7 +31,7 @@ pub view StampedSlip(sale_title: Str, slip: Slip) {
           if @won.lots == 0 {
             "You won no lots, and owe nothing."
           } else {
-            "You won {@won.text()}."
+            "You won {figures.total(@won)}."
           }
         </p>
         <p class="muted">

@@ -1,10 +1,10 @@
 // A grower's stamped statement of what his lots fetched.
+import ../../share/totals { Total }
 import ../../src/lots { OwnLot }
 import ../../src/sales { Sale }
 import ./figures { kilos, rupees }
 import ./ledger { Ledger }
 import ./lot_dialogs { OfferAgainDialog }
-import ./outlook
 import ./pod { Pods }
 import ./stationery { Letterhead, PrintButton, Stamp }
 
@@ -13,9 +13,7 @@ import ./stationery { Letterhead, PrintButton, Stamp }
 data Offering { lot: OwnLot, choices: List<Sale> }
 
 pub view Statement(grower: Str, sale: Sale, closed_at: Moment, own_lots: List<OwnLot>) {
-  live sold = outlook.total(
-    own_lots.filter_map(lot => lot.price.map(price => (Int(lot.entry.goods.kilos), Int(price))))
-  )
+  live sold = Total.of(own_lots.map(lot => (lot.entry.goods.kilos, lot.price)))
   live columns = [
     ledger.lot_column(),
     ledger.column("pods", "Pod size and color"),
@@ -39,7 +37,11 @@ pub view Statement(grower: Str, sale: Sale, closed_at: Moment, own_lots: List<Ow
       <div>
         <p class="muted">"{grower} · {sale.notice.title}"</p>
         <p class="headline">
-          if @sold.lots == 0 { "None of your lots sold." } else { "You sold {@sold.text()}." }
+          if @sold.lots == 0 {
+            "None of your lots sold."
+          } else {
+            "You sold {figures.total(@sold)}."
+          }
         </p>
         if @sold.lots < own_lots.size {
           <p class="muted">

@@ -6,10 +6,12 @@ import locale
 import widgets/dialog
 import ../../share/measures { Price }
 import ../../share/settlement { Ceilings }
+import ../../share/totals { Total }
 import ../../share/verdicts { Finding }
 import ../../src/catalog { ListedLot }
 import ../../src/tenders { Sheet }
-import ./outlook { Gauges, Total }
+import ./figures
+import ./gauges { Gauges }
 import ./wording
 
 pub view Standing(lodged_at: Moment?, is_changed: Bool, is_sent: Bool, may_bid: Bool) {
@@ -52,21 +54,19 @@ pub view Outlook(
   ceilings: Ceilings?,
   findings: List<Finding>,
 ) {
-  live asked = outlook.total(
-    lots.filter_map(lot => prices.get(lot.id).map(price => (Int(lot.goods.kilos), Int(price))))
-  )
+  live asked = Total.of(lots.map(lot => (lot.goods.kilos, prices.get(lot.id))))
   live wins = findings.filter(it => it.verdict is :won)
   live won = winnings(lots, findings)
 
   <dl class="outlook">
     <dt>"You're bidding on"</dt>
     <dd>
-      if @asked.lots == 0 { "Nothing yet" } else { "{@asked.text()}" }
+      if @asked.lots == 0 { "Nothing yet" } else { "{figures.total(@asked)}" }
     </dd>
     if ceilings is not none and @asked.lots > 0 {
       <dt>"If every bid is the best, you win"</dt>
       <dd>
-        if @won.lots == 0 { "Nothing" } else { "{@won.text()}" }
+        if @won.lots == 0 { "Nothing" } else { "{figures.total(@won)}" }
       </dd>
     }
   </dl>
@@ -82,7 +82,7 @@ pub view Outlook(
 
 fn winnings(lots: [ListedLot], findings: [Finding]) -> Total {
   wins = findings.filter(it => it.verdict is :won)
-  outlook.total(wins.map(it => (Int(lots[it.position].goods.kilos), Int(it.bid))))
+  Total.of(wins.map(it => (lots[it.position].goods.kilos, some(it.bid))))
 }
 
 // On a narrow screen the views above are below the form, so this stays in sight in their place.
@@ -120,7 +120,7 @@ pub view Glance(
       } else if @won.lots == 0 {
         "You'd win nothing"
       } else {
-        "Unopposed, you'd win {@won.text()}"
+        "Unopposed, you'd win {figures.total(@won)}"
       }
     </span>
   </div>

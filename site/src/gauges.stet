@@ -1,22 +1,8 @@
-// What a set of bids comes to, against its ceilings.
+// How much of each ceiling a buyer's wins use up.
 import ../../share/goods { Goods, PodSize }
 import ../../share/settlement { Ceilings }
+import ../../share/totals { Total }
 import ./figures
-
-pub data Total { lots: Int = 0, kilos: Int = 0, rupees: Int = 0 }
-
-// Each bid is a lot's weight and a price for a kilo of it.
-pub fn total(bids: [(Int, Int)]) -> Total {
-  Total {
-    lots: bids.size,
-    kilos: bids.sum(((kilos, _)) => kilos),
-    rupees: bids.sum(((kilos, price)) => kilos * price),
-  }
-}
-
-pub fn Total.text(self) -> Text {
-  "{@lots.with_noun("lot", "lots")}, {figures.kilos(@kilos)} for {figures.rupees(@rupees)}"
-}
 
 // `won` has the goods of the lots that `used` adds up.
 pub view Gauges(used: Total, won: List<Goods>, ceilings: Ceilings) {
