@@ -4,26 +4,21 @@ import ../../src/catalog { ListedLot }
 import ../../src/desk { Account, Desk, Emails }
 import ./figures { kilos, rupees }
 import ./ledger { Ledger }
-import ./stationery { Letterhead, PrintButton, Stamp }
+import ./stationery { StampedPaper }
 
 pub view Register(sale_title: Str, closed_at: Moment, papers: Desk) {
   live sold = Total.of(papers.catalog.lots.map(lot => (lot.goods.kilos, lot.price)))
 
-  <article class="paper">
-    <PrintButton/>
-    <Letterhead title="Register of awards"/>
-    <div class="particulars">
-      <div>
-        <p class="muted">{sale_title}</p>
-        <p class="headline">
-          if @sold.lots == 0 { "No lot was sold." } else { "Sold {figures.total(@sold)}." }
-        </p>
-        <p class="muted">
-          "Settled on {papers.form_count.with_noun("form", "forms")}. Losing bids, ceilings and reserves stay sealed."
-        </p>
-      </div>
-      <Stamp closed_at={closed_at}/>
-    </div>
+  <StampedPaper title="Register of awards" closed_at={closed_at}>
+    view particulars() {
+      <p class="muted">{sale_title}</p>
+      <p class="headline">
+        if @sold.lots == 0 { "No lot was sold." } else { "Sold {figures.total(@sold)}." }
+      </p>
+      <p class="muted">
+        "Settled on {papers.form_count.with_noun("form", "forms")}. Losing bids, ceilings and reserves stay sealed."
+      </p>
+    }
     <Awards lots={papers.catalog.lots} emails={papers.emails}/>
     if @sold.lots > 0 {
       <div class="columns">
@@ -31,7 +26,7 @@ pub view Register(sale_title: Str, closed_at: Moment, papers: Desk) {
         <Accounts title="To pay out" who="Grower" accounts={papers.growers}/>
       </div>
     }
-  </article>
+  </StampedPaper>
 }
 
 view Awards(lots: List<ListedLot>, emails: List<Emails>) {

@@ -7,7 +7,7 @@ import ./figures { kilos, rupees }
 import ./gauges { Gauges }
 import ./ledger { Ledger }
 import ./pod { Pods }
-import ./stationery { Letterhead, PrintButton, Stamp }
+import ./stationery { StampedPaper }
 
 pub view StampedSlip(sale_title: Str, slip: Slip) {
   live wins = slip.lines.filter(line => line.finding.verdict is :won)
@@ -21,25 +21,18 @@ pub view StampedSlip(sale_title: Str, slip: Slip) {
     ledger.column("cost", "You pay", numeric: true),
   ]
 
-  <article class="paper">
-    <PrintButton/>
-    <Letterhead title="Buyer's slip"/>
-    <div class="particulars">
-      <div>
-        <p class="muted">"{slip.buyer} · {sale_title}"</p>
-        <p class="headline">
-          if @won.lots == 0 {
-            "You won no lots, and owe nothing."
-          } else {
-            "You won {figures.total(@won)}."
-          }
-        </p>
-        <p class="muted">
-          "Settled on the form that you lodged {locale.date_time(slip.lodged_at)}."
-        </p>
-      </div>
-      <Stamp closed_at={slip.closed_at}/>
-    </div>
+  <StampedPaper title="Buyer's slip" closed_at={slip.closed_at}>
+    view particulars() {
+      <p class="muted">"{slip.buyer} · {sale_title}"</p>
+      <p class="headline">
+        if @won.lots == 0 {
+          "You won no lots, and owe nothing."
+        } else {
+          "You won {figures.total(@won)}."
+        }
+      </p>
+      <p class="muted">"Settled on the form that you lodged {locale.date_time(slip.lodged_at)}."</p>
+    }
     <Gauges used={@won} won={@wins.map(line => copy line.lot.goods)} ceilings={slip.ceilings}/>
     <Ledger label="Your bids" ids={slip.lines.map(line => line.lot.id)} columns={@columns}>
       view cell(position, field) {
@@ -61,7 +54,7 @@ pub view StampedSlip(sale_title: Str, slip: Slip) {
         }
       }
     </Ledger>
-  </article>
+  </StampedPaper>
 }
 
 table heading(verdict: Verdict) -> Str {

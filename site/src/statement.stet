@@ -6,7 +6,7 @@ import ./figures { kilos, rupees }
 import ./ledger { Ledger }
 import ./lot_dialogs { OfferAgainDialog }
 import ./pod { Pods }
-import ./stationery { Letterhead, PrintButton, Stamp }
+import ./stationery { StampedPaper }
 
 // The sales are those that took lots when he pressed the button. If they followed the server, one
 // could take the place of the one that he had chosen.
@@ -30,27 +30,18 @@ pub view Statement(grower: Str, sale: Sale, closed_at: Moment, own_lots: List<Ow
     @offering = Offering { lot, choices: listed.filter(it => it.stage is :entries) }
   }
 
-  <article class="paper">
-    <PrintButton/>
-    <Letterhead title="Grower's statement"/>
-    <div class="particulars">
-      <div>
-        <p class="muted">"{grower} · {sale.notice.title}"</p>
-        <p class="headline">
-          if @sold.lots == 0 {
-            "None of your lots sold."
-          } else {
-            "You sold {figures.total(@sold)}."
-          }
+  <StampedPaper title="Grower's statement" closed_at={closed_at}>
+    view particulars() {
+      <p class="muted">"{grower} · {sale.notice.title}"</p>
+      <p class="headline">
+        if @sold.lots == 0 { "None of your lots sold." } else { "You sold {figures.total(@sold)}." }
+      </p>
+      if @sold.lots < own_lots.size {
+        <p class="muted">
+          "A lot is unsold if no bid both met your reserve and fitted its buyer's ceilings."
         </p>
-        if @sold.lots < own_lots.size {
-          <p class="muted">
-            "A lot is unsold if no bid both met your reserve and fitted its buyer's ceilings."
-          </p>
-        }
-      </div>
-      <Stamp closed_at={closed_at}/>
-    </div>
+      }
+    }
     <Ledger label="Your lots" ids={own_lots.map(lot => lot.id)} columns={@columns}>
       view cell(position, field) {
         lot = own_lots.get(position) else return
@@ -84,7 +75,7 @@ pub view Statement(grower: Str, sale: Sale, closed_at: Moment, own_lots: List<Ow
         }
       }
     </Ledger>
-  </article>
+  </StampedPaper>
 
   if @offering is some(begun) {
     <OfferAgainDialog
