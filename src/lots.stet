@@ -34,14 +34,19 @@ export query mine(user: User, db: State, sale_id: Text) -> List<OwnLot> {
   catalog.shown(db, user, sale_id).lots.filter(lot => lot.is_mine).map(lot => {
     reserve = access.own_reserve(db, user, sale_id, lot.id) else panic("every lot has a reserve")
     entry = Entry { goods: lot.goods, reserve }
+    sequel = offers.sequel_to(db, user.id, (sale_id, lot.id))
     OwnLot {
       id: lot.id,
       number: lot.number,
       entry,
       price: lot.price,
       buyer: lot.buyer,
-      offered_again_in: offered_again_in(db, user, sale_id, lot.id),
-      last_unsold_in: last_unsold_in(db, user, sale_id, lot.id),
+      offered_again_in: if sequel is some(:held_by(later)) { title_of(db, later) } else { none },
+      last_unsold_in: if sequel is some(:last_unsold_in(later)) {
+        title_of(db, later)
+      } else {
+        none
+      },
     }
   })
 }
@@ -91,7 +96,7 @@ export mutation offer_again(
       and (old db).lots.row(offer)?.grower_id == user.id
       and offers.went_unsold(old db, offer)
       and offers.sale_holding(old db, user.id, first_offer) is none
-      and offers.latest_of(old db, user.id, first_offer) == offer
+      and offers.last_standing_of(old db, user.id, first_offer) == offer
       and (old db).sales.row(new_sale_id)?.stage == :entries
       and (old db).catalog(new_sale_id).size < 400)
   claim if succeeds {
@@ -136,22 +141,20 @@ export mutation offer_again(
     fail calls.invalid("This lot was sold, so it can't be offered again.")
   }
 
-  if offered_again_in(db, user, sale_id, lot_id) is some(title) {
-    fail calls.invalid(
-      "You've already offered this lot again in {title}, and it can only sell once."
+  match offers.sequel_to(db, user.id, (sale_id, lot_id)) {
+    none => {}
+    some(:held_by(later)) => fail calls.invalid(
+      "You've already offered this lot again in {title_of(db, later)}, and it can only sell once."
     )
-  }
-
-  if last_unsold_in(db, user, sale_id, lot_id) is some(title) {
-    fail calls.invalid(
-      "This lot last went unsold in {title}, so offer it from your statement for that sale."
+    some(:last_unsold_in(later)) => fail calls.invalid(
+      "This lot last went unsold in {title_of(db, later)}, so offer it from your statement for that sale."
     )
   }
 
   first = offers.first_of(db, user.id, (sale_id, lot_id))
   id = enter(user, edit db, edit tx, new_sale_id, Entry { goods: lot.goods, reserve })
   db.first_offers.insert((user.id, new_sale_id, id), first)
-  db.last_offers.put((user.id, first.0, first.1), (new_sale_id, id))
+  db.last_made_offers.put((user.id, first.0, first.1), (new_sale_id, id))
   Placing { lot_id: id, number: db.catalog(new_sale_id).size }
 }
 
@@ -185,22 +188,6 @@ export mutation withdraw(
   seen.check_unchanged(saved_entry(db, user, sale_id, lot_id))
   sales.check_takes_entries(db, sale_id)
   db.remove_lot(sale_id, lot_id, user.id)
-}
-
-// The title of the sale in which a lot that went unsold has since sold, or still could.
-fn offered_again_in(db: State, user: User, sale_id: Str, lot_id: Str) -> Text? {
-  if not offers.went_unsold(db, (sale_id, lot_id)) { return none }
-  holder = try offers.sale_holding(db, user.id, offers.first_of(db, user.id, (sale_id, lot_id)))
-  title_of(db, holder)
-}
-
-// The title of the last sale in which the lot has since gone unsold, unless it's still on offer or
-// has sold. He may have corrected it there, so only that sale's statement offers it.
-fn last_unsold_in(db: State, user: User, sale_id: Str, lot_id: Str) -> Text? {
-  first = offers.first_of(db, user.id, (sale_id, lot_id))
-  if offers.sale_holding(db, user.id, first) is not none { return none }
-  latest = offers.latest_of(db, user.id, first)
-  if latest == (sale_id, lot_id) { none } else { title_of(db, latest.0) }
 }
 
 fn title_of(db: State, sale_id: Str) -> Text {

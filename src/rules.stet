@@ -103,9 +103,11 @@ pub fn offers_come_in_turn(before: State, after: State, user_id: Str) -> Bool {
   after.first_offers.all_changes(before.first_offers, (key, was, now) => {
     offer = (key.1, key.2)
     first = now else return not after.lots.has(offer)
-    was is none and key.0 == user_id and after.last_offers.get((key.0, first.0, first.1)) == offer
+    was is none
+      and key.0 == user_id
+      and after.last_made_offers.get((key.0, first.0, first.1)) == offer
   })
-    and after.last_offers.all_changes(before.last_offers, (key, _, _) => {
+    and after.last_made_offers.all_changes(before.last_made_offers, (key, _, _) => {
       first = (key.1, key.2)
       key.0 == user_id
         and offers.went_unsold(before, first)
@@ -116,16 +118,16 @@ pub fn offers_come_in_turn(before: State, after: State, user_id: Str) -> Bool {
 pub fn offers_arrive_as_last_unsold(before: State, after: State) -> Bool {
   after.first_offers.all_changes(before.first_offers, (key, _, now) => {
     first = now else return true
-    latest = offers.latest_of(before, key.0, first)
-    offers.went_unsold(before, latest)
-      and after.lots.get((key.1, key.2))?.goods == before.lots.get(latest)?.goods
+    last = offers.last_standing_of(before, key.0, first)
+    offers.went_unsold(before, last)
+      and after.lots.get((key.1, key.2))?.goods == before.lots.get(last)?.goods
   })
 }
 
 pub fn offers_join_the_back(before: State, after: State) -> Bool {
   after.first_offers.all_changes(before.first_offers, (key, _, now) => {
     first = now else return true
-    offers.latest_of(after, key.0, first) == (key.1, key.2)
+    offers.last_standing_of(after, key.0, first) == (key.1, key.2)
   })
 }
 

@@ -25,12 +25,12 @@ spec fn look_alike(user_id: Str, one: State, two: State) -> Bool {
     tenders: two.tenders,
     reserves: two.reserves,
     first_offers: two.first_offers,
-    last_offers: two.last_offers,
+    last_made_offers: two.last_made_offers,
   })
     and (every sale_id: Text, lot_id: Text {
       key = (user_id, sale_id, lot_id)
       identical(one.first_offers.row(key), two.first_offers.row(key))
-        and identical(one.last_offers.row(key), two.last_offers.row(key))
+        and identical(one.last_made_offers.row(key), two.last_made_offers.row(key))
     })
     and (every sale_id: Text {
       identical(one.tenders.row((sale_id, user_id)), two.tenders.row((sale_id, user_id)))

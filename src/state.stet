@@ -52,15 +52,15 @@ pub type State {
   pub is_trial: Bool = false,  // once the sample has been loaded
 
   // For the lots that have been offered again, by grower id, sale id and lot id. Each later offer
-  // leads to the lot's first, and that to its last, which may have been withdrawn or struck.
+  // that stands leads to the lot's first, and that to the last that was made. See offers.stet.
   pub first_offers: store.Table<(Text, Text, Text), Offer, store.InMemory, OfferIndexes> =
     store.Table(),
-  pub last_offers: store.Table<(Text, Text, Text), Offer> = store.Table(),
+  pub last_made_offers: store.Table<(Text, Text, Text), Offer> = store.Table(),
 }
 
-pub State is store.Tables
+pub State is store.Tables { last_made_offers as "last_offers" }
 
-// Finds a lot's later offers, by its grower's id and its first offer.
+// Finds a lot's later offers that stand, by its grower's id and its first offer.
 pub data OfferIndexes { first: store.Index<(Text, Text, Text)> }
 
 pub OfferIndexes is store.Indexes<(Text, Text, Text), Offer> {
@@ -150,7 +150,7 @@ pub State is saved_state.Stored {
       tenders: _,
       is_trial,
       first_offers: _,
-      last_offers: _,
+      last_made_offers: _,
     } = after
 
     (user_id, is_secretary) = (copy tx.user_id, tx.role >= Role.secretary.rank())
@@ -184,7 +184,10 @@ pub State is saved_state.Stored {
     tx.guard_rule("a lot that's offered again arrives as it last went unsold", as_it_was)
 
     // This rests on the order of the library's ids, which no claim gives, so it's only checked.
-    tx.guard_rule("a new offer is the lot's latest", rules.offers_join_the_back(before, after))
+    tx.guard_rule(
+      "a new offer sorts after the lot's others",
+      rules.offers_join_the_back(before, after),
+    )
 
     if not tx.skips_proof {
       // No mutation even tries to break those two rules, or one of the invariants below.
@@ -284,7 +287,7 @@ pub State is saved_state.Stored {
       tenders,
       is_trial: _,
       first_offers: _,
-      last_offers: _,
+      last_made_offers: _,
     } = after
 
     in_sales = lots.all_changes(before.lots, (key, _, lot) => lot is none or sales.has(key.0))

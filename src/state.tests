@@ -111,7 +111,7 @@ fn offer_again(edit db: State, lot_id: Str, grower_id: Str = "gopi") {
   db.lots.put(("may", lot_id), lot_of(grower_id))
   db.reserves.put(("may", lot_id), Private(grower_id, 2_000))
   db.first_offers.put(("gopi", "may", lot_id), key)
-  db.last_offers.put(("gopi", "march", "a"), ("may", lot_id))
+  db.last_made_offers.put(("gopi", "march", "a"), ("may", lot_id))
 }
 
 test "only its grower offers a lot again, and only while it can't sell elsewhere" {
@@ -135,7 +135,7 @@ test "only its grower offers a lot again, and only while it can't sell elsewhere
 
   expect broken_rule_in(offered, "secretary", db => db.remove_lot("may", "b", "gopi")) is none
   expect broken_rule_in(offered, "gopi", db => db.first_offers.remove(("gopi", "may", "b"))) == rule
-  expect broken_rule_in(offered, "gopi", db => db.last_offers.remove(("gopi", "march", "a")))
+  expect broken_rule_in(offered, "gopi", db => db.last_made_offers.remove(("gopi", "march", "a")))
     == rule
 }
 
@@ -146,15 +146,15 @@ fn twice_unsold() -> State {
   db.sales.insert("may", sale_at(:entries))
   db.lots.insert(("april", "m"), lot_of("gopi", kilos: 30))
   db.first_offers.insert(("gopi", "april", "m"), key)
-  db.last_offers.insert(("gopi", "march", "a"), ("april", "m"))
+  db.last_made_offers.insert(("gopi", "march", "a"), ("april", "m"))
   db
 }
 
-test "a lot that's offered again arrives as it last went unsold, and is then its latest offer" {
+test "a lot that's offered again arrives as it last went unsold, and sorts after its other offers" {
   (lot_id, kilos, rule) = each(
     ("n", 30, none),
     ("n", 50, some("a lot that's offered again arrives as it last went unsold")),
-    ("b", 30, some("a new offer is the lot's latest")),
+    ("b", 30, some("a new offer sorts after the lot's others")),
   )
   expect broken_rule_in(twice_unsold(), "gopi", db => {
     offer_again(edit db, lot_id)
