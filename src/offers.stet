@@ -62,7 +62,7 @@ pub fn sequel_to(db: State, grower_id: Str, offer: Offer) -> Sequel? {
 
 // Each later offer is of its grower's lot, whose first went unsold. So did it, unless it's the
 // last that was made.
-pub spec fn are_in_turn(db: State) -> Bool {
+pub spec fn only_last_can_sell(db: State) -> Bool {
   every key: (Text, Text, Text) {
     offer = (key.1, key.2)
     if db.first_offers.row(key) is some(first) {
@@ -74,13 +74,13 @@ pub spec fn are_in_turn(db: State) -> Bool {
 }
 
 // Data from before lots could be offered again opens with no such rows, as a new State has.
-pub proof fn begin_in_turn(db: State) {
-  claim are_in_turn(State { ..db, first_offers: store.Table() })
+pub proof fn holds_without_offers(db: State) {
+  claim only_last_can_sell(State { ..db, first_offers: store.Table() })
 }
 
 // Of any two offers of one lot, one is in a sale that closed without selling it.
 pub proof fn sells_once(db: State, grower_id: Text, one: Offer, other: Offer) {
-  require are_in_turn(db)
+  require only_last_can_sell(db)
   require one != other and first_of(db, grower_id, one) == first_of(db, grower_id, other)
   claim [one, other].any(offer => {
     db.sales.row(offer.0)?.stage is some(:closed(_)) and db.awards.row(offer) is none

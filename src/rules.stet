@@ -1,13 +1,23 @@
 // What each rule in `State.rules` tests. Each compares the rows before and after one change.
+import server/members { Members }
 import server/saved_state { Tx }
 import ../share/goods { PodSize }
 import ./fairness
 import ./invariants { has_closed }
 import ./offers
 import ./roles { Role }
+import ./trial
 import ./state { Stage, State, unsealed }
 
 fn stage_of(db: State, sale_id: Str) -> Stage? { db.sales.get(sale_id)?.stage }
+
+pub fn is_by_secretary(tx: Tx) -> Bool { tx.role >= Role.secretary.rank() }
+
+pub fn names_are_own(before: State, after: State, user_id: Str) -> Bool {
+  after.names.all_changes(before.names, (member_id, _, _) => member_id == user_id)
+}
+
+// ## The sample
 
 // The sample is loaded in one change, on its members' behalf, so it's let off the rules about who
 // and when. It marks that change with `skip_proof`, which a claim in main.stet keeps for it.
@@ -22,10 +32,19 @@ pub fn is_loading_sample(before: State, tx: Tx) -> Bool {
     }
   }
 
-  tx.skips_proof and tx.role >= Role.secretary.rank() and before.sales.size() == 0
+  tx.skips_proof and is_by_secretary(tx) and before.sales.size() == 0
+}
+
+// Data from the first release may have the sample without the mark, which it's then given.
+pub fn trial_is_for_good(before: State, after: State, roll: Members) -> Bool {
+  after.is_trial == before.is_trial or (after.is_trial and trial.has_sample(after, roll))
 }
 
 // ## Sales
+
+pub fn sales_are_unchanged(before: State, after: State) -> Bool {
+  after.sales.all_changes(before.sales, (_, _, _) => false)
+}
 
 pub fn sales_move_forward(before: State, after: State) -> Bool {
   after.sales.all_changes(before.sales, (_, was, now) => may_follow(was?.stage, now?.stage))
@@ -41,7 +60,7 @@ table may_follow(was: Stage?, now: Stage?) -> Bool {
   _              | _                                  => false
 }
 
-pub fn bidding_opens_in_time(before: State, after: State, now: Moment) -> Bool {
+pub fn bidding_opens_before_due(before: State, after: State, now: Moment) -> Bool {
   after.sales.all_changes(before.sales, (_, was, new_sale) => {
     sale = new_sale else return true
     is_opening = sale.stage is :bidding and was?.stage != :bidding
@@ -98,8 +117,10 @@ pub fn reserves_are_own(before: State, after: State, user_id: Str) -> Bool {
   })
 }
 
+// ## Offering a lot again
+
 // A new offer is tied to the lot's first both ways, and stays so for as long as it's in its sale.
-pub fn offers_come_in_turn(before: State, after: State, user_id: Str) -> Bool {
+pub fn offers_come_one_at_a_time(before: State, after: State, user_id: Str) -> Bool {
   after.first_offers.all_changes(before.first_offers, (key, was, now) => {
     offer = (key.1, key.2)
     first = now else return not after.lots.has(offer)

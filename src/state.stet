@@ -1,7 +1,7 @@
-// What the server saves. rules.stet says how it may change, and access.stet who may see it.
+// What the server saves, and the rules on how it may change. access.stet says who may see it.
 import server/members
 import server/private_rows { Private }
-import server/saved_state
+import server/saved_state { Tx }
 import server/store
 import ../share/goods { Goods }
 import ../share/measures { Price }
@@ -10,7 +10,6 @@ import ./invariants { has_closed, has_opened }
 import ./offers { Offer }
 import ./roles { Role }
 import ./rules
-import ./trial
 
 // A form shows the message that follows each `where`.
 pub type UserName = Text
@@ -137,143 +136,34 @@ pub State is saved_state.Stored {
   keeps_jobs = true
   staff_role = Role.secretary.rank()
 
-  // This runs after every change, whatever made it. If a rule is broken, nothing is saved. Where
-  // one ends with `proved require`, no mutation can even try to break it.
-  fn rules(before: State, after: State, edit tx: saved_state.Tx) {
+  // This runs after every change, whatever made it. If a rule is broken, nothing is saved.
+  fn rules(before: State, after: State, edit tx: Tx) {
     // A new table won't compile until it's listed here, as a reminder to give it rules.
     State {
-      names,
-      sales,
+      names: _,
+      sales: _,
       lots: _,
       reserves: _,
       awards: _,
       tenders: _,
-      is_trial,
+      is_trial: _,
       first_offers: _,
       last_made_offers: _,
     } = after
 
-    (user_id, is_secretary) = (copy tx.user_id, tx.role >= Role.secretary.rank())
+    is_sample = rules.is_loading_sample(before, tx)
+    name_rules(before, after, edit tx)
+    lot_rules(before, after, edit tx, is_sample)
+    offer_rules(before, after, edit tx)
+    sale_rules(before, after, edit tx, is_sample)
+    form_rules(before, after, edit tx, is_sample)
+    award_rules(before, after, edit tx, is_sample)
+    trial_rules(before, after, edit tx, is_sample)
 
-    only_own_name = names.all_changes(before.names, (member_id, _, _) => member_id == user_id)
-    tx.guard_rule("only the secretary names someone else", only_own_name or is_secretary)
-
-    by_secretary = tx.keeps_rule(
-      "only the secretary runs a sale",
-      sales.all_changes(before.sales, (_, _, _) => is_secretary),
-    )
-    proved require by_secretary
-
-    // These two follow from the third, but say more plainly what went wrong.
-    tx.guard_rule(
-      "a lot sells at its buyer's price, and meets its reserve",
-      rules.awards_are_as_bid(before, after),
-    )
-    tx.guard_rule("nobody wins beyond any ceiling", rules.awards_are_within_ceilings(before, after))
-
-    by_the_rule = rules.closings_follow_rule(before, after)
-    tx.guard_rule("lots are awarded by the published rule", by_the_rule)
-
-    in_turn = rules.offers_come_in_turn(before, after, user_id)
-    tx.guard_rule(
-      "only its grower offers a lot again, and only while it can't sell elsewhere",
-      in_turn,
-    )
-
-    as_it_was = rules.offers_arrive_as_last_unsold(before, after)
-    tx.guard_rule("a lot that's offered again arrives as it last went unsold", as_it_was)
-
-    // This rests on the order of the library's ids, which no claim gives, so it's only checked.
-    tx.guard_rule(
-      "a new offer sorts after the lot's others",
-      rules.offers_join_the_back(before, after),
-    )
-
-    if not tx.skips_proof {
-      // No mutation even tries to break those two rules, or one of the invariants below.
-      proved require if invariants.is_valid(before) { invariants.is_valid(after) }
-      proved require if invariants.is_valid(before) { by_the_rule }
-      proved require if invariants.is_valid(before) and offers.are_in_turn(before) {
-        in_turn and as_it_was and offers.are_in_turn(after)
-      }
+    // No mutation but the sample's even tries to break one of the invariants below.
+    proved require if invariants.is_valid(before) and not tx.skips_proof {
+      invariants.is_valid(after)
     }
-
-    if rules.is_loading_sample(before, tx) {
-      tx.guard_rule("the sample makes the server a trial", is_trial)
-      return
-    }
-
-    for_good = tx.keeps_rule(
-      "only the sample begins a trial, and nothing ends one",
-      is_trial == before.is_trial or (is_trial and trial.has_sample(after, tx.members)),
-    )
-    proved require for_good
-
-    in_order = tx.keeps_rule("a sale only moves forward", rules.sales_move_forward(before, after))
-    proved require in_order
-
-    opens_in_time = tx.keeps_rule(
-      "bidding opens before its announced closing time",
-      rules.bidding_opens_in_time(before, after, tx.now),
-    )
-    proved require opens_in_time
-
-    fixed_lots = tx.keeps_rule(
-      "lots are fixed once bidding opens",
-      rules.lots_change_during_entries(before, after),
-    )
-    proved require fixed_lots
-
-    own_lots = tx.keeps_rule(
-      "only its grower changes a lot",
-      rules.lots_are_own(before, after, user_id, is_secretary),
-    )
-    proved require own_lots
-
-    own_reserves = tx.keeps_rule(
-      "only its grower changes a reserve",
-      rules.reserves_are_own(before, after, user_id),
-    )
-    proved require own_reserves
-
-    own_forms =
-      tx.keeps_rule("only its buyer changes a form", rules.forms_are_own(before, after, user_id))
-    proved require own_forms
-
-    in_time = tx.keeps_rule(
-      "a form changes only while bidding is open",
-      rules.forms_change_during_bidding(before, after),
-    )
-    proved require in_time
-
-    others_lots =
-      tx.keeps_rule("nobody bids on their own lot", rules.bids_are_on_others_lots(before, after))
-    proved require others_lots
-
-    by_buyers = tx.keeps_rule("only buyers bid", rules.forms_are_by_buyers(before, after, tx.role))
-    proved require by_buyers
-
-    by_growers =
-      tx.keeps_rule("only growers enter lots", rules.lots_are_by_growers(before, after, tx.role))
-    proved require by_growers
-
-    impartial = tx.keeps_rule(
-      "nobody runs a sale that she has a form or a lot in",
-      rules.sales_are_run_impartially(before, after, user_id),
-    )
-    proved require impartial
-
-    // This rests on the order of the library's ids, which no claim gives, so it's only checked.
-    tx.guard_rule(
-      "a new or changed form goes behind the others",
-      rules.forms_join_the_back(before, after),
-    )
-
-    once = tx.keeps_rule(
-      "lots are awarded once, as their sale closes",
-      rules.awards_come_at_closing(before, after),
-    )
-    proved require once
   }
 
   // These are true of all the rows, including the sample's. A new release tests them as it starts.
@@ -328,6 +218,167 @@ pub State is saved_state.Stored {
     }
   }
 }
+
+// ## The rules, by subject
+// Each is checked on every change, and rules.stet has what it tests.
+// - A `guard_rule` is only checked.
+// - A `keeps_rule` is also proved, by the `proved require` under it. No mutation can even try to
+//   break it, apart from the sample's, which is left out of every proof.
+// - A rule whose test begins with `is_sample or` lets the sample off. Any other binds it too.
+
+fn name_rules(before: State, after: State, edit tx: Tx) {
+  tx.guard_rule(
+    "only the secretary names someone else",
+    rules.is_by_secretary(tx) or rules.names_are_own(before, after, tx.user_id),
+  )
+}
+
+fn lot_rules(before: State, after: State, edit tx: Tx, is_sample: Bool) {
+  fixed_once_open = tx.keeps_rule(
+    "lots are fixed once bidding opens",
+    is_sample or rules.lots_change_during_entries(before, after),
+  )
+  proved require fixed_once_open
+
+  own_lots = tx.keeps_rule(
+    "only its grower changes a lot",
+    is_sample or rules.lots_are_own(before, after, tx.user_id, rules.is_by_secretary(tx)),
+  )
+  proved require own_lots
+
+  own_reserves = tx.keeps_rule(
+    "only its grower changes a reserve",
+    is_sample or rules.reserves_are_own(before, after, tx.user_id),
+  )
+  proved require own_reserves
+
+  entered_by_growers = tx.keeps_rule(
+    "only growers enter lots",
+    is_sample or rules.lots_are_by_growers(before, after, tx.role),
+  )
+  proved require entered_by_growers
+}
+
+// The proofs here start from rows that a change could have saved, and end with such rows.
+fn offer_rules(before: State, after: State, edit tx: Tx) {
+  spec was_sound = invariants.is_valid(before) and offers.only_last_can_sell(before)
+
+  one_at_a_time = keeps_rule(
+    edit tx,
+    "only its grower offers a lot again, and only while it can't sell elsewhere",
+    rules.offers_come_one_at_a_time(before, after, tx.user_id),
+  )
+  proved require if was_sound { one_at_a_time }
+
+  as_last_unsold = keeps_rule(
+    edit tx,
+    "a lot that's offered again arrives as it last went unsold",
+    rules.offers_arrive_as_last_unsold(before, after),
+  )
+  proved require if was_sound { as_last_unsold }
+
+  // This rests on the order of the library's ids, which no claim gives.
+  tx.guard_rule(
+    "a new offer sorts after the lot's others",
+    rules.offers_join_the_back(before, after),
+  )
+
+  proved require if was_sound and not tx.skips_proof { offers.only_last_can_sell(after) }
+}
+
+fn sale_rules(before: State, after: State, edit tx: Tx, is_sample: Bool) {
+  run_by_secretary = tx.keeps_rule(
+    "only the secretary runs a sale",
+    rules.is_by_secretary(tx) or rules.sales_are_unchanged(before, after),
+  )
+  proved require run_by_secretary
+
+  never_goes_back =
+    tx.keeps_rule("a sale only moves forward", is_sample or rules.sales_move_forward(before, after))
+  proved require never_goes_back
+
+  opens_before_due = tx.keeps_rule(
+    "bidding opens before its announced closing time",
+    is_sample or rules.bidding_opens_before_due(before, after, tx.now),
+  )
+  proved require opens_before_due
+
+  run_impartially = tx.keeps_rule(
+    "nobody runs a sale that she has a form or a lot in",
+    is_sample or rules.sales_are_run_impartially(before, after, tx.user_id),
+  )
+  proved require run_impartially
+}
+
+fn form_rules(before: State, after: State, edit tx: Tx, is_sample: Bool) {
+  own_forms = tx.keeps_rule(
+    "only its buyer changes a form",
+    is_sample or rules.forms_are_own(before, after, tx.user_id),
+  )
+  proved require own_forms
+
+  only_during_bidding = tx.keeps_rule(
+    "a form changes only while bidding is open",
+    is_sample or rules.forms_change_during_bidding(before, after),
+  )
+  proved require only_during_bidding
+
+  on_others_lots = tx.keeps_rule(
+    "nobody bids on their own lot",
+    is_sample or rules.bids_are_on_others_lots(before, after),
+  )
+  proved require on_others_lots
+
+  lodged_by_buyers =
+    tx.keeps_rule("only buyers bid", is_sample or rules.forms_are_by_buyers(before, after, tx.role))
+  proved require lodged_by_buyers
+
+  // This rests on the order of the library's ids, which no claim gives.
+  tx.guard_rule(
+    "a new or changed form goes behind the others",
+    is_sample or rules.forms_join_the_back(before, after),
+  )
+}
+
+fn award_rules(before: State, after: State, edit tx: Tx, is_sample: Bool) {
+  // Both of these follow from the published rule, but say more plainly what went wrong.
+  tx.guard_rule(
+    "a lot sells at its buyer's price, and meets its reserve",
+    rules.awards_are_as_bid(before, after),
+  )
+  tx.guard_rule("nobody wins beyond any ceiling", rules.awards_are_within_ceilings(before, after))
+
+  by_published_rule = keeps_rule(
+    edit tx,
+    "lots are awarded by the published rule",
+    rules.closings_follow_rule(before, after),
+  )
+  proved require if invariants.is_valid(before) { by_published_rule }
+
+  only_at_closing = tx.keeps_rule(
+    "lots are awarded once, as their sale closes",
+    is_sample or rules.awards_come_at_closing(before, after),
+  )
+  proved require only_at_closing
+}
+
+fn trial_rules(before: State, after: State, edit tx: Tx, is_sample: Bool) {
+  tx.guard_rule("the sample makes the server a trial", after.is_trial or not is_sample)
+
+  trial_for_good = tx.keeps_rule(
+    "only the sample begins a trial, and nothing ends one",
+    is_sample or rules.trial_is_for_good(before, after, tx.members),
+  )
+  proved require trial_for_good
+}
+
+// Stands in for `Tx.keeps_rule` where the proof has an `if`, which that one doesn't allow.
+inline fn keeps_rule(edit tx: Tx, name: Literal, holds: Bool) -> Bool {
+  tx.guard_rule(name, holds)
+  holds or tx.skips_proof
+}
+
+// ## Opening what's sealed
 
 // A claim in main.stet lets only the rules and the closing of a sale call this.
 pub fn unsealed<T>(stored: Private<T>) -> read T {
