@@ -201,7 +201,7 @@ form.tender { display: grid; grid-template-columns: minmax(0, 1fr) 19rem; align-
   .tender .ledger td:last-child { grid-area: 3 / 2; text-align: end }
   .tender td input { width: 100% }
   .cost { min-width: 0 }
-  .tender.is-changed button.primary { position: fixed; inset: auto 1rem 4.25rem; width: auto; box-shadow: 0 2px 12px #0005 }
+  .tender.pins-button button.primary { position: fixed; inset: auto 1rem 4.25rem; width: auto; box-shadow: 0 2px 12px #0005 }
 
   .ordered-lot { grid-template-columns: 1.75rem minmax(0, 1fr) auto; column-gap: 0.5rem }
   .ordered-lot .grower { grid-area: 2 / 2 }

@@ -17,19 +17,22 @@ Unanswered is Json
 // It's kept on the device, since the page may load again at any link.
 live unanswered = storage.slot("unanswered forms", Unanswered {})
 
-pub fn is_in_doubt(sale_id: Str) -> Bool {
-  Server.tenders.lodge.pending.any(call => call.args.sale_id == sale_id)
-    or @unanswered.value.by_sale.has(sale_id)
-    or was_sent_from_another_page(sale_id)
-}
+// Another page is another tab, or this one before it was reloaded.
+pub type Sender = this_page | another_page
 
-// That's another tab, or this one before it was reloaded.
-pub fn was_sent_from_another_page(sale_id: Str) -> Bool {
-  draft_statuses(sale_id).any(status => match status {
+// It's none unless a form is in doubt.
+pub fn sender_of(sale_id: Str) -> Sender? {
+  is_from_another = draft_statuses(sale_id).any(status => match status {
     :sending | :checking | :may_be_saved | :sending_elsewhere => true
     :editing | :restored | :not_saved | :elsewhere => false
   })
+
+  if is_from_another { return :another_page }
+  is_on_its_way = Server.tenders.lodge.pending.any(call => call.args.sale_id == sale_id)
+  if is_on_its_way or @unanswered.value.by_sale.has(sale_id) { :this_page } else { none }
 }
+
+pub fn is_in_doubt(sale_id: Str) -> Bool { sender_of(sale_id) is not none }
 
 fn draft_statuses(sale_id: Str) -> List<drafts.Status> {
   drafts.all.filter(it => it.path == "/sales/{sale_id}/tender").map(it => it.status)

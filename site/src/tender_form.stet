@@ -17,8 +17,9 @@ import ./many_prices { is_written }
 import ./narrowing { Narrowing, NarrowingFields }
 import ./pod { Pods }
 import ./sending
+import ./standing { Standing }
 import ./stationery { Letterhead }
-import ./tender_status { Glance, Outlook, Standing, WithdrawButton }
+import ./tender_status { Glance, Outlook, StandingNotice, TenderButtons }
 import ./wording
 
 const leaving_question = "Your changes haven't been lodged. Leave without them?"
@@ -29,9 +30,8 @@ pub view TenderForm(sale_id: Text, lots: List<ListedLot>, sheet: Sheet, may_bid:
   var report = ""                       // on the last writing or clearing of the lots shown
   var begun_from = sheet.entries.lines  // what stood when she last had no changes
   live is_changed = @draft.value() != sheet.entries
-  live is_sent = sending.is_in_doubt(sale_id)
-  live is_sent_here = @is_sent and not sending.was_sent_from_another_page(sale_id)
-  live leaving = router.hold_before_leaving(@is_changed and not @is_sent, leaving_question)
+  live standing = Standing.of(sheet.lodged_at, @is_changed, sending.sender_of(sale_id), may_bid)
+  live leaving = router.hold_before_leaving(@standing.has_unsent_changes(), leaving_question)
   live sizes = PodSize.all.filter(size => lots.any(lot => lot.goods.size == size))
   live colors = Color.all.filter(color => lots.any(lot => lot.goods.color == color))
   live shown = lots.filter(lot => @choice.shows(lot.goods))
@@ -95,7 +95,7 @@ pub view TenderForm(sale_id: Text, lots: List<ListedLot>, sheet: Sheet, may_bid:
 
   <form
     class="tender"
-    class.is-changed={@is_changed or @is_sent_here}
+    class.pins-button={@standing.pins_button}
     edits={edit @draft}
     key={sale_id}
     on.submit={
@@ -114,9 +114,7 @@ pub view TenderForm(sale_id: Text, lots: List<ListedLot>, sheet: Sheet, may_bid:
     // A key that would send a form presses its first button, so that's one which does nothing.
     <button hidden on.click={event.prevent_default()}>"Do nothing"</button>
     <Glance
-      is_lodged={sheet.lodged_at is not none}
-      is_changed={@is_changed}
-      is_sent={@is_sent}
+      standing={@standing}
       lots={lots}
       has_ceilings={@ceilings is not none}
       findings={@findings}
@@ -125,7 +123,7 @@ pub view TenderForm(sale_id: Text, lots: List<ListedLot>, sheet: Sheet, may_bid:
       <Letterhead title="Sealed tender"/>
 
       // Of a draft that was brought back, this goes on saying that it's unsaved after it's sent.
-      <div class="kept-draft" hidden={@is_sent_here}>
+      <div class="kept-draft" hidden={@standing.status is :sent(:this_page)}>
         <drafts.Autosave name="tender"/>
       </div>
       <CeilingFields entries={edit @draft} may_bid={may_bid} on.next={focus_size(0)}/>
@@ -202,35 +200,18 @@ pub view TenderForm(sale_id: Text, lots: List<ListedLot>, sheet: Sheet, may_bid:
       <p class="small-print">"Leave a price blank to pass on a lot. {wording.tie_rule}"</p>
     </div>
     <aside class="card stack">
-      <Standing
-        lodged_at={sheet.lodged_at}
-        is_changed={@is_changed}
-        is_sent={@is_sent}
-        may_bid={may_bid}
-      />
+      <StandingNotice standing={@standing}/>
       <Outlook lots={lots} prices={@prices} ceilings={@ceilings} findings={@findings}/>
-      if sheet.lodged_at is none {
-        <button class="primary">"Lodge my form"</button>
-      } else if @is_changed or @is_sent_here {
-        if may_bid { <button class="primary">"Lodge my changes"</button> }
-        if not @is_sent {
-          <button
-            type="button"
-            on.click={
-              form.reset()
-              @report = ""
-            }
-          >
-            "Discard my changes"
-          </button>
-        }
-      } else if not @is_sent {
-        <WithdrawButton sale_id={sale_id} sheet={sheet}/>
-      }
+      <TenderButtons
+        standing={@standing}
+        sale_id={sale_id}
+        sheet={sheet}
+        on.discard={@report = ""}
+      />
     </aside>
 
     // The page asks this itself, since a yes has to erase the draft that's kept on her device.
-    if @leaving.is_held and not @is_sent {
+    if @leaving.is_held and @standing.status is not :sent(_) {
       <dialog.AlertDialog aria-label="Changes not lodged" on.close={@leaving.cancel()}>
         <p>{leaving_question}</p>
         <footer>
@@ -249,7 +230,7 @@ pub view TenderForm(sale_id: Text, lots: List<ListedLot>, sheet: Sheet, may_bid:
       </dialog.AlertDialog>
     }
   </form>
-  if @is_sent {
+  if @standing.status is :sent(_) {
     <sending.AwaitingOutcome sale_id={sale_id} lodged_at={sheet.lodged_at}/>
   }
 

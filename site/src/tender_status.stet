@@ -12,32 +12,33 @@ import ../../src/catalog { ListedLot }
 import ../../src/tenders { Sheet }
 import ./figures
 import ./gauges { Gauges }
+import ./standing { Standing }
 import ./wording
 
-pub view Standing(lodged_at: Moment?, is_changed: Bool, is_sent: Bool, may_bid: Bool) {
+pub view StandingNotice(standing: Standing) {
   <div class="standing" role="status">
-    match lodged_at {
-      _ if is_sent => {
+    match standing.status {
+      :sent(_) => {
         <h2 class="warning"><Icon name={icons.send}/>"Sent, not yet answered"</h2>
         <p>"{wording.form_was_sent} If no answer comes, lodge it again to be sure."</p>
       }
-      none => {
+      :blank | :begun => {
         <h2 class="warning"><Icon name={icons.pen_line}/>"Not lodged yet"</h2>
         <p>"Your bids count only once you lodge the form."</p>
       }
-      some(at) if not may_bid => {
+      :lodged(at) | :changed(at) if not standing.may_bid => {
         <h2 class="warning"><Icon name={icons.lock}/>"You're no longer a buyer"</h2>
         <p>
           "Your form of {locale.date_time(at)} still stands. Until bidding closes you can withdraw it, but not change it."
         </p>
       }
-      some(at) if is_changed => {
+      :changed(at) => {
         <h2 class="warning"><Icon name={icons.pen_line}/>"Changes not lodged"</h2>
         <p>
           "Your form of {locale.date_time(at)} still stands. If you lodge these, forms that are already in will win any tie with yours."
         </p>
       }
-      some(at) => {
+      :lodged(at) => {
         <h2 class="success"><Icon name={icons.lock}/>"Lodged and sealed"</h2>
         <p>
           "Lodged {locale.date_time(at)}. Only you can read it, and you can change it until bidding closes."
@@ -85,11 +86,10 @@ fn winnings(lots: [ListedLot], findings: [Finding]) -> Total {
   Total.of(wins.map(it => (lots[it.position].goods.kilos, some(it.bid))))
 }
 
-// On a narrow screen the views above are below the form, so this stays in sight in their place.
+// On a narrow screen the views above are below the form, so this stays in sight in their place. It
+// says only whether the figures on the screen are lodged, which doesn't depend on her role.
 pub view Glance(
-  is_lodged: Bool,
-  is_changed: Bool,
-  is_sent: Bool,
+  standing: Standing,
   lots: List<ListedLot>,
   has_ceilings: Bool,
   findings: List<Finding>,
@@ -108,11 +108,11 @@ pub view Glance(
   }
 
   <div class="glance screen-only" style.--pan="{@pan}px">
-    match (is_lodged, is_changed) {
-      _ if is_sent => <strong class="warning">"Sent, and may still be lodged"</strong>
-      (false, _) => <strong class="warning">"Not lodged"</strong>
-      (true, true) => <strong class="warning">"Changes not lodged"</strong>
-      (true, false) => <strong class="success">"Lodged"</strong>
+    match standing.status {
+      :sent(_) => <strong class="warning">"Sent, and may still be lodged"</strong>
+      :blank | :begun => <strong class="warning">"Not lodged"</strong>
+      :changed(_) => <strong class="warning">"Changes not lodged"</strong>
+      :lodged(_) => <strong class="success">"Lodged"</strong>
     }
     <span>
       if not has_ceilings {
@@ -126,7 +126,28 @@ pub view Glance(
   </div>
 }
 
-pub view WithdrawButton(sale_id: Text, sheet: Sheet) {
+pub view TenderButtons(standing: Standing, sale_id: Text, sheet: Sheet, on.discard) {
+  match standing.lodging {
+    :first_form => <button class="primary">"Lodge my form"</button>
+    :changes => <button class="primary">"Lodge my changes"</button>
+    :nothing => {}
+  }
+  match standing.status {
+    :changed(_) => <button
+      type="button"
+      on.click={
+        form.reset()
+        on.discard()
+      }
+    >
+      "Discard my changes"
+    </button>
+    :lodged(_) => <WithdrawButton sale_id={sale_id} sheet={sheet}/>
+    :blank | :begun | :sent(_) => {}
+  }
+}
+
+view WithdrawButton(sale_id: Text, sheet: Sheet) {
   live decision = calls.deciding_on(sheet)
 
   fn withdraw() {
