@@ -2,17 +2,18 @@
 // is lodged, or that it isn't.
 import drafts
 import json { Json }
-import router
 import storage
-import widgets/dialog
 import ../../src/tenders
-import ./wording
+import ./sale_layout
 
 // The sales in which the page gave up on a form without hearing what became of it, each with the
 // time of the form that stood.
 data Unanswered { by_sale: Map<Text, Moment> = Map() }
 
 Unanswered is Json
+
+// It's noted if no form stood, so that the first to be lodged counts as a later one.
+const before_any_form = Moment.epoch()
 
 // It's kept on the device, since the page may load again at any link.
 live unanswered = storage.slot("unanswered forms", Unanswered {})
@@ -22,7 +23,7 @@ pub type Sender = this_page | another_page
 
 // It's none unless a form is in doubt.
 pub fn sender_of(sale_id: Str) -> Sender? {
-  is_from_another = draft_statuses(sale_id).any(status => match status {
+  is_from_another = drafts_of(sale_id).any(draft => match draft.status {
     :sending | :checking | :may_be_saved | :sending_elsewhere => true
     :editing | :restored | :not_saved | :elsewhere => false
   })
@@ -34,12 +35,14 @@ pub fn sender_of(sale_id: Str) -> Sender? {
 
 pub fn is_in_doubt(sale_id: Str) -> Bool { sender_of(sale_id) is not none }
 
-fn draft_statuses(sale_id: Str) -> List<drafts.Status> {
-  drafts.all.filter(it => it.path == "/sales/{sale_id}/tender").map(it => it.status)
+// What's kept on the device of her form for this sale, by this tab or any other.
+pub fn drafts_of(sale_id: Str) -> List<drafts.Summary> {
+  path = "{sale_layout.address_of(sale_id, :tender)}"
+  drafts.all.filter(it => it.path == path)
 }
 
 pub fn note_unanswered(sale_id: Text, lodged_at: Moment?) {
-  @unanswered.change(it => it.by_sale[sale_id] = lodged_at else Moment.epoch())
+  @unanswered.change(it => it.by_sale[sale_id] = lodged_at else before_any_form)
 }
 
 pub fn note_answered(sale_id: Text) {
@@ -47,11 +50,8 @@ pub fn note_answered(sale_id: Text) {
   @unanswered.change(it => _ = it.by_sale.swap_remove(sale_id))
 }
 
-// Goes beside a form that's in doubt. It warns her before she leaves, and keeps her draft.
+// Goes beside a form that's in doubt, and notices when one that went unanswered no longer is.
 pub view AwaitingOutcome(sale_id: Text, lodged_at: Moment?) {
-  live question = "{wording.form_was_sent} Leaving won't take it back. Leave anyway?"
-  live leaving = router.hold_before_leaving(true, @question)
-
   // Once a later form stands, an unanswered one has either been lodged or would be refused.
   task see_later_form {
     run while (lodged_at, @unanswered.value.by_sale.get(sale_id)) is (some(at), some(earlier))
@@ -62,18 +62,8 @@ pub view AwaitingOutcome(sale_id: Text, lodged_at: Moment?) {
 
   // A draft keeps this status while it's sent again, so only its coming is news.
   task hear_of_cancellation {
-    run while draft_statuses(sale_id).has(:not_saved)
+    run while drafts_of(sale_id).any(draft => draft.status is :not_saved)
 
     note_answered(sale_id)
-  }
-
-  if @leaving.is_held {
-    <dialog.AlertDialog aria-label="Form sent" on.close={@leaving.cancel()}>
-      <p>{@question}</p>
-      <footer>
-        <button type="button" autofocus on.click={@leaving.cancel()}>"Stay"</button>
-        <button type="button" on.click={@leaving.go_on()}>"Leave"</button>
-      </footer>
-    </dialog.AlertDialog>
   }
 }

@@ -41,6 +41,3 @@ pub fn Standing.of(
     pins_button: has_own_figures,
   }
 }
-
-// Leaving the page would lose what she has typed.
-pub fn Standing.has_unsent_changes(self) -> Bool { @status is :begun | :changed(_) }

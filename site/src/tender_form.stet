@@ -1,8 +1,6 @@
 // The ruled form on which a buyer writes her prices and ceilings.
 import drafts
 import editing { Draft }
-import router
-import widgets/dialog
 import widgets/toasts
 import ../../share/goods { Color, PodSize }
 import ../../share/measures { Price, WeightCeiling }
@@ -12,6 +10,7 @@ import ../../src/catalog { ListedLot }
 import ../../src/tenders { Entries, Line, Sheet, SizeLine }
 import ./figures
 import ./layout { Field }
+import ./leaving { AskBeforeLeavingSent, AskBeforeLosingChanges }
 import ./ledger { Ledger }
 import ./many_prices { is_written }
 import ./narrowing { Narrowing, NarrowingFields }
@@ -22,8 +21,6 @@ import ./stationery { Letterhead }
 import ./tender_status { Glance, Outlook, StandingNotice, TenderButtons }
 import ./wording
 
-const leaving_question = "Your changes haven't been lodged. Leave without them?"
-
 pub view TenderForm(sale_id: Text, lots: List<ListedLot>, sheet: Sheet, may_bid: Bool) {
   var draft = Draft.of(sheet.entries)
   var choice = Narrowing {}
@@ -31,7 +28,6 @@ pub view TenderForm(sale_id: Text, lots: List<ListedLot>, sheet: Sheet, may_bid:
   var begun_from = sheet.entries.lines  // what stood when she last had no changes
   live is_changed = @draft.value() != sheet.entries
   live standing = Standing.of(sheet.lodged_at, @is_changed, sending.sender_of(sale_id), may_bid)
-  live leaving = router.hold_before_leaving(@standing.has_unsent_changes(), leaving_question)
   live sizes = PodSize.all.filter(size => lots.any(lot => lot.goods.size == size))
   live colors = Color.all.filter(color => lots.any(lot => lot.goods.color == color))
   live shown = lots.filter(lot => @choice.shows(lot.goods))
@@ -209,28 +205,10 @@ pub view TenderForm(sale_id: Text, lots: List<ListedLot>, sheet: Sheet, may_bid:
         on.discard={@report = ""}
       />
     </aside>
-
-    // The page asks this itself, since a yes has to erase the draft that's kept on her device.
-    if @leaving.is_held and @standing.status is not :sent(_) {
-      <dialog.AlertDialog aria-label="Changes not lodged" on.close={@leaving.cancel()}>
-        <p>{leaving_question}</p>
-        <footer>
-          <button type="button" autofocus on.click={@leaving.cancel()}>"Stay"</button>
-          <button
-            type="button"
-            class="danger"
-            on.click={
-              form.reset()
-              @leaving.go_on()
-            }
-          >
-            "Leave"
-          </button>
-        </footer>
-      </dialog.AlertDialog>
-    }
+    <AskBeforeLosingChanges standing={@standing}/>
   </form>
   if @standing.status is :sent(_) {
+    <AskBeforeLeavingSent/>
     <sending.AwaitingOutcome sale_id={sale_id} lodged_at={sheet.lodged_at}/>
   }
 

@@ -5,6 +5,7 @@ import ../../src/sales
 import ../../src/slips
 import ../../src/tenders
 import ./sale_layout { SaleLayout }
+import ./sending
 import ./slip { StampedSlip }
 import ./tender_form { TenderForm }
 
@@ -20,7 +21,7 @@ view TenderScreen(id: Text) at "/sales/{id}/tender" in SaleLayout {
     run while @sale.stage is :closed(_)
     restart on drafts.all.map(it => it.status)  // One that's being sent can't be erased yet.
 
-    for draft in drafts.all.filter(it => it.path == "/sales/{id}/tender") { drafts.discard(draft) }
+    for draft in sending.drafts_of(id) { drafts.discard(draft) }
   }
 
   if @sale.stage is :closed(_) and not @was_closed_on_arrival {
