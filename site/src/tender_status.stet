@@ -1,17 +1,12 @@
-// What's beside the tender form: whether it's lodged, and what it could come to.
+// What the tender form says of where it stands, and the buttons that go with that.
 import browser
 import calls
 import icons { Icon }
 import locale
 import widgets/dialog
-import ../../share/measures { Price }
-import ../../share/settlement { Ceilings }
-import ../../share/totals { Total }
-import ../../share/verdicts { Finding }
-import ../../src/catalog { ListedLot }
 import ../../src/tenders { Sheet }
 import ./figures
-import ./gauges { Gauges }
+import ./outlook
 import ./standing { Standing }
 import ./wording
 
@@ -48,54 +43,11 @@ pub view StandingNotice(standing: Standing) {
   </div>
 }
 
-// `findings` are those of a sale in which nobody outbids her.
-pub view Outlook(
-  lots: List<ListedLot>,
-  prices: Map<Text, Price>,
-  ceilings: Ceilings?,
-  findings: List<Finding>,
-) {
-  live asked = Total.of(lots.map(lot => (lot.goods.kilos, prices.get(lot.id))))
-  live wins = findings.filter(it => it.verdict is :won)
-  live won = winnings(lots, findings)
-
-  <dl class="outlook">
-    <dt>"You're bidding on"</dt>
-    <dd>
-      if @asked.lots == 0 { "Nothing yet" } else { "{figures.total(@asked)}" }
-    </dd>
-    if ceilings is not none and @asked.lots > 0 {
-      <dt>"If every bid is the best, you win"</dt>
-      <dd>
-        if @won.lots == 0 { "Nothing" } else { "{figures.total(@won)}" }
-      </dd>
-    }
-  </dl>
-  if ceilings is some(limits) {
-    <Gauges used={@won} won={@wins.map(it => copy lots[it.position].goods)} ceilings={limits}/>
-  }
-  if @won.lots > 0 and @won.lots < @asked.lots {
-    <p class="muted">
-      "Lots settle in catalog order. If you lose an early one, its room goes to your later bids."
-    </p>
-  }
-}
-
-fn winnings(lots: [ListedLot], findings: [Finding]) -> Total {
-  wins = findings.filter(it => it.verdict is :won)
-  Total.of(wins.map(it => (lots[it.position].goods.kilos, some(it.bid))))
-}
-
-// On a narrow screen the views above are below the form, so this stays in sight in their place. It
-// says only whether the figures on the screen are lodged, which doesn't depend on her role.
-pub view Glance(
-  standing: Standing,
-  lots: List<ListedLot>,
-  has_ceilings: Bool,
-  findings: List<Finding>,
-) {
+// On a narrow screen the notice and the outlook are below the form, so this stays in sight in their
+// place. It says only whether the figures on the screen are lodged, which doesn't depend on her
+// role.
+pub view Glance(standing: Standing, preview: outlook.preview) {
   var pan = 0.0
-  live won = winnings(lots, findings)
 
   // A phone makes room for its keyboard by panning the page, even what's stuck to the top.
   task follow_pan {
@@ -115,12 +67,12 @@ pub view Glance(
       :lodged(_) => <strong class="success">"Lodged"</strong>
     }
     <span>
-      if not has_ceilings {
+      if preview.ceilings is none {
         "Set valid ceilings to see what you'd win"
-      } else if @won.lots == 0 {
+      } else if preview.won.lots == 0 {
         "You'd win nothing"
       } else {
-        "Unopposed, you'd win {figures.total(@won)}"
+        "Unopposed, you'd win {figures.total(preview.won)}"
       }
     </span>
   </div>
