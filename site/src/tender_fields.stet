@@ -1,13 +1,12 @@
 // The ceilings and prices on the tender form. Enter goes on to the next field, as in a ledger.
 import editing { Draft }
+import extra/data_table { Column }
 import ../../share/goods { PodSize }
 import ../../src/catalog { ListedLot }
 import ../../src/tenders { Entries, Line, SizeLine }
 import ./figures
 import ./layout { Field }
-import ./ledger { Ledger }
-import ./outlook { Cost }
-import ./pod { Pods }
+import ./ledger
 
 // `sizes` are those in the catalog, and `shown` the lots whose prices come after the last of them.
 pub view CeilingFields(
@@ -38,55 +37,17 @@ pub view CeilingFields(
   </fieldset>
 }
 
-pub view PriceLedger(
-  edit entries: Draft<Entries>,
-  shown: List<ListedLot>,
-  preview: outlook.preview,
-  may_bid: Bool,
-) {
-  live columns = [
+pub fn price_columns() -> List<Column> {
+  [
     ledger.lot_column(),
     ledger.column("pods", "Pod size and color"),
     ledger.column("weight", "Weight", numeric: true),
     ledger.column("price", "Your ₹ a kilo", numeric: true),
     ledger.column("cost", "Comes to", numeric: true),
   ]
-
-  <Ledger
-    label="Your prices"
-    ids={shown.map(lot => lot.id)}
-    columns={@columns}
-    empty="No lot has that size and color."
-  >
-    view cell(row, field) {
-      lot = shown.get(row) else return
-      position = lot.number - 1
-      match field {
-        "lot" => <span class="lot-number">"{lot.number}"</span>
-        "pods" => <Pods goods={lot.goods}/>
-        "weight" => <span class="weight">{figures.kilos(lot.goods.kilos)}</span>
-        "price" => if position < @entries.lines.size {
-          <PriceField
-            lot={lot}
-            may_bid={may_bid}
-            line={edit @entries.lines[position]}
-            on.next={focus_price_after(lot.number, shown)}
-          />
-        }
-        else => if preview.prices.get(lot.id) is some(price) {
-          <Cost
-            lot={lot}
-            price={price}
-            ceilings={preview.ceilings}
-            is_skipped={preview.skipped.has(position)}
-          />
-        }
-      }
-    }
-  </Ledger>
 }
 
-fn focus_price_after(number: Int, shown: [ListedLot]) {
+pub fn focus_price_after(number: Int, shown: [ListedLot]) {
   next = shown.first_where(lot => lot.number > number and not lot.is_mine) else return
   Window.focus("price-{next.number}")
 }
@@ -148,7 +109,7 @@ view SizeField(size: PodSize, may_bid: Bool, edit line: Draft<SizeLine>, on.next
 }
 
 // A browser takes a field that's under a bar to be in view, so this scrolls itself clear.
-view PriceField(lot: ListedLot, may_bid: Bool, edit line: Draft<Line>, on.next) {
+pub view PriceField(lot: ListedLot, may_bid: Bool, edit line: Draft<Line>, on.next) {
   <input
     id="price-{lot.number}"
     aria-label="Price for lot {lot.number}"

@@ -7,15 +7,18 @@ import ../../share/goods { Color, PodSize }
 import ../../share/measures { Price }
 import ../../src/catalog { ListedLot }
 import ../../src/tenders { Sheet }
+import ./figures
 import ./layout { Field }
 import ./leaving { AskBeforeLeavingSent, AskBeforeLosingChanges }
+import ./ledger { Ledger }
 import ./many_prices
 import ./narrowing { Narrowing, NarrowingFields }
-import ./outlook { Outlook }
+import ./outlook { Cost, Outlook }
+import ./pod { Pods }
 import ./sending
 import ./standing { Standing }
 import ./stationery { Letterhead }
-import ./tender_fields { CeilingFields, PriceLedger }
+import ./tender_fields { CeilingFields, PriceField }
 import ./tender_status { Glance, StandingNotice, TenderButtons }
 import ./wording
 
@@ -29,6 +32,16 @@ pub view TenderForm(sale_id: Text, lots: List<ListedLot>, sheet: Sheet, may_bid:
   live narrowed = narrowing.narrowed(lots, @choice, @draft, sheet.entries, @is_changed)
   live sizes = PodSize.all.filter(size => lots.any(lot => lot.goods.size == size))
   live colors = Color.all.filter(color => lots.any(lot => lot.goods.color == color))
+  live columns = tender_fields.price_columns()
+
+  // The ledger is drawn here, and reads these in place of the helpers that have them. With 400
+  // lots, a key took up to half as long again when it read the helpers, or was a view of its own.
+  live shown = @narrowed.shown
+  live prices = @preview.prices
+  live ceilings = @preview.ceilings
+  live skipped = @preview.skipped
+
+  fn leave_price(number: Int) { tender_fields.focus_price_after(number, @shown) }
 
   // What's wrong with a price is said beside its field only if that has been drawn.
   fn show_every_lot() {
@@ -36,11 +49,9 @@ pub view TenderForm(sale_id: Text, lots: List<ListedLot>, sheet: Sheet, may_bid:
     _ = await Window.next_frame()
   }
 
-  fn write_prices(price: Price) {
-    @report = many_prices.write(edit @draft, @narrowed.shown, price)
-  }
+  fn write_prices(price: Price) { @report = many_prices.write(edit @draft, @shown, price) }
 
-  fn clear_prices() { @report = many_prices.clear(edit @draft, @narrowed.shown) }
+  fn clear_prices() { @report = many_prices.clear(edit @draft, @shown) }
 
   task forget_report {
     restart on @choice
@@ -76,12 +87,7 @@ pub view TenderForm(sale_id: Text, lots: List<ListedLot>, sheet: Sheet, may_bid:
       <div class="kept-draft" hidden={@standing.status is :sent(:this_page)}>
         <drafts.Autosave name="tender"/>
       </div>
-      <CeilingFields
-        entries={edit @draft}
-        sizes={@sizes}
-        shown={@narrowed.shown}
-        may_bid={may_bid}
-      />
+      <CeilingFields entries={edit @draft} sizes={@sizes} shown={@shown} may_bid={may_bid}/>
       <div class="tools screen-only">
         <NarrowingFields sizes={@sizes} colors={@colors} choice={edit @choice}/>
         if may_bid {
@@ -103,12 +109,38 @@ pub view TenderForm(sale_id: Text, lots: List<ListedLot>, sheet: Sheet, may_bid:
         if not @report.is_empty() { <p class="screen-only">{@report}</p> }
         if @narrowed.note is some(note) { <p>{note}</p> }
       </div>
-      <PriceLedger
-        entries={edit @draft}
-        shown={@narrowed.shown}
-        preview={@preview}
-        may_bid={may_bid}
-      />
+      <Ledger
+        label="Your prices"
+        ids={@shown.map(lot => lot.id)}
+        columns={@columns}
+        empty="No lot has that size and color."
+      >
+        view cell(row, field) {
+          lot = @shown.get(row) else return
+          position = lot.number - 1
+          match field {
+            "lot" => <span class="lot-number">"{lot.number}"</span>
+            "pods" => <Pods goods={lot.goods}/>
+            "weight" => <span class="weight">{figures.kilos(lot.goods.kilos)}</span>
+            "price" => if position < @draft.lines.size {
+              <PriceField
+                lot={lot}
+                may_bid={may_bid}
+                line={edit @draft.lines[position]}
+                on.next={leave_price(lot.number)}
+              />
+            }
+            else => if @prices.get(lot.id) is some(price) {
+              <Cost
+                lot={lot}
+                price={price}
+                ceilings={@ceilings}
+                is_skipped={@skipped.has(position)}
+              />
+            }
+          }
+        }
+      </Ledger>
       <p class="small-print">"Leave a price blank to pass on a lot. {wording.tie_rule}"</p>
     </div>
     <aside class="card stack">
